@@ -1,0 +1,86 @@
+// What the renderer passes in, and which of its pixels can be trusted.
+
+import shading { Rgb }
+import vectors { Vec3 }
+
+// The renderer's buffers. Each has its pixels row by row, with no gaps.
+pub data Frame {
+  width: Size,
+  height: Size,
+  // Linear red, green and blue for each pixel.
+  color: [F32],
+  // The surface's own color: red, green and blue for each pixel.
+  albedo: [F32],
+  // The distance to the surface. It's 0 or infinity where there's none.
+  depth: [F32],
+  // The way that the surface faces: a unit vector's x, y and z, or zeros where there's no surface.
+  normal: [F32],
+  // Any number. Light is only shared between pixels that have the same one.
+  object: [u32],
+  // The variance of each pixel's mean luminance.
+  variance: [F32],
+}
+
+pub type Buffer = color | albedo | depth | normal | object | variance | output
+
+// A buffer doesn't have the number of values that the frame's width and height call for.
+pub data WrongSize { buffer: Buffer }
+
+WrongSize is Shown {
+  fn text(self) -> Text {
+    "the {@buffer.name} buffer doesn't match the width and height"
+  }
+}
+
+// Returns the first buffer whose size is wrong, if any.
+pub fn Frame.misfit(self, output_size: Size) -> Buffer? {
+  claim (result is none) == (@is_whole() and output_size == @color.size)
+
+  pixels = i128(@width) * i128(@height)
+  if @color.size != 3 * pixels { return :color }
+  if @albedo.size != 3 * pixels { return :albedo }
+  if @depth.size != pixels { return :depth }
+  if @normal.size != 3 * pixels { return :normal }
+  if @object.size != pixels { return :object }
+  if @variance.size != pixels { return :variance }
+  if output_size != 3 * pixels { :output } else { none }
+}
+
+pub spec fn Frame.is_whole(self) -> Bool {
+  pixels = @width * @height
+  @depth.size == pixels
+    and @object.size == pixels
+    and @variance.size == pixels
+    and @color.size == 3 * pixels
+    and @albedo.size == 3 * pixels
+    and @normal.size == 3 * pixels
+}
+
+pub inline fn Frame.color_at(self, pixel: Int) -> Rgb { rgb_at(@color, pixel) }
+pub inline fn Frame.albedo_at(self, pixel: Int) -> Rgb { rgb_at(@albedo, pixel) }
+
+pub inline fn Frame.normal_at(self, pixel: Int) -> Vec3<F32> {
+  Vec3 { x: @normal[3 * pixel], y: @normal[3 * pixel + 1], z: @normal[3 * pixel + 2] }
+}
+
+pub inline fn rgb_at(values: [F32], pixel: Int) -> Rgb {
+  Rgb { r: values[3 * pixel], g: values[3 * pixel + 1], b: values[3 * pixel + 2] }
+}
+
+// The filter squares a color after dividing it by the albedo. Anything much larger than these could
+// overflow there, and the infinity would spread.
+const max_channel: F32 = 1e12
+const max_variance: F32 = 1e24
+
+// Whether every buffer has a usable value for this pixel. Each test here is false for a NaN.
+pub inline fn Frame.is_valid(self, pixel: Int) -> Bool {
+  is_valid_color(@color_at(pixel))
+    and is_valid_color(@albedo_at(pixel))
+    and 0.0 <= @variance[pixel] <= max_variance
+    and @depth[pixel] >= 0.0
+    and @normal_at(pixel).is_finite()
+}
+
+pub inline fn is_valid_color(color: Rgb) -> Bool {
+  0.0 <= color.r <= max_channel and 0.0 <= color.g <= max_channel and 0.0 <= color.b <= max_channel
+}
