@@ -1,0 +1,98 @@
+// Tests what only the built library shows, through the header that a renderer would use.
+#include <algorithm>
+#include <bit>
+#include <cstdio>
+#include <cstdlib>
+#include <cstring>
+#include <random>
+
+#include "buffers.hpp"
+
+#define EXPECT(condition)                                               \
+  do {                                                                  \
+    if (!(condition)) {                                                 \
+      std::printf("%s:%d: failed: %s\n", __FILE__, __LINE__, #condition); \
+      std::exit(1);                                                     \
+    }                                                                   \
+  } while (false)
+
+namespace {
+
+// A gray wall that faces the camera. Its true color is 0.25, and its variance is honest.
+Buffers grainy_wall(int width, int height) {
+  Buffers wall(width, height);
+  std::minstd_rand random(1);
+  std::uniform_real_distribution<float> grain(-0.15f, 0.15f);
+  for (std::size_t pixel = 0; pixel < wall.pixels(); pixel++) {
+    std::fill_n(&wall.color[3 * pixel], 3, 0.25f + grain(random));
+    std::fill_n(&wall.albedo[3 * pixel], 3, 0.5f);
+    wall.depth[pixel] = 4;
+    wall.normal[3 * pixel + 2] = 1;
+    wall.variance[pixel] = 0.15f * 0.15f / 3;
+  }
+  return wall;
+}
+
+std::vector<float> cleaned(const Buffers &buffers) {
+  std::vector<float> output(buffers.color.size());
+  denoise::clean(buffers.frame(), output);
+  return output;
+}
+
+bool same_bits(std::span<const float> a, std::span<const float> b) {
+  return a.size() == b.size() && std::memcmp(a.data(), b.data(), a.size_bytes()) == 0;
+}
+
+// Returns the message of the exception that `call` throws, or nothing if it returns.
+template <class Exception>
+std::string thrown(auto call) {
+  try {
+    call();
+  } catch (const Exception &exception) {
+    return exception.what();
+  }
+  return "";
+}
+
+void zero_variance_keeps_every_bit() {
+  // A negative zero, a subnormal, an infinity, and quiet and signaling NaNs with payloads.
+  const std::uint32_t odd[] = {0x80000000, 0x00000001, 0x7f800000, 0xffc12345, 0x7f812345, 0x3eaaaaab};
+  Buffers wall = grainy_wall(40, 9);
+  const std::size_t first = 100, count = std::size(odd);
+  for (std::size_t i = 0; i < count; i++) {
+    std::fill_n(&wall.color[3 * (first + i)], 3, std::bit_cast<float>(odd[i]));
+    wall.variance[first + i] = i % 2 ? 0.0f : -0.0f;
+  }
+
+  const std::vector<float> output = cleaned(wall);
+  EXPECT(same_bits({&output[3 * first], 3 * count}, {&wall.color[3 * first], 3 * count}));
+}
+
+void mistakes_throw_and_write_nothing() {
+  Buffers wall = grainy_wall(8, 8);
+  const std::vector<float> blank(wall.color.size(), -7), color = wall.color;
+  std::vector<float> output = blank;
+
+  denoise::Frame short_depth = wall.frame(), negative = wall.frame();
+  short_depth.depth = short_depth.depth.first(63);
+  negative.width = negative.height = -8;
+  EXPECT(thrown<std::invalid_argument>([&] { denoise::clean(short_depth, output); }) ==
+         "the depth buffer doesn't match the width and height");
+  EXPECT(thrown<std::runtime_error>([&] { denoise::clean(negative, output); }) != "");
+  EXPECT(thrown<std::runtime_error>([&] { denoise::clean(wall.frame(), wall.color); }) != "");
+  EXPECT(output == blank && wall.color == color);
+
+  denoise::clean(wall.frame(), output);
+  EXPECT(output != blank);
+}
+
+void an_empty_frame_is_accepted() { denoise::clean({}, {}); }
+
+}  // namespace
+
+int main() {
+  zero_variance_keeps_every_bit();
+  mistakes_throw_and_write_nothing();
+  an_empty_frame_is_accepted();
+  std::puts("The C++ tests passed.");
+}

@@ -1,0 +1,14 @@
+#!/bin/sh
+# Builds the library and its C++ callers in dist/, and runs them.
+set -eu
+
+stet build --lib c denoise.stet -o dist/c
+cc -O2 -c dist/c/denoise_try.c -o dist/c/denoise_try.o
+
+build() {
+  c++ -std=c++20 -O2 -Wall -Wextra -Werror -isystem dist/c "hosts/cpp/$1.cpp" \
+    dist/c/denoise_try.o dist/c/libdenoise.a -pthread -o "dist/$1"
+}
+
+build tests
+dist/tests
