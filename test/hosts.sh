@@ -12,3 +12,6 @@ build() {
 
 build tests
 dist/tests
+
+build preview
+dist/preview dist

@@ -1,0 +1,41 @@
+// Renders a quick preview of a room, and saves it before and after cleaning.
+#include <cstdio>
+#include <fstream>
+
+#include "room.hpp"
+
+namespace {
+
+void save(const std::string &path, const Buffers &size, std::span<const float> color) {
+  std::ofstream file(path, std::ios::binary);
+  file << "P6\n" << size.width << ' ' << size.height << "\n255\n";
+  for (float value : color) file.put(char(std::lround(255 * std::pow(1 - std::exp(-2 * value), 1 / 2.2f))));
+  if (!file.flush()) throw std::runtime_error("can't write " + path);
+}
+
+void preview(const std::string &folder) {
+  const int width = 640, height = 360;
+  room::Renderer renderer(width, height, 1);
+  renderer.sample(0, 0, width, height, 8);
+  save(folder + "/grainy.ppm", renderer.buffers, renderer.buffers.color);
+
+  std::vector<float> picture(renderer.buffers.color.size());
+  denoise::clean(renderer.buffers.frame(), picture);
+  save(folder + "/clean.ppm", renderer.buffers, picture);
+}
+
+}  // namespace
+
+int main(int count, char **arguments) {
+  if (count != 2) {
+    std::fputs("usage: preview FOLDER\n", stderr);
+    return 2;
+  }
+
+  try {
+    preview(arguments[1]);
+  } catch (const std::exception &exception) {
+    std::fprintf(stderr, "preview: %s\n", exception.what());
+    return 1;
+  }
+}

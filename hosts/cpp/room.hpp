@@ -1,0 +1,167 @@
+// A small path tracer that stands in for the firm's renderer. It draws a room that's lit by the sun
+// and the sky through a window, and by a lamp that rays only find by chance, which makes fireflies.
+#pragma once
+
+#include <algorithm>
+#include <cmath>
+#include <numbers>
+#include <random>
+
+#include "buffers.hpp"
+
+namespace room {
+
+struct Vec {
+  float x = 0, y = 0, z = 0;
+
+  Vec operator+(Vec b) const { return {x + b.x, y + b.y, z + b.z}; }
+  Vec operator-(Vec b) const { return {x - b.x, y - b.y, z - b.z}; }
+  Vec operator*(Vec b) const { return {x * b.x, y * b.y, z * b.z}; }
+  Vec operator*(float s) const { return {x * s, y * s, z * s}; }
+  float operator[](int axis) const { return axis == 0 ? x : axis == 1 ? y : z; }
+  float dot(Vec b) const { return x * b.x + y * b.y + z * b.z; }
+  Vec unit() const { return *this * (1 / std::sqrt(dot(*this))); }
+  float luminance() const { return dot({0.2126f, 0.7152f, 0.0722f}); }
+};
+
+enum Object : std::uint32_t { sky, tiles, plaster, bricks, column, bench, ball, lamp };
+
+struct Box { Vec low, high; Object object; };
+struct Sphere { Vec center; float radius; Object object; };
+struct Hit { float distance = INFINITY; Vec normal{}; Object object = sky; };
+
+inline constexpr Box boxes[] = {
+    {{-3.2f, -1, -1}, {4, 0, 8}, tiles},
+    {{-3.2f, 0, 7}, {4, 4, 8}, bricks},
+    {{-3.2f, 3, -1}, {4, 4, 8}, plaster},
+    {{-3.2f, 2.7f, 4.6f}, {4, 3, 5}, plaster},  // a beam
+    {{3, 0, -1}, {4, 4, 8}, plaster},
+    {{-3.2f, 0, -2}, {4, 4, -1}, plaster},
+    {{-3.2f, 0, -1}, {-3, 0.8f, 8}, plaster},  // These four surround the window.
+    {{-3.2f, 2.5f, -1}, {-3, 4, 8}, plaster},
+    {{-3.2f, 0, -1}, {-3, 4, 3}, plaster},
+    {{-3.2f, 0, 6}, {-3, 4, 8}, plaster},
+    {{-3.15f, 0.8f, 4.45f}, {-3.05f, 2.5f, 4.55f}, column},
+    {{1.3f, 0, 4.6f}, {1.7f, 2.7f, 5}, column},
+    {{-1.8f, 0, 6.2f}, {0.6f, 0.45f, 6.8f}, bench},
+};
+inline constexpr Sphere spheres[] = {{{0.2f, 0.45f, 4.6f}, 0.45f, ball}, {{2.3f, 2.2f, 6}, 0.07f, lamp}};
+inline constexpr Vec sky_light{2.4f, 3, 4}, sun_light{2.4f, 2.1f, 1.6f}, lamp_light{90, 65, 35};
+
+inline Hit trace(Vec from, Vec way) {
+  Hit hit;
+  for (const Box &box : boxes) {
+    float enter = 0, leave = hit.distance;
+    int face = -1;
+    for (int axis = 0; axis < 3; axis++) {
+      const float a = (box.low[axis] - from[axis]) / way[axis], b = (box.high[axis] - from[axis]) / way[axis];
+      if (std::min(a, b) > enter) enter = std::min(a, b), face = axis;
+      leave = std::min(leave, std::max(a, b));
+    }
+    if (face < 0 || enter >= leave) continue;
+    const Vec along{float(face == 0), float(face == 1), float(face == 2)};
+    hit = {enter, along * (way[face] > 0 ? -1 : 1), box.object};
+  }
+  for (const Sphere &sphere : spheres) {
+    const Vec to = sphere.center - from;
+    const float middle = to.dot(way), reach = middle * middle - to.dot(to) + sphere.radius * sphere.radius;
+    if (reach < 0) continue;
+    const float distance = middle - std::sqrt(reach);
+    if (distance > 0 && distance < hit.distance) hit = {distance, (way * distance - to).unit(), sphere.object};
+  }
+  return hit;
+}
+
+inline Vec albedo_of(Object object, Vec at) {
+  const auto fraction = [](float value) { return value - std::floor(value); };
+  switch (object) {
+    case tiles: return (fraction(at.x) < 0.5f) == (fraction(at.z) < 0.5f) ? Vec{0.8f, 0.76f, 0.7f} : Vec{0.2f, 0.2f, 0.22f};
+    case bricks: {
+      const float row = at.y * 6, along = at.x * 2.5f + std::floor(row) / 2;
+      return fraction(row) < 0.15f || fraction(along) < 0.06f ? Vec{0.7f, 0.68f, 0.62f} : Vec{0.55f, 0.22f, 0.14f};
+    }
+    case bench: return Vec{0.55f, 0.36f, 0.18f} * (0.8f + 0.2f * std::sin(90 * (at.y + at.z) + 3 * std::sin(4 * at.x)));
+    case ball: return {0.15f, 0.4f, 0.6f};
+    case plaster: case column: return {0.8f, 0.8f, 0.78f};
+    case sky: case lamp: break;
+  }
+  return {1, 1, 1};
+}
+
+class Renderer {
+ public:
+  Buffers buffers;
+
+  Renderer(int width, int height, unsigned seed) : buffers(width, height), totals(buffers.pixels()), random(seed) {}
+
+  // Adds `count` samples to each pixel of a rectangle. A variance takes at least two.
+  void sample(int left, int top, int width, int height, int count) {
+    for (int y = top; y < top + height; y++) {
+      for (int x = left; x < left + width; x++) sample_pixel(x, y, count);
+    }
+  }
+
+ private:
+  struct Total { Vec color, albedo; double luminance = 0, squares = 0; int count = 0; };
+
+  static constexpr Vec eye{0.4f, 1.4f, 0};
+  std::vector<Total> totals;
+  std::minstd_rand random;
+
+  float uniform() { return std::uniform_real_distribution<float>()(random); }
+
+  Vec any_way() {
+    const float z = 2 * uniform() - 1, angle = 2 * std::numbers::pi_v<float> * uniform(), ring = std::sqrt(1 - z * z);
+    return {ring * std::cos(angle), ring * std::sin(angle), z};
+  }
+
+  Vec way_through(float x, float y) const {
+    return Vec{(x - buffers.width / 2.0f) / buffers.height - 0.08f, 0.46f - y / buffers.height, 1.05f}.unit();
+  }
+
+  // Sends one ray toward the sun, and one toward a point of the window.
+  Vec daylight(Vec at, Vec normal) {
+    const auto facing = [&](Vec way) { return trace(at, way).object == sky ? std::max(0.0f, normal.dot(way)) : 0; };
+    const Vec to_sun = (Vec{-1, 0.62f, -0.1f} + any_way() * 0.03f).unit();
+    const Vec to_window = Vec{-3.2f, 0.8f + 1.7f * uniform(), 3 + 3 * uniform()} - at;
+    const float solid_angle = 1.7f * 3 * std::abs(to_window.unit().x) / to_window.dot(to_window);
+    return sun_light * facing(to_sun) + sky_light * (facing(to_window.unit()) * solid_angle / std::numbers::pi_v<float>);
+  }
+
+  Vec radiance(Vec from, Vec way, int bounces) {
+    const Hit hit = trace(from, way);
+    if (hit.object == lamp) return lamp_light;
+    if (hit.object == sky) return bounces == 0 ? sky_light : Vec{};  // After a bounce, daylight() has counted it.
+    const Vec at = from + way * hit.distance + hit.normal * 1e-3f;
+    Vec light = daylight(at, hit.normal);
+    if (bounces < 3) light = light + radiance(at, (hit.normal + any_way() * 0.999f).unit(), bounces + 1);
+    return light * albedo_of(hit.object, at);
+  }
+
+  void sample_pixel(int x, int y, int count) {
+    const std::size_t pixel = std::size_t(y) * buffers.width + x;
+    Total &total = totals[pixel];
+    for (int i = 0; i < count; i++) {
+      const Vec way = way_through(x + uniform(), y + uniform()), color = radiance(eye, way, 0);
+      const Hit hit = trace(eye, way);
+      total.color = total.color + color;
+      total.albedo = total.albedo + albedo_of(hit.object, eye + way * hit.distance);
+      total.luminance += color.luminance();
+      total.squares += double(color.luminance()) * color.luminance();
+    }
+    const int n = total.count += count;
+
+    // Color and albedo are averaged over the pixel. The other guides come from its center.
+    const Hit center = trace(eye, way_through(x + 0.5f, y + 0.5f));
+    for (int i = 0; i < 3; i++) {
+      buffers.color[3 * pixel + i] = total.color[i] / n;
+      buffers.albedo[3 * pixel + i] = total.albedo[i] / n;
+      buffers.normal[3 * pixel + i] = center.normal[i];
+    }
+    buffers.depth[pixel] = center.distance;
+    buffers.object[pixel] = center.object;
+    buffers.variance[pixel] = std::max(0.0, total.squares - total.luminance * total.luminance / n) / (n - 1) / n;
+  }
+};
+
+}  // namespace room
