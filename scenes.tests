@@ -75,3 +75,7 @@ pub fn invalid_pixels() -> List<Pixel> {
 
   pixels
 }
+
+pub fn is_close(a: Rgb, b: Rgb, tolerance: F32) -> Bool {
+  channels(a - b).all(difference => difference.abs() <= tolerance)
+}

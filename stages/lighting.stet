@@ -1,0 +1,93 @@
+// Separates the light that falls on a surface from the surface's own color. The other stages only
+// see the light, so they can't blur a texture.
+
+import parallel
+import shading { Rgb }
+import ../frame { Frame }
+
+// One pixel's light, and the variance of that light's luminance.
+pub data Light { color: Rgb, variance: F32 }
+
+pub const black = Rgb { r: 0.0, g: 0.0, b: 0.0 }
+
+pub inline fn luminance(color: Rgb) -> F32 {
+  0.2126 * color.r + 0.7152 * color.g + 0.0722 * color.b
+}
+
+// Every pixel's light. Each number has a list of its own, so that vector code can load a run of
+// them.
+pub type Lighting { red: List<F32>, green: List<F32>, blue: List<F32>, variance: List<F32> }
+  where green.size == red.size, blue.size == red.size, variance.size == red.size
+
+pub fn Lighting.new(size: Size) -> Lighting {
+  Lighting {
+    red: List.filled(size, 0.0),
+    green: List.filled(size, 0.0),
+    blue: List.filled(size, 0.0),
+    variance: List.filled(size, 0.0),
+  }
+}
+
+pub inline fn Lighting.size(self) -> Size { @red.size }
+
+pub inline fn Lighting.at(self, pixel: Int) -> Light {
+  Light {
+    color: Rgb { r: @red[pixel], g: @green[pixel], b: @blue[pixel] },
+    variance: @variance[pixel],
+  }
+}
+
+// The number of pixels that a thread works on at a time.
+pub const band_size = 4096
+
+// Sets every pixel's light, on all cores.
+pub inline fn Lighting.fill(edit self, light_at: pure fn(Int) -> Light) {
+  size = @size()
+  edit red = @red[..]
+  edit green = @green[..]
+  edit blue = @blue[..]
+  edit variance = @variance[..]
+  parallel.each_index(size.ceil_div(band_size), band => {
+    for i in 0..min(band_size, size - band * band_size) {
+      light = light_at(band * band_size + i)
+      red.chunk_up_to(band, band_size)[i] = light.color.r
+      green.chunk_up_to(band, band_size)[i] = light.color.g
+      blue.chunk_up_to(band, band_size)[i] = light.color.b
+      variance.chunk_up_to(band, band_size)[i] = light.variance
+    }
+  })
+}
+
+// Returns the frame's lighting. An invalid pixel's values stop here, and it gets black.
+pub fn separate(frame: Frame) -> Lighting {
+  var lighting = Lighting(frame.variance.size)
+  lighting.fill(pixel => light_of(frame, pixel))
+  lighting
+}
+
+inline fn light_of(frame: Frame, pixel: Int) -> Light {
+  if not frame.is_valid(pixel) { return Light { color: black, variance: 0.0 } }
+
+  albedo = floored(frame.albedo_at(pixel))
+  color = frame.color_at(pixel) / albedo
+  share = reflected_share(color, albedo)
+  Light { color, variance: frame.variance[pixel] / share / share }
+}
+
+// Puts the texture back, and returns the color and variance that the camera would see.
+pub inline fn Light.reflected_by(self, albedo: Rgb) -> Light {
+  share = reflected_share(@color, floored(albedo))
+  Light { color: @color * floored(albedo), variance: @variance * share * share }
+}
+
+// A darker channel than this is divided by this instead.
+pub const min_albedo: F32 = 0.001
+
+inline fn floored(albedo: Rgb) -> Rgb { albedo.map(channel => max(channel, min_albedo)) }
+
+// How much of a light's luminance a surface reflects. A trace of white keeps it defined in the
+// dark.
+inline fn reflected_share(color: Rgb, albedo: Rgb) -> F32 {
+  lit = color.map(channel => channel + 1e-20)
+  luminance(lit * albedo) / luminance(lit)
+}
