@@ -1,9 +1,14 @@
-import ./frame { Buffer }
-import ./scenes { Pixel, Scene, channels, gray, invalid_pixels }
+import random
+import shading { Rgb }
+import vectors { Vec3 }
+import ./frame { Buffer, rgb_at }
+import ./scenes {
+  Pixel, Scene, any_pixel, any_scene, channels, grainy, gray, invalid_pixels, is_close,
+}
 
 fn cleaned(scene: Scene) -> List<F32> {
   var output = List.filled(scene.color.size, F32(-7))
-  clean(scene.frame(), edit output)
+  clean(scene.frame(), edit output, Settings {})
   output
 }
 
@@ -20,7 +25,7 @@ test "a buffer of the wrong size is named, and the output is left alone" {
     :output => output.truncate(15)
   }
 
-  expect clean(scene.frame(), edit output) fails WrongSize { buffer }
+  expect clean(scene.frame(), edit output, Settings {}) fails WrongSize { buffer }
   expect output.all(value => value == -7.0)
 }
 
@@ -38,4 +43,90 @@ test "an invalid pixel with no neighbors comes out black" {
   for pixel in invalid_pixels() {
     expect cleaned(Scene(1, 1, (_, _) => pixel)) == channels(gray(0.0))
   }
+}
+
+fn bits(color: Rgb) -> List<u32> { channels(color).map(channel => channel.bits()) }
+
+test "nothing about other objects changes an object's pixels" (seed: u32) {
+  var rng = random.new(seed)
+  scene = any_scene(edit rng)
+  changed = Scene(scene.width, scene.height, (x, y) => {
+    pixel = scene.pixel(y * scene.width + x)
+    if pixel.object == 0 { pixel } else { Pixel { ..any_pixel(edit rng), object: 7 } }
+  })
+
+  (before, after) = (cleaned(scene), cleaned(changed))
+  for pixel, object in scene.object {
+    if object == 0 {
+      expect bits(rgb_at(before, pixel)) == bits(rgb_at(after, pixel))
+    }
+  }
+}
+
+test "nothing about an invalid pixel changes another pixel" (seed: u32) {
+  var rng = random.new(seed)
+  scene = any_scene(edit rng)
+  changed = Scene(scene.width, scene.height, (x, y) => {
+    at = y * scene.width + x
+    if scene.frame().is_valid(at) { return scene.pixel(at) }
+    Pixel { ..any_pixel(edit rng), variance: F32.nan() }
+  })
+
+  (before, after) = (cleaned(scene), cleaned(changed))
+  for pixel in 0..scene.object.size {
+    if scene.frame().is_valid(pixel) {
+      expect bits(rgb_at(before, pixel)) == bits(rgb_at(after, pixel))
+    }
+  }
+}
+
+test "a pixel with zero variance is kept, and every other comes out as a real color" (seed: u32) {
+  var rng = random.new(seed)
+  scene = any_scene(edit rng)
+  output = cleaned(scene)
+  for pixel, variance in scene.variance {
+    if variance == 0.0 {
+      expect bits(rgb_at(output, pixel)) == bits(rgb_at(scene.color, pixel))
+    } else {
+      expect channels(rgb_at(output, pixel)).all(channel => channel.is_finite() and channel >= 0.0)
+    }
+  }
+}
+
+// Adds grain to a picture, and expects cleaning to bring every pixel back to within `tolerance`.
+fn expect_restored(grain: F32, tolerance: F32, pixel_at: fn(Int, Int) -> Pixel) {
+  truth = Scene(32, 24, pixel_at)
+  output = cleaned(grainy(truth, grain, 1))
+  for pixel in 0..truth.object.size {
+    expect is_close(rgb_at(output, pixel), rgb_at(truth.color, pixel), tolerance)
+  }
+}
+
+test "a fine texture survives while its grain goes" {
+  dark = each(gray(0.2), gray(0.0), Rgb { r: 0.7, g: 0.0, b: 0.1 })
+  expect_restored(0.4, 0.03, (x, y) => {
+    albedo = if (x + y) % 2 == 0 { gray(0.9) } else { dark }
+    Pixel { color: albedo * 0.5, albedo }
+  })
+}
+
+test "an edge that's fainter than the grain stays sharp if any guide shows it" {
+  beyond = each(
+    Pixel { object: 1 },
+    Pixel { depth: 4.2 },
+    Pixel { normal: Vec3 { x: 1.0, y: 0.0, z: 0.0 } },
+  )
+  expect_restored(0.4, 0.04, (x, _) => if x < 16 {
+    Pixel {}
+  } else {
+    Pixel { ..beyond, color: gray(0.65) }
+  })
+}
+
+test "a shadow that's stronger than the grain stays sharp, though no guide shows it" {
+  expect_restored(0.1, 0.02, (_, y) => Pixel { color: gray(if y < 12 { 1.0 } else { 0.2 }) })
+}
+
+test "a steep floor is smoothed" {
+  expect_restored(0.4, 0.06, (_, y) => Pixel { depth: 100.0 / F32(y + 20) })
 }

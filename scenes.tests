@@ -1,8 +1,10 @@
 // Small renders for the tests to build on.
 
+import random
 import shading { Rgb }
 import vectors { Vec3 }
-import ./frame { Frame }
+import ./frame { Frame, rgb_at }
+import ./stages/lighting { luminance }
 
 // The default is a noisy pixel of a white wall that faces the camera.
 pub data Pixel {
@@ -78,4 +80,67 @@ pub fn invalid_pixels() -> List<Pixel> {
 
 pub fn is_close(a: Rgb, b: Rgb, tolerance: F32) -> Bool {
   channels(a - b).all(difference => difference.abs() <= tolerance)
+}
+
+pub fn Scene.pixel(self, at: Int) -> Pixel {
+  Pixel {
+    color: rgb_at(@color, at),
+    albedo: rgb_at(@albedo, at),
+    depth: @depth[at],
+    normal: @frame().normal_at(at),
+    object: @object[at],
+    variance: @variance[at],
+  }
+}
+
+// Makes each pixel brighter or darker by up to `grain` of itself, and gives it the true variance.
+pub fn grainy(truth: Scene, grain: F32, seed: Int) -> Scene {
+  var rng = random.new(seed)
+  Scene(truth.width, truth.height, (x, y) => {
+    pixel = truth.pixel(y * truth.width + x)
+    spread = grain * luminance(pixel.color)
+    color = pixel.color * (1.0 + grain * F32(2.0 * rng.float() - 1.0))
+    Pixel { ..pixel, color, variance: spread * spread / 3.0 }
+  })
+}
+
+// A picture of a few objects, in which most pixels are alike enough to blend.
+pub fn any_scene(edit rng: random.Rng) -> Scene {
+  Scene(1 + rng.below(24), 1 + rng.below(10), (_, _) => any_pixel(edit rng))
+}
+
+const odd_values: [F32; 12] = [
+  0.0,
+  -0.0,
+  1e-44,
+  1e-20,
+  50.0,
+  1e12,
+  1e24,
+  F32.max_value(),
+  -1.0,
+  F32.infinity(),
+  -F32.infinity(),
+  F32.nan(),
+]
+
+pub fn any_pixel(edit rng: random.Rng) -> Pixel {
+  Pixel {
+    color: Rgb {
+      r: any_value(edit rng, 0.0, 1.0),
+      g: any_value(edit rng, 0.0, 1.0),
+      b: any_value(edit rng, 0.0, 1.0),
+    },
+    albedo: Rgb { r: any_value(edit rng, 0.2, 0.9), g: any_value(edit rng, 0.2, 0.9), b: 0.5 },
+    depth: any_value(edit rng, 4.0, 4.03),
+    normal: Vec3 { x: any_value(edit rng, 0.0, 0.2), y: 0.0, z: 1.0 },
+    object: if rng.below(3) == 0 { u32(1 + rng.below(2)) << 30 } else { 0 },
+    variance: if rng.below(10) == 0 { 0.0 } else { any_value(edit rng, 0.0, 0.2) },
+  }
+}
+
+// Usually returns a value between `low` and `high`, and sometimes an odd one.
+fn any_value(edit rng: random.Rng, low: F32, high: F32) -> F32 {
+  if rng.below(25) == 0 { return odd_values[rng.below(odd_values.size)] }
+  low + (high - low) * F32(rng.float())
 }

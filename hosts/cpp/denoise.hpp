@@ -24,6 +24,10 @@ struct Frame {
   std::span<const float> variance;
 };
 
+using Settings = denoise_Settings;
+
+inline Settings default_settings() { return denoise_default_settings(); }
+
 namespace detail {
 
 inline const char *name_of(denoise_Buffer buffer) {
@@ -47,7 +51,7 @@ inline const char *name_of(denoise_Buffer buffer) {
 // Throws std::invalid_argument if a buffer has the wrong size, and std::bad_alloc if memory runs
 // out. Throws std::runtime_error if the library stops the call, as it does when a number is out of
 // range or `output` overlaps the frame.
-inline void clean(const Frame &frame, std::span<float> output) {
+inline void clean(const Frame &frame, std::span<float> output, const Settings &settings = default_settings()) {
   const denoise_Frame buffers{
       .width = frame.width,
       .height = frame.height,
@@ -65,7 +69,7 @@ inline void clean(const Frame &frame, std::span<float> output) {
 
   denoise_NothingOrWrongSize result;
   const denoise_TryStatus status =
-      denoise_try_clean(&heap, &buffers, {output.data(), output.size()}, &result);
+      denoise_try_clean(&heap, &buffers, {output.data(), output.size()}, &settings, &result);
   if (status == denoise_OUT_OF_MEMORY) throw std::bad_alloc();
   if (status != denoise_RETURNED) throw std::runtime_error(denoise_stopped());
   if (result.kind == denoise_NothingOrWrongSize_failed) {

@@ -1,0 +1,93 @@
+// Smooths the lighting with an edge-avoiding "a trous" wavelet filter. Each pass blends 5 by 5
+// pixels, and each spaces them twice as far apart as the one before.
+
+import shading { Rgb }
+import ./guides { Guides, Surface }
+import ./lighting { Light, Lighting, black, luminance }
+
+// The last pass spaces its pixels up to 32,768 apart, which is wider than any render.
+pub type Passes = Int where 0 <= it <= 16
+type Step = Int where 1 <= it <= 1 << 15
+
+// `spare` is working space of the same size.
+pub fn smooth(edit lighting: Lighting, edit spare: Lighting, guides: Guides, passes: Passes) {
+  for pass in 0..passes {
+    spare.fill(pixel => smooth_pixel(lighting, guides, pixel, 1 << pass))
+    swap(edit lighting, edit spare)
+  }
+}
+
+// The cubic B-spline.
+const kernel: [F32; 5] = [0.0625, 0.25, 0.375, 0.25, 0.0625]
+
+fn smooth_pixel(lighting: Lighting, guides: Guides, pixel: Int, step: Step) -> Light {
+  (x, y) = (pixel % guides.width, pixel / guides.width)
+  center = sample_at(lighting, guides, pixel)
+  var blend = Blend.of(center.light)
+  for row in 0..5 {
+    for column in 0..5 {
+      (dx, dy) = ((column - 2) * step, (row - 2) * step)
+      if dx == 0 and dy == 0 { continue }
+      if not (0 <= x + dx < guides.width and 0 <= y + dy < guides.height) { continue }
+
+      other = sample_at(lighting, guides, pixel + dy * guides.width + dx)
+      weight = kernel[row] * kernel[column] * center.trust(other, F32(dx), F32(dy))
+      blend = blend.with_light(other.light, weight)
+    }
+  }
+
+  blend.mean(step)
+}
+
+type Sample { surface: Surface, light: Light }
+
+inline fn sample_at(lighting: Lighting, guides: Guides, pixel: Int) -> Sample {
+  Sample { surface: guides.at(pixel), light: lighting.at(pixel) }
+}
+
+// A neighbor gives nothing once its luminance is this many standard deviations from a pixel's. A
+// difference that noise can't explain is a real one, such as the edge of a shadow. Both pixels'
+// noise counts, since a dim pixel that only went by its own would refuse its bright neighbors, and
+// the whole picture would darken.
+const max_deviations: F32 = 6.0
+
+// Returns how much of `other`'s light this pixel takes, from 0 to 1.
+inline fn Sample.trust(self, other: Sample, dx: F32, dy: F32) -> F32 {
+  contrast = luminance(other.light.color) - luminance(@light.color)
+  allowed = (@light.variance + other.light.variance) * (max_deviations * max_deviations) + 1e-30
+  agreement = 1.0 - @surface.mismatch(other.surface, dx, dy) - contrast * contrast * (1.0 / allowed)
+
+  // A NaN from an overflow fails this test too.
+  is_trusted = @surface.can_share(other.surface) & (agreement > 0.0)
+  if is_trusted { (agreement * agreement) * (agreement * agreement) } else { 0.0 }
+}
+
+// Sums of light, by weight.
+type Blend { weight: F32, color: Rgb, independent_variance: F32, shared_variance: F32 }
+
+// Starts with a pixel's own light, which is always trusted.
+inline fn Blend.of(light: Light) -> Blend {
+  empty = Blend { weight: 0.0, color: black, independent_variance: 0.0, shared_variance: 0.0 }
+  empty.with_light(light, kernel[2] * kernel[2])
+}
+
+inline fn Blend.with_light(self, light: Light, weight: F32) -> Blend {
+  Blend {
+    weight: @weight + weight,
+    color: @color + light.color * weight,
+    independent_variance: @independent_variance + light.variance * weight * weight,
+    shared_variance: @shared_variance + light.variance * weight,
+  }
+}
+
+// After the first pass, neighbors have some of the same noise, which blending can't remove. If that
+// were ignored, five passes would claim a tenth of the noise that's really left. With this share, a
+// pass over a flat wall leaves 0.24 of the variance, as the kernels' convolution does.
+const shared_noise: F32 = 0.18
+
+inline fn Blend.mean(self, step: Step) -> Light {
+  shared: F32 = if step == 1 { 0.0 } else { shared_noise }
+  scale = 1.0 / @weight
+  variance = (1.0 - shared) * @independent_variance * scale + shared * @shared_variance
+  Light { color: @color * scale, variance: variance * scale }
+}
