@@ -1,6 +1,7 @@
 // Removes the grain from a rendered picture, guided by the renderer's other buffers.
 
 import ./frame { Frame, WrongSize }
+import ./stages/fireflies
 import ./stages/guides { Guides }
 import ./stages/lighting { Lighting, separate }
 import ./stages/picture
@@ -21,6 +22,7 @@ export fn clean(frame: Frame, edit output: [F32], settings: Settings) fails Wron
 
   guides = Guides(frame)
   var lighting = separate(frame), spare = Lighting(guides.size())
+  _ = fireflies.tame(edit lighting, edit spare, guides)
   wavelet.smooth(edit lighting, edit spare, guides, settings.passes)
   picture.write(frame, lighting, edit output)
 }

@@ -130,3 +130,17 @@ test "a shadow that's stronger than the grain stays sharp, though no guide shows
 test "a steep floor is smoothed" {
   expect_restored(0.4, 0.06, (_, y) => Pixel { depth: 100.0 / F32(y + 20) })
 }
+
+test "a firefly leaves no blotch, and doesn't blur the shadow that it's in" {
+  truth =
+    Scene(32, 24, (x, _) => Pixel { color: gray(if x < 16 { 1.0 } else { 0.1 }), variance: 1e-4 })
+  scene = Scene(32, 24, (x, y) => {
+    if x == 19 and y == 12 {
+      Pixel { color: gray(1000.0), variance: 1e6 }
+    } else {
+      truth.pixel(32 * y + x)
+    }
+  })
+
+  for i, channel in cleaned(scene) { expect channel.is_near(truth.color[i], 0.03) }
+}

@@ -105,6 +105,16 @@ pub inline fn Guides.at(self, pixel: Int) -> Surface {
   }
 }
 
+// Visits each pixel that touches this one, of which there are up to eight.
+pub inline fn Guides.each_neighbor(self, pixel: Int, visit: fn(Int)) {
+  (x, y) = (pixel % @width, pixel / @width)
+  for row in max(y - 1, 0)..min(y + 2, @height) {
+    for column in max(x - 1, 0)..min(x + 2, @width) {
+      if row != y or column != x { visit(row * @width + column) }
+    }
+  }
+}
+
 inline fn kind_of(frame: Frame, pixel: Int) -> u8 {
   if not frame.is_valid(pixel) { return invalid }
 
