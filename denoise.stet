@@ -24,5 +24,5 @@ export fn clean(frame: Frame, edit output: [F32], settings: Settings) fails Wron
   var lighting = separate(frame), spare = Lighting(guides.size())
   _ = fireflies.tame(edit lighting, edit spare, guides)
   wavelet.smooth(edit lighting, edit spare, guides, settings.passes)
-  picture.write(frame, lighting, edit output)
+  picture.write(frame, guides, lighting, edit output)
 }

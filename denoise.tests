@@ -144,3 +144,33 @@ test "a firefly leaves no blotch, and doesn't blur the shadow that it's in" {
 
   for i, channel in cleaned(scene) { expect channel.is_near(truth.color[i], 0.03) }
 }
+
+test "an invalid pixel is filled in from its own object, and its neighbors don't notice" {
+  for bad in invalid_pixels() {
+    scene = Scene(3, 3, (x, y) => {
+      if x == 2 {
+        Pixel { color: gray(3.0), object: 1 }
+      } else if x == 1 and y == 1 {
+        bad
+      } else {
+        Pixel {}
+      }
+    })
+
+    output = cleaned(scene)
+    for pixel in 0..9 {
+      expect is_close(rgb_at(output, pixel), gray(if pixel % 3 == 2 { 3.0 } else { 0.5 }), 1e-5)
+    }
+  }
+}
+
+test "a pixel that's filled in keeps its own texture" {
+  pixels = [
+    Pixel {},
+    Pixel { color: gray(F32.nan()), albedo: Rgb { r: 0.8, g: 0.4, b: 0.2 } },
+    Pixel { color: gray(0.0), albedo: gray(0.0) },
+  ]
+
+  output = cleaned(Scene(3, 1, (x, _) => pixels[x]))
+  expect is_close(rgb_at(output, 1), Rgb { r: 0.4, g: 0.2, b: 0.1 }, 1e-3)
+}

@@ -21,7 +21,7 @@ pub data Surface {
 
 pub const invalid: u8 = 8
 
-// Whether any light may pass between two pixels. Every stage that blends light asks this.
+// Whether any light may pass between two pixels.
 pub inline fn Surface.can_share(self, other: Surface) -> Bool {
   (@object == other.object) & (@kind == other.kind) & (other.kind != invalid)
 }

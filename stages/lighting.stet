@@ -83,7 +83,7 @@ pub inline fn Light.reflected_by(self, albedo: Rgb) -> Light {
 // A darker channel than this is divided by this instead.
 pub const min_albedo: F32 = 0.001
 
-inline fn floored(albedo: Rgb) -> Rgb { albedo.map(channel => max(channel, min_albedo)) }
+pub inline fn floored(albedo: Rgb) -> Rgb { albedo.map(channel => max(channel, min_albedo)) }
 
 // How much of a light's luminance a surface reflects. A trace of white keeps it defined in the
 // dark.
