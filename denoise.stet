@@ -5,24 +5,36 @@ import ./stages/fireflies
 import ./stages/guides { Guides }
 import ./stages/lighting { Lighting, separate }
 import ./stages/picture
+import ./stages/tiles { Cleaned, Tile }
 import ./stages/wavelet
 
 pub data Settings {
   // The number of smoothing passes. Five reach 62 pixels each way, and each one more doubles that.
   passes: wavelet.Passes = 5,
+  // The side of a tile, in pixels.
+  tile_size: tiles.TileSize = 32,
+  // A tile is listed if it has more noise than this, or an invalid pixel.
+  target_noise: tiles.Noise = 0.05,
+  // A luminance that looks black. It's added to each pixel's brightness, so that noise which is too
+  // dark to see doesn't ask for samples. The default suits a picture whose white is near 1.
+  dark_level: tiles.DarkLevel = 0.01,
 }
 
 // A C struct doesn't get its fields' defaults, so start from these.
 export fn default_settings() -> Settings { Settings {} }
 
 // Writes the cleaned picture to `output`, which is laid out like the frame's color and can't
-// overlap any of its buffers.
-export fn clean(frame: Frame, edit output: [F32], settings: Settings) fails WrongSize {
+// overlap any of its buffers. Returns the tiles that need more samples, noisiest first.
+export fn clean(frame: Frame, edit output: [F32], settings: Settings) -> List<Tile>
+    fails WrongSize {
   if frame.misfit(output.size) is some(buffer) { fail WrongSize { buffer } }
 
   guides = Guides(frame)
   var lighting = separate(frame), spare = Lighting(guides.size())
-  _ = fireflies.tame(edit lighting, edit spare, guides)
+  kept = fireflies.tame(edit lighting, edit spare, guides)
   wavelet.smooth(edit lighting, edit spare, guides, settings.passes)
   picture.write(frame, guides, lighting, edit output)
+
+  measured = Cleaned { frame, lighting, kept }.tiles(settings.tile_size, settings.dark_level)
+  tiles.worst_first(measured, settings.target_noise)
 }

@@ -8,7 +8,7 @@ import ./scenes {
 
 fn cleaned(scene: Scene) -> List<F32> {
   var output = List.filled(scene.color.size, F32(-7))
-  clean(scene.frame(), edit output, Settings {})
+  _ = clean(scene.frame(), edit output, Settings {})
   output
 }
 
@@ -173,4 +173,89 @@ test "a pixel that's filled in keeps its own texture" {
 
   output = cleaned(Scene(3, 1, (x, _) => pixels[x]))
   expect is_close(rgb_at(output, 1), Rgb { r: 0.4, g: 0.2, b: 0.1 }, 1e-3)
+}
+
+fn listed(scene: Scene, settings: Settings) -> List<Tile> {
+  var output = List.filled(scene.color.size, F32(0))
+  clean(scene.frame(), edit output, settings)
+}
+
+test "tiles are listed by the noise that's left, and not the noise that came in" {
+  // The first tile is a flat wall. The second has less noise, but no two of its pixels may blend.
+  scene = Scene(24, 8, (x, y) => match x / 8 {
+    0 => Pixel { variance: 0.04 }
+    1 => Pixel { variance: 0.01, object: u32(8 * x + y) }
+    else => Pixel { variance: 0.0, object: 1 }
+  })
+
+  found = listed(scene, Settings { tile_size: 8, target_noise: 0.0 })
+  expect found.map(tile => tile.x) == [8, 0]
+  expect found[0].noise.is_near(0.1 / 0.51, 1e-6)
+  expect listed(scene, Settings { tile_size: 8, target_noise: 0.15 }).map(tile => tile.x) == [8]
+}
+
+test "the same grain counts for more in a dim tile, unless it's too dark to see" {
+  pixels = [
+    Pixel { color: gray(5.0) },
+    Pixel { color: gray(0.2) },
+    Pixel { color: gray(1e-5), variance: 1e-10 },
+  ]
+  found = listed(Scene(3, 1, (x, _) => pixels[x]), Settings {
+    passes: 0,
+    tile_size: 1,
+    target_noise: 0.01,
+  })
+
+  expect found.map(tile => tile.x) == [1, 0]
+}
+
+test "a noisy picture's tiles cover each pixel once" (width: u8, height: u8, size: u8) {
+  scene = Scene(width % 20, height % 20, (_, _) => Pixel {})
+  var covered = List.filled(scene.object.size, 0)
+  for tile in listed(scene, Settings { passes: 0, tile_size: 1 + size % 24 }) {
+    expect tile.x + tile.width <= scene.width
+    for y in tile.y..tile.y + tile.height {
+      for x in tile.x..tile.x + tile.width { covered[y * scene.width + x] += 1 }
+    }
+  }
+
+  expect covered.all(count => count == 1)
+}
+
+test "a tile with an invalid pixel is listed, whatever the target" {
+  bad = Pixel { color: gray(F32.nan()), variance: each(0.0, 0.01) }
+  scene = Scene(6, 6, (x, y) => if x == 5 and y == 4 { bad } else { Pixel { variance: 0.0 } })
+  expect listed(scene, Settings { tile_size: 4, target_noise: F64.infinity() })
+    == [Tile { x: 4, y: 4, width: 2, height: 2, noise: 0.5, invalid_pixels: 1 }]
+}
+
+test "a dark room that only a lucky sample has lit asks for more" {
+  scene = Scene(8, 8, (x, y) => {
+    if x == 3 and y == 3 {
+      Pixel { color: gray(2.0), variance: 4.0 }
+    } else {
+      Pixel { color: gray(0.0), variance: 0.0 }
+    }
+  })
+
+  expect listed(scene, Settings {}).size == 1
+}
+
+test "any frame's tiles have real noise, in order" (seed: u32, passes: wavelet.Passes) {
+  var rng = random.new(seed)
+  scene = any_scene(edit rng)
+  (tile_size, dark_level) = each((3, 0.01), (1, 1e-30), (1 << 56, F64.infinity()))
+  found = listed(scene, Settings { passes, tile_size, target_noise: 0.0, dark_level })
+  expect found.all(tile => tile.noise.is_finite())
+  expect found.map(tile => -tile.noise).is_sorted()
+  expect found.sum(tile => tile.invalid_pixels)
+    == List
+      .filled_by(scene.object.size, pixel => scene.frame().is_valid(pixel))
+      .count(is_valid => not is_valid)
+}
+
+test "the largest variance beside the largest albedo doesn't overflow a tile's noise" {
+  pixels = [Pixel { variance: 1e24 }, Pixel { albedo: gray(1e12) }]
+  found = listed(Scene(2, 1, (x, _) => pixels[x]), Settings {})
+  expect found.size == 1 and found[0].noise.is_finite()
 }

@@ -74,10 +74,12 @@ inline fn light_of(frame: Frame, pixel: Int) -> Light {
   Light { color, variance: frame.variance[pixel] / share / share }
 }
 
-// Puts the texture back, and returns the color and variance that the camera would see.
-pub inline fn Light.reflected_by(self, albedo: Rgb) -> Light {
-  share = reflected_share(@color, floored(albedo))
-  Light { color: @color * floored(albedo), variance: @variance * share * share }
+// Puts the texture back, and returns the color that the camera would see.
+pub inline fn Light.color_on(self, albedo: Rgb) -> Rgb { @color * floored(albedo) }
+
+// The standard deviation of that color's luminance. Its square might not fit in an F32.
+pub inline fn Light.deviation_on(self, albedo: Rgb) -> F32 {
+  @variance.sqrt() * reflected_share(@color, floored(albedo))
 }
 
 // A darker channel than this is divided by this instead.

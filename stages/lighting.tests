@@ -16,9 +16,9 @@ test "putting the texture back gives the pixel again, even on a black surface" {
     albedo: Rgb { r: each(0.0, 0.8), g: each(0.0, 1e-5, 2.0), b: 0.5 },
   }
 
-  seen = separated(pixel).reflected_by(pixel.albedo)
-  expect is_close(seen.color, pixel.color, 1e-5)
-  expect seen.variance.is_near(pixel.variance, 1e-7)
+  light = separated(pixel)
+  expect is_close(light.color_on(pixel.albedo), pixel.color, 1e-5)
+  expect light.deviation_on(pixel.albedo).powi(2).is_near(pixel.variance, 1e-7)
 }
 
 test "nothing of an invalid pixel gets into the lighting" {

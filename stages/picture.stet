@@ -19,7 +19,7 @@ inline fn color_at(frame: Frame, guides: Guides, lighting: Lighting, pixel: Int)
   // This is copied, since dividing by the albedo and multiplying again would round it.
   if frame.variance[pixel] == 0.0 { return frame.color_at(pixel) }
   if not frame.is_valid(pixel) { return patched(frame, guides, lighting, pixel) }
-  lighting.at(pixel).reflected_by(frame.albedo_at(pixel)).color
+  lighting.at(pixel).color_on(frame.albedo_at(pixel))
 }
 
 // Fills in an invalid pixel from the valid ones of its object that touch it, or else with black.
@@ -27,7 +27,7 @@ fn patched(frame: Frame, guides: Guides, lighting: Lighting, pixel: Int) -> Rgb 
   var colors = black, albedos = black, count: F32 = 0.0
   guides.each_neighbor(pixel, neighbor => {
     if frame.object[neighbor] == frame.object[pixel] and frame.is_valid(neighbor) {
-      colors += lighting.at(neighbor).reflected_by(frame.albedo_at(neighbor)).color
+      colors += lighting.at(neighbor).color_on(frame.albedo_at(neighbor))
       albedos += floored(frame.albedo_at(neighbor))
       count += 1.0
     }

@@ -7,6 +7,7 @@
 #include <span>
 #include <stdexcept>
 #include <string>
+#include <vector>
 
 #include "denoise.h"
 
@@ -25,6 +26,7 @@ struct Frame {
 };
 
 using Settings = denoise_Settings;
+using Tile = denoise_Tile;
 
 inline Settings default_settings() { return denoise_default_settings(); }
 
@@ -45,13 +47,14 @@ inline const char *name_of(denoise_Buffer buffer) {
 
 }  // namespace detail
 
-// Writes the cleaned picture to `output`, which is laid out like the frame's color. Several threads
-// may call this at once.
+// Writes the cleaned picture to `output`, which is laid out like the frame's color, and returns the
+// tiles that need more samples, noisiest first. Several threads may call this at once.
 //
 // Throws std::invalid_argument if a buffer has the wrong size, and std::bad_alloc if memory runs
 // out. Throws std::runtime_error if the library stops the call, as it does when a number is out of
 // range or `output` overlaps the frame.
-inline void clean(const Frame &frame, std::span<float> output, const Settings &settings = default_settings()) {
+inline std::vector<Tile> clean(const Frame &frame, std::span<float> output,
+                               const Settings &settings = default_settings()) {
   const denoise_Frame buffers{
       .width = frame.width,
       .height = frame.height,
@@ -67,15 +70,17 @@ inline void clean(const Frame &frame, std::span<float> output, const Settings &s
   denoise_Heap heap{};
   const std::unique_ptr<denoise_Heap, void (*)(denoise_Heap *)> owner(&heap, denoise_free_heap);
 
-  denoise_NothingOrWrongSize result;
+  denoise_TileListOrWrongSize result;
   const denoise_TryStatus status =
       denoise_try_clean(&heap, &buffers, {output.data(), output.size()}, &settings, &result);
   if (status == denoise_OUT_OF_MEMORY) throw std::bad_alloc();
   if (status != denoise_RETURNED) throw std::runtime_error(denoise_stopped());
-  if (result.kind == denoise_NothingOrWrongSize_failed) {
+  if (result.kind == denoise_TileListOrWrongSize_failed) {
     throw std::invalid_argument(std::string("the ") + detail::name_of(result.failed.buffer) +
                                 " buffer doesn't match the width and height");
   }
+
+  return {result.ok.data, result.ok.data + result.ok.size};
 }
 
 }  // namespace denoise

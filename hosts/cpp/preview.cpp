@@ -1,4 +1,5 @@
-// Renders a quick preview of a room, and saves it before and after cleaning.
+// Renders a quick preview of a room, and saves it before and after cleaning. Then it spends more
+// samples on the tiles that the library lists, and saves it again.
 #include <cstdio>
 #include <fstream>
 
@@ -13,6 +14,15 @@ void save(const std::string &path, const Buffers &size, std::span<const float> c
   if (!file.flush()) throw std::runtime_error("can't write " + path);
 }
 
+void report(const std::vector<denoise::Tile> &tiles) {
+  std::printf("%zu tiles need more samples.", tiles.size());
+  if (!tiles.empty()) {
+    const denoise::Tile &worst = tiles.front();
+    std::printf(" The worst is at (%d, %d), with %.1f%% noise.", int(worst.x), int(worst.y), 100 * worst.noise);
+  }
+  std::puts("");
+}
+
 void preview(const std::string &folder) {
   const int width = 640, height = 360;
   room::Renderer renderer(width, height, 1);
@@ -20,8 +30,19 @@ void preview(const std::string &folder) {
   save(folder + "/grainy.ppm", renderer.buffers, renderer.buffers.color);
 
   std::vector<float> picture(renderer.buffers.color.size());
-  denoise::clean(renderer.buffers.frame(), picture);
+  std::vector<denoise::Tile> tiles = denoise::clean(renderer.buffers.frame(), picture);
   save(folder + "/clean.ppm", renderer.buffers, picture);
+  report(tiles);
+
+  const int rounds = 3;
+  const std::size_t tiles_per_round = 24;
+  for (int round = 0; round < rounds && !tiles.empty(); round++) {
+    tiles.resize(std::min(tiles.size(), tiles_per_round));
+    for (const denoise::Tile &tile : tiles) renderer.sample(tile.x, tile.y, tile.width, tile.height, 32);
+    tiles = denoise::clean(renderer.buffers.frame(), picture);
+    report(tiles);
+  }
+  save(folder + "/refined.ppm", renderer.buffers, picture);
 }
 
 }  // namespace

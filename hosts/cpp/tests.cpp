@@ -1,6 +1,7 @@
 // Tests what only the built library shows, through the header that a renderer would use.
 #include <algorithm>
 #include <bit>
+#include <cmath>
 #include <cstdio>
 #include <cstdlib>
 #include <cstring>
@@ -86,7 +87,22 @@ void mistakes_throw_and_write_nothing() {
   EXPECT(output != blank);
 }
 
-void an_empty_frame_is_accepted() { denoise::clean({}, {}); }
+void an_empty_frame_is_accepted() { EXPECT(denoise::clean({}, {}).empty()); }
+
+void settings_out_of_range_throw() {
+  const Buffers wall = grainy_wall(8, 8);
+  std::vector<float> output(wall.color.size());
+  std::vector<denoise::Settings> bad(6, denoise::default_settings());
+  bad[0].passes = -1;
+  bad[1].passes = 17;
+  bad[2].tile_size = 0;
+  bad[3].target_noise = NAN;
+  bad[4].dark_level = 0;
+  bad[5].dark_level = NAN;
+  for (const denoise::Settings &settings : bad) {
+    EXPECT(thrown<std::runtime_error>([&] { denoise::clean(wall.frame(), output, settings); }) != "");
+  }
+}
 
 }  // namespace
 
@@ -94,5 +110,6 @@ int main() {
   zero_variance_keeps_every_bit();
   mistakes_throw_and_write_nothing();
   an_empty_frame_is_accepted();
+  settings_out_of_range_throw();
   std::puts("The C++ tests passed.");
 }
