@@ -1,13 +1,15 @@
 // Tests what only the built library shows, through the header that a renderer would use.
 #include <algorithm>
 #include <bit>
+#include <chrono>
 #include <cmath>
 #include <cstdio>
 #include <cstdlib>
 #include <cstring>
 #include <random>
+#include <thread>
 
-#include "buffers.hpp"
+#include "room.hpp"
 
 #define EXPECT(condition)                                               \
   do {                                                                  \
@@ -104,6 +106,51 @@ void settings_out_of_range_throw() {
   }
 }
 
+// The root mean square difference, after each value is squeezed into 0 to 1 as a screen would.
+double difference(std::span<const float> a, std::span<const float> b) {
+  double total = 0;
+  for (std::size_t i = 0; i < a.size(); i++) total += std::pow(a[i] / (1 + a[i]) - b[i] / (1 + b[i]), 2);
+  return std::sqrt(total / a.size());
+}
+
+void a_cleaned_preview_is_closer_to_a_long_render() {
+  const int width = 128, height = 72;
+  room::Renderer quick(width, height, 1), slow(width, height, 2);
+  quick.sample(0, 0, width, height, 8);
+  slow.sample(0, 0, width, height, 512);
+
+  const double before = difference(quick.buffers.color, slow.buffers.color);
+  const double after = difference(cleaned(quick.buffers), slow.buffers.color);
+  std::printf("The room's error falls from %.4f to %.4f.\n", before, after);
+  EXPECT(after < 0.6 * before);
+}
+
+void threads_do_not_change_the_picture() {
+  room::Renderer renderer(333, 187, 1);
+  renderer.sample(0, 0, 333, 187, 2);
+  denoise_limit_threads(1);
+  const std::vector<float> alone = cleaned(renderer.buffers);
+  denoise_limit_threads(64);
+
+  std::vector<std::vector<float>> pictures(4);
+  std::vector<std::thread> callers;
+  for (auto &picture : pictures) callers.emplace_back([&] { picture = cleaned(renderer.buffers); });
+  for (auto &caller : callers) caller.join();
+  for (const auto &picture : pictures) EXPECT(same_bits(picture, alone));
+}
+
+void a_large_frame_is_cleaned(int width, int height) {
+  const Buffers wall = grainy_wall(width, height);
+  std::vector<float> output(wall.color.size());
+  const auto start = std::chrono::steady_clock::now();
+  const std::vector<denoise::Tile> tiles = denoise::clean(wall.frame(), output);
+  const std::chrono::duration<double, std::milli> time = std::chrono::steady_clock::now() - start;
+  std::printf("%d by %d took %.0f ms.\n", width, height, time.count());
+
+  EXPECT(tiles.empty());
+  EXPECT(std::ranges::all_of(output, [](float value) { return std::abs(value - 0.25f) < 0.025f; }));
+}
+
 }  // namespace
 
 int main() {
@@ -111,5 +158,9 @@ int main() {
   mistakes_throw_and_write_nothing();
   an_empty_frame_is_accepted();
   settings_out_of_range_throw();
+  a_cleaned_preview_is_closer_to_a_long_render();
+  threads_do_not_change_the_picture();
+  a_large_frame_is_cleaned(1920, 1080);
+  a_large_frame_is_cleaned(3840, 2160);
   std::puts("The C++ tests passed.");
 }
