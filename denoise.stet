@@ -27,6 +27,20 @@ export fn default_settings() -> Settings { Settings {} }
 // overlap any of its buffers. Returns the tiles that need more samples, noisiest first.
 export fn clean(frame: Frame, edit output: [F32], settings: Settings) -> List<Tile>
     fails WrongSize {
+  claim succeeds == (frame.is_whole() and old output.size == frame.color.size)
+  claim if fails { identical(output, old output) }
+
+  // A pixel with zero variance keeps its color.
+  claim if succeeds {
+    every i, channel in frame.color {
+      if frame.variance[i / 3] == 0.0 { identical(output[i], channel) }
+    }
+  }
+
+  claim if succeeds {
+    every i in 1..result.size { result[i - 1].noise >= result[i].noise }
+  }
+
   if frame.misfit(output.size) is some(buffer) { fail WrongSize { buffer } }
 
   guides = Guides(frame)

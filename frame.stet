@@ -74,6 +74,23 @@ const max_variance: F32 = 1e24
 
 // Whether every buffer has a usable value for this pixel. Each test here is false for a NaN.
 pub inline fn Frame.is_valid(self, pixel: Int) -> Bool {
+  claim if result {
+    every i in 3 * pixel..3 * pixel + 3 {
+      @color[i].is_finite() and @albedo[i].is_finite() and @normal[i].is_finite()
+    }
+  }
+
+  claim if result { @variance[pixel].is_finite() and not @depth[pixel].is_nan() }
+
+  // Nothing that a real scene has is refused, from black up to the sun's disk.
+  spec is_ordinary = @is_whole()
+    and 0 <= pixel < @depth.size
+    and every i in 3 * pixel..3 * pixel + 3 {
+      0.0 <= @color[i] <= 1e10 and 0.0 <= @albedo[i] <= 1.0 and -1.0 <= @normal[i] <= 1.0
+    }
+
+  claim if is_ordinary and 0.0 <= @variance[pixel] <= 1e20 and @depth[pixel] >= 0.0 { result }
+
   is_valid_color(@color_at(pixel))
     and is_valid_color(@albedo_at(pixel))
     and 0.0 <= @variance[pixel] <= max_variance

@@ -65,6 +65,14 @@ pub type Guides {
     slope_y.size == object.size
 
 pub fn Guides.new(frame: Frame) -> Guides {
+  proved require frame.is_whole()
+
+  claim result.size() == frame.object.size
+  claim every pixel, object in frame.object {
+    result.at(pixel).object == object
+      and (result.at(pixel).kind == invalid) == not frame.is_valid(pixel)
+  }
+
   size = frame.object.size
   kind = parallel.filled_by(size, pixel => kind_of(frame, pixel))
   nearness = parallel.filled_by(size, pixel => nearness_of(frame.depth[pixel]))

@@ -104,6 +104,11 @@ pub fn separate(frame: Frame) -> Lighting {
 }
 
 inline fn light_of(frame: Frame, pixel: Int) -> Light {
+  claim if not frame.is_valid(pixel) { result.color == black and result.variance == 0.0 }
+  claim if frame.is_valid(pixel) {
+    identical(result.color, frame.color_at(pixel) / floored(frame.albedo_at(pixel)))
+  }
+
   if not frame.is_valid(pixel) { return Light { color: black, variance: 0.0 } }
 
   albedo = floored(frame.albedo_at(pixel))

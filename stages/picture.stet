@@ -7,6 +7,12 @@ import ./lighting { Lighting, band_size, black, floored }
 
 // Writes every pixel's red, green and blue to `output`.
 pub fn write(frame: Frame, guides: Guides, lighting: Lighting, edit output: [F32]) {
+  proved require frame.is_whole() and output.size == frame.color.size
+
+  claim every i, channel in frame.color {
+    if frame.variance[i / 3] == 0.0 { identical(output[i], channel) }
+  }
+
   output.parallel_chunks(3 * band_size, (start, edit band) => {
     for i in 0..band.size / 3 {
       color = color_at(frame, guides, lighting, start / 3 + i)

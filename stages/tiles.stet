@@ -21,6 +21,12 @@ pub data Tile {
 
 // Returns the tiles that need more samples, noisiest first. Ties stay in the order that they had.
 pub fn worst_first(tiles: [Tile], target_noise: Noise) -> List<Tile> {
+  claim is_permutation(
+    result,
+    tiles.filter(tile => tile.noise > target_noise or tile.invalid_pixels > 0),
+  )
+  claim every i in 1..result.size { result[i - 1].noise >= result[i].noise }
+
   var listed = tiles.filter(tile => tile.noise > target_noise or tile.invalid_pixels > 0)
   listed.sort_with((a, b) => a.noise > b.noise)
   listed

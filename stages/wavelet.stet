@@ -3,7 +3,7 @@
 
 import hint
 import shading { Rgb }
-import ./guides { Guides, Surface }
+import ./guides { Guides, Surface, invalid }
 import ./lighting { Light, Lighting, Run, black, luminance, run_size }
 
 // The last pass spaces its pixels up to 32,768 apart, which is wider than any render.
@@ -114,6 +114,19 @@ const max_deviations: F32 = 6.0
 
 // Returns how much of `other`'s light this pixel takes, from 0 to 1.
 inline fn Sample.trust(self, other: Sample, dx: F32, dy: F32) -> F32 {
+  claim if other.surface.object != @surface.object or other.surface.kind == invalid {
+    result == 0.0
+  }
+
+  // A neighbor on the same surface and in the same light is trusted in full.
+  spec is_alike = @surface.can_share(other.surface)
+    and @surface.mismatch(other.surface, dx, dy) == 0.0
+    and luminance(other.light.color) - luminance(@light.color) == 0.0
+
+  claim if is_alike and 0.0 <= @light.variance <= 1e30 and 0.0 <= other.light.variance <= 1e30 {
+    result == 1.0
+  }
+
   contrast = luminance(other.light.color) - luminance(@light.color)
   allowed = (@light.variance + other.light.variance) * (max_deviations * max_deviations) + 1e-30
   agreement = 1.0 - @surface.mismatch(other.surface, dx, dy) - contrast * contrast * (1.0 / allowed)
