@@ -125,6 +125,26 @@ void a_cleaned_preview_is_closer_to_a_long_render() {
   EXPECT(after < 0.6 * before);
 }
 
+void an_object_ignores_the_rest_of_the_room() {
+  room::Renderer renderer(160, 90, 1);
+  renderer.sample(0, 0, 160, 90, 4);
+  const std::vector<float> before = cleaned(renderer.buffers);
+
+  for (const float other : {0.0f, 1e9f, NAN}) {
+    Buffers changed = renderer.buffers;
+    for (std::size_t pixel = 0; pixel < changed.pixels(); pixel++) {
+      if (changed.object[pixel] == room::plaster) continue;
+      std::fill_n(&changed.color[3 * pixel], 3, other);
+      changed.depth[pixel] = changed.variance[pixel] = changed.normal[3 * pixel] = other;
+    }
+
+    const std::vector<float> after = cleaned(changed);
+    for (std::size_t pixel = 0; pixel < changed.pixels(); pixel++) {
+      if (changed.object[pixel] == room::plaster) EXPECT(same_bits({&before[3 * pixel], 3}, {&after[3 * pixel], 3}));
+    }
+  }
+}
+
 void threads_do_not_change_the_picture() {
   room::Renderer renderer(333, 187, 1);
   renderer.sample(0, 0, 333, 187, 2);
@@ -159,6 +179,7 @@ int main() {
   an_empty_frame_is_accepted();
   settings_out_of_range_throw();
   a_cleaned_preview_is_closer_to_a_long_render();
+  an_object_ignores_the_rest_of_the_room();
   threads_do_not_change_the_picture();
   a_large_frame_is_cleaned(1920, 1080);
   a_large_frame_is_cleaned(3840, 2160);
