@@ -6,12 +6,13 @@ stet build --lib c denoise.stet -o dist/c
 cc -O2 -c dist/c/denoise_try.c -o dist/c/denoise_try.o
 
 build() {
-  c++ -std=c++20 -O2 -Wall -Wextra -Werror -isystem dist/c "hosts/cpp/$1.cpp" \
+  c++ -std=c++20 "$2" -Wall -Wextra -Werror -isystem dist/c "hosts/cpp/$1.cpp" \
     dist/c/denoise_try.o dist/c/libdenoise.a -pthread -o "dist/$1"
 }
 
-build tests
+build tests -O2
 dist/tests
 
-build preview
+build preview -O0  # The header has to link in a debug build too.
+build preview -O2
 dist/preview dist

@@ -68,7 +68,8 @@ inline std::vector<Tile> clean(const Frame &frame, std::span<float> output,
 
   // The heap owns all that the call allocates, and is freed however this function ends.
   denoise_Heap heap{};
-  const std::unique_ptr<denoise_Heap, void (*)(denoise_Heap *)> owner(&heap, denoise_free_heap);
+  const auto release = [](denoise_Heap *used) { denoise_free_heap(used); };
+  const std::unique_ptr<denoise_Heap, decltype(release)> owner(&heap, release);
 
   denoise_TileListOrWrongSize result;
   const denoise_TryStatus status =
