@@ -1,7 +1,6 @@
 // Smooths the lighting with an edge-avoiding "a trous" wavelet filter. Each pass blends 5 by 5
 // pixels, and each spaces them twice as far apart as the one before.
 
-import hint
 import shading { Rgb }
 import ./guides { Guides, Surface, invalid }
 import ./lighting { Light, Lighting, Run, black, luminance, run_size }
@@ -78,7 +77,6 @@ simd fn smooth_run(lighting: Lighting, guides: Guides, start: Size, step: Step) 
 }
 
 fn plain_run(lighting: Lighting, guides: Guides, start: Size, step: Step) -> Run {
-  hint.no_inline()
   Run.of(start, lighting.size(), pixel => smooth_pixel(lighting, guides, pixel, step))
 }
 
