@@ -17,3 +17,20 @@
 4. Every tile that needs more samples is listed, once, and the noisiest come first.
 5. Grain is removed, but textures, creases and steps in depth stay sharp.
 6. A call that's refused leaves the output as it was.
+
+## Other rules that a user would notice
+- A pixel is invalid if its color, albedo, variance or depth is negative or NaN, or its normal isn't
+  finite. So is one whose color or albedo is over 1e12, or whose variance is over 1e24, since the
+  filter's floats could overflow.
+- An invalid pixel is filled in from the valid pixels of its object that touch it, and is black if
+  there are none. It counts as 100% noise in its tile.
+- A pixel with zero variance still gives light to its neighbors, if it's valid.
+- A firefly is a pixel whose lighting is over 8 times that of every neighbor that it may share light
+  with. It's dimmed to that, but by no more than 3 standard deviations. The light that's removed
+  counts toward its tile's noise, so a room that's lit by rare samples is too dark until it gets more.
+- Two pixels don't blend if one is 2% of the depth off the other's plane, their normals are 29 degrees
+  apart, or their lighting differs by 6 standard deviations. Less of each adds up.
+- A surface whose albedo is under 0.001 in some channels only blends with others that are dark in the
+  same ones.
+- Tiles with equal noise are listed row by row. Those at the right and bottom edges are cut to fit.
+- A frame with no pixels is accepted, and has no tiles.
