@@ -16,3 +16,6 @@ dist/tests
 build preview -O0  # The header has to link in a debug build too.
 build preview -O2
 dist/preview dist
+
+build benchmark -O2
+dist/benchmark 320 180

@@ -6,6 +6,7 @@
 #include <cmath>
 #include <numbers>
 #include <random>
+#include <vector>
 
 #include "buffers.hpp"
 
@@ -26,9 +27,19 @@ struct Vec {
 
 enum Object : std::uint32_t { sky, tiles, plaster, bricks, column, bench, ball, lamp };
 
-struct Box { Vec low, high; Object object; };
-struct Sphere { Vec center; float radius; Object object; };
-struct Hit { float distance = INFINITY; Vec normal{}; Object object = sky; };
+// Each piece of furniture has a number of its own, and is made of the same stuff as its `object`.
+struct Box { Vec low, high; Object object; std::uint32_t piece = 0; };
+struct Sphere { Vec center; float radius; Object object; std::uint32_t piece = 0; };
+struct Hit { float distance = INFINITY; Vec normal{}; Object object = sky; std::uint32_t piece = 0; };
+
+// Pieces that a ray only has to be tried against if it passes through their bounds.
+struct Group { Vec low, high; std::vector<Box> boxes; std::vector<Sphere> spheres; };
+
+struct Layout {
+  Vec eye{0.4f, 1.4f, 0};
+  float turn = 0;  // To the left, in radians.
+  std::vector<Group> furniture;
+};
 
 inline constexpr Box boxes[] = {
     {{-3.2f, -1, -1}, {4, 0, 8}, tiles},
@@ -48,28 +59,33 @@ inline constexpr Box boxes[] = {
 inline constexpr Sphere spheres[] = {{{0.2f, 0.45f, 4.6f}, 0.45f, ball}, {{2.3f, 2.2f, 6}, 0.07f, lamp}};
 inline constexpr Vec sky_light{2.4f, 3, 4}, sun_light{2.4f, 2.1f, 1.6f}, lamp_light{90, 65, 35};
 
-inline Hit trace(Vec from, Vec way) {
-  Hit hit;
+// Where a ray is inside a box. If it begins there, it has no face to enter by.
+struct Crossing { float enter, leave; int face; };
+
+inline Crossing cross(Vec low, Vec high, Vec from, Vec way, float limit) {
+  Crossing crossing{0, limit, -1};
+  for (int axis = 0; axis < 3; axis++) {
+    const float a = (low[axis] - from[axis]) / way[axis], b = (high[axis] - from[axis]) / way[axis];
+    if (std::min(a, b) > crossing.enter) crossing.enter = std::min(a, b), crossing.face = axis;
+    crossing.leave = std::min(crossing.leave, std::max(a, b));
+  }
+  return crossing;
+}
+
+inline void find_nearer(std::span<const Box> boxes, std::span<const Sphere> spheres, Vec from, Vec way, Hit &hit) {
   for (const Box &box : boxes) {
-    float enter = 0, leave = hit.distance;
-    int face = -1;
-    for (int axis = 0; axis < 3; axis++) {
-      const float a = (box.low[axis] - from[axis]) / way[axis], b = (box.high[axis] - from[axis]) / way[axis];
-      if (std::min(a, b) > enter) enter = std::min(a, b), face = axis;
-      leave = std::min(leave, std::max(a, b));
-    }
+    const auto [enter, leave, face] = cross(box.low, box.high, from, way, hit.distance);
     if (face < 0 || enter >= leave) continue;
     const Vec along{float(face == 0), float(face == 1), float(face == 2)};
-    hit = {enter, along * (way[face] > 0 ? -1 : 1), box.object};
+    hit = {enter, along * (way[face] > 0 ? -1 : 1), box.object, box.piece};
   }
   for (const Sphere &sphere : spheres) {
     const Vec to = sphere.center - from;
     const float middle = to.dot(way), reach = middle * middle - to.dot(to) + sphere.radius * sphere.radius;
     if (reach < 0) continue;
     const float distance = middle - std::sqrt(reach);
-    if (distance > 0 && distance < hit.distance) hit = {distance, (way * distance - to).unit(), sphere.object};
+    if (distance > 0 && distance < hit.distance) hit = {distance, (way * distance - to).unit(), sphere.object, sphere.piece};
   }
-  return hit;
 }
 
 inline Vec albedo_of(Object object, Vec at) {
@@ -92,11 +108,15 @@ class Renderer {
  public:
   Buffers buffers;
 
-  Renderer(int width, int height, unsigned seed) : buffers(width, height), totals(buffers.pixels()), random(seed) {}
+  Renderer(int width, int height, unsigned seed, Layout layout = {})
+      : buffers(width, height), layout(std::move(layout)), seed(seed), totals(buffers.pixels()) {}
 
-  // Adds `count` samples to each pixel of a rectangle. A variance takes at least two.
+  // Adds `count` samples to each pixel of a rectangle. A variance takes at least two. Several threads
+  // may sample different pixels at once.
   void sample(int left, int top, int width, int height, int count) {
     for (int y = top; y < top + height; y++) {
+      std::seed_seq seeds{int(seed), left, y, totals[std::size_t(y) * buffers.width + left].count};
+      random.seed(seeds);
       for (int x = left; x < left + width; x++) sample_pixel(x, y, count);
     }
   }
@@ -104,9 +124,20 @@ class Renderer {
  private:
   struct Total { Vec color, albedo; double luminance = 0, squares = 0; int count = 0; };
 
-  static constexpr Vec eye{0.4f, 1.4f, 0};
+  Layout layout;
+  unsigned seed;
   std::vector<Total> totals;
-  std::minstd_rand random;
+  static inline thread_local std::minstd_rand random;
+
+  Hit trace(Vec from, Vec way) const {
+    Hit hit;
+    find_nearer(boxes, spheres, from, way, hit);
+    for (const Group &group : layout.furniture) {
+      const Crossing bounds = cross(group.low, group.high, from, way, hit.distance);
+      if (bounds.enter < bounds.leave) find_nearer(group.boxes, group.spheres, from, way, hit);
+    }
+    return hit;
+  }
 
   float uniform() { return std::uniform_real_distribution<float>()(random); }
 
@@ -116,7 +147,9 @@ class Renderer {
   }
 
   Vec way_through(float x, float y) const {
-    return Vec{(x - buffers.width / 2.0f) / buffers.height - 0.08f, 0.46f - y / buffers.height, 1.05f}.unit();
+    const Vec way = Vec{(x - buffers.width / 2.0f) / buffers.height - 0.08f, 0.46f - y / buffers.height, 1.05f}.unit();
+    const float cos = std::cos(layout.turn), sin = std::sin(layout.turn);
+    return {way.x * cos - way.z * sin, way.y, way.x * sin + way.z * cos};
   }
 
   // Sends one ray toward the sun, and one toward a point of the window.
@@ -140,6 +173,7 @@ class Renderer {
 
   void sample_pixel(int x, int y, int count) {
     const std::size_t pixel = std::size_t(y) * buffers.width + x;
+    const Vec eye = layout.eye;
     Total &total = totals[pixel];
     for (int i = 0; i < count; i++) {
       const Vec way = way_through(x + uniform(), y + uniform()), color = radiance(eye, way, 0);
@@ -159,7 +193,7 @@ class Renderer {
       buffers.normal[3 * pixel + i] = center.normal[i];
     }
     buffers.depth[pixel] = center.distance;
-    buffers.object[pixel] = center.object;
+    buffers.object[pixel] = center.piece ? center.piece : center.object;
     buffers.variance[pixel] = std::max(0.0, total.squares - total.luminance * total.luminance / n) / (n - 1) / n;
   }
 };
