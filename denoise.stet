@@ -1,12 +1,9 @@
 // Removes the grain from a rendered picture, guided by the renderer's other buffers.
 
 import ./frame { Frame, WrongSize }
-import ./stages/fireflies
-import ./stages/guides { Guides }
-import ./stages/lighting { Lighting, separate }
-import ./stages/picture
-import ./stages/tiles { Cleaned, Tile }
-import ./stages/wavelet
+import ./plain/pipeline as plain
+import ./plain/wavelet
+import ./tiles { Tile }
 
 pub data Settings {
   // The number of smoothing passes. Five reach 62 pixels each way, and each one more doubles that.
@@ -41,14 +38,5 @@ export fn clean(frame: Frame, edit output: [F32], settings: Settings) -> List<Ti
     every i in 1..result.size { result[i - 1].noise >= result[i].noise }
   }
 
-  if frame.misfit(output.size) is some(buffer) { fail WrongSize { buffer } }
-
-  guides = Guides(frame)
-  var lighting = separate(frame), spare = Lighting(guides.size())
-  kept = fireflies.tame(edit lighting, edit spare, guides)
-  wavelet.smooth(edit lighting, edit spare, guides, settings.passes)
-  picture.write(frame, guides, lighting, edit output)
-
-  measured = Cleaned { frame, lighting, kept }.tiles(settings.tile_size, settings.dark_level)
-  tiles.worst_first(measured, settings.target_noise)
+  plain.clean(frame, edit output, settings)
 }

@@ -4,7 +4,7 @@ import random
 import shading { Rgb }
 import vectors { Vec3 }
 import ./frame { Frame, rgb_at }
-import ./stages/lighting { luminance }
+import ./plain/lighting { luminance }
 
 // The default is a noisy pixel of a white wall that faces the camera.
 pub data Pixel {

@@ -1,0 +1,38 @@
+// The method, written plainly: each stage goes over the whole picture before the next begins.
+
+import ../denoise { Settings }
+import ../frame { Frame, WrongSize }
+import ../tiles { Tile }
+import ./fireflies
+import ./guides { Guides }
+import ./lighting { Lighting, separate }
+import ./noise { Cleaned }
+import ./picture
+import ./wavelet
+
+pub fn clean(frame: Frame, edit output: [F32], settings: Settings) -> List<Tile> fails WrongSize {
+  claim succeeds == (frame.is_whole() and old output.size == frame.color.size)
+  claim if fails { identical(output, old output) }
+
+  // A pixel with zero variance keeps its color.
+  claim if succeeds {
+    every i, channel in frame.color {
+      if frame.variance[i / 3] == 0.0 { identical(output[i], channel) }
+    }
+  }
+
+  claim if succeeds {
+    every i in 1..result.size { result[i - 1].noise >= result[i].noise }
+  }
+
+  if frame.misfit(output.size) is some(buffer) { fail WrongSize { buffer } }
+
+  guides = Guides(frame)
+  var lighting = separate(frame), spare = Lighting(guides.size())
+  kept = fireflies.tame(edit lighting, edit spare, guides)
+  wavelet.smooth(edit lighting, edit spare, guides, settings.passes)
+  picture.write(frame, guides, lighting, edit output)
+
+  measured = Cleaned { frame, lighting, kept }.tiles(settings.tile_size, settings.dark_level)
+  tiles.worst_first(measured, settings.target_noise)
+}
