@@ -56,6 +56,30 @@ pub spec fn Frame.is_whole(self) -> Bool {
     and @normal.size == 3 * pixels
 }
 
+pub inline fn Frame.is_one_row(self) -> Bool {
+  @depth.size == @width
+    and @object.size == @width
+    and @variance.size == @width
+    and @color.size == 3 * @width
+    and @albedo.size == 3 * @width
+    and @normal.size == 3 * @width
+}
+
+// Returns `width` pixels, from the pixel `start` on, as a frame of one row.
+pub fn Frame.part(self, start: Size, width: Size) -> Frame {
+  end = start + width
+  Frame {
+    width,
+    height: 1,
+    color: @color[3 * start..3 * end],
+    albedo: @albedo[3 * start..3 * end],
+    depth: @depth[start..end],
+    normal: @normal[3 * start..3 * end],
+    object: @object[start..end],
+    variance: @variance[start..end],
+  }
+}
+
 pub inline fn Frame.color_at(self, pixel: Int) -> Rgb { rgb_at(@color, pixel) }
 pub inline fn Frame.albedo_at(self, pixel: Int) -> Rgb { rgb_at(@albedo, pixel) }
 
@@ -69,8 +93,8 @@ pub inline fn rgb_at(values: [F32], pixel: Int) -> Rgb {
 
 // The filter squares a color after dividing it by the albedo. Anything much larger than these could
 // overflow there, and the infinity would spread.
-const max_channel: F32 = 1e12
-const max_variance: F32 = 1e24
+pub const max_channel: F32 = 1e12
+pub const max_variance: F32 = 1e24
 
 // Whether every buffer has a usable value for this pixel. Each test here is false for a NaN.
 pub inline fn Frame.is_valid(self, pixel: Int) -> Bool {

@@ -1,0 +1,28 @@
+import random
+import ../plain/guides as plain_guides { Guides }
+import ../plain/lighting { separate }
+import ../scenes { Scene, any_pixel }
+import ./rows { stride_for }
+
+test "a row is read as the plain version reads it, between invalid pixels" (seed: u32, size: u8) {
+  var rng = random.new(seed), guides = GuideRow {}, lights = LightRow {}
+  width = 1 + size % 70
+  scene = Scene(width, 1, (_, _) => any_pixel(edit rng))
+  stride = stride_for(width)
+  read_row(scene.frame(), stride, edit guides, edit lights)
+
+  (plain_lighting, plain_surfaces) = (separate(scene.frame()), Guides(scene.frame()))
+  for place in 0..stride {
+    (start, lane, x) = (place / run_size * run_size, place % run_size, place - run_size)
+    (light, surface) = (lights.at(stride, start), guides.at(stride, start))
+    if 0 <= x < width and scene.frame().is_valid(x) {
+      expect surface.kind[lane] == 8 + u32(plain_surfaces.at(x).kind)
+      expect surface.nearness.lanes[lane] == plain_surfaces.at(x).nearness
+      expect light.color.green.lanes[lane] == plain_lighting.at(x).color.g
+      expect light.variance.lanes[lane] == plain_lighting.at(x).variance
+    } else {
+      expect surface.kind[lane] == invalid
+      expect light.luminance.lanes[lane] == 0.0 and light.variance.lanes[lane] == 0.0
+    }
+  }
+}

@@ -1,0 +1,98 @@
+// What the stages know about one row of pixels.
+//
+// A row's list has a *plane* for each number, one after another, so that a run is a single load.
+// Each plane has a run of zeros before the first pixel and after the last. Zeros stand for an
+// invalid pixel, which gives no light, so no stage has to test for the picture's edges.
+
+import ./runs { Colors, Floats, Labels, load_labels, run_size, store_labels }
+
+// The size of a plane. A pixel's *place* in it is `run_size` more than its column.
+pub type Stride = Int where 3 * run_size <= it <= (1 << 56) + 3 * run_size
+
+pub fn stride_for(width: Size) -> Stride {
+  require width > 0
+
+  width.round_up(run_size) + 2 * run_size
+}
+
+// A run's light, the variance of its luminance, and that luminance.
+pub data Lights { color: Colors, variance: Floats, luminance: Floats }
+
+pub inline fn Lights.new(color: Colors, variance: Floats) -> Lights {
+  Lights { color, variance, luminance: color.luminance() }
+}
+
+pub data LightRow { planes: List<F32> = [] }
+
+pub inline fn LightRow.fits(self, stride: Stride) -> Bool { @planes.size == 5 * stride }
+pub inline fn LightRow.prepare(edit self, stride: Stride) { @planes.grow_to(5 * stride, 0.0) }
+
+pub inline fn LightRow.at(self, stride: Stride, place: Int) -> Lights {
+  Lights {
+    color: Colors {
+      red: Floats.load(@planes, place),
+      green: Floats.load(@planes, stride + place),
+      blue: Floats.load(@planes, 2 * stride + place),
+    },
+    variance: Floats.load(@planes, 3 * stride + place),
+    luminance: Floats.load(@planes, 4 * stride + place),
+  }
+}
+
+pub inline fn LightRow.set(edit self, stride: Stride, place: Int, lights: Lights) {
+  lights.color.red.store(edit @planes, place)
+  lights.color.green.store(edit @planes, stride + place)
+  lights.color.blue.store(edit @planes, 2 * stride + place)
+  lights.variance.store(edit @planes, 3 * stride + place)
+  lights.luminance.store(edit @planes, 4 * stride + place)
+}
+
+// What the guides say about a run.
+pub data Surfaces {
+  object: Labels,
+  // Either `invalid`, or 8 plus a bit for each channel whose albedo is too dark.
+  kind: Labels,
+  // One over the depth.
+  nearness: Floats,
+  normal_x: Floats,
+  normal_y: Floats,
+  normal_z: Floats,
+}
+
+pub const invalid: u32 = 0
+
+// Whether light may pass between two pixels. That's also true of two invalid ones, which have none.
+pub inline fn Surfaces.can_share(self, other: Surfaces, lane: Int) -> Bool {
+  (@object[lane] == other.object[lane]) & (@kind[lane] == other.kind[lane])
+}
+
+pub data GuideRow { labels: List<u32> = [], planes: List<F32> = [] }
+
+pub inline fn GuideRow.fits(self, stride: Stride) -> Bool {
+  @labels.size == 2 * stride and @planes.size == 4 * stride
+}
+
+pub inline fn GuideRow.prepare(edit self, stride: Stride) {
+  @labels.grow_to(2 * stride, invalid)
+  @planes.grow_to(4 * stride, 0.0)
+}
+
+pub inline fn GuideRow.at(self, stride: Stride, place: Int) -> Surfaces {
+  Surfaces {
+    object: load_labels(@labels, place),
+    kind: load_labels(@labels, stride + place),
+    nearness: Floats.load(@planes, place),
+    normal_x: Floats.load(@planes, stride + place),
+    normal_y: Floats.load(@planes, 2 * stride + place),
+    normal_z: Floats.load(@planes, 3 * stride + place),
+  }
+}
+
+pub inline fn GuideRow.set(edit self, stride: Stride, place: Int, surfaces: Surfaces) {
+  store_labels(surfaces.object, edit @labels, place)
+  store_labels(surfaces.kind, edit @labels, stride + place)
+  surfaces.nearness.store(edit @planes, place)
+  surfaces.normal_x.store(edit @planes, stride + place)
+  surfaces.normal_y.store(edit @planes, 2 * stride + place)
+  surfaces.normal_z.store(edit @planes, 3 * stride + place)
+}
