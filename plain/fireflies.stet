@@ -20,11 +20,11 @@ pub fn tame(edit lighting: Lighting, edit spare: Lighting, guides: Guides) -> Li
 }
 
 // A pixel may be this many times as bright as its brightest neighbor.
-const max_ratio: F32 = 8.0
+pub const max_ratio: F32 = 8.0
 
 // It's dimmed by at most this many standard deviations, so a small highlight that the renderer is
 // sure of stays. One lucky sample makes a deviation as large as the pixel itself.
-const max_deviations: F32 = 3.0
+pub const max_deviations: F32 = 3.0
 
 inline fn share_to_keep(lighting: Lighting, guides: Guides, pixel: Int) -> F32 {
   light = lighting.at(pixel)

@@ -96,3 +96,38 @@ pub inline fn GuideRow.set(edit self, stride: Stride, place: Int, surfaces: Surf
   surfaces.normal_y.store(edit @planes, 2 * stride + place)
   surfaces.normal_z.store(edit @planes, 3 * stride + place)
 }
+
+// What's found by comparing a run with the pixels that touch it.
+pub data Details {
+  // The change in nearness from one pixel to the next.
+  slope_x: Floats,
+  slope_y: Floats,
+  // The share of the light that survived firefly taming.
+  kept: Floats,
+}
+
+pub data DetailRow { planes: List<F32> = [] }
+
+pub inline fn DetailRow.fits(self, stride: Stride) -> Bool { @planes.size == 3 * stride }
+pub inline fn DetailRow.prepare(edit self, stride: Stride) { @planes.grow_to(3 * stride, 0.0) }
+
+pub inline fn DetailRow.at(self, stride: Stride, place: Int) -> Details {
+  Details {
+    slope_x: Floats.load(@planes, place),
+    slope_y: Floats.load(@planes, stride + place),
+    kept: Floats.load(@planes, 2 * stride + place),
+  }
+}
+
+pub inline fn DetailRow.set(edit self, stride: Stride, place: Int, details: Details) {
+  details.slope_x.store(edit @planes, place)
+  details.slope_y.store(edit @planes, stride + place)
+  details.kept.store(edit @planes, 2 * stride + place)
+}
+
+// A row that a stage reads.
+pub data Source { guides: read GuideRow, lights: read LightRow }
+
+pub inline fn Source.fits(self, stride: Stride) -> Bool {
+  @guides.fits(stride) and @lights.fits(stride)
+}

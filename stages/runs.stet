@@ -55,6 +55,11 @@ pub inline fn Floats.only(self, is_kept: fn(Int) -> Bool) -> Floats {
   Floats.of(lane => if is_kept(lane) { @lanes[lane] } else { 0.0 })
 }
 
+// Takes the lanes that pass a test from this run, and the rest from the other.
+pub inline fn Floats.or_else(self, other: Floats, is_kept: fn(Int) -> Bool) -> Floats {
+  Floats.of(lane => if is_kept(lane) { @lanes[lane] } else { other.lanes[lane] })
+}
+
 pub data Colors { red: Floats, green: Floats, blue: Floats }
 pub Colors is vector
 
@@ -70,6 +75,8 @@ pub inline fn Colors.load(values: [F32], at: Int) -> Colors {
 pub inline fn Colors.map(self, f: fn(Floats) -> Floats) -> Colors {
   Colors { red: f(@red), green: f(@green), blue: f(@blue) }
 }
+
+pub inline fn Colors.scaled(self, factor: Floats) -> Colors { @map(channel => channel * factor) }
 
 pub inline fn Colors.times(self, other: Colors) -> Colors {
   Colors { red: @red * other.red, green: @green * other.green, blue: @blue * other.blue }
