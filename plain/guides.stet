@@ -27,10 +27,10 @@ pub inline fn Surface.can_share(self, other: Surface) -> Bool {
 }
 
 // A neighbor gives nothing once it's this share of the depth away from a pixel's plane.
-const max_depth_error: F32 = 0.02
+pub const max_depth_error: F32 = 0.02
 
 // The same for the distance between their normals, which is about 29 degrees.
-const max_normal_distance: F32 = 0.5
+pub const max_normal_distance: F32 = 0.5
 
 // Returns 0 if `other`, which is `dx` and `dy` pixels away, lies in this pixel's plane and faces
 // the same way. At 1 or more, they're different surfaces.

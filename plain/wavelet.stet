@@ -7,8 +7,8 @@ import ./lighting { Light, Lighting, Run, black, luminance, run_size }
 
 // The last pass spaces its pixels up to 32,768 apart, which is wider than any render.
 pub type Passes = Int where 0 <= it <= 16
-const max_step = 1 << 15
-type Step = Int where 1 <= it <= max_step
+pub const max_step = 1 << 15
+pub type Step = Int where 1 <= it <= max_step
 
 // `spare` is working space of the same size.
 pub fn smooth(edit lighting: Lighting, edit spare: Lighting, guides: Guides, passes: Passes) {
@@ -19,7 +19,7 @@ pub fn smooth(edit lighting: Lighting, edit spare: Lighting, guides: Guides, pas
 }
 
 // The cubic B-spline.
-const kernel: [F32; 5] = [0.0625, 0.25, 0.375, 0.25, 0.0625]
+pub const kernel: [F32; 5] = [0.0625, 0.25, 0.375, 0.25, 0.0625]
 
 // The plain version of a pass, which `smooth_run` has to match bit for bit.
 fn smooth_pixel(lighting: Lighting, guides: Guides, pixel: Int, step: Step) -> Light {
@@ -108,7 +108,7 @@ inline fn sample_at(lighting: Lighting, guides: Guides, pixel: Int) -> Sample {
 // difference that noise can't explain is a real one, such as the edge of a shadow. Both pixels'
 // noise counts, since a dim pixel that only went by its own would refuse its bright neighbors, and
 // the whole picture would darken.
-const max_deviations: F32 = 6.0
+pub const max_deviations: F32 = 6.0
 
 // Returns how much of `other`'s light this pixel takes, from 0 to 1.
 inline fn Sample.trust(self, other: Sample, dx: F32, dy: F32) -> F32 {
@@ -155,7 +155,7 @@ inline fn Blend.with_light(self, light: Light, weight: F32) -> Blend {
 // After the first pass, neighbors have some of the same noise, which blending can't remove. If that
 // were ignored, five passes would claim a tenth of the noise that's really left. With this share, a
 // pass over a flat wall leaves 0.24 of the variance, as the kernels' convolution does.
-const shared_noise: F32 = 0.18
+pub const shared_noise: F32 = 0.18
 
 inline fn Blend.mean(self, step: Step) -> Light {
   shared: F32 = if step == 1 { 0.0 } else { shared_noise }
