@@ -12,29 +12,50 @@ pub fn read_row(line: Frame, stride: Stride, edit guides: GuideRow, edit lights:
   lights.prepare(stride)
   read_runs(line, run_size, stride, edit guides, edit lights)
 
-  // The last few pixels are made up to a run with invalid ones, whose variance is negative.
-  left_over = line.width % run_size
-  if left_over == 0 { return }
-
-  rest = line.part(line.width - left_over, left_over)
-  last_run = Frame {
-    width: run_size,
-    height: 1,
-    color: padded<F32, 48>(rest.color, 0.0),
-    albedo: padded<F32, 48>(rest.albedo, 0.0),
-    depth: padded<F32, 16>(rest.depth, 0.0),
-    normal: padded<F32, 48>(rest.normal, 0.0),
-    object: padded<u32, 16>(rest.object, 0),
-    variance: padded<F32, 16>(rest.variance, -1.0),
+  if line.width % run_size != 0 {
+    read_runs(LastRun(line).frame(), stride - 2 * run_size, stride, edit guides, edit lights)
   }
-
-  read_runs(last_run, stride - 2 * run_size, stride, edit guides, edit lights)
 }
 
-pub inline fn padded<T: Plain, size>(values: [T], filler: T) -> [T; size] {
+// The pixels that are left after a row's whole runs, made up to a run with invalid ones.
+pub type LastRun {
+  color: [F32; 3 * run_size],
+  albedo: [F32; 3 * run_size],
+  depth: [F32; run_size],
+  normal: [F32; 3 * run_size],
+  object: [u32; run_size],
+  variance: [F32; run_size],
+}
+
+pub fn LastRun.new(line: Frame) -> LastRun {
+  rest = line.part(line.width - line.width % run_size, line.width % run_size)
+  LastRun {
+    color: padded(rest.color, 0.0),
+    albedo: padded(rest.albedo, 0.0),
+    depth: padded(rest.depth, 0.0),
+    normal: padded(rest.normal, 0.0),
+    object: padded(rest.object, 0),
+    variance: padded(rest.variance, -1.0),
+  }
+}
+
+inline fn padded<T: Plain, size>(values: [T], filler: T) -> [T; size] {
   var whole = [filler; size]
   whole[..values.size].copy_from(values)
   whole
+}
+
+pub fn LastRun.frame(self) -> Frame {
+  Frame {
+    width: run_size,
+    height: 1,
+    color: @color,
+    albedo: @albedo,
+    depth: @depth,
+    normal: @normal,
+    object: @object,
+    variance: @variance,
+  }
 }
 
 // Reads each whole run of `line`, and puts the first at the place `first`.

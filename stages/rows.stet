@@ -4,6 +4,7 @@
 // Each plane has a run of zeros before the first pixel and after the last. Zeros stand for an
 // invalid pixel, which gives no light, so no stage has to test for the picture's edges.
 
+import shading { Rgb }
 import ./runs { Colors, Floats, Labels, load_labels, run_size, store_labels }
 
 // The size of a plane. A pixel's *place* in it is `run_size` more than its column.
@@ -37,6 +38,10 @@ pub inline fn LightRow.at(self, stride: Stride, place: Int) -> Lights {
     variance: Floats.load(@planes, 3 * stride + place),
     luminance: Floats.load(@planes, 4 * stride + place),
   }
+}
+
+pub inline fn LightRow.color_at(self, stride: Stride, place: Int) -> Rgb {
+  Rgb { r: @planes[place], g: @planes[stride + place], b: @planes[2 * stride + place] }
 }
 
 pub inline fn LightRow.set(edit self, stride: Stride, place: Int, lights: Lights) {
@@ -88,6 +93,8 @@ pub inline fn GuideRow.at(self, stride: Stride, place: Int) -> Surfaces {
   }
 }
 
+pub inline fn GuideRow.kind_at(self, stride: Stride, place: Int) -> u32 { @labels[stride + place] }
+
 pub inline fn GuideRow.set(edit self, stride: Stride, place: Int, surfaces: Surfaces) {
   store_labels(surfaces.object, edit @labels, place)
   store_labels(surfaces.kind, edit @labels, stride + place)
@@ -117,6 +124,10 @@ pub inline fn DetailRow.at(self, stride: Stride, place: Int) -> Details {
     slope_y: Floats.load(@planes, stride + place),
     kept: Floats.load(@planes, 2 * stride + place),
   }
+}
+
+pub inline fn DetailRow.kept_at(self, stride: Stride, place: Int) -> F32 {
+  @planes[2 * stride + place]
 }
 
 pub inline fn DetailRow.set(edit self, stride: Stride, place: Int, details: Details) {

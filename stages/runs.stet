@@ -72,6 +72,14 @@ pub inline fn Colors.load(values: [F32], at: Int) -> Colors {
   }
 }
 
+pub inline fn Colors.store(self, edit values: [F32], at: Int) {
+  for lane in 0..run_size {
+    values[3 * at + 3 * lane] = @red.lanes[lane]
+    values[3 * at + 3 * lane + 1] = @green.lanes[lane]
+    values[3 * at + 3 * lane + 2] = @blue.lanes[lane]
+  }
+}
+
 pub inline fn Colors.map(self, f: fn(Floats) -> Floats) -> Colors {
   Colors { red: f(@red), green: f(@green), blue: f(@blue) }
 }

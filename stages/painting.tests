@@ -1,0 +1,44 @@
+import random
+import ../plain/guides as plain_guides { Guides }
+import ../plain/picture as plain_picture
+import ../scenes { Scene, any_pixel }
+import ./reading { read_row }
+import ./rows { GuideRow, LightRow, stride_for }
+
+test "any part of a row is painted as the plain version paints it" (seed: u32, size: u8) {
+  var rng = random.new(seed)
+  width = 1 + size % 70
+  scene = Scene(width, 3, (_, _) => any_pixel(edit rng))
+  (frame, stride, left) = (scene.frame(), stride_for(width), rng.below(width))
+
+  var guides = List.filled(3, GuideRow {}), lights = List.filled(3, LightRow {})
+  for y in 0..3 {
+    read_row(frame.part(y * width, width), stride, edit guides[y], edit lights[y])
+  }
+
+  sources = List.filled_by(3, y => Source { guides: guides[y], lights: lights[y] })
+  details = DetailRow { planes: List.filled(3 * stride, 1.0) }
+  var output = List.filled(3 * (width - left), F32(0)), noise = NoiseRow {}
+  Painter {
+    frame,
+    y: 1,
+    left,
+    first: run_size + left,
+    stride,
+    above: sources[0],
+    row: sources[1],
+    below: sources[2],
+    details,
+    dark_level: 0.01,
+  }.paint(edit output, edit noise)
+
+  var expected = List.filled(scene.color.size, F32(0))
+  plain_picture.write(frame, Guides(frame), plain_lighting.separate(frame), edit expected)
+  for i, value in output {
+    expect value.bits() == expected[3 * (width + left) + i].bits()
+  }
+
+  columns = List.filled_by(width - left, x => x)
+  expect noise.flaws.map(flaw => flaw.x)
+    == columns.filter(x => not frame.is_valid(width + left + x))
+}
