@@ -3,6 +3,8 @@
 import ./frame { Frame, WrongSize }
 import ./plain/pipeline as plain
 import ./plain/wavelet
+import ./stages/measuring { Tally }
+import ./stages/strip { Division, clean_strips }
 import ./tiles { Tile }
 
 pub data Settings {
@@ -24,19 +26,35 @@ export fn default_settings() -> Settings { Settings {} }
 // overlap any of its buffers. Returns the tiles that need more samples, noisiest first.
 export fn clean(frame: Frame, edit output: [F32], settings: Settings) -> List<Tile>
     fails WrongSize {
-  claim succeeds == (frame.is_whole() and old output.size == frame.color.size)
-  claim if fails { identical(output, old output) }
+  tested claim succeeds == (frame.is_whole() and old output.size == frame.color.size)
+  tested claim if fails { identical(output, old output) }
 
   // A pixel with zero variance keeps its color.
-  claim if succeeds {
+  tested claim if succeeds {
     every i, channel in frame.color {
       if frame.variance[i / 3] == 0.0 { identical(output[i], channel) }
     }
   }
 
-  claim if succeeds {
+  tested claim if succeeds {
     every i in 1..result.size { result[i - 1].noise >= result[i].noise }
   }
 
-  plain.clean(frame, edit output, settings)
+  clean_divided(frame, edit output, settings, Division {})
+}
+
+fn clean_divided(
+  frame: Frame,
+  edit output: [F32],
+  settings: Settings,
+  division: Division,
+) -> List<Tile> fails WrongSize {
+  tested claim same as plain.clean
+
+  if frame.misfit(output.size) is some(buffer) { fail WrongSize { buffer } }
+  if output.is_empty() { return [] }
+
+  var tally = Tally(frame.width, frame.height, settings.tile_size)
+  clean_strips(frame, edit output, edit tally, settings, division)
+  tiles.worst_first(tally.tiles(), settings.target_noise)
 }

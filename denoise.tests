@@ -3,7 +3,7 @@ import shading { Rgb }
 import vectors { Vec3 }
 import ./frame { Buffer, rgb_at }
 import ./scenes {
-  Pixel, Scene, any_pixel, any_scene, channels, grainy, gray, invalid_pixels, is_close,
+  Pixel, Scene, any_pixel, any_room, any_scene, channels, grainy, gray, invalid_pixels, is_close,
 }
 
 fn cleaned(scene: Scene) -> List<F32> {
@@ -258,4 +258,20 @@ test "the largest variance beside the largest albedo doesn't overflow a tile's n
   pixels = [Pixel { variance: 1e24 }, Pixel { albedo: gray(1e12) }]
   found = listed(Scene(2, 1, (x, _) => pixels[x]), Settings {})
   expect found.size == 1 and found[0].noise.is_finite()
+}
+
+test "any division of any frame gives the plain version's answers, bit for bit" (seed: u32) {
+  var rng = random.new(seed)
+  scene = if rng.below(4) == 0 { any_scene(edit rng) } else { any_room(edit rng) }
+  settings = Settings {
+    passes: if rng.below(8) == 0 { rng.below(17) } else { rng.below(6) },
+    tile_size: if rng.below(8) == 0 { 1 << 56 } else { 1 + rng.below(20) },
+    target_noise: 0.0,
+  }
+
+  division = Division { strip_width: 1 + rng.below(80), batch_rows: 1 + rng.below(12) }
+  var output = List.filled(scene.color.size, F32(-7)), expected = copy output
+  expect clean_divided(scene.frame(), edit output, settings, division)
+    == plain.clean(scene.frame(), edit expected, settings)
+  expect output.map(value => value.bits()) == expected.map(value => value.bits())
 }

@@ -109,6 +109,40 @@ pub fn any_scene(edit rng: random.Rng) -> Scene {
   Scene(1 + rng.below(24), 1 + rng.below(10), (_, _) => any_pixel(edit rng))
 }
 
+// A picture that's large enough for light to cross several runs, and is made of rectangles. Most
+// are flat and grainy, some are curved or exact, and a few pixels are odd.
+pub fn any_room(edit rng: random.Rng) -> Scene {
+  (width, height) = (1 + rng.below(150), 1 + rng.below(40))
+  patches = List.filled_by(1 + rng.below(5), _ => Patch {
+    left: rng.below(width),
+    top: rng.below(height),
+    object: u32(rng.below(3)) << 5,
+    tilt: 0.1 * F32(rng.below(2)),
+    curve: if rng.below(5) == 0 { 0.01 } else { 0.0 },
+    red: if rng.below(5) == 0 { 0.0 } else { 0.6 },
+    variance: if rng.below(3) == 0 { 0.0 } else { 0.02 },
+  })
+
+  rarity = 1 << (5 + rng.below(8))
+  Scene(width, height, (x, y) => {
+    if rng.below(rarity) == 0 { return any_pixel(edit rng) }
+
+    patch = patches.last_where(patch => patch.left <= x and patch.top <= y) else patches[0]
+    albedo = Rgb { r: patch.red, g: 0.5, b: 0.2 + 0.1 * F32(x % 3) }
+    Pixel {
+      color: albedo * (if rng.below(100) == 0 { 30.0 } else { 0.8 + 0.4 * F32(rng.float()) }),
+      albedo,
+      depth: 4.0 + 0.002 * F32(x + 2 * y),
+      normal: Vec3 { x: patch.tilt, y: patch.curve * F32(y), z: 1.0 },
+      object: patch.object,
+      variance: patch.variance,
+    }
+  })
+}
+
+// It covers everything below and to the right of its corner.
+type Patch { left: Int, top: Int, object: u32, tilt: F32, curve: F32, red: F32, variance: F32 }
+
 const odd_values: [F32; 12] = [
   0.0,
   -0.0,
