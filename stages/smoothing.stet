@@ -34,6 +34,7 @@ inline fn Taps.smooth(self, place: Int) -> Lights {
   var agreements = [[[F32(0); run_size]; 5]; 5]
   for row in 0..5 {
     for column in 0..5 {
+      @prefetch(row, column, place + 5 * run_size)
       if row != 2 or column != 2 {
         agreements[row][column] = @agreement(place, row, column).lanes
       }
@@ -52,6 +53,16 @@ inline fn Taps.smooth(self, place: Int) -> Lights {
   }
 
   blend.mean(@step)
+}
+
+// A run reads over 50 planes, which is more than the processor can follow by itself. The requests
+// are spread among the taps, so that they don't queue up.
+inline fn Taps.prefetch(self, row: Int, plane: Int, place: Int) {
+  at = plane * @stride + place
+  @sources[row].lights.planes.prefetch(at)
+  if plane < 4 { @sources[row].guides.planes.prefetch(at) }
+  if plane < 2 { @sources[row].guides.labels.prefetch(at) }
+  if row == 2 and plane < 2 { @details.planes.prefetch(at) }
 }
 
 // A tap that's further outside the row than its zeros reach reads those instead.
