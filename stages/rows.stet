@@ -71,15 +71,30 @@ pub inline fn Surfaces.can_share(self, other: Surfaces, lane: Int) -> Bool {
   (@object[lane] == other.object[lane]) & (@kind[lane] == other.kind[lane])
 }
 
-pub data GuideRow { labels: List<u32> = [], planes: List<F32> = [] }
+// Whether two pixels are on the same *face*: they may share light, and have the same normal.
+pub inline fn Surfaces.is_same_face(self, other: Surfaces, lane: Int) -> Bool {
+  @can_share(other, lane)
+    & (@normal_x.lanes[lane] == other.normal_x.lanes[lane])
+    & (@normal_y.lanes[lane] == other.normal_y.lanes[lane])
+    & (@normal_z.lanes[lane] == other.normal_z.lanes[lane])
+}
+
+pub data GuideRow {
+  labels: List<u32> = [],
+  planes: List<F32> = [],
+  // A mask for each run of a plane, with a bit for each pixel that isn't on its left neighbor's
+  // face.
+  new_faces: List<u16> = [],
+}
 
 pub inline fn GuideRow.fits(self, stride: Stride) -> Bool {
-  @labels.size == 2 * stride and @planes.size == 4 * stride
+  @labels.size == 2 * stride and @planes.size == 4 * stride and @new_faces.size == stride / run_size
 }
 
 pub inline fn GuideRow.prepare(edit self, stride: Stride) {
   @labels.grow_to(2 * stride, invalid)
   @planes.grow_to(4 * stride, 0.0)
+  @new_faces.grow_to(stride / run_size, 0)
 }
 
 pub inline fn GuideRow.at(self, stride: Stride, place: Int) -> Surfaces {

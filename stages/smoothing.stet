@@ -20,23 +20,70 @@ inline fn Taps.fits(self) -> Bool {
     and @details.fits(@stride)
 }
 
-// Smooths the runs whose places are from `start` up to `end`.
-pub simd fn smooth_runs(taps: Taps, start: Size, end: Size, edit smoothed: LightRow) {
-  require taps.fits(), smoothed.fits(taps.stride), end <= taps.stride - run_size
+// Smooths the runs whose places are from `start`, which begins a run, up to `end`.
+//
+// Most of a building is flat. A run whose taps are all on one face has no objects or normals to
+// compare, which saves a quarter of the arithmetic and nearly half of the loads.
+pub fn Taps.smooth(self, start: Size, end: Size, edit smoothed: LightRow) {
+  var done = start
+  @each_face((left, right) => {
+    from = max((left + 2 * @step).round_up(run_size), start)
+    to = min((right - 2 * @step).floor_div(run_size) * run_size, end)
+    if from >= to { return }
+
+    // This comes before the test of the faces, since it brings them into the cache.
+    @smooth_any(done, from, edit smoothed)
+    done = from
+    if @is_one_face(left) {
+      @smooth_flat(from, to, edit smoothed)
+      done = to
+    }
+  })
+
+  @smooth_any(done, end, edit smoothed)
+}
+
+// Visits the places of each stretch of over a run in which none of the five rows begins a new face.
+inline fn Taps.each_face(self, visit: fn(Size, Size)) {
+  var left: Size = 0
+  for run in 0..@stride / run_size {
+    var new_faces: u16 = 0
+    for row in 0..5 { new_faces |= @sources[row].guides.new_faces[run] }
+    if new_faces != 0 {
+      visit(left, run * run_size + new_faces.trailing_zeros())
+      left = run * run_size + new_faces.bit_width() - 1
+    }
+  }
+}
+
+simd fn Taps.is_one_face(self, place: Size) -> Bool {
+  own = @sources[2].guides.at(@stride, place)
+  @sources.all(source => own.is_same_face(source.guides.at(@stride, place), 0))
+}
+
+simd fn Taps.smooth_any(self, start: Size, end: Size, edit smoothed: LightRow) {
+  require @fits(), smoothed.fits(@stride), end <= @stride - run_size
 
   simd512.enable()
-  for place in start..end by run_size { smoothed.set(taps.stride, place, taps.smooth(place)) }
+  for place in start..end by run_size { smoothed.set(@stride, place, @smooth_run(place, false)) }
+}
+
+simd fn Taps.smooth_flat(self, start: Size, end: Size, edit smoothed: LightRow) {
+  require @fits(), smoothed.fits(@stride), end <= @stride - run_size
+
+  simd512.enable()
+  for place in start..end by run_size { smoothed.set(@stride, place, @smooth_run(place, true)) }
 }
 
 // Every agreement is found before any is used. One loop that did both would have such a long chain
 // of dependent instructions that the processor would idle for a third of the time.
-inline fn Taps.smooth(self, place: Int) -> Lights {
+inline fn Taps.smooth_run(self, place: Int, is_flat: Bool) -> Lights {
   var agreements = [[[F32(0); run_size]; 5]; 5]
   for row in 0..5 {
     for column in 0..5 {
-      @prefetch(row, column, place + 5 * run_size)
+      @prefetch(row, column, place + 5 * run_size, is_flat)
       if row != 2 or column != 2 {
-        agreements[row][column] = @agreement(place, row, column).lanes
+        agreements[row][column] = @agreement(place, row, column, is_flat).lanes
       }
     }
   }
@@ -57,11 +104,11 @@ inline fn Taps.smooth(self, place: Int) -> Lights {
 
 // A run reads over 50 planes, which is more than the processor can follow by itself. The requests
 // are spread among the taps, so that they don't queue up.
-inline fn Taps.prefetch(self, row: Int, plane: Int, place: Int) {
+inline fn Taps.prefetch(self, row: Int, plane: Int, place: Int, is_flat: Bool) {
   at = plane * @stride + place
   @sources[row].lights.planes.prefetch(at)
-  if plane < 4 { @sources[row].guides.planes.prefetch(at) }
-  if plane < 2 { @sources[row].guides.labels.prefetch(at) }
+  if plane < (if is_flat { 1 } else { 4 }) { @sources[row].guides.planes.prefetch(at) }
+  if plane < 2 and not is_flat { @sources[row].guides.labels.prefetch(at) }
   if row == 2 and plane < 2 { @details.planes.prefetch(at) }
 }
 
@@ -71,7 +118,7 @@ inline fn Taps.place_of(self, center: Int, column: Int) -> Int {
 }
 
 // Returns how well a tap agrees with the run in the middle, from 0 to 1.
-inline fn Taps.agreement(self, place: Int, row: Int, column: Int) -> Floats {
+inline fn Taps.agreement(self, place: Int, row: Int, column: Int, is_flat: Bool) -> Floats {
   (own, details) = (@sources[2].guides.at(@stride, place), @details.at(@stride, place))
   own_light = @sources[2].lights.at(@stride, place)
   other = @sources[row].guides.at(@stride, @place_of(place, column))
@@ -89,15 +136,17 @@ inline fn Taps.agreement(self, place: Int, row: Int, column: Int) -> Floats {
   var mismatch =
     off_plane.map(error => error.abs()) * (own.nearness * max_depth_error + 1e-30).inverse()
 
-  turn_x = other.normal_x - own.normal_x
-  turn_y = other.normal_y - own.normal_y
-  turn_z = other.normal_z - own.normal_z
-  turn = turn_x * turn_x + turn_y * turn_y + turn_z * turn_z
-  mismatch += turn * (1.0 / (max_normal_distance * max_normal_distance))
+  if not is_flat {
+    turn_x = other.normal_x - own.normal_x
+    turn_y = other.normal_y - own.normal_y
+    turn_z = other.normal_z - own.normal_z
+    turn = turn_x * turn_x + turn_y * turn_y + turn_z * turn_z
+    mismatch += turn * (1.0 / (max_normal_distance * max_normal_distance))
+  }
 
   contrast = other_light.luminance - own_light.luminance
   agreement = (1.0 - mismatch - contrast * contrast * per_allowed).at_least(0.0)
-  agreement.only(lane => own.can_share(other, lane))
+  if is_flat { agreement } else { agreement.only(lane => own.can_share(other, lane)) }
 }
 
 // Sums of light, by weight.

@@ -12,7 +12,7 @@ import ./painting { NoiseRow, Painter }
 import ./reading { read_row }
 import ./rows { DetailRow, GuideRow, LightRow, Source, Stride, stride_for }
 import ./runs { run_size }
-import ./smoothing { Taps, smooth_runs }
+import ./smoothing { Taps }
 import ./taming { tame_row }
 import ./window { Window, reuse }
 
@@ -156,7 +156,7 @@ fn Strip.smooth(edit self, pass: Int) {
 
     rows[i].prepare(@stride)
     taps = Taps { sources, details: @details.at(y), stride: @stride, step }
-    smooth_runs(taps, start, end, edit rows[i])
+    taps.smooth(start, end, edit rows[i])
   })
 
   var sorted = List.filled(count, LightRow {})
