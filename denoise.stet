@@ -3,7 +3,6 @@
 import ./frame { Frame, WrongSize }
 import ./plain/pipeline as plain
 import ./plain/wavelet
-import ./stages/measuring { Tally }
 import ./stages/strip { Division, clean_strips }
 import ./tiles { Tile }
 
@@ -40,7 +39,7 @@ export fn clean(frame: Frame, edit output: [F32], settings: Settings) -> List<Ti
     every i in 1..result.size { result[i - 1].noise >= result[i].noise }
   }
 
-  clean_divided(frame, edit output, settings, Division {})
+  clean_divided(frame, edit output, settings, Division(frame.width, settings.passes))
 }
 
 fn clean_divided(
@@ -54,7 +53,5 @@ fn clean_divided(
   if frame.misfit(output.size) is some(buffer) { fail WrongSize { buffer } }
   if output.is_empty() { return [] }
 
-  var tally = Tally(frame.width, frame.height, settings.tile_size)
-  clean_strips(frame, edit output, edit tally, settings, division)
-  tiles.worst_first(tally.tiles(), settings.target_noise)
+  tiles.worst_first(clean_strips(frame, edit output, settings, division), settings.target_noise)
 }

@@ -269,7 +269,7 @@ test "any division of any frame gives the plain version's answers, bit for bit" 
     target_noise: 0.0,
   }
 
-  division = Division { strip_width: 1 + rng.below(80), batch_rows: 1 + rng.below(12) }
+  division = Division { strips: 1 + rng.below(5), batch_rows: 1 + rng.below(12) }
   var output = List.filled(scene.color.size, F32(-7)), expected = copy output
   expect clean_divided(scene.frame(), edit output, settings, division)
     == plain.clean(scene.frame(), edit expected, settings)

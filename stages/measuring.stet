@@ -1,55 +1,71 @@
-// Adds up the noise that's left in each tile, as its rows are painted.
+// Adds up the noise that's left in a strip's tiles, as its rows are painted.
 
 import ../tiles { Tile, TileSize }
-import ./painting { NoiseRow }
+import ./painting { PaintedRow }
 
 type Sums { squared_errors: F64 = 0.0, removed: F64 = 0.0, invalid_pixels: Size = 0 }
 
-// The sums go column by column, so that a thread can have a column of tiles to itself.
-pub type Tally { width: Size, height: Size, tile_size: TileSize, sums: List<Sums> }
-
-pub fn Tally.new(width: Size, height: Size, tile_size: TileSize) -> Tally {
-  count = width.ceil_div(tile_size) * height.ceil_div(tile_size)
-  Tally { width, height, tile_size, sums: List.filled(count, Sums {}) }
+pub type Tally {
+  left: Size,
+  width: Size,
+  height: Size,
+  tile_size: TileSize,
+  // One for each tile that the next row passes through.
+  sums: List<Sums>,
+  // The tiles that are finished, row by row.
+  pub readonly tiles: List<Tile> = [],
 }
 
-// Adds rows that begin at `top`, and span the whole tiles from the column `left` up to `right`.
-// Each tile's rows have to come in order, since a sum of floats depends on that.
-pub fn Tally.add(edit self, rows: [NoiseRow], top: Size, left: Size, right: Size) {
-  size = @tile_size
-  tiles_down = @height.ceil_div(size)
-  edit sums = @sums[left / size * tiles_down..right.ceil_div(size) * tiles_down]
-  sums.parallel_chunks(tiles_down, (start, edit column) => {
-    from = start / tiles_down * size
-    to = min(from + size, right - left)
-    for i, row in rows { column[(top + i) / size].add(row, from, to) }
-  })
+pub fn Tally.new(left: Size, width: Size, height: Size, tile_size: TileSize) -> Tally {
+  Tally { left, width, height, tile_size, sums: List.filled(width.ceil_div(tile_size), Sums {}) }
 }
 
-inline fn Sums.add(edit self, row: NoiseRow, from: Size, to: Size) {
-  var total = @squared_errors
-  for squared_error in row.squared_errors[from..to] { total += squared_error }
-  @squared_errors = total
+// Rows have to come in order, since a sum of floats depends on that.
+pub fn Tally.add(edit self, y: Size, row: PaintedRow) {
+  for column, edit sums in @sums {
+    x = column * @tile_size
+    var total = sums.squared_errors
+    for squared in row.squared_errors[x..min(x + @tile_size, @width)] { total += squared }
+    sums.squared_errors = total
+  }
 
-  for flaw in row.flaws[row.flaws.partition_point(flaw => flaw.x < from)..] {
-    if flaw.x >= to { break }
-
+  for flaw in row.flaws {
+    edit sums = @sums[flaw.x / @tile_size]
     match flaw.kind {
-      :invalid => @invalid_pixels += 1
-      :tamed(removed) => @removed += removed
+      :invalid => sums.invalid_pixels += 1
+      :tamed(removed) => sums.removed += removed
     }
   }
+
+  if (y + 1) % @tile_size == 0 or y + 1 == @height { @finish_tiles(y - y % @tile_size, y + 1) }
 }
 
-// Returns every tile of the picture, row by row.
-pub fn Tally.tiles(self) -> List<Tile> {
-  (tiles_across, tiles_down) = (@width.ceil_div(@tile_size), @height.ceil_div(@tile_size))
-  List.filled_by(@sums.size, index => {
-    (column, row) = (index % tiles_across, index / tiles_across)
-    (x, y, sums) = (column * @tile_size, row * @tile_size, @sums[column * tiles_down + row])
-    (width, height) = (min(@tile_size, @width - x), min(@tile_size, @height - y))
+fn Tally.finish_tiles(edit self, top: Size, bottom: Size) {
+  for column, sums in @sums {
+    x = column * @tile_size
+    (width, height) = (min(@tile_size, @width - x), bottom - top)
     count = F64(width * height)
     noise = (sums.squared_errors / count + (sums.removed / count).powi(2)).sqrt()
-    Tile { x, y, width, height, noise, invalid_pixels: sums.invalid_pixels }
-  })
+    @tiles.push(Tile {
+      x: @left + x,
+      y: top,
+      width,
+      height,
+      noise,
+      invalid_pixels: sums.invalid_pixels,
+    })
+  }
+
+  @sums.fill(Sums {})
+}
+
+// Returns every tile of the picture, row by row, given its strips from left to right.
+pub fn all_tiles(tallies: [Tally], rows: Size) -> List<Tile> {
+  var tiles = List<Tile>()
+  tiles.reserve(tallies.sum(tally => tally.tiles.size))
+  for row in 0..rows {
+    for tally in tallies { tiles.extend(tally.tiles.chunk(row, tally.sums.size)) }
+  }
+
+  tiles
 }

@@ -11,8 +11,13 @@ import ./reading { LastRun, floored, reflected_share }
 import ./rows { DetailRow, Source, Stride, invalid }
 import ./runs { Colors, Floats, run_size }
 
-// What a row adds to its tiles' noise. Errors are shares of each pixel's brightness.
-pub data NoiseRow { squared_errors: List<F64> = [], flaws: List<Flaw> = [] }
+// A row's colors, and what it adds to its tiles' noise. Errors are shares of a pixel's brightness.
+// The first two lists go on to the end of a run.
+pub data PaintedRow {
+  colors: List<F32> = [],
+  squared_errors: List<F64> = [],
+  flaws: List<Flaw> = [],
+}
 
 // Few pixels are invalid or have been tamed, so those are listed.
 pub data Flaw { x: Size, kind: FlawKind }
@@ -32,33 +37,33 @@ pub data Painter {
   dark_level: DarkLevel,
 }
 
-// Paints as many pixels as `output` has room for.
-pub fn Painter.paint(self, edit output: [F32], edit noise: NoiseRow) {
-  width = output.size / 3
+pub fn Painter.paint(self, width: Size, edit painted: PaintedRow) {
   line = @frame.part(@y * @frame.width + @left, width)
   var flawed = List.filled(width.ceil_div(run_size), u16(0))
-  noise.squared_errors.grow_to(flawed.size * run_size, 0.0)
-  @paint_runs(line, @first, edit output, edit noise.squared_errors, edit flawed)
+  painted.colors.grow_to(3 * flawed.size * run_size, 0.0)
+  painted.squared_errors.grow_to(flawed.size * run_size, 0.0)
+  @paint_runs(line, @first, edit painted.colors, edit painted.squared_errors, edit flawed)
 
   done = width - width % run_size
   if done < width {
-    var colors = [F32(0); 3 * run_size]
     @paint_runs(
       LastRun(line).frame(),
       @first + done,
-      edit colors,
-      edit noise.squared_errors[done..],
+      edit painted.colors[3 * done..],
+      edit painted.squared_errors[done..],
       edit flawed[done / run_size..],
     )
-    output[3 * done..].copy_from(colors[..3 * (width - done)])
   }
 
-  noise.flaws.clear()
+  painted.flaws.clear()
   for run, mask in flawed {
     var rest = u64(mask)
     while rest != 0 {
       x = run * run_size + masks.first_set_bit(rest)
-      if x < width { noise.flaws.push(@mend(x, edit output[3 * x..3 * x + 3])) }
+      if x < width {
+        painted.flaws.push(@mend(x, edit painted.colors[3 * x..3 * x + 3]))
+      }
+
       rest = masks.clear_first_set_bit(rest)
     }
   }
@@ -75,7 +80,7 @@ simd fn Painter.paint_runs(
   edit flawed: [u16],
 ) {
   require line.is_one_row(), @row.fits(@stride), @details.fits(@stride)
-  require first + line.width <= @stride, output.size == 3 * line.width
+  require first + line.width <= @stride, output.size >= 3 * line.width
   require squared_errors.size >= line.width, flawed.size >= line.width / run_size
 
   simd512.enable()

@@ -18,7 +18,7 @@ test "any part of a row is painted as the plain version paints it" (seed: u32, s
 
   sources = List.filled_by(3, y => Source { guides: guides[y], lights: lights[y] })
   details = DetailRow { planes: List.filled(3 * stride, 1.0) }
-  var output = List.filled(3 * (width - left), F32(0)), noise = NoiseRow {}
+  var painted = PaintedRow {}
   Painter {
     frame,
     y: 1,
@@ -30,15 +30,15 @@ test "any part of a row is painted as the plain version paints it" (seed: u32, s
     below: sources[2],
     details,
     dark_level: 0.01,
-  }.paint(edit output, edit noise)
+  }.paint(width - left, edit painted)
 
   var expected = List.filled(scene.color.size, F32(0))
   plain_picture.write(frame, Guides(frame), plain_lighting.separate(frame), edit expected)
-  for i, value in output {
+  for i, value in painted.colors[..3 * (width - left)] {
     expect value.bits() == expected[3 * (width + left) + i].bits()
   }
 
   columns = List.filled_by(width - left, x => x)
-  expect noise.flaws.map(flaw => flaw.x)
+  expect painted.flaws.map(flaw => flaw.x)
     == columns.filter(x => not frame.is_valid(width + left + x))
 }

@@ -20,15 +20,15 @@ inline fn Taps.fits(self) -> Bool {
     and @details.fits(@stride)
 }
 
-// Smooths the runs whose places are from `start`, which begins a run, up to `end`.
+// Smooths whole runs, from the place `start` until `end` has been reached.
 //
 // Most of a building is flat. A run whose taps are all on one face has no objects or normals to
 // compare, which saves a quarter of the arithmetic and nearly half of the loads.
 pub fn Taps.smooth(self, start: Size, end: Size, edit smoothed: LightRow) {
   var done = start
   @each_face((left, right) => {
-    from = max((left + 2 * @step).round_up(run_size), start)
-    to = min((right - 2 * @step).floor_div(run_size) * run_size, end)
+    from = start + max(left + 2 * @step - start, 0).round_up(run_size)
+    to = min(from + (right - 2 * @step - from) / run_size * run_size, end)
     if from >= to { return }
 
     // This comes before the test of the faces, since it brings them into the cache.

@@ -1,14 +1,19 @@
 // Takes an upright strip of the picture through every stage, from the top down.
 //
-// Each stage does a batch of rows at a time, on all cores, and stays just far enough behind the one
-// before it. So only a couple of hundred rows are alive at once, and they're still cached when the
-// next stage reads them.
+// Each stage does a batch of rows at a time, and stays just far enough behind the one before it. So
+// only a couple of hundred rows are alive at once, and they're still cached when they're next read.
+//
+// Strips share nothing, so a core seldom has to wait for another. The loops over a batch are
+// parallel too, but only a core that has no strip of its own joins them.
 
 import parallel
 import ../denoise { Settings }
 import ../frame { Frame }
-import ./measuring { Tally }
-import ./painting { NoiseRow, Painter }
+import ../plain/wavelet { Passes }
+import ../tiles { Tile }
+import ./layout { Layout }
+import ./measuring { Tally, all_tiles }
+import ./painting { PaintedRow, Painter }
 import ./reading { read_row }
 import ./rows { DetailRow, GuideRow, LightRow, Source, Stride, stride_for }
 import ./runs { run_size }
@@ -17,33 +22,50 @@ import ./taming { tame_row }
 import ./window { Window, reuse }
 
 // How the work is divided, which doesn't change any answer.
-pub data Division { strip_width: Size = 2048, batch_rows: Size = 32 }
-  where strip_width > 0, batch_rows > 0
+pub data Division { strips: Size, batch_rows: Size = 16 } where strips > 0, batch_rows > 0
 
-// Cleans a frame that has some pixels, and adds up its tiles' noise.
+// Strips of up to 1,024 pixels fit a core's cache, and fours of them suit most processors. But each
+// also has to smooth its margins, so it's kept several times as wide as those are.
+pub fn Division.new(width: Size, passes: Passes) -> Division {
+  strips = min(width.ceil_div(1024).round_up(4), width / (4 * margin(passes)))
+  Division { strips: max(strips, 1) }
+}
+
+// Cleans a frame that has some pixels, and returns all of its tiles, row by row.
 pub fn clean_strips(
   frame: Frame,
   edit output: [F32],
-  edit tally: Tally,
   settings: Settings,
   division: Division,
-) {
-  // A strip also has to read its margins, so it's kept several times as wide as they are.
-  count = frame.width.ceil_div(max(division.strip_width, 4 * reach(settings.passes)))
-  width = frame.width.ceil_div(count).round_up(settings.tile_size)
-  for left in 0..frame.width by width {
-    var strip = Strip(frame, settings, division.batch_rows, left, min(left + width, frame.width))
-    while strip.painted < frame.height {
-      strip.read()
-      strip.tame()
-      for pass in 0..settings.passes { strip.smooth(pass) }
-      strip.paint(edit output, edit tally)
-    }
-  }
+) -> List<Tile> {
+  layout = Layout(frame.width, frame.height, settings.tile_size, division.strips)
+  var overflows = List.filled(layout.strips(), List<F32>())
+  var tallies = List.filled_by(layout.strips(), i => {
+    Tally(layout.left(i), layout.right(i) - layout.left(i), frame.height, settings.tile_size)
+  })
+
+  band_size = layout.band_size()
+  parallel.each_index(layout.strips(), i => {
+    edit band = output.chunk(i, band_size)
+    edit overflow = overflows[i]
+    edit tally = tallies[i]
+    var strip = Strip(frame, settings, division.batch_rows, layout.left(i), layout.right(i))
+    strip.clean((y, row) => {
+      layout.put(y, row.colors[..3 * (layout.right(i) - layout.left(i))], edit band, edit overflow)
+      tally.add(y, row)
+    })
+  })
+
+  layout.unscramble(overflows, edit output)
+  all_tiles(tallies, frame.height.ceil_div(settings.tile_size))
 }
 
 // How far light can travel in this many passes.
 fn reach(passes: Int) -> Size { (2 << passes) - 2 }
+
+// How far a pixel can be from those that it depends on. Taming a firefly and filling in an invalid
+// pixel each look one pixel further than the passes.
+fn margin(passes: Passes) -> Size { reach(passes) + 2 }
 
 type Strip {
   frame: Frame,
@@ -61,7 +83,6 @@ type Strip {
   untamed: Window<LightRow> = Window(),
   // The light after each number of passes, from 0 up.
   lights: List<Window<LightRow>>,
-  noise: List<NoiseRow> = [],
   painted: Size = 0,
   spare_guides: List<GuideRow> = [],
   spare_details: List<DetailRow> = [],
@@ -73,9 +94,8 @@ type Strip {
 type Outside { guides: GuideRow = GuideRow {}, lights: LightRow = LightRow {} }
 
 fn Strip.new(frame: Frame, settings: Settings, batch_rows: Size, left: Size, right: Size) -> Strip {
-  // Taming a firefly and filling in an invalid pixel each look one pixel further.
-  margin = reach(settings.passes) + 2
-  (read_left, read_right) = (max(left - margin, 0), min(right + margin, frame.width))
+  read_left = max(left - margin(settings.passes), 0)
+  read_right = min(right + margin(settings.passes), frame.width)
   stride = stride_for(read_right - read_left)
 
   var outside = Outside {}
@@ -83,6 +103,20 @@ fn Strip.new(frame: Frame, settings: Settings, batch_rows: Size, left: Size, rig
   outside.lights.prepare(stride)
   lights = List.filled(settings.passes + 1, Window<LightRow>())
   Strip { frame, settings, batch_rows, left, right, read_left, read_right, stride, lights, outside }
+}
+
+// Passes each row to `finish`, in order.
+fn Strip.clean(edit self, finish: fn(Size, PaintedRow)) {
+  var rows = List.filled(min(@batch_rows, @frame.height), PaintedRow {})
+  while @painted < @frame.height {
+    @read()
+    @tame()
+    for pass in 0..@settings.passes { @smooth(pass) }
+
+    top = @painted
+    @paint(edit rows)
+    for y in top..@painted { finish(y, rows[y - top]) }
+  }
 }
 
 // The size of a stage's next batch, if it has done `done` rows, and each needs the `below` rows
@@ -138,9 +172,9 @@ fn Strip.smooth(edit self, pass: Int) {
   count = @batch_size(top, @lights[pass], 2 * step)
 
   // Only as much of the margins is smoothed as the later passes can reach.
-  margin = reach(@settings.passes) - reach(pass + 1) + 1
-  start = max(@left - margin - @read_left, 0) / run_size * run_size + run_size
-  end = min(@right + margin, @read_right) - @read_left + run_size
+  needed = reach(@settings.passes) - reach(pass + 1) + 1
+  start = max(@left - needed, @read_left) - @read_left + run_size
+  end = min(@right + needed, @read_right) - @read_left + run_size
 
   order = sharing_order(count, step)
   var rows = reuse(edit @spare_lights, count, LightRow {})
@@ -177,12 +211,10 @@ fn sharing_order(count: Size, step: Size) -> List<Size> {
   order
 }
 
-fn Strip.paint(edit self, edit output: [F32], edit tally: Tally) {
-  (top, passes, row_size) = (@painted, @settings.passes, 3 * @frame.width)
+// Paints the next batch into the first of `rows`.
+fn Strip.paint(edit self, edit rows: [PaintedRow]) {
+  (top, passes) = (@painted, @settings.passes)
   count = @batch_size(top, @lights[passes], 1)
-  var noise = replace(edit @noise, [])
-  noise.grow_to(count, NoiseRow {})
-  edit batch = output[top * row_size..(top + count) * row_size]
   parallel.each_index(count, i => {
     (y, lights) = (top + i, @lights[passes])
     Painter {
@@ -196,14 +228,11 @@ fn Strip.paint(edit self, edit output: [F32], edit tally: Tally) {
       below: @source(lights, y + 1),
       details: @details.at(y),
       dark_level: @settings.dark_level,
-    }.paint(edit batch.chunk(i, row_size)[3 * @left..3 * @right], edit noise[i])
+    }.paint(@right - @left, edit rows[i])
   })
 
-  tally.add(noise[..count], top, @left, @right)
-  @noise = noise
   @painted += count
-
   @lights[passes].drop_above(@painted - 1, edit @spare_lights)
   @details.drop_above(@painted, edit @spare_details)
-  @guides.drop_above(@painted - max(1 << passes, 1), edit @spare_guides)
+  @guides.drop_above(@painted - (1 << passes), edit @spare_guides)
 }
