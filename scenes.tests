@@ -117,7 +117,7 @@ pub fn any_room(edit rng: random.Rng) -> Scene {
     left: rng.below(width),
     top: rng.below(height),
     object: u32(rng.below(3)) << 5,
-    tilt: 0.1 * F32(rng.below(2)),
+    tilt: tilts[rng.below(tilts.size)],
     curve: if rng.below(5) == 0 { 0.01 } else { 0.0 },
     red: if rng.below(5) == 0 { 0.0 } else { 0.6 },
     variance: if rng.below(3) == 0 { 0.0 } else { 0.02 },
@@ -139,6 +139,9 @@ pub fn any_room(edit rng: random.Rng) -> Scene {
     }
   })
 }
+
+// Normals that are 0.5 apart just fail to agree.
+const tilts: [F32; 5] = [0.0, 0.0, 0.1, 0.49, 0.5]
 
 // It covers everything below and to the right of its corner.
 type Patch { left: Int, top: Int, object: u32, tilt: F32, curve: F32, red: F32, variance: F32 }

@@ -1,6 +1,5 @@
 // Reads a row of the frame: finds its invalid pixels, and separates its lighting from its texture.
 
-import masks
 import cpu/simd512
 import ../frame { Frame, max_channel, max_variance }
 import ../plain/lighting { min_albedo }
@@ -15,18 +14,6 @@ pub fn read_row(line: Frame, stride: Stride, edit guides: GuideRow, edit lights:
 
   if line.width % run_size != 0 {
     read_runs(LastRun(line).frame(), stride - 2 * run_size, stride, edit guides, edit lights)
-  }
-
-  find_faces(stride, edit guides)
-}
-
-simd fn find_faces(stride: Stride, edit guides: GuideRow) {
-  require guides.fits(stride)
-
-  simd512.enable()
-  for run in 1..stride / run_size {
-    (own, left) = (guides.at(stride, run * run_size), guides.at(stride, run * run_size - 1))
-    guides.new_faces[run] = ~masks.bitmask_x16(lane => own.is_same_face(left, lane))
   }
 }
 

@@ -5,6 +5,7 @@
 // invalid pixel, which gives no light, so no stage has to test for the picture's edges.
 
 import shading { Rgb }
+import vectors { Vec3 }
 import ./runs { Colors, Floats, Labels, load_labels, run_size, store_labels }
 
 // The size of a plane. A pixel's *place* in it is `run_size` more than its column.
@@ -71,31 +72,25 @@ pub inline fn Surfaces.can_share(self, other: Surfaces, lane: Int) -> Bool {
   (@object[lane] == other.object[lane]) & (@kind[lane] == other.kind[lane])
 }
 
-// Whether two pixels are on the same *face*: they may share light, and have the same normal.
-pub inline fn Surfaces.is_same_face(self, other: Surfaces, lane: Int) -> Bool {
-  @can_share(other, lane)
-    & (@normal_x.lanes[lane] == other.normal_x.lanes[lane])
-    & (@normal_y.lanes[lane] == other.normal_y.lanes[lane])
-    & (@normal_z.lanes[lane] == other.normal_z.lanes[lane])
-}
-
 pub data GuideRow {
   labels: List<u32> = [],
   planes: List<F32> = [],
-  // A mask for each run of a plane, with a bit for each pixel that isn't on its left neighbor's
-  // face.
-  new_faces: List<u16> = [],
+  // For each run of a plane, whether it has a pixel whose face has no number.
+  is_curved: List<Bool> = [],
 }
 
 pub inline fn GuideRow.fits(self, stride: Stride) -> Bool {
-  @labels.size == 2 * stride and @planes.size == 4 * stride and @new_faces.size == stride / run_size
+  @labels.size == 3 * stride and @planes.size == 4 * stride and @is_curved.size == stride / run_size
 }
 
 pub inline fn GuideRow.prepare(edit self, stride: Stride) {
-  @labels.grow_to(2 * stride, invalid)
+  @labels.grow_to(3 * stride, invalid)
   @planes.grow_to(4 * stride, 0.0)
-  @new_faces.grow_to(stride / run_size, 0)
+  @is_curved.grow_to(stride / run_size, false)
 }
+
+// The faces' numbers, which faces.stet describes.
+pub inline fn GuideRow.faces(self, stride: Stride) -> edit [u32] { @labels[2 * stride..] }
 
 pub inline fn GuideRow.at(self, stride: Stride, place: Int) -> Surfaces {
   Surfaces {
@@ -109,6 +104,16 @@ pub inline fn GuideRow.at(self, stride: Stride, place: Int) -> Surfaces {
 }
 
 pub inline fn GuideRow.kind_at(self, stride: Stride, place: Int) -> u32 { @labels[stride + place] }
+
+pub inline fn GuideRow.object_at(self, place: Int) -> u32 { @labels[place] }
+
+pub inline fn GuideRow.normal_at(self, stride: Stride, place: Int) -> Vec3<F32> {
+  Vec3 {
+    x: @planes[stride + place],
+    y: @planes[2 * stride + place],
+    z: @planes[3 * stride + place],
+  }
+}
 
 pub inline fn GuideRow.set(edit self, stride: Stride, place: Int, surfaces: Surfaces) {
   store_labels(surfaces.object, edit @labels, place)

@@ -6,7 +6,7 @@ import cpu/simd512
 import ../plain/guides { max_depth_error, max_normal_distance }
 import ../plain/wavelet { Step, kernel, max_deviations, shared_noise }
 import ./rows { DetailRow, LightRow, Lights, Source, Stride }
-import ./runs { Colors, Floats, run_size }
+import ./runs { Colors, Floats, load_labels, run_size }
 
 // What a row is smoothed from: the five rows that are `step` apart, with itself in the middle.
 pub data Taps { sources: [Source; 5], details: read DetailRow, stride: Stride, step: Step }
@@ -21,20 +21,13 @@ inline fn Taps.fits(self) -> Bool {
 }
 
 // Smooths whole runs, from the place `start` until `end` has been reached.
-//
-// Most of a building is flat. A run whose taps are all on one face has no objects or normals to
-// compare, which saves a quarter of the arithmetic and nearly half of the loads.
 pub fn Taps.smooth(self, start: Size, end: Size, edit smoothed: LightRow) {
   var done = start
-  @each_face((left, right) => {
+  @each_flat_stretch((left, right) => {
     from = start + max(left + 2 * @step - start, 0).round_up(run_size)
     to = min(from + (right - 2 * @step - from) / run_size * run_size, end)
-    if from >= to { return }
-
-    // This comes before the test of the faces, since it brings them into the cache.
-    @smooth_any(done, from, edit smoothed)
-    done = from
-    if @is_one_face(left) {
+    if from < to {
+      @smooth_any(done, from, edit smoothed)
       @smooth_flat(from, to, edit smoothed)
       done = to
     }
@@ -43,22 +36,20 @@ pub fn Taps.smooth(self, start: Size, end: Size, edit smoothed: LightRow) {
   @smooth_any(done, end, edit smoothed)
 }
 
-// Visits the places of each stretch of over a run in which none of the five rows begins a new face.
-inline fn Taps.each_face(self, visit: fn(Size, Size)) {
-  var left: Size = 0
+// Visits the places of each stretch in which every face of the five rows has a number. Those at the
+// ends go on as far as a tap can reach.
+inline fn Taps.each_flat_stretch(self, visit: fn(Int, Int)) {
+  var left = -2 * @step
   for run in 0..@stride / run_size {
-    var new_faces: u16 = 0
-    for row in 0..5 { new_faces |= @sources[row].guides.new_faces[run] }
-    if new_faces != 0 {
-      visit(left, run * run_size + new_faces.trailing_zeros())
-      left = run * run_size + new_faces.bit_width() - 1
+    var is_curved = false
+    for row in 0..5 { is_curved |= @sources[row].guides.is_curved[run] }
+    if is_curved {
+      visit(left, run * run_size)
+      left = (run + 1) * run_size
     }
   }
-}
 
-simd fn Taps.is_one_face(self, place: Size) -> Bool {
-  own = @sources[2].guides.at(@stride, place)
-  @sources.all(source => own.is_same_face(source.guides.at(@stride, place), 0))
+  visit(left, @stride + 2 * @step)
 }
 
 simd fn Taps.smooth_any(self, start: Size, end: Size, edit smoothed: LightRow) {
@@ -93,7 +84,7 @@ inline fn Taps.smooth_run(self, place: Int, is_flat: Bool) -> Lights {
     for column in 0..5 {
       if row != 2 or column != 2 {
         agreement = Floats { lanes: agreements[row][column] }
-        weight = kernel[row] * kernel[column] * ((agreement * agreement) * (agreement * agreement))
+        weight = kernel[row] * kernel[column] * (agreement * agreement)
         blend.add(@sources[row].lights.at(@stride, @place_of(place, column)), weight)
       }
     }
@@ -108,7 +99,7 @@ inline fn Taps.prefetch(self, row: Int, plane: Int, place: Int, is_flat: Bool) {
   at = plane * @stride + place
   @sources[row].lights.planes.prefetch(at)
   if plane < (if is_flat { 1 } else { 4 }) { @sources[row].guides.planes.prefetch(at) }
-  if plane < 2 and not is_flat { @sources[row].guides.labels.prefetch(at) }
+  if (if is_flat { plane == 2 } else { plane < 2 }) { @sources[row].guides.labels.prefetch(at) }
   if row == 2 and plane < 2 { @details.planes.prefetch(at) }
 }
 
@@ -117,7 +108,7 @@ inline fn Taps.place_of(self, center: Int, column: Int) -> Int {
   (center + (column - 2) * @step).clamp(0, @stride - run_size)
 }
 
-// Returns how well a tap agrees with the run in the middle, from 0 to 1.
+// Returns the square of how well a tap agrees with the run in the middle, from 0 to 1.
 inline fn Taps.agreement(self, place: Int, row: Int, column: Int, is_flat: Bool) -> Floats {
   (own, details) = (@sources[2].guides.at(@stride, place), @details.at(@stride, place))
   own_light = @sources[2].lights.at(@stride, place)
@@ -146,7 +137,13 @@ inline fn Taps.agreement(self, place: Int, row: Int, column: Int, is_flat: Bool)
 
   contrast = other_light.luminance - own_light.luminance
   agreement = (1.0 - mismatch - contrast * contrast * per_allowed).at_least(0.0)
-  if is_flat { agreement } else { agreement.only(lane => own.can_share(other, lane)) }
+  if not is_flat {
+    return (agreement * agreement).only(lane => own.can_share(other, lane))
+  }
+
+  own_face = load_labels(@sources[2].guides.faces(@stride), place)
+  other_face = load_labels(@sources[row].guides.faces(@stride), @place_of(place, column))
+  (agreement * agreement).only(lane => own_face[lane] == other_face[lane])
 }
 
 // Sums of light, by weight.

@@ -3,6 +3,7 @@ import ../plain/guides as plain_guides { Guides }
 import ../plain/lighting { Lighting, separate }
 import ../plain/wavelet as plain_wavelet
 import ../scenes { Scene, any_pixel }
+import ./faces { Faces }
 import ./reading { read_row }
 import ./rows { GuideRow, stride_for }
 
@@ -14,8 +15,10 @@ test "a row is smoothed as the plain version smooths it" (seed: u32, size: u8) {
   plain_surfaces = Guides(scene.frame())
 
   var guides = List.filled(5, GuideRow {}), lights = List.filled(5, LightRow {})
+  var faces = Faces()
   for y in 0..5 {
     read_row(scene.frame().part(y * width, width), stride, edit guides[y], edit lights[y])
+    faces.number(stride, edit guides[y])
   }
 
   var details = DetailRow {}, smoothed = LightRow {}

@@ -11,6 +11,7 @@ import ../denoise { Settings }
 import ../frame { Frame }
 import ../plain/wavelet { Passes }
 import ../tiles { Tile }
+import ./faces { Faces }
 import ./layout { Layout }
 import ./measuring { Tally, all_tiles }
 import ./painting { PaintedRow, Painter }
@@ -78,6 +79,7 @@ type Strip {
   read_left: Size,
   read_right: Size,
   stride: Stride,
+  faces: Faces = Faces(),
   guides: Window<GuideRow> = Window(),
   details: Window<DetailRow> = Window(),
   untamed: Window<LightRow> = Window(),
@@ -144,6 +146,7 @@ fn Strip.read(edit self) {
     read_row(line, @stride, edit guides[i], edit lights[i])
   })
 
+  for edit row in guides { @faces.number(@stride, edit row) }
   @guides.append(guides)
   @untamed.append(lights)
 }

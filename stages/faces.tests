@@ -1,0 +1,34 @@
+import ../scenes { Pixel, Scene, gray }
+import ./reading { read_row }
+import ./rows { LightRow, stride_for }
+
+// Numbers a row that has a run for each of `pixels`.
+fn numbers(edit faces: Faces, pixels: [Pixel]) -> List<u32?> {
+  scene = Scene(pixels.size * run_size, 1, (x, _) => pixels[x / run_size])
+  stride = stride_for(scene.width)
+  var row = GuideRow {}, lights = LightRow {}
+  read_row(scene.frame(), stride, edit row, edit lights)
+  faces.number(stride, edit row)
+  List.filled_by(pixels.size, i => {
+    if row.is_curved[i + 1] { none } else { some(row.faces(stride)[(i + 1) * run_size]) }
+  })
+}
+
+fn tilted(x: F32) -> Pixel { Pixel { normal: Vec3 { x, y: 0.0, z: 1.0 } } }
+
+test "a face keeps its number from row to row, and one that's nearly the same has none" {
+  var faces = Faces()
+  (other, dark, bad) = (Pixel { object: 1 }, Pixel { albedo: gray(0.0) }, Pixel { depth: -1.0 })
+  expect numbers(edit faces, [Pixel {}, other, dark, bad, Pixel {}]) == [1, 2, 3, 0, 1]
+  expect numbers(edit faces, [tilted(0.49), tilted(0.5), other]) == [none, 4, 2]
+}
+
+test "there's a limit to the numbered faces of an object, and of a picture" {
+  var faces = Faces()
+  found = numbers(edit faces, List.filled_by(max_faces_per_object + 1, i => tilted(F32(i))))
+  expect found.find(none) == max_faces_per_object
+
+  faces.count = max_faces - 1
+  expect numbers(edit faces, [Pixel { object: 1 }, Pixel { object: 2 }, Pixel {}])
+    == [max_faces, none, 1]
+}
