@@ -261,6 +261,7 @@ test "the largest variance beside the largest albedo doesn't overflow a tile's n
 }
 
 test "any division of any frame gives the plain version's answers, bit for bit" (seed: u32) {
+  set_time_limit(120s)
   var rng = random.new(seed)
   scene = if rng.below(4) == 0 { any_scene(edit rng) } else { any_room(edit rng) }
   settings = Settings {

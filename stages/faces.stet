@@ -28,18 +28,20 @@ const max_faces = 1 << 14
 const max_faces_per_object = 8
 const max_faces_per_run = 6
 
-// Fills in a row's `faces` and `is_curved`.
+// Fills in a row's `faces` and `curved_runs`.
 pub simd fn Faces.number(edit self, stride: Stride, edit row: GuideRow) {
   require row.fits(stride)
 
   simd512.enable()
+  row.curved_runs.fill(0)
   var last: u32? = 0  // The number of the pixel to the left, if it was looked up.
   for run in 1..stride / run_size - 1 {
     place = run * run_size
     (own, left) = (row.at(stride, place), row.at(stride, place - 1))
     var starts = u64(~masks.bitmask_x16(lane => is_same_face(own, left, lane)))
     if starts.count_ones() > max_faces_per_run {
-      (row.is_curved[run], last) = (true, none)
+      row.curved_runs[run / 64] |= u64(1) << (run % 64)
+      last = none
       continue
     }
 
@@ -54,7 +56,8 @@ pub simd fn Faces.number(edit self, stride: Stride, edit row: GuideRow) {
     }
 
     store_labels(numbers, edit row.faces(stride), place)
-    row.is_curved[run] = masks.bitmask_x16(lane => numbers[lane] == curved) != 0
+    is_curved = masks.bitmask_x16(lane => numbers[lane] == curved) != 0
+    row.curved_runs[run / 64] |= u64(is_curved) << (run % 64)
     last = number
   }
 }

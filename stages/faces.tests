@@ -10,7 +10,11 @@ fn numbers(edit faces: Faces, pixels: [Pixel]) -> List<u32?> {
   read_row(scene.frame(), stride, edit row, edit lights)
   faces.number(stride, edit row)
   List.filled_by(pixels.size, i => {
-    if row.is_curved[i + 1] { none } else { some(row.faces(stride)[(i + 1) * run_size]) }
+    if ((row.curved_runs[0] >> (i + 1)) & 1) == 1 {
+      none
+    } else {
+      some(row.faces(stride)[(i + 1) * run_size])
+    }
   })
 }
 

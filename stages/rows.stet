@@ -29,28 +29,33 @@ pub data LightRow { planes: List<F32> = [] }
 pub inline fn LightRow.fits(self, stride: Stride) -> Bool { @planes.size == 5 * stride }
 pub inline fn LightRow.prepare(edit self, stride: Stride) { @planes.grow_to(5 * stride, 0.0) }
 
+// The planes are in the order that a pass first reads them, which makes their addresses cheaper.
 pub inline fn LightRow.at(self, stride: Stride, place: Int) -> Lights {
   Lights {
+    variance: Floats.load(@planes, place),
+    luminance: Floats.load(@planes, stride + place),
     color: Colors {
-      red: Floats.load(@planes, place),
-      green: Floats.load(@planes, stride + place),
-      blue: Floats.load(@planes, 2 * stride + place),
+      red: Floats.load(@planes, 2 * stride + place),
+      green: Floats.load(@planes, 3 * stride + place),
+      blue: Floats.load(@planes, 4 * stride + place),
     },
-    variance: Floats.load(@planes, 3 * stride + place),
-    luminance: Floats.load(@planes, 4 * stride + place),
   }
 }
 
 pub inline fn LightRow.color_at(self, stride: Stride, place: Int) -> Rgb {
-  Rgb { r: @planes[place], g: @planes[stride + place], b: @planes[2 * stride + place] }
+  Rgb {
+    r: @planes[2 * stride + place],
+    g: @planes[3 * stride + place],
+    b: @planes[4 * stride + place],
+  }
 }
 
 pub inline fn LightRow.set(edit self, stride: Stride, place: Int, lights: Lights) {
-  lights.color.red.store(edit @planes, place)
-  lights.color.green.store(edit @planes, stride + place)
-  lights.color.blue.store(edit @planes, 2 * stride + place)
-  lights.variance.store(edit @planes, 3 * stride + place)
-  lights.luminance.store(edit @planes, 4 * stride + place)
+  lights.variance.store(edit @planes, place)
+  lights.luminance.store(edit @planes, stride + place)
+  lights.color.red.store(edit @planes, 2 * stride + place)
+  lights.color.green.store(edit @planes, 3 * stride + place)
+  lights.color.blue.store(edit @planes, 4 * stride + place)
 }
 
 // What the guides say about a run.
@@ -75,18 +80,18 @@ pub inline fn Surfaces.can_share(self, other: Surfaces, lane: Int) -> Bool {
 pub data GuideRow {
   labels: List<u32> = [],
   planes: List<F32> = [],
-  // For each run of a plane, whether it has a pixel whose face has no number.
-  is_curved: List<Bool> = [],
+  // A bit for each run of a plane, which is set if it has a pixel whose face has no number.
+  curved_runs: List<u64> = [],
 }
 
 pub inline fn GuideRow.fits(self, stride: Stride) -> Bool {
-  @labels.size == 3 * stride and @planes.size == 4 * stride and @is_curved.size == stride / run_size
+  @labels.size == 3 * stride and @planes.size == 4 * stride
 }
 
 pub inline fn GuideRow.prepare(edit self, stride: Stride) {
   @labels.grow_to(3 * stride, invalid)
   @planes.grow_to(4 * stride, 0.0)
-  @is_curved.grow_to(stride / run_size, false)
+  @curved_runs.grow_to(stride.ceil_div(64 * run_size), 0)
 }
 
 // The faces' numbers, which faces.stet describes.

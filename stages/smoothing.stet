@@ -2,6 +2,7 @@
 //
 // Every sum and product is done in the plain version's order, so that it rounds the same way.
 
+import masks
 import cpu/simd512
 import ../plain/guides { max_depth_error, max_normal_distance }
 import ../plain/wavelet { Step, kernel, max_deviations, shared_noise }
@@ -40,12 +41,14 @@ pub fn Taps.smooth(self, start: Size, end: Size, edit smoothed: LightRow) {
 // ends go on as far as a tap can reach.
 inline fn Taps.each_flat_stretch(self, visit: fn(Int, Int)) {
   var left = -2 * @step
-  for run in 0..@stride / run_size {
-    var is_curved = false
-    for row in 0..5 { is_curved |= @sources[row].guides.is_curved[run] }
-    if is_curved {
-      visit(left, run * run_size)
-      left = (run + 1) * run_size
+  for word in 0..@sources[2].guides.curved_runs.size {
+    var curved: u64 = 0
+    for source in @sources { curved |= source.guides.curved_runs[word] }
+    while curved != 0 {
+      place = (64 * word + masks.first_set_bit(curved)) * run_size
+      if left < place { visit(left, place) }
+      left = place + run_size
+      curved = masks.clear_first_set_bit(curved)
     }
   }
 
@@ -72,7 +75,7 @@ inline fn Taps.smooth_run(self, place: Int, is_flat: Bool) -> Lights {
   var agreements = [[[F32(0); run_size]; 5]; 5]
   for row in 0..5 {
     for column in 0..5 {
-      @prefetch(row, column, place + 5 * run_size, is_flat)
+      @prefetch(row, column, place + 4 * run_size, is_flat)
       if row != 2 or column != 2 {
         agreements[row][column] = @agreement(place, row, column, is_flat).lanes
       }

@@ -23,7 +23,7 @@ import ./taming { tame_row }
 import ./window { Window, reuse }
 
 // How the work is divided, which doesn't change any answer.
-pub data Division { strips: Size, batch_rows: Size = 16 } where strips > 0, batch_rows > 0
+pub data Division { strips: Size, batch_rows: Size = 8 } where strips > 0, batch_rows > 0
 
 // Strips of up to 1,024 pixels fit a core's cache, and fours of them suit most processors. But each
 // also has to smooth its margins, so it's kept several times as wide as those are.
