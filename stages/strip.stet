@@ -11,6 +11,7 @@ import ../denoise { Settings }
 import ../frame { Frame }
 import ../plain/wavelet { Passes }
 import ../tiles { Tile }
+import ./distances { Distances }
 import ./faces { Faces }
 import ./layout { Layout }
 import ./measuring { Tally, all_tiles }
@@ -79,6 +80,7 @@ type Strip {
   read_left: Size,
   read_right: Size,
   stride: Stride,
+  distances: Distances,
   faces: Faces = Faces(),
   guides: Window<GuideRow> = Window(),
   details: Window<DetailRow> = Window(),
@@ -104,7 +106,20 @@ fn Strip.new(frame: Frame, settings: Settings, batch_rows: Size, left: Size, rig
   outside.guides.prepare(stride)
   outside.lights.prepare(stride)
   lights = List.filled(settings.passes + 1, Window<LightRow>())
-  Strip { frame, settings, batch_rows, left, right, read_left, read_right, stride, lights, outside }
+  distances = Distances(frame, read_left, read_right)
+  Strip {
+    frame,
+    settings,
+    batch_rows,
+    left,
+    right,
+    read_left,
+    read_right,
+    stride,
+    distances,
+    lights,
+    outside,
+  }
 }
 
 // Passes each row to `finish`, in order.
@@ -174,10 +189,11 @@ fn Strip.smooth(edit self, pass: Int) {
   top = @lights[pass + 1].end()
   count = @batch_size(top, @lights[pass], 2 * step)
 
-  // Only as much of the margins is smoothed as the later passes can reach.
+  // Only the pixels whose light can still reach a noisy one that's painted are smoothed. The others
+  // are left with whatever light their rows had before, which does no harm, as it's always finite.
   needed = reach(@settings.passes) - reach(pass + 1) + 1
-  start = max(@left - needed, @read_left) - @read_left + run_size
-  end = min(@right + needed, @read_right) - @read_left + run_size
+  start = max(@left - needed, @read_left) - @read_left
+  end = min(@right + needed, @read_right) - @read_left
 
   order = sharing_order(count, step)
   var rows = reuse(edit @spare_lights, count, LightRow {})
@@ -193,7 +209,10 @@ fn Strip.smooth(edit self, pass: Int) {
 
     rows[i].prepare(@stride)
     taps = Taps { sources, details: @details.at(y), stride: @stride, step }
-    taps.smooth(start, end, edit rows[i])
+    edit row = rows[i]
+    @distances.each_needed(y, needed, (from, to) => {
+      taps.smooth(max(from, start) + run_size, min(to, end) + run_size, edit row)
+    })
   })
 
   var sorted = List.filled(count, LightRow {})
