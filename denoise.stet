@@ -39,7 +39,7 @@ export fn clean(frame: Frame, edit output: [F32], settings: Settings) -> List<Ti
     every i in 1..result.size { result[i - 1].noise >= result[i].noise }
   }
 
-  clean_divided(frame, edit output, settings, Division(frame.width, settings.passes))
+  clean_divided(frame, edit output, settings, Division(frame.width, settings))
 }
 
 fn clean_divided(

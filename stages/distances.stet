@@ -81,7 +81,7 @@ simd fn has_noise(variances: [F32]) -> Bool {
   count != 0
 }
 
-simd fn Area.objects(self, x: Size, y: Size, only_noisy: Bool) -> Objects {
+fn Area.objects(self, x: Size, y: Size, only_noisy: Bool) -> Objects {
   var objects: Objects = 0
   for row in y * cell_size..min((y + 1) * cell_size, @frame.height) {
     (start, end) = @pixels(x, row)

@@ -24,13 +24,16 @@ import ./taming { tame_row }
 import ./window { Window, reuse }
 
 // How the work is divided, which doesn't change any answer.
-pub data Division { strips: Size, batch_rows: Size = 8 } where strips > 0, batch_rows > 0
+pub data Division { strips: Size, batch_rows: Size } where strips > 0, batch_rows > 0
 
 // Strips of up to 1,024 pixels fit a core's cache, and fours of them suit most processors. But each
-// also has to smooth its margins, so it's kept several times as wide as those are.
-pub fn Division.new(width: Size, passes: Passes) -> Division {
-  strips = min(width.ceil_div(1024).round_up(4), width / (4 * margin(passes)))
-  Division { strips: max(strips, 1) }
+// also has to smooth its margins, so it's kept wider than those are.
+pub fn Division.new(width: Size, settings: Settings) -> Division {
+  most = min(width / (2 * margin(settings.passes)), width.ceil_div(settings.tile_size))
+  strips = max(min(width.ceil_div(1024).round_up(4), most), 1)
+
+  // Cores that have to share a strip need batches that are worth sharing.
+  Division { strips, batch_rows: if strips >= 4 { 8 } else { max(8192 / (width + run_size), 32) } }
 }
 
 // Cleans a frame that has some pixels, and returns all of its tiles, row by row.
