@@ -14,8 +14,7 @@ pub inline fn luminance(color: Rgb) -> F32 {
   0.2126 * color.r + 0.7152 * color.g + 0.0722 * color.b
 }
 
-// Every pixel's light. Each number has a list of its own, so that vector code can load a run of
-// them.
+// Every pixel's light, with a list for each number.
 pub type Lighting { red: List<F32>, green: List<F32>, blue: List<F32>, variance: List<F32> }
   where green.size == red.size, blue.size == red.size, variance.size == red.size
 
@@ -37,63 +36,17 @@ pub inline fn Lighting.at(self, pixel: Int) -> Light {
   }
 }
 
-// The number of pixels that vector code works on at a time.
-pub const run_size = 16
-
-// The light of some consecutive pixels, with a vector for each number.
-pub data Run {
-  red: [F32; run_size] = [0.0; run_size],
-  green: [F32; run_size] = [0.0; run_size],
-  blue: [F32; run_size] = [0.0; run_size],
-  variance: [F32; run_size] = [0.0; run_size],
-}
-
-pub inline fn Run.set(edit self, lane: Int, light: Light) {
-  @red[lane] = light.color.r
-  @green[lane] = light.color.g
-  @blue[lane] = light.color.b
-  @variance[lane] = light.variance
-}
-
-// Returns the run that begins at `start`, which is cut short if a picture of `size` pixels ends.
-pub inline fn Run.of(start: Int, size: Size, light_at: fn(Int) -> Light) -> Run {
-  var run = Run {}
-  for lane in 0..min(run_size, size - start) { run.set(lane, light_at(start + lane)) }
-  run
-}
-
-// The number of pixels that a thread works on at a time.
-pub const band_size = 256 * run_size
-
 // Sets every pixel's light, on all cores.
 pub inline fn Lighting.fill(edit self, light_at: pure fn(Int) -> Light) {
-  size = @size()
-  @fill_runs(start => Run.of(start, size, light_at))
-}
-
-pub inline fn Lighting.fill_runs(edit self, run_at: pure fn(Int) -> Run) {
-  size = @size()
   edit red = @red[..]
   edit green = @green[..]
   edit blue = @blue[..]
   edit variance = @variance[..]
-  parallel.each_index(size.ceil_div(band_size), band => {
-    for at in 0..min(band_size, size - band * band_size) by run_size {
-      run = run_at(band * band_size + at)
-      store(run.red, edit red.chunk_up_to(band, band_size)[at..])
-      store(run.green, edit green.chunk_up_to(band, band_size)[at..])
-      store(run.blue, edit blue.chunk_up_to(band, band_size)[at..])
-      store(run.variance, edit variance.chunk_up_to(band, band_size)[at..])
-    }
+  parallel.each_index(red.size, pixel => {
+    light = light_at(pixel)
+    (red[pixel], green[pixel], blue[pixel]) = (light.color.r, light.color.g, light.color.b)
+    variance[pixel] = light.variance
   })
-}
-
-inline fn store(values: [F32; run_size], edit to: [F32]) {
-  if to.size >= run_size {
-    to[..run_size].copy_from(values)
-  } else {
-    to.copy_from(values[..to.size])
-  }
 }
 
 // Returns the frame's lighting. An invalid pixel's values stop here, and it gets black.

@@ -27,8 +27,8 @@ test "nothing of an invalid pixel gets into the lighting" {
   }
 }
 
-test "filling reaches every pixel of every band" {
-  var lighting = Lighting(each(0, 1, band_size, 2 * band_size + 1))
+test "filling reaches every pixel" {
+  var lighting = Lighting(each(0, 1, 4096, 8193))
   lighting.fill(pixel => Light { color: gray(F32(pixel)), variance: 1.0 })
   for pixel in 0..lighting.size() {
     expect lighting.at(pixel) == Light { color: gray(F32(pixel)), variance: 1.0 }

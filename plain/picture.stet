@@ -3,7 +3,10 @@
 import shading { Rgb }
 import ../frame { Frame, is_valid_color }
 import ./guides { Guides }
-import ./lighting { Lighting, band_size, black, floored }
+import ./lighting { Lighting, black, floored }
+
+// The number of pixels that a thread works on at a time.
+const band_size = 4096
 
 // Writes every pixel's red, green and blue to `output`.
 pub fn write(frame: Frame, guides: Guides, lighting: Lighting, edit output: [F32]) {

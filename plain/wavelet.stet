@@ -3,17 +3,17 @@
 
 import shading { Rgb }
 import ./guides { Guides, Surface, invalid }
-import ./lighting { Light, Lighting, Run, black, luminance, run_size }
+import ./lighting { Light, Lighting, black, luminance }
 
 // The last pass spaces its pixels up to 32,768 apart, which is wider than any render.
 pub type Passes = Int where 0 <= it <= 16
-pub const max_step = 1 << 15
+const max_step = 1 << 15
 pub type Step = Int where 1 <= it <= max_step
 
 // `spare` is working space of the same size.
 pub fn smooth(edit lighting: Lighting, edit spare: Lighting, guides: Guides, passes: Passes) {
   for pass in 0..passes {
-    spare.fill_runs(start => smooth_run(lighting, guides, start, 1 << pass))
+    spare.fill(pixel => smooth_pixel(lighting, guides, pixel, 1 << pass))
     swap(edit lighting, edit spare)
   }
 }
@@ -21,7 +21,6 @@ pub fn smooth(edit lighting: Lighting, edit spare: Lighting, guides: Guides, pas
 // The cubic B-spline.
 pub const kernel: [F32; 5] = [0.0625, 0.25, 0.375, 0.25, 0.0625]
 
-// The plain version of a pass, which `smooth_run` has to match bit for bit.
 fn smooth_pixel(lighting: Lighting, guides: Guides, pixel: Int, step: Step) -> Light {
   (x, y) = (pixel % guides.width, pixel / guides.width)
   center = sample_at(lighting, guides, pixel)
@@ -39,63 +38,6 @@ fn smooth_pixel(lighting: Lighting, guides: Guides, pixel: Int, step: Step) -> L
   }
 
   blend.mean(step)
-}
-
-// Smooths a run of pixels side by side. A run may span rows, and a lane whose neighbor would be
-// past the side of the picture reads the next row instead, and gives that no weight.
-simd fn smooth_run(lighting: Lighting, guides: Guides, start: Size, step: Step) -> Run {
-  require lighting.size() == guides.size()
-
-  size = lighting.size()
-  if start + run_size > size { return plain_run(lighting, guides, start, step) }
-
-  room = Room(start, guides.width)
-  var blends = Blends {}
-  for lane in 0..run_size { blends.set(lane, Blend.of(lighting.at(start + lane))) }
-
-  for row in 0..5 {
-    for column in 0..5 {
-      (dx, dy) = ((column - 2) * step, (row - 2) * step)
-      from = start + dy * guides.width + dx
-      if (dx == 0 and dy == 0) or from + run_size <= 0 or from >= size { continue }
-
-      // Only a few runs have neighbors that straddle the picture's first or last pixel.
-      if from < 0 or from + run_size > size { return plain_run(lighting, guides, start, step) }
-
-      for lane in 0..run_size {
-        other = sample_at(lighting, guides, from + lane)
-        trust = sample_at(lighting, guides, start + lane).trust(other, F32(dx), F32(dy))
-        weight = if room.allows(lane, i32(dx)) { kernel[row] * kernel[column] * trust } else { 0.0 }
-        blends.set(lane, blends.at(lane).with_light(other.light, weight))
-      }
-    }
-  }
-
-  var run = Run {}
-  for lane in 0..run_size { run.set(lane, blends.at(lane).mean(step)) }
-  run
-}
-
-fn plain_run(lighting: Lighting, guides: Guides, start: Size, step: Step) -> Run {
-  Run.of(start, lighting.size(), pixel => smooth_pixel(lighting, guides, pixel, step))
-}
-
-// How many pixels each lane of a run has to its left and right, as far as any pass can reach.
-type Room { left: [i32; run_size], right: [i32; run_size] }
-
-inline fn Room.new(start: Size, width: Size) -> Room {
-  var room = Room { left: [0; run_size], right: [0; run_size] }, x = start % width
-  for lane in 0..run_size {
-    room.left[lane] = i32(min(x, 2 * max_step))
-    room.right[lane] = i32(min(width - 1 - x, 2 * max_step))
-    x = if x + 1 == width { 0 } else { x + 1 }
-  }
-
-  room
-}
-
-inline fn Room.allows(self, lane: Int, dx: i32) -> Bool {
-  (-dx <= @left[lane]) & (dx <= @right[lane])
 }
 
 type Sample { surface: Surface, light: Light }
@@ -162,32 +104,4 @@ inline fn Blend.mean(self, step: Step) -> Light {
   scale = 1.0 / @weight
   variance = (1.0 - shared) * @independent_variance * scale + shared * @shared_variance
   Light { color: @color * scale, variance: variance * scale }
-}
-
-// A Blend for each lane of a run.
-type Blends {
-  weight: [F32; run_size] = [0.0; run_size],
-  red: [F32; run_size] = [0.0; run_size],
-  green: [F32; run_size] = [0.0; run_size],
-  blue: [F32; run_size] = [0.0; run_size],
-  independent_variance: [F32; run_size] = [0.0; run_size],
-  shared_variance: [F32; run_size] = [0.0; run_size],
-}
-
-inline fn Blends.at(self, lane: Int) -> Blend {
-  Blend {
-    weight: @weight[lane],
-    color: Rgb { r: @red[lane], g: @green[lane], b: @blue[lane] },
-    independent_variance: @independent_variance[lane],
-    shared_variance: @shared_variance[lane],
-  }
-}
-
-inline fn Blends.set(edit self, lane: Int, blend: Blend) {
-  @weight[lane] = blend.weight
-  @red[lane] = blend.color.r
-  @green[lane] = blend.color.g
-  @blue[lane] = blend.color.b
-  @independent_variance[lane] = blend.independent_variance
-  @shared_variance[lane] = blend.shared_variance
 }

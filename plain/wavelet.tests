@@ -1,5 +1,4 @@
-import random
-import ../scenes { Pixel, Scene, any_pixel, channels, grainy, gray }
+import ../scenes { Pixel, Scene, grainy, gray }
 import ./lighting { separate }
 
 fn smoothed(scene: Scene, passes: Passes) -> Lighting {
@@ -39,21 +38,4 @@ test "the variance that's left is close to the real error" {
   }
 
   expect 0.6 < estimated / real < 1.5
-}
-
-fn bits(light: Light) -> List<u32> {
-  (channels(light.color) + [light.variance]).map(value => value.bits())
-}
-
-test "the vector code matches the plain version bit for bit" (seed: u32, width: u8, height: u8) {
-  var rng = random.new(seed)
-  scene = Scene(1 + width % 50, 1 + height % 20, (_, _) => any_pixel(edit rng))
-  (lighting, guides) = (separate(scene.frame()), Guides(scene.frame()))
-  var fast = Lighting(lighting.size())
-  for step in [1, 2, 4, 16, max_step] {
-    fast.fill_runs(start => smooth_run(lighting, guides, start, step))
-    for pixel in 0..lighting.size() {
-      expect bits(fast.at(pixel)) == bits(smooth_pixel(lighting, guides, pixel, step))
-    }
-  }
 }
