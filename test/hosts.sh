@@ -5,13 +5,20 @@ set -eu
 stet build --lib c denoise.stet -o dist/c
 cc -O2 -c dist/c/denoise_try.c -o dist/c/denoise_try.o
 
+# Takes a program's name, and then any more arguments for the compiler.
 build() {
-  c++ -std=c++20 "$2" -Wall -Wextra -Werror -isystem dist/c "hosts/cpp/$1.cpp" \
-    dist/c/denoise_try.o dist/c/libdenoise.a -pthread -o "dist/$1"
+  name=$1
+  shift
+  c++ -std=c++20 -Wall -Wextra -Werror -isystem dist/c "hosts/cpp/$name.cpp" "$@" \
+    dist/c/denoise_try.o dist/c/libdenoise.a -pthread -o "dist/$name"
 }
 
 build tests -O2
 dist/tests
+
+stet build --lib c hosts/plain.stet -o dist/plain
+build compare -O2 -isystem dist/plain dist/plain/libplain.a
+dist/compare
 
 build preview -O0  # The header has to link in a debug build too.
 build preview -O2
