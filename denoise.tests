@@ -260,6 +260,13 @@ test "the largest variance beside the largest albedo doesn't overflow a tile's n
   expect found.size == 1 and found[0].noise.is_finite()
 }
 
+fn expect_plain_answers(scene: Scene, settings: Settings, division: Division) {
+  var output = List.filled(scene.color.size, F32(-7)), expected = copy output
+  expect clean_divided(scene.frame(), edit output, settings, division)
+    == plain.clean(scene.frame(), edit expected, settings)
+  expect output.map(value => value.bits()) == expected.map(value => value.bits())
+}
+
 test "any division of any frame gives the plain version's answers, bit for bit" (seed: u32) {
   set_time_limit(120s)
   var rng = random.new(seed)
@@ -271,8 +278,51 @@ test "any division of any frame gives the plain version's answers, bit for bit" 
   }
 
   division = Division { strips: 1 + rng.below(5), batch_rows: 1 + rng.below(12) }
-  var output = List.filled(scene.color.size, F32(-7)), expected = copy output
-  expect clean_divided(scene.frame(), edit output, settings, division)
-    == plain.clean(scene.frame(), edit expected, settings)
-  expect output.map(value => value.bits()) == expected.map(value => value.bits())
+  expect_plain_answers(scene, settings, division)
+}
+
+test "the furthest light crosses exact pixels and a strip's edge, to fill in an invalid pixel" {
+  (is_upright, way, invalid_at) = (each(false, true), each(-1, 1), each(79, 80))
+  (distance, variance) = (each(63, 64), F32(each(0.0, 1e-30)))
+  (width, height) = if is_upright { (1, 160) } else { (160, 1) }
+
+  // Only a light this faint passes between exact pixels. It's two wide, so that it isn't a firefly.
+  scene = Scene(width, height, (x, y) => {
+    away = (x + y - invalid_at) * way
+    if away == 0 { return Pixel { depth: -1.0 } }
+    if distance <= away <= distance + 1 { return Pixel { color: gray(1e-16), variance } }
+    Pixel { color: gray(0.0), variance: 0.0 }
+  })
+
+  expect (cleaned(scene)[3 * invalid_at] > 0.0) == (distance == 63)
+  expect_plain_answers(scene, Settings { tile_size: 16 }, Division { strips: 2, batch_rows: 8 })
+}
+
+test "a curve, or a patch of tiny objects, blends with the flat face around it as it should" {
+  (first, is_curved) = (each(48, 56, 64), each(false, true))
+  truth = Scene(128, 2, (x, _) => {
+    if not (first <= x < first + 12) {
+      return Pixel { object: u32(x >= first and (not is_curved)) }
+    }
+
+    if is_curved {
+      Pixel { normal: Vec3 { x: 0.2, y: 0.0, z: 1.0 } }
+    } else {
+      Pixel { object: u32(x) }
+    }
+  })
+
+  for passes in 1..=5 {
+    expect_plain_answers(
+      grainy(truth, 0.4, 1),
+      Settings { passes },
+      Division { strips: 1, batch_rows: 8 },
+    )
+  }
+}
+
+test "a firefly beside a negative zero is dimmed to a plain zero" {
+  pixels = [Pixel { color: gray(-0.0) }, Pixel { color: gray(1.0), variance: 1.0 }]
+  scene = Scene(2, 1, (x, _) => pixels[x])
+  expect_plain_answers(scene, Settings { passes: 0 }, Division { strips: 1, batch_rows: 1 })
 }
