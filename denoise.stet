@@ -25,8 +25,8 @@ export fn default_settings() -> Settings { Settings {} }
 // overlap any of its buffers. Returns the tiles that need more samples, noisiest first.
 export fn clean(frame: Frame, edit output: [F32], settings: Settings) -> List<Tile>
     fails WrongSize {
-  tested claim succeeds == (frame.is_whole() and old output.size == frame.color.size)
-  tested claim if fails { identical(output, old output) }
+  claim succeeds == (frame.is_whole() and old output.size == frame.color.size)
+  claim if fails { identical(output, old output) }
 
   // A pixel with zero variance keeps its color.
   tested claim if succeeds {
@@ -35,13 +35,14 @@ export fn clean(frame: Frame, edit output: [F32], settings: Settings) -> List<Ti
     }
   }
 
-  tested claim if succeeds {
+  claim if succeeds {
     every i in 1..result.size { result[i - 1].noise >= result[i].noise }
   }
 
   clean_divided(frame, edit output, settings, Division(frame.width, settings))
 }
 
+// The division is a parameter so that tests can try small ones.
 fn clean_divided(
   frame: Frame,
   edit output: [F32],

@@ -6,7 +6,6 @@
 // pass a quarter of its arithmetic and a third of its loads. Going without a number is slower, but
 // always right.
 
-import hint
 import masks
 import vectors { Vec3 }
 import cpu/simd512
@@ -70,7 +69,6 @@ inline fn is_same_face(a: Surfaces, b: Surfaces, lane: Int) -> Bool {
 }
 
 fn Faces.number_at(edit self, row: GuideRow, stride: Stride, place: Size) -> u32 {
-  hint.no_inline()
   kind = row.kind_at(stride, place)
   if kind == invalid { return 0 }
 

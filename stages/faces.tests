@@ -4,12 +4,16 @@ import ./rows { LightRow, stride_for }
 
 // Numbers a row that has a run for each of `pixels`.
 fn numbers(edit faces: Faces, pixels: [Pixel]) -> List<u32?> {
-  scene = Scene(pixels.size * run_size, 1, (x, _) => pixels[x / run_size])
+  run_numbers(edit faces, Scene(pixels.size * run_size, 1, (x, _) => pixels[x / run_size]))
+}
+
+// Returns the number of each run's first pixel, or none if the run is curved.
+fn run_numbers(edit faces: Faces, scene: Scene) -> List<u32?> {
   stride = stride_for(scene.width)
   var row = GuideRow {}, lights = LightRow {}
   read_row(scene.frame(), stride, edit row, edit lights)
   faces.number(stride, edit row)
-  List.filled_by(pixels.size, i => {
+  List.filled_by(scene.width / run_size, i => {
     if ((row.curved_runs[0] >> (i + 1)) & 1) == 1 {
       none
     } else {
@@ -35,4 +39,10 @@ test "there's a limit to the numbered faces of an object, and of a picture" {
   faces.count = max_faces - 1
   expect numbers(edit faces, [Pixel { object: 1 }, Pixel { object: 2 }, Pixel {}])
     == [max_faces, none, 1]
+}
+
+test "a run of many faces isn't numbered, but the face that it ends with is" {
+  var faces = Faces()
+  scene = Scene(48, 1, (x, _) => Pixel { object: u32(x.clamp(15, 30)) })
+  expect run_numbers(edit faces, scene) == [1, none, 2]
 }

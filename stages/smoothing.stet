@@ -62,6 +62,7 @@ simd fn Taps.smooth_any(self, start: Size, end: Size, edit smoothed: LightRow) {
   for place in start..end by run_size { smoothed.set(@stride, place, @smooth_run(place, false)) }
 }
 
+// This is for runs whose taps are all on numbered faces.
 simd fn Taps.smooth_flat(self, start: Size, end: Size, edit smoothed: LightRow) {
   require @fits(), smoothed.fits(@stride), end <= @stride - run_size
 
@@ -96,8 +97,9 @@ inline fn Taps.smooth_run(self, place: Int, is_flat: Bool) -> Lights {
   blend.mean(@step)
 }
 
-// A run reads over 50 planes, which is more than the processor can follow by itself. The requests
-// are spread among the taps, so that they don't queue up.
+// A run reads dozens of planes, which is more than the processor can follow by itself. The requests
+// are spread among the taps, so that they don't queue up. Of the guides, a flat run only reads the
+// nearness and the faces.
 inline fn Taps.prefetch(self, row: Int, plane: Int, place: Int, is_flat: Bool) {
   at = plane * @stride + place
   @sources[row].lights.planes.prefetch(at)

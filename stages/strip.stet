@@ -26,8 +26,8 @@ import ./window { Window, reuse }
 // How the work is divided, which doesn't change any answer.
 pub data Division { strips: Size, batch_rows: Size } where strips > 0, batch_rows > 0
 
-// Strips of up to 1,024 pixels fit a core's cache, and fours of them suit most processors. But each
-// also has to smooth its margins, so it's kept wider than those are.
+// Strips come in fours, which suits most processors, and a limit on their width bounds the memory
+// that a core needs. But each also has to smooth its margins, so it's kept wider than those are.
 pub fn Division.new(width: Size, settings: Settings) -> Division {
   most = min(width / (2 * margin(settings.passes)), width.ceil_div(settings.tile_size))
   strips = max(min(width.ceil_div(1024).round_up(4), most), 1)
