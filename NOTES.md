@@ -33,4 +33,5 @@
 - A surface whose albedo is under 0.001 in some channels only blends with others that are dark in the
   same ones.
 - Tiles with equal noise are listed row by row. Those at the right and bottom edges are cut to fit.
+- A call that runs out of memory isn't a refused one, and may leave anything in the output.
 - A frame with no pixels is accepted, and has no tiles.

@@ -56,26 +56,48 @@ To change a setting, start from `denoise::default_settings()`, and pass it as a 
 | `dark_level` | 0.01 | A luminance that looks black, so that unseen noise doesn't ask for samples. Scale it with the exposure. |
 
 A buffer of the wrong size or a setting that's out of range throws, and nothing is written. A call
-keeps no state, uses every core unless `denoise_limit_threads` caps it, and needs about 60 bytes a
-pixel. On four cores with AVX-512, 1920 by 1080 takes 0.2 s, and 3840 by 2160 takes 0.8 s.
+keeps no state, and uses every core unless `denoise_limit_threads` caps it. It uses the picture as
+working space, so don't show that until the call returns.
+
+## Speed
+These are for the default settings, on four shared cores with AVX-512. With only AVX2, a call takes
+about a third longer.
+
+| Frame | Time | Working memory |
+|-|-|-|
+| 1920 by 1080 | 65 ms | 17 MB |
+| 3840 by 2160 | 240 ms | 30 MB |
+
+Memory goes by the width and the number of cores, and hardly by the height. Each further pass doubles
+it, up to about 90 bytes a pixel. Curved or bumpy surfaces take a quarter longer than flat ones. A row
+costs as much as 16 pixels, however narrow it is.
+
+To time a furnished room, run test/hosts.sh and then `dist/benchmark 1920 1080`.
+
+The method is written twice. plain/ is the one to read, and to change first. The library runs stages/,
+which streams upright strips of the picture through vector code, and starts at stages/strip.stet.
 
 ## How sure it is
 **Proved,** for calls that return:
-- A pixel with zero variance keeps its color.
+- A wrong-size error comes exactly when a buffer doesn't fit, and leaves the picture alone.
 - Tiles are listed noisiest first. The list is picked from the measured tiles by the rule for
   `target_noise` above, with none lost or repeated. Measuring them is only tested.
-- A wrong-size error comes exactly when a buffer doesn't fit, and leaves the picture alone.
+
+**Proved of the plain version,** and so only tested of the library:
+- A pixel with zero variance keeps its color.
 - A pixel with a NaN in any buffer, or an infinity in any but its depth, counts as invalid, and the
   lighting that's worked out for it is black. An ordinary pixel counts as valid.
 - The smoothing weight is zero for an invalid neighbor, or one on another object. Applying the
   weights is only tested.
 
 **Only tested:**
+- The library's picture and tiles match the plain version's bit for bit, however the work is divided.
+  That's tried on generated frames, and with the built library on path-traced ones.
 - Changing other objects, or an invalid pixel's values, changes no bit of a pixel's result. Every
   pixel with some variance comes out finite. Both are tried on generated frames with extreme values.
 - Grain and fireflies go, and textures, creases, steps in depth and shadows stay.
 - On a flat wall, the estimated noise is near the real error. It doesn't count any blurring.
-- The vector code matches a plain version bit for bit, and threads don't change the picture.
+- Threads don't change the picture.
 - The C++ header, which test/hosts.sh builds and runs with hosts/cpp/tests.cpp.
 
 **Checked at run time:** the settings' ranges, overlap with the picture, and the indexes and sums
