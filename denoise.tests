@@ -3,7 +3,8 @@ import shading { Rgb }
 import vectors { Vec3 }
 import ./frame { Buffer, rgb_at }
 import ./scenes {
-  Pixel, Scene, any_pixel, any_room, any_scene, channels, grainy, gray, invalid_pixels, is_close,
+  Pixel, Scene, any_facade, any_pixel, any_room, any_scene, channels, grainy, gray, invalid_pixels,
+  is_close,
 }
 
 fn cleaned(scene: Scene) -> List<F32> {
@@ -61,6 +62,28 @@ test "nothing about other objects changes an object's pixels" (seed: u32) {
       expect bits(rgb_at(before, pixel)) == bits(rgb_at(after, pixel))
     }
   }
+}
+
+// Cleans a flat wall on which only the numbers tell a black object from a lit one.
+fn expect_kept_apart(width: Size, height: Size, dark: u32, lit: u32, is_lit: fn(Int, Int) -> Bool) {
+  scene = Scene(width, height, (x, y) => {
+    if is_lit(x, y) {
+      Pixel { object: lit, variance: 1.0 }
+    } else {
+      Pixel { color: gray(0.0), object: dark, variance: 1.0 }
+    }
+  })
+
+  output = cleaned(scene)
+  for pixel, object in scene.object {
+    expect (rgb_at(output, pixel) == gray(0.0)) == (object == dark)
+  }
+}
+
+test "slats of two objects don't blend, anywhere across a wide frame" {
+  set_time_limit(120s)
+  first = each(0, 1000, 2000, 4050)
+  expect_kept_apart(4096, 4, 1, 2, (x, _) => x >= first and x % 2 == 1)
 }
 
 test "nothing about an invalid pixel changes another pixel" (seed: u32) {
@@ -279,6 +302,14 @@ test "any division of any frame gives the plain version's answers, bit for bit" 
 
   division = Division { strips: 1 + rng.below(5), batch_rows: 1 + rng.below(12) }
   expect_plain_answers(scene, settings, division)
+}
+
+test "a strip that's thousands of pixels wide gives the plain version's answers" (seed: u32) {
+  set_time_limit(120s)
+  var rng = random.new(seed)
+  scene = any_facade(edit rng)
+  settings = Settings { passes: 1 + rng.below(3), target_noise: 0.0 }
+  expect_plain_answers(scene, settings, Division { strips: 1 + rng.below(2), batch_rows: 8 })
 }
 
 test "the furthest light crosses exact pixels and a strip's edge, to fill in an invalid pixel" {

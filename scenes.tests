@@ -140,6 +140,25 @@ pub fn any_room(edit rng: random.Rng) -> Scene {
   })
 }
 
+// A low picture that's over 1,024 pixels wide. It's a flat wall with a few stretches of slats or
+// curves, which are in other places in each row.
+pub fn any_facade(edit rng: random.Rng) -> Scene {
+  var remaining = 0, is_curved = false
+  truth = Scene(1025 + rng.below(2100), 1 + rng.below(2), (x, _) => {
+    if rng.below(200) == 0 { (remaining, is_curved) = (rng.below(60), rng.below(2) == 0) }
+    if remaining == 0 { return Pixel {} }
+
+    remaining -= 1
+    if is_curved {
+      Pixel { normal: Vec3 { x: 0.01 * F32(remaining / 8), y: 0.0, z: 1.0 } }
+    } else {
+      Pixel { object: u32(x % 2) }
+    }
+  })
+
+  grainy(truth, 0.4, 1)
+}
+
 // Normals that are 0.5 apart just fail to agree.
 const tilts: [F32; 5] = [0.0, 0.0, 0.1, 0.49, 0.5]
 

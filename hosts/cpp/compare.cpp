@@ -1,11 +1,12 @@
-// Compares the built library with its plain version, bit for bit, on path-traced rooms. Stet's own
-// tests can't, since they run vector code a lane at a time, on one thread.
+// Compares the built library with its plain version, bit for bit, on path-traced rooms and large
+// frames. Stet's own tests can't, since they run vector code a lane at a time, on one thread.
 #include <bit>
 #include <cstdio>
 #include <cstdlib>
 #include <cstring>
 
 #include "furniture.hpp"
+#include "patchwork.hpp"
 #include "plain.h"
 
 namespace {
@@ -64,5 +65,15 @@ int main() {
   for (const auto &[passes, tile_size] : {std::pair{0, 1}, {1, 7}, {3, 1000}, {5, 24}, {6, 5}, {16, 32}}) {
     compare(awkward, {.passes = passes, .tile_size = tile_size, .target_noise = 0, .dark_level = 0.01});
   }
+
+  const std::uint32_t objects[] = {0, 1, 2, 3};
+  compare(patchwork(4096, 2160, objects), denoise::default_settings());
+  compare(patchwork(70'001, 9, objects), denoise::default_settings());
+  compare(patchwork(9, 70'001, objects), denoise::default_settings());
+
+  // A tile this large, or this many passes, makes one strip of the whole width.
+  const Buffers wide = patchwork(7680, 160, objects);
+  compare(wide, {.passes = 5, .tile_size = 8000, .target_noise = 0, .dark_level = 0.01});
+  compare(wide, {.passes = 11, .tile_size = 32, .target_noise = 0, .dark_level = 0.01});
   std::puts("The built library matches the plain version.");
 }

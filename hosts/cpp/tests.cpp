@@ -9,6 +9,7 @@
 #include <random>
 #include <thread>
 
+#include "patchwork.hpp"
 #include "room.hpp"
 
 #define EXPECT(condition)                                               \
@@ -171,6 +172,24 @@ void a_large_frame_is_cleaned(int width, int height) {
   EXPECT(std::ranges::all_of(output, [](float value) { return std::abs(value - 0.25f) < 0.025f; }));
 }
 
+// This doesn't rely on the plain version, which could share a mistake.
+void a_black_object_stays_black_in_a_large_frame() {
+  const std::uint32_t objects[] = {0, 1, 2, 3};
+  Buffers buffers = patchwork(4096, 2160, objects);
+  for (std::size_t i = 0; i < buffers.color.size(); i++) {
+    if (buffers.object[i / 3] == objects[0]) buffers.color[i] *= 0;  // An invalid pixel stays so.
+  }
+
+  const std::vector<float> output = cleaned(buffers);
+  for (std::size_t i = 0; i < output.size(); i++) {
+    if (buffers.variance[i / 3] == 0) {
+      EXPECT(same_bits({&output[i], 1}, {&buffers.color[i], 1}));
+    } else {
+      EXPECT(buffers.object[i / 3] == objects[0] ? output[i] == 0 : std::isfinite(output[i]));
+    }
+  }
+}
+
 }  // namespace
 
 int main() {
@@ -183,5 +202,6 @@ int main() {
   threads_do_not_change_the_picture();
   a_large_frame_is_cleaned(1920, 1080);
   a_large_frame_is_cleaned(3840, 2160);
+  a_black_object_stays_black_in_a_large_frame();
   std::puts("The C++ tests passed.");
 }
