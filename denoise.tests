@@ -3,8 +3,8 @@ import shading { Rgb }
 import vectors { Vec3 }
 import ./frame { Buffer, rgb_at }
 import ./scenes {
-  Pixel, Scene, any_facade, any_pixel, any_room, any_scene, channels, grainy, gray, invalid_pixels,
-  is_close,
+  Pixel, Scene, any_facade, any_other_object, any_pixel, any_room, any_scene, channels, grainy,
+  gray, invalid_pixels, is_close,
 }
 
 fn cleaned(scene: Scene) -> List<F32> {
@@ -53,7 +53,8 @@ test "nothing about other objects changes an object's pixels" (seed: u32) {
   scene = any_scene(edit rng)
   changed = Scene(scene.width, scene.height, (x, y) => {
     pixel = scene.pixel(y * scene.width + x)
-    if pixel.object == 0 { pixel } else { Pixel { ..any_pixel(edit rng), object: 7 } }
+    if pixel.object == 0 { return pixel }
+    Pixel { ..any_pixel(edit rng), object: any_other_object(edit rng) }
   })
 
   (before, after) = (cleaned(scene), cleaned(changed))
@@ -84,6 +85,11 @@ test "slats of two objects don't blend, anywhere across a wide frame" {
   set_time_limit(120s)
   first = each(0, 1000, 2000, 4050)
   expect_kept_apart(4096, 4, 1, 2, (x, _) => x >= first and x % 2 == 1)
+}
+
+test "two objects don't blend, whichever one bit their numbers differ in" {
+  (dark, bit, slat_width) = (u32(each(0, 0xffff_ffff)), each(0..32), each(1, 20))
+  expect_kept_apart(40, 1, dark, dark ^ (u32(1) << bit), (x, _) => x / slat_width % 2 == 1)
 }
 
 test "nothing about an invalid pixel changes another pixel" (seed: u32) {

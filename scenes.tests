@@ -113,10 +113,11 @@ pub fn any_scene(edit rng: random.Rng) -> Scene {
 // are flat and grainy, some are curved or exact, and a few pixels are odd.
 pub fn any_room(edit rng: random.Rng) -> Scene {
   (width, height) = (1 + rng.below(150), 1 + rng.below(40))
+  objects = [0, 32, any_other_object(edit rng)]
   patches = List.filled_by(1 + rng.below(5), _ => Patch {
     left: rng.below(width),
     top: rng.below(height),
-    object: u32(rng.below(3)) << 5,
+    object: objects[rng.below(3)],
     tilt: tilts[rng.below(tilts.size)],
     curve: if rng.below(5) == 0 { 0.01 } else { 0.0 },
     red: if rng.below(5) == 0 { 0.0 } else { 0.6 },
@@ -190,9 +191,19 @@ pub fn any_pixel(edit rng: random.Rng) -> Pixel {
     albedo: Rgb { r: any_value(edit rng, 0.2, 0.9), g: any_value(edit rng, 0.2, 0.9), b: 0.5 },
     depth: any_value(edit rng, 4.0, 4.03),
     normal: Vec3 { x: any_value(edit rng, 0.0, 0.2), y: 0.0, z: 1.0 },
-    object: if rng.below(3) == 0 { u32(1 + rng.below(2)) << 30 } else { 0 },
+    object: match rng.below(9) {
+      0 | 1 => u32(1 + rng.below(2)) << 30
+      2 => any_other_object(edit rng)
+      else => 0
+    },
     variance: if rng.below(10) == 0 { 0.0 } else { any_value(edit rng, 0.0, 0.2) },
   }
+}
+
+// Any number but 0. Half of them have a single bit, since a hash may differ from another in any
+// one.
+pub fn any_other_object(edit rng: random.Rng) -> u32 {
+  if rng.below(2) == 0 { u32(1) << rng.below(32) } else { u32(1 + rng.below(u32.max_value())) }
 }
 
 // Usually returns a value between `low` and `high`, and sometimes an odd one.

@@ -66,7 +66,7 @@ int main() {
     compare(awkward, {.passes = passes, .tile_size = tile_size, .target_noise = 0, .dark_level = 0.01});
   }
 
-  const std::uint32_t objects[] = {0, 1, 2, 3};
+  const std::uint32_t objects[] = {0, 1, 0x10000, 0x80000000, 0xffffffff};
   compare(patchwork(4096, 2160, objects), denoise::default_settings());
   compare(patchwork(70'001, 9, objects), denoise::default_settings());
   compare(patchwork(9, 70'001, objects), denoise::default_settings());

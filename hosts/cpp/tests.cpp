@@ -174,7 +174,7 @@ void a_large_frame_is_cleaned(int width, int height) {
 
 // This doesn't rely on the plain version, which could share a mistake.
 void a_black_object_stays_black_in_a_large_frame() {
-  const std::uint32_t objects[] = {0, 1, 2, 3};
+  const std::uint32_t objects[] = {0, 1, 0x10000, 0x80000000, 0xffffffff};
   Buffers buffers = patchwork(4096, 2160, objects);
   for (std::size_t i = 0; i < buffers.color.size(); i++) {
     if (buffers.object[i / 3] == objects[0]) buffers.color[i] *= 0;  // An invalid pixel stays so.
