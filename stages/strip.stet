@@ -43,6 +43,8 @@ pub fn clean_strips(
   settings: Settings,
   division: Division,
 ) -> List<Tile> {
+  proved require frame.is_whole(), output.size == frame.color.size
+
   layout = Layout(frame.width, frame.height, settings.tile_size, division.strips)
   var overflows = List.filled(layout.strips(), List<F32>())
   var tallies = List.filled_by(layout.strips(), i => {
@@ -51,14 +53,15 @@ pub fn clean_strips(
 
   band_size = layout.band_size()
   parallel.each_index(layout.strips(), i => {
-    edit band = output.chunk(i, band_size)
-    edit overflow = overflows[i]
-    edit tally = tallies[i]
+    invariant every strip in 0..layout.strips() {
+      overflows[strip].size == layout.overflow_size(
+        layout.strip_floats(strip),
+        if strip < i { frame.height } else { 0 },
+      )
+    }
+
     var strip = Strip(frame, settings, division.batch_rows, layout.left(i), layout.right(i))
-    strip.clean((y, row) => {
-      layout.put(y, row.colors[..3 * (layout.right(i) - layout.left(i))], edit band, edit overflow)
-      tally.add(y, row)
-    })
+    strip.clean(layout, edit output.chunk(i, band_size), edit overflows[i], edit tallies[i])
   })
 
   layout.unscramble(overflows, edit output)
@@ -125,24 +128,43 @@ fn Strip.new(frame: Frame, settings: Settings, batch_rows: Size, left: Size, rig
   }
 }
 
-// Passes each row to `finish`, in order.
-fn Strip.clean(edit self, finish: fn(Size, PaintedRow)) {
+// Puts each row where the layout says, and adds it to the tally.
+fn Strip.clean(
+  edit self,
+  layout: Layout,
+  edit band: [F32],
+  edit overflow: List<F32>,
+  edit tally: Tally,
+) {
+  spec size = 3 * (old @right - old @left)
+
+  proved require @painted == 0, overflow.is_empty(), @right - @left >= layout.block_width
+
+  claim overflow.size == layout.overflow_size(size, @frame.height)
+
   var rows = List.filled(min(@batch_rows, @frame.height), PaintedRow {})
   while @painted < @frame.height {
+    invariant overflow.size == layout.overflow_size(size, @painted) and @painted <= @frame.height
+
     @read()
     @tame()
     for pass in 0..@settings.passes { @smooth(pass) }
 
     top = @painted
     @paint(edit rows)
-    for y in top..@painted { finish(y, rows[y - top]) }
+    for y in top..@painted {
+      invariant overflow.size == layout.overflow_size(size, y)
+
+      layout.put(y, rows[y - top].colors[..3 * (@right - @left)], edit band, edit overflow)
+      tally.add(y, rows[y - top])
+    }
   }
 }
 
 // The size of a stage's next batch, if it has done `done` rows, and each needs the `below` rows
 // that follow it in `input`.
 fn Strip.batch_size(self, done: Size, input: Window<LightRow>, below: Size) -> Size {
-  ready = if input.end() == @frame.height { @frame.height } else { input.end() - below }
+  ready = if input.end() >= @frame.height { @frame.height } else { input.end() - below }
   (ready - done).clamp(0, @batch_rows)
 }
 
