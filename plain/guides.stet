@@ -131,7 +131,7 @@ inline fn kind_of(frame: Frame, pixel: Int) -> u8 {
 }
 
 // A depth that's too small to divide by counts as 0, which means that there's no surface.
-inline fn nearness_of(depth: F32) -> F32 {
+pub inline fn nearness_of(depth: F32) -> F32 {
   if depth > 1e-30 { 1.0 / depth } else { 0.0 }
 }
 

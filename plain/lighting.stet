@@ -85,7 +85,7 @@ pub inline fn floored(albedo: Rgb) -> Rgb { albedo.map(channel => max(channel, m
 
 // How much of a light's luminance a surface reflects. A trace of white keeps it defined in the
 // dark.
-inline fn reflected_share(color: Rgb, albedo: Rgb) -> F32 {
+pub inline fn reflected_share(color: Rgb, albedo: Rgb) -> F32 {
   lit = color.map(channel => channel + 1e-20)
   luminance(lit * albedo) / luminance(lit)
 }

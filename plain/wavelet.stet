@@ -40,7 +40,7 @@ fn smooth_pixel(lighting: Lighting, guides: Guides, pixel: Int, step: Step) -> L
   blend.mean(step)
 }
 
-type Sample { surface: Surface, light: Light }
+pub data Sample { surface: Surface, light: Light }
 
 inline fn sample_at(lighting: Lighting, guides: Guides, pixel: Int) -> Sample {
   Sample { surface: guides.at(pixel), light: lighting.at(pixel) }
@@ -53,7 +53,7 @@ inline fn sample_at(lighting: Lighting, guides: Guides, pixel: Int) -> Sample {
 pub const max_deviations: F32 = 6.0
 
 // Returns how much of `other`'s light this pixel takes, from 0 to 1.
-inline fn Sample.trust(self, other: Sample, dx: F32, dy: F32) -> F32 {
+pub inline fn Sample.trust(self, other: Sample, dx: F32, dy: F32) -> F32 {
   claim if other.surface.object != @surface.object or other.surface.kind == invalid {
     result == 0.0
   }
@@ -77,15 +77,15 @@ inline fn Sample.trust(self, other: Sample, dx: F32, dy: F32) -> F32 {
 }
 
 // Sums of light, by weight.
-type Blend { weight: F32, color: Rgb, independent_variance: F32, shared_variance: F32 }
+pub data Blend { weight: F32, color: Rgb, independent_variance: F32, shared_variance: F32 }
 
 // Starts with a pixel's own light, which is always trusted.
-inline fn Blend.of(light: Light) -> Blend {
+pub inline fn Blend.of(light: Light) -> Blend {
   empty = Blend { weight: 0.0, color: black, independent_variance: 0.0, shared_variance: 0.0 }
   empty.with_light(light, kernel[2] * kernel[2])
 }
 
-inline fn Blend.with_light(self, light: Light, weight: F32) -> Blend {
+pub inline fn Blend.with_light(self, light: Light, weight: F32) -> Blend {
   Blend {
     weight: @weight + weight,
     color: @color + light.color * weight,
@@ -99,7 +99,7 @@ inline fn Blend.with_light(self, light: Light, weight: F32) -> Blend {
 // pass over a flat wall leaves 0.24 of the variance, as the kernels' convolution does.
 pub const shared_noise: F32 = 0.18
 
-inline fn Blend.mean(self, step: Step) -> Light {
+pub inline fn Blend.mean(self, step: Step) -> Light {
   shared: F32 = if step == 1 { 0.0 } else { shared_noise }
   scale = 1.0 / @weight
   variance = (1.0 - shared) * @independent_variance * scale + shared * @shared_variance

@@ -1,0 +1,101 @@
+// What each pixel of the cleaned picture should be. There are no strips, rows or shortcuts here.
+
+import shading { Rgb }
+import ../frame { Frame }
+import ../plain/lighting { Light, luminance }
+import ../plain/wavelet { Sample, Step }
+import ./pixels { Guide, can_share, input_at }
+import ./steps { Detail, Donor, sample }
+
+pub spec fn guide_at(frame: Frame, x: Int, y: Int) -> Guide? { input_at(frame, x, y).guide() }
+
+// The luminances of the 3 by 3 around a pixel, for those that may vouch for it.
+pub spec fn neighbors(frame: Frame, x: Int, y: Int) -> [F32?] {
+  range_list(0, 9).map(i => neighbor(frame, x, y, i % 3 - 1, i / 3 - 1))
+}
+
+pub spec fn neighbor(frame: Frame, x: Int, y: Int, dx: Int, dy: Int) -> F32? {
+  other = input_at(frame, x + dx, y + dy)
+  if (dx == 0 and dy == 0) or not can_share(guide_at(frame, x, y), other.guide()) { return none }
+  luminance(other.light().color)
+}
+
+pub spec fn detail(frame: Frame, x: Int, y: Int) -> Detail {
+  opaque
+  own = guide_at(frame, x, y) else return Detail {}
+  Detail {
+    slope_x: steps.slope(guide_at(frame, x - 1, y), own, guide_at(frame, x + 1, y)),
+    slope_y: steps.slope(guide_at(frame, x, y - 1), own, guide_at(frame, x, y + 1)),
+    kept: steps.share_to_keep(
+      input_at(frame, x, y).light(),
+      steps.brightest(neighbors(frame, x, y), 9),
+    ),
+  }
+}
+
+pub spec fn step_of(pass: Int) -> Step {
+  opaque
+  if 0 <= pass < 16 { 1 << pass } else { 1 }
+}
+
+// A pixel's light after its firefly is tamed, and it's been smoothed this many times.
+pub spec fn light(frame: Frame, passes: Int, x: Int, y: Int) -> Light {
+  opaque
+
+  decreases (max(passes, 0), 0)
+
+  (raw, found) = (input_at(frame, x, y).light(), detail(frame, x, y))
+  own = guide_at(frame, x, y) else return raw
+  if passes <= 0 { return steps.dimmed(raw, found.kept) }
+
+  pass = passes - 1
+  steps.smoothed(
+    sample(own, light(frame, pass, x, y), found),
+    taps(frame, pass, x, y),
+    step_of(pass),
+  )
+}
+
+pub spec fn taps(frame: Frame, pass: Int, x: Int, y: Int) -> [Sample?] {
+  decreases (max(pass, 0), 2)
+
+  range_list(0, 25).map(i => {
+    tap(
+      frame,
+      pass,
+      guide_at(frame, x, y),
+      x + (i % 5 - 2) * step_of(pass),
+      y + (i / 5 - 2) * step_of(pass),
+    )
+  })
+}
+
+pub spec fn tap(frame: Frame, pass: Int, own: Guide?, x: Int, y: Int) -> Sample? {
+  decreases (max(pass, 0), 1)
+
+  other = guide_at(frame, x, y) else return none
+  if can_share(own, other) { sample(other, light(frame, pass, x, y), Detail {}) } else { none }
+}
+
+// The 3 by 3 around an invalid pixel, for those that may fill it in.
+pub spec fn donors(frame: Frame, passes: Int, x: Int, y: Int) -> [Donor?] {
+  object = input_at(frame, x, y).object
+  range_list(0, 9).map(i => donor(frame, passes, object, x + i % 3 - 1, y + i / 3 - 1))
+}
+
+pub spec fn donor(frame: Frame, passes: Int, object: u32, x: Int, y: Int) -> Donor? {
+  other = input_at(frame, x, y)
+  if not other.is_valid() or other.object != object { return none }
+  Donor { light: light(frame, passes, x, y).color, albedo: other.albedo }
+}
+
+pub spec fn color(frame: Frame, passes: Int, x: Int, y: Int) -> Rgb {
+  opaque
+  own = input_at(frame, x, y)
+  if own.variance == 0.0 { return own.color }
+  if not own.is_valid() {
+    return steps.patched(own.albedo, donors(frame, passes, x, y))
+  }
+
+  light(frame, passes, x, y).color_on(own.albedo)
+}

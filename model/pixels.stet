@@ -1,0 +1,132 @@
+// What one pixel of a frame stands for. Like the rest of model/, this is only for proofs.
+
+import shading { Rgb }
+import vectors { Vec3 }
+import ../frame { Frame }
+import ../plain/guides { nearness_of }
+import ../plain/lighting { Light, black, floored, min_albedo, reflected_share }
+
+// What the renderer passed for a pixel.
+pub spec data Input {
+  color: Rgb = black,
+  albedo: Rgb = black,
+  depth: F32 = 0.0,
+  normal: Vec3<F32> = Vec3 { x: 0.0, y: 0.0, z: 0.0 },
+  object: u32 = 0,
+  variance: F32,
+}
+
+// What's outside a frame counts as invalid.
+pub spec fn outside() -> Input { Input { variance: -1.0 } }
+
+pub spec fn input(frame: Frame, pixel: Int) -> Input {
+  triples = min(frame.color.size, min(frame.albedo.size, frame.normal.size))
+  singles = min(frame.depth.size, min(frame.object.size, frame.variance.size))
+  if pixel < 0 or pixel >= singles or 3 * pixel + 2 >= triples { return outside() }
+
+  at = 3 * pixel
+  Input {
+    color: Rgb { r: frame.color[at], g: frame.color[at + 1], b: frame.color[at + 2] },
+    albedo: Rgb { r: frame.albedo[at], g: frame.albedo[at + 1], b: frame.albedo[at + 2] },
+    depth: frame.depth[pixel],
+    normal: Vec3 { x: frame.normal[at], y: frame.normal[at + 1], z: frame.normal[at + 2] },
+    object: frame.object[pixel],
+    variance: frame.variance[pixel],
+  }
+}
+
+pub spec fn input_at(frame: Frame, x: Int, y: Int) -> Input {
+  opaque
+
+  claim if result.is_valid() { 0 <= x < frame.width and 0 <= y < frame.height }
+
+  if 0 <= x < frame.width and 0 <= y < frame.height {
+    input(frame, y * frame.width + x)
+  } else {
+    outside()
+  }
+}
+
+// The limits are those in NOTES.md, and don't come from the code.
+pub spec fn Input.is_valid(self) -> Bool {
+  opaque
+  is_usable(@color)
+    and is_usable(@albedo)
+    and 0.0 <= @variance <= 1e24
+    and @depth >= 0.0
+    and @normal.x.is_finite()
+    and @normal.y.is_finite()
+    and @normal.z.is_finite()
+}
+
+pub spec fn is_usable(color: Rgb) -> Bool {
+  0.0 <= color.r <= 1e12 and 0.0 <= color.g <= 1e12 and 0.0 <= color.b <= 1e12
+}
+
+// What guides the smoothing of a valid pixel.
+pub data Guide {
+  object: u32,
+  // 8, plus a bit for each channel whose albedo is too dark to tell anything about the light.
+  kind: u32,
+  nearness: F32,
+  normal: Vec3<F32>,
+}
+
+pub spec fn Input.guide(self) -> Guide? {
+  opaque
+
+  claim (result is not none) == @is_valid()
+  claim if result is some(guide) { guide.object == @object and guide.is_real() }
+
+  if not @is_valid() { return none }
+
+  dark =
+    u32(@albedo.r < min_albedo) + 2 * u32(@albedo.g < min_albedo) + 4 * u32(@albedo.b < min_albedo)
+  Guide { object: @object, kind: 8 + dark, nearness: nearness_of(@depth), normal: @normal }
+}
+
+pub spec fn Guide.is_real(self) -> Bool {
+  0.0 <= @nearness <= 2e30
+    and @normal.x.is_finite()
+    and @normal.y.is_finite()
+    and @normal.z.is_finite()
+}
+
+// Whether any light may pass between two pixels.
+pub spec fn can_share(a: Guide?, b: Guide?) -> Bool {
+  a is some(own) and b is some(other) and own.object == other.object and own.kind == other.kind
+}
+
+// The light that falls on a pixel. An invalid one has none.
+pub spec fn Input.light(self) -> Light {
+  opaque
+  if not @is_valid() { return Light { color: black, variance: 0.0 } }
+
+  color = @color / floored(@albedo)
+  share = reflected_share(color, floored(@albedo))
+  screened(Light { color, variance: @variance / share / share })
+}
+
+pub spec fn is_amount(value: F32) -> Bool { 0.0 <= value <= F32.max_value() }
+
+// Whether a weight of zero would leave nothing of this light.
+pub spec fn is_real(light: Light) -> Bool {
+  is_amount(light.color.r)
+    and is_amount(light.color.g)
+    and is_amount(light.color.b)
+    and is_amount(light.variance)
+}
+
+// The stages drop any number that has overflowed. plain/ doesn't, so tests would notice one.
+pub spec fn screened(light: Light) -> Light {
+  claim is_real(result)
+
+  Light {
+    color: Rgb { r: amount(light.color.r), g: amount(light.color.g), b: amount(light.color.b) },
+    variance: amount(light.variance),
+  }
+}
+
+spec fn amount(value: F32) -> F32 {
+  if is_amount(value) { value } else { 0.0 }
+}

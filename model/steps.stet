@@ -1,0 +1,116 @@
+// What each step makes of a pixel's neighbors. One that mustn't count is passed as none, so nothing
+// here can depend on it.
+
+import shading { Rgb }
+import ../plain/fireflies { max_deviations, max_ratio }
+import ../plain/guides { Surface }
+import ../plain/lighting { Light, black, floored, luminance }
+import ../plain/wavelet { Blend, Sample, Step, kernel }
+import ./pixels { Guide, is_usable, screened }
+
+// The gentler of the slopes on either side, if both are on the pixel's object and slope one way.
+pub spec fn slope(first: Guide?, middle: Guide, last: Guide?) -> F32 {
+  opaque
+  start = first else return 0.0
+  end = last else return 0.0
+  if start.object != middle.object or end.object != middle.object { return 0.0 }
+
+  (before, after) = (middle.nearness - start.nearness, end.nearness - middle.nearness)
+  if (before > 0.0) != (after > 0.0) { return 0.0 }
+  if before.abs() < after.abs() { before } else { after }
+}
+
+// The greatest of the first `count` luminances, or -1 if there are none.
+pub spec fn brightest(neighbors: [F32?], count: Int) -> F32 {
+  if count <= 0 or count > neighbors.size { return -1.0 }
+
+  earlier = brightest(neighbors, count - 1)
+  if neighbors[count - 1] is some(next) and next > earlier { next } else { earlier }
+}
+
+// How much of its light a pixel keeps, given its brightest neighbor. Only a firefly loses any.
+pub spec fn share_to_keep(light: Light, neighbor: F32) -> F32 {
+  opaque
+  brightness = luminance(light.color)
+  by_neighbor = max_ratio * (if neighbor > 0.0 { neighbor } else { 0.0 })
+  by_noise = brightness - max_deviations * light.variance.sqrt()
+  limit = if by_noise > by_neighbor { by_noise } else { by_neighbor }
+  if neighbor != -1.0 and brightness > limit { limit / brightness } else { 1.0 }
+}
+
+pub spec fn dimmed(light: Light, share: F32) -> Light {
+  opaque
+  screened(Light { color: light.color * share, variance: light.variance * share * share })
+}
+
+// What's found by comparing a pixel with those that touch it.
+pub spec data Detail { slope_x: F32 = 0.0, slope_y: F32 = 0.0, kept: F32 = 1.0 }
+
+// A pixel as plain/wavelet.stet sees it. Only the one that's being smoothed needs its slopes.
+pub spec fn sample(guide: Guide, light: Light, detail: Detail) -> Sample {
+  surface = Surface {
+    object: guide.object,
+    kind: u8(guide.kind % 8),
+    normal: guide.normal,
+    nearness: guide.nearness,
+    slope_x: detail.slope_x,
+    slope_y: detail.slope_y,
+  }
+
+  Sample { surface, light }
+}
+
+// How much of its light the tap in this row and column of the kernel gives.
+pub spec fn trust(own: Sample, tap: Sample?, row: Int, column: Int, step: Step) -> F32 {
+  opaque
+
+  require 0 <= row < 5, 0 <= column < 5
+
+  other = tap else return 0.0
+  own.trust(other, F32(column - 2) * F32(step), F32(row - 2) * F32(step))
+}
+
+// The sums of a pixel's own light and the first `count` of its 5 by 5 taps.
+pub spec fn blend(own: Sample, taps: [Sample?], step: Step, count: Int) -> Blend {
+  opaque
+  if count <= 0 or count > min(taps.size, 25) { return Blend.of(own.light) }
+
+  (earlier, row, column) = (blend(own, taps, step, count - 1), (count - 1) / 5, (count - 1) % 5)
+  if row == 2 and column == 2 { return earlier }
+
+  tap = taps[count - 1] else return earlier
+  earlier.with_light(tap.light, kernel[row] * kernel[column] * trust(own, tap, row, column, step))
+}
+
+pub spec fn smoothed(own: Sample, taps: [Sample?], step: Step) -> Light {
+  opaque
+  screened(blend(own, taps, step, 25).mean(step))
+}
+
+// A pixel that helps to fill in an invalid one.
+pub spec data Donor { light: Rgb, albedo: Rgb }
+pub spec data Donations { colors: Rgb = black, albedos: Rgb = black, count: F32 = 0.0 }
+
+pub spec fn donations(donors: [Donor?], count: Int) -> Donations {
+  if count <= 0 or count > donors.size { return Donations {} }
+
+  earlier = donations(donors, count - 1)
+  donor = donors[count - 1] else return earlier
+  Donations {
+    colors: earlier.colors + donor.light * floored(donor.albedo),
+    albedos: earlier.albedos + floored(donor.albedo),
+    count: earlier.count + 1.0,
+  }
+}
+
+// The color of an invalid pixel that has this albedo, given the 3 by 3 around it.
+pub spec fn patched(albedo: Rgb, donors: [Donor?]) -> Rgb {
+  opaque
+  total = donations(donors, 9)
+  if total.count == 0.0 { return black }
+  if is_usable(albedo) {
+    total.colors / total.albedos * floored(albedo)
+  } else {
+    total.colors / total.count
+  }
+}
