@@ -6,6 +6,8 @@
 
 import shading { Rgb }
 import vectors { Vec3 }
+import ../model/pixels { Guide, is_real, screened }
+import ../plain/lighting { Light, luminance }
 import ./runs { Colors, Floats, Labels, load_labels, run_size, store_labels }
 
 // The size of a plane. A pixel's *place* in it is `run_size` more than its column.
@@ -20,17 +22,75 @@ pub fn stride_for(width: Size) -> Stride {
 // A run's light, the variance of its luminance, and that luminance.
 pub data Lights { color: Colors, variance: Floats, luminance: Floats }
 
+// A pass gives another object's light a weight of zero, but zero times an infinity is a NaN. The
+// limits on a valid pixel should rule one out, and screening makes sure that none is ever stored.
 pub inline fn Lights.new(color: Colors, variance: Floats) -> Lights {
-  Lights { color, variance, luminance: color.luminance() }
+  claim result.is_sound()
+  claim every lane in 0..run_size {
+    identical(
+      result.lane(lane),
+      screened(Light { color: color.lane(lane), variance: variance.lanes[lane] }),
+    )
+  }
+
+  real = color.map(channel => screen(channel))
+  Lights { color: real, variance: screen(variance), luminance: real.luminance() }
 }
 
-pub data LightRow { planes: List<F32> = [] }
+inline fn screen(values: Floats) -> Floats {
+  values.only(lane => (0.0 <= values.lanes[lane]) & (values.lanes[lane] <= F32.max_value()))
+}
+
+pub spec fn Lights.lane(self, lane: Int) -> Light {
+  require 0 <= lane < run_size
+
+  Light { color: @color.lane(lane), variance: @variance.lanes[lane] }
+}
+
+pub spec fn Lights.is_sound(self) -> Bool {
+  every lane in 0..run_size {
+    is_real(@lane(lane)) and identical(@luminance.lanes[lane], luminance(@color.lane(lane)))
+  }
+}
+
+// For claims, which can read any place.
+spec fn number(planes: [F32], at: Int) -> F32 { planes.get(at) else 0.0 }
+
+pub type LightRow { pub readonly planes: List<F32> = [] }
+  claim every place in 0..@planes.size / 5 {
+    is_real(@light(place)) and identical(@luminance(place), luminance(@light(place).color))
+  }
+
+pub fn LightRow.new() -> LightRow { LightRow {} }
+
+pub spec fn LightRow.light(self, place: Int) -> Light {
+  stride = @planes.size / 5
+  color = Rgb {
+    r: number(@planes, 2 * stride + place),
+    g: number(@planes, 3 * stride + place),
+    b: number(@planes, 4 * stride + place),
+  }
+
+  Light { color, variance: number(@planes, place) }
+}
+
+spec fn LightRow.luminance(self, place: Int) -> F32 { number(@planes, @planes.size / 5 + place) }
 
 pub inline fn LightRow.fits(self, stride: Stride) -> Bool { @planes.size == 5 * stride }
-pub inline fn LightRow.prepare(edit self, stride: Stride) { @planes.grow_to(5 * stride, 0.0) }
+
+pub inline fn LightRow.prepare(edit self, stride: Stride) {
+  if not @fits(stride) { @planes = List.filled(5 * stride, 0.0) }
+}
 
 // The planes are in the order that a pass first reads them, which makes their addresses cheaper.
 pub inline fn LightRow.at(self, stride: Stride, place: Int) -> Lights {
+  claim if @fits(stride) and 0 <= place <= stride - run_size {
+    every lane in 0..run_size {
+      identical(result.lane(lane), @light(place + lane))
+        and identical(result.luminance.lanes[lane], luminance(@light(place + lane).color))
+    }
+  }
+
   Lights {
     variance: Floats.load(@planes, place),
     luminance: Floats.load(@planes, stride + place),
@@ -51,6 +111,15 @@ pub inline fn LightRow.color_at(self, stride: Stride, place: Int) -> Rgb {
 }
 
 pub inline fn LightRow.set(edit self, stride: Stride, place: Int, lights: Lights) {
+  proved require @fits(stride), 0 <= place <= stride - run_size, lights.is_sound()
+
+  claim every at in 0..stride {
+    identical(
+      @light(at),
+      if place <= at < place + run_size { lights.lane(at - place) } else { (old self).light(at) },
+    )
+  }
+
   lights.variance.store(edit @planes, place)
   lights.luminance.store(edit @planes, stride + place)
   lights.color.red.store(edit @planes, 2 * stride + place)

@@ -1,6 +1,8 @@
 // Arithmetic on a *run*, which is 16 pixels side by side. Each is in a lane of its own, and gets
 // just the answer that it would get alone.
 
+import shading { Rgb }
+
 pub const run_size = 16
 
 // A number for each pixel of a run.
@@ -62,6 +64,12 @@ pub inline fn Floats.or_else(self, other: Floats, is_kept: fn(Int) -> Bool) -> F
 
 pub data Colors { red: Floats, green: Floats, blue: Floats }
 pub Colors is vector
+
+pub spec fn Colors.lane(self, lane: Int) -> Rgb {
+  require 0 <= lane < run_size
+
+  Rgb { r: @red.lanes[lane], g: @green.lanes[lane], b: @blue.lanes[lane] }
+}
 
 // Loads a run from a buffer that has three numbers for each pixel.
 pub inline fn Colors.load(values: [F32], at: Int) -> Colors {

@@ -101,7 +101,7 @@ type Strip {
 }
 
 // What's read in place of a row that's above or below the picture.
-type Outside { guides: GuideRow = GuideRow {}, lights: LightRow = LightRow {} }
+type Outside { guides: GuideRow = GuideRow {}, lights: LightRow = LightRow() }
 
 fn Strip.new(frame: Frame, settings: Settings, batch_rows: Size, left: Size, right: Size) -> Strip {
   read_left = max(left - margin(settings.passes), 0)
@@ -180,7 +180,7 @@ fn Strip.read(edit self) {
   top = @guides.end()
   count = min(@frame.height - top, @batch_rows)
   var guides = reuse(edit @spare_guides, count, GuideRow {})
-  var lights = reuse(edit @spare_lights, count, LightRow {})
+  var lights = reuse(edit @spare_lights, count, LightRow())
   parallel.each_index(count, i => {
     line = @frame.part((top + i) * @frame.width + @read_left, @read_right - @read_left)
     read_row(line, @stride, edit guides[i], edit lights[i])
@@ -195,7 +195,7 @@ fn Strip.tame(edit self) {
   top = @details.end()
   count = @batch_size(top, @untamed, 1)
   var details = reuse(edit @spare_details, count, DetailRow {})
-  var lights = reuse(edit @spare_lights, count, LightRow {})
+  var lights = reuse(edit @spare_lights, count, LightRow())
   parallel.each_index(count, i => {
     y = top + i
     details[i].prepare(@stride)
@@ -221,7 +221,7 @@ fn Strip.smooth(edit self, pass: Int) {
   end = min(@right + needed, @read_right) - @read_left
 
   order = sharing_order(count, step)
-  var rows = reuse(edit @spare_lights, count, LightRow {})
+  var rows = reuse(edit @spare_lights, count, LightRow())
   parallel.each_index(count, i => {
     (y, input) = (top + order[i], @lights[pass])
     sources = [
@@ -240,7 +240,7 @@ fn Strip.smooth(edit self, pass: Int) {
     })
   })
 
-  var sorted = List.filled(count, LightRow {})
+  var sorted = List.filled(count, LightRow())
   for i, offset in order { swap(edit sorted[offset], edit rows[i]) }
   @lights[pass + 1].append(sorted)
   drop_to = if top + count == @frame.height { @frame.height } else { top + count - 2 * step }
