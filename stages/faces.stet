@@ -54,7 +54,7 @@ pub simd fn Faces.number(edit self, stride: Stride, edit row: GuideRow) {
       starts = masks.clear_first_set_bit(starts)
     }
 
-    store_labels(numbers, edit row.faces(stride), place)
+    row.set_faces(stride, place, numbers)
     is_curved = masks.bitmask_x16(lane => numbers[lane] == curved) != 0
     row.curved_runs[run / 64] |= u64(is_curved) << (run % 64)
     last = number

@@ -10,7 +10,7 @@ fn numbers(edit faces: Faces, pixels: [Pixel]) -> List<u32?> {
 // Returns the number of each run's first pixel, or none if the run is curved.
 fn run_numbers(edit faces: Faces, scene: Scene) -> List<u32?> {
   stride = stride_for(scene.width)
-  var row = GuideRow {}, lights = LightRow()
+  var row = GuideRow(), lights = LightRow()
   read_row(scene.frame(), stride, edit row, edit lights)
   faces.number(stride, edit row)
   List.filled_by(scene.width / run_size, i => {

@@ -11,7 +11,7 @@ test "any part of a row is painted as the plain version paints it" (seed: u32, s
   scene = Scene(width, 3, (_, _) => any_pixel(edit rng))
   (frame, stride, left) = (scene.frame(), stride_for(width), rng.below(width))
 
-  var guides = List.filled(3, GuideRow {}), lights = List.filled(3, LightRow())
+  var guides = List.filled(3, GuideRow()), lights = List.filled(3, LightRow())
   for y in 0..3 {
     read_row(frame.part(y * width, width), stride, edit guides[y], edit lights[y])
   }

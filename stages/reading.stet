@@ -2,12 +2,25 @@
 
 import cpu/simd512
 import ../frame { Frame, max_channel, max_variance }
+import ../model/pixels { input }
 import ../plain/lighting { min_albedo }
 import ./rows { GuideRow, LightRow, Lights, Stride, Surfaces, invalid }
-import ./runs { Colors, Floats, labels_of, load_labels, run_size }
+import ./runs { Colors, Floats, Labels, labels_of, load_labels, run_size }
 
-// `line` is a frame of one row.
 pub fn read_row(line: Frame, stride: Stride, edit guides: GuideRow, edit lights: LightRow) {
+  proved require line.is_one_row(), stride == line.width.round_up(run_size) + 2 * run_size
+
+  claim guides.fits(stride) and lights.fits(stride)
+
+  // So an invalid pixel has no guide and no light, whatever it held.
+  claim every place in 0..stride {
+    identical(guides.guide(place), input(line, place - run_size).guide())
+  }
+
+  claim every place in run_size..run_size + line.width {
+    identical(lights.light(place), input(line, place - run_size).light())
+  }
+
   guides.prepare(stride)
   lights.prepare(stride)
   read_runs(line, run_size, stride, edit guides, edit lights)
@@ -28,6 +41,12 @@ pub type LastRun {
 }
 
 pub fn LastRun.new(line: Frame) -> LastRun {
+  claim if line.is_one_row() {
+    every x in 0..run_size {
+      identical(input(result.frame(), x), input(line, line.width - line.width % run_size + x))
+    }
+  }
+
   rest = line.part(line.width - line.width % run_size, line.width % run_size)
   LastRun {
     color: padded(rest.color, 0.0),
@@ -68,43 +87,95 @@ simd fn read_runs(
 ) {
   require line.is_one_row(), guides.fits(stride), lights.fits(stride)
   require first + line.width <= stride
+  proved require run_size <= first <= stride - run_size - line.width
+
+  claim has_read(
+    line,
+    first,
+    line.width - line.width % run_size,
+    old guides,
+    guides,
+    old lights,
+    lights,
+  )
 
   simd512.enable()
-  for x in 0..line.width - run_size + 1 by run_size {
-    (color, albedo) = (Colors.load(line.color, x), Colors.load(line.albedo, x))
-    (depth, variance) = (Floats.load(line.depth, x), Floats.load(line.variance, x))
-    normal = Colors.load(line.normal, x)
+  for run in 0..line.width / run_size {
+    invariant has_read(line, first, run * run_size, old guides, guides, old lights, lights)
 
-    kind = labels_of(lane => {
-      is_valid = is_valid_color(color, lane)
-        & is_valid_color(albedo, lane)
-        & is_within(variance, lane, max_variance)
-        & (depth.lanes[lane] >= 0.0)
-        & is_finite(normal, lane)
-      if is_valid { kind_of(albedo, lane) } else { invalid }
-    })
-
-    guides.set(stride, first + x, Surfaces {
-      object: load_labels(line.object, x),
-      kind,
-      nearness: depth.inverse().only(lane => depth.lanes[lane] > 1e-30),
-      normal_x: normal.red,
-      normal_y: normal.green,
-      normal_z: normal.blue,
-    })
-
-    texture = floored(albedo)
-    light = color / texture
-    share = reflected_share(light, texture)
-    lights.set(
-      stride,
-      first + x,
-      Lights(
-        light.map(channel => channel.only(lane => kind[lane] != invalid)),
-        (variance / share / share).only(lane => kind[lane] != invalid),
-      ),
-    )
+    x = run * run_size
+    surfaces = surfaces_of(line, x)
+    separated = lights_of(line, x, surfaces.kind)
+    guides.set(stride, first + x, surfaces)
+    lights.set(stride, first + x, separated)
   }
+}
+
+// Whether the line's first `count` pixels have been put from the place `first` on, and that's all.
+spec fn has_read(
+  line: Frame,
+  first: Int,
+  count: Int,
+  old_guides: GuideRow,
+  guides: GuideRow,
+  old_lights: LightRow,
+  lights: LightRow,
+) -> Bool {
+  every place in 0..guides.labels.size / 3 {
+    if first <= place < first + count {
+      identical(guides.guide(place), input(line, place - first).guide())
+        and identical(lights.light(place), input(line, place - first).light())
+    } else {
+      identical(guides.guide(place), old_guides.guide(place))
+        and identical(lights.light(place), old_lights.light(place))
+    }
+  }
+}
+
+inline fn surfaces_of(line: Frame, x: Int) -> Surfaces {
+  proved require line.is_one_row(), 0 <= x <= line.width - run_size
+
+  claim every lane in 0..run_size { identical(result.lane(lane), input(line, x + lane).guide()) }
+
+  (color, albedo) = (Colors.load(line.color, x), Colors.load(line.albedo, x))
+  (depth, variance) = (Floats.load(line.depth, x), Floats.load(line.variance, x))
+  normal = Colors.load(line.normal, x)
+
+  kind = labels_of(lane => {
+    is_valid = is_valid_color(color, lane)
+      & is_valid_color(albedo, lane)
+      & is_within(variance, lane, max_variance)
+      & (depth.lanes[lane] >= 0.0)
+      & is_finite(normal, lane)
+    if is_valid { kind_of(albedo, lane) } else { invalid }
+  })
+
+  Surfaces {
+    object: load_labels(line.object, x),
+    kind,
+    nearness: depth.inverse().only(lane => depth.lanes[lane] > 1e-30),
+    normal_x: normal.red,
+    normal_y: normal.green,
+    normal_z: normal.blue,
+  }
+}
+
+inline fn lights_of(line: Frame, x: Int, kind: Labels) -> Lights {
+  proved require line.is_one_row(), 0 <= x <= line.width - run_size
+  proved require every lane in 0..run_size {
+    (kind[lane] != invalid) == input(line, x + lane).is_valid()
+  }
+
+  claim result.is_sound()
+  claim every lane in 0..run_size { identical(result.lane(lane), input(line, x + lane).light()) }
+
+  texture = floored(Colors.load(line.albedo, x))
+  light = Colors.load(line.color, x) / texture
+  share = reflected_share(light, texture)
+  Lights(
+    light.map(channel => channel.only(lane => kind[lane] != invalid)),
+    (Floats.load(line.variance, x) / share / share).only(lane => kind[lane] != invalid),
+  )
 }
 
 inline fn is_within(values: Floats, lane: Int, limit: F32) -> Bool {

@@ -5,7 +5,7 @@ import ../scenes { Scene, any_pixel }
 import ./rows { stride_for }
 
 test "a row is read as the plain version reads it, between invalid pixels" (seed: u32, size: u8) {
-  var rng = random.new(seed), guides = GuideRow {}, lights = LightRow()
+  var rng = random.new(seed), guides = GuideRow(), lights = LightRow()
   width = 1 + size % 70
   scene = Scene(width, 1, (_, _) => any_pixel(edit rng))
   stride = stride_for(width)

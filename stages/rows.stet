@@ -141,16 +141,51 @@ pub data Surfaces {
 
 pub const invalid: u32 = 0
 
+pub spec fn Surfaces.lane(self, lane: Int) -> Guide? {
+  require 0 <= lane < run_size
+
+  if @kind[lane] == invalid { return none }
+
+  normal = Vec3 { x: @normal_x.lanes[lane], y: @normal_y.lanes[lane], z: @normal_z.lanes[lane] }
+  Guide { object: @object[lane], kind: @kind[lane], nearness: @nearness.lanes[lane], normal }
+}
+
 // Whether light may pass between two pixels. That's also true of two invalid ones, which have none.
 pub inline fn Surfaces.can_share(self, other: Surfaces, lane: Int) -> Bool {
   (@object[lane] == other.object[lane]) & (@kind[lane] == other.kind[lane])
 }
 
-pub data GuideRow {
-  labels: List<u32> = [],
-  planes: List<F32> = [],
+pub type GuideRow {
+  pub readonly labels: List<u32> = [],
+  pub readonly planes: List<F32> = [],
   // A bit for each run of a plane, which is set if it has a pixel whose face has no number.
-  curved_runs: List<u64> = [],
+  pub curved_runs: List<u64> = [],
+}
+  // The runs at the ends stay invalid, however often the row is reused.
+  claim every place in 0..@labels.size / 3 {
+    stride = @labels.size / 3
+    if place < run_size or place >= stride - run_size {
+      @labels[stride + place] == invalid and @labels[2 * stride + place] == 0
+    }
+  }
+
+pub fn GuideRow.new() -> GuideRow { GuideRow {} }
+
+// This is none for an invalid pixel, and outside the row.
+pub spec fn GuideRow.guide(self, place: Int) -> Guide? {
+  stride = @labels.size / 3
+  if place < 0 or place >= stride or @labels[stride + place] == invalid { return none }
+
+  Guide {
+    object: @labels[place],
+    kind: @labels[stride + place],
+    nearness: number(@planes, place),
+    normal: Vec3 {
+      x: number(@planes, stride + place),
+      y: number(@planes, 2 * stride + place),
+      z: number(@planes, 3 * stride + place),
+    },
+  }
 }
 
 pub inline fn GuideRow.fits(self, stride: Stride) -> Bool {
@@ -158,15 +193,25 @@ pub inline fn GuideRow.fits(self, stride: Stride) -> Bool {
 }
 
 pub inline fn GuideRow.prepare(edit self, stride: Stride) {
-  @labels.grow_to(3 * stride, invalid)
+  if @labels.size != 3 * stride { @labels = List.filled(3 * stride, invalid) }
   @planes.grow_to(4 * stride, 0.0)
   @curved_runs.grow_to(stride.ceil_div(64 * run_size), 0)
 }
 
 // The faces' numbers, which faces.stet describes.
-pub inline fn GuideRow.faces(self, stride: Stride) -> edit [u32] { @labels[2 * stride..] }
+pub inline fn GuideRow.faces(self, stride: Stride) -> [u32] { @labels[2 * stride..] }
+
+pub inline fn GuideRow.set_faces(edit self, stride: Stride, place: Int, numbers: Labels) {
+  proved require @fits(stride), run_size <= place <= stride - 2 * run_size
+
+  store_labels(numbers, edit @labels, 2 * stride + place)
+}
 
 pub inline fn GuideRow.at(self, stride: Stride, place: Int) -> Surfaces {
+  claim if @fits(stride) and 0 <= place <= stride - run_size {
+    every lane in 0..run_size { identical(result.lane(lane), @guide(place + lane)) }
+  }
+
   Surfaces {
     object: load_labels(@labels, place),
     kind: load_labels(@labels, stride + place),
@@ -190,6 +235,15 @@ pub inline fn GuideRow.normal_at(self, stride: Stride, place: Int) -> Vec3<F32> 
 }
 
 pub inline fn GuideRow.set(edit self, stride: Stride, place: Int, surfaces: Surfaces) {
+  proved require @fits(stride), run_size <= place <= stride - 2 * run_size
+
+  claim every at in 0..stride {
+    identical(
+      @guide(at),
+      if place <= at < place + run_size { surfaces.lane(at - place) } else { (old self).guide(at) },
+    )
+  }
+
   store_labels(surfaces.object, edit @labels, place)
   store_labels(surfaces.kind, edit @labels, stride + place)
   surfaces.nearness.store(edit @planes, place)

@@ -14,7 +14,7 @@ test "a row is smoothed as the plain version smooths it" (seed: u32, size: u8) {
   stride = stride_for(width)
   plain_surfaces = Guides(scene.frame())
 
-  var guides = List.filled(5, GuideRow {}), lights = List.filled(5, LightRow())
+  var guides = List.filled(5, GuideRow()), lights = List.filled(5, LightRow())
   var faces = Faces()
   for y in 0..5 {
     read_row(scene.frame().part(y * width, width), stride, edit guides[y], edit lights[y])

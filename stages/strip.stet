@@ -99,9 +99,10 @@ type Strip {
   spare_lights: List<LightRow> = [],
   outside: Outside,
 }
+  claim @stride == (@read_right - @read_left).round_up(run_size) + 2 * run_size
 
 // What's read in place of a row that's above or below the picture.
-type Outside { guides: GuideRow = GuideRow {}, lights: LightRow = LightRow() }
+type Outside { guides: GuideRow = GuideRow(), lights: LightRow = LightRow() }
 
 fn Strip.new(frame: Frame, settings: Settings, batch_rows: Size, left: Size, right: Size) -> Strip {
   read_left = max(left - margin(settings.passes), 0)
@@ -179,7 +180,7 @@ fn Strip.source(self, lights: Window<LightRow>, y: Int) -> Source {
 fn Strip.read(edit self) {
   top = @guides.end()
   count = min(@frame.height - top, @batch_rows)
-  var guides = reuse(edit @spare_guides, count, GuideRow {})
+  var guides = reuse(edit @spare_guides, count, GuideRow())
   var lights = reuse(edit @spare_lights, count, LightRow())
   parallel.each_index(count, i => {
     line = @frame.part((top + i) * @frame.width + @read_left, @read_right - @read_left)

@@ -12,7 +12,7 @@ test "slopes and fireflies are found as the plain version finds them" (seed: u32
   scene = Scene(width, 3, (_, _) => any_pixel(edit rng))
   stride = stride_for(width)
 
-  var guides = List.filled(3, GuideRow {}), lights = List.filled(3, LightRow())
+  var guides = List.filled(3, GuideRow()), lights = List.filled(3, LightRow())
   for y in 0..3 {
     read_row(scene.frame().part(y * width, width), stride, edit guides[y], edit lights[y])
   }
