@@ -7,6 +7,7 @@
 import shading { Rgb }
 import vectors { Vec3 }
 import ../model/pixels { Guide, is_real, screened }
+import ../model/steps { Detail }
 import ../plain/lighting { Light, luminance }
 import ./runs { Colors, Floats, Labels, load_labels, run_size, store_labels }
 
@@ -261,7 +262,22 @@ pub data Details {
   kept: Floats,
 }
 
+pub spec fn Details.lane(self, lane: Int) -> Detail {
+  require 0 <= lane < run_size
+
+  Detail { slope_x: @slope_x.lanes[lane], slope_y: @slope_y.lanes[lane], kept: @kept.lanes[lane] }
+}
+
 pub data DetailRow { planes: List<F32> = [] }
+
+pub spec fn DetailRow.detail(self, place: Int) -> Detail {
+  stride = @planes.size / 3
+  Detail {
+    slope_x: number(@planes, place),
+    slope_y: number(@planes, stride + place),
+    kept: number(@planes, 2 * stride + place),
+  }
+}
 
 pub inline fn DetailRow.fits(self, stride: Stride) -> Bool { @planes.size == 3 * stride }
 pub inline fn DetailRow.prepare(edit self, stride: Stride) { @planes.grow_to(3 * stride, 0.0) }
@@ -279,6 +295,15 @@ pub inline fn DetailRow.kept_at(self, stride: Stride, place: Int) -> F32 {
 }
 
 pub inline fn DetailRow.set(edit self, stride: Stride, place: Int, details: Details) {
+  proved require @fits(stride), 0 <= place <= stride - run_size
+
+  claim every at in 0..stride {
+    identical(
+      @detail(at),
+      if place <= at < place + run_size { details.lane(at - place) } else { (old self).detail(at) },
+    )
+  }
+
   details.slope_x.store(edit @planes, place)
   details.slope_y.store(edit @planes, stride + place)
   details.kept.store(edit @planes, 2 * stride + place)

@@ -1,7 +1,10 @@
 // Compares each pixel with those that touch it, to find its surface's slope and to tame fireflies.
 
 import cpu/simd512
+import ../model/pixels { Guide, can_share }
+import ../model/steps { Detail, dimmed }
 import ../plain/fireflies { max_deviations, max_ratio }
+import ../plain/lighting { Light, luminance }
 import ./rows { DetailRow, Details, LightRow, Lights, Source, Stride, Surfaces, invalid }
 import ./runs { Floats, run_size }
 
@@ -16,44 +19,154 @@ pub simd fn tame_row(
   require above.fits(stride), row.fits(stride), below.fits(stride)
   require details.fits(stride), tamed.fits(stride)
 
+  claim every at in run_size..stride / run_size * run_size - run_size {
+    is_tamed(above, row, below, at, details.detail(at), tamed.light(at))
+  }
+
   simd512.enable()
-  for place in run_size..stride - 2 * run_size + 1 by run_size {
-    (surfaces, lights) = (row.guides.at(stride, place), row.lights.at(stride, place))
+  for run in 1..stride / run_size - 1 {
+    invariant every at in run_size..run * run_size {
+      is_tamed(above, row, below, at, details.detail(at), tamed.light(at))
+    }
 
-    var brightest = Floats.all(no_neighbor)
-    for_each_neighbor(above, row, below, (source, dx) => {
-      other = source.guides.at(stride, place + dx)
-      luminance = source.lights.at(stride, place + dx).luminance
-      brightest = luminance.or_else(brightest, lane => {
-        surfaces.can_share(other, lane) & (luminance.lanes[lane] > brightest.lanes[lane])
-      })
-    })
-
-    kept = share_to_keep(lights, brightest)
-    tamed.set(stride, place, Lights(lights.color.scaled(kept), lights.variance * kept * kept))
-    details.set(stride, place, Details {
-      slope_x: slope(row.guides.at(stride, place - 1), surfaces, row.guides.at(stride, place + 1)),
-      slope_y: slope(above.guides.at(stride, place), surfaces, below.guides.at(stride, place)),
-      kept,
-    })
+    (found, lights) = tame_run(above, row, below, stride, run * run_size)
+    details.set(stride, run * run_size, found)
+    tamed.set(stride, run * run_size, lights)
   }
 }
 
-inline fn for_each_neighbor(above: Source, row: Source, below: Source, visit: fn(Source, Int)) {
-  visit(above, -1)
-  visit(above, 0)
-  visit(above, 1)
-  visit(row, -1)
-  visit(row, 1)
-  visit(below, -1)
-  visit(below, 0)
-  visit(below, 1)
+// Whether these are what the model makes of a pixel and its neighbors, if it's valid.
+pub spec fn is_tamed(
+  above: Source,
+  row: Source,
+  below: Source,
+  place: Int,
+  detail: Detail,
+  light: Light,
+) -> Bool {
+  opaque
+  own = row.guides.guide(place) else return true
+  untamed = row.lights.light(place)
+  expected = Detail {
+    slope_x: steps.slope(row.guides.guide(place - 1), own, row.guides.guide(place + 1)),
+    slope_y: steps.slope(above.guides.guide(place), own, below.guides.guide(place)),
+    kept: steps.share_to_keep(untamed, steps.brightest(neighbors(above, row, below, place), 9)),
+  }
+
+  identical(detail, expected) and identical(light, dimmed(untamed, expected.kept))
+}
+
+pub spec fn neighbors(above: Source, row: Source, below: Source, place: Int) -> [F32?] {
+  range_list(0, 9).map(i => {
+    source = if i < 3 { above } else if i < 6 { row } else { below }
+    if i == 4 { none } else { neighbor(row.guides.guide(place), source, place + i % 3 - 1) }
+  })
+}
+
+spec fn neighbor(own: Guide?, source: Source, place: Int) -> F32? {
+  if not can_share(own, source.guides.guide(place)) { return none }
+  luminance(source.lights.light(place).color)
+}
+
+inline fn tame_run(
+  above: Source,
+  row: Source,
+  below: Source,
+  stride: Stride,
+  place: Int,
+) -> (Details, Lights) {
+  proved require above.fits(stride), row.fits(stride), below.fits(stride)
+  proved require run_size <= place <= stride - 2 * run_size
+
+  claim result.1.is_sound()
+  claim every lane in 0..run_size {
+    is_tamed(above, row, below, place + lane, result.0.lane(lane), result.1.lane(lane))
+  }
+
+  (surfaces, lights) = (row.guides.at(stride, place), row.lights.at(stride, place))
+  kept = share_to_keep(lights, brightest_neighbor(above, row, below, stride, place))
+  details = Details {
+    slope_x: slope(row.guides.at(stride, place - 1), surfaces, row.guides.at(stride, place + 1)),
+    slope_y: slope(above.guides.at(stride, place), surfaces, below.guides.at(stride, place)),
+    kept,
+  }
+
+  (details, Lights(lights.color.scaled(kept), lights.variance * kept * kept))
+}
+
+inline fn brightest_neighbor(
+  above: Source,
+  row: Source,
+  below: Source,
+  stride: Stride,
+  place: Int,
+) -> Floats {
+  proved require above.fits(stride), row.fits(stride), below.fits(stride)
+  proved require run_size <= place <= stride - 2 * run_size
+
+  claim every lane in 0..run_size {
+    if row.guides.guide(place + lane) is not none {
+      identical(result.lanes[lane], steps.brightest(neighbors(above, row, below, place + lane), 9))
+    }
+  }
+
+  own = row.guides.at(stride, place)
+  var brightest = Floats.all(no_neighbor)
+  for i in 0..9 {
+    invariant every lane in 0..run_size {
+      if row.guides.guide(place + lane) is not none {
+        identical(
+          brightest.lanes[lane],
+          steps.brightest(neighbors(above, row, below, place + lane), i),
+        )
+      }
+    }
+
+    source = if i < 3 { above } else if i < 6 { row } else { below }
+    if i != 4 {
+      compare(edit brightest, own, source, stride, place + i % 3 - 1)
+    }
+  }
+
+  brightest
+}
+
+// Raises `brightest` to a neighbor's luminance, if the two may share light.
+inline fn compare(
+  edit brightest: Floats,
+  own: Surfaces,
+  source: Source,
+  stride: Stride,
+  place: Int,
+) {
+  proved require source.fits(stride), 0 <= place <= stride - run_size
+
+  claim every lane in 0..run_size {
+    (was, next) = ((old brightest).lanes[lane], neighbor(own.lane(lane), source, place + lane))
+    if own.lane(lane) is not none {
+      identical(
+        brightest.lanes[lane],
+        if next is some(value) and value > was { value } else { was },
+      )
+    }
+  }
+
+  (other, values) = (source.guides.at(stride, place), source.lights.at(stride, place).luminance)
+  brightest = values.or_else(brightest, lane => {
+    own.can_share(other, lane) & (values.lanes[lane] > brightest.lanes[lane])
+  })
 }
 
 // No luminance is this low.
 const no_neighbor: F32 = -1.0
 
 inline fn share_to_keep(lights: Lights, brightest: Floats) -> Floats {
+  claim every lane in 0..run_size {
+    if identical(lights.luminance.lanes[lane], luminance(lights.color.lane(lane))) {
+      identical(result.lanes[lane], steps.share_to_keep(lights.lane(lane), brightest.lanes[lane]))
+    }
+  }
+
   brightness = lights.luminance
   by_neighbors = max_ratio * brightest.at_least(0.0)
   by_noise = brightness - max_deviations * lights.variance.map(variance => variance.sqrt())
@@ -66,6 +179,12 @@ inline fn share_to_keep(lights: Lights, brightest: Floats) -> Floats {
 // Returns the gentler of the slopes on either side, or 0 if they differ in sign or a side is
 // missing.
 inline fn slope(first: Surfaces, middle: Surfaces, last: Surfaces) -> Floats {
+  claim every lane in 0..run_size {
+    if middle.lane(lane) is some(own) {
+      identical(result.lanes[lane], steps.slope(first.lane(lane), own, last.lane(lane)))
+    }
+  }
+
   (before, after) = (middle.nearness - first.nearness, last.nearness - middle.nearness)
   gentler = before.or_else(after, lane => before.lanes[lane].abs() < after.lanes[lane].abs())
   gentler.only(lane => {
