@@ -10,7 +10,7 @@ import ./runs { Colors, Floats, Labels, labels_of, load_labels, run_size }
 pub fn read_row(line: Frame, stride: Stride, edit guides: GuideRow, edit lights: LightRow) {
   proved require line.is_one_row(), stride == line.width.round_up(run_size) + 2 * run_size
 
-  claim guides.fits(stride) and lights.fits(stride)
+  claim guides.fits(stride) and lights.fits(stride) and guides.is_real()
 
   // So an invalid pixel has no guide and no light, whatever it held.
   claim every place in 0..stride {

@@ -189,8 +189,16 @@ pub spec fn GuideRow.guide(self, place: Int) -> Guide? {
   }
 }
 
+pub spec fn GuideRow.is_real(self) -> Bool {
+  every place in 0..@labels.size / 3 {
+    if @guide(place) is some(guide) { guide.is_real() }
+  }
+}
+
 pub inline fn GuideRow.fits(self, stride: Stride) -> Bool {
-  @labels.size == 3 * stride and @planes.size == 4 * stride
+  @labels.size == 3 * stride
+    and @planes.size == 4 * stride
+    and 64 * run_size * @curved_runs.size >= stride
 }
 
 pub inline fn GuideRow.prepare(edit self, stride: Stride) {
@@ -202,8 +210,23 @@ pub inline fn GuideRow.prepare(edit self, stride: Stride) {
 // The faces' numbers, which faces.stet describes.
 pub inline fn GuideRow.faces(self, stride: Stride) -> [u32] { @labels[2 * stride..] }
 
+pub spec fn GuideRow.face(self, place: Int) -> u32 {
+  @labels.get(2 * (@labels.size / 3) + place) else 0
+}
+
+pub spec fn is_curved(curved_runs: [u64], run: Int) -> Bool {
+  opaque
+  run >= 0 and has_bit(curved_runs.get(run / 64) else 0, run % 64)
+}
+
 pub inline fn GuideRow.set_faces(edit self, stride: Stride, place: Int, numbers: Labels) {
   proved require @fits(stride), run_size <= place <= stride - 2 * run_size
+
+  claim every at in 0..stride { identical(@guide(at), (old self).guide(at)) }
+  claim every at in 0..stride {
+    @face(at)
+      == if place <= at < place + run_size { numbers[at - place] } else { (old self).face(at) }
+  }
 
   store_labels(numbers, edit @labels, 2 * stride + place)
 }

@@ -183,11 +183,18 @@ fn Strip.read(edit self) {
   var guides = reuse(edit @spare_guides, count, GuideRow())
   var lights = reuse(edit @spare_lights, count, LightRow())
   parallel.each_index(count, i => {
+    invariant every done in 0..i { guides[done].is_real() }
+
     line = @frame.part((top + i) * @frame.width + @read_left, @read_right - @read_left)
     read_row(line, @stride, edit guides[i], edit lights[i])
   })
 
-  for edit row in guides { @faces.number(@stride, edit row) }
+  for i in 0..count {
+    invariant every later in i..count { guides[later].is_real() }
+
+    @faces.number(@stride, edit guides[i])
+  }
+
   @guides.append(guides)
   @untamed.append(lights)
 }
