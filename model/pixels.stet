@@ -47,6 +47,12 @@ pub spec fn input_at(frame: Frame, x: Int, y: Int) -> Input {
   }
 }
 
+// Whether `line` has the pixels of the row `y`, from the column `left` on.
+pub spec fn is_part(line: Frame, frame: Frame, left: Int, y: Int) -> Bool {
+  line.is_one_row()
+    and every x in 0..line.width { identical(input(line, x), input_at(frame, left + x, y)) }
+}
+
 // The limits are those in NOTES.md, and don't come from the code.
 pub spec fn Input.is_valid(self) -> Bool {
   opaque

@@ -57,6 +57,7 @@ pub spec fn is_on_face(known: [Guide], pixel: Guide?, number: u32) -> Bool {
 
 // Whether each pixel before the place `end` has its face's number, or is in a run marked as curved.
 pub spec fn is_numbered(known: [Guide], row: GuideRow, end: Int) -> Bool {
+  opaque
   every place in 0..end {
     is_curved(row.curved_runs, place / run_size)
       or is_on_face(known, row.guide(place), row.face(place))
@@ -69,6 +70,8 @@ pub spec fn is_extended(earlier: [Guide], known: [Guide]) -> Bool {
 
 pub proof fn stays_numbered(earlier: [Guide], known: [Guide], row: GuideRow, end: Int) {
   require is_extended(earlier, known), is_numbered(earlier, row, end)
+
+  about is_extended(earlier, known), is_numbered(earlier, row, end)
   claim is_numbered(known, row, end)
 }
 

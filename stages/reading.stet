@@ -2,10 +2,17 @@
 
 import cpu/simd512
 import ../frame { Frame, max_channel, max_variance }
-import ../model/pixels { input }
+import ../model/pixels { input, is_part }
 import ../plain/lighting { min_albedo }
 import ./rows { GuideRow, LightRow, Lights, Stride, Surfaces, invalid }
 import ./runs { Colors, Floats, Labels, labels_of, load_labels, run_size }
+
+pub fn line_of(frame: Frame, left: Size, y: Size, width: Size) -> Frame {
+  claim result.width == width
+  claim if left + width <= frame.width and y < frame.height { is_part(result, frame, left, y) }
+
+  frame.part(y * frame.width + left, width)
+}
 
 pub fn read_row(line: Frame, stride: Stride, edit guides: GuideRow, edit lights: LightRow) {
   proved require line.is_one_row(), stride == line.width.round_up(run_size) + 2 * run_size

@@ -6,17 +6,21 @@
 // Strips share nothing, so a core seldom has to wait for another. The loops over a batch are
 // parallel too, but only a core that has no strip of its own joins them.
 
+part proofs/strip
+
 import parallel
 import ../denoise { Settings }
 import ../frame { Frame }
+import ../model/picture { guide_at }
+import ../model/pixels { Guide, input, input_at }
 import ../plain/wavelet { Passes }
 import ../tiles { Tile }
 import ./distances { Distances }
-import ./faces { Faces }
+import ./faces { Faces, is_extended, is_numbered, stays_numbered }
 import ./layout { Layout }
 import ./measuring { Tally, all_tiles }
 import ./painting { PaintedRow, Painter }
-import ./reading { read_row }
+import ./reading { line_of, read_row }
 import ./rows { DetailRow, GuideRow, LightRow, Source, Stride, stride_for }
 import ./runs { run_size }
 import ./smoothing { Taps }
@@ -99,12 +103,18 @@ type Strip {
   spare_lights: List<LightRow> = [],
   outside: Outside,
 }
-  claim @stride == (@read_right - @read_left).round_up(run_size) + 2 * run_size
+  claim @area().is_sound() and is_blank(@outside, @stride)
+  // Each row that's kept agrees with the model.
+  claim @area().has_guides(@faces.known, @guides)
+  claim @area().has_untamed(@untamed)
+  claim @untamed.start + @untamed.rows.size == @guides.start + @guides.rows.size
 
 // What's read in place of a row that's above or below the picture.
 type Outside { guides: GuideRow = GuideRow(), lights: LightRow = LightRow() }
 
 fn Strip.new(frame: Frame, settings: Settings, batch_rows: Size, left: Size, right: Size) -> Strip {
+  proved require frame.is_whole(), left < right <= frame.width
+
   read_left = max(left - margin(settings.passes), 0)
   read_right = min(right + margin(settings.passes), frame.width)
   stride = stride_for(read_right - read_left)
@@ -182,21 +192,33 @@ fn Strip.read(edit self) {
   count = min(@frame.height - top, @batch_rows)
   var guides = reuse(edit @spare_guides, count, GuideRow())
   var lights = reuse(edit @spare_lights, count, LightRow())
+  spec area = @area()
   parallel.each_index(count, i => {
-    invariant every done in 0..i { guides[done].is_real() }
+    invariant every done in 0..i { area.is_guide_row(top + done, guides[done]) }
+    invariant every done in 0..i { area.is_untamed_row(top + done, lights[done]) }
 
-    line = @frame.part((top + i) * @frame.width + @read_left, @read_right - @read_left)
-    read_row(line, @stride, edit guides[i], edit lights[i])
+    @read_row(top + i, edit guides[i], edit lights[i])
   })
 
   for i in 0..count {
-    invariant every later in i..count { guides[later].is_real() }
+    invariant every offset, row in guides { area.is_guide_row(top + offset, row) }
+    invariant every done in 0..i { is_numbered(@faces.known, guides[done], @stride) }
+    invariant is_extended(old @faces.known, @faces.known)
 
     @faces.number(@stride, edit guides[i])
   }
 
   @guides.append(guides)
   @untamed.append(lights)
+}
+
+fn Strip.read_row(self, y: Size, edit guides: GuideRow, edit lights: LightRow) {
+  proved require y < @frame.height
+
+  claim @area().is_guide_row(y, guides) and @area().is_untamed_row(y, lights)
+
+  line = line_of(@frame, @read_left, y, @read_right - @read_left)
+  read_row(line, @stride, edit guides, edit lights)
 }
 
 fn Strip.tame(edit self) {
