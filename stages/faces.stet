@@ -244,7 +244,7 @@ fn Faces.number_at(edit self, row: GuideRow, stride: Stride, place: Size) -> u32
 }
 
 // This rounds as a pass does from either side, so it's true only where one would find no agreement.
-inline fn is_far(a: Vec3<F32>, b: Vec3<F32>) -> Bool {
+pub inline fn is_far(a: Vec3<F32>, b: Vec3<F32>) -> Bool {
   scale = 1.0 / (max_normal_distance * max_normal_distance)
   (a - b).length_squared() * scale >= 1.0 and (b - a).length_squared() * scale >= 1.0
 }

@@ -306,6 +306,10 @@ pub inline fn DetailRow.fits(self, stride: Stride) -> Bool { @planes.size == 3 *
 pub inline fn DetailRow.prepare(edit self, stride: Stride) { @planes.grow_to(3 * stride, 0.0) }
 
 pub inline fn DetailRow.at(self, stride: Stride, place: Int) -> Details {
+  claim if @fits(stride) and 0 <= place <= stride - run_size {
+    every lane in 0..run_size { identical(result.lane(lane), @detail(place + lane)) }
+  }
+
   Details {
     slope_x: Floats.load(@planes, place),
     slope_y: Floats.load(@planes, stride + place),

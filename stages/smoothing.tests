@@ -31,7 +31,11 @@ test "a row is smoothed as the plain version smooths it" (seed: u32, size: u8) {
 
   found = List.filled_by(5, y => Source { guides: guides[y], lights: lights[y] })
   sources = [found[0], found[1], found[2], found[3], found[4]]
-  Taps { sources, details, stride, step: 1 }.smooth(run_size, stride - run_size, edit smoothed)
+  Taps { sources, details, stride, step: 1, known_faces: faces.known }.smooth(
+    run_size,
+    stride - run_size,
+    edit smoothed,
+  )
 
   var plain_lighting = separate(scene.frame()), spare = Lighting(5 * width)
   plain_wavelet.smooth(edit plain_lighting, edit spare, plain_surfaces, 1)

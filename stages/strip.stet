@@ -180,6 +180,13 @@ fn Strip.batch_size(self, done: Size, input: Window<LightRow>, below: Size) -> S
 }
 
 fn Strip.source(self, lights: Window<LightRow>, y: Int) -> Source {
+  claim @area().is_guide_row(y, result.guides) and is_numbered(@faces.known, result.guides, @stride)
+  claim if 0 <= y < @frame.height {
+    identical(some(result.lights), lights.rows.items().get(y - lights.start))
+  } else {
+    result.lights.fits(@stride)
+  }
+
   if 0 <= y < @frame.height {
     Source { guides: @guides.at(y), lights: lights.at(y) }
   } else {
@@ -263,7 +270,14 @@ fn Strip.smooth(edit self, pass: Int) {
     ]
 
     rows[i].prepare(@stride)
-    taps = Taps { sources, details: @details.at(y), stride: @stride, step }
+    taps = Taps {
+      sources,
+      details: @details.at(y),
+      stride: @stride,
+      step,
+      known_faces: @faces.known,
+    }
+
     edit row = rows[i]
     @distances.each_needed(y, needed, (from, to) => {
       taps.smooth(max(from, start) + run_size, min(to, end) + run_size, edit row)
