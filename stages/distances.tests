@@ -2,8 +2,12 @@ import ../scenes { Pixel, Scene }
 
 fn needed(scene: Scene, y: Size, reach: Size) -> List<(Size, Size)> {
   var stretches = List<(Size, Size)>()
-  Distances(scene.frame(), 0, scene.width)
-    .each_needed(y, reach, (from, to) => { stretches.push((from, to)) })
+  distances = Distances(scene.frame(), 0, scene.width)
+  var done: Size = 0
+  while distances.next_needed(y, reach, done) is some((from, to)) {
+    stretches.push((from, to))
+    done = to
+  }
 
   stretches
 }

@@ -279,9 +279,11 @@ fn Strip.smooth(edit self, pass: Int) {
     }
 
     edit row = rows[i]
-    @distances.each_needed(y, needed, (from, to) => {
+    var done: Size = 0
+    while @distances.next_needed(y, needed, done) is some((from, to)) {
       taps.smooth(max(from, start) + run_size, min(to, end) + run_size, edit row)
-    })
+      done = to
+    }
   })
 
   var sorted = List.filled(count, LightRow())
