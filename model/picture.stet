@@ -22,6 +22,9 @@ pub spec fn neighbor(frame: Frame, x: Int, y: Int, dx: Int, dy: Int) -> F32? {
 
 pub spec fn detail(frame: Frame, x: Int, y: Int) -> Detail {
   opaque
+
+  claim result.slope_x.is_finite() and result.slope_y.is_finite()
+
   own = guide_at(frame, x, y) else return Detail {}
   Detail {
     slope_x: steps.slope(guide_at(frame, x - 1, y), own, guide_at(frame, x + 1, y)),
@@ -54,6 +57,11 @@ pub spec fn light(frame: Frame, passes: Int, x: Int, y: Int) -> Light {
     taps(frame, pass, x, y),
     step_of(pass),
   )
+}
+
+// Whether a pixel has this light after that many passes. An invalid one's is never used.
+pub spec fn is_light(frame: Frame, passes: Int, x: Int, y: Int, found: Light) -> Bool {
+  not input_at(frame, x, y).is_valid() or identical(found, light(frame, passes, x, y))
 }
 
 pub spec fn taps(frame: Frame, pass: Int, x: Int, y: Int) -> [Sample?] {

@@ -11,6 +11,13 @@ import ./pixels { Guide, is_usable, screened }
 // The gentler of the slopes on either side, if both are on the pixel's object and slope one way.
 pub spec fn slope(first: Guide?, middle: Guide, last: Guide?) -> F32 {
   opaque
+
+  claim if middle.is_real() and every side in [first, last] {
+    if side is some(guide) { guide.is_real() }
+  } {
+    result.is_finite()
+  }
+
   start = first else return 0.0
   end = last else return 0.0
   if start.object != middle.object or end.object != middle.object { return 0.0 }

@@ -11,11 +11,13 @@ part proofs/strip
 import parallel
 import ../denoise { Settings }
 import ../frame { Frame }
-import ../model/picture { guide_at }
+import ../model/picture { guide_at, is_light, step_of }
 import ../model/pixels { Guide, input, input_at }
+import ../model/steps { Detail, sample }
+import ../plain/lighting { Light }
 import ../plain/wavelet { Passes }
 import ../tiles { Tile }
-import ./distances { Distances }
+import ./distances { Distances, is_near_noise, nothing_near_is_skipped }
 import ./faces { Faces, is_extended, is_numbered, stays_numbered }
 import ./layout { Layout }
 import ./measuring { Tally, all_tiles }
@@ -24,7 +26,7 @@ import ./reading { line_of, read_row }
 import ./rows { DetailRow, GuideRow, LightRow, Source, Stride, stride_for }
 import ./runs { run_size }
 import ./smoothing { Taps }
-import ./taming { tame_row }
+import ./taming { is_tamed, tame_row }
 import ./window { Window, reuse }
 
 // How the work is divided, which doesn't change any answer.
@@ -73,7 +75,11 @@ pub fn clean_strips(
 }
 
 // How far light can travel in this many passes.
-fn reach(passes: Int) -> Size { (2 << passes) - 2 }
+fn reach(passes: Int) -> Size {
+  claim if 0 <= passes <= 16 { result == reach_of(passes) }
+
+  (2 << passes) - 2
+}
 
 // How far a pixel can be from those that it depends on. Taming a firefly and filling in an invalid
 // pixel each look one pixel further than the passes.
@@ -107,6 +113,12 @@ type Strip {
   // Each row that's kept agrees with the model.
   claim @area().has_guides(@faces.known, @guides)
   claim @area().has_untamed(@untamed)
+  claim @area().has_details(@details)
+  claim every passes, window in @lights { @area().has_lights(passes, window) }
+  claim @distances.is_for(@frame, @read_left, @read_right)
+  // Rows that are made together are added together.
+  claim @lights.size > 0
+    and @lights[0].start + @lights[0].rows.size == @details.start + @details.rows.size
   claim @untamed.start + @untamed.rows.size == @guides.start + @guides.rows.size
 
 // What's read in place of a row that's above or below the picture.
@@ -175,6 +187,8 @@ fn Strip.clean(
 // The size of a stage's next batch, if it has done `done` rows, and each needs the `below` rows
 // that follow it in `input`.
 fn Strip.batch_size(self, done: Size, input: Window<LightRow>, below: Size) -> Size {
+  claim result == 0 or done + result <= @frame.height
+
   ready = if input.end() >= @frame.height { @frame.height } else { input.end() - below }
   (ready - done).clamp(0, @batch_rows)
 }
@@ -233,12 +247,12 @@ fn Strip.tame(edit self) {
   count = @batch_size(top, @untamed, 1)
   var details = reuse(edit @spare_details, count, DetailRow {})
   var lights = reuse(edit @spare_lights, count, LightRow())
+  spec area = @area()
   parallel.each_index(count, i => {
-    y = top + i
-    details[i].prepare(@stride)
-    lights[i].prepare(@stride)
-    (above, row, below) = (@source(@untamed, y - 1), @source(@untamed, y), @source(@untamed, y + 1))
-    tame_row(above, row, below, @stride, edit details[i], edit lights[i])
+    invariant every done in 0..i { area.is_detail_row(top + done, details[done]) }
+    invariant every done in 0..i { area.is_light_row(0, top + done, lights[done]) }
+
+    @tame_row(top + i, edit details[i], edit lights[i])
   })
 
   @details.append(details)
@@ -246,59 +260,151 @@ fn Strip.tame(edit self) {
   @untamed.drop_above(top + count - 1, edit @spare_lights)
 }
 
+fn Strip.tame_row(self, y: Size, edit details: DetailRow, edit lights: LightRow) {
+  claim @area().is_detail_row(y, details) and @area().is_light_row(0, y, lights)
+
+  details.prepare(@stride)
+  lights.prepare(@stride)
+  (above, row, below) = (@source(@untamed, y - 1), @source(@untamed, y), @source(@untamed, y + 1))
+  tame_row(above, row, below, @stride, edit details, edit lights)
+
+  prove @area().is_untamed(y - 1, above)
+    and @area().is_untamed(y, row)
+    and @area().is_untamed(y + 1, below)
+  prove every place in 0..@stride {
+    @area().is_tamed(y, place, details.detail(place), lights.light(place))
+  } by {
+    taming_gives_the_model(
+      @area(),
+      y,
+      above,
+      row,
+      below,
+      place,
+      details.detail(place),
+      lights.light(place),
+    )
+  }
+}
+
 fn Strip.smooth(edit self, pass: Int) {
+  proved require 0 <= pass < @settings.passes
+
   step = 1 << pass
   top = @lights[pass + 1].end()
   count = @batch_size(top, @lights[pass], 2 * step)
-
-  // Only the pixels whose light can still reach a noisy one that's painted are smoothed. The others
-  // are left with whatever light their rows had before, which does no harm, as it's always finite.
-  needed = reach(@settings.passes) - reach(pass + 1) + 1
-  start = max(@left - needed, @read_left) - @read_left
-  end = min(@right + needed, @read_right) - @read_left
-
   order = sharing_order(count, step)
   var rows = reuse(edit @spare_lights, count, LightRow())
+  spec area = @area()
   parallel.each_index(count, i => {
-    (y, input) = (top + order[i], @lights[pass])
-    sources = [
-      @source(input, y - 2 * step),
-      @source(input, y - step),
-      @source(input, y),
-      @source(input, y + step),
-      @source(input, y + 2 * step),
-    ]
-
-    rows[i].prepare(@stride)
-    taps = Taps {
-      sources,
-      details: @details.at(y),
-      stride: @stride,
-      step,
-      known_faces: @faces.known,
+    invariant every done in 0..i {
+      done < order.size and area.is_light_row(pass + 1, top + order[done], rows[done])
     }
 
-    edit row = rows[i]
-    var done: Size = 0
-    while @distances.next_needed(y, needed, done) is some((from, to)) {
-      taps.smooth(max(from, start) + run_size, min(to, end) + run_size, edit row)
-      done = to
-    }
+    @smooth_row(pass, top + order[i], edit rows[i])
   })
 
   var sorted = List.filled(count, LightRow())
-  for i, offset in order { swap(edit sorted[offset], edit rows[i]) }
+  for i, offset in order {
+    invariant every later in i..count {
+      later < order.size and area.is_light_row(pass + 1, top + order[later], rows[later])
+    }
+
+    invariant every done in 0..i {
+      order[done] < count and area.is_light_row(pass + 1, top + order[done], sorted[order[done]])
+    }
+
+    swap(edit sorted[offset], edit rows[i])
+  }
+
+  prove every offset, row in sorted { area.is_light_row(pass + 1, top + offset, row) } by {
+    prove order.has(offset)
+  }
+
   @lights[pass + 1].append(sorted)
   drop_to = if top + count == @frame.height { @frame.height } else { top + count - 2 * step }
   @lights[pass].drop_above(drop_to, edit @spare_lights)
 }
 
+fn Strip.taps(self, pass: Int, y: Size) -> Taps {
+  proved require 0 <= pass < @settings.passes
+
+  claim result.is_sound() and @area().are_taps(pass, y, result)
+
+  (step, input) = (1 << pass, @lights[pass])
+  prove step == step_of(pass)
+  sources = [
+    @source(input, y - 2 * step),
+    @source(input, y - step),
+    @source(input, y),
+    @source(input, y + step),
+    @source(input, y + 2 * step),
+  ]
+
+  prove every row in 0..5 { @area().is_source(pass, y + (row - 2) * step, sources[row]) } by {
+    cases row
+  }
+
+  Taps { sources, details: @details.at(y), stride: @stride, step, known_faces: @faces.known }
+}
+
+// Only the pixels whose light can still reach a noisy one that's painted are smoothed. The others
+// are left with whatever light the row had before, which does no harm, as it's always finite.
+fn Strip.smooth_row(self, pass: Int, y: Size, edit row: LightRow) {
+  proved require 0 <= pass < @settings.passes
+
+  claim @area().is_light_row(pass + 1, y, row)
+
+  needed = reach(@settings.passes) - reach(pass + 1) + 1
+  start = max(@left - needed, @read_left) - @read_left
+  end = min(@right + needed, @read_right) - @read_left
+
+  row.prepare(@stride)
+  taps = @taps(pass, y)
+  var done: Size = 0
+  while @distances.next_needed(y, needed, done) is some((from, to)) {
+    invariant row.fits(@stride)
+    invariant every place in start + run_size..min(done, end) + run_size {
+      if @distances.is_needed(place - run_size, y, needed) {
+        taps.is_smoothed(place, row.light(place))
+      }
+    }
+
+    taps.smooth(max(from, start) + run_size, min(to, end) + run_size, edit row)
+    done = to
+  }
+
+  prove every place in 0..@stride { @area().is_light(pass + 1, y, place, row.light(place)) } by {
+    x = @area().column(place)
+    if @area().matters(pass + 1, x, y) {
+      reach_grows(pass, @settings.passes)
+      noise_is_in_the_strip(@area(), x, y, needed)
+      nothing_near_is_skipped(@distances, @frame, @read_left, @read_right, x, y, needed)
+      smoothing_gives_the_model(@area(), pass, y, taps, place, row.light(place))
+    }
+  }
+}
+
 // Orders a batch so that rows which are `step` apart come together. They read four of the same five
 // rows, and a core is given rows that come together.
 fn sharing_order(count: Size, step: Size) -> List<Size> {
+  claim every offset in 0..count { step == 0 or result.has(offset) }
+
   var order = List<Size>()
   for first in 0..min(step, count) {
-    for offset in first..count by step { order.push(offset) }
+    invariant every earlier in 0..count {
+      step == 0 or earlier % step >= first or order.has(earlier)
+    }
+
+    for i in 0..(count - first).ceil_div(step) {
+      invariant every earlier in 0..count {
+        if earlier % step < first or (earlier % step == first and earlier / step < i) {
+          order.has(earlier)
+        }
+      }
+
+      order.push(first + i * step)
+    }
   }
 
   order

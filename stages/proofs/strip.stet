@@ -28,6 +28,8 @@ spec fn Strip.area(self) -> Area {
 spec fn Area.is_sound(self) -> Bool {
   @frame.is_whole()
     and @read_left <= @left < @right <= @read_right <= @frame.width
+    and @read_left == max(@left - reach_of(@passes) - 2, 0)
+    and @read_right == min(@right + reach_of(@passes) + 2, @frame.width)
     and @stride == (@read_right - @read_left + run_size - 1) / run_size * run_size + 2 * run_size
 }
 
@@ -70,4 +72,226 @@ spec fn Area.is_untamed_row(self, y: Int, row: LightRow) -> Bool {
 
 spec fn Area.has_untamed(self, window: Window<LightRow>) -> Bool {
   every i, row in window.rows.items() { @is_untamed_row(window.start + i, row) }
+}
+
+spec fn reach_of(passes: Int) -> Int {
+  opaque
+
+  claim result >= 0
+
+  if 0 < passes <= 16 { (2 << passes) - 2 } else { 0 }
+}
+
+proof fn reach_grows(pass: Int, passes: Int) {
+  require 0 <= pass < passes <= 16
+  claim reach_of(pass + 1) == reach_of(pass) + 2 * step_of(pass)
+
+  cases pass
+}
+
+// Whether a pixel's light after this many passes can still reach a noisy one that's painted.
+spec fn Area.matters(self, passes: Int, x: Int, y: Int) -> Bool {
+  input_at(@frame, x, y).is_valid()
+    and is_near_noise(@frame, @left, @right, x, y, reach_of(@passes) - reach_of(passes) + 1)
+}
+
+proof fn noise_is_in_the_strip(area: Area, x: Int, y: Int, distance: Int) {
+  require area.is_sound(), is_near_noise(area.frame, area.left, area.right, x, y, distance)
+  claim area.left - distance <= x < area.right + distance
+  claim is_near_noise(area.frame, area.read_left, area.read_right, x, y, distance)
+}
+
+// A pixel that gives light to one that matters does too.
+proof fn a_tap_matters(area: Area, pass: Int, x: Int, y: Int, dx: Int, dy: Int) {
+  spec other = input_at(area.frame, x + dx, y + dy)
+
+  require 0 <= pass < area.passes, area.matters(pass + 1, x, y)
+  require -2 * step_of(pass) <= dx <= 2 * step_of(pass),
+    -2 * step_of(pass) <= dy <= 2 * step_of(pass)
+
+  claim if other.is_valid() and other.object == input_at(area.frame, x, y).object {
+    area.matters(pass, x + dx, y + dy)
+  }
+
+  reach_grows(pass, area.passes)
+}
+
+spec fn Area.is_light(self, passes: Int, y: Int, place: Int, light: Light) -> Bool {
+  not @matters(passes, @column(place), y) or is_light(@frame, passes, @column(place), y, light)
+}
+
+spec fn Area.is_light_row(self, passes: Int, y: Int, row: LightRow) -> Bool {
+  opaque
+  row.fits(@stride) and every place in 0..@stride { @is_light(passes, y, place, row.light(place)) }
+}
+
+spec fn Area.has_lights(self, passes: Int, window: Window<LightRow>) -> Bool {
+  every i, row in window.rows.items() { @is_light_row(passes, window.start + i, row) }
+}
+
+// The outermost column of each margin lacks a neighbor, so its details may be wrong.
+spec fn Area.needs_detail(self, x: Int, y: Int) -> Bool {
+  input_at(@frame, x, y).is_valid()
+    and @left - reach_of(@passes) - 1 <= x <= @right + reach_of(@passes)
+}
+
+spec fn Area.is_detail(self, y: Int, place: Int, detail: Detail) -> Bool {
+  not @needs_detail(@column(place), y)
+    or identical(detail, picture.detail(@frame, @column(place), y))
+}
+
+spec fn Area.is_detail_row(self, y: Int, row: DetailRow) -> Bool {
+  opaque
+  row.fits(@stride) and every place in 0..@stride { @is_detail(y, place, row.detail(place)) }
+}
+
+spec fn Area.has_details(self, window: Window<DetailRow>) -> Bool {
+  every i, row in window.rows.items() { @is_detail_row(window.start + i, row) }
+}
+
+spec fn Area.is_untamed(self, y: Int, source: Source) -> Bool {
+  @is_guide_row(y, source.guides)
+    and (y < 0 or y >= @frame.height or @is_untamed_row(y, source.lights))
+}
+
+spec fn Area.is_tamed(self, y: Int, place: Int, detail: Detail, light: Light) -> Bool {
+  @is_detail(y, place, detail) and @is_light(0, y, place, light)
+}
+
+// Within the margins, a row only lacks the pixels that the frame lacks.
+proof fn guide_is_in_row(area: Area, y: Int, row: GuideRow, place: Int) {
+  spec x = area.column(place)
+
+  require area.is_sound(), area.is_guide_row(y, row)
+  require area.left - reach_of(area.passes) - 2 <= x < area.right + reach_of(area.passes) + 2
+
+  claim identical(row.guide(place), guide_at(area.frame, x, y))
+  claim if input_at(area.frame, x, y).is_valid() { area.is_read(place) }
+}
+
+proof fn taming_gives_the_model(
+  area: Area,
+  y: Int,
+  above: Source,
+  row: Source,
+  below: Source,
+  place: Int,
+  detail: Detail,
+  light: Light,
+) {
+  require area.is_sound(),
+    area.is_untamed(y - 1, above),
+    area.is_untamed(y, row),
+    area.is_untamed(y + 1, below)
+  require if area.is_read(place) { is_tamed(above, row, below, place, detail, light) }
+  claim area.is_tamed(y, place, detail, light)
+
+  x = area.column(place)
+  if area.matters(0, x, y) {
+    noise_is_in_the_strip(area, x, y, reach_of(area.passes) - reach_of(0) + 1)
+  }
+
+  if not area.needs_detail(x, y) { return }
+
+  guide_is_in_row(area, y, row.guides, place)
+  guide_is_in_row(area, y, row.guides, place - 1)
+  guide_is_in_row(area, y, row.guides, place + 1)
+  guide_is_in_row(area, y - 1, above.guides, place)
+  guide_is_in_row(area, y + 1, below.guides, place)
+  (found, expected) =
+    (taming.neighbors(above, row, below, place), picture.neighbors(area.frame, x, y))
+  prove every i in 0..9 { identical(found[i], expected[i]) } by {
+    source = if i < 3 { above } else if i < 6 { row } else { below }
+    prove area.is_untamed(y + (i / 3 - 1), source)
+    guide_is_in_row(area, y + (i / 3 - 1), source.guides, place + i % 3 - 1)
+  }
+
+  prove identical(found, expected)
+  prove identical(detail, picture.detail(area.frame, x, y))
+  unfold picture.light(area.frame, 0, x, y)
+}
+
+spec fn Area.is_source(self, passes: Int, y: Int, source: Source) -> Bool {
+  @is_guide_row(y, source.guides) and @is_light_row(passes, y, source.lights)
+}
+
+spec fn Area.are_taps(self, pass: Int, y: Int, taps: Taps) -> Bool {
+  taps.stride == @stride
+    and taps.step == step_of(pass)
+    and @is_detail_row(y, taps.details)
+    and every row in 0..5 {
+      @is_source(pass, y + (row - 2) * taps.step, taps.sources[row])
+    }
+}
+
+proof fn tap_is_in_rows(
+  area: Area,
+  pass: Int,
+  y: Int,
+  taps: Taps,
+  place: Int,
+  row: Int,
+  column: Int,
+) {
+  spec dx = (column - 2) * taps.step
+  spec dy = (row - 2) * taps.step
+  spec x = area.column(place)
+  spec other = input_at(area.frame, x + dx, y + dy)
+
+  require area.is_sound(),
+    0 <= pass < area.passes,
+    area.are_taps(pass, y, taps),
+    area.matters(pass + 1, x, y)
+  require 0 <= row < 5, 0 <= column < 5
+
+  claim identical(taps.sources[row].guides.guide(place + dx), other.guide())
+  claim if other.object == input_at(area.frame, x, y).object {
+    is_light(area.frame, pass, x + dx, y + dy, taps.sources[row].lights.light(place + dx))
+  }
+
+  prove -2 * taps.step <= dx <= 2 * taps.step and -2 * taps.step <= dy <= 2 * taps.step
+  reach_grows(pass, area.passes)
+  noise_is_in_the_strip(area, x, y, reach_of(area.passes) - reach_of(pass + 1) + 1)
+  a_tap_matters(area, pass, x, y, dx, dy)
+  guide_is_in_row(area, y + dy, taps.sources[row].guides, place + dx)
+  prove if other.is_valid() {
+    area.is_light(pass, y + dy, place + dx, taps.sources[row].lights.light(place + dx))
+  }
+}
+
+proof fn smoothing_gives_the_model(
+  area: Area,
+  pass: Int,
+  y: Int,
+  taps: Taps,
+  place: Int,
+  light: Light,
+) {
+  spec x = area.column(place)
+
+  require area.is_sound(),
+    0 <= pass < area.passes,
+    area.are_taps(pass, y, taps),
+    area.matters(pass + 1, x, y)
+  require taps.is_smoothed(place, light)
+
+  claim is_light(area.frame, pass + 1, x, y, light)
+
+  noise_is_in_the_strip(area, x, y, reach_of(area.passes) - reach_of(pass + 1) + 1)
+  tap_is_in_rows(area, pass, y, taps, place, 2, 2)
+  prove identical(taps.details.detail(place), picture.detail(area.frame, x, y))
+  (found, expected) = (taps.taps(place), picture.taps(area.frame, pass, x, y))
+  prove every i in 0..25 { identical(found[i], expected[i]) } by {
+    tap_is_in_rows(area, pass, y, taps, place, i / 5, i % 5)
+  }
+
+  prove identical(found, expected)
+  if guide_at(area.frame, x, y) is some(guide) {
+    own = sample(guide, picture.light(area.frame, pass, x, y), picture.detail(area.frame, x, y))
+    prove identical(taps.own(place), some(own))
+    prove identical(
+      picture.light(area.frame, pass + 1, x, y),
+      steps.smoothed(own, expected, taps.step),
+    )
+  }
 }
