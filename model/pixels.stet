@@ -47,6 +47,16 @@ pub spec fn input_at(frame: Frame, x: Int, y: Int) -> Input {
   }
 }
 
+// Whether the buffers have this input at that index.
+pub spec fn Input.is_at(self, frame: Frame, pixel: Int) -> Bool {
+  0 <= pixel < frame.object.size and identical(self, input(frame, pixel))
+}
+
+pub proof fn input_is_in_buffers(frame: Frame, x: Int, y: Int) {
+  require frame.is_whole(), 0 <= x < frame.width, 0 <= y < frame.height
+  claim input_at(frame, x, y).is_at(frame, y * frame.width + x)
+}
+
 // Whether `line` has the pixels of the row `y`, from the column `left` on.
 pub spec fn is_part(line: Frame, frame: Frame, left: Int, y: Int) -> Bool {
   line.is_one_row()

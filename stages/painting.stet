@@ -1,15 +1,22 @@
 // Turns a row of smoothed lighting back into a picture, and says how much noise each pixel has
 // left.
 
+part proofs/painting
+
 import masks
 import shading { Rgb }
 import cpu/simd512
-import ../frame { Frame, is_valid_color }
-import ../plain/lighting as plain_lighting { black, luminance }
-import ../tiles { DarkLevel }
-import ./reading { LastRun, floored, reflected_share }
-import ./rows { DetailRow, Source, Stride, invalid }
-import ./runs { Colors, Floats, run_size }
+import ../frame { Frame, is_valid_color, rgb_at }
+import ../model/noise { Job }
+import ../model/picture { guide_at }
+import ../model/pixels { Input, input, input_at }
+import ../model/steps { Donations }
+import ../plain/lighting as plain_lighting { Light, black, luminance }
+import ../denoise { Settings }
+import ./distances { is_near_noise, is_noise_of }
+import ./reading { LastRun, floored, line_of, reflected_share }
+import ./rows { DetailRow, Lights, Source, Stride, invalid }
+import ./runs { Colors, Floats, Labels, run_size }
 
 // A row's colors, and what it adds to its tiles' noise. Errors are shares of a pixel's brightness.
 // The first two lists go on to the end of a run.
@@ -34,119 +41,346 @@ pub data Painter {
   row: Source,
   below: Source,
   details: read DetailRow,
-  dark_level: DarkLevel,
+  settings: Settings,
+}
+
+// Whether the rows agree with the model, as far as painting this many pixels needs.
+pub spec fn Painter.is_sound(self, width: Int) -> Bool {
+  @frame.is_whole()
+    and @y < @frame.height
+    and @left + width <= @frame.width
+    and run_size <= @first <= @stride - run_size - width
+    and @has_light(@above, -1, width)
+    and @has_light(@row, 0, width)
+    and @has_light(@below, 1, width)
+    and @details.fits(@stride)
+    and every x in 0..width {
+      if input_at(@frame, @left + x, @y).is_valid() {
+        identical(@details.detail(@first + x), picture.detail(@frame, @left + x, @y))
+      }
+    }
+}
+
+pub spec fn Painter.has_light(self, source: Source, dy: Int, width: Int) -> Bool {
+  source.fits(@stride) and every place in @first - 1..@first + width + 1 {
+    (x, y) = (@left + place - @first, @y + dy)
+    identical(source.guides.guide(place), guide_at(@frame, x, y))
+      and (not is_near_noise(@frame, @left, @left + width, x, y, 1)
+        or picture.is_light(@frame, @settings.passes, x, y, source.lights.light(place)))
+  }
+}
+
+// Whether this is the model's row `y`, for `width` pixels from the column `left`.
+pub spec fn PaintedRow.is_right(self, job: Job, left: Int, width: Int, y: Int) -> Bool {
+  opaque
+  are_flaws(@flaws, job, left, width, y) and every x in 0..width {
+    identical(rgb(@colors, x), picture.color(job.frame, job.settings.passes, left + x, y))
+      and identical(@squared_errors.get(x), some(job.squared_error(left + x, y)))
+  }
 }
 
 pub fn Painter.paint(self, width: Size, edit painted: PaintedRow) {
-  line = @frame.part(@y * @frame.width + @left, width)
-  var flawed = List.filled(width.ceil_div(run_size), u16(0))
-  painted.colors.grow_to(3 * flawed.size * run_size, 0.0)
-  painted.squared_errors.grow_to(flawed.size * run_size, 0.0)
-  @paint_runs(line, @first, edit painted.colors, edit painted.squared_errors, edit flawed)
+  proved require @is_sound(width)
 
-  done = width - width % run_size
-  if done < width {
-    @paint_runs(
-      LastRun(line).frame(),
-      @first + done,
-      edit painted.colors[3 * done..],
-      edit painted.squared_errors[done..],
-      edit flawed[done / run_size..],
-    )
+  claim painted.is_right(@job(), @left, width, @y)
+
+  flawed = @paint_valid(width, edit painted.colors, edit painted.squared_errors)
+  spec drafted = painted.colors
+  prove every x in 0..width {
+    @is_draft(x, stroke(drafted, painted.squared_errors, flawed, x))
+  } by {
+    stroke_is_draft(self, width, x)
   }
 
   painted.flaws.clear()
-  for run, mask in flawed {
-    var rest = u64(mask)
-    while rest != 0 {
-      x = run * run_size + masks.first_set_bit(rest)
-      if x < width {
-        painted.flaws.push(@mend(x, edit painted.colors[3 * x..3 * x + 3]))
-      }
-
-      rest = masks.clear_first_set_bit(rest)
+  var done: Size = 0
+  while next_flawed(flawed, done) is some(x) and x < width {
+    invariant done <= width and are_flaws(painted.flaws, @job(), @left, done, @y)
+    invariant every at in 0..width {
+      identical(rgb(painted.colors, at), if at < done { @color(at) } else { rgb(drafted, at) })
     }
+
+    painted.flaws.push(@mend(x, edit painted.colors, proof_only(width)))
+    done = x + 1
   }
 }
 
-// Paints each whole run of `line`, and sets a bit in `flawed` for each pixel that `mend` has to
-// see.
+// Returns the first pixel from `from` on whose bit is set.
+inline fn next_flawed(flawed: [u16], from: Size) -> Size? {
+  claim if result is some(x) { x >= from and is_flawed(flawed, x) }
+  claim every x in from..(if result is some(found) { Int(found) } else { run_size * flawed.size }) {
+    not is_flawed(flawed, x)
+  }
+
+  var x = Int(from)
+  while x < run_size * flawed.size {
+    invariant x >= from and every skipped in from..x { not is_flawed(flawed, skipped) }
+
+    mask = u64(flawed[x / run_size])
+    if ((mask >> (x % run_size)) & 1) == 1 { return x }
+    x += if mask == 0 { run_size - x % run_size } else { 1 }
+  }
+
+  none
+}
+
+// Paints every pixel as if it were valid, and returns a bit for each that `mend` has to see.
+fn Painter.paint_valid(
+  self,
+  width: Size,
+  edit colors: List<F32>,
+  edit squared_errors: List<F64>,
+) -> List<u16> {
+  proved require @y < @frame.height, @left + width <= @frame.width
+
+  claim run_size * result.size >= width
+  claim every x in 0..width {
+    identical(
+      stroke(colors, squared_errors, result, x),
+      @stroke(input_at(@frame, @left + x, @y), @first + x),
+    )
+  }
+
+  line = line_of(@frame, @left, @y, width)
+  var flawed = List.filled(width.ceil_div(run_size), u16(0))
+  colors.grow_to(3 * flawed.size * run_size, 0.0)
+  squared_errors.grow_to(flawed.size * run_size, 0.0)
+  @paint_runs(line, 0, edit colors, edit squared_errors, edit flawed)
+
+  if width % run_size != 0 {
+    @paint_runs(
+      LastRun(line).frame(),
+      width / run_size,
+      edit colors,
+      edit squared_errors,
+      edit flawed,
+    )
+  }
+
+  flawed
+}
+
+// Paints each whole run of `line`, which comes after `skipped` runs of the row.
 simd fn Painter.paint_runs(
   self,
   line: Frame,
-  first: Size,
+  skipped: Size,
   edit output: [F32],
   edit squared_errors: [F64],
   edit flawed: [u16],
 ) {
+  spec from = skipped * run_size
+
   require line.is_one_row(), @row.fits(@stride), @details.fits(@stride)
-  require first + line.width <= @stride, output.size >= 3 * line.width
-  require squared_errors.size >= line.width, flawed.size >= line.width / run_size
+  require @first + skipped * run_size + line.width <= @stride
+  require output.size >= 3 * (skipped * run_size + line.width)
+  require squared_errors.size >= skipped * run_size + line.width
+  require flawed.size >= skipped + line.width / run_size
+
+  claim every x in 0..from + line.width / run_size * run_size {
+    identical(
+      stroke(output, squared_errors, flawed, x),
+      if x < from {
+        stroke(old output, old squared_errors, old flawed, x)
+      } else {
+        @stroke(input(line, x - from), @first + x)
+      },
+    )
+  }
 
   simd512.enable()
   for run in 0..line.width / run_size {
-    x = run * run_size
-    (lights, kind) = (@row.lights.at(@stride, first + x), @row.guides.at(@stride, first + x).kind)
-    (variance, kept) = (Floats.load(line.variance, x), @details.at(@stride, first + x).kept)
-    texture = floored(Colors.load(line.albedo, x))
-    color = lights.color * texture
-    color.store(edit output, x)
-
-    // These are copied, since dividing by the albedo and multiplying again would round them.
-    if masks.bitmask_x16(lane => variance.lanes[lane] == 0.0) != 0 {
-      original = Colors.load(line.color, x)
-      Colors {
-        red: original.red.or_else(color.red, lane => variance.lanes[lane] == 0.0),
-        green: original.green.or_else(color.green, lane => variance.lanes[lane] == 0.0),
-        blue: original.blue.or_else(color.blue, lane => variance.lanes[lane] == 0.0),
-      }.store(edit output, x)
+    invariant every at in 0..from + run * run_size {
+      identical(
+        stroke(output, squared_errors, flawed, at),
+        if at < from {
+          stroke(old output, old squared_errors, old flawed, at)
+        } else {
+          @stroke(input(line, at - from), @first + at)
+        },
+      )
     }
 
-    brightness = color.luminance()
-    deviation = lights.variance.map(value => value.sqrt()) * reflected_share(lights.color, texture)
-    for lane in 0..run_size {
-      error = F64(deviation.lanes[lane]) * (1.0 / (F64(brightness.lanes[lane]) + @dark_level))
-      squared = if variance.lanes[lane] == 0.0 { 0.0 } else { error * error }
-      squared_errors[x + lane] = if kind[lane] == invalid { 1.0 } else { squared }
-    }
-
-    flawed[run] = masks.bitmask_x16(lane => {
-      (kind[lane] == invalid) | ((kept.lanes[lane] != 1.0) & (variance.lanes[lane] != 0.0))
-    })
+    painted = @paint_run(line, run * run_size, @first + (skipped + run) * run_size)
+    painted.store(skipped + run, edit output, edit squared_errors, edit flawed)
   }
 }
 
+type PaintedRun { color: Colors, squared_errors: [F64; run_size], flawed: u16 }
+
+inline fn PaintedRun.store(
+  self,
+  run: Int,
+  edit output: [F32],
+  edit squared_errors: [F64],
+  edit flawed: [u16],
+) {
+  claim every x in 0..(run + 1) * run_size {
+    identical(
+      stroke(output, squared_errors, flawed, x),
+      if x < run * run_size {
+        stroke(old output, old squared_errors, old flawed, x)
+      } else {
+        @lane(x - run * run_size)
+      },
+    )
+  }
+
+  @color.store(edit output, run * run_size)
+  for lane in 0..run_size {
+    squared_errors[run * run_size + lane] = @squared_errors[lane]
+  }
+
+  flawed[run] = @flawed
+}
+
+inline fn Painter.paint_run(self, line: Frame, x: Int, place: Int) -> PaintedRun {
+  proved require line.is_one_row(), 0 <= x <= line.width - run_size
+  proved require @row.fits(@stride), @details.fits(@stride), 0 <= place <= @stride - run_size
+
+  claim every lane in 0..run_size {
+    identical(result.lane(lane), @stroke(input(line, x + lane), place + lane))
+  }
+
+  (lights, kind) = (@row.lights.at(@stride, place), @row.guides.at(@stride, place).kind)
+  (variance, kept) = (Floats.load(line.variance, x), @details.at(@stride, place).kept)
+  texture = floored(Colors.load(line.albedo, x))
+  prove every lane in 0..run_size {
+    own = input(line, x + lane)
+    identical(texture.lane(lane), texture_of(own.albedo))
+      and identical(variance.lanes[lane], own.variance)
+  }
+
+  prove every lane in 0..run_size {
+    (kind[lane] == invalid) == (@row.guides.guide(place + lane) is none)
+  }
+
+  PaintedRun {
+    color: with_exact_pixels(lights.color * texture, line, x),
+    squared_errors: squared_errors_of(lights, texture, kind, variance, @settings.dark_level),
+    flawed: flawed_lanes(kind, kept, variance),
+  }
+}
+
+// These are copied, since dividing by the albedo and multiplying again would round them.
+inline fn with_exact_pixels(color: Colors, line: Frame, x: Int) -> Colors {
+  proved require line.is_one_row(), 0 <= x <= line.width - run_size
+
+  claim every lane in 0..run_size {
+    own = input(line, x + lane)
+    identical(result.lane(lane), if own.variance == 0.0 { own.color } else { color.lane(lane) })
+  }
+
+  variance = Floats.load(line.variance, x)
+  if not has_zero(variance) { return color }
+
+  original = Colors.load(line.color, x)
+  Colors {
+    red: original.red.or_else(color.red, lane => variance.lanes[lane] == 0.0),
+    green: original.green.or_else(color.green, lane => variance.lanes[lane] == 0.0),
+    blue: original.blue.or_else(color.blue, lane => variance.lanes[lane] == 0.0),
+  }
+}
+
+inline fn squared_errors_of(
+  lights: Lights,
+  texture: Colors,
+  kind: Labels,
+  variance: Floats,
+  dark_level: F64,
+) -> [F64; run_size] {
+  claim every lane in 0..run_size {
+    squared = squared_error_of(lights.lane(lane), texture.lane(lane), dark_level)
+    identical(
+      result[lane],
+      if kind[lane] == invalid { 1.0 } else if variance.lanes[lane] == 0.0 { 0.0 } else { squared },
+    )
+  }
+
+  brightness = (lights.color * texture).luminance()
+  deviation = lights.variance.map(value => value.sqrt()) * reflected_share(lights.color, texture)
+  var squared_errors = [0.0; run_size]
+  for lane in 0..run_size {
+    error = F64(deviation.lanes[lane]) * (1.0 / (F64(brightness.lanes[lane]) + dark_level))
+    squared = if variance.lanes[lane] == 0.0 { 0.0 } else { error * error }
+    squared_errors[lane] = if kind[lane] == invalid { 1.0 } else { squared }
+  }
+
+  squared_errors
+}
+
+inline fn has_zero(values: Floats) -> Bool {
+  claim result or every lane in 0..run_size { values.lanes[lane] != 0.0 }
+
+  masks.bitmask_x16(lane => values.lanes[lane] == 0.0) != 0
+}
+
+inline fn flawed_lanes(kind: Labels, kept: Floats, variance: Floats) -> u16 {
+  claim every lane in 0..run_size {
+    has_bit(result, lane)
+      == (kind[lane] == invalid or (kept.lanes[lane] != 1.0 and variance.lanes[lane] != 0.0))
+  }
+
+  masks.bitmask_x16(lane => {
+    (kind[lane] == invalid) | ((kept.lanes[lane] != 1.0) & (variance.lanes[lane] != 0.0))
+  })
+}
+
 // Fills in an invalid pixel, or measures the light that was taken from a firefly.
-fn Painter.mend(self, x: Size, edit output: [F32]) -> Flaw {
+fn Painter.mend(self, x: Size, edit colors: [F32], width: ProofOnly<Size>) -> Flaw {
+  proved require @is_sound(width), x < width, @is_draft_color(x, rgb(colors, x))
+  proved require flaw_at(@job(), @left + x, @y) is not none
+
+  claim result.x == x and identical(some(result.kind), flaw_at(@job(), @left + x, @y))
+  claim every at in 0..width {
+    identical(rgb(colors, at), if at == x { @color(x) } else { rgb(old colors, at) })
+  }
+
   pixel = @y * @frame.width + @left + x
+  proof pixels.input_is_in_buffers(@frame, @left + x, @y)
+  prove identical(@row.guides.guide(@first + x), guide_at(@frame, @left + x, @y))
   if @row.guides.kind_at(@stride, @first + x) != invalid {
-    brightness = luminance(Rgb { r: output[0], g: output[1], b: output[2] })
+    brightness = luminance(rgb_at(colors, x))
     removed = luminance(@frame.color_at(pixel)) * (1.0 - @details.kept_at(@stride, @first + x))
-    return Flaw { x, kind: :tamed(F64(removed) * (1.0 / (F64(brightness) + @dark_level))) }
+    return Flaw { x, kind: :tamed(F64(removed) * (1.0 / (F64(brightness) + @settings.dark_level))) }
   }
 
   if @frame.variance[pixel] != 0.0 {
-    color = @patched(pixel, @first + x)
-    output.copy_from([color.r, color.g, color.b])
+    color = @patched(x, width)
+    (colors[3 * x], colors[3 * x + 1], colors[3 * x + 2]) = (color.r, color.g, color.b)
   }
 
   Flaw { x, kind: :invalid }
 }
 
 // Blends the valid pixels of its object that touch an invalid one, or else returns black.
-fn Painter.patched(self, pixel: Size, place: Size) -> Rgb {
+fn Painter.patched(self, x: Size, width: ProofOnly<Size>) -> Rgb {
+  spec own = input_at(@frame, @left + x, @y)
+  spec donors = picture.donors(@frame, @settings.passes, @left + x, @y)
+
+  proved require @is_sound(width), x < width, own.variance != 0.0
+
+  claim identical(result, steps.patched(own.albedo, donors))
+
+  pixel = @y * @frame.width + @left + x
+  proof pixels.input_is_in_buffers(@frame, @left + x, @y)
   var colors = black, albedos = black, count: F32 = 0.0
-  for dy in -1..=1 {
-    source = if dy < 0 { @above } else if dy == 0 { @row } else { @below }
-    for dx in -1..=1 {
-      neighbor = pixel + dy * @frame.width + dx
-      is_valid = source.guides.kind_at(@stride, place + dx) != invalid
-      if is_valid and @frame.object[neighbor] == @frame.object[pixel] {
-        texture = plain_lighting.floored(@frame.albedo_at(neighbor))
-        colors += source.lights.color_at(@stride, place + dx) * texture
-        albedos += texture
-        count += 1.0
-      }
+  for i in 0..9 {
+    invariant identical(Donations { colors, albedos, count }, steps.donations(donors, i))
+
+    (dx, dy) = (i % 3 - 1, i / 3 - 1)
+    (source, place, neighbor) = (@source(dy), @first + x + dx, pixel + dy * @frame.width + dx)
+    proof donor_is_in_rows(self, width, x, dx, dy)
+    prove identical(
+      donors[i],
+      picture.donor(@frame, @settings.passes, own.object, @left + x + dx, @y + dy),
+    )
+    is_valid = source.guides.kind_at(@stride, place) != invalid
+    if is_valid and @frame.object[neighbor] == @frame.object[pixel] {
+      texture = plain_lighting.floored(@frame.albedo_at(neighbor))
+      colors += source.lights.color_at(@stride, place) * texture
+      albedos += texture
+      count += 1.0
     }
   }
 
@@ -158,4 +392,8 @@ fn Painter.patched(self, pixel: Size, place: Size) -> Rgb {
   } else {
     colors / count
   }
+}
+
+inline fn Painter.source(self, dy: Int) -> Source {
+  if dy < 0 { @above } else if dy == 0 { @row } else { @below }
 }

@@ -29,7 +29,7 @@ test "any part of a row is painted as the plain version paints it" (seed: u32, s
     row: sources[1],
     below: sources[2],
     details,
-    dark_level: 0.01,
+    settings: Settings {},
   }.paint(width - left, edit painted)
 
   var expected = List.filled(scene.color.size, F32(0))

@@ -11,6 +11,7 @@ part proofs/strip
 import parallel
 import ../denoise { Settings }
 import ../frame { Frame }
+import ../model/noise { Job }
 import ../model/picture { guide_at, is_light, step_of }
 import ../model/pixels { Guide, input, input_at }
 import ../model/steps { Detail, sample }
@@ -412,26 +413,50 @@ fn sharing_order(count: Size, step: Size) -> List<Size> {
 
 // Paints the next batch into the first of `rows`.
 fn Strip.paint(edit self, edit rows: [PaintedRow]) {
+  claim old @painted <= @painted <= max(old @painted, @frame.height)
+  claim every i in 0..@painted - old @painted {
+    i < rows.size and @is_painted(old @painted + i, rows[i])
+  }
+
   (top, passes) = (@painted, @settings.passes)
   count = @batch_size(top, @lights[passes], 1)
   parallel.each_index(count, i => {
-    (y, lights) = (top + i, @lights[passes])
-    Painter {
-      frame: @frame,
-      y,
-      left: @left,
-      first: run_size + @left - @read_left,
-      stride: @stride,
-      above: @source(lights, y - 1),
-      row: @source(lights, y),
-      below: @source(lights, y + 1),
-      details: @details.at(y),
-      dark_level: @settings.dark_level,
-    }.paint(@right - @left, edit rows[i])
+    invariant every done in 0..i { done < rows.size and @is_painted(top + done, rows[done]) }
+
+    @paint_row(top + i, edit rows[i])
   })
 
   @painted += count
   @lights[passes].drop_above(@painted - 1, edit @spare_lights)
   @details.drop_above(@painted, edit @spare_details)
   @guides.drop_above(@painted - (1 << passes), edit @spare_guides)
+}
+
+fn Strip.paint_row(self, y: Size, edit painted: PaintedRow) {
+  proved require y < @frame.height
+
+  claim @is_painted(y, painted)
+
+  lights = @lights[@settings.passes]
+  painter = Painter {
+    frame: @frame,
+    y,
+    left: @left,
+    first: run_size + @left - @read_left,
+    stride: @stride,
+    above: @source(lights, y - 1),
+    row: @source(lights, y),
+    below: @source(lights, y + 1),
+    details: @details.at(y),
+    settings: @settings,
+  }
+
+  proof {
+    painter_has_light(@area(), painter, painter.above, -1)
+    painter_has_light(@area(), painter, painter.row, 0)
+    painter_has_light(@area(), painter, painter.below, 1)
+    prove @area().is_detail_row(y, painter.details)
+  }
+
+  painter.paint(@right - @left, edit painted)
 }

@@ -295,3 +295,27 @@ proof fn smoothing_gives_the_model(
     )
   }
 }
+
+proof fn painter_has_light(area: Area, painter: Painter, source: Source, dy: Int) {
+  spec width = area.right - area.left
+
+  require area.is_sound(), area.is_source(area.passes, painter.y + dy, source)
+  require identical(painter.frame, area.frame), painter.settings.passes == area.passes
+  require painter.left == area.left,
+    area.column(painter.first) == area.left,
+    painter.stride == area.stride
+
+  claim painter.has_light(source, dy, width)
+
+  prove every place in painter.first - 1..painter.first + width + 1 {
+    identical(source.guides.guide(place), guide_at(area.frame, area.column(place), painter.y + dy))
+  } by {
+    guide_is_in_row(area, painter.y + dy, source.guides, place)
+  }
+}
+
+spec fn Strip.job(self) -> Job { Job { frame: @frame, settings: @settings } }
+
+spec fn Strip.is_painted(self, y: Int, row: PaintedRow) -> Bool {
+  row.is_right(@job(), @left, @right - @left, y)
+}

@@ -1,0 +1,149 @@
+// Why painting a row in runs, and then mending a few pixels, gives the model's row.
+
+part of painting
+
+spec fn Painter.job(self) -> Job { Job { frame: @frame, settings: @settings } }
+
+spec fn Painter.color(self, x: Int) -> Rgb {
+  picture.color(@frame, @settings.passes, @left + x, @y)
+}
+
+pub spec fn rgb(colors: [F32], x: Int) -> Rgb {
+  Rgb {
+    r: colors.get(3 * x) else 0.0,
+    g: colors.get(3 * x + 1) else 0.0,
+    b: colors.get(3 * x + 2) else 0.0,
+  }
+}
+
+spec fn is_flawed(flawed: [u16], x: Int) -> Bool {
+  x >= 0 and has_bit(flawed.get(x / run_size) else 0, x % run_size)
+}
+
+pub spec fn flaw_at(job: Job, x: Int, y: Int) -> FlawKind? {
+  if not input_at(job.frame, x, y).is_valid() { return :invalid }
+  removed = job.removed(x, y) else return none
+  :tamed(removed)
+}
+
+// The column that follows the first `count` flaws.
+pub spec fn after_flaws(flaws: [Flaw], count: Int) -> Int {
+  if flaws.get(count - 1) is some(flaw) { flaw.x + 1 } else { 0 }
+}
+
+pub spec fn is_flawless(job: Job, left: Int, right: Int, y: Int) -> Bool {
+  every x in left..right { flaw_at(job, x, y) is none }
+}
+
+// Whether these are just the flaws of `width` pixels, in order.
+pub spec fn are_flaws(flaws: [Flaw], job: Job, left: Int, width: Int, y: Int) -> Bool {
+  end = after_flaws(flaws, flaws.size)
+  is_flawless(job, left + end, left + width, y) and every i, flaw in flaws {
+    after_flaws(flaws, i) <= flaw.x < width
+      and is_flawless(job, left + after_flaws(flaws, i), left + flaw.x, y)
+      and identical(some(flaw.kind), flaw_at(job, left + flaw.x, y))
+  }
+}
+
+// What a run leaves for one pixel.
+spec data Stroke { color: Rgb, squared_error: F64?, is_flawed: Bool }
+
+spec fn stroke(colors: [F32], squared_errors: [F64], flawed: [u16], x: Int) -> Stroke {
+  Stroke {
+    color: rgb(colors, x),
+    squared_error: squared_errors.get(x),
+    is_flawed: is_flawed(flawed, x),
+  }
+}
+
+spec fn PaintedRun.lane(self, lane: Int) -> Stroke {
+  require 0 <= lane < run_size
+
+  Stroke {
+    color: @color.lane(lane),
+    squared_error: @squared_errors[lane],
+    is_flawed: has_bit(@flawed, lane),
+  }
+}
+
+spec fn texture_of(albedo: Rgb) -> Rgb {
+  floor = plain_lighting.min_albedo
+  albedo.map(channel => if channel > floor { channel } else { floor })
+}
+
+spec fn squared_error_of(light: Light, texture: Rgb, dark_level: F64) -> F64 {
+  deviation = light.variance.sqrt() * plain_lighting.reflected_share(light.color, texture)
+  error = F64(deviation) * (1.0 / (F64(luminance(light.color * texture)) + dark_level))
+  error * error
+}
+
+spec fn Painter.stroke(self, own: Input, place: Int) -> Stroke {
+  (light, is_invalid) = (@row.lights.light(place), @row.guides.guide(place) is none)
+  color = light.color * texture_of(own.albedo)
+  squared = squared_error_of(light, texture_of(own.albedo), @settings.dark_level)
+  Stroke {
+    color: if own.variance == 0.0 { own.color } else { color },
+    squared_error: if is_invalid { 1.0 } else if own.variance == 0.0 { 0.0 } else { squared },
+    is_flawed: is_invalid or (@details.detail(place).kept != 1.0 and own.variance != 0.0),
+  }
+}
+
+// Whether this is the pixel's color, unless it has yet to be filled in.
+spec fn Painter.is_draft_color(self, x: Int, color: Rgb) -> Bool {
+  own = input_at(@frame, @left + x, @y)
+  identical(color, @color(x)) or (own.variance != 0.0 and not own.is_valid())
+}
+
+spec fn Painter.is_draft(self, x: Int, found: Stroke) -> Bool {
+  @is_draft_color(x, found.color)
+    and identical(found.squared_error, some(@job().squared_error(@left + x, @y)))
+    and found.is_flawed == (flaw_at(@job(), @left + x, @y) is not none)
+}
+
+proof fn stroke_is_draft(painter: Painter, width: Int, x: Int) {
+  spec own = input_at(painter.frame, painter.left + x, painter.y)
+
+  require painter.is_sound(width), 0 <= x < width
+
+  claim painter.is_draft(x, painter.stroke(own, painter.first + x))
+
+  prove identical(painter.row.guides.guide(painter.first + x), own.guide())
+  if own.variance != 0.0 { donor_is_in_rows(painter, width, x, 0, 0) }
+}
+
+// The rows have the model's light for each pixel of its object that touches a noisy one.
+proof fn donor_is_in_rows(painter: Painter, width: Int, x: Int, dx: Int, dy: Int) {
+  spec frame = painter.frame
+  spec column = painter.left + x
+  spec own = input_at(frame, column, painter.y)
+  spec other = input_at(frame, column + dx, painter.y + dy)
+  spec place = painter.first + x + dx
+
+  require painter.is_sound(width), 0 <= x < width, -1 <= dx <= 1, -1 <= dy <= 1, own.variance != 0.0
+
+  claim painter.source(dy).fits(painter.stride)
+    and identical(painter.source(dy).guides.guide(place), other.guide())
+  claim if other.is_valid() {
+    other.is_at(frame, painter.y * frame.width + column + dy * frame.width + dx)
+  }
+
+  claim if other.object == own.object {
+    picture.is_light(
+      frame,
+      painter.settings.passes,
+      column + dx,
+      painter.y + dy,
+      painter.source(dy).lights.light(place),
+    )
+  }
+
+  prove painter.has_light(painter.source(dy), dy, width)
+  prove is_noise_of(frame, own.object, column, painter.y)
+  prove if other.object == own.object {
+    is_near_noise(frame, painter.left, painter.left + width, column + dx, painter.y + dy, 1)
+  }
+
+  if other.is_valid() {
+    pixels.input_is_in_buffers(frame, column + dx, painter.y + dy)
+  }
+}
