@@ -1,6 +1,7 @@
 // Removes the grain from a rendered picture, guided by the renderer's other buffers.
 
 import ./frame { Frame, WrongSize }
+import ./model/picture
 import ./plain/pipeline as plain
 import ./plain/wavelet
 import ./stages/strip { Division, clean_strips }
@@ -28,11 +29,16 @@ export fn clean(frame: Frame, edit output: [F32], settings: Settings) -> List<Ti
   claim succeeds == (frame.is_whole() and old output.size == frame.color.size)
   claim if fails { identical(output, old output) }
 
+  // Every pixel gets the model's color.
+  claim if succeeds { picture.is_cleaned(frame, settings.passes, output) }
+
   // A pixel with zero variance keeps its color.
-  tested claim if succeeds {
+  claim if succeeds {
     every i, channel in frame.color {
       if frame.variance[i / 3] == 0.0 { identical(output[i], channel) }
     }
+  } by {
+    picture.exact_pixels_are_kept(frame, settings.passes, output, i)
   }
 
   claim if succeeds {

@@ -107,3 +107,31 @@ pub spec fn color(frame: Frame, passes: Int, x: Int, y: Int) -> Rgb {
 
   light(frame, passes, x, y).color_on(own.albedo)
 }
+
+// The float `at` of the picture's row `y`, which has three for each pixel.
+pub spec fn value(frame: Frame, passes: Int, at: Int, y: Int) -> F32 {
+  opaque
+  rgb = color(frame, passes, at / 3, y)
+  if at % 3 == 0 { rgb.r } else if at % 3 == 1 { rgb.g } else { rgb.b }
+}
+
+pub spec fn is_cleaned(frame: Frame, passes: Int, output: [F32]) -> Bool {
+  frame.is_whole() and output.size == frame.color.size and every y in 0..frame.height {
+    every at in 0..3 * frame.width { has_value(frame, passes, output, at, y) }
+  }
+}
+
+pub spec fn has_value(frame: Frame, passes: Int, output: [F32], at: Int, y: Int) -> Bool {
+  opaque
+  identical(output.get(y * (3 * frame.width) + at), some(value(frame, passes, at, y)))
+}
+
+pub proof fn exact_pixels_are_kept(frame: Frame, passes: Int, output: [F32], i: Int) {
+  require is_cleaned(frame, passes, output), 0 <= i < output.size
+  claim if frame.variance[i / 3] == 0.0 { identical(output[i], frame.color[i]) }
+
+  (y, at) = (i / (3 * frame.width), i % (3 * frame.width))
+  prove 0 <= y < frame.height and i / 3 == y * frame.width + at / 3 and i % 3 == at % 3
+  prove has_value(frame, passes, output, at, y)
+  pixels.input_is_in_buffers(frame, at / 3, y)
+}

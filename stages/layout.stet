@@ -127,6 +127,14 @@ pub fn Layout.put(self, y: Size, colors: [F32], edit band: [F32], edit overflow:
   overflow.extend(colors[size..])
 }
 
+// Which of the first `count` strips has the column `x`.
+pub spec fn Layout.strip_of(self, x: Int, count: Int) -> Int {
+  require 0 < count < @edges.size, 0 <= x < @edges[count]
+  claim 0 <= result < count and @edges[result] <= x < @edges[result + 1]
+
+  if x >= @edges[count - 1] { count - 1 } else { @strip_of(x, count - 1) }
+}
+
 // The band that a strip borrows.
 pub spec fn Layout.band(self, output: [F32], strip: Int) -> [F32] {
   size = @block_height * @row_floats()
@@ -137,20 +145,31 @@ pub spec fn Layout.band(self, output: [F32], strip: Int) -> [F32] {
   }
 }
 
-// Moves what the strips have put to where it belongs.
-pub fn Layout.unscramble(self, overflows: [List<F32>], edit output: [F32]) {
-  proved require @is_full(overflows), output.size == @height * @row_floats()
+pub spec fn Layout.is_unscrambled(
+  self,
+  overflows: [List<F32>],
+  scrambled: [F32],
+  output: [F32],
+) -> Bool {
+  require overflows.size == @edges.size - 1
 
-  claim every strip in 0..@strips() {
+  every strip in 0..@edges.size - 1 {
     every y in 0..@height {
       every x in 0..@strip_floats(strip) {
         identical(
           cell(output, @row_floats(), y, 3 * @edges[strip] + x),
-          @stored(@band(old output, strip), overflows[strip], @strip_floats(strip), y, x),
+          @stored(@band(scrambled, strip), overflows[strip], @strip_floats(strip), y, x),
         )
       }
     }
   }
+}
+
+// Moves what the strips have put to where it belongs.
+pub fn Layout.unscramble(self, overflows: [List<F32>], edit output: [F32]) {
+  proved require @is_full(overflows), output.size == @height * @row_floats()
+
+  claim @is_unscrambled(overflows, old output, output)
 
   @flip(edit output)
   spec flipped = output

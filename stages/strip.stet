@@ -20,7 +20,7 @@ import ../plain/wavelet { Passes }
 import ../tiles { Tile }
 import ./distances { Distances, is_near_noise, nothing_near_is_skipped }
 import ./faces { Faces, is_extended, is_numbered, stays_numbered }
-import ./layout { Layout }
+import ./layout { Layout, cell }
 import ./measuring { Tally, all_tiles }
 import ./painting { PaintedRow, Painter }
 import ./reading { line_of, read_row }
@@ -52,27 +52,83 @@ pub fn clean_strips(
 ) -> List<Tile> {
   proved require frame.is_whole(), output.size == frame.color.size
 
+  claim picture.is_cleaned(frame, settings.passes, output)
+
+  spec job = Job { frame, settings }
   layout = Layout(frame.width, frame.height, settings.tile_size, division.strips)
   var overflows = List.filled(layout.strips(), List<F32>())
   var tallies = List.filled_by(layout.strips(), i => {
     Tally(layout.left(i), layout.right(i) - layout.left(i), frame.height, settings.tile_size)
   })
 
+  put_strips(frame, settings, division, layout, edit output, edit overflows, edit tallies)
+  spec scrambled = output
+  layout.unscramble(overflows, edit output)
+  proof strips_make_the_picture(job, layout, overflows, scrambled, output)
+  all_tiles(tallies, frame.height.ceil_div(settings.tile_size))
+}
+
+fn put_strips(
+  frame: Frame,
+  settings: Settings,
+  division: Division,
+  layout: Layout,
+  edit output: [F32],
+  edit overflows: [List<F32>],
+  edit tallies: [Tally],
+) {
+  spec job = Job { frame, settings }
+
+  proved require is_layout(job, layout), overflows.size == layout.strips()
+
+  claim every strip, overflow in overflows {
+    has_put_strip(job, layout, layout.band(output, strip), overflow, strip)
+  }
+
   band_size = layout.band_size()
   parallel.each_index(layout.strips(), i => {
-    invariant every strip in 0..layout.strips() {
-      overflows[strip].size == layout.overflow_size(
-        layout.strip_floats(strip),
-        if strip < i { frame.height } else { 0 },
-      )
+    invariant every done in 0..i {
+      has_put_strip(job, layout, layout.band(output, done), overflows[done], done)
     }
 
-    var strip = Strip(frame, settings, division.batch_rows, layout.left(i), layout.right(i))
-    strip.clean(layout, edit output.chunk(i, band_size), edit overflows[i], edit tallies[i])
+    spec earlier = output
+    put_strip(
+      frame,
+      settings,
+      division,
+      layout,
+      i,
+      edit output.chunk(i, band_size),
+      edit overflows[i],
+      edit tallies[i],
+    )
+    prove every done in 0..i {
+      identical(layout.band(output, done), layout.band(earlier, done))
+    } by {
+      prove (done + 1) * band_size <= i * band_size
+    }
   })
+}
 
-  layout.unscramble(overflows, edit output)
-  all_tiles(tallies, frame.height.ceil_div(settings.tile_size))
+fn put_strip(
+  frame: Frame,
+  settings: Settings,
+  division: Division,
+  layout: Layout,
+  i: Int,
+  edit band: [F32],
+  edit overflow: List<F32>,
+  edit tally: Tally,
+) {
+  spec job = Job { frame, settings }
+
+  proved require is_layout(job, layout), 0 <= i < layout.strips()
+
+  claim has_put_strip(job, layout, band, overflow, i)
+
+  overflow.clear()
+  var strip = Strip(frame, settings, division.batch_rows, layout.left(i), layout.right(i))
+  strip.clean(layout, edit band, edit overflow, edit tally)
 }
 
 // How far light can travel in this many passes.
@@ -165,10 +221,12 @@ fn Strip.clean(
   proved require @painted == 0, overflow.is_empty(), @right - @left >= layout.block_width
 
   claim overflow.size == layout.overflow_size(size, @frame.height)
+  claim has_put((old self).job(), layout, band, overflow, old @left, size, old @frame.height)
 
   var rows = List.filled(min(@batch_rows, @frame.height), PaintedRow {})
   while @painted < @frame.height {
     invariant overflow.size == layout.overflow_size(size, @painted) and @painted <= @frame.height
+    invariant has_put(@job(), layout, band, overflow, @left, size, @painted)
 
     @read()
     @tame()
@@ -178,7 +236,9 @@ fn Strip.clean(
     @paint(edit rows)
     for y in top..@painted {
       invariant overflow.size == layout.overflow_size(size, y)
+      invariant has_put(@job(), layout, band, overflow, @left, size, y)
 
+      proof row_has_values(rows[y - top], @job(), @left, @right - @left, y)
       layout.put(y, rows[y - top].colors[..3 * (@right - @left)], edit band, edit overflow)
       tally.add(y, rows[y - top])
     }

@@ -319,3 +319,87 @@ spec fn Strip.job(self) -> Job { Job { frame: @frame, settings: @settings } }
 spec fn Strip.is_painted(self, y: Int, row: PaintedRow) -> Bool {
   row.is_right(@job(), @left, @right - @left, y)
 }
+
+proof fn row_has_values(row: PaintedRow, job: Job, left: Int, width: Int, y: Int) {
+  require row.is_right(job, left, width, y), left >= 0
+  claim every x in 0..min(3 * width, row.colors.size) {
+    identical(row.colors[x], picture.value(job.frame, job.settings.passes, 3 * left + x, y))
+  } by {
+    prove identical(
+      painting.rgb(row.colors, x / 3),
+      picture.color(job.frame, job.settings.passes, left + x / 3, y),
+    )
+  }
+}
+
+// Whether a strip, whose rows have `size` floats, has put this many of the model's.
+spec fn has_put(
+  job: Job,
+  layout: Layout,
+  band: [F32],
+  overflow: [F32],
+  left: Int,
+  size: Int,
+  rows: Int,
+) -> Bool {
+  opaque
+  every y in 0..rows {
+    every x in 0..size {
+      identical(
+        layout.stored(band, overflow, size, y, x),
+        some(picture.value(job.frame, job.settings.passes, 3 * left + x, y)),
+      )
+    }
+  }
+}
+
+spec fn has_put_strip(job: Job, layout: Layout, band: [F32], overflow: [F32], strip: Int) -> Bool {
+  opaque
+
+  require 0 <= strip < layout.edges.size - 1
+  claim if result {
+    overflow.size == layout.overflow_size(layout.strip_floats(strip), layout.height)
+  }
+
+  size = layout.strip_floats(strip)
+  overflow.size == layout.overflow_size(size, layout.height)
+    and has_put(job, layout, band, overflow, layout.edges[strip], size, job.frame.height)
+}
+
+spec fn is_layout(job: Job, layout: Layout) -> Bool {
+  job.frame.is_whole()
+    and layout.row_floats() == 3 * job.frame.width
+    and layout.height == job.frame.height
+}
+
+proof fn strips_make_the_picture(
+  job: Job,
+  layout: Layout,
+  overflows: [List<F32>],
+  scrambled: [F32],
+  output: [F32],
+) {
+  spec frame = job.frame
+
+  require is_layout(job, layout),
+    overflows.size == layout.edges.size - 1,
+    output.size == frame.color.size
+  require every strip, overflow in overflows {
+    has_put_strip(job, layout, layout.band(scrambled, strip), overflow, strip)
+  }
+
+  require layout.is_unscrambled(overflows, scrambled, output)
+
+  claim picture.is_cleaned(frame, job.settings.passes, output)
+
+  prove every y in 0..frame.height {
+    every at in 0..3 * frame.width { picture.has_value(frame, job.settings.passes, output, at, y) }
+  } by {
+    strip = layout.strip_of(at / 3, layout.edges.size - 1)
+    (band, x) = (layout.band(scrambled, strip), at - 3 * layout.edges[strip])
+    found = layout.stored(band, overflows[strip], layout.strip_floats(strip), y, x)
+    prove has_put_strip(job, layout, band, overflows[strip], strip)
+    prove identical(found, some(picture.value(frame, job.settings.passes, at, y)))
+    prove identical(found, cell(output, layout.row_floats(), y, 3 * layout.edges[strip] + x))
+  }
+}
