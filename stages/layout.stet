@@ -30,6 +30,7 @@ pub fn Layout.new(width: Size, height: Size, tile_size: Size, count: Size) -> La
   require width > 0, tile_size > 0, count > 0
 
   claim result.edges[result.strips()] == width and result.height == height
+  claim every edge in result.edges { edge == width or edge % tile_size == 0 }
 
   tiles = width.ceil_div(tile_size)
   strips = min(count, tiles)

@@ -21,7 +21,7 @@ import ../tiles { Tile }
 import ./distances { Distances, is_near_noise, nothing_near_is_skipped }
 import ./faces { Faces, is_extended, is_numbered, stays_numbered }
 import ./layout { Layout, cell }
-import ./measuring { Tally, all_tiles }
+import ./measuring { Columns, Tally, all_tiles }
 import ./painting { PaintedRow, Painter }
 import ./reading { line_of, read_row }
 import ./rows { DetailRow, GuideRow, LightRow, Source, Stride, stride_for }
@@ -53,19 +53,19 @@ pub fn clean_strips(
   proved require frame.is_whole(), output.size == frame.color.size
 
   claim picture.is_cleaned(frame, settings.passes, output)
+  claim Job { frame, settings }.are_all_tiles(result)
 
   spec job = Job { frame, settings }
   layout = Layout(frame.width, frame.height, settings.tile_size, division.strips)
   var overflows = List.filled(layout.strips(), List<F32>())
-  var tallies = List.filled_by(layout.strips(), i => {
-    Tally(layout.left(i), layout.right(i) - layout.left(i), frame.height, settings.tile_size)
-  })
+  var tallies = List<Tally>()
+  for i in 0..layout.strips() { tallies.push(Tally(columns_of(frame, settings, layout, i))) }
 
   put_strips(frame, settings, division, layout, edit output, edit overflows, edit tallies)
   spec scrambled = output
   layout.unscramble(overflows, edit output)
   proof strips_make_the_picture(job, layout, overflows, scrambled, output)
-  all_tiles(tallies, frame.height.ceil_div(settings.tile_size))
+  all_tiles(tallies, frame.height.ceil_div(settings.tile_size), proof_only(job))
 }
 
 fn put_strips(
@@ -80,6 +80,9 @@ fn put_strips(
   spec job = Job { frame, settings }
 
   proved require is_layout(job, layout), overflows.size == layout.strips()
+  proved require tallies.size == layout.strips()
+
+  claim every strip, tally in tallies { is_tally(job, layout, tally, strip) }
 
   claim every strip, overflow in overflows {
     has_put_strip(job, layout, layout.band(output, strip), overflow, strip)
@@ -87,6 +90,7 @@ fn put_strips(
 
   band_size = layout.band_size()
   parallel.each_index(layout.strips(), i => {
+    invariant every done in 0..i { is_tally(job, layout, tallies[done], done) }
     invariant every done in 0..i {
       has_put_strip(job, layout, layout.band(output, done), overflows[done], done)
     }
@@ -124,11 +128,24 @@ fn put_strip(
 
   proved require is_layout(job, layout), 0 <= i < layout.strips()
 
-  claim has_put_strip(job, layout, band, overflow, i)
+  claim has_put_strip(job, layout, band, overflow, i) and is_tally(job, layout, tally, i)
 
   overflow.clear()
+  tally = Tally(columns_of(frame, settings, layout, i))
+  proof measuring.whole_tiles_are_sound(tally.columns)
   var strip = Strip(frame, settings, division.batch_rows, layout.left(i), layout.right(i))
   strip.clean(layout, edit band, edit overflow, edit tally)
+}
+
+fn columns_of(frame: Frame, settings: Settings, layout: Layout, strip: Int) -> Columns {
+  (left, width) = (layout.left(strip), layout.right(strip) - layout.left(strip))
+  Columns {
+    left,
+    width,
+    height: frame.height,
+    tile_size: settings.tile_size,
+    job: proof_only(Job { frame, settings }),
+  }
 }
 
 // How far light can travel in this many passes.
@@ -219,13 +236,17 @@ fn Strip.clean(
   spec size = 3 * (old @right - old @left)
 
   proved require @painted == 0, overflow.is_empty(), @right - @left >= layout.block_width
+  proved require tally.has_rows(0), identical(tally.columns.job, @job())
+  proved require tally.columns.left == @left, tally.columns.width == @right - @left
 
+  claim tally.has_rows(@frame.height) and identical(tally.columns, old tally.columns)
   claim overflow.size == layout.overflow_size(size, @frame.height)
   claim has_put((old self).job(), layout, band, overflow, old @left, size, old @frame.height)
 
   var rows = List.filled(min(@batch_rows, @frame.height), PaintedRow {})
   while @painted < @frame.height {
     invariant overflow.size == layout.overflow_size(size, @painted) and @painted <= @frame.height
+    invariant tally.has_rows(@painted)
     invariant has_put(@job(), layout, band, overflow, @left, size, @painted)
 
     @read()
@@ -236,6 +257,7 @@ fn Strip.clean(
     @paint(edit rows)
     for y in top..@painted {
       invariant overflow.size == layout.overflow_size(size, y)
+      invariant tally.has_rows(y)
       invariant has_put(@job(), layout, band, overflow, @left, size, y)
 
       proof row_has_values(rows[y - top], @job(), @left, @right - @left, y)

@@ -370,6 +370,9 @@ spec fn is_layout(job: Job, layout: Layout) -> Bool {
   job.frame.is_whole()
     and layout.row_floats() == 3 * job.frame.width
     and layout.height == job.frame.height
+    and every edge in layout.edges {
+      edge == job.frame.width or edge % job.settings.tile_size == 0
+    }
 }
 
 proof fn strips_make_the_picture(
@@ -402,4 +405,14 @@ proof fn strips_make_the_picture(
     prove identical(found, some(picture.value(frame, job.settings.passes, at, y)))
     prove identical(found, cell(output, layout.row_floats(), y, 3 * layout.edges[strip] + x))
   }
+}
+
+// Whether this is a strip's finished tally.
+spec fn is_tally(job: Job, layout: Layout, tally: Tally, i: Int) -> Bool {
+  require 0 <= i < layout.edges.size - 1
+
+  identical(tally.columns.job, job)
+    and tally.has_rows(job.frame.height)
+    and tally.columns.left == layout.edges[i]
+    and tally.columns.width == layout.edges[i + 1] - layout.edges[i]
 }
