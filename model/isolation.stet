@@ -17,7 +17,38 @@ pub spec fn agree_at(object: u32, a: Frame, b: Frame, x: Int, y: Int) -> Bool {
     or not ((p.is_valid() and p.object == object) or (q.is_valid() and q.object == object))
 }
 
-pub proof fn colors_agree(a: Frame, b: Frame, passes: Int, x: Int, y: Int) {
+pub spec fn same_color(first: [F32], second: [F32], pixel: Int) -> Bool {
+  every i in 3 * pixel..3 * pixel + 3 {
+    0 <= i < min(first.size, second.size) and identical(first[i], second[i])
+  }
+}
+
+pub proof fn outputs_agree(
+  a: Frame,
+  b: Frame,
+  passes: Int,
+  first: [F32],
+  second: [F32],
+  x: Int,
+  y: Int,
+) {
+  require picture.is_cleaned(a, passes, first), picture.is_cleaned(b, passes, second)
+  require 0 <= x < a.width, 0 <= y < a.height
+  require identical(input_at(a, x, y), input_at(b, x, y)), agree_on(input_at(a, x, y).object, a, b)
+  claim same_color(first, second, y * a.width + x)
+
+  colors_agree(a, b, passes, x, y)
+  start = y * (3 * a.width)
+  prove every i in start + 3 * x..start + 3 * x + 3 {
+    first.get(i) is not none and identical(first.get(i), second.get(i))
+  } by {
+    prove picture.has_value(a, passes, first, i - start, y)
+      and picture.has_value(b, passes, second, i - start, y)
+    prove (i - start) / 3 == x
+  }
+}
+
+proof fn colors_agree(a: Frame, b: Frame, passes: Int, x: Int, y: Int) {
   require identical(input_at(a, x, y), input_at(b, x, y)), agree_on(input_at(a, x, y).object, a, b)
   claim identical(color(a, passes, x, y), color(b, passes, x, y))
 
