@@ -1,6 +1,7 @@
 // Removes the grain from a rendered picture, guided by the renderer's other buffers.
 
 import ./frame { Frame, WrongSize }
+import ./model/noise { Job }
 import ./model/picture
 import ./plain/pipeline as plain
 import ./plain/wavelet
@@ -26,6 +27,8 @@ export fn default_settings() -> Settings { Settings {} }
 // overlap any of its buffers. Returns the tiles that need more samples, noisiest first.
 export fn clean(frame: Frame, edit output: [F32], settings: Settings) -> List<Tile>
     fails WrongSize {
+  spec job = Job { frame, settings }
+
   claim succeeds == (frame.is_whole() and old output.size == frame.color.size)
   claim if fails { identical(output, old output) }
 
@@ -45,6 +48,16 @@ export fn clean(frame: Frame, edit output: [F32], settings: Settings) -> List<Ti
     every i in 1..result.size { result[i - 1].noise >= result[i].noise }
   }
 
+  // No tile is listed twice, and they're just those that need samples, by the model's measure.
+  claim if succeeds {
+    tiles.are_distinct(result) and job.are_all_needed(result) and job.has_all_needed(result)
+  }
+
+  // Whatever the target is, every invalid pixel is in a listed tile.
+  claim if succeeds { job.has_every_invalid_pixel(result) } by {
+    noise.invalid_pixels_are_listed(job, result)
+  }
+
   clean_divided(frame, edit output, settings, Division(frame.width, settings))
 }
 
@@ -55,10 +68,23 @@ fn clean_divided(
   settings: Settings,
   division: Division,
 ) -> List<Tile> fails WrongSize {
+  spec job = Job { frame, settings }
+
   tested claim same as plain.clean
+  claim succeeds == (frame.is_whole() and old output.size == frame.color.size)
+  claim if fails {
+    identical(output, old output)
+  } else {
+    picture.is_cleaned(frame, settings.passes, output)
+  }
+
+  claim if succeeds { job.is_listing(result) }
 
   if frame.misfit(output.size) is some(buffer) { fail WrongSize { buffer } }
   if output.is_empty() { return [] }
 
-  tiles.worst_first(clean_strips(frame, edit output, settings, division), settings.target_noise)
+  measured = clean_strips(frame, edit output, settings, division)
+  listed = tiles.worst_first(measured, settings.target_noise)
+  proof noise.listing_is_right(job, measured, listed)
+  listed
 }

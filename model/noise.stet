@@ -3,7 +3,7 @@
 import ../denoise { Settings }
 import ../frame { Frame }
 import ../plain/lighting { luminance }
-import ../tiles { Tile }
+import ../tiles { Tile, are_distinct, is_selection }
 import ./picture { detail, light }
 import ./pixels { input_at }
 
@@ -118,4 +118,90 @@ pub spec fn Job.tiles_in(self, pixels: Int) -> Int {
 pub spec fn Job.are_all_tiles(self, tiles: [Tile]) -> Bool {
   across = @tiles_in(@frame.width)
   @is_grid(tiles, 0, across) and tiles.size == @tiles_in(@frame.height) * across
+}
+
+// Whether each of these is one of the picture's tiles, is measured rightly, and needs samples.
+pub spec fn Job.are_all_needed(self, listed: [Tile]) -> Bool {
+  size = @settings.tile_size
+  every tile in listed {
+    tile.x % size == 0
+      and tile.y % size == 0
+      and @is_measured(tile)
+      and tile.is_needed(@settings.target_noise)
+  }
+}
+
+pub spec fn Job.has_all_needed(self, listed: [Tile]) -> Bool {
+  every row in 0..@tiles_in(@frame.height) {
+    every column in 0..@tiles_in(@frame.width) { @is_listed_if_needed(listed, column, row) }
+  }
+}
+
+spec fn Job.is_listed_if_needed(self, listed: [Tile], column: Int, row: Int) -> Bool {
+  opaque
+  (x, y) = (column * @settings.tile_size, row * @settings.tile_size)
+  is_needed = @measure(x, y).noise > @settings.target_noise or @measure(x, y).invalid_pixels > 0
+  not is_needed or any tile in listed { tile.x == x and tile.y == y }
+}
+
+pub spec fn Job.is_listing(self, listed: [Tile]) -> Bool {
+  are_distinct(listed)
+    and @are_all_needed(listed)
+    and @has_all_needed(listed)
+    and every i in 1..listed.size { listed[i - 1].noise >= listed[i].noise }
+}
+
+pub proof fn listing_is_right(job: Job, all: [Tile], listed: [Tile]) {
+  require job.are_all_tiles(all), is_selection(listed, all, job.settings.target_noise)
+  claim are_distinct(all) and job.are_all_needed(listed) and job.has_all_needed(listed)
+
+  (across, size) = (job.tiles_in(job.frame.width), job.settings.tile_size)
+  prove every i, tile in all {
+    tile.x % size == 0
+      and tile.y % size == 0
+      and job.is_measured(tile)
+      and i == tile.y / size * across + tile.x / size
+  } by {
+    prove job.is_tile(tile, 0, i % across, i / across)
+    index_splits(i % across, 0, size)
+    index_splits(i / across, 0, size)
+  }
+
+  prove every row in 0..job.tiles_in(job.frame.height) {
+    every column in 0..across { job.is_listed_if_needed(listed, column, row) }
+  } by {
+    index_splits(row, column, across)
+    prove row * across + column < all.size
+    prove job.is_tile(all[row * across + column], 0, column, row)
+  }
+}
+
+pub spec fn Job.has_every_invalid_pixel(self, listed: [Tile]) -> Bool {
+  every y in 0..@frame.height {
+    every x in 0..@frame.width {
+      input_at(@frame, x, y).is_valid() or is_covered(listed, x, y)
+    }
+  }
+}
+
+spec fn is_covered(listed: [Tile], x: Int, y: Int) -> Bool {
+  any tile in listed {
+    tile.x <= x < tile.x + tile.width and tile.y <= y < tile.y + tile.height
+  }
+}
+
+pub proof fn invalid_pixels_are_listed(job: Job, listed: [Tile]) {
+  require job.are_all_needed(listed), job.has_all_needed(listed)
+  claim job.has_every_invalid_pixel(listed)
+
+  prove every y in 0..job.frame.height {
+    every x in 0..job.frame.width {
+      input_at(job.frame, x, y).is_valid() or is_covered(listed, x, y)
+    }
+  } by {
+    size = job.settings.tile_size
+    prove x / size < job.tiles_in(job.frame.width) and y / size < job.tiles_in(job.frame.height)
+    prove job.is_listed_if_needed(listed, x / size, y / size)
+    prove job.measure(x / size * size, y / size * size).invalid_pixels > 0
+  }
 }
