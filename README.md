@@ -74,31 +74,41 @@ costs as much as 16 pixels, however narrow it is.
 
 To time a furnished room, run test/hosts.sh and then `dist/benchmark 1920 1080`.
 
-The method is written twice. plain/ is the one to read, and to change first. The library runs stages/,
-which streams upright strips of the picture through vector code, and starts at stages/strip.stet.
+The method is written three times. plain/ is the one to read, and to change first. The library runs
+stages/, which streams upright strips of the picture through vector code, and starts at
+stages/strip.stet. model/ is only for proofs. It says what each pixel and tile should be, and borrows
+much of its arithmetic from plain/.
 
 ## How sure it is
-**Proved,** for calls that return:
-- A wrong-size error comes exactly when a buffer doesn't fit, and leaves the picture alone.
-- Tiles are listed noisiest first. The list is picked from the measured tiles by the rule for
-  `target_noise` above, with none lost or repeated. Measuring them is only tested.
-
-**Proved of the plain version,** and so only tested of the library:
+**Proved** of `clean`, the function that C++ calls, for every frame and setting, if the call returns.
+The claims are in denoise.stet and proved.stet.
+- Light never crosses between objects, and an invalid sample never spreads. A pixel comes out the
+  same from any two frames of one size that agree on it and on its object's valid pixels. That covers
+  the firefly step, the slopes, every pass and the filling in.
 - A pixel with zero variance keeps its color.
-- A pixel with a NaN in any buffer, or an infinity in any but its depth, counts as invalid, and the
-  lighting that's worked out for it is black. An ordinary pixel counts as valid.
-- The smoothing weight is zero for an invalid neighbor, or one on another object. Applying the
-  weights is only tested.
+- Every pixel gets the color that model/ gives it. There, a pixel is invalid just when NOTES.md says.
+- The listed tiles are just those whose noise, as model/ measures it, is over `target_noise`, or that
+  have an invalid pixel. Each is listed once, and the noisiest come first.
+- A wrong-size error comes exactly when a buffer doesn't fit, and leaves the picture alone.
+
+The proofs take all NaNs for one value, and take parallel loops to give a plain loop's result. They
+don't say that a call returns, or that the model's picture is a good one.
 
 **Only tested:**
-- The library's picture and tiles match the plain version's bit for bit, however the work is divided.
-  That's tried on generated frames, and with the built library on path-traced ones.
-- Changing other objects, or an invalid pixel's values, changes no bit of a pixel's result. Every
-  pixel with some variance comes out finite. Both are tried on generated frames with extreme values.
 - Grain and fireflies go, and textures, creases, steps in depth and shadows stay.
 - On a flat wall, the estimated noise is near the real error. It doesn't count any blurring.
+- The library's picture and tiles match the plain version's bit for bit. That's tried on generated
+  frames, and with the built library on path-traced rooms, at 4096 by 2160, and 70,001 pixels long.
+- A call that's accepted returns, and every pixel with some variance comes out finite. Both are tried
+  on generated frames with extreme values.
+- A NaN in a pixel with zero variance keeps all of its bits.
+- Tiles with equal noise are listed row by row.
 - Threads don't change the picture.
 - The C++ header, which test/hosts.sh builds and runs with hosts/cpp/tests.cpp.
 
-**Checked at run time:** the settings' ranges, overlap with the picture, and the indexes and sums
-that aren't proved safe. The header turns a failed check into an exception.
+**Checked at run time:**
+- The settings' ranges, overlap with the picture, and the indexes and sums that aren't proved safe.
+  The header turns a failed check into an exception.
+- Lighting is tested as it's stored, and a number that has overflowed becomes 0. The first proof above
+  relies on that, since a weight of zero wouldn't cancel an infinity. That none ever does overflow is
+  only tested, against the plain version, which has no such test.

@@ -1,6 +1,6 @@
 // The method, written plainly: each stage goes over the whole picture before the next begins. The
 // library runs stages/ instead, which has to give the same answers to the last bit. So change this
-// first.
+// first, and then model/, which stages/ is proved against.
 
 import ../denoise { Settings }
 import ../frame { Frame, WrongSize }
