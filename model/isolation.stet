@@ -38,14 +38,6 @@ pub proof fn outputs_agree(
   claim same_color(first, second, y * a.width + x)
 
   colors_agree(a, b, passes, x, y)
-  start = y * (3 * a.width)
-  prove every i in start + 3 * x..start + 3 * x + 3 {
-    first.get(i) is not none and identical(first.get(i), second.get(i))
-  } by {
-    prove picture.has_value(a, passes, first, i - start, y)
-      and picture.has_value(b, passes, second, i - start, y)
-    prove (i - start) / 3 == x
-  }
 }
 
 proof fn colors_agree(a: Frame, b: Frame, passes: Int, x: Int, y: Int) {

@@ -156,22 +156,10 @@ pub proof fn listing_is_right(job: Job, all: [Tile], listed: [Tile]) {
   claim are_distinct(all) and job.are_all_needed(listed) and job.has_all_needed(listed)
 
   (across, size) = (job.tiles_in(job.frame.width), job.settings.tile_size)
-  prove every i, tile in all {
-    tile.x % size == 0
-      and tile.y % size == 0
-      and job.is_measured(tile)
-      and i == tile.y / size * across + tile.x / size
-  } by {
-    prove job.is_tile(tile, 0, i % across, i / across)
-    index_splits(i % across, 0, size)
-    index_splits(i / across, 0, size)
-  }
 
   prove every row in 0..job.tiles_in(job.frame.height) {
     every column in 0..across { job.is_listed_if_needed(listed, column, row) }
   } by {
-    index_splits(row, column, across)
-    prove row * across + column < all.size
     prove job.is_tile(all[row * across + column], 0, column, row)
   }
 }
@@ -200,8 +188,6 @@ pub proof fn invalid_pixels_are_listed(job: Job, listed: [Tile]) {
     }
   } by {
     size = job.settings.tile_size
-    prove x / size < job.tiles_in(job.frame.width) and y / size < job.tiles_in(job.frame.height)
     prove job.is_listed_if_needed(listed, x / size, y / size)
-    prove job.measure(x / size * size, y / size * size).invalid_pixels > 0
   }
 }

@@ -131,7 +131,5 @@ pub proof fn exact_pixels_are_kept(frame: Frame, passes: Int, output: [F32], i: 
   claim if frame.variance[i / 3] == 0.0 { identical(output[i], frame.color[i]) }
 
   (y, at) = (i / (3 * frame.width), i % (3 * frame.width))
-  prove 0 <= y < frame.height and i / 3 == y * frame.width + at / 3 and i % 3 == at % 3
   prove has_value(frame, passes, output, at, y)
-  pixels.input_is_in_buffers(frame, at / 3, y)
 }

@@ -41,8 +41,6 @@ pub fn Distances.new(frame: Frame, left: Size, right: Size) -> Distances {
 
   var cells = List.filled(across * down, u8(0))
   for cell in 0..cells.size {
-    invariant every done in 0..cell { area.is_at_least(cells[done], done % across, done / across) }
-
     if not search.is_noisy[cell] { cells[cell] = search.distance(cell % across, cell / across) }
   }
 
@@ -73,8 +71,6 @@ fn Search.distance(edit self, x: Size, y: Size) -> u8 {
   objects = @area.objects(x, y, only_noisy: false)
   var distance: u8 = max_search + 1
   for row in max(y - max_search, 0)..min(y + max_search + 1, @down) {
-    invariant distance <= max_search + 1 and @area.is_searched(distance, x, y, 0, row)
-
     for column in max(x - max_search, 0)..min(x + max_search + 1, @across) {
       invariant distance <= max_search + 1 and @area.is_searched(distance, x, y, column, row)
 
@@ -95,7 +91,6 @@ inline fn Search.noisy_objects_at(edit self, x: Size, y: Size) -> Objects {
   claim @area.is_within(result, x, y, true)
 
   cell = y * @across + x
-  proof index_splits(y, x, @across)
   if not @is_noisy[cell] { return 0 }
 
   objects = @noisy_objects[cell] else @area.objects(x, y, only_noisy: true)
@@ -141,8 +136,6 @@ fn Area.is_noisy(self, x: Size, y: Size) -> Bool {
   claim result or @is_within(0, x, y, true)
 
   for row in y * cell_size..min((y + 1) * cell_size, @frame.height) {
-    invariant every done in y * cell_size..row { @row_is_within(0, x, done, true) }
-
     (start, end) = @pixels(x, row)
     if has_noise(@frame.variance[start..end]) { return true }
   }
@@ -154,11 +147,7 @@ simd fn has_noise(variances: [F32]) -> Bool {
   claim result or every variance in variances { variance == 0.0 }
 
   var count: u32 = 0
-  for i, variance in variances {
-    invariant count != 0 or every done in 0..i { variances[done] == 0.0 }
-
-    count |= u32(variance != 0.0)
-  }
+  for variance in variances { count |= u32(variance != 0.0) }
 
   count != 0
 }
@@ -168,8 +157,6 @@ fn Area.objects(self, x: Size, y: Size, only_noisy: Bool) -> Objects {
 
   var objects: Objects = 0
   for row in y * cell_size..min((y + 1) * cell_size, @frame.height) {
-    invariant every done in y * cell_size..row { @row_is_within(objects, x, done, only_noisy) }
-
     (start, end) = @pixels(x, row)
     variances = @frame.variance[start..end]
     for i, object in @frame.object[start..end] {

@@ -98,8 +98,6 @@ pub simd fn Faces.number(edit self, stride: Stride, edit row: GuideRow) {
   var last: u32? = 0  // The number of the pixel to the left, if it was looked up.
   for run in 1..stride / run_size - 1 {
     invariant is_numbered(@known, row, run * run_size) and is_extended(old @known, @known)
-    invariant every at in 0..stride { identical(row.guide(at), (old row).guide(at)) }
-    invariant if last is some(number) { @allows(row.guide(run * run_size - 1), number) }
 
     place = run * run_size
     if @number_run(row, stride, place, last) is some(numbers) {

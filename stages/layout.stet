@@ -40,15 +40,10 @@ pub fn Layout.new(width: Size, height: Size, tile_size: Size, count: Size) -> La
 
   prove every j in 0..strips + 1 {
     every i in 0..j { edges[i] < edges[j] }
-  } by {
-    edges_rise(i, j, strips, tiles, tile_size)
   }
 
   var block_width = width
   for strip in 0..strips {
-    invariant block_width > 0
-    invariant every i in 0..strip { edges[i] + block_width <= edges[i + 1] }
-
     block_width = min(block_width, edges[strip + 1] - edges[strip])
   }
 
@@ -242,7 +237,6 @@ fn Layout.add_overflows_to_row(self, overflows: [List<F32>], y: Size, edit row: 
 
   square_height = @strips() * @block_height
   for strip, overflow in overflows {
-    invariant every done in 0..strip { @has_overflow(overflows[done], old row, row, done, y) }
     invariant every i in 3 * @edges[strip]..row.size { identical(row[i], (old row)[i]) }
 
     edit colors = row[3 * @left(strip)..3 * @right(strip)]
@@ -262,7 +256,6 @@ fn Layout.swap_blocks(self, first: Size, second: Size, edit output: [F32]) {
     @swap_between(edit upper, 3 * @left(second), edit lower, 3 * @left(first))
   })
 
-  prove (second + 1) * @block_height <= @height
   proof only_two_blocks_move(self, old output, output, first, second)
 }
 

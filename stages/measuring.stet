@@ -47,10 +47,8 @@ pub fn Tally.add(edit self, y: Size, row: PaintedRow) {
   (size, finished) = (@columns.tile_size, y / @columns.tile_size)
   @columns.add_errors(row, edit @sums, proof_only(y))
   @columns.add_flaws(row.flaws, edit @sums, proof_only(y), proof_only(old @sums))
-  prove @columns.has_sums(@sums, finished * size, y + 1)
 
   if y + 1 - finished * size == size or y + 1 == @columns.height {
-    prove @columns.job.tiles_in(y + 1) == finished + 1
     @columns.finish_tiles(@sums, finished, y + 1, edit @tiles)
     @sums.fill(Sums {})
   }
@@ -62,9 +60,6 @@ fn Columns.add_errors(self, row: PaintedRow, edit sums: [Sums], y: ProofOnly<Siz
   claim every column, now in sums { @has_errors((old sums)[column], now, column, y) }
 
   for column in 0..sums.size {
-    invariant every done in 0..column { @has_errors((old sums)[done], sums[done], done, y) }
-    invariant every later in column..sums.size { identical(sums[later], (old sums)[later]) }
-
     x = column * @tile_size
     var total = sums[column].squared_errors
     for i, squared in row.squared_errors[x..min(x + @tile_size, @width)] {
@@ -73,7 +68,6 @@ fn Columns.add_errors(self, row: PaintedRow, edit sums: [Sums], y: ProofOnly<Siz
         @job.with_row(sums[column].totals(), @left + x, @left + x + i, y).squared_errors,
       )
 
-      prove identical(squared, @job.squared_error(@left + x + i, y))
       total += squared
     }
 
@@ -97,10 +91,6 @@ fn Columns.add_flaws(
   }
 
   for i, flaw in flaws {
-    invariant every column, now in sums {
-      identical(now.squared_errors, (old sums)[column].squared_errors)
-    }
-
     invariant every column, now in sums {
       same_flaws(now.totals(), @up_to(before[column], column, after_flaws(flaws, i), y))
     }
@@ -145,7 +135,6 @@ fn Columns.finish_tiles(self, sums: [Sums], row: Size, bottom: Size, edit tiles:
     tile = Tile { x: @left + x, y: top, width, height, noise, invalid_pixels: total.invalid_pixels }
     prove x < @width and width == min(@tile_size, @job.frame.width - @left - x)
     prove @job.is_tile(tile, @left, column, row)
-    proof index_splits(row, column, sums.size)
     tiles.push(tile)
   }
 }
@@ -169,7 +158,6 @@ pub fn all_tiles(tallies: [Tally], rows: Size, job: ProofOnly<Job>) -> List<Tile
 
   var tiles = List<Tile>()
   tiles.reserve(tallies.sum(tally => tally.tiles.size))
-  prove tallies[0].columns.is_sound() and across > 0
   for row in 0..rows {
     invariant tiles.size == row * across and job.is_grid(tiles, 0, across)
 
@@ -198,13 +186,7 @@ fn Tally.copy_row(self, row: Size, edit all: List<Tile>) {
 
   proof tiles_add_up(@columns)
   for column in 0..@sums.size {
-    invariant all.size == row * across + first + column and job.is_grid(all, 0, across)
-
     tile = @tiles[row * @sums.size + column]
-    proof {
-      index_splits(row, column, @sums.size)
-      index_splits(row, first + column, across)
-    }
 
     prove job.is_tile(tile, @columns.left, column, row)
     prove job.is_tile(tile, 0, first + column, row)

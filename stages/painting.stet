@@ -114,8 +114,6 @@ inline fn next_flawed(flawed: [u16], from: Size) -> Size? {
 
   var x = Int(from)
   while x < run_size * flawed.size {
-    invariant x >= from and every skipped in from..x { not is_flawed(flawed, skipped) }
-
     mask = u64(flawed[x / run_size])
     if ((mask >> (x % run_size)) & 1) == 1 { return x }
     x += if mask == 0 { run_size - x % run_size } else { 1 }
@@ -190,17 +188,6 @@ simd fn Painter.paint_runs(
 
   simd512.enable()
   for run in 0..line.width / run_size {
-    invariant every at in 0..from + run * run_size {
-      identical(
-        stroke(output, squared_errors, flawed, at),
-        if at < from {
-          stroke(old output, old squared_errors, old flawed, at)
-        } else {
-          @stroke(input(line, at - from), @first + at)
-        },
-      )
-    }
-
     painted = @paint_run(line, run * run_size, @first + (skipped + run) * run_size)
     painted.store(skipped + run, edit output, edit squared_errors, edit flawed)
   }

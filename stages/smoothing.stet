@@ -97,8 +97,6 @@ pub fn Taps.smooth(self, start: Size, end: Size, edit smoothed: LightRow) {
 
     var curved = @curved_runs(word)
     while curved != 0 {
-      invariant @has_smoothed(start, done, old smoothed, smoothed)
-      invariant @is_flat(left, 64 * word * run_size)
       invariant every bit in 0..64 {
         has_bit(curved, bit)
           == (@has_curve(64 * word + bit) and (64 * word + bit + 1) * run_size > left)
@@ -177,7 +175,6 @@ inline fn Taps.smooth_runs(self, start: Size, end: Size, is_flat: Bool, edit smo
   var place = Int(start)
   while place < end {
     invariant place >= start and (place - start) % run_size == 0
-    invariant @has_smoothed(start, place, old smoothed, smoothed)
 
     smoothed.set(@stride, place, @smooth_run(place, is_flat))
     place += run_size
@@ -197,8 +194,6 @@ inline fn Taps.smooth_run(self, place: Int, is_flat: Bool) -> Lights {
     invariant @has_agreements(place, agreements, 5 * row)
 
     for column in 0..5 {
-      invariant @has_agreements(place, agreements, 5 * row + column)
-
       @prefetch(row, column, place + 4 * run_size, is_flat)
       if row != 2 or column != 2 {
         agreements[row][column] = @agreement(place, row, column, is_flat).lanes
@@ -252,7 +247,6 @@ inline fn Taps.add_tap(
   prove every lane in 0..run_size {
     @is_blend(place + lane, blend.lane(lane), 5 * row + column + 1)
   } by {
-    tap_is_loaded(self, place, lane, row, column)
     adding_a_tap(self, place + lane, row, column, (old blend).lane(lane), lights.lane(lane))
   }
 }

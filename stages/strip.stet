@@ -247,7 +247,6 @@ fn Strip.clean(
   while @painted < @frame.height {
     invariant overflow.size == layout.overflow_size(size, @painted) and @painted <= @frame.height
     invariant tally.has_rows(@painted)
-    invariant has_put(@job(), layout, band, overflow, @left, size, @painted)
 
     @read()
     @tame()
@@ -257,8 +256,6 @@ fn Strip.clean(
     @paint(edit rows)
     for y in top..@painted {
       invariant overflow.size == layout.overflow_size(size, y)
-      invariant tally.has_rows(y)
-      invariant has_put(@job(), layout, band, overflow, @left, size, y)
 
       proof row_has_values(rows[y - top], @job(), @left, @right - @left, y)
       layout.put(y, rows[y - top].colors[..3 * (@right - @left)], edit band, edit overflow)
@@ -305,9 +302,7 @@ fn Strip.read(edit self) {
   })
 
   for i in 0..count {
-    invariant every offset, row in guides { area.is_guide_row(top + offset, row) }
     invariant every done in 0..i { is_numbered(@faces.known, guides[done], @stride) }
-    invariant is_extended(old @faces.known, @faces.known)
 
     @faces.number(@stride, edit guides[i])
   }
@@ -389,10 +384,6 @@ fn Strip.smooth(edit self, pass: Int) {
 
   var sorted = List.filled(count, LightRow())
   for i, offset in order {
-    invariant every later in i..count {
-      later < order.size and area.is_light_row(pass + 1, top + order[later], rows[later])
-    }
-
     invariant every done in 0..i {
       order[done] < count and area.is_light_row(pass + 1, top + order[done], sorted[order[done]])
     }
@@ -423,10 +414,6 @@ fn Strip.taps(self, pass: Int, y: Size) -> Taps {
     @source(input, y + step),
     @source(input, y + 2 * step),
   ]
-
-  prove every row in 0..5 { @area().is_source(pass, y + (row - 2) * step, sources[row]) } by {
-    cases row
-  }
 
   Taps { sources, details: @details.at(y), stride: @stride, step, known_faces: @faces.known }
 }
@@ -475,10 +462,6 @@ fn sharing_order(count: Size, step: Size) -> List<Size> {
 
   var order = List<Size>()
   for first in 0..min(step, count) {
-    invariant every earlier in 0..count {
-      step == 0 or earlier % step >= first or order.has(earlier)
-    }
-
     for i in 0..(count - first).ceil_div(step) {
       invariant every earlier in 0..count {
         if earlier % step < first or (earlier % step == first and earlier / step < i) {

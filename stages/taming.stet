@@ -25,10 +25,6 @@ pub simd fn tame_row(
 
   simd512.enable()
   for run in 1..stride / run_size - 1 {
-    invariant every at in run_size..run * run_size {
-      is_tamed(above, row, below, at, details.detail(at), tamed.light(at))
-    }
-
     (found, lights) = tame_run(above, row, below, stride, run * run_size)
     details.set(stride, run * run_size, found)
     tamed.set(stride, run * run_size, lights)

@@ -25,9 +25,6 @@ pub fn Window.drop_above(edit self, y: Int, edit spare: List<Row>) {
   claim identical(@rows.items(), (old @rows).items()[@start - old @start..])
 
   while @start < y {
-    invariant @start >= old @start and @start + @rows.size == old @start + old @rows.size
-    invariant identical(@rows.items(), (old @rows).items()[@start - old @start..])
-
     spare.push(@rows.pop_front() else return)
     @start += 1
   }

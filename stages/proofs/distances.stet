@@ -58,10 +58,6 @@ proof fn sharing_needs_a_bit(
 ) {
   require area.is_within(ours, x, y, false), area.is_within(theirs, column, row, true)
   claim if area.shares(x, y, column, row) { (ours & theirs) != 0 }
-
-  prove every object: u32 {
-    if has_object(ours, object) and has_object(theirs, object) { (ours & theirs) != 0 }
-  }
 }
 
 // Whether `distance` is right for the cells that come before this column and row.
@@ -149,7 +145,6 @@ proof fn cell_has_pixel(area: Area, x: Int, y: Int) {
   }
 
   at = y * area.frame.width + x
-  prove 0 <= at < area.frame.object.size
   prove every objects: Objects {
     every only_noisy: Bool {
       if area.is_within(objects, (x - area.left) / cell_size, y / cell_size, only_noisy) {

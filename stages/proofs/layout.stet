@@ -2,16 +2,6 @@
 
 part of layout
 
-proof fn edges_rise(i: Int, j: Int, strips: Int, tiles: Int, tile_size: Int) {
-  require 0 <= i < j <= strips <= tiles, tile_size > 0
-  claim i * tiles / strips * tile_size < j * tiles / strips * tile_size
-  claim i * tiles / strips * tile_size <= (tiles - 1) * tile_size
-
-  prove i * tiles + strips <= j * tiles
-  prove i * tiles / strips < j * tiles / strips
-  prove j * tiles / strips <= tiles
-}
-
 // The float `x` of a block's row `y`.
 spec fn Layout.in_block(self, output: [F32], band: Int, strip: Int, y: Int, x: Int) -> F32? {
   opaque
@@ -115,24 +105,16 @@ proof fn only_two_blocks_move(layout: Layout, was: [F32], now: [F32], first: Int
     }
   } by {
     (height, size, column) = (layout.block_height, layout.row_floats(), 3 * layout.edges[strip] + x)
-    prove column < size
     index_splits(y, column, size)
-    prove y * size + column < height * size
     at = (band * height + y) * size + column
     if band == first {
       prove upper + height * size <= lower
-      prove identical(now.get(at), now[upper..lower].get(y * size + column))
-    } else if band == second {
-      prove upper + height * size <= lower
-      prove identical(now.get(at), now[lower..].get(y * size + column))
-    } else if band < first {
+    } else if band == second {} else if band < first {
       prove at < upper
     } else if band < second {
       prove upper + height * size <= at < lower
-      prove identical(now.get(at), now[upper..lower].get(at - upper))
     } else {
       prove lower + height * size <= at
-      prove identical(now.get(at), now[lower..].get(at - lower))
     }
   }
 }
@@ -157,12 +139,10 @@ proof fn flipping_takes_blocks_home(
   (band, row) = (y / layout.block_height, y % layout.block_height)
   prove 0 <= band < layout.edges.size - 1
   prove (strip + 1) * layout.block_height <= layout.height
-  prove (strip + 1) * (layout.block_height * layout.row_floats()) <= was.size
   prove identical(
     layout.in_block(now, band, strip, row, x),
     layout.in_block(was, strip, band, row, x),
   )
-  prove 3 * layout.edges[band] + x < layout.row_floats()
   prove identical(
     layout.in_block(was, strip, band, row, x),
     cell(layout.band(was, strip), layout.row_floats(), row, 3 * layout.edges[band] + x),

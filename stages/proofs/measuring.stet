@@ -27,7 +27,6 @@ pub proof fn whole_tiles_are_sound(columns: Columns) {
 
   claim columns.is_sound()
 
-  prove columns.job.tiles_in(columns.left) == columns.left / size
   prove if right % size == 0 { columns.count() == right / size - columns.left / size }
 }
 
@@ -78,10 +77,7 @@ proof fn passing_no_flaws(columns: Columns, before: Sums, column: Int, from: Int
   decreases to - from
   claim same_flaws(columns.up_to(before, column, from, y), columns.up_to(before, column, to, y))
 
-  if from < to {
-    passing_no_flaws(columns, before, column, from, to - 1, y)
-    prove flaw_at(columns.job, columns.left + to - 1, y) is none
-  }
+  if from < to { passing_no_flaws(columns, before, column, from, to - 1, y) }
 }
 
 proof fn passing_a_flaw(columns: Columns, before: Sums, column: Int, flaw: Flaw, y: Int) {
@@ -97,7 +93,4 @@ proof fn passing_a_flaw(columns: Columns, before: Sums, column: Int, flaw: Flaw,
   } else {
     same_flaws(now, Totals { ..was, invalid_pixels: was.invalid_pixels + 1 })
   }
-
-  x = column * columns.tile_size
-  prove (column == flaw.x / columns.tile_size) == (x <= flaw.x < x + columns.tile_size)
 }

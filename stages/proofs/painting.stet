@@ -107,7 +107,6 @@ proof fn stroke_is_draft(painter: Painter, width: Int, x: Int) {
 
   claim painter.is_draft(x, painter.stroke(own, painter.first + x))
 
-  prove identical(painter.row.guides.guide(painter.first + x), own.guide())
   if own.variance != 0.0 { donor_is_in_rows(painter, width, x, 0, 0) }
 }
 
@@ -137,13 +136,7 @@ proof fn donor_is_in_rows(painter: Painter, width: Int, x: Int, dx: Int, dy: Int
     )
   }
 
-  prove painter.has_light(painter.source(dy), dy, width)
-  prove is_noise_of(frame, own.object, column, painter.y)
   prove if other.object == own.object {
     is_near_noise(frame, painter.left, painter.left + width, column + dx, painter.y + dy, 1)
-  }
-
-  if other.is_valid() {
-    pixels.input_is_in_buffers(frame, column + dx, painter.y + dy)
   }
 }

@@ -77,12 +77,6 @@ proof fn no_distance_needs_no_slope(rise: F32, slope: F32, distance: F32, other:
   claim identical((rise - other - slope * distance).abs(), (rise - other).abs())
 }
 
-proof fn turns(own: Vec3<F32>, other: Vec3<F32>) {
-  require own.x.is_finite(), own.y.is_finite(), own.z.is_finite()
-  claim if own == other { turn(own, other) == 0.0 }
-  claim if is_far(own, other) { turn(own, other) >= 1.0 }
-}
-
 proof fn adding_a_turn(depth: F32, turned: F32, contrasted: F32) {
   claim if turned == 0.0 { identical(1.0 - (depth + turned), 1.0 - depth) }
   claim if turned >= 1.0 and not depth < 0.0 and not contrasted < 0.0 {
@@ -164,19 +158,7 @@ proof fn likeness_gives_trust(own: Sample, other: Sample, row: Int, column: Int,
     no_distance_needs_no_slope(b.nearness - a.nearness, a.slope_y, dy, a.slope_x * dx)
   }
 
-  prove identical(
-    a.mismatch(b, dx, dy),
-    depth_error(a, b, row, column, step) + turn(a.normal, b.normal),
-  )
-
-  value = 1.0 - a.mismatch(b, dx, dy) - contrast(own.light, other.light)
-  prove identical(own.trust(other, dx, dy), if value > 0.0 { fourth_power(value) } else { 0.0 })
-  prove identical(
-    likeness_of(own, other, row, column, step, false),
-    if value > 0.0 { value } else { 0.0 },
-  )
   prove identical(fourth_power(0.0), 0.0)
-  prove identical(steps.trust(own, other, row, column, step), own.trust(other, dx, dy))
 }
 
 // Normals add nothing within a face, and leave no agreement between two numbered ones.
@@ -194,7 +176,6 @@ proof fn normals_can_be_skipped(own: Sample, other: Sample, row: Int, column: In
 
   claim if is_far(normal, other.surface.normal) { identical(in_full, 0.0) }
 
-  turns(normal, other.surface.normal)
   errors_are_not_negative(own, other, row, column, step)
   adding_a_turn(
     depth_error(own.surface, other.surface, row, column, step),
@@ -368,13 +349,12 @@ proof fn adding_a_tap(
   if taps.own(place) is some(own) {
     tap = taps.tap(place, row, column)
     prove identical(taps.taps(place)[5 * row + column], tap)
-    prove kernel[row] * kernel[column] * 0.0 == 0.0 by { cases row, column }
+    prove kernel[row] * kernel[column] * 0.0 == 0.0
     no_weight_adds_nothing(
       blend,
       light,
       kernel[row] * kernel[column] * steps.trust(own, tap, row, column, taps.step),
     )
-    unfold steps.blend(own, taps.taps(place), taps.step, 5 * row + column + 1)
   }
 }
 

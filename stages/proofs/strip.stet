@@ -85,8 +85,6 @@ spec fn reach_of(passes: Int) -> Int {
 proof fn reach_grows(pass: Int, passes: Int) {
   require 0 <= pass < passes <= 16
   claim reach_of(pass + 1) == reach_of(pass) + 2 * step_of(pass)
-
-  cases pass
 }
 
 // Whether a pixel's light after this many passes can still reach a noisy one that's painted.
@@ -99,21 +97,6 @@ proof fn noise_is_in_the_strip(area: Area, x: Int, y: Int, distance: Int) {
   require area.is_sound(), is_near_noise(area.frame, area.left, area.right, x, y, distance)
   claim area.left - distance <= x < area.right + distance
   claim is_near_noise(area.frame, area.read_left, area.read_right, x, y, distance)
-}
-
-// A pixel that gives light to one that matters does too.
-proof fn a_tap_matters(area: Area, pass: Int, x: Int, y: Int, dx: Int, dy: Int) {
-  spec other = input_at(area.frame, x + dx, y + dy)
-
-  require 0 <= pass < area.passes, area.matters(pass + 1, x, y)
-  require -2 * step_of(pass) <= dx <= 2 * step_of(pass),
-    -2 * step_of(pass) <= dy <= 2 * step_of(pass)
-
-  claim if other.is_valid() and other.object == input_at(area.frame, x, y).object {
-    area.matters(pass, x + dx, y + dy)
-  }
-
-  reach_grows(pass, area.passes)
 }
 
 spec fn Area.is_light(self, passes: Int, y: Int, place: Int, light: Light) -> Bool {
@@ -187,9 +170,6 @@ proof fn taming_gives_the_model(
   claim area.is_tamed(y, place, detail, light)
 
   x = area.column(place)
-  if area.matters(0, x, y) {
-    noise_is_in_the_strip(area, x, y, reach_of(area.passes) - reach_of(0) + 1)
-  }
 
   if not area.needs_detail(x, y) { return }
 
@@ -205,10 +185,6 @@ proof fn taming_gives_the_model(
     prove area.is_untamed(y + (i / 3 - 1), source)
     guide_is_in_row(area, y + (i / 3 - 1), source.guides, place + i % 3 - 1)
   }
-
-  prove identical(found, expected)
-  prove identical(detail, picture.detail(area.frame, x, y))
-  unfold picture.light(area.frame, 0, x, y)
 }
 
 spec fn Area.is_source(self, passes: Int, y: Int, source: Source) -> Bool {
@@ -252,7 +228,6 @@ proof fn tap_is_in_rows(
   prove -2 * taps.step <= dx <= 2 * taps.step and -2 * taps.step <= dy <= 2 * taps.step
   reach_grows(pass, area.passes)
   noise_is_in_the_strip(area, x, y, reach_of(area.passes) - reach_of(pass + 1) + 1)
-  a_tap_matters(area, pass, x, y, dx, dy)
   guide_is_in_row(area, y + dy, taps.sources[row].guides, place + dx)
   prove if other.is_valid() {
     area.is_light(pass, y + dy, place + dx, taps.sources[row].lights.light(place + dx))
@@ -277,22 +252,10 @@ proof fn smoothing_gives_the_model(
 
   claim is_light(area.frame, pass + 1, x, y, light)
 
-  noise_is_in_the_strip(area, x, y, reach_of(area.passes) - reach_of(pass + 1) + 1)
   tap_is_in_rows(area, pass, y, taps, place, 2, 2)
-  prove identical(taps.details.detail(place), picture.detail(area.frame, x, y))
   (found, expected) = (taps.taps(place), picture.taps(area.frame, pass, x, y))
   prove every i in 0..25 { identical(found[i], expected[i]) } by {
     tap_is_in_rows(area, pass, y, taps, place, i / 5, i % 5)
-  }
-
-  prove identical(found, expected)
-  if guide_at(area.frame, x, y) is some(guide) {
-    own = sample(guide, picture.light(area.frame, pass, x, y), picture.detail(area.frame, x, y))
-    prove identical(taps.own(place), some(own))
-    prove identical(
-      picture.light(area.frame, pass + 1, x, y),
-      steps.smoothed(own, expected, taps.step),
-    )
   }
 }
 
@@ -309,8 +272,6 @@ proof fn painter_has_light(area: Area, painter: Painter, source: Source, dy: Int
 
   prove every place in painter.first - 1..painter.first + width + 1 {
     identical(source.guides.guide(place), guide_at(area.frame, area.column(place), painter.y + dy))
-  } by {
-    guide_is_in_row(area, painter.y + dy, source.guides, place)
   }
 }
 
@@ -324,11 +285,6 @@ proof fn row_has_values(row: PaintedRow, job: Job, left: Int, width: Int, y: Int
   require row.is_right(job, left, width, y), left >= 0
   claim every x in 0..min(3 * width, row.colors.size) {
     identical(row.colors[x], picture.value(job.frame, job.settings.passes, 3 * left + x, y))
-  } by {
-    prove identical(
-      painting.rgb(row.colors, x / 3),
-      picture.color(job.frame, job.settings.passes, left + x / 3, y),
-    )
   }
 }
 
@@ -403,7 +359,6 @@ proof fn strips_make_the_picture(
     found = layout.stored(band, overflows[strip], layout.strip_floats(strip), y, x)
     prove has_put_strip(job, layout, band, overflows[strip], strip)
     prove identical(found, some(picture.value(frame, job.settings.passes, at, y)))
-    prove identical(found, cell(output, layout.row_floats(), y, 3 * layout.edges[strip] + x))
   }
 }
 
