@@ -204,6 +204,29 @@ test "a pixel that's filled in keeps its own texture" {
   expect is_close(rgb_at(output, 1), Rgb { r: 0.4, g: 0.2, b: 0.1 }, 1e-3)
 }
 
+test "a pixel that's filled in takes no light from across an edge" {
+  wall = Pixel { color: gray(0.4), albedo: gray(0.8) }
+  bright = Pixel { ..wall, color: gray(20.0) }
+  beyond = each(
+    Pixel { ..bright, albedo: gray(0.0) },
+    Pixel { ..bright, depth: 40.0 },
+    Pixel { ..bright, normal: Vec3 { x: 1.0, y: 0.0, z: 0.0 } },
+  )
+
+  (own, other) = each((wall, beyond), (beyond, wall))
+  pixels = [other, Pixel { ..own, color: gray(F32.nan()) }, own]
+  expect is_close(rgb_at(cleaned(Scene(3, 1, (x, _) => pixels[x])), 1), own.color, 1e-3)
+}
+
+test "a pale pixel that's filled in from glossy black ones doesn't become a firefly" {
+  pixels = [
+    Pixel { color: gray(0.2), albedo: gray(0.0) },
+    Pixel { color: gray(F32.nan()), albedo: gray(0.8) },
+  ]
+
+  expect is_close(rgb_at(cleaned(Scene(2, 1, (x, _) => pixels[x])), 1), gray(0.2), 1e-3)
+}
+
 fn listed(scene: Scene, settings: Settings) -> List<Tile> {
   var output = List.filled(scene.color.size, F32(0))
   clean(scene.frame(), edit output, settings)
