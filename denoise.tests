@@ -3,8 +3,8 @@ import shading { Rgb }
 import vectors { Vec3 }
 import ./frame { Buffer, rgb_at }
 import ./scenes {
-  Pixel, Scene, any_facade, any_other_object, any_pixel, any_room, any_scene, channels, grainy,
-  gray, invalid_pixels, is_close,
+  Pixel, Scene, any_facade, any_mosaic, any_other_object, any_pixel, any_room, any_scene, channels,
+  grainy, gray, invalid_pixels, is_close,
 }
 
 fn cleaned(scene: Scene) -> List<F32> {
@@ -225,6 +225,37 @@ test "a pale pixel that's filled in from glossy black ones doesn't become a fire
   ]
 
   expect is_close(rgb_at(cleaned(Scene(2, 1, (x, _) => pixels[x])), 1), gray(0.2), 1e-3)
+}
+
+// Returns the valid pixels in the 3 by 3 around one.
+fn valid_around(scene: Scene, pixel: Int) -> List<Int> {
+  List.filled_by(scene.object.size, other => other).filter(other => {
+    (other % scene.width - pixel % scene.width).abs() <= 1
+      and (other / scene.width - pixel / scene.width).abs() <= 1
+      and scene.frame().is_valid(other)
+  })
+}
+
+test "surfaces that the guides tell apart keep their own light, even where it's lost" (seed: u32) {
+  var rng = random.new(seed)
+  (truth, surfaces) = any_mosaic(edit rng)
+  var scene = copy truth
+  for pixel in 0..surfaces.size {
+    if rng.below(4) == 0 { scene.color[3 * pixel + rng.below(3)] = F32.nan() }
+  }
+
+  output = cleaned(scene)
+  for pixel, surface in surfaces {
+    (found, around) = (rgb_at(output, pixel), valid_around(scene, pixel))
+    if around.any(other => surfaces[other] == surface) {
+      expect is_close(found, rgb_at(truth.color, pixel), 1e-3)
+    } else {
+      // Its color can't be known, but a guess mustn't be brighter than all that touch it.
+      var brightest = gray(0.0)
+      for other in around { brightest = brightest.max(rgb_at(truth.color, other)) }
+      expect is_close(found.max(brightest), brightest, 1e-3)
+    }
+  }
 }
 
 fn listed(scene: Scene, settings: Settings) -> List<Tile> {

@@ -1,5 +1,6 @@
 // Small renders for the tests to build on.
 
+import arrays
 import random
 import shading { Rgb }
 import vectors { Vec3 }
@@ -158,6 +159,41 @@ pub fn any_facade(edit rng: random.Rng) -> Scene {
   })
 
   grainy(truth, 0.4, 1)
+}
+
+// One object with no grain, whose pixels are scattered among a few textured surfaces. Each has its
+// own light, and differs from the others in depth, direction or which channels are black. Those
+// still give off light, as a lamp or a glossy tile does. Also returns each pixel's surface.
+pub fn any_mosaic(edit rng: random.Rng) -> (Scene, List<Int>) {
+  (width, height) = (1 + rng.below(20), 1 + rng.below(5))
+  far = [F32(4.1), 40.0, F32.infinity()][rng.below(3)]
+  turn = F32(30 + rng.below(150)).to_radians()
+  turned = Vec3 { x: turn.sin(), y: 0.0, z: turn.cos() }
+
+  // None is bright enough beside another to be a firefly.
+  lights = List.filled_by(32, _ => F32(1.0 + 6.0 * rng.float()))
+
+  // A surface's number has a bit for each way that it may differ.
+  first = rng.below(32)
+  choices = [first, first ^ (1 << rng.below(5)), rng.below(32)]
+  surfaces = List.filled_by(width * height, _ => choices[rng.below(3)])
+  scene = Scene(width, height, (x, y) => {
+    surface = surfaces[y * width + x]
+    [r, g, b] = arrays.map([1, 2, 4], bit => {
+      if (surface & bit) == 0 { F32(0.1 + 0.8 * rng.float()) } else { F32(0) }
+    })
+
+    albedo = Rgb { r, g, b }
+    Pixel {
+      color: albedo.map(channel => if channel == 0.0 { 1.0 } else { channel }) * lights[surface],
+      albedo,
+      depth: if (surface & 8) == 0 { 4.0 } else { far },
+      normal: if (surface & 16) == 0 { Pixel {}.normal } else { turned },
+      variance: 1e4,
+    }
+  })
+
+  (scene, surfaces)
 }
 
 // Normals that are 0.5 apart just fail to agree.
