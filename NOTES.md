@@ -24,14 +24,16 @@
   filter's floats could overflow.
 - An invalid pixel is filled in from the valid pixels of its object that touch it, and is black if
   there are none. It counts as 100% noise in its tile.
+- It's only filled in from those on its own surface, by whichever of its depth, normal and albedo are
+  usable. If there are none, it takes from the others, but is no brighter than their mean.
 - A pixel with zero variance still gives light to its neighbors, if it's valid.
 - A firefly is a pixel whose lighting is over 8 times that of every neighbor that it may share light
   with. It's dimmed to that, but by no more than 3 standard deviations. The light that's removed
   counts toward its tile's noise, so a room that's lit by rare samples is too dark until it gets more.
 - Two pixels don't blend if one is 2% of the depth off the other's plane, their normals are 29 degrees
   apart, or their lighting differs by 6 standard deviations. Less of each adds up.
-- A surface whose albedo is under 0.001 in some channels only blends with others that are dark in the
-  same ones.
+- A surface whose albedo is under 0.001 in some channels is only smoothed with others that are dark
+  in the same ones.
 - Tiles with equal noise are listed row by row. Those at the right and bottom edges are cut to fit.
 - A call that runs out of memory isn't a refused one, and may leave anything in the output.
 - A frame with no pixels is accepted, and has no tiles.

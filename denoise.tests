@@ -227,6 +227,29 @@ test "a pale pixel that's filled in from glossy black ones doesn't become a fire
   expect is_close(rgb_at(cleaned(Scene(2, 1, (x, _) => pixels[x])), 1), gray(0.2), 1e-3)
 }
 
+test "a pixel that has lost one guide is filled in by the others" {
+  own = Pixel { color: gray(0.1), albedo: gray(0.2) }
+  lost = each(
+    Pixel { albedo: gray(0.8), depth: each(F32.nan(), -1.0) },
+    Pixel {
+      albedo: gray(0.8),
+      normal: Vec3 { x: each(F32.nan(), F32.infinity()), y: 0.0, z: 0.0 },
+    },
+    Pixel { albedo: gray(each(F32.nan(), -1.0)) },
+  )
+
+  beyond = Pixel { color: gray(20.0), depth: 40.0, normal: Vec3 { x: 1.0, y: 0.0, z: 0.0 } }
+  pixels = [beyond, lost, own]
+  expected = gray(if lost.albedo.r == 0.8 { 0.4 } else { 0.1 })
+  expect is_close(rgb_at(cleaned(Scene(3, 1, (x, _) => pixels[x])), 1), expected, 1e-3)
+}
+
+test "a colored speck that's filled in from a white wall keeps its color" {
+  albedo = each(gray(0.0), Rgb { r: 0.8, g: 0.0, b: 0.0 })
+  pixels = [Pixel {}, Pixel { color: gray(F32.nan()), albedo }]
+  expect is_close(rgb_at(cleaned(Scene(2, 1, (x, _) => pixels[x])), 1), albedo * 0.5, 1e-3)
+}
+
 // Returns the valid pixels in the 3 by 3 around one.
 fn valid_around(scene: Scene, pixel: Int) -> List<Int> {
   List.filled_by(scene.object.size, other => other).filter(other => {

@@ -4,7 +4,7 @@ import shading { Rgb }
 import ../frame { Frame }
 import ../plain/lighting { Light, luminance }
 import ../plain/wavelet { Sample, Step }
-import ./pixels { Guide, can_share, input_at }
+import ./pixels { Guide, Input, can_share, input_at }
 import ./steps { Detail, Donor, sample }
 
 pub spec fn guide_at(frame: Frame, x: Int, y: Int) -> Guide? { input_at(frame, x, y).guide() }
@@ -87,14 +87,18 @@ pub spec fn tap(frame: Frame, pass: Int, own: Guide?, x: Int, y: Int) -> Sample?
 
 // The 3 by 3 around an invalid pixel, for those that may fill it in.
 pub spec fn donors(frame: Frame, passes: Int, x: Int, y: Int) -> [Donor?] {
-  object = input_at(frame, x, y).object
-  range_list(0, 9).map(i => donor(frame, passes, object, x + i % 3 - 1, y + i / 3 - 1))
+  own = input_at(frame, x, y)
+  range_list(0, 9).map(i => donor(frame, passes, own, x + i % 3 - 1, y + i / 3 - 1))
 }
 
-pub spec fn donor(frame: Frame, passes: Int, object: u32, x: Int, y: Int) -> Donor? {
+pub spec fn donor(frame: Frame, passes: Int, own: Input, x: Int, y: Int) -> Donor? {
   other = input_at(frame, x, y)
-  if not other.is_valid() or other.object != object { return none }
-  Donor { light: light(frame, passes, x, y).color, albedo: other.albedo }
+  if not other.is_valid() or other.object != own.object { return none }
+  Donor {
+    light: light(frame, passes, x, y).color,
+    albedo: other.albedo,
+    is_alike: steps.is_alike(own, other),
+  }
 }
 
 pub spec fn color(frame: Frame, passes: Int, x: Int, y: Int) -> Rgb {

@@ -3,10 +3,10 @@
 
 import shading { Rgb }
 import ../plain/fireflies { max_deviations, max_ratio }
-import ../plain/guides { Surface }
-import ../plain/lighting { Light, black, floored, luminance }
+import ../plain/guides { Surface, max_depth_error, max_normal_distance, nearness_of }
+import ../plain/lighting { Light, black, floored, luminance, min_albedo }
 import ../plain/wavelet { Blend, Sample, Step, kernel }
-import ./pixels { Guide, is_usable, screened }
+import ./pixels { Guide, Input, is_usable, screened }
 
 // The gentler of the slopes on either side, if both are on the pixel's object and slope one way.
 pub spec fn slope(first: Guide?, middle: Guide, last: Guide?) -> F32 {
@@ -94,15 +94,33 @@ pub spec fn smoothed(own: Sample, taps: [Sample?], step: Step) -> Light {
   screened(blend(own, taps, step, 25).mean(step))
 }
 
+// Whether a neighbor is on an invalid pixel's surface, by those of its guides that are usable.
+pub spec fn is_alike(own: Input, other: Input) -> Bool {
+  opaque
+  (a, b, nearness) = (own.albedo, other.albedo, nearness_of(own.depth))
+  is_same_kind = (a.r < min_albedo) == (b.r < min_albedo)
+    and (a.g < min_albedo) == (b.g < min_albedo)
+    and (a.b < min_albedo) == (b.b < min_albedo)
+  is_step = (nearness_of(other.depth) - nearness).abs() > nearness * max_depth_error
+  is_crease =
+    (other.normal - own.normal).length_squared() >= max_normal_distance * max_normal_distance
+
+  (is_same_kind or not is_usable(a))
+    and not (is_step and own.depth >= 0.0)
+    and not (is_crease and own.normal.is_finite())
+}
+
 // A pixel that helps to fill in an invalid one.
-pub spec data Donor { light: Rgb, albedo: Rgb }
+pub spec data Donor { light: Rgb, albedo: Rgb, is_alike: Bool }
 pub spec data Donations { colors: Rgb = black, albedos: Rgb = black, count: F32 = 0.0 }
 
-pub spec fn donations(donors: [Donor?], count: Int) -> Donations {
+pub spec fn donations(donors: [Donor?], only_alike: Bool, count: Int) -> Donations {
   if count <= 0 or count > donors.size { return Donations {} }
 
-  earlier = donations(donors, count - 1)
+  earlier = donations(donors, only_alike, count - 1)
   donor = donors[count - 1] else return earlier
+  if only_alike and not donor.is_alike { return earlier }
+
   Donations {
     colors: earlier.colors + donor.light * floored(donor.albedo),
     albedos: earlier.albedos + floored(donor.albedo),
@@ -113,11 +131,13 @@ pub spec fn donations(donors: [Donor?], count: Int) -> Donations {
 // The color of an invalid pixel that has this albedo, given the 3 by 3 around it.
 pub spec fn patched(albedo: Rgb, donors: [Donor?]) -> Rgb {
   opaque
-  total = donations(donors, 9)
+  has_alike = donations(donors, true, 9).count > 0.0
+  total = donations(donors, has_alike, 9)
   if total.count == 0.0 { return black }
-  if is_usable(albedo) {
-    total.colors / total.albedos * floored(albedo)
-  } else {
-    total.colors / total.count
-  }
+
+  mean = total.colors / total.count
+  if not is_usable(albedo) { return mean }
+
+  textured = total.colors / total.albedos * floored(albedo)
+  if has_alike { textured } else { textured.min(mean) }
 }

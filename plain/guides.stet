@@ -1,6 +1,7 @@
 // Decides which pixels may share light, and how well their surfaces agree.
 
 import parallel
+import shading { Rgb }
 import vectors { Vec3 }
 import ../frame { Frame }
 import ./lighting { min_albedo }
@@ -124,9 +125,10 @@ pub inline fn Guides.each_neighbor(self, pixel: Int, visit: fn(Int)) {
 }
 
 inline fn kind_of(frame: Frame, pixel: Int) -> u8 {
-  if not frame.is_valid(pixel) { return invalid }
+  if frame.is_valid(pixel) { dark_channels(frame.albedo_at(pixel)) } else { invalid }
+}
 
-  albedo = frame.albedo_at(pixel)
+pub inline fn dark_channels(albedo: Rgb) -> u8 {
   u8(albedo.r < min_albedo) + 2 * u8(albedo.g < min_albedo) + 4 * u8(albedo.b < min_albedo)
 }
 

@@ -10,7 +10,8 @@ import ../frame { Frame, is_valid_color, rgb_at }
 import ../model/noise { Job }
 import ../model/picture { guide_at }
 import ../model/pixels { Input, input, input_at }
-import ../model/steps { Donations }
+import ../model/steps
+import ../plain/guides { dark_channels, max_depth_error, max_normal_distance, nearness_of }
 import ../plain/lighting as plain_lighting { Light, black, luminance }
 import ../denoise { Settings }
 import ./distances { is_near_noise, is_noise_of }
@@ -340,7 +341,9 @@ fn Painter.mend(self, x: Size, edit colors: [F32], width: ProofOnly<Size>) -> Fl
   Flaw { x, kind: :invalid }
 }
 
-// Blends the valid pixels of its object that touch an invalid one, or else returns black.
+// Blends the valid pixels of its object that touch an invalid one, or else returns black. Those on
+// another surface only count if there are none on its own, and then its texture can't brighten
+// them.
 fn Painter.patched(self, x: Size, width: ProofOnly<Size>) -> Rgb {
   spec own = input_at(@frame, @left + x, @y)
   spec donors = picture.donors(@frame, @settings.passes, @left + x, @y)
@@ -349,36 +352,72 @@ fn Painter.patched(self, x: Size, width: ProofOnly<Size>) -> Rgb {
 
   claim identical(result, steps.patched(own.albedo, donors))
 
+  var total = @donations(x, true, width)
+  has_alike = total.count > 0.0
+  if not has_alike { total = @donations(x, false, width) }
+  if total.count == 0.0 { return black }
+
+  proof pixels.input_is_in_buffers(@frame, @left + x, @y)
+  (albedo, mean) = (@frame.albedo_at(@y * @frame.width + @left + x), total.colors / total.count)
+  if not is_valid_color(albedo) { return mean }
+
+  textured = total.colors / total.albedos * plain_lighting.floored(albedo)
+  if has_alike { textured } else { textured.min(mean) }
+}
+
+// Sums over the pixels that fill in an invalid one.
+type Donations { colors: Rgb = black, albedos: Rgb = black, count: F32 = 0.0 }
+
+fn Painter.donations(self, x: Size, only_alike: Bool, width: ProofOnly<Size>) -> Donations {
+  spec own = input_at(@frame, @left + x, @y)
+  spec donors = picture.donors(@frame, @settings.passes, @left + x, @y)
+
+  proved require @is_sound(width), x < width, own.variance != 0.0
+
+  claim identical(result.modeled(), steps.donations(donors, only_alike, 9))
+
   pixel = @y * @frame.width + @left + x
   proof pixels.input_is_in_buffers(@frame, @left + x, @y)
-  var colors = black, albedos = black, count: F32 = 0.0
+  var total = Donations {}
   for i in 0..9 {
-    invariant identical(Donations { colors, albedos, count }, steps.donations(donors, i))
+    invariant identical(total.modeled(), steps.donations(donors, only_alike, i))
 
     (dx, dy) = (i % 3 - 1, i / 3 - 1)
     (source, place, neighbor) = (@source(dy), @first + x + dx, pixel + dy * @frame.width + dx)
     proof donor_is_in_rows(self, width, x, dx, dy)
     prove identical(
       donors[i],
-      picture.donor(@frame, @settings.passes, own.object, @left + x + dx, @y + dy),
+      picture.donor(@frame, @settings.passes, own, @left + x + dx, @y + dy),
     )
     is_valid = source.guides.kind_at(@stride, place) != invalid
-    if is_valid and @frame.object[neighbor] == @frame.object[pixel] {
+    is_donor = is_valid and @frame.object[neighbor] == @frame.object[pixel]
+    if is_donor and (not only_alike or is_alike(@frame, pixel, neighbor)) {
       texture = plain_lighting.floored(@frame.albedo_at(neighbor))
-      colors += source.lights.color_at(@stride, place) * texture
-      albedos += texture
-      count += 1.0
+      total.colors += source.lights.color_at(@stride, place) * texture
+      total.albedos += texture
+      total.count += 1.0
     }
   }
 
-  if count == 0.0 { return black }
+  total
+}
 
-  albedo = @frame.albedo_at(pixel)
-  if is_valid_color(albedo) {
-    colors / albedos * plain_lighting.floored(albedo)
-  } else {
-    colors / count
+// Whether a neighbor is on an invalid pixel's surface, by those of its guides that are usable.
+fn is_alike(frame: Frame, pixel: Int, neighbor: Int) -> Bool {
+  claim if frame.is_whole() {
+    result == steps.is_alike(input(frame, pixel), input(frame, neighbor))
   }
+
+  (albedo, depth, normal) = (frame.albedo_at(pixel), frame.depth[pixel], frame.normal_at(pixel))
+  if is_valid_color(albedo) and dark_channels(albedo) != dark_channels(frame.albedo_at(neighbor)) {
+    return false
+  }
+
+  step = (nearness_of(frame.depth[neighbor]) - nearness_of(depth)).abs()
+  if depth >= 0.0 and step > nearness_of(depth) * max_depth_error { return false }
+
+  turn = (frame.normal_at(neighbor) - normal).length_squared()
+  not (normal.is_finite() and turn >= max_normal_distance * max_normal_distance)
 }
 
 inline fn Painter.source(self, dy: Int) -> Source {

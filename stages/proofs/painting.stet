@@ -110,6 +110,10 @@ proof fn stroke_is_draft(painter: Painter, width: Int, x: Int) {
   if own.variance != 0.0 { donor_is_in_rows(painter, width, x, 0, 0) }
 }
 
+spec fn Donations.modeled(self) -> steps.Donations {
+  steps.Donations { colors: @colors, albedos: @albedos, count: @count }
+}
+
 // The rows have the model's light for each pixel of its object that touches a noisy one.
 proof fn donor_is_in_rows(painter: Painter, width: Int, x: Int, dx: Int, dy: Int) {
   spec frame = painter.frame
