@@ -9,8 +9,8 @@
 #include <random>
 #include <thread>
 
+#include "furniture.hpp"
 #include "patchwork.hpp"
-#include "room.hpp"
 
 #define EXPECT(condition)                                               \
   do {                                                                  \
@@ -126,6 +126,15 @@ void a_cleaned_preview_is_closer_to_a_long_render() {
   EXPECT(after < 0.6 * before);
 }
 
+void a_cleaned_preview_has_no_black_specks() {
+  room::Renderer renderer(320, 180, 1, room::furnished());
+  renderer.sample(0, 0, 320, 180, 4);
+  const std::vector<float> picture = cleaned(renderer.buffers);
+  for (std::size_t pixel = 0; pixel < renderer.buffers.pixels(); pixel++) {
+    if (renderer.buffers.object[pixel] == room::tiles) EXPECT(picture[3 * pixel + 1] > 0);
+  }
+}
+
 void an_object_ignores_the_rest_of_the_room() {
   room::Renderer renderer(160, 90, 1);
   renderer.sample(0, 0, 160, 90, 4);
@@ -198,6 +207,7 @@ int main() {
   an_empty_frame_is_accepted();
   settings_out_of_range_throw();
   a_cleaned_preview_is_closer_to_a_long_render();
+  a_cleaned_preview_has_no_black_specks();
   an_object_ignores_the_rest_of_the_room();
   threads_do_not_change_the_picture();
   a_large_frame_is_cleaned(1920, 1080);
