@@ -135,6 +135,38 @@ void a_cleaned_preview_has_no_black_specks() {
   }
 }
 
+// Whether a pixel touches another object, a sliver of which its samples may have missed.
+bool is_on_outline(const Buffers &buffers, int pixel) {
+  for (int i = 0; i < 9; i++) {
+    if (buffers.object[pixel + (i / 3 - 1) * buffers.width + i % 3 - 1] != buffers.object[pixel]) return true;
+  }
+  return false;
+}
+
+// The library never mends a pixel that's called exact, so more samples mustn't be able to either.
+void what_the_renderer_calls_exact_is_exact() {
+  const int width = 128, height = 72;
+  for (const room::Layout &layout : {room::Layout{}, room::furnished()}) {
+    room::Renderer slow(width, height, 1, layout);
+    slow.sample(0, 0, width, height, 64);
+    for (const int samples : {2, 4, 8}) {
+      room::Renderer quick(width, height, samples, layout);
+      quick.sample(0, 0, width, height, samples);
+
+      int exact_pixels = 0;
+      for (int y = 1; y < height - 1; y++) {
+        for (int x = 1; x < width - 1; x++) {
+          const int pixel = y * width + x;
+          if (quick.buffers.variance[pixel] != 0 || is_on_outline(quick.buffers, pixel)) continue;
+          exact_pixels++;
+          EXPECT(difference({&quick.buffers.color[3 * pixel], 3}, {&slow.buffers.color[3 * pixel], 3}) < 0.02);
+        }
+      }
+      EXPECT(exact_pixels > 0);  // The sky
+    }
+  }
+}
+
 void an_object_ignores_the_rest_of_the_room() {
   room::Renderer renderer(160, 90, 1);
   renderer.sample(0, 0, 160, 90, 4);
@@ -207,6 +239,7 @@ int main() {
   an_empty_frame_is_accepted();
   settings_out_of_range_throw();
   a_cleaned_preview_is_closer_to_a_long_render();
+  what_the_renderer_calls_exact_is_exact();
   a_cleaned_preview_has_no_black_specks();
   an_object_ignores_the_rest_of_the_room();
   threads_do_not_change_the_picture();
