@@ -194,7 +194,12 @@ class Renderer {
     }
     buffers.depth[pixel] = center.distance;
     buffers.object[pixel] = center.piece ? center.piece : center.object;
-    buffers.variance[pixel] = std::max(0.0, total.squares - total.luminance * total.luminance / n) / (n - 1) / n;
+
+    // A lit surface's samples may agree by chance, as when they all miss the light. Only the sky and the
+    // lamp can be exact.
+    const double variance = (total.squares - total.luminance * total.luminance / n) / (n - 1) / n;
+    const bool can_be_exact = center.object == sky || center.object == lamp;
+    buffers.variance[pixel] = std::max(variance, can_be_exact ? 0.0 : 1e-8);
   }
 };
 
