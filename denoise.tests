@@ -13,6 +13,9 @@ fn cleaned(scene: Scene) -> List<F32> {
   output
 }
 
+expect default_settings()
+  == Settings { passes: 5, tile_size: 32, target_noise: 0.05, dark_level: 0.01 }
+
 test "a buffer of the wrong size is named, and the output is left alone" {
   var scene = Scene(3, 2, (_, _) => Pixel {}), output = List.filled(18, F32(-7))
   buffer = each(Buffer.all)
@@ -154,6 +157,34 @@ test "an edge that's fainter than the grain stays sharp if any guide shows it" {
 
 test "a shadow that's stronger than the grain stays sharp, though no guide shows it" {
   expect_restored(0.1, 0.02, (_, y) => Pixel { color: gray(if y < 12 { 1.0 } else { 0.2 }) })
+}
+
+// The model borrows these limits from the code, so no proof would notice a change to one.
+test "two pixels blend up to each limit in NOTES.md, and no further" {
+  share: F32 = each(0.95, 1.05)
+  (own, turn) = (Pixel { variance: 0.5 }, (29.0 * share).to_radians())
+  brighter = Pixel { ..own, color: gray(0.6) }
+  other = each(
+    Pixel { ..brighter, depth: own.depth * (1.0 + 0.02 * share) },
+    Pixel { ..brighter, normal: Vec3 { x: turn.sin(), y: 0.0, z: turn.cos() } },
+    Pixel { ..own, color: own.color + gray(6.0 * share) },
+  )
+
+  // Each is two pixels wide, so that neither is a firefly.
+  scene = Scene(4, 1, (x, _) => if x < 2 { own } else { other })
+  alone = Scene(4, 1, (x, _) => if x < 2 { own } else { Pixel { ..other, object: 1 } })
+  expect (smoothed_once(scene)[3] > smoothed_once(alone)[3]) == (share < 1.0)
+}
+
+fn smoothed_once(scene: Scene) -> List<F32> {
+  var output = List.filled(scene.color.size, F32(0))
+  _ = clean(scene.frame(), edit output, Settings { passes: 1 })
+  output
+}
+
+test "smoothing doesn't shift an even gradient" {
+  scene = Scene(5, 5, (x, y) => Pixel { color: gray(F32(1 + x + 2 * y)), variance: 100.0 })
+  expect is_close(rgb_at(smoothed_once(scene), 12), rgb_at(scene.color, 12), 1e-4)
 }
 
 test "a steep floor is smoothed" {
