@@ -1,12 +1,27 @@
 # Notes
 
 ## Open questions about the spec
+- **Should a tile be listed if its zero-variance pixels don't look exact?** They count as having no
+  noise. If a fifth of the samples find the light, and a pixel has 4, a wall comes out speckled and
+  41% too dark, with its noise given as 1.4%. The renderer can avoid that, as README.md says. The
+  library could count how far such a pixel is from its neighbors, but would then list some that are
+  really exact, such as a full shadow's edge.
+- **Does the albedo include a glossy surface's reflection?** It has to. Otherwise a nearly black tile
+  seems brightly lit, and a white one glows beside it, with no tile listed. With 4 samples, its edge
+  is 1.3 times too bright beside an albedo of 0.02, and 4 times beside 0.002. A pale invalid pixel
+  among such dark ones becomes a firefly. The library could distrust darker neighbors, but would
+  leave more grain in textures.
+- **Should an edge between two colors of light stay sharp if they're equally bright?** It's blurred
+  as far as the passes reach, however small the variance, and its tile isn't listed. Telling it from
+  colored grain would take a variance for each channel.
 - **What if a pixel has zero variance and an invalid color?** It keeps that color, even a NaN, since
   the spec makes no exception. It gives nothing to its neighbors, and its tile is listed.
 - **What is the variance of?** One number for each pixel: the variance of the pixel's mean
   luminance, which falls as samples are added. It isn't the variance of a single sample.
 - **Is a negative color invalid?** Yes, since it would take light away from its neighbors. A renderer
-  whose pixel filter has negative lobes should clamp its colors first.
+  whose pixel filter has negative lobes should clamp its colors first. Even -0.002 in one channel
+  turns a whole wall black, though its tiles are listed. So can a variance that rounding has left just
+  under 0. The library could take small negatives for 0 instead.
 - **Is a tile's noise absolute or relative?** It's relative to each pixel's brightness, so that a
   sunlit window doesn't take the samples that a grainy corner needs.
 
@@ -27,11 +42,15 @@
 - It's only filled in from those on its own surface, by whichever of its depth, normal and albedo are
   usable. If there are none, it takes from the others, but is no brighter than their mean.
 - A pixel with zero variance still gives light to its neighbors, if it's valid.
-- A firefly is a pixel whose lighting is over 8 times that of every neighbor that it may share light
-  with. It's dimmed to that, but by no more than 3 standard deviations. The light that's removed
+- A firefly is a pixel whose lighting is over 8 times that of every valid one that touches it, is on
+  its object and has the same dark channels. So two side by side aren't fireflies, and nor is one just
+  across a crease from a bright face. Those are smoothed into a faint blotch.
+- A firefly is dimmed to that limit, but by no more than 3 standard deviations. The light that's removed
   counts toward its tile's noise, so a room that's lit by rare samples is too dark until it gets more.
 - Two pixels don't blend if one is 2% of the depth off the other's plane, their normals are 29 degrees
-  apart, or their lighting differs by 6 standard deviations. Less of each adds up.
+  apart, or their lighting's luminance differs by 6 standard deviations. Less of each adds up.
+- A pixel on an object's outline, or the picture's, is taken to have no slope across that edge. So a
+  steep surface keeps more of its grain there.
 - A surface whose albedo is under 0.001 in some channels is only smoothed with others that are dark
   in the same ones.
 - Tiles with equal noise are listed row by row. Those at the right and bottom edges are cut to fit.

@@ -37,14 +37,16 @@ Buffers go row by row, with no gaps, and are read in place. The picture can't ov
 | Buffer | For each pixel | What it holds |
 |-|-|-|
 | `color` | 3 floats | Linear RGB |
-| `albedo` | 3 floats | The surface's own color, averaged over the same samples |
+| `albedo` | 3 floats | The surface's own color plus the share that it reflects as gloss, averaged over the same samples |
 | `depth` | 1 float | The distance in any unit, or 0 or infinity for the sky |
 | `normal` | 3 floats | A unit vector, or zeros for the sky |
 | `object` | 1 `uint32_t` | Any number |
 | `variance` | 1 float | The variance of the samples' Rec. 709 luminance, divided by their count |
 
 **Zero variance means that a pixel is exact.** With only a few samples, all of a pixel's may happen
-to be black, and it would stay as a speck. Pass a small variance if the renderer isn't sure.
+to be black. It would stay as a speck, darken the picture, and not ask for more samples. So pass at
+least a small variance, such as 1e-8, unless the renderer is sure, as hosts/cpp/room.hpp does. Never
+pass a negative one, even from rounding, since that makes the pixel invalid.
 
 To change a setting, start from `denoise::default_settings()`, and pass it as a third argument.
 
@@ -69,8 +71,9 @@ about a third longer.
 | 3840 by 2160 | 240 ms | 30 MB |
 
 Memory goes by the width and the number of cores, and hardly by the height. Each further pass doubles
-it, up to about 90 bytes a pixel. Curved or bumpy surfaces take a quarter longer than flat ones. A row
-costs as much as 16 pixels, however narrow it is.
+it, up to about 90 bytes a pixel. Each tile takes about 100 bytes, which matters if they're tiny.
+Curved or bumpy surfaces take a quarter longer than flat ones. A row costs as much as 16 pixels,
+however narrow it is.
 
 To time a furnished room, run test/hosts.sh and then `dist/benchmark 1920 1080`.
 
@@ -92,11 +95,15 @@ The claims are in denoise.stet and proved.stet.
 - A wrong-size error comes exactly when a buffer doesn't fit, and leaves the picture alone.
 
 The proofs take all NaNs for one value, and take parallel loops to give a plain loop's result. They
-don't say that a call returns, or that the model's picture is a good one.
+don't say that a call returns, or that the model's picture and estimates of noise are good ones. The
+model takes its limits on blending from the code, so a wrong limit would still be proved.
 
 **Only tested:**
 - Grain and fireflies go, and textures, creases, steps in depth and shadows stay.
-- On a flat wall, the estimated noise is near the real error. It doesn't count any blurring.
+- Pixels blend up to the limits in NOTES.md, and an invalid one is filled in from its own surface.
+- On a wide flat wall, with up to three passes, the estimated noise is near the real error. It doesn't
+  count any blurring. By hand, it was also near with five, but about half the real error with seven,
+  two thirds on thin rails, and a fifth with 2 samples a pixel.
 - The library's picture and tiles match the plain version's bit for bit. That's tried on generated
   frames, and with the built library on path-traced rooms, at 4096 by 2160, and 70,001 pixels long.
 - A call that's accepted returns, and every pixel with some variance comes out finite. Both are tried
