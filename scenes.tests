@@ -1,6 +1,5 @@
 // Small renders for the tests to build on.
 
-import arrays
 import random
 import shading { Rgb }
 import vectors { Vec3 }
@@ -179,11 +178,11 @@ pub fn any_mosaic(edit rng: random.Rng) -> (Scene, List<Int>) {
   surfaces = List.filled_by(width * height, _ => choices[rng.below(3)])
   scene = Scene(width, height, (x, y) => {
     surface = surfaces[y * width + x]
-    [r, g, b] = arrays.map([1, 2, 4], bit => {
+    levels = [1, 2, 4].map(bit => {
       if (surface & bit) == 0 { F32(0.1 + 0.8 * rng.float()) } else { F32(0) }
     })
 
-    albedo = Rgb { r, g, b }
+    albedo = rgb_at(levels, 0)
     Pixel {
       color: albedo.map(channel => if channel == 0.0 { 1.0 } else { channel }) * lights[surface],
       albedo,
