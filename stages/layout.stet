@@ -38,6 +38,7 @@ pub fn Layout.new(width: Size, height: Size, tile_size: Size, count: Size) -> La
     min(Int(i128(strip) * tiles / strips) * tile_size, width)
   })
 
+  // There are no more strips than columns of tiles, so none is empty.
   prove every j in 0..strips + 1 {
     every i in 0..j { edges[i] < edges[j] }
   }

@@ -377,7 +377,6 @@ fn Painter.donations(self, x: Size, only_alike: Bool, width: ProofOnly<Size>) ->
   claim identical(result.modeled(), steps.donations(donors, only_alike, 9))
 
   pixel = @y * @frame.width + @left + x
-  proof pixels.input_is_in_buffers(@frame, @left + x, @y)
   var total = Donations {}
   for i in 0..9 {
     invariant identical(total.modeled(), steps.donations(donors, only_alike, i))

@@ -301,11 +301,7 @@ fn Strip.read(edit self) {
     @read_row(top + i, edit guides[i], edit lights[i])
   })
 
-  for i in 0..count {
-    invariant every done in 0..i { is_numbered(@faces.known, guides[done], @stride) }
-
-    @faces.number(@stride, edit guides[i])
-  }
+  for i in 0..count { @faces.number(@stride, edit guides[i]) }
 
   @guides.append(guides)
   @untamed.append(lights)
