@@ -378,6 +378,48 @@ test "a dark room that only a lucky sample has lit asks for more" {
   expect listed(scene, Settings {}).size == 1
 }
 
+test "a wall that's speckled with zero variances asks for samples, and keeps its specks" {
+  scene = Scene(64, 64, (x, y) => {
+    level = F32((x + y) % 2)
+    Pixel { color: gray(level), variance: level }
+  })
+
+  var output = List.filled(scene.color.size, F32(-7))
+  found = clean(scene.frame(), edit output, Settings {})
+  expect found.size == 4
+  expect found.all(tile => (tile.noise - 0.693).abs() <= 0.002 and tile.invalid_pixels == 0)
+  for pixel, variance in scene.variance {
+    if variance == 0.0 { expect rgb_at(output, pixel) == gray(0.0) }
+  }
+
+  expect is_close(rgb_at(output, 32 * 64 + 33), gray(0.52814), 1e-4)
+}
+
+fn corners(tiles: [Tile]) -> List<(Size, Size)> { tiles.map(tile => (tile.x, tile.y)).sorted() }
+
+test "the edge of a full shadow is only listed while its lit side is grainy" {
+  variance: F32 = each(0.0001, 0.09)
+  scene = Scene(64, 64, (x, _) => if x < 32 {
+    Pixel { color: gray(0.0), variance: 0.0 }
+  } else {
+    Pixel { color: gray(1.0), variance }
+  })
+
+  found = listed(scene, Settings {})
+  expect if variance == 0.09 { corners(found) == [(0, 0), (0, 32)] } else { found.is_empty() }
+  expect found.all(tile => (tile.noise - 0.160).abs() <= 0.002)
+}
+
+test "another object's grain casts no doubt on exact pixels" {
+  scene = Scene(64, 64, (x, y) => if x < 32 {
+    Pixel { color: gray(F32(y) / 64.0), variance: 0.0 }
+  } else {
+    Pixel { color: gray(1.0), object: 1, variance: 1.0 }
+  })
+
+  expect corners(listed(scene, Settings { target_noise: 0.0 })) == [(32, 0), (32, 32)]
+}
+
 test "any frame's tiles have real noise, in order" (seed: u32, passes: wavelet.Passes) {
   var rng = random.new(seed)
   scene = any_scene(edit rng)
