@@ -2,9 +2,10 @@ import random
 import shading { Rgb }
 import vectors { Vec3 }
 import ./frame { Buffer, rgb_at }
+import ./plain/lighting { luminance }
 import ./scenes {
   Pixel, Scene, any_facade, any_mosaic, any_other_object, any_pixel, any_room, any_scene, channels,
-  grainy, gray, invalid_pixels, is_close,
+  grainy, gray, invalid_pixels, is_close, sampled,
 }
 
 fn cleaned(scene: Scene) -> List<F32> {
@@ -418,6 +419,28 @@ test "another object's grain casts no doubt on exact pixels" {
   })
 
   expect corners(listed(scene, Settings { target_noise: 0.0 })) == [(32, 0), (32, 32)]
+}
+
+test "a wall that few samples leave far from the truth is never called finished" (seed: u32) {
+  var rng = random.new(seed)
+  albedo = Rgb { r: F32(0.1 + 0.8 * rng.float()), g: F32(0.1 + 0.8 * rng.float()), b: 0.5 }
+  wall = Pixel { color: albedo * F32(0.2 + 20.0 * rng.float()), albedo }
+  truth = Scene(20, 20, (_, _) => wall)
+  scene = sampled(truth, 2 + rng.below(7), 0.1 + 0.8 * rng.float(), edit rng)
+
+  settings = Settings {}
+  var output = List.filled(scene.color.size, F32(0)), squares = 0.0
+  found = clean(scene.frame(), edit output, settings)
+  for pixel in 0..scene.object.size {
+    error = F64(luminance(rgb_at(output, pixel) - wall.color))
+    squares += (error / (F64(luminance(wall.color)) + settings.dark_level)).powi(2)
+  }
+
+  real = (squares / F64(scene.object.size)).sqrt()
+  if real > 2.0 * settings.target_noise {
+    expect found.size == 1
+    expect found[0].noise > 0.5 * real
+  }
 }
 
 test "any frame's tiles have real noise, in order" (seed: u32, passes: wavelet.Passes) {

@@ -104,6 +104,20 @@ pub fn grainy(truth: Scene, grain: F32, seed: Int) -> Scene {
   })
 }
 
+// Renders with a few samples a pixel, each of which finds the light by this chance or else is
+// black. The variance is worked out from the samples, so it's zero wherever they happen to agree.
+pub fn sampled(truth: Scene, samples: Int, chance: F64, edit rng: random.Rng) -> Scene {
+  Scene(truth.width, truth.height, (x, y) => {
+    pixel = truth.pixel(y * truth.width + x)
+    var hits = 0
+    for _ in 0..samples { hits += Int(rng.float() < chance) }
+
+    (lit, share) = (pixel.color / F32(chance), F32(hits) / F32(samples))
+    variance = luminance(lit).powi(2) * share * (1.0 - share) / F32(samples - 1)
+    Pixel { ..pixel, color: lit * share, variance }
+  })
+}
+
 // A picture of a few objects, in which most pixels are alike enough to blend.
 pub fn any_scene(edit rng: random.Rng) -> Scene {
   Scene(1 + rng.below(24), 1 + rng.below(10), (_, _) => any_pixel(edit rng))
