@@ -1,11 +1,6 @@
 # Notes
 
 ## Open questions about the spec
-- **Should a tile be listed if its zero-variance pixels don't look exact?** They count as having no
-  noise. If a fifth of the samples find the light, and a pixel has 4, a wall comes out speckled and
-  41% too dark, with its noise given as 1.4%. The renderer can avoid that, as README.md says. The
-  library could count how far such a pixel is from its neighbors, but would then list some that are
-  really exact, such as a full shadow's edge.
 - **Does the albedo include a glossy surface's reflection?** It has to. Otherwise a nearly black tile
   seems brightly lit, and a white one glows beside it, with no tile listed. With 4 samples, its edge
   is 1.3 times too bright beside an albedo of 0.02, and 4 times beside 0.002. A pale invalid pixel
@@ -42,6 +37,10 @@
 - It's only filled in from those on its own surface, by whichever of its depth, normal and albedo are
   usable. If there are none, it takes from the others, but is no brighter than their mean.
 - A pixel with zero variance still gives light to its neighbors, if it's valid.
+- A valid pixel with zero variance is *doubtful* if it touches, by a side or a corner, a valid pixel of
+  its object whose variance isn't zero. It keeps its color, but counts in its tile's noise as a noisy
+  pixel does. Its error is the gap between its luminance and the one that smoothing would have given
+  it, as a share of the smoothed one plus `dark_level`. Any other valid one counts as no noise.
 - A firefly is a pixel whose lighting is over 8 times that of every valid one that touches it, is on
   its object and has the same dark channels. So two side by side aren't fireflies, and nor is one just
   across a crease from a bright face. Those are smoothed into a faint blotch.

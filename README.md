@@ -44,9 +44,13 @@ Buffers go row by row, with no gaps, and are read in place. The picture can't ov
 | `variance` | 1 float | The variance of the samples' Rec. 709 luminance, divided by their count |
 
 **Zero variance means that a pixel is exact.** With only a few samples, all of a pixel's may happen
-to be black. It would stay as a speck, darken the picture, and not ask for more samples. So pass at
-least a small variance, such as 1e-8, unless the renderer is sure, as hosts/cpp/room.hpp does. Never
-pass a negative one, even from rounding, since that makes the pixel invalid.
+to be black. It stays as a speck, and darkens the picture. So pass at least a small variance, such as
+1e-8, unless the renderer is sure, as hosts/cpp/room.hpp does. Never pass a negative one, even from
+rounding, since that makes the pixel invalid.
+
+Such a speck does count toward its tile's noise, if it touches a noisy pixel of its own object. But
+the buffers can't say which pixels are really exact. So the edge of a full shadow may be listed while
+its lit side is grainy, and an area where every sample missed isn't noticed.
 
 To change a setting, start from `denoise::default_settings()`, and pass it as a third argument.
 

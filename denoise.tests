@@ -421,6 +421,34 @@ test "another object's grain casts no doubt on exact pixels" {
   expect corners(listed(scene, Settings { target_noise: 0.0 })) == [(32, 0), (32, 32)]
 }
 
+test "a pixel is only doubted beside a valid, noisy one of its object, even in another strip" {
+  (x, dx, dy) = (each(15, 16), each(-2, -1, 0, 1), each(-1, 0, 1))
+  if dx == 0 and dy == 0 { return }
+
+  noisy = Pixel { color: gray(1.0), variance: 1.0 }
+  other = each(noisy, Pixel { ..noisy, object: 1 }, Pixel { ..noisy, depth: -1.0 })
+  scene = Scene(32, 3, (column, row) => {
+    if column == x + dx and row == 1 + dy { other } else { Pixel { variance: 0.0 } }
+  })
+
+  settings = Settings { passes: 2, tile_size: 1, target_noise: 0.0 }
+  is_listed = listed(scene, settings).any(tile => tile.x == x and tile.y == 1)
+  expect is_listed == (other == noisy and dx != -2)
+  expect_plain_answers(scene, settings, Division { strips: 2, batch_rows: 1 })
+}
+
+test "doubt doesn't wrap from the end of a row to the start of the next" {
+  (width, is_first) = (each(16, 21), each(false, true))
+  scene = Scene(width, 3, (x, y) => {
+    is_noisy = x == (if is_first { 0 } else { width - 1 })
+    Pixel { color: gray(F32(y * y)), variance: if is_noisy { 100.0 } else { 0.0 } }
+  })
+
+  found = listed(scene, Settings { tile_size: 1, target_noise: 0.0 })
+  expect found.size == 6
+  expect found.all(tile => if is_first { tile.x < 2 } else { tile.x >= width - 2 })
+}
+
 test "a wall that few samples leave far from the truth is never called finished" (seed: u32) {
   var rng = random.new(seed)
   albedo = Rgb { r: F32(0.1 + 0.8 * rng.float()), g: F32(0.1 + 0.8 * rng.float()), b: 0.5 }

@@ -10,19 +10,37 @@ import ./pixels { input_at }
 // One call's arguments.
 pub spec data Job { frame: Frame, settings: Settings }
 
-// One over a pixel's brightness, once it's been cleaned.
+// The luminance that smoothing gives a pixel, or would give it if its variance weren't zero.
+spec fn Job.smoothed(self, x: Int, y: Int) -> F32 {
+  luminance(light(@frame, @settings.passes, x, y).color_on(input_at(@frame, x, y).albedo))
+}
+
 spec fn Job.scale(self, x: Int, y: Int) -> F64 {
-  color = light(@frame, @settings.passes, x, y).color_on(input_at(@frame, x, y).albedo)
-  1.0 / (F64(luminance(color)) + @settings.dark_level)
+  1.0 / (F64(@smoothed(x, y)) + @settings.dark_level)
+}
+
+// Whether a pixel with zero variance touches a valid one of its own object that has some.
+pub spec fn is_doubtful(frame: Frame, x: Int, y: Int) -> Bool {
+  own = input_at(frame, x, y)
+  own.is_valid() and own.variance == 0.0 and any i in 0..9 {
+    other = input_at(frame, x + i % 3 - 1, y + i / 3 - 1)
+    other.is_valid() and other.object == own.object and other.variance != 0.0
+  }
 }
 
 pub spec fn Job.squared_error(self, x: Int, y: Int) -> F64 {
   opaque
   own = input_at(@frame, x, y)
   if not own.is_valid() { return 1.0 }
-  if own.variance == 0.0 { return 0.0 }
+  if own.variance == 0.0 and not is_doubtful(@frame, x, y) { return 0.0 }
 
-  error = F64(light(@frame, @settings.passes, x, y).deviation_on(own.albedo)) * @scale(x, y)
+  deviation = if own.variance == 0.0 {
+    (luminance(own.color) - @smoothed(x, y)).abs()
+  } else {
+    light(@frame, @settings.passes, x, y).deviation_on(own.albedo)
+  }
+
+  error = F64(deviation) * @scale(x, y)
   error * error
 }
 

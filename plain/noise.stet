@@ -3,10 +3,11 @@
 import parallel
 import ../frame { Frame }
 import ../tiles { DarkLevel, Tile, TileSize }
+import ./guides { Guides }
 import ./lighting { Lighting, luminance }
 
 // What the cleaning left behind. `kept` is the share of each pixel that survived firefly taming.
-pub data Cleaned { frame: Frame, lighting: read Lighting, kept: [F32] }
+pub data Cleaned { frame: Frame, guides: read Guides, lighting: read Lighting, kept: [F32] }
 
 // Returns every tile of the picture, row by row.
 pub fn Cleaned.tiles(self, size: TileSize, dark_level: DarkLevel) -> List<Tile> {
@@ -26,11 +27,18 @@ fn Cleaned.tile_at(self, x: Size, y: Size, size: TileSize, dark_level: DarkLevel
         // Its color is a guess, which may be wrong by all of its brightness.
         variance += 1.0
         invalid_pixels += 1
-      } else if @frame.variance[pixel] != 0.0 {
-        (light, albedo) = (@lighting.at(pixel), @frame.albedo_at(pixel))
-        scale = 1.0 / (F64(luminance(light.color_on(albedo))) + dark_level)
+        continue
+      }
+
+      (light, albedo) = (@lighting.at(pixel), @frame.albedo_at(pixel))
+      (own, smoothed) = (luminance(@frame.color_at(pixel)), luminance(light.color_on(albedo)))
+      scale = 1.0 / (F64(smoothed) + dark_level)
+      if @frame.variance[pixel] != 0.0 {
         variance += (F64(light.deviation_on(albedo)) * scale).powi(2)
-        removed += F64(luminance(@frame.color_at(pixel)) * (1.0 - @kept[pixel])) * scale
+        removed += F64(own * (1.0 - @kept[pixel])) * scale
+      } else if @touches_noise(pixel) {
+        // It's doubtful: it keeps its color, but its samples may only have agreed by chance.
+        variance += (F64((own - smoothed).abs()) * scale).powi(2)
       }
     }
   }
@@ -45,4 +53,15 @@ fn Cleaned.tile_at(self, x: Size, y: Size, size: TileSize, dark_level: DarkLevel
     noise: (variance / count + (removed / count).powi(2)).sqrt(),
     invalid_pixels,
   }
+}
+
+// Whether a pixel touches a valid one of its own object whose variance isn't zero.
+fn Cleaned.touches_noise(self, pixel: Int) -> Bool {
+  var is_found = false
+  @guides.each_neighbor(pixel, neighbor => {
+    is_noisy = @frame.is_valid(neighbor) and @frame.variance[neighbor] != 0.0
+    if is_noisy and @frame.object[neighbor] == @frame.object[pixel] { is_found = true }
+  })
+
+  is_found
 }

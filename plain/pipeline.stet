@@ -35,6 +35,7 @@ pub fn clean(frame: Frame, edit output: [F32], settings: Settings) -> List<Tile>
   wavelet.smooth(edit lighting, edit spare, guides, settings.passes)
   picture.write(frame, guides, lighting, edit output)
 
-  measured = Cleaned { frame, lighting, kept }.tiles(settings.tile_size, settings.dark_level)
+  measured =
+    Cleaned { frame, guides, lighting, kept }.tiles(settings.tile_size, settings.dark_level)
   tiles.worst_first(measured, settings.target_noise)
 }

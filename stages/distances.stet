@@ -1,7 +1,8 @@
 // Finds the parts of a strip that needn't be smoothed, such as the sky.
 //
 // A pixel with zero variance keeps its color, so its smoothed light only matters if that can reach
-// a *noisy* pixel, which is any other, of the same object. This is worked out for square cells.
+// a *noisy* pixel, which is any other, of the same object, or one that touches it. This is worked
+// out for square cells.
 
 part proofs/distances
 

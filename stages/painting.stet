@@ -17,7 +17,7 @@ import ../denoise { Settings }
 import ./distances { is_near_noise, is_noise_of }
 import ./reading { LastRun, floored, line_of, reflected_share }
 import ./rows { DetailRow, Lights, Source, Stride, invalid }
-import ./runs { Colors, Floats, Labels, run_size }
+import ./runs { Colors, Floats, Labels, labels_of, run_size }
 
 // A row's colors, and what it adds to its tiles' noise. Errors are shares of a pixel's brightness.
 // The first two lists go on to the end of a run.
@@ -45,6 +45,10 @@ pub data Painter {
   settings: Settings,
 }
 
+inline fn Painter.fits(self) -> Bool {
+  @above.fits(@stride) and @row.fits(@stride) and @below.fits(@stride) and @details.fits(@stride)
+}
+
 // Whether the rows agree with the model, as far as painting this many pixels needs.
 pub spec fn Painter.is_sound(self, width: Int) -> Bool {
   @frame.is_whole()
@@ -62,11 +66,13 @@ pub spec fn Painter.is_sound(self, width: Int) -> Bool {
     }
 }
 
+// Noise counts from one column further on each side, since that can make a pixel doubtful.
 pub spec fn Painter.has_light(self, source: Source, dy: Int, width: Int) -> Bool {
+  (left, right) = (max(@left - 1, 0), min(@left + width + 1, @frame.width))
   source.fits(@stride) and every place in @first - 1..@first + width + 1 {
     (x, y) = (@left + place - @first, @y + dy)
     identical(source.guides.guide(place), guide_at(@frame, x, y))
-      and (not is_near_noise(@frame, @left, @left + width, x, y, 1)
+      and (not is_near_noise(@frame, left, right, x, y, 1)
         or picture.is_light(@frame, @settings.passes, x, y, source.lights.light(place)))
   }
 }
@@ -170,8 +176,8 @@ simd fn Painter.paint_runs(
 ) {
   spec from = skipped * run_size
 
-  require line.is_one_row(), @row.fits(@stride), @details.fits(@stride)
-  require @first + skipped * run_size + line.width <= @stride
+  require line.is_one_row(), @fits()
+  require 0 < @first, @first + skipped * run_size + line.width < @stride
   require output.size >= 3 * (skipped * run_size + line.width)
   require squared_errors.size >= skipped * run_size + line.width
   require flawed.size >= skipped + line.width / run_size
@@ -224,7 +230,7 @@ inline fn PaintedRun.store(
 
 inline fn Painter.paint_run(self, line: Frame, x: Int, place: Int) -> PaintedRun {
   proved require line.is_one_row(), 0 <= x <= line.width - run_size
-  proved require @row.fits(@stride), @details.fits(@stride), 0 <= place <= @stride - run_size
+  proved require @fits(), 0 < place < @stride - run_size
 
   claim every lane in 0..run_size {
     identical(result.lane(lane), @stroke(input(line, x + lane), place + lane))
@@ -243,9 +249,11 @@ inline fn Painter.paint_run(self, line: Frame, x: Int, place: Int) -> PaintedRun
     (kind[lane] == invalid) == (@row.guides.guide(place + lane) is none)
   }
 
+  smoothed = lights.color * texture
+  squared_errors = squared_errors_of(lights, texture, kind, variance, @settings.dark_level)
   PaintedRun {
-    color: with_exact_pixels(lights.color * texture, line, x),
-    squared_errors: squared_errors_of(lights, texture, kind, variance, @settings.dark_level),
+    color: with_exact_pixels(smoothed, line, x),
+    squared_errors: @with_doubts(squared_errors, smoothed, line, x, place),
     flawed: flawed_lanes(kind, kept, variance),
   }
 }
@@ -295,6 +303,84 @@ inline fn squared_errors_of(
   }
 
   squared_errors
+}
+
+// A doubtful pixel keeps its color, so its error is how far that is from the smoothed one.
+inline fn Painter.with_doubts(
+  self,
+  squared_errors: [F64; run_size],
+  smoothed: Colors,
+  line: Frame,
+  x: Int,
+  place: Int,
+) -> [F64; run_size] {
+  proved require line.is_one_row(), 0 <= x <= line.width - run_size
+  proved require @fits(), 0 < place < @stride - run_size
+
+  claim every lane in 0..run_size {
+    own = input(line, x + lane)
+    squared = squared_gap_of(own.color, smoothed.lane(lane), @settings.dark_level)
+    identical(
+      result[lane],
+      if @is_doubtful(own.variance, place + lane) { squared } else { squared_errors[lane] },
+    )
+  }
+
+  variance = Floats.load(line.variance, x)
+  if not has_zero(variance) { return squared_errors }
+
+  doubtful = @doubtful_lanes(variance, place)
+  if masks.bitmask_x16(lane => doubtful[lane] != 0) == 0 { return squared_errors }
+
+  brightness = smoothed.luminance()
+  gap = (Colors.load(line.color, x).luminance() - brightness).map(value => value.abs())
+  var found = squared_errors
+  for lane in 0..run_size {
+    error = F64(gap.lanes[lane]) * (1.0 / (F64(brightness.lanes[lane]) + @settings.dark_level))
+    found[lane] = if doubtful[lane] != 0 { error * error } else { squared_errors[lane] }
+  }
+
+  found
+}
+
+// Returns 1 for each valid pixel with zero variance that touches a noisy, valid one of its object.
+inline fn Painter.doubtful_lanes(self, variance: Floats, place: Int) -> Labels {
+  proved require @fits(), 0 < place < @stride - run_size
+
+  claim every lane in 0..run_size {
+    (result[lane] != 0) == @is_doubtful(variance.lanes[lane], place + lane)
+  }
+
+  own = @row.guides.at(@stride, place)
+  var touches = labels_of(_ => 0)
+  for i in 0..9 {
+    invariant every lane in 0..run_size {
+      if own.kind[lane] != invalid { (touches[lane] != 0) == @touches_noise(place + lane, i) }
+    }
+
+    (dy, at) = (i / 3 - 1, place + i % 3 - 1)
+    (other, variances) = (@source(dy).guides.at(@stride, at), @variances(at, dy))
+    touches = labels_of(lane => {
+      is_noise = (other.kind[lane] != invalid)
+        & (other.object[lane] == own.object[lane])
+        & (variances.lanes[lane] != 0.0)
+      if is_noise { 1 } else { touches[lane] }
+    })
+  }
+
+  labels_of(lane => {
+    if (own.kind[lane] != invalid) & (variance.lanes[lane] == 0.0) { touches[lane] } else { 0 }
+  })
+}
+
+// Loads a run of the frame's variances, from `dy` rows down. A lane that's outside the frame may
+// get any number, since its guide is invalid.
+inline fn Painter.variances(self, place: Int, dy: Int) -> Floats {
+  claim every lane in 0..run_size { identical(result.lanes[lane], @variance(place + lane, dy)) }
+
+  pixel = (@y + dy) * @frame.width + @left + place - @first
+  if 0 <= pixel <= @frame.variance.size - run_size { return Floats.load(@frame.variance, pixel) }
+  Floats.of(lane => @frame.variance.get(pixel + lane) else 0.0)
 }
 
 inline fn has_zero(values: Floats) -> Bool {

@@ -77,13 +77,50 @@ spec fn squared_error_of(light: Light, texture: Rgb, dark_level: F64) -> F64 {
   error * error
 }
 
+spec fn squared_gap_of(own: Rgb, smoothed: Rgb, dark_level: F64) -> F64 {
+  gap = (luminance(own) - luminance(smoothed)).abs()
+  error = F64(gap) * (1.0 / (F64(luminance(smoothed)) + dark_level))
+  error * error
+}
+
+spec fn Painter.variance(self, place: Int, dy: Int) -> F32 {
+  @frame.variance.get((@y + dy) * @frame.width + @left + place - @first) else 0.0
+}
+
+// Whether this one of the 3 by 3 around a place is noisy, valid and on its object.
+spec fn Painter.is_noise(self, place: Int, i: Int) -> Bool {
+  (dy, at) = (i / 3 - 1, place + i % 3 - 1)
+  source = if dy < 0 { @above } else if dy == 0 { @row } else { @below }
+  @row.guides.guide(place) is some(own)
+    and source.guides.guide(at) is some(other)
+    and other.object == own.object
+    and @variance(at, dy) != 0.0
+}
+
+// Whether any of the first `count` is.
+spec fn Painter.touches_noise(self, place: Int, count: Int) -> Bool {
+  any i in 0..count { @is_noise(place, i) }
+}
+
+spec fn Painter.is_doubtful(self, variance: F32, place: Int) -> Bool {
+  variance == 0.0 and @touches_noise(place, 9)
+}
+
 spec fn Painter.stroke(self, own: Input, place: Int) -> Stroke {
   (light, is_invalid) = (@row.lights.light(place), @row.guides.guide(place) is none)
   color = light.color * texture_of(own.albedo)
   squared = squared_error_of(light, texture_of(own.albedo), @settings.dark_level)
   Stroke {
     color: if own.variance == 0.0 { own.color } else { color },
-    squared_error: if is_invalid { 1.0 } else if own.variance == 0.0 { 0.0 } else { squared },
+    squared_error: if @is_doubtful(own.variance, place) {
+      squared_gap_of(own.color, color, @settings.dark_level)
+    } else if is_invalid {
+      1.0
+    } else if own.variance == 0.0 {
+      0.0
+    } else {
+      squared
+    },
     is_flawed: is_invalid or (@details.detail(place).kept != 1.0 and own.variance != 0.0),
   }
 }
