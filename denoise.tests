@@ -490,6 +490,54 @@ test "the largest variance beside the largest albedo doesn't overflow a tile's n
   expect found.size == 1 and found[0].noise.is_finite()
 }
 
+// Cleans a square in which every pixel is the same, and expects each to come out as `color`.
+fn tiles_of_wall(side: Size, pixel: Pixel, color: Rgb, settings: Settings) -> List<Tile> {
+  scene = Scene(side, side, (_, _) => pixel)
+  var output = List.filled(scene.color.size, F32(-7))
+  found = clean(scene.frame(), edit output, settings)
+  for at in 0..side * side { expect is_close(rgb_at(output, at), color, 1e-4) }
+  found
+}
+
+test "a wall whose blue is slightly negative keeps its color" {
+  pixel = Pixel {
+    color: Rgb { r: 0.6, g: 0.2, b: -0.002 },
+    albedo: Rgb { r: 0.8, g: 0.3, b: each(0.05, -0.002) },
+  }
+
+  expect tiles_of_wall(64, pixel, Rgb { r: 0.6, g: 0.2, b: 0.0 }, Settings {}).is_empty()
+}
+
+test "a wall whose variance was rounded to below zero keeps its color" {
+  expect tiles_of_wall(64, Pixel { variance: -1e-9 }, gray(0.5), Settings {}).is_empty()
+}
+
+test "a channel may be below zero by an eighth of the largest, and no more" {
+  pixel = Pixel { color: Rgb { r: 1.0, g: 0.5, b: -0.125 }, variance: 0.0001 }
+  expect tiles_of_wall(1, pixel, Rgb { r: 1.0, g: 0.5, b: 0.0 }, Settings {}).is_empty()
+
+  color = each(Rgb { r: 1.0, g: 0.5, b: -0.13 }, gray(-0.001))
+  found = tiles_of_wall(1, Pixel { ..pixel, color }, gray(0.0), Settings {})
+  expect found.map(tile => tile.invalid_pixels) == [1]
+}
+
+test "a pixel with zero variance keeps a slightly negative channel, and isn't listed" {
+  pixel = Pixel { color: Rgb { r: 1.0, g: 0.5, b: -0.125 }, variance: each(0.0, -0.0) }
+  scene = Scene(1, 1, (_, _) => pixel)
+  expect cleaned(scene) == [1.0, 0.5, -0.125]
+  expect listed(scene, Settings {}).is_empty()
+}
+
+test "a variance may be below zero by a ten-thousandth of the squared luminance, and no more" {
+  settings = Settings { target_noise: 0.0 }
+  slight = tiles_of_wall(1, Pixel { variance: -0.00002 }, gray(0.5), settings)
+  expect slight.map(tile => tile.invalid_pixels) == [0]
+  expect (slight[0].noise - 0.00877).abs() <= 0.00001
+
+  expect tiles_of_wall(1, Pixel { variance: -0.00003 }, gray(0.0), settings)
+    == [Tile { x: 0, y: 0, width: 1, height: 1, noise: 1.0, invalid_pixels: 1 }]
+}
+
 fn expect_plain_answers(scene: Scene, settings: Settings, division: Division) {
   var output = List.filled(scene.color.size, F32(-7)), expected = copy output
   expect clean_divided(scene.frame(), edit output, settings, division)
