@@ -5,7 +5,7 @@ import ./frame { Buffer, rgb_at }
 import ./plain/lighting { luminance }
 import ./scenes {
   Pixel, Scene, any_facade, any_mosaic, any_other_object, any_pixel, any_room, any_scene, channels,
-  grainy, gray, invalid_pixels, is_close, sampled,
+  grainy, gray, invalid_pixels, is_close, sampled, with_slight_negatives,
 }
 
 fn cleaned(scene: Scene) -> List<F32> {
@@ -536,6 +536,23 @@ test "a variance may be below zero by a ten-thousandth of the squared luminance,
 
   expect tiles_of_wall(1, Pixel { variance: -0.00003 }, gray(0.0), settings)
     == [Tile { x: 0, y: 0, width: 1, height: 1, noise: 1.0, invalid_pixels: 1 }]
+}
+
+test "any frame is cleaned just as if its slightly negative numbers weren't negative" (seed: u32) {
+  var rng = random.new(seed)
+  (width, height) = (1 + rng.below(24), 1 + rng.below(6))
+  pairs = List.filled_by(width * height, _ => with_slight_negatives(any_pixel(edit rng), edit rng))
+  scene = Scene(width, height, (x, y) => pairs[y * width + x].0)
+  low = Scene(width, height, (x, y) => pairs[y * width + x].1)
+
+  (expected, found) = (cleaned(scene), cleaned(low))
+  for pixel, variance in low.variance {
+    expect bits(rgb_at(found, pixel))
+      == bits(rgb_at(if variance == 0.0 { low.color } else { expected }, pixel))
+  }
+
+  settings = Settings { tile_size: 1, target_noise: 0.0 }
+  expect listed(low, settings) == listed(scene, settings)
 }
 
 fn expect_plain_answers(scene: Scene, settings: Settings, division: Division) {

@@ -249,6 +249,40 @@ pub fn any_pixel(edit rng: random.Rng) -> Pixel {
   }
 }
 
+// Returns a pixel that has some zeros and perhaps a tiny variance, and then the same one as
+// rounding or a conversion to RGB might leave it, with those slightly below zero.
+pub fn with_slight_negatives(pixel: Pixel, edit rng: random.Rng) -> (Pixel, Pixel) {
+  (color, low_color) = with_low_channels(pixel.color, edit rng)
+  (albedo, low_albedo) = with_low_channels(pixel.albedo, edit rng)
+  tiny = any_up_to(F64(luminance(color)).powi(2) / 10_000.0, edit rng)
+  (variance, low_variance) = if rng.below(3) == 0 {
+    (tiny, -tiny)
+  } else {
+    (pixel.variance, pixel.variance)
+  }
+
+  (
+    Pixel { ..pixel, color, albedo, variance },
+    Pixel { ..pixel, color: low_color, albedo: low_albedo, variance: low_variance },
+  )
+}
+
+fn with_low_channels(color: Rgb, edit rng: random.Rng) -> (Rgb, Rgb) {
+  var zeroed = channels(color), low = channels(color)
+  kept = rng.below(3)
+  for i in 0..3 {
+    below = any_up_to(F64(zeroed[kept]) / 8.0, edit rng)
+    if i != kept and below > 0.0 and rng.below(3) == 0 { (zeroed[i], low[i]) = (0.0, -below) }
+  }
+
+  (rgb_at(zeroed, 0), rgb_at(low, 0))
+}
+
+fn any_up_to(limit: F64, edit rng: random.Rng) -> F32 {
+  value = F32(limit * rng.float())
+  if F64(value) <= limit { value } else { 0.0 }
+}
+
 // Any number but 0. Half of them have a single bit, since a hash may differ from another in any
 // one.
 pub fn any_other_object(edit rng: random.Rng) -> u32 {
