@@ -13,10 +13,6 @@
   the spec makes no exception. It gives nothing to its neighbors, and its tile is listed.
 - **What is the variance of?** One number for each pixel: the variance of the pixel's mean
   luminance, which falls as samples are added. It isn't the variance of a single sample.
-- **Is a negative color invalid?** Yes, since it would take light away from its neighbors. A renderer
-  whose pixel filter has negative lobes should clamp its colors first. Even -0.002 in one channel
-  turns a whole wall black, though its tiles are listed. So can a variance that rounding has left just
-  under 0. The library could take small negatives for 0 instead.
 - **Is a tile's noise absolute or relative?** It's relative to each pixel's brightness, so that a
   sunlit window doesn't take the samples that a grainy corner needs.
 
@@ -29,9 +25,14 @@
 6. A call that's refused leaves the output as it was.
 
 ## Other rules that a user would notice
-- A pixel is invalid if its color, albedo, variance or depth is negative or NaN, or its normal isn't
-  finite. So is one whose color or albedo is over 1e12, or whose variance is over 1e24, since the
-  filter's floats could overflow.
+- In a color or an albedo, a channel that's below 0 by no more than an eighth of its largest channel
+  counts as 0, wherever it's used. A pixel with zero variance still keeps it as it came.
+- A variance that's below 0 by no more than 1/10,000 of the square of the pixel's luminance counts as
+  the same amount above 0, so that pixel isn't exact. The luminance is taken after the rule above. A
+  variance of -0.0 is zero.
+- A pixel is invalid if its color, albedo or variance is further below 0 than that, its depth is
+  negative, any of those is NaN, or its normal isn't finite. So is one whose color or albedo is over
+  1e12, or whose variance is over 1e24, since the filter's floats could overflow.
 - An invalid pixel is filled in from the valid pixels of its object that touch it, and is black if
   there are none. It counts as 100% noise in its tile.
 - It's only filled in from those on its own surface, by whichever of its depth, normal and albedo are

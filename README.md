@@ -45,12 +45,14 @@ Buffers go row by row, with no gaps, and are read in place. The picture can't ov
 
 **Zero variance means that a pixel is exact.** With only a few samples, all of a pixel's may happen
 to be black. It stays as a speck, and darkens the picture. So pass at least a small variance, such as
-1e-8, unless the renderer is sure, as hosts/cpp/room.hpp does. Never pass a negative one, even from
-rounding, since that makes the pixel invalid.
+1e-8, unless the renderer is sure, as hosts/cpp/room.hpp does.
 
 Such a speck does count toward its tile's noise, if it touches a noisy pixel of its own object. But
 the buffers can't say which pixels are really exact. So the edge of a full shadow may be listed while
 its lit side is grainy, and an area where every sample missed isn't noticed.
+
+A color, albedo or variance may be slightly negative, as rounding or a conversion to RGB leaves it.
+One that's past the limits in NOTES.md makes its pixel invalid.
 
 To change a setting, start from `denoise::default_settings()`, and pass it as a third argument.
 

@@ -2,6 +2,7 @@
 
 import shading { Rgb }
 import vectors { Vec3 }
+import ./plain/lighting { luminance }
 
 // The renderer's buffers. Each has its pixels row by row, with no gaps.
 pub data Frame {
@@ -80,7 +81,12 @@ pub fn Frame.part(self, start: Size, width: Size) -> Frame {
   }
 }
 
-pub inline fn Frame.color_at(self, pixel: Int) -> Rgb { rgb_at(@color, pixel) }
+// A valid pixel's color as it counts, which is with 0 for a slightly negative channel.
+pub inline fn Frame.color_at(self, pixel: Int) -> Rgb {
+  rgb_at(@color, pixel).map(channel => if channel < 0.0 { 0.0 } else { channel })
+}
+
+// A slightly negative channel is left, since all that's under `min_albedo` is treated alike.
 pub inline fn Frame.albedo_at(self, pixel: Int) -> Rgb { rgb_at(@albedo, pixel) }
 
 pub inline fn Frame.normal_at(self, pixel: Int) -> Vec3<F32> {
@@ -95,6 +101,12 @@ pub inline fn rgb_at(values: [F32], pixel: Int) -> Rgb {
 // overflow there, and the infinity would spread.
 pub const max_channel: F32 = 1e12
 pub const max_variance: F32 = 1e24
+
+// Converting a strong color to RGB can leave a channel below 0, and rounding can do that to a
+// variance. They're valid if they'd be no more than the largest channel, or the squared luminance,
+// when multiplied by these.
+pub const negative_channel_scale: F32 = -8.0
+pub const negative_variance_scale: F32 = -10_000.0
 
 // Whether every buffer has a usable value for this pixel. Each test here is false for a NaN.
 pub inline fn Frame.is_valid(self, pixel: Int) -> Bool {
@@ -115,13 +127,22 @@ pub inline fn Frame.is_valid(self, pixel: Int) -> Bool {
 
   claim if is_ordinary and 0.0 <= @variance[pixel] <= 1e20 and @depth[pixel] >= 0.0 { result }
 
-  is_valid_color(@color_at(pixel))
+  (variance, brightness) = (@variance[pixel], luminance(@color_at(pixel)))
+  is_valid_color(rgb_at(@color, pixel))
     and is_valid_color(@albedo_at(pixel))
-    and 0.0 <= @variance[pixel] <= max_variance
+    and variance <= max_variance
+    and (variance >= 0.0 or variance * negative_variance_scale <= brightness * brightness)
     and @depth[pixel] >= 0.0
     and @normal_at(pixel).is_finite()
 }
 
 pub inline fn is_valid_color(color: Rgb) -> Bool {
-  0.0 <= color.r <= max_channel and 0.0 <= color.g <= max_channel and 0.0 <= color.b <= max_channel
+  largest = max(color.r, max(color.g, color.b))
+  is_valid_channel(color.r, largest)
+    and is_valid_channel(color.g, largest)
+    and is_valid_channel(color.b, largest)
+}
+
+inline fn is_valid_channel(channel: F32, largest: F32) -> Bool {
+  channel <= max_channel and (channel >= 0.0 or channel * negative_channel_scale <= largest)
 }

@@ -62,7 +62,7 @@ pub fn Scene.frame(self) -> Frame {
 // One pixel for each way that a sample can be invalid.
 pub fn invalid_pixels() -> List<Pixel> {
   var pixels = List<Pixel>()
-  for bad in [F32.nan(), F32.infinity(), -F32.infinity(), -1.0, 1e30] {
+  for bad in [F32.nan(), F32.infinity(), -F32.infinity(), -2.0, 1e30] {
     pixels.push(Pixel { color: Rgb { ..gray(9.0), r: bad } })
     pixels.push(Pixel { color: Rgb { ..gray(9.0), g: bad } })
     pixels.push(Pixel { color: Rgb { ..gray(9.0), b: bad } })
@@ -215,7 +215,7 @@ const tilts: [F32; 5] = [0.0, 0.0, 0.1, 0.49, 0.5]
 // It covers everything below and to the right of its corner.
 type Patch { left: Int, top: Int, object: u32, tilt: F32, curve: F32, red: F32, variance: F32 }
 
-const odd_values: [F32; 12] = [
+const odd_values: [F32; 15] = [
   0.0,
   -0.0,
   1e-44,
@@ -224,6 +224,9 @@ const odd_values: [F32; 12] = [
   1e12,
   1e24,
   F32.max_value(),
+  -1e-44,
+  -1e-6,
+  -0.05,
   -1.0,
   F32.infinity(),
   -F32.infinity(),

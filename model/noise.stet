@@ -5,7 +5,7 @@ import ../frame { Frame }
 import ../plain/lighting { luminance }
 import ../tiles { Tile, are_distinct, is_selection }
 import ./picture { detail, light }
-import ./pixels { input_at }
+import ./pixels { counted, input_at }
 
 // One call's arguments.
 pub spec data Job { frame: Frame, settings: Settings }
@@ -35,7 +35,7 @@ pub spec fn Job.squared_error(self, x: Int, y: Int) -> F64 {
   if own.variance == 0.0 and not is_doubtful(@frame, x, y) { return 0.0 }
 
   deviation = if own.variance == 0.0 {
-    (luminance(own.color) - @smoothed(x, y)).abs()
+    (luminance(counted(own.color)) - @smoothed(x, y)).abs()
   } else {
     light(@frame, @settings.passes, x, y).deviation_on(own.albedo)
   }
@@ -49,7 +49,7 @@ pub spec fn Job.removed(self, x: Int, y: Int) -> F64? {
   opaque
   (own, kept) = (input_at(@frame, x, y), detail(@frame, x, y).kept)
   if not own.is_valid() or own.variance == 0.0 or kept == 1.0 { return none }
-  F64(luminance(own.color) * (1.0 - kept)) * @scale(x, y)
+  F64(luminance(counted(own.color)) * (1.0 - kept)) * @scale(x, y)
 }
 
 pub spec data Totals { squared_errors: F64 = 0.0, removed: F64 = 0.0, invalid_pixels: Int = 0 }

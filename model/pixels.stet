@@ -4,7 +4,7 @@ import shading { Rgb }
 import vectors { Vec3 }
 import ../frame { Frame }
 import ../plain/guides { nearness_of }
-import ../plain/lighting { Light, black, floored, min_albedo, reflected_share }
+import ../plain/lighting { Light, black, floored, luminance, min_albedo, reflected_share }
 
 // What the renderer passed for a pixel.
 pub spec data Input {
@@ -66,9 +66,11 @@ pub spec fn is_part(line: Frame, frame: Frame, left: Int, y: Int) -> Bool {
 // The limits are those in NOTES.md, and don't come from the code.
 pub spec fn Input.is_valid(self) -> Bool {
   opaque
+  brightness = luminance(counted(@color))
   is_usable(@color)
     and is_usable(@albedo)
-    and 0.0 <= @variance <= 1e24
+    and (0.0 <= @variance <= 1e24
+      or is_slightly_below(@variance, 10_000.0, brightness * brightness))
     and @depth >= 0.0
     and @normal.x.is_finite()
     and @normal.y.is_finite()
@@ -76,7 +78,20 @@ pub spec fn Input.is_valid(self) -> Bool {
 }
 
 pub spec fn is_usable(color: Rgb) -> Bool {
-  0.0 <= color.r <= 1e12 and 0.0 <= color.g <= 1e12 and 0.0 <= color.b <= 1e12
+  largest = max(color.r, max(color.g, color.b))
+  (0.0 <= color.r <= 1e12 or is_slightly_below(color.r, 8.0, largest))
+    and (0.0 <= color.g <= 1e12 or is_slightly_below(color.g, 8.0, largest))
+    and (0.0 <= color.b <= 1e12 or is_slightly_below(color.b, 8.0, largest))
+}
+
+// Whether a value is below 0, by no more than one part in `parts` of `whole`.
+spec fn is_slightly_below(value: F32, parts: F32, whole: F32) -> Bool {
+  value < 0.0 and value * -parts <= whole
+}
+
+// What a usable color counts as. An albedo needs none of this, since it's always floored.
+pub spec fn counted(color: Rgb) -> Rgb {
+  color.map(channel => if channel < 0.0 { 0.0 } else { channel })
 }
 
 // What guides the smoothing of a valid pixel.
@@ -118,9 +133,9 @@ pub spec fn Input.light(self) -> Light {
   opaque
   if not @is_valid() { return Light { color: black, variance: 0.0 } }
 
-  color = @color / floored(@albedo)
+  color = counted(@color) / floored(@albedo)
   share = reflected_share(color, floored(@albedo))
-  screened(Light { color, variance: @variance / share / share })
+  screened(Light { color, variance: @variance.abs() / share / share })
 }
 
 pub spec fn is_amount(value: F32) -> Bool { 0.0 <= value <= F32.max_value() }

@@ -67,7 +67,7 @@ inline fn light_of(frame: Frame, pixel: Int) -> Light {
   albedo = floored(frame.albedo_at(pixel))
   color = frame.color_at(pixel) / albedo
   share = reflected_share(color, albedo)
-  Light { color, variance: frame.variance[pixel] / share / share }
+  Light { color, variance: frame.variance[pixel].abs() / share / share }
 }
 
 // Puts the texture back, and returns the color that the camera would see.

@@ -1,7 +1,7 @@
 // Turns the smoothed lighting back into a picture.
 
 import shading { Rgb }
-import ../frame { Frame, is_valid_color }
+import ../frame { Frame, is_valid_color, rgb_at }
 import ./guides { Guides, dark_channels, max_depth_error, max_normal_distance, nearness_of }
 import ./lighting { Lighting, black, floored }
 
@@ -26,7 +26,7 @@ pub fn write(frame: Frame, guides: Guides, lighting: Lighting, edit output: [F32
 
 inline fn color_at(frame: Frame, guides: Guides, lighting: Lighting, pixel: Int) -> Rgb {
   // This is copied, since dividing by the albedo and multiplying again would round it.
-  if frame.variance[pixel] == 0.0 { return frame.color_at(pixel) }
+  if frame.variance[pixel] == 0.0 { return rgb_at(frame.color, pixel) }
   if not frame.is_valid(pixel) { return patched(frame, guides, lighting, pixel) }
   lighting.at(pixel).color_on(frame.albedo_at(pixel))
 }

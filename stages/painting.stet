@@ -15,7 +15,7 @@ import ../plain/guides { dark_channels, max_depth_error, max_normal_distance, ne
 import ../plain/lighting as plain_lighting { Light, black, luminance }
 import ../denoise { Settings }
 import ./distances { is_near_noise, is_noise_of }
-import ./reading { LastRun, floored, line_of, reflected_share }
+import ./reading { LastRun, counted, floored, line_of, reflected_share }
 import ./rows { DetailRow, Lights, Source, Stride, invalid }
 import ./runs { Colors, Floats, Labels, labels_of, run_size }
 
@@ -333,7 +333,7 @@ inline fn Painter.with_doubts(
   if masks.bitmask_x16(lane => doubtful[lane] != 0) == 0 { return squared_errors }
 
   brightness = smoothed.luminance()
-  gap = (Colors.load(line.color, x).luminance() - brightness).map(value => value.abs())
+  gap = (counted(Colors.load(line.color, x)).luminance() - brightness).map(value => value.abs())
   var found = squared_errors
   for lane in 0..run_size {
     error = F64(gap.lanes[lane]) * (1.0 / (F64(brightness.lanes[lane]) + @settings.dark_level))

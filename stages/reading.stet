@@ -1,7 +1,9 @@
 // Reads a row of the frame: finds its invalid pixels, and separates its lighting from its texture.
 
 import cpu/simd512
-import ../frame { Frame, max_channel, max_variance }
+import ../frame {
+  Frame, max_channel, max_variance, negative_channel_scale, negative_variance_scale,
+}
 import ../model/pixels { input, is_part }
 import ../plain/lighting { min_albedo }
 import ./rows { GuideRow, LightRow, Lights, Stride, Surfaces, invalid }
@@ -146,12 +148,12 @@ inline fn surfaces_of(line: Frame, x: Int) -> Surfaces {
 
   (color, albedo) = (Colors.load(line.color, x), Colors.load(line.albedo, x))
   (depth, variance) = (Floats.load(line.depth, x), Floats.load(line.variance, x))
-  normal = Colors.load(line.normal, x)
+  (normal, brightness) = (Colors.load(line.normal, x), counted(color).luminance())
 
   kind = labels_of(lane => {
     is_valid = is_valid_color(color, lane)
       & is_valid_color(albedo, lane)
-      & is_within(variance, lane, max_variance)
+      & is_valid_variance(variance.lanes[lane], brightness.lanes[lane])
       & (depth.lanes[lane] >= 0.0)
       & is_finite(normal, lane)
     if is_valid { kind_of(albedo, lane) } else { invalid }
@@ -177,22 +179,36 @@ inline fn lights_of(line: Frame, x: Int, kind: Labels) -> Lights {
   claim every lane in 0..run_size { identical(result.lane(lane), input(line, x + lane).light()) }
 
   texture = floored(Colors.load(line.albedo, x))
-  light = Colors.load(line.color, x) / texture
+  light = counted(Colors.load(line.color, x)) / texture
+  variance = Floats.load(line.variance, x).map(value => value.abs())
   share = reflected_share(light, texture)
   Lights(
     light.map(channel => channel.only(lane => kind[lane] != invalid)),
-    (Floats.load(line.variance, x) / share / share).only(lane => kind[lane] != invalid),
+    (variance / share / share).only(lane => kind[lane] != invalid),
   )
 }
 
-inline fn is_within(values: Floats, lane: Int, limit: F32) -> Bool {
-  (0.0 <= values.lanes[lane]) & (values.lanes[lane] <= limit)
+// Turns negative channels into 0, and leaves a negative zero as it is.
+pub inline fn counted(color: Colors) -> Colors {
+  color.map(channel => channel.map(value => if value < 0.0 { 0.0 } else { value }))
+}
+
+inline fn is_valid_variance(variance: F32, brightness: F32) -> Bool {
+  (variance <= max_variance)
+    & ((variance >= 0.0) | (variance * negative_variance_scale <= brightness * brightness))
 }
 
 inline fn is_valid_color(color: Colors, lane: Int) -> Bool {
-  is_within(color.red, lane, max_channel)
-    & is_within(color.green, lane, max_channel)
-    & is_within(color.blue, lane, max_channel)
+  (red, green, blue) = (color.red.lanes[lane], color.green.lanes[lane], color.blue.lanes[lane])
+  larger = if red > green { red } else { green }
+  largest = if larger > blue { larger } else { blue }
+  is_valid_channel(red, largest)
+    & is_valid_channel(green, largest)
+    & is_valid_channel(blue, largest)
+}
+
+inline fn is_valid_channel(channel: F32, largest: F32) -> Bool {
+  (channel <= max_channel) & ((channel >= 0.0) | (channel * negative_channel_scale <= largest))
 }
 
 inline fn is_finite(normal: Colors, lane: Int) -> Bool {

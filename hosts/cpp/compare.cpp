@@ -46,7 +46,7 @@ Buffers room_of(int width, int height, int rarity) {
 
   Buffers &buffers = renderer.buffers;
   std::minstd_rand random(1);
-  const float odd[] = {0.0f, -0.0f, 1e-44f, 1e-20f, 50, 1e12f, 1e24f, 3e38f, -1, INFINITY, NAN};
+  const float odd[] = {0.0f, -0.0f, 1e-44f, 1e-20f, 50, 1e12f, 1e24f, 3e38f, -1e-6f, -0.01f, -1, INFINITY, NAN};
   for (auto *values : {&buffers.color, &buffers.albedo, &buffers.depth, &buffers.normal, &buffers.variance}) {
     for (std::size_t i = 0; i < buffers.pixels() / rarity / 5; i++) {
       const std::size_t at = random() % values->size();

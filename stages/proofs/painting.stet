@@ -78,7 +78,7 @@ spec fn squared_error_of(light: Light, texture: Rgb, dark_level: F64) -> F64 {
 }
 
 spec fn squared_gap_of(own: Rgb, smoothed: Rgb, dark_level: F64) -> F64 {
-  gap = (luminance(own) - luminance(smoothed)).abs()
+  gap = (luminance(pixels.counted(own)) - luminance(smoothed)).abs()
   error = F64(gap) * (1.0 / (F64(luminance(smoothed)) + dark_level))
   error * error
 }
