@@ -4,7 +4,7 @@ import cpu/simd512
 import ../frame {
   Frame, max_channel, max_variance, negative_channel_scale, negative_variance_scale,
 }
-import ../model/pixels { input, is_part }
+import ../model/pixels { input, is_part, is_usable }
 import ../plain/lighting { min_albedo }
 import ./rows { GuideRow, LightRow, Lights, Stride, Surfaces, invalid }
 import ./runs { Colors, Floats, Labels, labels_of, load_labels, run_size }
@@ -199,6 +199,8 @@ inline fn is_valid_variance(variance: F32, brightness: F32) -> Bool {
 }
 
 inline fn is_valid_color(color: Colors, lane: Int) -> Bool {
+  claim if 0 <= lane < run_size { result == is_usable(color.lane(lane)) }
+
   (red, green, blue) = (color.red.lanes[lane], color.green.lanes[lane], color.blue.lanes[lane])
   larger = if red > green { red } else { green }
   largest = if larger > blue { larger } else { blue }

@@ -414,8 +414,8 @@ fn Strip.taps(self, pass: Int, y: Size) -> Taps {
   Taps { sources, details: @details.at(y), stride: @stride, step, known_faces: @faces.known }
 }
 
-// Only the pixels whose light can still reach a noisy one that's painted are smoothed. The others
-// are left with whatever light the row had before, which does no harm, as it's always finite.
+// Only the pixels whose light can still reach a painted one that's noisy, or touches noise, are
+// smoothed. The others keep whatever light the row had, which does no harm, as it's always finite.
 fn Strip.smooth_row(self, pass: Int, y: Size, edit row: LightRow) {
   proved require 0 <= pass < @settings.passes
 
@@ -444,7 +444,6 @@ fn Strip.smooth_row(self, pass: Int, y: Size, edit row: LightRow) {
     x = @area().column(place)
     if @area().matters(pass + 1, x, y) {
       reach_grows(pass, @settings.passes)
-      noise_is_in_the_strip(@area(), x, y, needed)
       nothing_near_is_skipped(@distances, @frame, @read_left, @read_right, x, y, needed)
       smoothing_gives_the_model(@area(), pass, y, taps, place, row.light(place))
     }

@@ -87,16 +87,13 @@ proof fn reach_grows(pass: Int, passes: Int) {
   claim reach_of(pass + 1) == reach_of(pass) + 2 * step_of(pass)
 }
 
-// Whether a pixel's light after this many passes can still reach a noisy one that's painted.
+// Whether a pixel's light after this many passes can still reach one that's painted, and a noisy
+// one. The noisy one may be in a margin, since it makes those that touch it doubtful.
 spec fn Area.matters(self, passes: Int, x: Int, y: Int) -> Bool {
+  distance = reach_of(@passes) - reach_of(passes) + 1
   input_at(@frame, x, y).is_valid()
-    and is_near_noise(@frame, @left, @right, x, y, reach_of(@passes) - reach_of(passes) + 1)
-}
-
-proof fn noise_is_in_the_strip(area: Area, x: Int, y: Int, distance: Int) {
-  require area.is_sound(), is_near_noise(area.frame, area.left, area.right, x, y, distance)
-  claim area.left - distance <= x < area.right + distance
-  claim is_near_noise(area.frame, area.read_left, area.read_right, x, y, distance)
+    and @left - distance <= x < @right + distance
+    and is_near_noise(@frame, @read_left, @read_right, x, y, distance)
 }
 
 spec fn Area.is_light(self, passes: Int, y: Int, place: Int, light: Light) -> Bool {
@@ -227,7 +224,6 @@ proof fn tap_is_in_rows(
 
   prove -2 * taps.step <= dx <= 2 * taps.step and -2 * taps.step <= dy <= 2 * taps.step
   reach_grows(pass, area.passes)
-  noise_is_in_the_strip(area, x, y, reach_of(area.passes) - reach_of(pass + 1) + 1)
   guide_is_in_row(area, y + dy, taps.sources[row].guides, place + dx)
   prove if other.is_valid() {
     area.is_light(pass, y + dy, place + dx, taps.sources[row].lights.light(place + dx))
