@@ -127,7 +127,21 @@ pub inline fn Frame.is_valid(self, pixel: Int) -> Bool {
 
   claim if is_ordinary and 0.0 <= @variance[pixel] <= 1e20 and @depth[pixel] >= 0.0 { result }
 
+  // Nor is a pixel that can be seen, for what rounding may do to its numbers.
+  spec is_rounded = @is_whole()
+    and 0 <= pixel < @depth.size
+    and (any i in 3 * pixel..3 * pixel + 3 { @color[i] >= 0.1 })
+    and (any i in 3 * pixel..3 * pixel + 3 { @albedo[i] >= 0.1 })
+    and every i in 3 * pixel..3 * pixel + 3 {
+      -0.01 <= @color[i] <= 1e10 and -0.01 <= @albedo[i] <= 1.0 and -1.0 <= @normal[i] <= 1.0
+    }
+
+  claim if is_rounded and -1e-9 <= @variance[pixel] <= 1e20 and @depth[pixel] >= 0.0 { result }
+
   (variance, brightness) = (@variance[pixel], luminance(@color_at(pixel)))
+  prove if is_rounded { brightness >= 0.005 }
+  prove if is_rounded { brightness * brightness >= 2e-5 }
+  prove if -1e-9 <= variance { variance * negative_variance_scale <= 2e-5 }
   is_valid_color(rgb_at(@color, pixel))
     and is_valid_color(@albedo_at(pixel))
     and variance <= max_variance
@@ -144,5 +158,7 @@ pub inline fn is_valid_color(color: Rgb) -> Bool {
 }
 
 inline fn is_valid_channel(channel: F32, largest: F32) -> Bool {
+  claim if -0.01 <= channel <= 1e10 and largest >= 0.1 { result }
+
   channel <= max_channel and (channel >= 0.0 or channel * negative_channel_scale <= largest)
 }
