@@ -332,6 +332,37 @@ test "tiles are listed by the noise that's left, and not the noise that came in"
   expect listed(scene, Settings { tile_size: 8, target_noise: 0.15 }).map(tile => tile.x) == [8]
 }
 
+// The share of a flat wall's grain that's really left. A pixel becomes a weighted sum of
+// independent ones, so that's the root of the squared weights' sum, which is the same sum along
+// just one row.
+fn grain_left(passes: Int) -> F64 {
+  var weights: List<F64> = [1.0]
+  for pass in 0..passes {
+    var wider = List.filled(weights.size + (4 << pass), 0.0)
+    for at, weight in weights {
+      for tap, share in [1.0, 4.0, 6.0, 4.0, 1.0] {
+        wider[at + (tap << pass)] += weight * share / 16.0
+      }
+    }
+
+    weights = wider
+  }
+
+  weights.sum(weight => weight * weight)
+}
+
+test "a wide flat wall's noise is near what the passes really leave" {
+  set_time_limit(120s)
+  passes: wavelet.Passes = each(0..=5)
+  found = listed(Scene(160, 160, (_, _) => Pixel {}), Settings { passes, target_noise: 0.0 })
+  middle = found.first_where(tile => tile.x == 64 and tile.y == 64) else panic("it isn't listed")
+  real = 0.1 / 0.51 * grain_left(passes)
+  expect 0.88 < middle.noise / real < 1.12
+  if passes == 5 {
+    expect 0.0026 < middle.noise < 0.0033 and (real - 0.00294).abs() < 0.00001
+  }
+}
+
 test "the same grain counts for more in a dim tile, unless it's too dark to see" {
   pixels = [
     Pixel { color: gray(5.0) },
