@@ -327,12 +327,9 @@ inline fn Painter.with_doubts(
   }
 
   variance = Floats.load(line.variance, x)
-  if not has_zero(variance) { return squared_errors }
+  if not has_zero(variance) or @is_all_exact(place) { return squared_errors }
 
-  doubtful = @doubtful_lanes(variance, place)
-  if masks.bitmask_x16(lane => doubtful[lane] != 0) == 0 { return squared_errors }
-
-  brightness = smoothed.luminance()
+  (doubtful, brightness) = (@doubtful_lanes(variance, place), smoothed.luminance())
   gap = (counted(Colors.load(line.color, x)).luminance() - brightness).map(value => value.abs())
   var found = squared_errors
   for lane in 0..run_size {
@@ -341,6 +338,23 @@ inline fn Painter.with_doubts(
   }
 
   found
+}
+
+// Whether a run and all that touch it have zero variance, as in the sky.
+inline fn Painter.is_all_exact(self, place: Int) -> Bool {
+  claim if result {
+    every dy in -1..2 {
+      every at in place - 1..place + run_size + 1 { @variance(at, dy) == 0.0 }
+    }
+  }
+
+  for dy in -1..2 {
+    (left, right) = (@variances(place - 1, dy), @variances(place + 1, dy))
+    noisy = masks.bitmask_x16(lane => (left.lanes[lane] != 0.0) | (right.lanes[lane] != 0.0))
+    if noisy != 0 { return false }
+  }
+
+  true
 }
 
 // Returns 1 for each valid pixel with zero variance that touches a noisy, valid one of its object.
