@@ -1,20 +1,7 @@
 # Notes
 
 ## Open questions about the spec
-- **Does the albedo include a glossy surface's reflection?** It has to. Otherwise a nearly black tile
-  seems brightly lit, and a white one glows beside it, with no tile listed. With 4 samples, its edge
-  is 1.3 times too bright beside an albedo of 0.02, and 4 times beside 0.002. A pale invalid pixel
-  among such dark ones becomes a firefly. The library could distrust darker neighbors, but would
-  leave more grain in textures.
-- **Should an edge between two colors of light stay sharp if they're equally bright?** It's blurred
-  as far as the passes reach, however small the variance, and its tile isn't listed. Telling it from
-  colored grain would take a variance for each channel.
-- **What if a pixel has zero variance and an invalid color?** It keeps that color, even a NaN, since
-  the spec makes no exception. It gives nothing to its neighbors, and its tile is listed.
-- **What is the variance of?** One number for each pixel: the variance of the pixel's mean
-  luminance, which falls as samples are added. It isn't the variance of a single sample.
-- **Is a tile's noise absolute or relative?** It's relative to each pixel's brightness, so that a
-  sunlit window doesn't take the samples that a grainy corner needs.
+None.
 
 ## Rules that must always hold
 1. Light is never blended between different object numbers.
@@ -25,6 +12,11 @@
 6. A call that's refused leaves the output as it was.
 
 ## Other rules that a user would notice
+- The variance is that of the pixel's mean luminance, which falls as samples are added. It isn't the
+  variance of a single sample.
+- The albedo has to include a surface's gloss. Otherwise a nearly black tile seems brightly lit, and a
+  white one glows beside it, with no tile listed. A pale invalid pixel among such dark ones becomes a
+  firefly.
 - In a color or an albedo, a channel that's below 0 by no more than an eighth of its largest channel
   counts as 0, wherever it's used. A pixel with zero variance still keeps it as it came.
 - A variance that's below 0 by no more than 1/10,000 of the square of the pixel's luminance counts as
@@ -38,6 +30,10 @@
 - It's only filled in from those on its own surface, by whichever of its depth, normal and albedo are
   usable. If there are none, it takes from the others, but is no brighter than their mean.
 - A pixel with zero variance still gives light to its neighbors, if it's valid.
+- A pixel with zero variance and an invalid color keeps it, even a NaN. It gives nothing to its
+  neighbors, and its tile is listed.
+- A tile's noise is relative to each pixel's brightness, so that a sunlit window doesn't take the
+  samples that a grainy corner needs.
 - A valid pixel with zero variance is *doubtful* if it touches, by a side or a corner, a valid pixel of
   its object whose variance isn't zero. It keeps its color, but counts in its tile's noise as a noisy
   pixel does. Its error is the gap between its luminance and the one that smoothing would have given
@@ -49,6 +45,8 @@
   counts toward its tile's noise, so a room that's lit by rare samples is too dark until it gets more.
 - Two pixels don't blend if one is 2% of the depth off the other's plane, their normals are 29 degrees
   apart, or their lighting's luminance differs by 6 standard deviations. Less of each adds up.
+- An edge between two equally bright colors of light is blurred as far as the passes reach, however
+  small the variance, and its tile isn't listed for that.
 - A pixel on an object's outline, or the picture's, is taken to have no slope across that edge. So a
   steep surface keeps more of its grain there.
 - A surface whose albedo is under 0.001 in some channels is only smoothed with others that are dark

@@ -6,6 +6,9 @@ Stet that a C++ renderer calls with its color, albedo, depth, normal, object and
 It separates the lighting from the texture, dims isolated bright samples, and smooths the lighting
 in widening wavelet passes, only where the guides agree. Then it puts the texture back.
 
+Where no guide shows an edge in the lighting, it's only told from grain by its luminance. So an edge
+between two equally bright colors of light is blurred, and its tile isn't listed for that.
+
 ## Try it
 This needs a C++20 compiler.
 
@@ -97,7 +100,8 @@ The claims are in denoise.stet and proved.stet.
 - A pixel with zero variance keeps its color.
 - Every pixel gets the color that model/ gives it. There, a pixel is invalid just when NOTES.md says.
 - The listed tiles are just those whose noise, as model/ measures it, is over `target_noise`, or that
-  have an invalid pixel. Each is listed once, and the noisiest come first.
+  have an invalid pixel. Each is listed once, and the noisiest come first. That noise includes each
+  pixel that NOTES.md calls doubtful, and no other valid one with zero variance.
 - A wrong-size error comes exactly when a buffer doesn't fit, and leaves the picture alone.
 
 The proofs take all NaNs for one value, and take parallel loops to give a plain loop's result. They
@@ -110,6 +114,10 @@ model takes its limits on blending from the code, so a wrong limit would still b
 - On a wide flat wall, with up to five passes, the estimated noise is within 12% of what the kernel
   really leaves. It doesn't count any blurring. By hand, it was about half the real error with seven
   passes, two thirds on thin rails, and a fifth with 2 samples a pixel.
+- On a wall whose 2 to 8 samples a pixel find the light by a chance of 10% to 90%, a tile whose real
+  error is over 10% is listed, with at least half that noise.
+- A frame gives the same tiles and picture as one whose slightly negative numbers are replaced by what
+  they count as, apart from the pixels that are kept.
 - The library's picture and tiles match the plain version's bit for bit. That's tried on generated
   frames, and with the built library on path-traced rooms, at 4096 by 2160, and 70,001 pixels long.
 - A call that's accepted returns, and every pixel with some variance comes out finite. Both are tried
