@@ -71,17 +71,17 @@ keeps no state, and uses every core unless `denoise_limit_threads` caps it. It u
 working space, so don't show that until the call returns.
 
 ## Speed
-These are for the default settings, on four shared cores with AVX-512. With only AVX2, a call takes
-about a third longer.
+These are for the default settings, on four shared AMD EPYC cores with AVX-512. With only AVX2, a call
+takes about two thirds longer.
 
 | Frame | Time | Working memory |
 |-|-|-|
-| 1920 by 1080 | 65 ms | 17 MB |
-| 3840 by 2160 | 240 ms | 30 MB |
+| 1920 by 1080 | 35 ms | 16 MB |
+| 3840 by 2160 | 120 ms | 30 MB |
 
 Memory goes by the width and the number of cores, and hardly by the height. Each further pass doubles
 it, up to about 90 bytes a pixel. Each tile takes about 100 bytes, which matters if they're tiny.
-Curved or bumpy surfaces take a quarter longer than flat ones. A row costs as much as 16 pixels,
+Curved or bumpy surfaces take about 40% longer than flat ones. A row costs as much as 16 pixels,
 however narrow it is.
 
 To time a furnished room, run test/hosts.sh and then `dist/benchmark 1920 1080`.
