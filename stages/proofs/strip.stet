@@ -353,7 +353,6 @@ proof fn strips_make_the_picture(
     strip = layout.strip_of(at / 3, layout.edges.size - 1)
     (band, x) = (layout.band(scrambled, strip), at - 3 * layout.edges[strip])
     found = layout.stored(band, overflows[strip], layout.strip_floats(strip), y, x)
-    prove has_put_strip(job, layout, band, overflows[strip], strip)
     prove identical(found, some(picture.value(frame, job.settings.passes, at, y)))
   }
 }
