@@ -9,7 +9,12 @@ None.
 3. An invalid sample never spreads to its neighbors.
 4. Every tile that needs more samples is listed, once, and the noisiest come first.
 5. Grain is removed, but textures, creases and steps in depth stay sharp.
-6. A call that's refused leaves the output as it was.
+6. A call that's refused leaves every output as it was, even if only its last layer is at fault.
+7. No layer's light gets into another. A cleaned layer depends only on its own buffers, layer 0's
+   object numbers and the settings, and the cleaned layers add up to exactly the picture.
+8. Rules 1 to 3 hold in every layer. There, two pixels are of the same object only if their numbers
+   match both in that layer and in layer 0.
+9. One layer alone gives the picture and tiles that it gives as a frame, bit for bit.
 
 ## Other rules that a user would notice
 - The variance is that of the pixel's mean luminance, which falls as samples are added. It isn't the
@@ -54,3 +59,18 @@ None.
 - Tiles with equal noise are listed row by row. Those at the right and bottom edges are cut to fit.
 - A call that runs out of memory isn't a refused one, and may leave anything in the output.
 - A frame with no pixels is accepted, and has no tiles.
+
+### With layers
+- The rules above apply to each layer by itself, so a pixel may be exact, doubtful, invalid or a firefly
+  in just one. Layer 0's object number counts even where layer 0's pixel is invalid.
+- The picture is the cleaned layers added in order, as 32-bit floats. So a NaN that one layer keeps,
+  for its zero variance, is in the picture too.
+- Wherever `dark_level` is added to a luminance, so is the pixel's luminance in each other cleaned layer
+  in which it's valid. A slightly negative channel that was kept counts as 0 there too.
+- An invalid pixel counts as 100% noise in its layer, however bright the others are. It counts once among
+  its tile's invalid pixels, however many layers it's invalid in.
+- A tile's noise is the root of the sum of its layers' squared noises. Its layer is the noisiest one,
+  and the lowest of those that tie.
+- Asking for the cleaned layers changes neither the picture nor the tiles. They come all or none.
+- A call is refused if it has no layers, or their widths or heights differ, even if they have no pixels.
+  The error names the first layer that's at fault.
