@@ -1,6 +1,7 @@
 // Removes the grain from a rendered picture, guided by the renderer's other buffers.
 
 import ./frame { Frame, WrongSize }
+import ./layers { Misfit }
 import ./model/noise { Job }
 import ./model/picture
 import ./plain/pipeline as plain
@@ -87,4 +88,13 @@ fn clean_divided(
   listed = tiles.worst_first(measured, settings.target_noise)
   proof noise.listing_is_right(job, measured, listed)
   listed
+}
+
+// Cleans each layer by its own guides, and writes their sum to `output`. Layer 0 is the surface
+// that the camera sees first, and each other one is more light in the same pixels, such as a
+// reflection. `cleaned` is either empty, or gets the cleaned layers, one after another. Layers may
+// share buffers, but neither output can overlap anything.
+export fn clean_layers(layers: [Frame], edit output: [F32], edit cleaned: [F32], settings: Settings)
+    fails Misfit {
+  plain.clean_layers(layers, edit output, edit cleaned, settings)
 }

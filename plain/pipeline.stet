@@ -4,6 +4,7 @@
 
 import ../denoise { Settings }
 import ../frame { Frame, WrongSize }
+import ../layers { Misfit, misfit }
 import ../tiles { Tile }
 import ./fireflies
 import ./guides { Guides }
@@ -38,4 +39,32 @@ pub fn clean(frame: Frame, edit output: [F32], settings: Settings) -> List<Tile>
   measured =
     Cleaned { frame, guides, lighting, kept }.tiles(settings.tile_size, settings.dark_level)
   tiles.worst_first(measured, settings.target_noise)
+}
+
+pub fn clean_layers(layers: [Frame], edit output: [F32], edit cleaned: [F32], settings: Settings)
+    fails Misfit {
+  if misfit(layers, output.size, cleaned.size) is some(problem) { fail problem }
+
+  var colors = List.filled(output.size, F32(0))
+  for number, layer in layers {
+    object = objects_of(layer, layers[0])
+    _ = clean(Frame { ..layer, object }, edit colors, settings) catch _ { panic("it was checked") }
+    if not cleaned.is_empty() { cleaned.chunk(number, colors.size).copy_from(colors) }
+
+    // The first is copied, since adding it to zero would change a negative zero or a NaN.
+    for i, value in colors {
+      output[i] = if number == 0 { value } else { output[i] + value }
+    }
+  }
+}
+
+// Gives a number to each pair of object numbers that a pixel has in these two layers.
+fn objects_of(layer: Frame, first: Frame) -> List<u32> {
+  var numbers = Map<(u32, u32), u32>(), objects = List<u32>()
+  for pixel, own in layer.object {
+    next = u32(numbers.size)
+    objects.push(numbers.get_or_insert((first.object[pixel], own), next))
+  }
+
+  objects
 }
