@@ -7,7 +7,7 @@ import ./model/picture
 import ./plain/pipeline as plain
 import ./plain/wavelet
 import ./stages/strip { Division, clean_strips }
-import ./tiles { Tile }
+import ./tiles { LayeredTile, Tile }
 
 pub data Settings {
   // The number of smoothing passes. Five reach 62 pixels each way, and each one more doubles that.
@@ -93,8 +93,13 @@ fn clean_divided(
 // Cleans each layer by its own guides, and writes their sum to `output`. Layer 0 is the surface
 // that the camera sees first, and each other one is more light in the same pixels, such as a
 // reflection. `cleaned` is either empty, or gets the cleaned layers, one after another. Layers may
-// share buffers, but neither output can overlap anything.
-export fn clean_layers(layers: [Frame], edit output: [F32], edit cleaned: [F32], settings: Settings)
-    fails Misfit {
+// share buffers, but neither output can overlap anything. Returns the tiles that need more
+// samples, noisiest first.
+export fn clean_layers(
+  layers: [Frame],
+  edit output: [F32],
+  edit cleaned: [F32],
+  settings: Settings,
+) -> List<LayeredTile> fails Misfit {
   plain.clean_layers(layers, edit output, edit cleaned, settings)
 }

@@ -1,15 +1,18 @@
+import random
+import shading { Rgb }
 import vectors { Vec3 }
 import ./denoise { Settings, clean, clean_layers }
 import ./frame { rgb_at }
-import ./scenes { Pixel, Scene, gray, is_close }
+import ./scenes { Pixel, Scene, any_pixel, any_room, any_scene, gray, is_close }
+import ./tiles { LayeredTile, Tile }
 
-data Answer { picture: List<F32>, cleaned: List<F32> }
+data Answer { picture: List<F32>, cleaned: List<F32>, tiles: List<LayeredTile> }
 
 fn answer(scenes: [Scene], settings: Settings = Settings {}) -> Answer {
   var picture = List.filled(scenes[0].color.size, F32(-7))
   var cleaned = List.filled(scenes.size * picture.size, F32(-7))
-  clean_layers(scenes.map(scene => scene.frame()), edit picture, edit cleaned, settings)
-  Answer { picture, cleaned }
+  tiles = clean_layers(scenes.map(scene => scene.frame()), edit picture, edit cleaned, settings)
+  Answer { picture, cleaned, tiles }
 }
 
 fn Answer.layer(self, number: Int) -> [F32] { @cleaned.chunk(number, @picture.size) }
@@ -46,6 +49,7 @@ test "a polished floor keeps its squares and its reflection, which one frame can
   found = answer([floor, reflection])
   expect is_gray(found.picture, 0, 0, 0.6) and is_gray(found.picture, 0, 1, 0.45)
   expect is_gray(found.picture, 8, 0, 0.22) and is_gray(found.picture, 8, 1, 0.07)
+  expect found.tiles.is_empty()
 
   both = square((x, y) => {
     (own, seen) = (floor.pixel(64 * y + x), reflection.pixel(64 * y + x))
@@ -91,6 +95,7 @@ test "the cleaned layers come back, and one that's all zeros changes nothing" {
   expect found.layer(0) == ramp.color
   expect found.layer(1).all(value => value.is_near(0.25, 1e-4))
   for i, value in found.picture { expect value == found.layer(0)[i] + found.layer(1)[i] }
+  expect found.tiles.is_empty()
 
   more = answer([ramp, wall(0.25, 0.01), square((_, _) => no_light)])
   expect more == Answer { ..found, cleaned: found.cleaned + List.filled(ramp.color.size, F32(0)) }
@@ -106,6 +111,118 @@ fn sum_of(levels: [F32]) -> List<F32> {
 test "layers are added in order, as 32-bit floats" {
   expect sum_of([16777216.0, 1.0, 1.0]) == List.filled(3, F32(16777216.0))
   expect sum_of([1.0, 1.0, 16777216.0]) == List.filled(3, F32(16777218.0))
+}
+
+const all_corners: List<(Size, Size)> = [(0, 0), (32, 0), (0, 32), (32, 32)]
+
+fn Answer.corners(self) -> List<(Size, Size)> { @tiles.map(found => (found.tile.x, found.tile.y)) }
+
+fn Answer.all_tiles_have(self, noise: F64, layer: Size, invalid_pixels: Size = 0) -> Bool {
+  @tiles.all(found => {
+    (found.tile.noise - noise).abs() <= 0.0005
+      and found.layer == layer
+      and found.tile.invalid_pixels == invalid_pixels
+  })
+}
+
+fn Answer.is_between(self, low: F32, high: F32) -> Bool {
+  @picture.all(value => low <= value <= high)
+}
+
+test "a faint layer's noise is measured against the whole pixel's brightness" {
+  (floor, reflection) = (wall(0.89, 0.0009), wall(0.1, 0.0016))
+  settings = Settings { passes: 0, target_noise: 0.04 }
+  found = answer([floor, reflection], settings)
+  expect found.is_between(0.9899, 0.9901)
+  expect found.corners() == all_corners and found.all_tiles_have(0.05, 1)
+
+  higher = Settings { ..settings, target_noise: 0.06 }
+  expect answer([floor, reflection], higher).tiles.is_empty()
+  alone = answer([reflection], higher)
+  expect alone.corners() == all_corners and alone.all_tiles_have(0.3636, 0)
+}
+
+test "a tie between layers goes to the lowest number" {
+  (first, second): (F32, F32) = each((0.495, 0.495), (0.29, 0.7), (0.7, 0.29))
+  settings = Settings { passes: 0, target_noise: 0.04 }
+  found = answer([wall(first, 0.0016), wall(second, 0.0016)], settings)
+  expect found.corners() == all_corners and found.all_tiles_have(0.0566, 0)
+
+  later = answer([square((_, _) => no_light), wall(first, 0.0016), wall(second, 0.0016)], settings)
+  expect later.corners() == all_corners and later.all_tiles_have(0.0566, 1)
+}
+
+fn with_nan(level: F32, at: (Int, Int)) -> Scene {
+  square((x, y) => Pixel {
+    color: gray(if (x, y) == at { F32.nan() } else { level }),
+    variance: 1e-6,
+  })
+}
+
+test "a pixel that's invalid in any layer is filled in there, and counts once" {
+  (first, noise, layer, invalid_pixels): (Scene, F64, Size, Size) = each(
+    (wall(0.5, 1e-6), 0.0313, 1, 1),
+    (with_nan(0.5, (5, 5)), 0.0442, 0, 1),
+    // Each layer is alone in one pixel, and there the darker one's grain counts for more.
+    (with_nan(0.5, (6, 5)), 0.0442, 1, 2),
+  )
+
+  found = answer([first, with_nan(0.25, (5, 5))])
+  expect found.is_between(0.7499, 0.7501)
+  expect found.corners() == [(0, 0)] and found.all_tiles_have(noise, layer, invalid_pixels)
+}
+
+test "a pixel may be doubtful in one layer and exact in another" {
+  speckled = square((x, y) => Pixel { color: gray(F32((x + y) % 2)), variance: F32((x + y) % 2) })
+  found = answer([wall(1.0, 0.0), speckled])
+  for pixel, variance in speckled.variance {
+    if variance == 0.0 { expect rgb_at(found.picture, pixel) == gray(1.0) }
+  }
+
+  expect found.corners().sorted() == all_corners.sorted() and found.all_tiles_have(0.2253, 1)
+}
+
+test "a firefly is tamed by its own layer, and its light is measured against the whole pixel's" {
+  reflection = square((x, y) => if x == 16 and y == 16 {
+    Pixel { color: gray(100.0), variance: 10_000.0 }
+  } else {
+    Pixel { color: gray(0.1), variance: 0.0001 }
+  })
+
+  found = answer([wall(1.0, 0.0), reflection])
+  expect found.is_between(1.099, 1.101)
+  expect found.corners() == [(0, 0)] and found.all_tiles_have(0.0872, 1)
+}
+
+// The noise of one grainy pixel, with another layer over it.
+fn noise_under(other: Pixel) -> F64 {
+  scenes = [Pixel {}, other].map(pixel => Scene(1, 1, (_, _) => pixel))
+  answer(scenes, Settings { passes: 0, target_noise: 0.0 }).tiles[0].tile.noise
+}
+
+test "an invalid layer hides no noise, even if it keeps its color" {
+  other = Pixel { color: gray(each(9.0, F32.nan())), depth: -1.0, variance: 0.0 }
+  expect noise_under(other).is_near((1.0 + (0.1 / 0.51).powi(2)).sqrt(), 1e-6)
+}
+
+test "a slightly negative channel that's kept doesn't darken the pixel for another layer" {
+  other = Pixel { color: Rgb { r: 0.0, g: -5.0, b: 40.0 }, variance: 0.0 }
+  expect noise_under(other).is_near(0.1 / (0.51 + 0.0722 * 40.0), 1e-6)
+}
+
+fn bits(values: [F32]) -> List<u32> { values.map(value => value.bits()) }
+
+test "one layer alone gives a frame's picture and tiles, bit for bit" (seed: u32) {
+  var rng = random.new(seed)
+  scene = any_scene(edit rng)
+  dark_level = [0.01, 1e-30, 1e155, F64.infinity()][rng.below(4)]
+  settings = Settings { tile_size: 1 + rng.below(8), target_noise: 0.0, dark_level }
+
+  var picture = List.filled(scene.color.size, F32(-7))
+  tiles = clean(scene.frame(), edit picture, settings)
+  found = answer([scene], settings)
+  expect bits(found.picture) == bits(picture) and bits(found.cleaned) == bits(picture)
+  expect found.tiles == tiles.map(tile => LayeredTile { tile, layer: 0 })
 }
 
 fn expect_refused(scenes: [Scene], output_size: Size, cleaned_size: Size, expected: Misfit) {
@@ -132,7 +249,7 @@ test "layers that don't fit together are refused, and nothing is written" {
 
 test "layers with no pixels are accepted, if they have the same width and height" {
   empty = Scene(0, 0, (_, _) => Pixel {})
-  expect answer([empty, empty]) == Answer { picture: [], cleaned: [] }
+  expect answer([empty, empty]) == Answer { picture: [], cleaned: [], tiles: [] }
   expect_refused([empty, Scene { ..empty, height: 5 }], 0, 0, :other_size(1))
 }
 

@@ -15,6 +15,9 @@ pub data Tile {
   invalid_pixels: Size,
 }
 
+// A tile of a picture that's made of layers, and the number of the one that's noisiest there.
+pub data LayeredTile { tile: Tile, layer: Size }
+
 pub spec fn are_distinct(tiles: [Tile]) -> Bool {
   every j in 0..tiles.size {
     every i in 0..j { tiles[i].x != tiles[j].x or tiles[i].y != tiles[j].y }

@@ -2,22 +2,77 @@
 
 import parallel
 import ../frame { Frame }
-import ../tiles { DarkLevel, Tile, TileSize }
+import ../tiles { DarkLevel, LayeredTile, Tile, TileSize }
 import ./guides { Guides }
 import ./lighting { Lighting, luminance }
 
 // What the cleaning left behind. `kept` is the share of each pixel that survived firefly taming.
-pub data Cleaned { frame: Frame, guides: read Guides, lighting: read Lighting, kept: [F32] }
+pub data Cleaned { frame: Frame, guides: Guides, lighting: Lighting, kept: List<F32> }
 
 // Returns every tile of the picture, row by row.
 pub fn Cleaned.tiles(self, size: TileSize, dark_level: DarkLevel) -> List<Tile> {
   columns = @frame.width.ceil_div(size)
   parallel.filled_by(columns * @frame.height.ceil_div(size), index => {
-    @tile_at(index % columns * size, index / columns * size, size, dark_level)
+    @tile_at(index % columns * size, index / columns * size, size, dark_level, _ => 0.0)
   })
 }
 
-fn Cleaned.tile_at(self, x: Size, y: Size, size: TileSize, dark_level: DarkLevel) -> Tile {
+// The luminance that a cleaned layer adds to a pixel's brightness, which is none if it's invalid.
+fn Cleaned.brightness(self, pixel: Int) -> F64 {
+  if not @frame.is_valid(pixel) { return 0.0 }
+  if @frame.variance[pixel] == 0.0 { return luminance(@frame.color_at(pixel)) }
+  luminance(@lighting.at(pixel).color_on(@frame.albedo_at(pixel)))
+}
+
+// Returns every tile of the picture that these layers add up to, row by row.
+pub fn layered_tiles(
+  layers: [Cleaned],
+  size: TileSize,
+  dark_level: DarkLevel,
+) -> List<LayeredTile> {
+  whole = parallel.filled_by(layers[0].guides.size(), pixel => {
+    layers.sum(layer => layer.brightness(pixel))
+  })
+
+  columns = layers[0].frame.width.ceil_div(size)
+  parallel.filled_by(columns * layers[0].frame.height.ceil_div(size), index => {
+    (x, y) = (index % columns * size, index / columns * size)
+    parts = layers.map(layer => {
+      layer.tile_at(x, y, size, dark_level, pixel => whole[pixel] - layer.brightness(pixel))
+    })
+
+    combined(layers, parts)
+  })
+}
+
+// `parts` has one tile as each layer measures it.
+fn combined(layers: [Cleaned], parts: [Tile]) -> LayeredTile {
+  var tile = Tile { ..parts[0], invalid_pixels: 0 }
+  tile.noise = parts.sum(part => part.noise * part.noise).sqrt()
+  for row in tile.y..tile.y + tile.height {
+    start = row * layers[0].frame.width + tile.x
+    for pixel in start..start + tile.width {
+      if layers.any(layer => not layer.frame.is_valid(pixel)) { tile.invalid_pixels += 1 }
+    }
+  }
+
+  var layer: Size = 0
+  for number, part in parts {
+    if part.noise > parts[layer].noise { layer = number }
+  }
+
+  LayeredTile { tile, layer }
+}
+
+// `elsewhere` gives a pixel's brightness in the other layers.
+fn Cleaned.tile_at(
+  self,
+  x: Size,
+  y: Size,
+  size: TileSize,
+  dark_level: DarkLevel,
+  elsewhere: fn(Int) -> F64,
+) -> Tile {
   (width, height) = (min(size, @frame.width - x), min(size, @frame.height - y))
   var variance = 0.0, removed = 0.0, invalid_pixels: Size = 0
   for row in y..y + height {
@@ -32,7 +87,7 @@ fn Cleaned.tile_at(self, x: Size, y: Size, size: TileSize, dark_level: DarkLevel
 
       (light, albedo) = (@lighting.at(pixel), @frame.albedo_at(pixel))
       (own, smoothed) = (luminance(@frame.color_at(pixel)), luminance(light.color_on(albedo)))
-      scale = 1.0 / (F64(smoothed) + dark_level)
+      scale = 1.0 / (F64(smoothed) + elsewhere(pixel) + dark_level)
       if @frame.variance[pixel] != 0.0 {
         variance += (F64(light.deviation_on(albedo)) * scale).powi(2)
         removed += F64(own * (1.0 - @kept[pixel])) * scale

@@ -5,11 +5,11 @@
 import ../denoise { Settings }
 import ../frame { Frame, WrongSize }
 import ../layers { Misfit, misfit }
-import ../tiles { Tile }
+import ../tiles { LayeredTile, Tile }
 import ./fireflies
 import ./guides { Guides }
 import ./lighting { Lighting, separate }
-import ./noise { Cleaned }
+import ./noise { Cleaned, layered_tiles }
 import ./picture
 import ./wavelet
 
@@ -30,25 +30,35 @@ pub fn clean(frame: Frame, edit output: [F32], settings: Settings) -> List<Tile>
 
   if frame.misfit(output.size) is some(buffer) { fail WrongSize { buffer } }
 
+  found = clean_frame(frame, edit output, settings.passes)
+  tiles.worst_first(found.tiles(settings.tile_size, settings.dark_level), settings.target_noise)
+}
+
+fn clean_frame(frame: Frame, edit output: [F32], passes: wavelet.Passes) -> Cleaned {
+  proved require frame.is_whole(), output.size == frame.color.size
+
   guides = Guides(frame)
   var lighting = separate(frame), spare = Lighting(guides.size())
   kept = fireflies.tame(edit lighting, edit spare, guides)
-  wavelet.smooth(edit lighting, edit spare, guides, settings.passes)
+  wavelet.smooth(edit lighting, edit spare, guides, passes)
   picture.write(frame, guides, lighting, edit output)
-
-  measured =
-    Cleaned { frame, guides, lighting, kept }.tiles(settings.tile_size, settings.dark_level)
-  tiles.worst_first(measured, settings.target_noise)
+  Cleaned { frame, guides, lighting, kept }
 }
 
-pub fn clean_layers(layers: [Frame], edit output: [F32], edit cleaned: [F32], settings: Settings)
-    fails Misfit {
+pub fn clean_layers(
+  layers: [Frame],
+  edit output: [F32],
+  edit cleaned: [F32],
+  settings: Settings,
+) -> List<LayeredTile> fails Misfit {
   if misfit(layers, output.size, cleaned.size) is some(problem) { fail problem }
 
-  var colors = List.filled(output.size, F32(0))
+  objects = layers.map(layer => objects_of(layer, layers[0]))
+  var colors = List.filled(output.size, F32(0)), found = List<Cleaned>()
   for number, layer in layers {
-    object = objects_of(layer, layers[0])
-    _ = clean(Frame { ..layer, object }, edit colors, settings) catch _ { panic("it was checked") }
+    found.push(
+      clean_frame(Frame { ..layer, object: objects[number] }, edit colors, settings.passes)
+    )
     if not cleaned.is_empty() { cleaned.chunk(number, colors.size).copy_from(colors) }
 
     // The first is copied, since adding it to zero would change a negative zero or a NaN.
@@ -56,6 +66,10 @@ pub fn clean_layers(layers: [Frame], edit output: [F32], edit cleaned: [F32], se
       output[i] = if number == 0 { value } else { output[i] + value }
     }
   }
+
+  layered_tiles(found, settings.tile_size, settings.dark_level)
+    .filter(each => each.tile.noise > settings.target_noise or each.tile.invalid_pixels > 0)
+    .sorted_by(each => -each.tile.noise)
 }
 
 // Gives a number to each pair of object numbers that a pixel has in these two layers.
