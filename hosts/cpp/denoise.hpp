@@ -27,6 +27,7 @@ struct Frame {
 
 using Settings = denoise_Settings;
 using Tile = denoise_Tile;
+using LayeredTile = denoise_LayeredTile;  // A `tile`, and its noisiest `layer`
 
 inline Settings default_settings() { return denoise_default_settings(); }
 
@@ -45,6 +46,47 @@ inline const char *name_of(denoise_Buffer buffer) {
   return "unknown";
 }
 
+inline std::string wrong_size(denoise_Buffer buffer) {
+  return std::string(name_of(buffer)) + " buffer doesn't match the width and height";
+}
+
+inline std::string of_layer(std::int64_t layer) { return "layer " + std::to_string(layer) + "'s "; }
+
+inline std::string message_of(const denoise_Misfit &misfit) {
+  switch (misfit.kind) {
+    case denoise_Misfit_no_layers: return "there are no layers";
+    case denoise_Misfit_other_size: return of_layer(misfit.other_size) + "width and height don't match layer 0's";
+    case denoise_Misfit_wrong_buffer: return of_layer(misfit.wrong_buffer.layer) + wrong_size(misfit.wrong_buffer.buffer);
+    case denoise_Misfit_wrong_output: return "the " + wrong_size(denoise_Buffer_output);
+    case denoise_Misfit_wrong_cleaned: return "the cleaned layers' buffer doesn't match the layers";
+  }
+  return "unknown";
+}
+
+inline denoise_Frame buffers_of(const Frame &frame) {
+  return {
+      .width = frame.width,
+      .height = frame.height,
+      .color = {frame.color.data(), frame.color.size()},
+      .albedo = {frame.albedo.data(), frame.albedo.size()},
+      .depth = {frame.depth.data(), frame.depth.size()},
+      .normal = {frame.normal.data(), frame.normal.size()},
+      .object = {frame.object.data(), frame.object.size()},
+      .variance = {frame.variance.data(), frame.variance.size()},
+  };
+}
+
+// A heap owns all that a call allocates, and this frees it however the caller ends.
+inline auto owner_of(denoise_Heap &heap) {
+  const auto release = [](denoise_Heap *used) { denoise_free_heap(used); };
+  return std::unique_ptr<denoise_Heap, decltype(release)>(&heap, release);
+}
+
+inline void throw_if_stopped(denoise_TryStatus status) {
+  if (status == denoise_OUT_OF_MEMORY) throw std::bad_alloc();
+  if (status != denoise_RETURNED) throw std::runtime_error(denoise_stopped());
+}
+
 }  // namespace detail
 
 // Writes the cleaned picture to `output`, which is laid out like the frame's color, and returns the
@@ -55,31 +97,42 @@ inline const char *name_of(denoise_Buffer buffer) {
 // range or `output` overlaps the frame.
 inline std::vector<Tile> clean(const Frame &frame, std::span<float> output,
                                const Settings &settings = default_settings()) {
-  const denoise_Frame buffers{
-      .width = frame.width,
-      .height = frame.height,
-      .color = {frame.color.data(), frame.color.size()},
-      .albedo = {frame.albedo.data(), frame.albedo.size()},
-      .depth = {frame.depth.data(), frame.depth.size()},
-      .normal = {frame.normal.data(), frame.normal.size()},
-      .object = {frame.object.data(), frame.object.size()},
-      .variance = {frame.variance.data(), frame.variance.size()},
-  };
-
-  // The heap owns all that the call allocates, and is freed however this function ends.
+  const denoise_Frame buffers = detail::buffers_of(frame);
   denoise_Heap heap{};
-  const auto release = [](denoise_Heap *used) { denoise_free_heap(used); };
-  const std::unique_ptr<denoise_Heap, decltype(release)> owner(&heap, release);
-
+  const auto owner = detail::owner_of(heap);
   denoise_TileListOrWrongSize result;
-  const denoise_TryStatus status =
-      denoise_try_clean(&heap, &buffers, {output.data(), output.size()}, &settings, &result);
-  if (status == denoise_OUT_OF_MEMORY) throw std::bad_alloc();
-  if (status != denoise_RETURNED) throw std::runtime_error(denoise_stopped());
+  detail::throw_if_stopped(denoise_try_clean(&heap, &buffers, {output.data(), output.size()}, &settings, &result));
   if (result.kind == denoise_TileListOrWrongSize_failed) {
-    throw std::invalid_argument(std::string("the ") + detail::name_of(result.failed.buffer) +
-                                " buffer doesn't match the width and height");
+    throw std::invalid_argument("the " + detail::wrong_size(result.failed.buffer));
   }
+
+  return {result.ok.data, result.ok.data + result.ok.size};
+}
+
+// Cleans each layer by its own guides, writes their sum to `output`, and returns the tiles that need
+// more samples, noisiest first. Unless `cleaned` is empty, it gets the cleaned layers, one after
+// another, and so is the size of `output` times the number of layers.
+//
+// It throws as `clean` does, and std::invalid_argument if there are no layers or their sizes differ.
+// Layers may share buffers, but neither output can overlap a layer or the other output.
+inline std::vector<LayeredTile> clean_layers(std::span<const Frame> layers, std::span<float> output,
+                                             const Settings &settings = default_settings(),
+                                             std::span<float> cleaned = {}) {
+  std::vector<denoise_Frame> frames;
+  for (const Frame &layer : layers) {
+    // The library would stop the call for this too, but wouldn't say which layer it was.
+    if (layer.width < 0 || layer.height < 0) {
+      throw std::runtime_error(detail::of_layer(frames.size()) + "width or height is negative");
+    }
+    frames.push_back(detail::buffers_of(layer));
+  }
+
+  denoise_Heap heap{};
+  const auto owner = detail::owner_of(heap);
+  denoise_LayeredTileListOrMisfit result;
+  detail::throw_if_stopped(denoise_try_clean_layers(&heap, {frames.data(), frames.size()}, {output.data(), output.size()},
+                                                    {cleaned.data(), cleaned.size()}, &settings, &result));
+  if (result.kind == denoise_LayeredTileListOrMisfit_failed) throw std::invalid_argument(detail::message_of(result.failed));
 
   return {result.ok.data, result.ok.data + result.ok.size};
 }

@@ -70,6 +70,14 @@ void zero_variance_keeps_every_bit() {
 
   const std::vector<float> output = cleaned(wall);
   EXPECT(same_bits({&output[3 * first], 3 * count}, {&wall.color[3 * first], 3 * count}));
+
+  // So does a layer, whether it's the whole picture or one of several.
+  const std::vector<denoise::Frame> layers(2, wall.frame());
+  std::vector<float> picture(output.size()), both(2 * output.size());
+  denoise::clean_layers(std::span(layers).first(1), picture);
+  EXPECT(same_bits(picture, output));
+  denoise::clean_layers(layers, picture, denoise::default_settings(), both);
+  EXPECT(same_bits(std::span(both).first(output.size()), output) && same_bits(std::span(both).last(output.size()), output));
 }
 
 void mistakes_throw_and_write_nothing() {
@@ -90,7 +98,56 @@ void mistakes_throw_and_write_nothing() {
   EXPECT(output != blank);
 }
 
-void an_empty_frame_is_accepted() { EXPECT(denoise::clean({}, {}).empty()); }
+void mistakes_in_layers_throw_and_write_nothing() {
+  Buffers first = grainy_wall(64, 64), second = first;
+  const Buffers tall = grainy_wall(32, 128);
+  const std::vector<float> color = first.color, blank(3 * color.size(), -7);
+  std::vector<float> outputs = blank;
+  const std::span<float> picture = std::span(outputs).first(color.size()), both = std::span(outputs).last(2 * color.size());
+  const auto call = [](std::vector<denoise::Frame> layers, std::span<float> output, std::span<float> cleaned) {
+    return [=] { denoise::clean_layers(layers, output, denoise::default_settings(), cleaned); };
+  };
+
+  const denoise::Frame a = first.frame(), b = second.frame();
+  denoise::Frame short_variance = b, negative = b, overlapping = b;
+  short_variance.variance = b.variance.subspan(1);
+  negative.height = -64;
+  overlapping.depth = both.last(b.depth.size());
+
+  using Invalid = std::invalid_argument;
+  EXPECT(thrown<Invalid>(call({}, picture, both)) == "there are no layers");
+  EXPECT(thrown<Invalid>(call({a, tall.frame()}, picture, both)) == "layer 1's width and height don't match layer 0's");
+  EXPECT(thrown<Invalid>(call({a, b, short_variance}, picture, {})) ==
+         "layer 2's variance buffer doesn't match the width and height");
+  EXPECT(thrown<Invalid>(call({a, b}, picture.subspan(1), both)) == "the output buffer doesn't match the width and height");
+  EXPECT(thrown<Invalid>(call({a, b}, picture, both.subspan(1))) == "the cleaned layers' buffer doesn't match the layers");
+  EXPECT(thrown<std::runtime_error>(call({a, negative}, picture, both)) == "layer 1's width or height is negative");
+  EXPECT(thrown<std::runtime_error>(call({a, b}, second.color, both)) != "");
+  EXPECT(thrown<std::runtime_error>(call({a, overlapping}, picture, both)) != "");
+  EXPECT(thrown<std::runtime_error>(call({a, b}, picture, {&picture.back(), both.size()})) != "");
+  EXPECT(outputs == blank && first.color == color && second.color == color);
+
+  call({a, a}, picture, both)();
+  EXPECT(std::ranges::count(outputs, -7) == 0);
+}
+
+void an_empty_frame_is_accepted() {
+  EXPECT(denoise::clean({}, {}).empty());
+  EXPECT(denoise::clean_layers(std::vector<denoise::Frame>(2), {}).empty());
+}
+
+void a_layered_tile_names_its_noisiest_layer() {
+  Buffers quiet = grainy_wall(40, 8), noisy = quiet;
+  std::ranges::fill(noisy.variance, 1);
+  denoise::Settings settings = denoise::default_settings();
+  settings.passes = 0;
+
+  const denoise::Frame layers[] = {quiet.frame(), quiet.frame(), noisy.frame()};
+  std::vector<float> picture(quiet.color.size());
+  const std::vector<denoise::LayeredTile> tiles = denoise::clean_layers(layers, picture, settings);
+  EXPECT(tiles.size() == 2 && tiles[0].tile.width + tiles[1].tile.width == 40);
+  EXPECT(tiles[0].layer == 2 && tiles[1].layer == 2 && tiles[0].tile.noise >= tiles[1].tile.noise);
+}
 
 void settings_out_of_range_throw() {
   const Buffers wall = grainy_wall(8, 8);
@@ -104,6 +161,7 @@ void settings_out_of_range_throw() {
   bad[5].dark_level = NAN;
   for (const denoise::Settings &settings : bad) {
     EXPECT(thrown<std::runtime_error>([&] { denoise::clean(wall.frame(), output, settings); }) != "");
+    EXPECT(thrown<std::runtime_error>([&] { denoise::clean_layers(std::vector(2, wall.frame()), output, settings); }) != "");
   }
 }
 
@@ -236,7 +294,9 @@ void a_black_object_stays_black_in_a_large_frame() {
 int main() {
   zero_variance_keeps_every_bit();
   mistakes_throw_and_write_nothing();
+  mistakes_in_layers_throw_and_write_nothing();
   an_empty_frame_is_accepted();
+  a_layered_tile_names_its_noisiest_layer();
   settings_out_of_range_throw();
   a_cleaned_preview_is_closer_to_a_long_render();
   what_the_renderer_calls_exact_is_exact();
