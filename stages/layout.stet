@@ -98,30 +98,49 @@ pub spec fn Layout.stored(self, band: [F32], overflow: [F32], size: Int, y: Int,
   }
 }
 
-// Stores a strip's row `y`. Its rows have to come in order.
-pub fn Layout.put(self, y: Size, colors: [F32], edit band: [F32], edit overflow: List<F32>) {
-  proved require colors.size >= 3 * @block_width
-  proved require overflow.size == @overflow_size(colors.size, y)
+// Returns room for all that a strip can't put in its band.
+pub fn Layout.new_overflow(self, strip: Int) -> List<F32> {
+  proved require 0 <= strip < @edges.size - 1
 
-  claim overflow.size == @overflow_size(colors.size, y + 1)
+  claim result.size == @overflow_size(@strip_floats(strip), @height)
+
+  List.filled(@overflow_start(3 * (@right(strip) - @left(strip)), @height), 0.0)
+}
+
+// Where the row `y` begins in the overflow of a strip whose rows have `size` floats.
+fn Layout.overflow_start(self, size: Size, y: Size) -> Int {
+  claim result == @overflow_size(size, y)
+
+  y * size - min(y, @strips() * @block_height) * 3 * @block_width
+}
+
+// Stores a strip's row `y`. Its rows may come in any order.
+pub fn Layout.put(self, y: Size, colors: [F32], edit band: [F32], edit overflow: [F32]) {
+  proved require y < @height, colors.size >= 3 * @block_width
+  proved require overflow.size == @overflow_size(colors.size, @height)
+
   claim every x in 0..colors.size {
     identical(@stored(band, overflow, colors.size, y, x), some(colors[x]))
   }
 
-  claim every above in 0..y {
+  claim every other in 0..@height {
     every x in 0..colors.size {
-      identical(
-        @stored(band, overflow, colors.size, above, x),
-        @stored(old band, old overflow, colors.size, above, x),
-      )
+      other == y
+        or identical(
+          @stored(band, overflow, colors.size, other, x),
+          @stored(old band, old overflow, colors.size, other, x),
+        )
     }
   }
 
-  if y >= @strips() * @block_height { return overflow.extend(colors) }
+  size = if y < @strips() * @block_height { 3 * @block_width } else { 0 }
+  if size > 0 {
+    at = y % @block_height * @row_size() + 3 * @left(y / @block_height)
+    band[at..at + size].copy_from(colors[..size])
+  }
 
-  (at, size) = (y % @block_height * @row_size() + 3 * @left(y / @block_height), 3 * @block_width)
-  band[at..at + size].copy_from(colors[..size])
-  overflow.extend(colors[size..])
+  start = @overflow_start(colors.size, y)
+  overflow[start..start + colors.size - size].copy_from(colors[size..])
 }
 
 // Which of the first `count` strips has the column `x`.
@@ -242,7 +261,7 @@ fn Layout.add_overflows_to_row(self, overflows: [List<F32>], y: Size, edit row: 
 
     edit colors = row[3 * @left(strip)..3 * @right(strip)]
     in_block = if y < square_height { 3 * @block_width } else { 0 }
-    at = y * colors.size - min(y, square_height) * 3 * @block_width
+    at = @overflow_start(colors.size, y)
     size = colors.size - in_block
     colors[in_block..].copy_from(overflow[at..at + size])
   }

@@ -1,4 +1,7 @@
-test "every pixel that a strip puts ends up in its place" (
+import random
+
+test "every pixel that a strip puts ends up in its place, in whatever order" (
+  seed: u32,
   across: u8,
   down: u8,
   tile: u8,
@@ -9,10 +12,12 @@ test "every pixel that a strip puts ends up in its place" (
   expected = List.filled_by(3 * width * height, i => F32(i))
 
   var output = List.filled(expected.size, F32(-1))
-  var overflows = List.filled(layout.strips(), List<F32>())
+  var overflows = List.filled_by(layout.strips(), strip => layout.new_overflow(strip))
+  var rng = random.new(seed), rows = List.filled_by(height, y => y)
   for strip in 0..layout.strips() {
     expect layout.left(strip) % tile_size == 0 and layout.left(strip) < layout.right(strip)
-    for y in 0..height {
+    rng.shuffle(edit rows)
+    for y in rows {
       colors = expected.chunk(y, 3 * width)[3 * layout.left(strip)..3 * layout.right(strip)]
       layout.put(y, colors, edit output.chunk(strip, layout.band_size()), edit overflows[strip])
     }

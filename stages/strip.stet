@@ -130,7 +130,7 @@ fn put_strip(
 
   claim has_put_strip(job, layout, band, overflow, i) and is_tally(job, layout, tally, i)
 
-  overflow.clear()
+  overflow = layout.new_overflow(i)
   tally = Tally(columns_of(frame, settings, layout, i))
   proof measuring.whole_tiles_are_sound(tally.columns)
   var strip = Strip(frame, settings, division.batch_rows, layout.left(i), layout.right(i))
@@ -230,23 +230,22 @@ fn Strip.clean(
   edit self,
   layout: Layout,
   edit band: [F32],
-  edit overflow: List<F32>,
+  edit overflow: [F32],
   edit tally: Tally,
 ) {
   spec size = 3 * (old @right - old @left)
 
-  proved require @painted == 0, overflow.is_empty(), @right - @left >= layout.block_width
+  proved require @painted == 0, @right - @left >= layout.block_width, layout.height == @frame.height
+  proved require overflow.size == layout.overflow_size(3 * (@right - @left), layout.height)
   proved require tally.has_rows(0), identical(tally.columns.job, @job())
   proved require tally.columns.left == @left, tally.columns.width == @right - @left
 
   claim tally.has_rows(@frame.height) and identical(tally.columns, old tally.columns)
-  claim overflow.size == layout.overflow_size(size, @frame.height)
   claim has_put((old self).job(), layout, band, overflow, old @left, size, old @frame.height)
 
   var rows = List.filled(min(@batch_rows, @frame.height), PaintedRow {})
   while @painted < @frame.height {
-    invariant overflow.size == layout.overflow_size(size, @painted) and @painted <= @frame.height
-    invariant tally.has_rows(@painted)
+    invariant tally.has_rows(@painted) and @painted <= @frame.height
 
     @read()
     @tame()
@@ -255,8 +254,6 @@ fn Strip.clean(
     top = @painted
     @paint(edit rows)
     for y in top..@painted {
-      invariant overflow.size == layout.overflow_size(size, y)
-
       proof row_has_values(rows[y - top], @job(), @left, @right - @left, y)
       layout.put(y, rows[y - top].colors[..3 * (@right - @left)], edit band, edit overflow)
       tally.add(y, rows[y - top])
