@@ -11,12 +11,12 @@ import ./pixels { counted, input_at }
 pub spec data Job { frame: Frame, settings: Settings }
 
 // The luminance that smoothing gives a pixel, or would give it if its variance weren't zero.
-spec fn Job.smoothed(self, x: Int, y: Int) -> F32 {
-  luminance(light(@frame, @settings.passes, x, y).color_on(input_at(@frame, x, y).albedo))
+pub spec fn smoothed(frame: Frame, passes: Int, x: Int, y: Int) -> F32 {
+  luminance(light(frame, passes, x, y).color_on(input_at(frame, x, y).albedo))
 }
 
-spec fn Job.scale(self, x: Int, y: Int) -> F64 {
-  1.0 / (F64(@smoothed(x, y)) + @settings.dark_level)
+pub spec fn Job.scale(self, x: Int, y: Int) -> F64 {
+  1.0 / (F64(smoothed(@frame, @settings.passes, x, y)) + @settings.dark_level)
 }
 
 // Whether a pixel with zero variance touches a valid one of its own object that has some.
@@ -28,28 +28,30 @@ pub spec fn is_doubtful(frame: Frame, x: Int, y: Int) -> Bool {
   }
 }
 
-pub spec fn Job.squared_error(self, x: Int, y: Int) -> F64 {
+// How far a valid pixel's luminance is thought to be from the truth.
+pub spec fn deviation(frame: Frame, passes: Int, x: Int, y: Int) -> F32 {
   opaque
-  own = input_at(@frame, x, y)
-  if not own.is_valid() { return 1.0 }
-  if own.variance == 0.0 and not is_doubtful(@frame, x, y) { return 0.0 }
-
-  deviation = if own.variance == 0.0 {
-    (luminance(counted(own.color)) - @smoothed(x, y)).abs()
-  } else {
-    light(@frame, @settings.passes, x, y).deviation_on(own.albedo)
-  }
-
-  error = F64(deviation) * @scale(x, y)
-  error * error
+  own = input_at(frame, x, y)
+  if own.variance != 0.0 { return light(frame, passes, x, y).deviation_on(own.albedo) }
+  if not is_doubtful(frame, x, y) { return 0.0 }
+  (luminance(counted(own.color)) - smoothed(frame, passes, x, y)).abs()
 }
 
-// The light that was taken from a pixel, if it's a firefly.
-pub spec fn Job.removed(self, x: Int, y: Int) -> F64? {
+pub spec fn Job.squared_error(self, x: Int, y: Int) -> F64 {
   opaque
-  (own, kept) = (input_at(@frame, x, y), detail(@frame, x, y).kept)
+  if not input_at(@frame, x, y).is_valid() { return 1.0 }
+
+  found = F64(deviation(@frame, @settings.passes, x, y))
+  error = found * @scale(x, y)
+  if found == 0.0 { 0.0 } else { error * error }
+}
+
+// The luminance that was taken from a pixel, if it's a firefly.
+pub spec fn removed(frame: Frame, x: Int, y: Int) -> F32? {
+  opaque
+  (own, kept) = (input_at(frame, x, y), detail(frame, x, y).kept)
   if not own.is_valid() or own.variance == 0.0 or kept == 1.0 { return none }
-  F64(luminance(counted(own.color)) * (1.0 - kept)) * @scale(x, y)
+  luminance(counted(own.color)) * (1.0 - kept)
 }
 
 pub spec data Totals { squared_errors: F64 = 0.0, removed: F64 = 0.0, invalid_pixels: Int = 0 }
@@ -66,7 +68,11 @@ pub spec fn Job.with_row(self, start: Totals, left: Int, right: Int, y: Int) -> 
   (earlier, last) = (@with_row(start, left, right - 1, y), right - 1)
   Totals {
     squared_errors: earlier.squared_errors + @squared_error(last, y),
-    removed: if @removed(last, y) is some(more) { earlier.removed + more } else { earlier.removed },
+    removed: if removed(@frame, last, y) is some(more) {
+      earlier.removed + F64(more) * @scale(last, y)
+    } else {
+      earlier.removed
+    },
     invalid_pixels: earlier.invalid_pixels + Int(not input_at(@frame, last, y).is_valid()),
   }
 }

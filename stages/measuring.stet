@@ -4,7 +4,8 @@ part proofs/measuring
 
 import ../model/noise { Job, Totals }
 import ../tiles { Tile, TileSize }
-import ./painting { Flaw, PaintedRow, after_flaws, are_flaws, flaw_at, is_flawless }
+import ./painting { Flaw, after_flaws, are_flaws, flaw_at, is_flawless }
+import ./weighing { Weights }
 
 type Sums { squared_errors: F64 = 0.0, removed: F64 = 0.0, invalid_pixels: Size = 0 }
 
@@ -38,15 +39,16 @@ pub fn Tally.new(columns: Columns) -> Tally {
 }
 
 // Rows have to come in order, since a sum of floats depends on that.
-pub fn Tally.add(edit self, y: Size, row: PaintedRow) {
+pub fn Tally.add(edit self, y: Size, weights: Weights, flaws: [Flaw]) {
   proved require @has_rows(y), y < @columns.height
-  proved require row.is_right(@columns.job, @columns.left, @columns.width, y)
+  proved require weights.are_right(@columns.job, @columns.left, @columns.width, y)
+  proved require are_flaws(flaws, @columns.job.frame, @columns.left, @columns.width, y)
 
   claim @has_rows(y + 1)
 
   (size, finished) = (@columns.tile_size, y / @columns.tile_size)
-  @columns.add_errors(row, edit @sums, proof_only(y))
-  @columns.add_flaws(row.flaws, edit @sums, proof_only(y), proof_only(old @sums))
+  @columns.add_errors(weights, edit @sums, proof_only(y))
+  @columns.add_flaws(flaws, weights, edit @sums, proof_only(y), proof_only(old @sums))
 
   if y + 1 - finished * size == size or y + 1 == @columns.height {
     @columns.finish_tiles(@sums, finished, y + 1, edit @tiles)
@@ -54,15 +56,15 @@ pub fn Tally.add(edit self, y: Size, row: PaintedRow) {
   }
 }
 
-fn Columns.add_errors(self, row: PaintedRow, edit sums: [Sums], y: ProofOnly<Size>) {
-  proved require row.is_right(@job, @left, @width, y)
+fn Columns.add_errors(self, weights: Weights, edit sums: [Sums], y: ProofOnly<Size>) {
+  proved require weights.are_right(@job, @left, @width, y)
 
   claim every column, now in sums { @has_errors((old sums)[column], now, column, y) }
 
   for column in 0..sums.size {
     x = column * @tile_size
     var total = sums[column].squared_errors
-    for i, squared in row.squared_errors[x..min(x + @tile_size, @width)] {
+    for i, squared in weights.squared_errors[x..min(x + @tile_size, @width)] {
       invariant identical(
         total,
         @job.with_row(sums[column].totals(), @left + x, @left + x + i, y).squared_errors,
@@ -79,11 +81,13 @@ fn Columns.add_errors(self, row: PaintedRow, edit sums: [Sums], y: ProofOnly<Siz
 fn Columns.add_flaws(
   self,
   flaws: [Flaw],
+  weights: Weights,
   edit sums: [Sums],
   y: ProofOnly<Size>,
   before: ProofOnly<List<Sums>>,
 ) {
-  proved require are_flaws(flaws, @job, @left, @width, y), before.size == sums.size
+  proved require are_flaws(flaws, @job.frame, @left, @width, y), before.size == sums.size
+  proved require weights.are_right(@job, @left, @width, y)
   proved require every column, now in sums { @has_errors(before[column], now, column, y) }
 
   claim every column, now in sums {
@@ -95,7 +99,7 @@ fn Columns.add_flaws(
       same_flaws(now.totals(), @up_to(before[column], column, after_flaws(flaws, i), y))
     }
 
-    sums[flaw.x / @tile_size] = sums[flaw.x / @tile_size].with_flaw(flaw)
+    sums[flaw.x / @tile_size] = sums[flaw.x / @tile_size].with_flaw(flaw, weights.scales[flaw.x])
     prove every column, now in sums {
       same_flaws(now.totals(), @up_to(before[column], column, flaw.x + 1, y))
     } by {
@@ -111,10 +115,10 @@ fn Columns.add_flaws(
   }
 }
 
-inline fn Sums.with_flaw(self, flaw: Flaw) -> Sums {
+inline fn Sums.with_flaw(self, flaw: Flaw, scale: F64) -> Sums {
   match flaw.kind {
     :invalid => Sums { ..self, invalid_pixels: @invalid_pixels + 1 }
-    :tamed(removed) => Sums { ..self, removed: @removed + removed }
+    :tamed(removed) => Sums { ..self, removed: @removed + F64(removed) * scale }
   }
 }
 

@@ -6,30 +6,35 @@ part proofs/painting
 import masks
 import shading { Rgb }
 import cpu/simd512
-import ../frame { Frame, is_valid_color, rgb_at }
-import ../model/noise { Job }
+import ../frame { Frame, is_valid_color }
+import ../model/noise
 import ../model/picture { guide_at }
 import ../model/pixels { Input, input, input_at }
 import ../model/steps
 import ../plain/guides { dark_channels, max_depth_error, max_normal_distance, nearness_of }
 import ../plain/lighting as plain_lighting { Light, black, luminance }
-import ../denoise { Settings }
 import ./distances { is_near_noise, is_noise_of }
 import ./reading { LastRun, counted, floored, line_of, reflected_share }
 import ./rows { DetailRow, Lights, Source, Stride, invalid }
 import ./runs { Colors, Floats, Labels, labels_of, run_size }
 
-// A row's colors, and what it adds to its tiles' noise. Errors are shares of a pixel's brightness.
-// The first two lists go on to the end of a run.
-pub data PaintedRow {
-  colors: List<F32> = [],
-  squared_errors: List<F64> = [],
-  flaws: List<Flaw> = [],
+// A row's colors, and what it adds to its tiles' noise. The first two lists go on to the end of a
+// run.
+pub data PaintedRow { colors: List<F32> = [], errors: List<Errors> = [], flaws: List<Flaw> = [] }
+
+// What's left of a run's noise. The floats are luminances, and mean nothing for an invalid pixel.
+pub data Errors {
+  kind: Labels = [invalid; run_size],
+  // How far a pixel is thought to be from the truth.
+  deviation: Floats = Floats.all(0.0),
+  // What smoothing gives it. An exact pixel may not have been smoothed, unless it's doubtful.
+  smoothed: Floats = Floats.all(0.0),
 }
 
-// Few pixels are invalid or have been tamed, so those are listed.
+// Few pixels are invalid or have been tamed, so those are listed, with the luminance that was
+// taken.
 pub data Flaw { x: Size, kind: FlawKind }
-pub type FlawKind = invalid | tamed(F64)
+pub type FlawKind = invalid | tamed(F32)
 
 // The part of the row `y` that begins at the column `left`, which is at the place `first`.
 pub data Painter {
@@ -42,7 +47,7 @@ pub data Painter {
   row: Source,
   below: Source,
   details: read DetailRow,
-  settings: Settings,
+  passes: ProofOnly<Int>,
 }
 
 inline fn Painter.fits(self) -> Bool {
@@ -73,36 +78,41 @@ pub spec fn Painter.has_light(self, source: Source, dy: Int, width: Int) -> Bool
     (x, y) = (@left + place - @first, @y + dy)
     identical(source.guides.guide(place), guide_at(@frame, x, y))
       and (not is_near_noise(@frame, left, right, x, y, 1)
-        or picture.is_light(@frame, @settings.passes, x, y, source.lights.light(place)))
+        or picture.is_light(@frame, @passes, x, y, source.lights.light(place)))
   }
 }
 
 // Whether this is the model's row `y`, for `width` pixels from the column `left`.
-pub spec fn PaintedRow.is_right(self, job: Job, left: Int, width: Int, y: Int) -> Bool {
+pub spec fn PaintedRow.is_right(
+  self,
+  frame: Frame,
+  passes: Int,
+  left: Int,
+  width: Int,
+  y: Int,
+) -> Bool {
   opaque
-  are_flaws(@flaws, job, left, width, y) and every x in 0..width {
-    identical(rgb(@colors, x), picture.color(job.frame, job.settings.passes, left + x, y))
-      and identical(@squared_errors.get(x), some(job.squared_error(left + x, y)))
+  are_flaws(@flaws, frame, left, width, y) and every x in 0..width {
+    identical(rgb(@colors, x), picture.color(frame, passes, left + x, y))
+      and is_error(error_at(@errors, x), frame, passes, left + x, y)
   }
 }
 
 pub fn Painter.paint(self, width: Size, edit painted: PaintedRow) {
   proved require @is_sound(width)
 
-  claim painted.is_right(@job(), @left, width, @y)
+  claim painted.is_right(@frame, @passes, @left, width, @y)
 
-  flawed = @paint_valid(width, edit painted.colors, edit painted.squared_errors)
+  flawed = @paint_valid(width, edit painted.colors, edit painted.errors)
   spec drafted = painted.colors
-  prove every x in 0..width {
-    @is_draft(x, stroke(drafted, painted.squared_errors, flawed, x))
-  } by {
+  prove every x in 0..width { @is_draft(x, stroke(drafted, painted.errors, flawed, x)) } by {
     stroke_is_draft(self, width, x)
   }
 
   painted.flaws.clear()
   var done: Size = 0
   while next_flawed(flawed, done) is some(x) and x < width {
-    invariant done <= width and are_flaws(painted.flaws, @job(), @left, done, @y)
+    invariant done <= width and are_flaws(painted.flaws, @frame, @left, done, @y)
     invariant every at in 0..width {
       identical(rgb(painted.colors, at), if at < done { @color(at) } else { rgb(drafted, at) })
     }
@@ -134,14 +144,14 @@ fn Painter.paint_valid(
   self,
   width: Size,
   edit colors: List<F32>,
-  edit squared_errors: List<F64>,
+  edit errors: List<Errors>,
 ) -> List<u16> {
   proved require @y < @frame.height, @left + width <= @frame.width
 
   claim run_size * result.size >= width
   claim every x in 0..width {
     identical(
-      stroke(colors, squared_errors, result, x),
+      stroke(colors, errors, result, x),
       @stroke(input_at(@frame, @left + x, @y), @first + x),
     )
   }
@@ -149,17 +159,11 @@ fn Painter.paint_valid(
   line = line_of(@frame, @left, @y, width)
   var flawed = List.filled(width.ceil_div(run_size), u16(0))
   colors.grow_to(3 * flawed.size * run_size, 0.0)
-  squared_errors.grow_to(flawed.size * run_size, 0.0)
-  @paint_runs(line, 0, edit colors, edit squared_errors, edit flawed)
+  errors.grow_to(flawed.size, Errors {})
+  @paint_runs(line, 0, edit colors, edit errors, edit flawed)
 
   if width % run_size != 0 {
-    @paint_runs(
-      LastRun(line).frame(),
-      width / run_size,
-      edit colors,
-      edit squared_errors,
-      edit flawed,
-    )
+    @paint_runs(LastRun(line).frame(), width / run_size, edit colors, edit errors, edit flawed)
   }
 
   flawed
@@ -171,7 +175,7 @@ simd fn Painter.paint_runs(
   line: Frame,
   skipped: Size,
   edit output: [F32],
-  edit squared_errors: [F64],
+  edit errors: [Errors],
   edit flawed: [u16],
 ) {
   spec from = skipped * run_size
@@ -179,14 +183,14 @@ simd fn Painter.paint_runs(
   require line.is_one_row(), @fits()
   require 0 < @first, @first + skipped * run_size + line.width < @stride
   require output.size >= 3 * (skipped * run_size + line.width)
-  require squared_errors.size >= skipped * run_size + line.width
+  require errors.size >= skipped + line.width / run_size
   require flawed.size >= skipped + line.width / run_size
 
   claim every x in 0..from + line.width / run_size * run_size {
     identical(
-      stroke(output, squared_errors, flawed, x),
+      stroke(output, errors, flawed, x),
       if x < from {
-        stroke(old output, old squared_errors, old flawed, x)
+        stroke(old output, old errors, old flawed, x)
       } else {
         @stroke(input(line, x - from), @first + x)
       },
@@ -196,24 +200,24 @@ simd fn Painter.paint_runs(
   simd512.enable()
   for run in 0..line.width / run_size {
     painted = @paint_run(line, run * run_size, @first + (skipped + run) * run_size)
-    painted.store(skipped + run, edit output, edit squared_errors, edit flawed)
+    painted.store(skipped + run, edit output, edit errors, edit flawed)
   }
 }
 
-type PaintedRun { color: Colors, squared_errors: [F64; run_size], flawed: u16 }
+type PaintedRun { color: Colors, errors: Errors, flawed: u16 }
 
 inline fn PaintedRun.store(
   self,
   run: Int,
   edit output: [F32],
-  edit squared_errors: [F64],
+  edit errors: [Errors],
   edit flawed: [u16],
 ) {
   claim every x in 0..(run + 1) * run_size {
     identical(
-      stroke(output, squared_errors, flawed, x),
+      stroke(output, errors, flawed, x),
       if x < run * run_size {
-        stroke(old output, old squared_errors, old flawed, x)
+        stroke(old output, old errors, old flawed, x)
       } else {
         @lane(x - run * run_size)
       },
@@ -221,10 +225,7 @@ inline fn PaintedRun.store(
   }
 
   @color.store(edit output, run * run_size)
-  for lane in 0..run_size {
-    squared_errors[run * run_size + lane] = @squared_errors[lane]
-  }
-
+  errors[run] = @errors
   flawed[run] = @flawed
 }
 
@@ -250,10 +251,13 @@ inline fn Painter.paint_run(self, line: Frame, x: Int, place: Int) -> PaintedRun
   }
 
   smoothed = lights.color * texture
-  squared_errors = squared_errors_of(lights, texture, kind, variance, @settings.dark_level)
   PaintedRun {
     color: with_exact_pixels(smoothed, line, x),
-    squared_errors: @with_doubts(squared_errors, smoothed, line, x, place),
+    errors: Errors {
+      kind,
+      deviation: @with_doubts(deviations_of(lights, texture, variance), smoothed, line, x, place),
+      smoothed: smoothed.luminance(),
+    },
     flawed: flawed_lanes(kind, kept, variance),
   }
 }
@@ -278,66 +282,43 @@ inline fn with_exact_pixels(color: Colors, line: Frame, x: Int) -> Colors {
   }
 }
 
-inline fn squared_errors_of(
-  lights: Lights,
-  texture: Colors,
-  kind: Labels,
-  variance: Floats,
-  dark_level: F64,
-) -> [F64; run_size] {
+inline fn deviations_of(lights: Lights, texture: Colors, variance: Floats) -> Floats {
   claim every lane in 0..run_size {
-    squared = squared_error_of(lights.lane(lane), texture.lane(lane), dark_level)
-    identical(
-      result[lane],
-      if kind[lane] == invalid { 1.0 } else if variance.lanes[lane] == 0.0 { 0.0 } else { squared },
-    )
+    deviation = deviation_of(lights.lane(lane), texture.lane(lane))
+    identical(result.lanes[lane], if variance.lanes[lane] == 0.0 { 0.0 } else { deviation })
   }
 
-  brightness = (lights.color * texture).luminance()
   deviation = lights.variance.map(value => value.sqrt()) * reflected_share(lights.color, texture)
-  var squared_errors = [0.0; run_size]
-  for lane in 0..run_size {
-    error = F64(deviation.lanes[lane]) * (1.0 / (F64(brightness.lanes[lane]) + dark_level))
-    squared = if variance.lanes[lane] == 0.0 { 0.0 } else { error * error }
-    squared_errors[lane] = if kind[lane] == invalid { 1.0 } else { squared }
-  }
-
-  squared_errors
+  deviation.only(lane => variance.lanes[lane] != 0.0)
 }
 
 // A doubtful pixel keeps its color, so its error is how far that is from the smoothed one.
 inline fn Painter.with_doubts(
   self,
-  squared_errors: [F64; run_size],
+  deviations: Floats,
   smoothed: Colors,
   line: Frame,
   x: Int,
   place: Int,
-) -> [F64; run_size] {
+) -> Floats {
   proved require line.is_one_row(), 0 <= x <= line.width - run_size
   proved require @fits(), 0 < place < @stride - run_size
 
   claim every lane in 0..run_size {
     own = input(line, x + lane)
-    squared = squared_gap_of(own.color, smoothed.lane(lane), @settings.dark_level)
+    gap = gap_of(own.color, smoothed.lane(lane))
     identical(
-      result[lane],
-      if @is_doubtful(own.variance, place + lane) { squared } else { squared_errors[lane] },
+      result.lanes[lane],
+      if @is_doubtful(own.variance, place + lane) { gap } else { deviations.lanes[lane] },
     )
   }
 
   variance = Floats.load(line.variance, x)
-  if not has_zero(variance) or @is_all_exact(place) { return squared_errors }
+  if not has_zero(variance) or @is_all_exact(place) { return deviations }
 
-  (doubtful, brightness) = (@doubtful_lanes(variance, place), smoothed.luminance())
-  gap = (counted(Colors.load(line.color, x)).luminance() - brightness).map(value => value.abs())
-  var found = squared_errors
-  for lane in 0..run_size {
-    error = F64(gap.lanes[lane]) * (1.0 / (F64(brightness.lanes[lane]) + @settings.dark_level))
-    found[lane] = if doubtful[lane] != 0 { error * error } else { squared_errors[lane] }
-  }
-
-  found
+  doubtful = @doubtful_lanes(variance, place)
+  gap = counted(Colors.load(line.color, x)).luminance() - smoothed.luminance()
+  gap.map(value => value.abs()).or_else(deviations, lane => doubtful[lane] != 0)
 }
 
 // Whether a run and all that touch it have zero variance, as in the sky.
@@ -417,9 +398,9 @@ inline fn flawed_lanes(kind: Labels, kept: Floats, variance: Floats) -> u16 {
 // Fills in an invalid pixel, or measures the light that was taken from a firefly.
 fn Painter.mend(self, x: Size, edit colors: [F32], width: ProofOnly<Size>) -> Flaw {
   proved require @is_sound(width), x < width, @is_draft_color(x, rgb(colors, x))
-  proved require flaw_at(@job(), @left + x, @y) is not none
+  proved require flaw_at(@frame, @left + x, @y) is not none
 
-  claim result.x == x and identical(some(result.kind), flaw_at(@job(), @left + x, @y))
+  claim result.x == x and identical(some(result.kind), flaw_at(@frame, @left + x, @y))
   claim every at in 0..width {
     identical(rgb(colors, at), if at == x { @color(x) } else { rgb(old colors, at) })
   }
@@ -428,9 +409,8 @@ fn Painter.mend(self, x: Size, edit colors: [F32], width: ProofOnly<Size>) -> Fl
   proof pixels.input_is_in_buffers(@frame, @left + x, @y)
   prove identical(@row.guides.guide(@first + x), guide_at(@frame, @left + x, @y))
   if @row.guides.kind_at(@stride, @first + x) != invalid {
-    brightness = luminance(rgb_at(colors, x))
     removed = luminance(@frame.color_at(pixel)) * (1.0 - @details.kept_at(@stride, @first + x))
-    return Flaw { x, kind: :tamed(F64(removed) * (1.0 / (F64(brightness) + @settings.dark_level))) }
+    return Flaw { x, kind: :tamed(removed) }
   }
 
   if @frame.variance[pixel] != 0.0 {
@@ -446,7 +426,7 @@ fn Painter.mend(self, x: Size, edit colors: [F32], width: ProofOnly<Size>) -> Fl
 // them.
 fn Painter.patched(self, x: Size, width: ProofOnly<Size>) -> Rgb {
   spec own = input_at(@frame, @left + x, @y)
-  spec donors = picture.donors(@frame, @settings.passes, @left + x, @y)
+  spec donors = picture.donors(@frame, @passes, @left + x, @y)
 
   proved require @is_sound(width), x < width, own.variance != 0.0
 
@@ -470,7 +450,7 @@ type Donations { colors: Rgb = black, albedos: Rgb = black, count: F32 = 0.0 }
 
 fn Painter.donations(self, x: Size, only_alike: Bool, width: ProofOnly<Size>) -> Donations {
   spec own = input_at(@frame, @left + x, @y)
-  spec donors = picture.donors(@frame, @settings.passes, @left + x, @y)
+  spec donors = picture.donors(@frame, @passes, @left + x, @y)
 
   proved require @is_sound(width), x < width, own.variance != 0.0
 
@@ -484,10 +464,7 @@ fn Painter.donations(self, x: Size, only_alike: Bool, width: ProofOnly<Size>) ->
     (dx, dy) = (i % 3 - 1, i / 3 - 1)
     (source, place, neighbor) = (@source(dy), @first + x + dx, pixel + dy * @frame.width + dx)
     proof donor_is_in_rows(self, width, x, dx, dy)
-    prove identical(
-      donors[i],
-      picture.donor(@frame, @settings.passes, own, @left + x + dx, @y + dy),
-    )
+    prove identical(donors[i], picture.donor(@frame, @passes, own, @left + x + dx, @y + dy))
     is_valid = source.guides.kind_at(@stride, place) != invalid
     is_donor = is_valid and @frame.object[neighbor] == @frame.object[pixel]
     if is_donor and (not only_alike or is_alike(@frame, pixel, neighbor)) {

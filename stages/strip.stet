@@ -28,6 +28,7 @@ import ./rows { DetailRow, GuideRow, LightRow, Source, Stride, stride_for }
 import ./runs { run_size }
 import ./smoothing { Taps }
 import ./taming { is_tamed, tame_row }
+import ./weighing { Weights }
 import ./window { Window, reuse }
 
 // How the work is divided, which doesn't change any answer.
@@ -243,7 +244,7 @@ fn Strip.clean(
   claim tally.has_rows(@frame.height) and identical(tally.columns, old tally.columns)
   claim has_put((old self).job(), layout, band, overflow, old @left, size, old @frame.height)
 
-  var rows = List.filled(min(@batch_rows, @frame.height), PaintedRow {})
+  var rows = List.filled(min(@batch_rows, @frame.height), PaintedRow {}), weights = Weights {}
   while @painted < @frame.height {
     invariant tally.has_rows(@painted) and @painted <= @frame.height
 
@@ -256,7 +257,8 @@ fn Strip.clean(
     for y in top..@painted {
       proof row_has_values(rows[y - top], @job(), @left, @right - @left, y)
       layout.put(y, rows[y - top].colors[..3 * (@right - @left)], edit band, edit overflow)
-      tally.add(y, rows[y - top])
+      weights.weigh(rows[y - top], @settings.dark_level)
+      tally.add(y, weights, rows[y - top].flaws)
     }
   }
 }
@@ -505,7 +507,7 @@ fn Strip.paint_row(self, y: Size, edit painted: PaintedRow) {
     row: @source(lights, y),
     below: @source(lights, y + 1),
     details: @details.at(y),
-    settings: @settings,
+    passes: proof_only(@settings.passes),
   }
 
   proof {

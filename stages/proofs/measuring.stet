@@ -73,7 +73,7 @@ spec fn Columns.has_errors(self, before: Sums, now: Sums, column: Int, y: Int) -
 }
 
 proof fn passing_no_flaws(columns: Columns, before: Sums, column: Int, from: Int, to: Int, y: Int) {
-  require from <= to, is_flawless(columns.job, columns.left + from, columns.left + to, y)
+  require from <= to, is_flawless(columns.job.frame, columns.left + from, columns.left + to, y)
   decreases to - from
   claim same_flaws(columns.up_to(before, column, from, y), columns.up_to(before, column, to, y))
 
@@ -84,12 +84,13 @@ proof fn passing_a_flaw(columns: Columns, before: Sums, column: Int, flaw: Flaw,
   spec was = columns.up_to(before, column, flaw.x, y)
   spec now = columns.up_to(before, column, flaw.x + 1, y)
 
-  require identical(some(flaw.kind), flaw_at(columns.job, columns.left + flaw.x, y))
+  require identical(some(flaw.kind), flaw_at(columns.job.frame, columns.left + flaw.x, y))
 
   claim if column != flaw.x / columns.tile_size {
     same_flaws(now, was)
   } else if flaw.kind is :tamed(removed) {
-    same_flaws(now, Totals { ..was, removed: was.removed + removed })
+    more = F64(removed) * columns.job.scale(columns.left + flaw.x, y)
+    same_flaws(now, Totals { ..was, removed: was.removed + more })
   } else {
     same_flaws(now, Totals { ..was, invalid_pixels: was.invalid_pixels + 1 })
   }

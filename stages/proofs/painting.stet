@@ -2,11 +2,7 @@
 
 part of painting
 
-spec fn Painter.job(self) -> Job { Job { frame: @frame, settings: @settings } }
-
-spec fn Painter.color(self, x: Int) -> Rgb {
-  picture.color(@frame, @settings.passes, @left + x, @y)
-}
+spec fn Painter.color(self, x: Int) -> Rgb { picture.color(@frame, @passes, @left + x, @y) }
 
 pub spec fn rgb(colors: [F32], x: Int) -> Rgb {
   Rgb {
@@ -20,9 +16,9 @@ spec fn is_flawed(flawed: [u16], x: Int) -> Bool {
   x >= 0 and has_bit(flawed.get(x / run_size) else 0, x % run_size)
 }
 
-pub spec fn flaw_at(job: Job, x: Int, y: Int) -> FlawKind? {
-  if not input_at(job.frame, x, y).is_valid() { return :invalid }
-  removed = job.removed(x, y) else return none
+pub spec fn flaw_at(frame: Frame, x: Int, y: Int) -> FlawKind? {
+  if not input_at(frame, x, y).is_valid() { return :invalid }
+  removed = noise.removed(frame, x, y) else return none
   :tamed(removed)
 }
 
@@ -31,39 +27,61 @@ pub spec fn after_flaws(flaws: [Flaw], count: Int) -> Int {
   if flaws.get(count - 1) is some(flaw) { flaw.x + 1 } else { 0 }
 }
 
-pub spec fn is_flawless(job: Job, left: Int, right: Int, y: Int) -> Bool {
-  every x in left..right { flaw_at(job, x, y) is none }
+pub spec fn is_flawless(frame: Frame, left: Int, right: Int, y: Int) -> Bool {
+  every x in left..right { flaw_at(frame, x, y) is none }
 }
 
 // Whether these are just the flaws of `width` pixels, in order.
-pub spec fn are_flaws(flaws: [Flaw], job: Job, left: Int, width: Int, y: Int) -> Bool {
+pub spec fn are_flaws(flaws: [Flaw], frame: Frame, left: Int, width: Int, y: Int) -> Bool {
   end = after_flaws(flaws, flaws.size)
-  is_flawless(job, left + end, left + width, y) and every i, flaw in flaws {
+  is_flawless(frame, left + end, left + width, y) and every i, flaw in flaws {
     after_flaws(flaws, i) <= flaw.x < width
-      and is_flawless(job, left + after_flaws(flaws, i), left + flaw.x, y)
-      and identical(some(flaw.kind), flaw_at(job, left + flaw.x, y))
+      and is_flawless(frame, left + after_flaws(flaws, i), left + flaw.x, y)
+      and identical(some(flaw.kind), flaw_at(frame, left + flaw.x, y))
   }
 }
 
-// What a run leaves for one pixel.
-spec data Stroke { color: Rgb, squared_error: F64?, is_flawed: Bool }
+// One lane of an Errors.
+pub spec data Error { is_valid: Bool, deviation: F32, smoothed: F32 }
 
-spec fn stroke(colors: [F32], squared_errors: [F64], flawed: [u16], x: Int) -> Stroke {
-  Stroke {
-    color: rgb(colors, x),
-    squared_error: squared_errors.get(x),
-    is_flawed: is_flawed(flawed, x),
+pub spec fn Errors.lane(self, lane: Int) -> Error {
+  require 0 <= lane < run_size
+
+  Error {
+    is_valid: @kind[lane] != invalid,
+    deviation: @deviation.lanes[lane],
+    smoothed: @smoothed.lanes[lane],
   }
+}
+
+pub spec fn error_at(errors: [Errors], x: Int) -> Error? {
+  if 0 <= x < run_size * errors.size { errors[x / run_size].lane(x % run_size) } else { none }
+}
+
+// Whether this is what the model says of a pixel.
+pub spec fn is_error(error: Error?, frame: Frame, passes: Int, x: Int, y: Int) -> Bool {
+  opaque
+  found = error else return false
+  own = input_at(frame, x, y)
+  if not own.is_valid() { return not found.is_valid }
+
+  is_exact = own.variance == 0.0 and not noise.is_doubtful(frame, x, y)
+  found.is_valid
+    and identical(found.deviation, noise.deviation(frame, passes, x, y))
+    and (is_exact or identical(found.smoothed, noise.smoothed(frame, passes, x, y)))
+}
+
+// What a run leaves for one pixel.
+spec data Stroke { color: Rgb, error: Error?, is_flawed: Bool }
+
+spec fn stroke(colors: [F32], errors: [Errors], flawed: [u16], x: Int) -> Stroke {
+  Stroke { color: rgb(colors, x), error: error_at(errors, x), is_flawed: is_flawed(flawed, x) }
 }
 
 spec fn PaintedRun.lane(self, lane: Int) -> Stroke {
   require 0 <= lane < run_size
 
-  Stroke {
-    color: @color.lane(lane),
-    squared_error: @squared_errors[lane],
-    is_flawed: has_bit(@flawed, lane),
-  }
+  Stroke { color: @color.lane(lane), error: @errors.lane(lane), is_flawed: has_bit(@flawed, lane) }
 }
 
 spec fn texture_of(albedo: Rgb) -> Rgb {
@@ -71,16 +89,12 @@ spec fn texture_of(albedo: Rgb) -> Rgb {
   albedo.map(channel => if channel > floor { channel } else { floor })
 }
 
-spec fn squared_error_of(light: Light, texture: Rgb, dark_level: F64) -> F64 {
-  deviation = light.variance.sqrt() * plain_lighting.reflected_share(light.color, texture)
-  error = F64(deviation) * (1.0 / (F64(luminance(light.color * texture)) + dark_level))
-  error * error
+spec fn deviation_of(light: Light, texture: Rgb) -> F32 {
+  light.variance.sqrt() * plain_lighting.reflected_share(light.color, texture)
 }
 
-spec fn squared_gap_of(own: Rgb, smoothed: Rgb, dark_level: F64) -> F64 {
-  gap = (luminance(pixels.counted(own)) - luminance(smoothed)).abs()
-  error = F64(gap) * (1.0 / (F64(luminance(smoothed)) + dark_level))
-  error * error
+spec fn gap_of(own: Rgb, smoothed: Rgb) -> F32 {
+  (luminance(pixels.counted(own)) - luminance(smoothed)).abs()
 }
 
 spec fn Painter.variance(self, place: Int, dy: Int) -> F32 {
@@ -109,18 +123,17 @@ spec fn Painter.is_doubtful(self, variance: F32, place: Int) -> Bool {
 spec fn Painter.stroke(self, own: Input, place: Int) -> Stroke {
   (light, is_invalid) = (@row.lights.light(place), @row.guides.guide(place) is none)
   color = light.color * texture_of(own.albedo)
-  squared = squared_error_of(light, texture_of(own.albedo), @settings.dark_level)
+  deviation: F32 = if @is_doubtful(own.variance, place) {
+    gap_of(own.color, color)
+  } else if own.variance == 0.0 {
+    0.0
+  } else {
+    deviation_of(light, texture_of(own.albedo))
+  }
+
   Stroke {
     color: if own.variance == 0.0 { own.color } else { color },
-    squared_error: if @is_doubtful(own.variance, place) {
-      squared_gap_of(own.color, color, @settings.dark_level)
-    } else if is_invalid {
-      1.0
-    } else if own.variance == 0.0 {
-      0.0
-    } else {
-      squared
-    },
+    error: Error { is_valid: not is_invalid, deviation, smoothed: luminance(color) },
     is_flawed: is_invalid or (@details.detail(place).kept != 1.0 and own.variance != 0.0),
   }
 }
@@ -133,8 +146,8 @@ spec fn Painter.is_draft_color(self, x: Int, color: Rgb) -> Bool {
 
 spec fn Painter.is_draft(self, x: Int, found: Stroke) -> Bool {
   @is_draft_color(x, found.color)
-    and identical(found.squared_error, some(@job().squared_error(@left + x, @y)))
-    and found.is_flawed == (flaw_at(@job(), @left + x, @y) is not none)
+    and is_error(found.error, @frame, @passes, @left + x, @y)
+    and found.is_flawed == (flaw_at(@frame, @left + x, @y) is not none)
 }
 
 proof fn stroke_is_draft(painter: Painter, width: Int, x: Int) {
@@ -170,7 +183,7 @@ proof fn donor_is_in_rows(painter: Painter, width: Int, x: Int, dx: Int, dy: Int
   claim if other.object == own.object {
     picture.is_light(
       frame,
-      painter.settings.passes,
+      painter.passes,
       column + dx,
       painter.y + dy,
       painter.source(dy).lights.light(place),

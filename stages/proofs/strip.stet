@@ -259,7 +259,7 @@ proof fn painter_has_light(area: Area, painter: Painter, source: Source, dy: Int
   spec width = area.right - area.left
 
   require area.is_sound(), area.is_source(area.passes, painter.y + dy, source)
-  require identical(painter.frame, area.frame), painter.settings.passes == area.passes
+  require identical(painter.frame, area.frame), painter.passes == area.passes
   require painter.left == area.left,
     area.column(painter.first) == area.left,
     painter.stride == area.stride
@@ -274,11 +274,11 @@ proof fn painter_has_light(area: Area, painter: Painter, source: Source, dy: Int
 spec fn Strip.job(self) -> Job { Job { frame: @frame, settings: @settings } }
 
 spec fn Strip.is_painted(self, y: Int, row: PaintedRow) -> Bool {
-  row.is_right(@job(), @left, @right - @left, y)
+  row.is_right(@frame, @settings.passes, @left, @right - @left, y)
 }
 
 proof fn row_has_values(row: PaintedRow, job: Job, left: Int, width: Int, y: Int) {
-  require row.is_right(job, left, width, y), left >= 0
+  require row.is_right(job.frame, job.settings.passes, left, width, y), left >= 0
   claim every x in 0..min(3 * width, row.colors.size) {
     identical(row.colors[x], picture.value(job.frame, job.settings.passes, 3 * left + x, y))
   }
