@@ -2,6 +2,7 @@
 
 import ./frame { Frame, WrongSize }
 import ./layers { Misfit }
+import ./model/layers as model
 import ./model/noise { Job }
 import ./model/picture
 import ./plain/pipeline as plain
@@ -28,7 +29,7 @@ export fn default_settings() -> Settings { Settings {} }
 // overlap any of its buffers. Returns the tiles that need more samples, noisiest first.
 export fn clean(frame: Frame, edit output: [F32], settings: Settings) -> List<Tile>
     fails WrongSize {
-  spec job = Job { frame, settings }
+  spec job = Job { frame, settings, layers: [frame] }
 
   claim succeeds == (frame.is_whole() and old output.size == frame.color.size)
   claim if fails { identical(output, old output) }
@@ -69,7 +70,7 @@ fn clean_divided(
   settings: Settings,
   division: Division,
 ) -> List<Tile> fails WrongSize {
-  spec job = Job { frame, settings }
+  spec job = Job { frame, settings, layers: [frame] }
 
   tested claim same as plain.clean
   claim succeeds == (frame.is_whole() and old output.size == frame.color.size)
@@ -84,9 +85,11 @@ fn clean_divided(
   if frame.misfit(output.size) is some(buffer) { fail WrongSize { buffer } }
   if output.is_empty() { return [] }
 
-  measured = clean_strips(frame, edit output, settings, division)
-  listed = tiles.worst_first(measured, settings.target_noise)
-  proof noise.listing_is_right(job, measured, listed)
+  var no_layers = List<F32>()
+  measured = clean_strips([frame], edit output, edit no_layers, settings, division)
+  listed = tiles.worst_first(measured[0], settings.target_noise)
+  proof model.one_layer_is_a_frame(frame, settings, output)
+  proof noise.listing_is_right(job, measured[0], listed)
   listed
 }
 

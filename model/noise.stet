@@ -4,19 +4,45 @@ import ../denoise { Settings }
 import ../frame { Frame }
 import ../plain/lighting { luminance }
 import ../tiles { Tile, are_distinct, is_selection }
-import ./picture { detail, light }
+import ./picture { color, detail, light }
 import ./pixels { counted, input_at }
 
-// One call's arguments.
-pub spec data Job { frame: Frame, settings: Settings }
+// A frame whose noise is to be measured, and all of the layers that it's one of.
+pub spec data Job { frame: Frame, settings: Settings, layers: [Frame] }
 
 // The luminance that smoothing gives a pixel, or would give it if its variance weren't zero.
 pub spec fn smoothed(frame: Frame, passes: Int, x: Int, y: Int) -> F32 {
   luminance(light(frame, passes, x, y).color_on(input_at(frame, x, y).albedo))
 }
 
+// What a cleaned layer adds to a pixel's brightness.
+pub spec fn brightness(frame: Frame, passes: Int, x: Int, y: Int) -> F32 {
+  opaque
+  if input_at(frame, x, y).is_valid() {
+    luminance(counted(color(frame, passes, x, y)))
+  } else {
+    0.0
+  }
+}
+
+// A pixel's brightness in the first `count` layers together.
+pub spec fn whole(layers: [Frame], count: Int, passes: Int, x: Int, y: Int) -> F64 {
+  if count <= 0 or count > layers.size { return 0.0 }
+  whole(layers, count - 1, passes, x, y) + F64(brightness(layers[count - 1], passes, x, y))
+}
+
+// Its brightness in the other layers. Taking its own from the whole rounds the same way wherever
+// this layer comes in the list, so two that are the same will tie.
+spec fn Job.elsewhere(self, x: Int, y: Int) -> F64 {
+  if @layers.size == 1 { return 0.0 }
+
+  passes = @settings.passes
+  whole(@layers, @layers.size, passes, x, y) - F64(brightness(@frame, passes, x, y))
+}
+
 pub spec fn Job.scale(self, x: Int, y: Int) -> F64 {
-  1.0 / (F64(smoothed(@frame, @settings.passes, x, y)) + @settings.dark_level)
+  opaque
+  1.0 / (F64(smoothed(@frame, @settings.passes, x, y)) + @elsewhere(x, y) + @settings.dark_level)
 }
 
 // Whether a pixel with zero variance touches a valid one of its own object that has some.

@@ -51,6 +51,11 @@ pub fn Layout.new(width: Size, height: Size, tile_size: Size, count: Size) -> La
   Layout { edges, height, block_width, block_height: height / strips }
 }
 
+// The same strips, in an output with another number of rows.
+pub fn Layout.with_height(self, height: Size) -> Layout {
+  Layout { ..self, height, block_height: height / @strips() }
+}
+
 pub fn Layout.strips(self) -> Size { @edges.size - 1 }
 pub fn Layout.left(self, strip: Int) -> Size { @edges[strip] }
 pub fn Layout.right(self, strip: Int) -> Size { @edges[strip + 1] }
@@ -98,11 +103,15 @@ pub spec fn Layout.stored(self, band: [F32], overflow: [F32], size: Int, y: Int,
   }
 }
 
+pub spec fn Layout.is_overflow(self, overflow: [F32], strip: Int) -> Bool {
+  0 <= strip < @edges.size - 1 and overflow.size == @overflow_size(@strip_floats(strip), @height)
+}
+
 // Returns room for all that a strip can't put in its band.
 pub fn Layout.new_overflow(self, strip: Int) -> List<F32> {
   proved require 0 <= strip < @edges.size - 1
 
-  claim result.size == @overflow_size(@strip_floats(strip), @height)
+  claim @is_overflow(result, strip)
 
   List.filled(@overflow_start(3 * (@right(strip) - @left(strip)), @height), 0.0)
 }
@@ -211,9 +220,8 @@ pub fn Layout.unscramble(self, overflows: [List<F32>], edit output: [F32]) {
 
 // Whether each strip has put all of its rows.
 pub spec fn Layout.is_full(self, overflows: [List<F32>]) -> Bool {
-  overflows.size == @edges.size - 1 and every strip, overflow in overflows {
-    overflow.size == @overflow_size(@strip_floats(strip), @height)
-  }
+  overflows.size == @edges.size - 1
+    and every strip, overflow in overflows { @is_overflow(overflow, strip) }
 }
 
 fn Layout.flip(self, edit output: [F32]) {

@@ -143,33 +143,39 @@ fn Columns.finish_tiles(self, sums: [Sums], row: Size, bottom: Size, edit tiles:
   }
 }
 
-// Whether these are finished, and cover the picture from left to right.
-pub spec fn are_complete(tallies: [Tally], job: Job) -> Bool {
-  tallies.size > 0 and tallies[0].columns.left == 0 and every i, tally in tallies {
-    identical(tally.columns.job, job)
+// Whether this layer's tallies are finished, and cover the picture from left to right.
+pub spec fn are_complete(strips: [List<Tally>], layer: Int, job: Job) -> Bool {
+  strips.size > 0 and edge(strips, layer, job, 0) == 0 and every i, tallies in strips {
+    tallies.get(layer) is some(tally)
+      and identical(tally.columns.job, job)
       and tally.has_rows(job.frame.height)
-      and tally.columns.left + tally.columns.width == edge(tallies, job, i + 1)
+      and tally.columns.left + tally.columns.width == edge(strips, layer, job, i + 1)
   }
 }
 
-// Returns every tile of the picture, row by row, given its strips from left to right.
-pub fn all_tiles(tallies: [Tally], rows: Size, job: ProofOnly<Job>) -> List<Tile> {
+// Returns every tile of one layer, row by row, given each strip's tallies from left to right.
+pub fn all_tiles(
+  strips: [List<Tally>],
+  layer: Size,
+  rows: Size,
+  job: ProofOnly<Job>,
+) -> List<Tile> {
   spec across = job.tiles_in(job.frame.width)
 
-  proved require are_complete(tallies, job), rows == job.tiles_in(job.frame.height)
+  proved require are_complete(strips, layer, job), rows == job.tiles_in(job.frame.height)
 
   claim job.are_all_tiles(result)
 
   var tiles = List<Tile>()
-  tiles.reserve(tallies.sum(tally => tally.tiles.size))
+  tiles.reserve(strips.sum(tallies => tallies[layer].tiles.size))
   for row in 0..rows {
     invariant tiles.size == row * across and job.is_grid(tiles, 0, across)
 
-    for i, tally in tallies {
-      invariant tiles.size == row * across + job.tiles_in(edge(tallies, job, i))
+    for i, tallies in strips {
+      invariant tiles.size == row * across + job.tiles_in(edge(strips, layer, job, i))
         and job.is_grid(tiles, 0, across)
 
-      tally.copy_row(row, edit tiles)
+      tallies[layer].copy_row(row, edit tiles)
     }
   }
 

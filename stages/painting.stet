@@ -22,13 +22,15 @@ import ./runs { Colors, Floats, Labels, labels_of, run_size }
 // run.
 pub data PaintedRow { colors: List<F32> = [], errors: List<Errors> = [], flaws: List<Flaw> = [] }
 
-// What's left of a run's noise. The floats are luminances, and mean nothing for an invalid pixel.
+// What's left of a run's noise. The floats are luminances, and an invalid pixel only has the last.
 pub data Errors {
   kind: Labels = [invalid; run_size],
   // How far a pixel is thought to be from the truth.
   deviation: Floats = Floats.all(0.0),
   // What smoothing gives it. An exact pixel may not have been smoothed, unless it's doubtful.
   smoothed: Floats = Floats.all(0.0),
+  // What it adds to the picture's brightness.
+  brightness: Floats = Floats.all(0.0),
 }
 
 // Few pixels are invalid or have been tamed, so those are listed, with the luminance that was
@@ -251,12 +253,14 @@ inline fn Painter.paint_run(self, line: Frame, x: Int, place: Int) -> PaintedRun
   }
 
   smoothed = lights.color * texture
+  color = with_exact_pixels(smoothed, line, x)
   PaintedRun {
-    color: with_exact_pixels(smoothed, line, x),
+    color,
     errors: Errors {
       kind,
       deviation: @with_doubts(deviations_of(lights, texture, variance), smoothed, line, x, place),
       smoothed: smoothed.luminance(),
+      brightness: counted(color).luminance().only(lane => kind[lane] != invalid),
     },
     flawed: flawed_lanes(kind, kept, variance),
   }

@@ -5,13 +5,17 @@
 //
 // Strips share nothing, so a core seldom has to wait for another. The loops over a batch are
 // parallel too, but only a core that has no strip of its own joins them.
+//
+// If there are several layers, one core takes the same strip of each, a batch at a time. So a row's
+// layers are added up and measured together, and none has to be stored whole.
 
 part proofs/strip
 
 import parallel
 import ../denoise { Settings }
 import ../frame { Frame }
-import ../model/noise { Job }
+import ../layers { are_whole, fit }
+import ../model/layers as model { Image, Layered, Span }
 import ../model/picture { guide_at, is_light, step_of }
 import ../model/pixels { Guide, input, input_at }
 import ../model/steps { Detail, sample }
@@ -22,13 +26,13 @@ import ./distances { Distances, is_near_noise, nothing_near_is_skipped }
 import ./faces { Faces, is_extended, is_numbered, stays_numbered }
 import ./layout { Layout, cell }
 import ./measuring { Columns, Tally, all_tiles }
+import ./mixing { Line }
 import ./painting { PaintedRow, Painter }
 import ./reading { line_of, read_row }
 import ./rows { DetailRow, GuideRow, LightRow, Source, Stride, stride_for }
 import ./runs { run_size }
 import ./smoothing { Taps }
 import ./taming { is_tamed, tame_row }
-import ./weighing { Weights }
 import ./window { Window, reuse }
 
 // How the work is divided, which doesn't change any answer.
@@ -44,109 +48,262 @@ pub fn Division.new(width: Size, settings: Settings) -> Division {
   Division { strips, batch_rows: if strips >= 4 { 8 } else { max(8192 / (width + run_size), 32) } }
 }
 
-// Cleans a frame that has some pixels, and returns all of its tiles, row by row.
+// Cleans layers that have some pixels, and returns all of each one's tiles, row by row. `cleaned`
+// is either empty, or gets the cleaned layers.
 pub fn clean_strips(
-  frame: Frame,
+  layers: [Frame],
   edit output: [F32],
+  edit cleaned: [F32],
   settings: Settings,
   division: Division,
-) -> List<Tile> {
-  proved require frame.is_whole(), output.size == frame.color.size
+) -> List<List<Tile>> {
+  spec call = Layered { layers, settings }
 
-  claim picture.is_cleaned(frame, settings.passes, output)
-  claim Job { frame, settings }.are_all_tiles(result)
+  proved require fit(layers, output.size, cleaned.size)
 
-  spec job = Job { frame, settings }
-  layout = Layout(frame.width, frame.height, settings.tile_size, division.strips)
+  claim call.are_outputs(output, cleaned)
+  claim result.size == layers.size
+  claim every layer, tiles in result { call.job(layer).are_all_tiles(tiles) }
+
+  (width, height) = (layers[0].width, layers[0].height)
+  layout = Layout(width, height, settings.tile_size, division.strips)
+  layer_layout = layout.with_height(if cleaned.is_empty() { 0 } else { layers.size * height })
+  plan = Plan { layers, settings, batch_rows: division.batch_rows, layout, layer_layout }
+
   var overflows = List.filled(layout.strips(), List<F32>())
-  var tallies = List<Tally>()
-  for i in 0..layout.strips() { tallies.push(Tally(columns_of(frame, settings, layout, i))) }
-
-  put_strips(frame, settings, division, layout, edit output, edit overflows, edit tallies)
+  var layer_overflows = List.filled(layout.strips(), List<F32>())
+  var tallies = List.filled(layout.strips(), List<Tally>())
+  plan.put_strips(edit output, edit overflows, edit cleaned, edit layer_overflows, edit tallies)
   spec scrambled = output
+  spec scrambled_layers = cleaned
   layout.unscramble(overflows, edit output)
-  proof strips_make_the_picture(job, layout, overflows, scrambled, output)
-  all_tiles(tallies, frame.height.ceil_div(settings.tile_size), proof_only(job))
-}
-
-fn put_strips(
-  frame: Frame,
-  settings: Settings,
-  division: Division,
-  layout: Layout,
-  edit output: [F32],
-  edit overflows: [List<F32>],
-  edit tallies: [Tally],
-) {
-  spec job = Job { frame, settings }
-
-  proved require is_layout(job, layout), overflows.size == layout.strips()
-  proved require tallies.size == layout.strips()
-
-  claim every strip, tally in tallies { is_tally(job, layout, tally, strip) }
-
-  claim every strip, overflow in overflows {
-    has_put_strip(job, layout, layout.band(output, strip), overflow, strip)
+  layer_layout.unscramble(layer_overflows, edit cleaned)
+  proof strips_make_the_image(call, call.picture(), layout, overflows, scrambled, output)
+  prove every layer in 0..plan.kept() { call.has_image(call.cleaned(layer), cleaned) } by {
+    image = call.cleaned(layer)
+    strips_make_the_image(call, image, layer_layout, layer_overflows, scrambled_layers, cleaned)
   }
 
-  band_size = layout.band_size()
-  parallel.each_index(layout.strips(), i => {
-    invariant every done in 0..i { is_tally(job, layout, tallies[done], done) }
+  var measured = List<List<Tile>>()
+  for layer in 0..layers.size {
+    rows = height.ceil_div(settings.tile_size)
+    measured.push(all_tiles(tallies, layer, rows, proof_only(call.job(layer))))
+  }
+
+  measured
+}
+
+// What all of a call's strips go by.
+type Plan {
+  layers: [Frame],
+  settings: Settings,
+  batch_rows: Size,
+  layout: Layout,
+  // The cleaned layers are laid out as one tall picture, which has no rows if they aren't wanted.
+  layer_layout: Layout,
+}
+
+fn Plan.put_strips(
+  self,
+  edit output: [F32],
+  edit overflows: [List<F32>],
+  edit cleaned: [F32],
+  edit layer_overflows: [List<F32>],
+  edit tallies: [List<Tally>],
+) {
+  proved require @is_sound(), overflows.size == @layout.strips()
+  proved require layer_overflows.size == @layout.strips(), tallies.size == @layout.strips()
+
+  claim every strip, found in tallies { @are_tallies(found, strip, @layout.height) }
+  claim every strip, overflow in overflows {
+    @has_picture(@layout.band(output, strip), overflow, strip, @layout.height)
+  }
+
+  claim every strip, overflow in layer_overflows {
+    @has_layers(@layer_layout.band(cleaned, strip), overflow, strip, @layout.height)
+  }
+
+  (band_size, layer_band_size) = (@layout.band_size(), @layer_layout.band_size())
+  parallel.each_index(@layout.strips(), i => {
+    invariant every done in 0..i { @are_tallies(tallies[done], done, @layout.height) }
     invariant every done in 0..i {
-      has_put_strip(job, layout, layout.band(output, done), overflows[done], done)
+      @has_picture(@layout.band(output, done), overflows[done], done, @layout.height)
+    }
+
+    invariant every done in 0..i {
+      @has_layers(@layer_layout.band(cleaned, done), layer_overflows[done], done, @layout.height)
     }
 
     spec earlier = output
-    put_strip(
-      frame,
-      settings,
-      division,
-      layout,
+    spec earlier_layers = cleaned
+    overflows[i] = @layout.new_overflow(i)
+    layer_overflows[i] = @layer_layout.new_overflow(i)
+    tallies[i] = @put_strip(
       i,
       edit output.chunk(i, band_size),
       edit overflows[i],
-      edit tallies[i],
+      edit cleaned.chunk(i, layer_band_size),
+      edit layer_overflows[i],
     )
     prove every done in 0..i {
-      identical(layout.band(output, done), layout.band(earlier, done))
+      identical(@layout.band(output, done), @layout.band(earlier, done))
     } by {
       prove (done + 1) * band_size <= i * band_size
+    }
+
+    prove every done in 0..i {
+      identical(@layer_layout.band(cleaned, done), @layer_layout.band(earlier_layers, done))
+    } by {
+      prove (done + 1) * layer_band_size <= i * layer_band_size
     }
   })
 }
 
-fn put_strip(
-  frame: Frame,
-  settings: Settings,
-  division: Division,
-  layout: Layout,
+// Puts each row where the layouts say, and returns each layer's tally.
+fn Plan.put_strip(
+  self,
   i: Int,
   edit band: [F32],
-  edit overflow: List<F32>,
-  edit tally: Tally,
-) {
-  spec job = Job { frame, settings }
+  edit overflow: [F32],
+  edit layer_band: [F32],
+  edit layer_overflow: [F32],
+) -> List<Tally> {
+  proved require @is_sound(), 0 <= i < @layout.strips()
+  proved require @layout.is_overflow(overflow, i), @layer_layout.is_overflow(layer_overflow, i)
 
-  proved require is_layout(job, layout), 0 <= i < layout.strips()
+  claim @has_picture(band, overflow, i, @layout.height)
+  claim @has_layers(layer_band, layer_overflow, i, @layout.height)
+  claim @are_tallies(result, i, @layout.height)
 
-  claim has_put_strip(job, layout, band, overflow, i) and is_tally(job, layout, tally, i)
+  (left, right) = (@layout.left(i), @layout.right(i))
+  var strips = @layers.map(frame => Strip(frame, @settings, @batch_rows, left, right))
+  var lines = List.filled(min(@batch_rows, @layout.height), Line {})
+  var tallies = @new_tallies(i), top: Size = 0
+  while top < @layout.height {
+    invariant top <= @layout.height and @are_strips(strips, i) and @are_tallies(tallies, i, top)
+    invariant @has_picture(band, overflow, i, top)
+      and @has_layers(layer_band, layer_overflow, i, top)
 
-  overflow = layout.new_overflow(i)
-  tally = Tally(columns_of(frame, settings, layout, i))
-  proof measuring.whole_tiles_are_sound(tally.columns)
-  var strip = Strip(frame, settings, division.batch_rows, layout.left(i), layout.right(i))
-  strip.clean(layout, edit band, edit overflow, edit tally)
+    bottom = @paint(edit strips, top, edit lines, proof_only(i))
+    for y in top..bottom {
+      invariant @has_picture(band, overflow, i, y) and @has_layers(layer_band, layer_overflow, i, y)
+      invariant @are_tallies(tallies, i, y)
+
+      @put_picture(i, y, lines[y - top], edit band, edit overflow)
+      @put_layers(i, y, lines[y - top], edit layer_band, edit layer_overflow)
+      @add_to_tallies(y, lines[y - top], edit tallies, proof_only(i))
+    }
+
+    top = bottom
+  }
+
+  tallies
 }
 
-fn columns_of(frame: Frame, settings: Settings, layout: Layout, strip: Int) -> Columns {
-  (left, width) = (layout.left(strip), layout.right(strip) - layout.left(strip))
-  Columns {
-    left,
-    width,
-    height: frame.height,
-    tile_size: settings.tile_size,
-    job: proof_only(Job { frame, settings }),
+fn Plan.put_picture(self, i: Int, y: Size, line: Line, edit band: [F32], edit overflow: [F32]) {
+  proved require @is_sound(), 0 <= i < @layout.strips(), y < @layout.height, @is_line(line, i, y)
+  proved require @has_picture(band, overflow, i, y)
+
+  claim @has_picture(band, overflow, i, y + 1)
+
+  size = 3 * (@layout.right(i) - @layout.left(i))
+  @layout.put(y, line.colors()[..size], edit band, edit overflow)
+}
+
+fn Plan.put_layers(self, i: Int, y: Size, line: Line, edit band: [F32], edit overflow: [F32]) {
+  proved require @is_sound(), 0 <= i < @layout.strips(), y < @layout.height, @is_line(line, i, y)
+  proved require @has_layers(band, overflow, i, y)
+
+  claim @has_layers(band, overflow, i, y + 1)
+
+  if @layer_layout.height == 0 { return }
+
+  size = 3 * (@layout.right(i) - @layout.left(i))
+  for layer, row in line.rows {
+    invariant every other in 0..@layers.size {
+      @has_layer(other, band, overflow, i, if other < layer { y + 1 } else { y })
+    }
+
+    @layer_layout.put(layer * @layout.height + y, row.colors[..size], edit band, edit overflow)
   }
+}
+
+fn Plan.add_to_tallies(self, y: Size, line: Line, edit tallies: [Tally], i: ProofOnly<Int>) {
+  proved require @is_sound(), 0 <= i < @layout.strips(), y < @layout.height, @is_line(line, i, y)
+  proved require @are_tallies(tallies, i, y)
+
+  claim @are_tallies(tallies, i, y + 1)
+
+  for layer, row in line.rows {
+    invariant every other, tally in tallies {
+      @is_tally(tally, other, i, if other < layer { y + 1 } else { y })
+    }
+
+    tallies[layer].add(y, line.weights[layer], row.flaws)
+  }
+}
+
+fn Plan.new_tallies(self, i: Int) -> List<Tally> {
+  proved require @is_sound(), 0 <= i < @layout.strips()
+
+  claim @are_tallies(result, i, 0)
+
+  var tallies = List<Tally>()
+  for layer in 0..@layers.size {
+    columns = Columns {
+      left: @layout.left(i),
+      width: @layout.right(i) - @layout.left(i),
+      height: @layout.height,
+      tile_size: @settings.tile_size,
+      job: proof_only(@call().job(layer)),
+    }
+
+    proof measuring.whole_tiles_are_sound(columns)
+    tallies.push(Tally(columns))
+  }
+
+  tallies
+}
+
+// Takes each layer's strip on by a batch. Paints the rows that are then ready, from `top` on, into
+// the first of `lines`, and returns the row after them.
+fn Plan.paint(
+  self,
+  edit strips: [Strip],
+  top: Size,
+  edit lines: [Line],
+  i: ProofOnly<Int>,
+) -> Size {
+  proved require @is_sound(),
+    0 <= i < @layout.strips(),
+    @are_strips(strips, i),
+    top < @layout.height
+
+  claim @are_strips(strips, i) and top <= result <= @layout.height
+  claim every y in top..result { y - top < lines.size and @is_line(lines[y - top], i, y) }
+
+  for edit strip in strips { strip.advance() }
+
+  // The strips are the same size, so they keep in step.
+  count = strips[0].batch_size(top, strips[0].lights[@settings.passes], 1)
+  parallel.each_index(count, row => {
+    invariant every done in 0..row { done < lines.size and @is_line(lines[done], i, top + done) }
+
+    @paint_line(strips, top + row, edit lines[row], i)
+  })
+
+  for edit strip in strips { strip.drop_above(top + count) }
+  top + count
+}
+
+fn Plan.paint_line(self, strips: [Strip], y: Size, edit line: Line, i: ProofOnly<Int>) {
+  proved require @is_sound(), 0 <= i < @layout.strips(), @are_strips(strips, i), y < @layout.height
+
+  claim @is_line(line, i, y)
+
+  line.prepare(strips.size)
+  for layer, strip in strips { strip.paint_row(y, edit line.rows[layer]) }
+  line.mix(@settings.dark_level, proof_only(@span(i, y)))
 }
 
 // How far light can travel in this many passes.
@@ -178,7 +335,6 @@ type Strip {
   untamed: Window<LightRow> = Window(),
   // The light after each number of passes, from 0 up.
   lights: List<Window<LightRow>>,
-  painted: Size = 0,
   spare_guides: List<GuideRow> = [],
   spare_details: List<DetailRow> = [],
   spare_lights: List<LightRow> = [],
@@ -226,41 +382,11 @@ fn Strip.new(frame: Frame, settings: Settings, batch_rows: Size, left: Size, rig
   }
 }
 
-// Puts each row where the layout says, and adds it to the tally.
-fn Strip.clean(
-  edit self,
-  layout: Layout,
-  edit band: [F32],
-  edit overflow: [F32],
-  edit tally: Tally,
-) {
-  spec size = 3 * (old @right - old @left)
-
-  proved require @painted == 0, @right - @left >= layout.block_width, layout.height == @frame.height
-  proved require overflow.size == layout.overflow_size(3 * (@right - @left), layout.height)
-  proved require tally.has_rows(0), identical(tally.columns.job, @job())
-  proved require tally.columns.left == @left, tally.columns.width == @right - @left
-
-  claim tally.has_rows(@frame.height) and identical(tally.columns, old tally.columns)
-  claim has_put((old self).job(), layout, band, overflow, old @left, size, old @frame.height)
-
-  var rows = List.filled(min(@batch_rows, @frame.height), PaintedRow {}), weights = Weights {}
-  while @painted < @frame.height {
-    invariant tally.has_rows(@painted) and @painted <= @frame.height
-
-    @read()
-    @tame()
-    for pass in 0..@settings.passes { @smooth(pass) }
-
-    top = @painted
-    @paint(edit rows)
-    for y in top..@painted {
-      proof row_has_values(rows[y - top], @job(), @left, @right - @left, y)
-      layout.put(y, rows[y - top].colors[..3 * (@right - @left)], edit band, edit overflow)
-      weights.weigh(rows[y - top], @settings.dark_level)
-      tally.add(y, weights, rows[y - top].flaws)
-    }
-  }
+// Does a batch of each stage that comes before painting.
+fn Strip.advance(edit self) {
+  @read()
+  @tame()
+  for pass in 0..@settings.passes { @smooth(pass) }
 }
 
 // The size of a stage's next batch, if it has done `done` rows, and each needs the `below` rows
@@ -470,25 +596,12 @@ fn sharing_order(count: Size, step: Size) -> List<Size> {
   order
 }
 
-// Paints the next batch into the first of `rows`.
-fn Strip.paint(edit self, edit rows: [PaintedRow]) {
-  claim old @painted <= @painted <= max(old @painted, @frame.height)
-  claim every i in 0..@painted - old @painted {
-    i < rows.size and @is_painted(old @painted + i, rows[i])
-  }
-
-  (top, passes) = (@painted, @settings.passes)
-  count = @batch_size(top, @lights[passes], 1)
-  parallel.each_index(count, i => {
-    invariant every done in 0..i { done < rows.size and @is_painted(top + done, rows[done]) }
-
-    @paint_row(top + i, edit rows[i])
-  })
-
-  @painted += count
-  @lights[passes].drop_above(@painted - 1, edit @spare_lights)
-  @details.drop_above(@painted, edit @spare_details)
-  @guides.drop_above(@painted - (1 << passes), edit @spare_guides)
+// Drops the rows that aren't needed once those above `painted` have been painted.
+fn Strip.drop_above(edit self, painted: Size) {
+  passes = @settings.passes
+  @lights[passes].drop_above(painted - 1, edit @spare_lights)
+  @details.drop_above(painted, edit @spare_details)
+  @guides.drop_above(painted - (1 << passes), edit @spare_guides)
 }
 
 fn Strip.paint_row(self, y: Size, edit painted: PaintedRow) {

@@ -39,8 +39,9 @@ proof fn tiles_add_up(columns: Columns) {
   claim job.tiles_in(columns.left + columns.width) <= job.tiles_in(job.frame.width)
 }
 
-spec fn edge(tallies: [Tally], job: Job, i: Int) -> Int {
-  if tallies.get(i) is some(tally) { tally.columns.left } else { job.frame.width }
+spec fn edge(strips: [List<Tally>], layer: Int, job: Job, i: Int) -> Int {
+  tallies = strips.get(i) else return job.frame.width
+  if tallies.get(layer) is some(tally) { tally.columns.left } else { job.frame.width }
 }
 
 spec fn Columns.has_tiles(self, tiles: [Tile], rows: Int) -> Bool {

@@ -42,7 +42,7 @@ pub spec fn are_flaws(flaws: [Flaw], frame: Frame, left: Int, width: Int, y: Int
 }
 
 // One lane of an Errors.
-pub spec data Error { is_valid: Bool, deviation: F32, smoothed: F32 }
+pub spec data Error { is_valid: Bool, deviation: F32, smoothed: F32, brightness: F32 }
 
 pub spec fn Errors.lane(self, lane: Int) -> Error {
   require 0 <= lane < run_size
@@ -51,6 +51,7 @@ pub spec fn Errors.lane(self, lane: Int) -> Error {
     is_valid: @kind[lane] != invalid,
     deviation: @deviation.lanes[lane],
     smoothed: @smoothed.lanes[lane],
+    brightness: @brightness.lanes[lane],
   }
 }
 
@@ -63,6 +64,7 @@ pub spec fn is_error(error: Error?, frame: Frame, passes: Int, x: Int, y: Int) -
   opaque
   found = error else return false
   own = input_at(frame, x, y)
+  if not identical(found.brightness, noise.brightness(frame, passes, x, y)) { return false }
   if not own.is_valid() { return not found.is_valid }
 
   is_exact = own.variance == 0.0 and not noise.is_doubtful(frame, x, y)
@@ -131,9 +133,11 @@ spec fn Painter.stroke(self, own: Input, place: Int) -> Stroke {
     deviation_of(light, texture_of(own.albedo))
   }
 
+  painted = if own.variance == 0.0 { own.color } else { color }
+  brightness: F32 = if is_invalid { 0.0 } else { luminance(pixels.counted(painted)) }
   Stroke {
-    color: if own.variance == 0.0 { own.color } else { color },
-    error: Error { is_valid: not is_invalid, deviation, smoothed: luminance(color) },
+    color: painted,
+    error: Error { is_valid: not is_invalid, deviation, smoothed: luminance(color), brightness },
     is_flawed: is_invalid or (@details.detail(place).kept != 1.0 and own.variance != 0.0),
   }
 }
