@@ -1,12 +1,14 @@
 // Removes the grain from a rendered picture, guided by the renderer's other buffers.
 
 import ./frame { Frame, WrongSize }
-import ./layers { Misfit }
+import ./layers { Misfit, misfit }
 import ./model/layers as model
 import ./model/noise { Job }
 import ./model/picture
 import ./plain/pipeline as plain
 import ./plain/wavelet
+import ./stages/merging { list_tiles }
+import ./stages/objects { number_objects, with_objects }
 import ./stages/strip { Division, clean_strips }
 import ./tiles { LayeredTile, Tile }
 
@@ -104,5 +106,24 @@ export fn clean_layers(
   edit cleaned: [F32],
   settings: Settings,
 ) -> List<LayeredTile> fails Misfit {
-  plain.clean_layers(layers, edit output, edit cleaned, settings)
+  width = layers.first()?.width else 0
+  clean_layers_divided(layers, edit output, edit cleaned, settings, Division(width, settings))
+}
+
+fn clean_layers_divided(
+  layers: [Frame],
+  edit output: [F32],
+  edit cleaned: [F32],
+  settings: Settings,
+  division: Division,
+) -> List<LayeredTile> fails Misfit {
+  tested claim same as plain.clean_layers
+
+  if misfit(layers, output.size, cleaned.size) is some(problem) { fail problem }
+  if output.is_empty() { return [] }
+
+  objects = number_objects(layers)
+  numbered = with_objects(layers, objects)
+  measured = clean_strips(numbered, edit output, edit cleaned, settings, division)
+  list_tiles(numbered, measured, settings)
 }

@@ -4,8 +4,8 @@ import vectors { Vec3 }
 import ./frame { Buffer, rgb_at }
 import ./plain/lighting { luminance }
 import ./scenes {
-  Pixel, Scene, any_facade, any_mosaic, any_other_object, any_pixel, any_room, any_scene, channels,
-  grainy, gray, invalid_pixels, is_close, sampled, with_slight_negatives,
+  Pixel, Scene, any_facade, any_layers, any_mosaic, any_other_object, any_pixel, any_room,
+  any_scene, channels, grainy, gray, invalid_pixels, is_close, sampled, with_slight_negatives,
 }
 
 fn cleaned(scene: Scene) -> List<F32> {
@@ -605,6 +605,22 @@ test "any division of any frame gives the plain version's answers, bit for bit" 
 
   division = Division { strips: 1 + rng.below(5), batch_rows: 1 + rng.below(12) }
   expect_plain_answers(scene, settings, division)
+}
+
+test "any division of any layers gives the plain version's answers, bit for bit" (seed: u32) {
+  set_time_limit(120s)
+  var rng = random.new(seed)
+  scenes = any_layers(edit rng)
+  settings = Settings { passes: rng.below(5), tile_size: 1 + rng.below(12), target_noise: 0.0 }
+  division = Division { strips: 1 + rng.below(5), batch_rows: 1 + rng.below(12) }
+
+  (layers, size) = (scenes.map(scene => scene.frame()), scenes[0].color.size)
+  var output = List.filled(size, F32(-7)), expected = copy output
+  var kept = List.filled(rng.below(2) * layers.size * size, F32(-7)), expected_kept = copy kept
+  expect clean_layers_divided(layers, edit output, edit kept, settings, division)
+    == plain.clean_layers(layers, edit expected, edit expected_kept, settings)
+  expect (output + kept).map(value => value.bits())
+    == (expected + expected_kept).map(value => value.bits())
 }
 
 test "a strip that's thousands of pixels wide gives the plain version's answers" (seed: u32) {

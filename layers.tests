@@ -3,15 +3,17 @@ import shading { Rgb }
 import vectors { Vec3 }
 import ./denoise { Settings, clean, clean_layers }
 import ./frame { rgb_at }
-import ./scenes { Pixel, Scene, any_pixel, any_room, any_scene, gray, is_close }
+import ./scenes { Pixel, Scene, any_layers, any_pixel, any_scene, gray, is_close }
 import ./tiles { LayeredTile, Tile }
 
 data Answer { picture: List<F32>, cleaned: List<F32>, tiles: List<LayeredTile> }
 
+fn frames_of(scenes: [Scene]) -> List<Frame> { scenes.map(scene => scene.frame()) }
+
 fn answer(scenes: [Scene], settings: Settings = Settings {}) -> Answer {
   var picture = List.filled(scenes[0].color.size, F32(-7))
   var cleaned = List.filled(scenes.size * picture.size, F32(-7))
-  tiles = clean_layers(scenes.map(scene => scene.frame()), edit picture, edit cleaned, settings)
+  tiles = clean_layers(frames_of(scenes), edit picture, edit cleaned, settings)
   Answer { picture, cleaned, tiles }
 }
 
@@ -225,10 +227,58 @@ test "one layer alone gives a frame's picture and tiles, bit for bit" (seed: u32
   expect found.tiles == tiles.map(tile => LayeredTile { tile, layer: 0 })
 }
 
+test "the cleaned layers add up to the picture, and asking for them changes nothing" (seed: u32) {
+  set_time_limit(120s)
+  var rng = random.new(seed)
+  scenes = any_layers(edit rng)
+  settings = Settings { passes: 2, tile_size: 8, target_noise: 0.0 }
+  found = answer(scenes, settings)
+
+  var sum = copy found.layer(0)
+  for layer in 1..scenes.size {
+    for i, value in found.layer(layer) { sum[i] += value }
+  }
+
+  var picture = List.filled(sum.size, F32(-7)), unwanted = List<F32>()
+  expect clean_layers(frames_of(scenes), edit picture, edit unwanted, settings) == found.tiles
+  expect bits(picture) == bits(found.picture) and bits(picture) == bits(sum)
+}
+
+test "in any layer, a pixel only depends on the valid ones of its own object" (seed: u32) {
+  set_time_limit(120s)
+  var rng = random.new(seed)
+  scenes = any_layers(edit rng)
+  (first, layer) = (scenes[0], rng.below(scenes.size))
+  (own, chosen) = (scenes[layer], rng.below(first.object.size))
+  is_kept = List.filled_by(own.object.size, at => {
+    own.object[at] == own.object[chosen]
+      and first.object[at] == first.object[chosen]
+      and own.frame().is_valid(at)
+  })
+
+  // Layer 0 keeps its numbers and nothing else, and any layers between them are gone.
+  surface = Scene(own.width, own.height, (x, y) => {
+    Pixel { ..any_pixel(edit rng), object: first.object[y * own.width + x] }
+  })
+
+  changed = Scene(own.width, own.height, (x, y) => {
+    (at, other) = (y * own.width + x, any_pixel(edit rng))
+    if is_kept[at] { return own.pixel(at) }
+    if own.frame().is_valid(at) { return Pixel { ..other, object: own.object[at] } }
+    Pixel { ..other, object: own.object[at], depth: -1.0 }
+  })
+
+  settings = Settings { passes: 2 }
+  (before, after) = (answer(scenes, settings), answer([surface, changed], settings))
+  for i, value in before.layer(layer) {
+    if is_kept[i / 3] { expect value.bits() == after.layer(1)[i].bits() }
+    if own.variance[i / 3] == 0.0 { expect value.bits() == own.color[i].bits() }
+  }
+}
+
 fn expect_refused(scenes: [Scene], output_size: Size, cleaned_size: Size, expected: Misfit) {
   var output = List.filled(output_size, F32(-7)), cleaned = List.filled(cleaned_size, F32(-7))
-  frames = scenes.map(scene => scene.frame())
-  expect clean_layers(frames, edit output, edit cleaned, Settings {}) fails problem
+  expect clean_layers(frames_of(scenes), edit output, edit cleaned, Settings {}) fails problem
     and problem == expected
   expect (output + cleaned).all(value => value == -7.0)
 }

@@ -127,6 +127,19 @@ pub fn any_scene(edit rng: random.Rng) -> Scene {
 // are flat and grainy, some are curved or exact, and a few pixels are odd.
 pub fn any_room(edit rng: random.Rng) -> Scene {
   (width, height) = (1 + rng.below(150), 1 + rng.below(40))
+  any_room_of(width, height, edit rng)
+}
+
+// From one to four layers of the same size, each of which is either kind of picture.
+pub fn any_layers(edit rng: random.Rng) -> List<Scene> {
+  (width, height) = (1 + rng.below(40), 1 + rng.below(12))
+  List.filled_by(1 + rng.below(4), _ => {
+    if rng.below(2) == 0 { return any_room_of(width, height, edit rng) }
+    Scene(width, height, (_, _) => any_pixel(edit rng))
+  })
+}
+
+fn any_room_of(width: Size, height: Size, edit rng: random.Rng) -> Scene {
   objects = [0, 32, any_other_object(edit rng)]
   patches = List.filled_by(1 + rng.below(5), _ => Patch {
     left: rng.below(width),

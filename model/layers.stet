@@ -5,6 +5,16 @@ import ../frame { Frame }
 import ./noise { Job }
 import ./picture
 
+// Whether two pixels have the same one of these `objects` just when their numbers match both in
+// layer 0, which has the `first`, and in their `own` layer.
+pub spec fn is_numbering(objects: [u32], first: [u32], own: [u32]) -> Bool {
+  objects.size == own.size and first.size == own.size and every a in 0..own.size {
+    every b in 0..own.size {
+      (objects[a] == objects[b]) == (first[a] == first[b] and own[a] == own[b])
+    }
+  }
+}
+
 // One call's arguments. Each layer already has a number for each of its objects.
 pub spec data Layered { layers: [Frame], settings: Settings }
 
