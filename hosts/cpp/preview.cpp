@@ -1,5 +1,6 @@
 // Renders a quick preview of a room, and saves it before and after cleaning. Then it spends more
-// samples on the tiles that the library lists, and saves it again.
+// samples on the tiles that the library lists, and saves it again. Last, it polishes the floor, and
+// cleans that both as a frame and as layers.
 #include <cstdio>
 #include <fstream>
 
@@ -45,6 +46,30 @@ void preview(const std::string &folder) {
   save(folder + "/refined.ppm", renderer.buffers, picture);
 }
 
+void polished_floor(const std::string &folder) {
+  const int width = 640, height = 360;
+  const room::Layout layout{.furniture = {}, .gloss = 0.2f};
+  const auto render = [&](room::Part part) {
+    room::Renderer renderer(width, height, 1 + part, layout, part);
+    renderer.sample(0, 0, width, height, 8);
+    return renderer.buffers;
+  };
+
+  const Buffers whole = render(room::everything);
+  std::vector<float> picture(whole.color.size());
+  denoise::clean(whole.frame(), picture);
+  save(folder + "/polished-frame.ppm", whole, picture);
+
+  const Buffers surfaces = render(room::surfaces), reflections = render(room::reflections);
+  const denoise::Frame layers[] = {surfaces.frame(), reflections.frame()};
+  const std::vector<denoise::LayeredTile> tiles = denoise::clean_layers(layers, picture);
+  save(folder + "/polished-layers.ppm", whole, picture);
+
+  const auto reflected = std::ranges::count(tiles, 1, &denoise::LayeredTile::layer);
+  std::printf("With a polished floor, %zu tiles need more samples, %d of them most of all in the reflection.\n",
+              tiles.size(), int(reflected));
+}
+
 }  // namespace
 
 int main(int count, char **arguments) {
@@ -55,6 +80,7 @@ int main(int count, char **arguments) {
 
   try {
     preview(arguments[1]);
+    polished_floor(arguments[1]);
   } catch (const std::exception &exception) {
     std::fprintf(stderr, "preview: %s\n", exception.what());
     return 1;

@@ -39,7 +39,11 @@ struct Layout {
   Vec eye{0.4f, 1.4f, 0};
   float turn = 0;  // To the left, in radians.
   std::vector<Group> furniture;
+  float gloss = 0;  // The share of light that the floor reflects as a mirror does.
 };
+
+// What a renderer draws: a whole frame, or one of its two layers.
+enum Part { everything, surfaces, reflections };
 
 inline constexpr Box boxes[] = {
     {{-3.2f, -1, -1}, {4, 0, 8}, tiles},
@@ -108,8 +112,8 @@ class Renderer {
  public:
   Buffers buffers;
 
-  Renderer(int width, int height, unsigned seed, Layout layout = {})
-      : buffers(width, height), layout(std::move(layout)), seed(seed), totals(buffers.pixels()) {}
+  Renderer(int width, int height, unsigned seed, Layout layout = {}, Part part = everything)
+      : buffers(width, height), layout(std::move(layout)), part(part), seed(seed), totals(buffers.pixels()) {}
 
   // Adds `count` samples to each pixel of a rectangle. A variance takes at least two. Several threads
   // may sample different pixels at once.
@@ -125,6 +129,7 @@ class Renderer {
   struct Total { Vec color, albedo; double luminance = 0, squares = 0; int count = 0; };
 
   Layout layout;
+  Part part;
   unsigned seed;
   std::vector<Total> totals;
   static inline thread_local std::minstd_rand random;
@@ -171,22 +176,50 @@ class Renderer {
     return light * albedo_of(hit.object, at);
   }
 
+  bool reflects(const Hit &hit) const { return part != surfaces && layout.gloss > 0 && hit.object == tiles; }
+
+  static Vec mirrored(Vec way) { return {way.x, -way.y, way.z}; }
+  Vec on_floor(Vec way, const Hit &floor) const { return layout.eye + way * floor.distance + floor.normal * 1e-3f; }
+
+  struct Sample { Vec color, albedo; };
+
+  Sample look(Vec way) {
+    const Hit hit = trace(layout.eye, way);
+    Sample own;
+    if (part != reflections) own = {radiance(layout.eye, way, 0), albedo_of(hit.object, layout.eye + way * hit.distance)};
+    if (!reflects(hit)) return own;
+
+    // A layer can have the texture of what's reflected. A frame only has room for the floor's.
+    const Vec from = on_floor(way, hit), up = mirrored(way);
+    const Hit seen = trace(from, up);
+    const Vec texture = part == reflections ? albedo_of(seen.object, from + up * seen.distance) : Vec{1, 1, 1};
+    return {own.color + radiance(from, up, 0) * layout.gloss, own.albedo + texture * layout.gloss};
+  }
+
+  // A reflection's guides are those of the room that seems to lie under the floor.
+  Hit guides(Vec way) const {
+    const Hit hit = trace(layout.eye, way);
+    if (part != reflections) return hit;
+    if (!reflects(hit)) return {.distance = 0};
+
+    const Hit seen = trace(on_floor(way, hit), mirrored(way));
+    return {hit.distance + seen.distance, mirrored(seen.normal), seen.object, seen.piece};
+  }
+
   void sample_pixel(int x, int y, int count) {
     const std::size_t pixel = std::size_t(y) * buffers.width + x;
-    const Vec eye = layout.eye;
     Total &total = totals[pixel];
     for (int i = 0; i < count; i++) {
-      const Vec way = way_through(x + uniform(), y + uniform()), color = radiance(eye, way, 0);
-      const Hit hit = trace(eye, way);
+      const auto [color, albedo] = look(way_through(x + uniform(), y + uniform()));
       total.color = total.color + color;
-      total.albedo = total.albedo + albedo_of(hit.object, eye + way * hit.distance);
+      total.albedo = total.albedo + albedo;
       total.luminance += color.luminance();
       total.squares += double(color.luminance()) * color.luminance();
     }
     const int n = total.count += count;
 
     // Color and albedo are averaged over the pixel. The other guides come from its center.
-    const Hit center = trace(eye, way_through(x + 0.5f, y + 0.5f));
+    const Hit center = guides(way_through(x + 0.5f, y + 0.5f));
     for (int i = 0; i < 3; i++) {
       buffers.color[3 * pixel + i] = total.color[i] / n;
       buffers.albedo[3 * pixel + i] = total.albedo[i] / n;
@@ -196,7 +229,7 @@ class Renderer {
     buffers.object[pixel] = center.piece ? center.piece : center.object;
 
     // A lit surface's samples may agree by chance, as when they all miss the light. Only the sky and the
-    // lamp can be exact.
+    // lamp can be exact, and a layer where it has no light.
     const double variance = (total.squares - total.luminance * total.luminance / n) / (n - 1) / n;
     const bool can_be_exact = center.object == sky || center.object == lamp;
     buffers.variance[pixel] = std::max(variance, can_be_exact ? 0.0 : 1e-8);

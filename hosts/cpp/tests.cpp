@@ -184,6 +184,26 @@ void a_cleaned_preview_is_closer_to_a_long_render() {
   EXPECT(after < 0.6 * before);
 }
 
+// Only the bottom rows are rendered, which are mostly floor.
+void a_polished_floor_is_closer_to_a_long_render_as_layers() {
+  const int width = 192, height = 108, top = 84;
+  const auto render = [&](room::Part part, int samples) {
+    room::Renderer renderer(width, height, samples + part, {.furniture = {}, .gloss = 0.2f}, part);
+    renderer.sample(0, top, width, height - top, samples);
+    return renderer.buffers;
+  };
+
+  const Buffers slow = render(room::everything, 1024);
+  const Buffers surfaces = render(room::surfaces, 8), reflections = render(room::reflections, 8);
+  std::vector<float> picture(slow.color.size());
+  denoise::clean_layers(std::vector{surfaces.frame(), reflections.frame()}, picture);
+
+  const double as_frame = difference(cleaned(render(room::everything, 8)), slow.color);
+  const double as_layers = difference(picture, slow.color);
+  std::printf("A polished floor's error is %.4f as a frame, and %.4f as layers.\n", as_frame, as_layers);
+  EXPECT(as_layers < as_frame);
+}
+
 void a_cleaned_preview_has_no_black_specks() {
   room::Renderer renderer(320, 180, 1, room::furnished());
   renderer.sample(0, 0, 320, 180, 4);
@@ -299,6 +319,7 @@ int main() {
   a_layered_tile_names_its_noisiest_layer();
   settings_out_of_range_throw();
   a_cleaned_preview_is_closer_to_a_long_render();
+  a_polished_floor_is_closer_to_a_long_render_as_layers();
   what_the_renderer_calls_exact_is_exact();
   a_cleaned_preview_has_no_black_specks();
   an_object_ignores_the_rest_of_the_room();
