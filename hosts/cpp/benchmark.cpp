@@ -1,5 +1,6 @@
 // Times the library as a renderer uses it. It renders a furnished room with 4 samples a pixel, and
-// cleans it ten times, adding samples to the worst tiles in between. Only the cleaning is timed.
+// cleans it ten times, adding samples to the worst tiles in between. Only the cleaning is timed. Then
+// it times three layers: that room, its reflection in the floor, and a view that fills the picture.
 #include <chrono>
 #include <cstdio>
 #include <cstdlib>
@@ -26,6 +27,35 @@ void render(room::Renderer &renderer) {
 template <class Item>
 void add_to_hash(std::uint64_t &hash, const std::vector<Item> &items) {
   for (const std::byte byte : std::as_bytes(std::span(items))) hash = (hash ^ std::uint64_t(byte)) * 0x100000001b3;
+}
+
+double median_time(auto call) {
+  std::vector<double> times;
+  for (int round = 0; round < 9; round++) {
+    const auto start = std::chrono::steady_clock::now();
+    call();
+    times.push_back(std::chrono::duration<double, std::milli>(std::chrono::steady_clock::now() - start).count());
+  }
+  std::ranges::sort(times);
+  return times[times.size() / 2];
+}
+
+void time_layers(const Buffers &surfaces) {
+  room::Layout polished = room::furnished();
+  polished.gloss = 0.2f;
+  room::Renderer reflections(surfaces.width, surfaces.height, 2, polished, room::reflections);
+  room::Renderer view(surfaces.width, surfaces.height, 3);
+  render(reflections);
+  render(view);
+
+  const denoise::Frame layers[] = {surfaces.frame(), reflections.buffers.frame(), view.buffers.frame()};
+  std::vector<float> picture(surfaces.color.size()), cleaned(3 * picture.size());
+  const double apart = median_time([&] {
+    for (const denoise::Frame &layer : layers) denoise::clean(layer, picture);
+  });
+  const double together = median_time([&] { denoise::clean_layers(layers, picture); });
+  const double kept = median_time([&] { denoise::clean_layers(layers, picture, denoise::default_settings(), cleaned); });
+  std::printf("Three layers take %.1f ms, or %.1f with the cleaned layers. Three calls take %.1f.\n", together, kept, apart);
 }
 
 }  // namespace
@@ -57,4 +87,5 @@ int main(int count, char **arguments) {
   std::ranges::sort(times);
   std::printf("%d by %d takes %.1f ms a call (%.1f to %.1f). The answers' hash is %016llx.\n", width, height,
               times[times.size() / 2], times.front(), times.back(), static_cast<unsigned long long>(hash));
+  time_layers(renderer.buffers);
 }

@@ -9,14 +9,14 @@
 
 // Covers a wall with panels of the given objects. A panel is flat, curved, exact, or made of slats
 // of two objects. Their light is alike enough to blend, and has a few fireflies and invalid pixels.
-inline Buffers patchwork(int width, int height, std::span<const std::uint32_t> objects) {
+inline Buffers patchwork(int width, int height, std::span<const std::uint32_t> objects, unsigned seed = 1) {
   enum Kind { flat, curved, exact, slats };
   struct Panel {
     Kind kind;
     std::uint32_t object, other_object;
   };
 
-  std::mt19937 random(1);
+  std::mt19937 random(seed);
   const int panel_width = 173, panel_height = 151, across = width / panel_width + 1;
   std::vector<Panel> panels(across * (height / panel_height + 1));
   for (Panel &panel : panels) {

@@ -279,6 +279,27 @@ void threads_do_not_change_the_picture() {
   for (const auto &picture : pictures) EXPECT(same_bits(picture, alone));
 }
 
+void threads_do_not_change_the_layers() {
+  const std::uint32_t objects[] = {0, 1, 2};
+  const Buffers first = patchwork(700, 187, objects), second = patchwork(700, 187, objects, 2);
+  const auto picture_and_layers = [&] {
+    std::vector<float> all(3 * first.color.size());
+    denoise::clean_layers(std::vector{first.frame(), second.frame()}, std::span(all).first(first.color.size()),
+                          denoise::default_settings(), std::span(all).subspan(first.color.size()));
+    return all;
+  };
+
+  denoise_limit_threads(1);
+  const std::vector<float> alone = picture_and_layers();
+  denoise_limit_threads(64);
+
+  std::vector<std::vector<float>> answers(4);
+  std::vector<std::thread> callers;
+  for (auto &answer : answers) callers.emplace_back([&] { answer = picture_and_layers(); });
+  for (auto &caller : callers) caller.join();
+  for (const auto &answer : answers) EXPECT(same_bits(answer, alone));
+}
+
 void a_large_frame_is_cleaned(int width, int height) {
   const Buffers wall = grainy_wall(width, height);
   std::vector<float> output(wall.color.size());
@@ -324,6 +345,7 @@ int main() {
   a_cleaned_preview_has_no_black_specks();
   an_object_ignores_the_rest_of_the_room();
   threads_do_not_change_the_picture();
+  threads_do_not_change_the_layers();
   a_large_frame_is_cleaned(1920, 1080);
   a_large_frame_is_cleaned(3840, 2160);
   a_black_object_stays_black_in_a_large_frame();
