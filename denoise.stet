@@ -1,8 +1,8 @@
 // Removes the grain from a rendered picture, guided by the renderer's other buffers.
 
 import ./frame { Frame, WrongSize }
-import ./layers { Misfit, misfit }
-import ./model/layers as model
+import ./layers { Misfit, fit, misfit }
+import ./model/layers as model { Layered, added, tiles_of }
 import ./model/noise { Job }
 import ./model/picture
 import ./plain/pipeline as plain
@@ -106,6 +106,60 @@ export fn clean_layers(
   edit cleaned: [F32],
   settings: Settings,
 ) -> List<LayeredTile> fails Misfit {
+  spec call = Layered { layers: with_objects(layers, number_objects(layers)), settings }
+
+  claim succeeds == fit(layers, old output.size, old cleaned.size)
+  claim if fails {
+    identical(output, old output) and identical(cleaned, old cleaned)
+  }
+
+  // Each layer gets the model's colors as a frame would, once each of its objects has one number.
+  // The picture is the sum of those, whether or not they're asked for.
+  claim if succeeds {
+    model.are_numbered(call.layers, layers) and call.are_outputs(output, cleaned)
+  }
+
+  // The cleaned layers add up to exactly the picture.
+  claim if succeeds {
+    every i, value in output {
+      if cleaned.size > 0 {
+        identical(value, added(cleaned, output.size, layers.size, i))
+      }
+    }
+  } by {
+    model.layers_add_up(call, output, cleaned, i)
+  }
+
+  // In every layer, a pixel with zero variance keeps its color.
+  claim if succeeds {
+    every number, layer in layers {
+      every i, channel in layer.color {
+        if cleaned.size > 0 and layer.variance[i / 3] == 0.0 {
+          identical(cleaned.get(number * output.size + i), some(channel))
+        }
+      }
+    }
+  } by {
+    model.each_layer_is_a_frame(call, cleaned, number)
+    picture.exact_pixels_are_kept(
+      call.layers[number],
+      settings.passes,
+      model.part_of(cleaned, output.size, number),
+      i,
+    )
+  }
+
+  // The tiles are listed as a frame's are, by the model's measure of all the layers together.
+  claim if succeeds { call.merged().is_listing(tiles_of(result)) }
+  claim if succeeds {
+    every found in result { call.names_noisiest(found) }
+  }
+
+  // Whatever the target is, a pixel that's invalid in any layer is in a listed tile.
+  claim if succeeds { call.merged().has_every_invalid_pixel(tiles_of(result)) } by {
+    noise.invalid_pixels_are_listed(call.merged(), tiles_of(result))
+  }
+
   width = layers.first()?.width else 0
   clean_layers_divided(layers, edit output, edit cleaned, settings, Division(width, settings))
 }
@@ -117,13 +171,27 @@ fn clean_layers_divided(
   settings: Settings,
   division: Division,
 ) -> List<LayeredTile> fails Misfit {
+  spec call = Layered { layers: with_objects(layers, number_objects(layers)), settings }
+
   tested claim same as plain.clean_layers
+  claim succeeds == fit(layers, old output.size, old cleaned.size)
+  claim if fails {
+    identical(output, old output) and identical(cleaned, old cleaned)
+  } else {
+    model.are_numbered(call.layers, layers) and call.are_outputs(output, cleaned)
+  }
+
+  claim if succeeds { call.merged().is_listing(tiles_of(result)) }
+  claim if succeeds {
+    every found in result { call.names_noisiest(found) }
+  }
 
   if misfit(layers, output.size, cleaned.size) is some(problem) { fail problem }
-  if output.is_empty() { return [] }
 
   objects = number_objects(layers)
   numbered = with_objects(layers, objects)
+  if output.is_empty() { return [] }
+
   measured = clean_strips(numbered, edit output, edit cleaned, settings, division)
   list_tiles(numbered, measured, settings)
 }

@@ -2,6 +2,8 @@
 
 import ../denoise { Settings }
 import ../frame { Frame }
+import ../layers { are_whole, fit }
+import ../tiles { LayeredTile, Tile }
 import ./noise { Job }
 import ./picture
 
@@ -15,6 +17,17 @@ pub spec fn is_numbering(objects: [u32], first: [u32], own: [u32]) -> Bool {
   }
 }
 
+// Whether these are the same layers, but with one number for each of their objects.
+pub spec fn are_numbered(numbered: [Frame], layers: [Frame]) -> Bool {
+  are_whole(numbered)
+    and numbered.size == layers.size
+    and identical(numbered[0], layers[0])
+    and every i, layer in numbered {
+      identical(layer, Frame { ..layers[i], object: layer.object })
+        and is_numbering(layer.object, layers[0].object, layers[i].object)
+    }
+}
+
 // One call's arguments. Each layer already has a number for each of its objects.
 pub spec data Layered { layers: [Frame], settings: Settings }
 
@@ -23,6 +36,25 @@ pub spec fn Layered.job(self, layer: Int) -> Job {
 
   Job { frame: @layers[layer], settings: @settings, layers: @layers }
 }
+
+// How the finished picture's tiles are measured. For one layer, that's just how a frame's are.
+pub spec fn Layered.merged(self) -> Job {
+  require @layers.size > 0
+
+  Job { ..@job(0), is_merged: @layers.size > 1 }
+}
+
+// Whether no layer is noisier in a tile than the one that it names, and no lower one ties with it.
+pub spec fn Layered.names_noisiest(self, found: LayeredTile) -> Bool {
+  opaque
+  found.layer < @layers.size and every other in 0..@layers.size {
+    own = @job(found.layer).measure(found.tile.x, found.tile.y).noise
+    noise = @job(other).measure(found.tile.x, found.tile.y).noise
+    if other < found.layer { noise < own } else { noise <= own }
+  }
+}
+
+pub spec fn tiles_of(listed: [LayeredTile]) -> [Tile] { listed.map(found => found.tile) }
 
 // The float `at` of the row `y`, when the cleaned layers from `first` to `last` are added in order.
 pub spec fn Layered.sum(self, first: Int, last: Int, at: Int, y: Int) -> F32 {
@@ -86,4 +118,65 @@ pub proof fn one_layer_is_a_frame(frame: Frame, settings: Settings, output: [F32
   } by {
     prove call.has_value(call.picture(), output, at, y)
   }
+}
+
+// The part of `cleaned` that has one layer, if each has `size` floats.
+pub spec fn part_of(cleaned: [F32], size: Int, layer: Int) -> [F32] {
+  if 0 <= layer and 0 <= size and (layer + 1) * size <= cleaned.size {
+    cleaned[layer * size..(layer + 1) * size]
+  } else {
+    []
+  }
+}
+
+pub proof fn each_layer_is_a_frame(call: Layered, cleaned: [F32], layer: Int) {
+  spec part = part_of(cleaned, call.layers[0].color.size, layer)
+
+  require are_whole(call.layers), 0 <= layer < call.layers.size
+  require cleaned.size == call.layers.size * call.layers[0].color.size
+  require call.has_image(call.cleaned(layer), cleaned)
+
+  claim picture.is_cleaned(call.layers[layer], call.settings.passes, part)
+
+  frame = call.layers[layer]
+  prove every y in 0..frame.height {
+    every at in 0..3 * frame.width { picture.has_value(frame, call.settings.passes, part, at, y) }
+  } by {
+    prove call.has_value(call.cleaned(layer), cleaned, at, y)
+  }
+}
+
+// The float `i` of each of the first `count` cleaned layers, added in order. Each has `size`
+// floats.
+pub spec fn added(cleaned: [F32], size: Int, count: Int, i: Int) -> F32 {
+  decreases max(count, 0)
+
+  value = cleaned.get((count - 1) * size + i) else 0.0
+  if count <= 1 { value } else { added(cleaned, size, count - 1, i) + value }
+}
+
+pub proof fn layers_add_up(call: Layered, output: [F32], cleaned: [F32], i: Int) {
+  require fit(call.layers, output.size, cleaned.size), call.are_outputs(output, cleaned)
+  require cleaned.size > 0, 0 <= i < output.size
+  claim identical(output[i], added(cleaned, output.size, call.layers.size, i))
+
+  (y, at) = (i / (3 * call.width()), i % (3 * call.width()))
+  prove call.has_value(call.picture(), output, at, y)
+  sum_is_added(call, cleaned, call.layers.size, at, y)
+}
+
+proof fn sum_is_added(call: Layered, cleaned: [F32], count: Int, at: Int, y: Int) {
+  spec row = 3 * call.width()
+
+  require 0 < count <= call.layers.size, 0 <= at < row, 0 <= y < call.height()
+  require every layer in 0..call.layers.size { call.has_image(call.cleaned(layer), cleaned) }
+  decreases count
+
+  claim identical(
+    call.sum(0, count - 1, at, y),
+    added(cleaned, call.height() * row, count, y * row + at),
+  )
+
+  prove call.has_value(call.cleaned(count - 1), cleaned, at, y)
+  if count > 1 { sum_is_added(call, cleaned, count - 1, at, y) }
 }

@@ -7,8 +7,9 @@ import ../tiles { Tile, are_distinct, is_selection }
 import ./picture { color, detail, light }
 import ./pixels { counted, input_at }
 
-// A frame whose noise is to be measured, and all of the layers that it's one of.
-pub spec data Job { frame: Frame, settings: Settings, layers: [Frame] }
+// A frame whose noise is to be measured, and all of the layers that it's one of. If it's merged,
+// its tiles stand for all of those together.
+pub spec data Job { frame: Frame, settings: Settings, layers: [Frame], is_merged: Bool = false }
 
 // The luminance that smoothing gives a pixel, or would give it if its variance weren't zero.
 pub spec fn smoothed(frame: Frame, passes: Int, x: Int, y: Int) -> F32 {
@@ -120,6 +121,54 @@ pub spec data Measure { width: Int, height: Int, noise: F64, invalid_pixels: Int
 // The tile whose top left pixel is here.
 pub spec fn Job.measure(self, x: Int, y: Int) -> Measure {
   opaque
+  own = @measure_frame(x, y)
+  if not @is_merged { return own }
+
+  Measure {
+    ..own,
+    noise: @squared_noises(@layers.size, x, y).sqrt(),
+    invalid_pixels: invalid_in_rows(@layers, x, x + own.width, y, y + own.height),
+  }
+}
+
+// The sum of that tile's squared noises in the first `count` layers.
+pub spec fn Job.squared_noises(self, count: Int, x: Int, y: Int) -> F64 {
+  if count <= 0 or count > @layers.size { return 0.0 }
+
+  noise = Job { frame: @layers[count - 1], settings: @settings, layers: @layers }.measure_frame(
+    x, y,
+  ).noise
+  @squared_noises(count - 1, x, y) + noise * noise
+}
+
+pub spec fn is_valid_in_all(layers: [Frame], x: Int, y: Int) -> Bool {
+  opaque
+  every layer in layers { input_at(layer, x, y).is_valid() }
+}
+
+// How many pixels are invalid in any layer.
+pub spec fn invalid_in_row(layers: [Frame], left: Int, right: Int, y: Int) -> Int {
+  decreases max(right - left, 0)
+  claim result >= 0 and (result == 0) == every x in left..right { is_valid_in_all(layers, x, y) }
+
+  if right <= left { return 0 }
+  invalid_in_row(layers, left, right - 1, y) + Int(not is_valid_in_all(layers, right - 1, y))
+}
+
+pub spec fn invalid_in_rows(layers: [Frame], left: Int, right: Int, top: Int, bottom: Int) -> Int {
+  decreases max(bottom - top, 0)
+  claim result >= 0
+    and (result == 0) == every y in top..bottom {
+      every x in left..right { is_valid_in_all(layers, x, y) }
+    }
+
+  if bottom <= top { return 0 }
+  invalid_in_rows(layers, left, right, top, bottom - 1)
+    + invalid_in_row(layers, left, right, bottom - 1)
+}
+
+pub spec fn Job.measure_frame(self, x: Int, y: Int) -> Measure {
+  opaque
   (width, height) =
     (min(@settings.tile_size, @frame.width - x), min(@settings.tile_size, @frame.height - y))
   (totals, count) = (@totals(x, x + width, y, y + height), as_float(width * height))
@@ -214,11 +263,13 @@ pub proof fn listing_is_right(job: Job, all: [Tile], listed: [Tile]) {
   }
 }
 
+spec fn Job.is_valid(self, x: Int, y: Int) -> Bool {
+  if @is_merged { is_valid_in_all(@layers, x, y) } else { input_at(@frame, x, y).is_valid() }
+}
+
 pub spec fn Job.has_every_invalid_pixel(self, listed: [Tile]) -> Bool {
   every y in 0..@frame.height {
-    every x in 0..@frame.width {
-      input_at(@frame, x, y).is_valid() or is_covered(listed, x, y)
-    }
+    every x in 0..@frame.width { @is_valid(x, y) or is_covered(listed, x, y) }
   }
 }
 
@@ -233,11 +284,13 @@ pub proof fn invalid_pixels_are_listed(job: Job, listed: [Tile]) {
   claim job.has_every_invalid_pixel(listed)
 
   prove every y in 0..job.frame.height {
-    every x in 0..job.frame.width {
-      input_at(job.frame, x, y).is_valid() or is_covered(listed, x, y)
-    }
+    every x in 0..job.frame.width { job.is_valid(x, y) or is_covered(listed, x, y) }
   } by {
     size = job.settings.tile_size
+    (left, top) = (x / size * size, y / size * size)
+    own = job.measure_frame(left, top)
+    prove left <= x < left + own.width and top <= y < top + own.height
+    prove job.is_valid(x, y) or job.measure(left, top).invalid_pixels > 0
     prove job.is_listed_if_needed(listed, x / size, y / size)
   }
 }

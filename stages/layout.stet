@@ -140,6 +140,8 @@ pub fn Layout.put(self, y: Size, colors: [F32], edit band: [F32], edit overflow:
           @stored(old band, old overflow, colors.size, other, x),
         )
     }
+  } by {
+    rows_are_apart(self, colors.size, y, other, x)
   }
 
   size = if y < @strips() * @block_height { 3 * @block_width } else { 0 }

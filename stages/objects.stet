@@ -5,7 +5,7 @@
 import parallel
 import ../frame { Frame }
 import ../layers { are_whole }
-import ../model/layers as model { is_numbering }
+import ../model/layers as model { are_numbered, is_numbering }
 
 // Returns new object numbers for each layer after the first, which keeps its own.
 pub fn number_objects(layers: [Frame]) -> List<List<u32>> {
@@ -21,6 +21,12 @@ pub fn number_objects(layers: [Frame]) -> List<List<u32>> {
 
 // Returns the layers with the numbers from `number_objects`.
 pub fn with_objects(layers: [Frame], objects: [List<u32>]) -> List<Frame> {
+  claim if are_whole(layers) and objects.size == layers.size - 1 and every i, found in objects {
+    is_numbering(found, layers[0].object, layers[i + 1].object)
+  } {
+    are_numbered(result, layers)
+  }
+
   List.filled_by(layers.size, i => {
     if i == 0 { layers[0] } else { Frame { ..layers[i], object: objects[i - 1] } }
   })

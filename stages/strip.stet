@@ -286,14 +286,27 @@ fn Plan.paint(
 
   // The strips are the same size, so they keep in step.
   count = strips[0].batch_size(top, strips[0].lights[@settings.passes], 1)
-  parallel.each_index(count, row => {
-    invariant every done in 0..row { done < lines.size and @is_line(lines[done], i, top + done) }
-
-    @paint_line(strips, top + row, edit lines[row], i)
-  })
-
+  @paint_lines(strips, top, count, edit lines, i)
   for edit strip in strips { strip.drop_above(top + count) }
   top + count
+}
+
+// This is apart from `paint`, since the prover gets stuck on a parallel loop that reads strips
+// which its own function edits.
+fn Plan.paint_lines(
+  self,
+  strips: [Strip],
+  top: Size,
+  count: Size,
+  edit lines: [Line],
+  i: ProofOnly<Int>,
+) {
+  proved require @is_sound(), 0 <= i < @layout.strips(), @are_strips(strips, i)
+  proved require top + count <= @layout.height
+
+  claim every row in 0..count { row < lines.size and @is_line(lines[row], i, top + row) }
+
+  parallel.each_index(count, row => @paint_line(strips, top + row, edit lines[row], i))
 }
 
 fn Plan.paint_line(self, strips: [Strip], y: Size, edit line: Line, i: ProofOnly<Int>) {
@@ -384,6 +397,8 @@ fn Strip.new(frame: Frame, settings: Settings, batch_rows: Size, left: Size, rig
 
 // Does a batch of each stage that comes before painting.
 fn Strip.advance(edit self) {
+  claim identical(@area(), (old self).area())
+
   @read()
   @tame()
   for pass in 0..@settings.passes { @smooth(pass) }
@@ -598,6 +613,8 @@ fn sharing_order(count: Size, step: Size) -> List<Size> {
 
 // Drops the rows that aren't needed once those above `painted` have been painted.
 fn Strip.drop_above(edit self, painted: Size) {
+  claim identical(@area(), (old self).area())
+
   passes = @settings.passes
   @lights[passes].drop_above(painted - 1, edit @spare_lights)
   @details.drop_above(painted, edit @spare_details)

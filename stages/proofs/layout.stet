@@ -196,3 +196,24 @@ proof fn overflow_has_the_rest(layout: Layout, size: Int, y: Int, x: Int) {
   require not layout.is_in_block(y, x)
   claim 0 <= layout.overflow_index(size, y, x) < layout.overflow_size(size, layout.height)
 }
+
+// Where a row's block begins in its strip's band.
+spec fn Layout.block_index(self, y: Int) -> Int {
+  require 0 <= y < @square_height()
+
+  y % @block_height * @row_floats() + 3 * @edges[y / @block_height]
+}
+
+// The float `x` of another row isn't stored where any of the row `y` is.
+proof fn rows_are_apart(layout: Layout, size: Int, y: Int, other: Int, x: Int) {
+  require y >= 0, other >= 0, 0 <= x < size, size >= 3 * layout.block_width
+
+  claim if other != y and layout.is_in_block(other, x) and y < layout.square_height() {
+    not 0 <= layout.block_index(other) + x - layout.block_index(y) < 3 * layout.block_width
+  }
+
+  claim if other != y and not layout.is_in_block(other, x) {
+    at = layout.overflow_index(size, other, x)
+    at < layout.overflow_size(size, y) or at >= layout.overflow_size(size, y + 1)
+  }
+}

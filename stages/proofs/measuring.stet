@@ -10,7 +10,8 @@ spec fn Columns.count(self) -> Int { @job.tiles_in(@width) }
 
 // Whether no tile is shared with another strip.
 pub spec fn Columns.is_sound(self) -> Bool {
-  @tile_size == @job.settings.tile_size
+  not @job.is_merged
+    and @tile_size == @job.settings.tile_size
     and @height == @job.frame.height
     and 0 < @width <= @job.frame.width - @left
     and @left == @job.tiles_in(@left) * @tile_size
@@ -22,6 +23,7 @@ pub proof fn whole_tiles_are_sound(columns: Columns) {
   spec size = columns.tile_size
 
   require size == columns.job.settings.tile_size, columns.height == columns.job.frame.height
+  require not columns.job.is_merged
   require columns.left < right <= columns.job.frame.width, columns.left % size == 0
   require right == columns.job.frame.width or right % size == 0
 
