@@ -1,9 +1,17 @@
-// Rules that compare two calls of `clean`. Nothing calls this, and it isn't built.
+// Rules that compare two calls. Nothing calls this, and it isn't built.
 
-import ./denoise { Settings, clean }
+import ./denoise { Settings, clean, clean_layers }
 import ./frame { Frame, WrongSize }
-import ./model/isolation { agree_on, outputs_agree, same_color }
+import ./layers { Misfit }
+import ./model/isolation {
+  Layer, agree_around, agree_on, layers_agree, named, outputs_agree, same_color,
+}
+import ./model/layers as model { Layered, part_of, tiles_of }
+import ./model/noise { Job }
+import ./model/picture
 import ./model/pixels { input_at }
+import ./stages/objects { number_objects, with_objects }
+import ./tiles { LayeredTile }
 
 // Light never crosses between objects, and an invalid sample never spreads: a pixel comes out the
 // same from any two frames that agree on it, and on the valid pixels of its object.
@@ -13,15 +21,96 @@ pub fn clean_both(a: Frame, b: Frame, settings: Settings, edit first: [F32], edi
     every y in 0..a.height {
       every x in 0..a.width {
         if identical(input_at(a, x, y), input_at(b, x, y))
-            and agree_on(input_at(a, x, y).object, a, b) {
+            and agree_on(named(input_at(a, x, y).object), a, b) {
           same_color(first, second, y * a.width + x)
         }
       }
     }
   } by {
-    outputs_agree(a, b, settings.passes, first, second, x, y)
+    outputs_agree(named(input_at(a, x, y).object), a, b, settings.passes, first, second, x, y)
   }
 
   _ = clean(a, edit first, settings)
   _ = clean(b, edit second, settings)
+}
+
+// The same holds in every layer, and no layer's light gets into another: a pixel of a cleaned layer
+// comes out the same from any two calls that agree on it, and on the valid pixels of its object.
+// Of their other layers, only layer 0's object numbers matter.
+pub fn clean_both_layered(
+  a: [Frame],
+  b: [Frame],
+  in_a: Size,
+  in_b: Size,
+  settings: Settings,
+  edit output: [F32],
+  edit first: [F32],
+  edit second: [F32],
+) fails Misfit {
+  spec ours = Layer { frame: a[in_a], first: a[0].object }
+  spec theirs = Layer { frame: b[in_b], first: b[0].object }
+
+  require in_a < a.size, in_b < b.size, first.size > 0, second.size > 0
+
+  claim if succeeds {
+    every y in 0..a[0].height {
+      every x in 0..a[0].width {
+        if agree_around(ours, theirs, x, y) {
+          same_color(
+            part_of(first, output.size, in_a),
+            part_of(second, output.size, in_b),
+            y * a[0].width + x,
+          )
+        }
+      }
+    }
+  } by {
+    call_a = Layered { layers: with_objects(a, number_objects(a)), settings }
+    call_b = Layered { layers: with_objects(b, number_objects(b)), settings }
+    model.each_layer_is_a_frame(call_a, first, in_a)
+    model.each_layer_is_a_frame(call_b, second, in_b)
+    layers_agree(
+      ours,
+      theirs,
+      call_a.layers[in_a],
+      call_b.layers[in_b],
+      settings.passes,
+      part_of(first, output.size, in_a),
+      part_of(second, output.size, in_b),
+      x,
+      y,
+    )
+  }
+
+  _ = clean_layers(a, edit output, edit first, settings)
+  _ = clean_layers(b, edit output, edit second, settings)
+}
+
+// One layer alone gives a frame's picture, and tiles that meet the claims on a frame's.
+pub fn clean_as_one_layer(
+  frame: Frame,
+  settings: Settings,
+  edit as_frame: [F32],
+  edit as_layer: [F32],
+  edit cleaned: [F32],
+) -> List<LayeredTile> fails WrongSize | Misfit {
+  claim if succeeds {
+    as_frame.size == as_layer.size and every i, value in as_frame { identical(value, as_layer[i]) }
+  }
+
+  claim if succeeds {
+    Job { frame, settings, layers: [frame] }.is_listing(tiles_of(result))
+  }
+
+  _ = clean(frame, edit as_frame, settings)
+  listed = clean_layers([frame], edit as_layer, edit cleaned, settings)
+  prove identical(with_objects([frame], number_objects([frame])), [frame])
+  proof model.one_layer_is_a_frame(frame, settings, as_layer)
+  prove every i, value in as_frame { identical(value, as_layer[i]) } by {
+    (y, at) = (i / (3 * frame.width), i % (3 * frame.width))
+    prove picture.has_value(frame, settings.passes, as_frame, at, y)
+    prove picture.has_value(frame, settings.passes, as_layer, at, y)
+  }
+
+  listed
 }
