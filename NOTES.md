@@ -71,6 +71,9 @@ None.
   its tile's invalid pixels, however many layers it's invalid in.
 - A tile's noise is the root of the sum of its layers' squared noises. Its layer is the noisiest one,
   and the lowest of those that tie.
+- Gloss that has a layer of its own is left out of layer 0's albedo.
 - Asking for the cleaned layers changes neither the picture nor the tiles. They come all or none.
 - A call is refused if it has no layers, or their widths or heights differ, even if they have no pixels.
   The error names the first layer that's at fault.
+- A layer after the first can have up to 2^32 - 1 objects, counting each pair of numbers as one. With
+  more, which takes a picture of over 4 billion pixels, the call stops before it writes anything.

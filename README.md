@@ -21,7 +21,8 @@ dist/preview dist
 ```
 
 The demo traces a room with 8 samples a pixel, and saves it in dist/ as grainy.ppm and clean.ppm.
-It then adds samples to the worst tiles, and saves refined.ppm.
+It then adds samples to the worst tiles, and saves refined.ppm. Last, it gives the room a polished
+floor, and saves that cleaned both ways, as polished-frame.ppm and polished-layers.ppm.
 
 ## Call it
 Include hosts/cpp/denoise.hpp, and link as above.
@@ -70,6 +71,50 @@ A buffer of the wrong size or a setting that's out of range throws, and nothing 
 keeps no state, and uses every core unless `denoise_limit_threads` caps it. It uses the picture as
 working space, so don't show that until the call returns.
 
+## Polished floors and glass
+One set of guides can't describe both a surface and what's seen in it, so a frame's reflections get
+blurred. Pass each part of the light as a *layer* instead, with the six buffers of a frame. Layer 0 is
+the surface that the camera sees first. Each other one is more light in the same pixels, with the
+guides of what's seen there, and all of its buffers can be zeros where it has no light.
+
+```cpp
+const denoise::Frame layers[] = {surfaces, reflections, through_glass};
+
+for (const auto &[tile, layer] : denoise::clean_layers(layers, picture)) {
+  add_samples(layer, tile.x, tile.y, tile.width, tile.height);  // `layer` is the noisiest there.
+}
+```
+
+| Pixel | Layer | `color` and `variance` | `albedo` | `depth`, `normal` and `object` |
+|-|-|-|-|-|
+| A polished floor | 0 | The floor's matte light | The floor's, without its gloss | The floor's |
+| | 1 | The reflected light, times the gloss | What's reflected, times the gloss | What's reflected |
+| | 2 | Zeros | Zeros | Zeros |
+| A pane | 0 | Zeros, if it's clear | Zeros | The pane's |
+| | 1 | The reflected light, times the gloss | What's reflected, times the gloss | What's reflected |
+| | 2 | The light that comes through | What's behind, times the pane's tint | What's behind |
+
+A depth there is the whole length of the ray. hosts/cpp/room.hpp renders such a floor.
+
+Each layer is cleaned as a frame is, except that two pixels are of the same object only if their numbers
+match both in that layer and in layer 0. The picture is the sum of the cleaned layers. There's one list
+of tiles, in which each layer's noise counts against the whole pixel's brightness, so a faint reflection
+doesn't ask for samples that nobody would see. NOTES.md has the exact rules.
+
+**Blurring still isn't counted as noise.** Detail that a layer's guides don't show, such as a reflection
+in what's reflected, may be smoothed away while its tile looks finished.
+
+To rebalance the layers afterward, pass one more buffer, which gets them one after another.
+
+```cpp
+std::vector<float> cleaned(std::size(layers) * picture.size());
+denoise::clean_layers(layers, picture, denoise::default_settings(), cleaned);
+std::span<float> reflection = std::span(cleaned).subspan(1 * picture.size(), picture.size());
+```
+
+Layers may share buffers, but neither output can overlap a layer or the other output. The call also
+throws if there are no layers or their sizes differ. It names the layer, and writes nothing.
+
 ## Speed
 These are for the default settings, on four shared AMD EPYC cores with AVX-512. With only AVX2, a call
 takes about two thirds longer.
@@ -84,11 +129,23 @@ it, up to about 90 bytes a pixel. Each tile takes about 100 bytes, which matters
 Curved or bumpy surfaces take about 40% longer than flat ones. A row costs as much as 16 pixels,
 however narrow it is.
 
-To time a furnished room, run test/hosts.sh and then `dist/benchmark 1920 1080`.
+These are for three layers: a furnished room, its reflection in the floor, and a view that fills the
+picture. Asking for the cleaned layers adds hardly anything to them.
+
+| Three layers | Time | As three separate calls | Working memory |
+|-|-|-|-|
+| 1920 by 1080 | 100 ms | 90 ms | 70 MB |
+| 3840 by 2160 | 345 ms | 310 ms | 160 MB |
+
+Each layer takes a frame's working memory, and each after the first takes 4 bytes a pixel more. At 4K,
+invalid pixels in most tiles add about 100 ms. A different object in every pixel triples the time, and
+takes 600 MB.
+
+To time a furnished room and its layers, run test/hosts.sh and then `dist/benchmark 1920 1080`.
 
 The method is written three times. plain/ is the one to read, and to change first. The library runs
 stages/, which streams upright strips of the picture through vector code, and starts at
-stages/strip.stet. model/ is only for proofs. It says what each pixel and tile should be, and borrows
+stages/strip.stet, where a frame is one layer. model/ is only for proofs. It says what each pixel and tile should be, and borrows
 much of its arithmetic from plain/.
 
 ## How sure it is
@@ -103,6 +160,21 @@ The claims are in denoise.stet and proved.stet.
   have an invalid pixel. Each is listed once, and the noisiest come first. That noise includes each
   pixel that NOTES.md calls doubtful, and no other valid one with zero variance.
 - A wrong-size error comes exactly when a buffer doesn't fit, and leaves the picture alone.
+
+**Proved** of `clean_layers`, in the same way:
+- No layer's light gets into another, and in every layer, light never crosses between objects and an
+  invalid sample never spreads. A pixel of a cleaned layer comes out the same from any two calls of one
+  size that agree on it and on its object's valid pixels, in that layer's buffers and in layer 0's
+  object numbers.
+- In every cleaned layer, a pixel with zero variance keeps its color.
+- Each cleaned layer is what model/ makes of it. The picture is exactly their sum, in order, whether or
+  not they're asked for.
+- The listed tiles are just those whose combined noise, as model/ measures it, is over `target_noise`,
+  or that have a pixel that's invalid in any layer, which is counted once. Each is listed once, the
+  noisiest come first, and each names its noisiest layer, or the lowest of those that tie.
+- One layer alone gives a frame's picture, and the same tiles with the same noise.
+- An error about the layers comes exactly when there are none, their sizes differ or a buffer doesn't
+  fit, and leaves both outputs alone. Which layer it names is only tested.
 
 The proofs take all NaNs for one value, and take parallel loops to give a plain loop's result. They
 don't say that a call returns, or that the model's picture and estimates of noise are good ones. The
@@ -120,15 +192,17 @@ model takes its limits on blending from the code, so a wrong limit would still b
   they count as, apart from the pixels that are kept.
 - The library's picture and tiles match the plain version's bit for bit. That's tried on generated
   frames, and with the built library on path-traced rooms, at 4096 by 2160, and 70,001 pixels long.
+  So do its layers, up to 3840 by 2160, apart from which NaN a sum of layers gives.
+- A path-traced polished floor is closer to a long render as layers than as a frame.
 - A call that's accepted returns, and every pixel with some variance comes out finite. Both are tried
   on generated frames with extreme values.
-- A NaN in a pixel with zero variance keeps all of its bits.
-- Tiles with equal noise are listed row by row.
+- A NaN in a pixel with zero variance keeps all of its bits, in a frame's picture or a cleaned layer.
+- Tiles with equal noise are listed row by row, for a frame and for layers.
 - Threads don't change the picture.
 - The C++ header, which test/hosts.sh builds and runs with hosts/cpp/tests.cpp.
 
 **Checked at run time:**
-- The settings' ranges, overlap with the picture, and the indexes and sums that aren't proved safe.
+- The settings' ranges, overlap with an output, and the indexes and sums that aren't proved safe.
   The header turns a failed check into an exception.
 - Lighting is tested as it's stored, and a number that has overflowed becomes 0. The first proof above
   relies on that, since a weight of zero wouldn't cancel an infinity. That none ever does overflow is
