@@ -104,12 +104,10 @@ pub fn clean_as_one_layer(
 
   _ = clean(frame, edit as_frame, settings)
   listed = clean_layers([frame], edit as_layer, edit cleaned, settings)
-  prove identical(with_objects([frame], number_objects([frame])), [frame])
   proof model.one_layer_is_a_frame(frame, settings, as_layer)
   prove every i, value in as_frame { identical(value, as_layer[i]) } by {
     (y, at) = (i / (3 * frame.width), i % (3 * frame.width))
     prove picture.has_value(frame, settings.passes, as_frame, at, y)
-    prove picture.has_value(frame, settings.passes, as_layer, at, y)
   }
 
   listed

@@ -105,8 +105,6 @@ pub proof fn layers_agree(
     only_numbers_change(b, numbered_b, column, row, x, y)
   }
 
-  only_numbers_change(a, numbered_a, x, y, x, y)
-  only_numbers_change(b, numbered_b, x, y, x, y)
   outputs_agree(object, numbered_a, numbered_b, passes, first, second, x, y)
 }
 
@@ -125,8 +123,6 @@ proof fn only_numbers_change(layer: Layer, numbered: Frame, column: Int, row: In
 
   pixels.input_is_in_buffers(numbered, column, row)
   pixels.input_is_in_buffers(layer.frame, column, row)
-  pixels.input_is_in_buffers(numbered, x, y)
-  pixels.input_is_in_buffers(layer.frame, x, y)
 }
 
 pub proof fn outputs_agree(
@@ -177,7 +173,6 @@ proof fn colors_agree(object: Names, a: Frame, b: Frame, passes: Int, x: Int, y:
   require is_same(object, input_at(a, x, y), input_at(b, x, y)), agree_on(object, a, b)
   claim identical(color(a, passes, x, y), color(b, passes, x, y))
 
-  only_the_name_differs(object, input_at(a, x, y), input_at(b, x, y))
   lights_agree(object, a, b, passes, x, y)
   prove every i in 0..9 {
     identical(donors(a, passes, x, y)[i], donors(b, passes, x, y)[i])
@@ -185,8 +180,6 @@ proof fn colors_agree(object: Names, a: Frame, b: Frame, passes: Int, x: Int, y:
     pixels_agree(object, a, b, x + i % 3 - 1, y + i / 3 - 1)
     lights_agree(object, a, b, passes, x + i % 3 - 1, y + i / 3 - 1)
   }
-
-  prove identical(donors(a, passes, x, y), donors(b, passes, x, y))
 }
 
 proof fn lights_agree(object: Names, a: Frame, b: Frame, passes: Int, x: Int, y: Int) {
@@ -243,7 +236,6 @@ proof fn blends_agree(
 
   blends_agree(object, own, ours, theirs, step, count - 1)
   (row, column) = ((count - 1) / 5, (count - 1) % 5)
-  prove is_same_tap(object, ours[count - 1], theirs[count - 1])
   prove identical(
     steps.trust(own, ours[count - 1], row, column, step),
     steps.trust(renamed(own, object.second), theirs[count - 1], row, column, step),

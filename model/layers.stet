@@ -112,12 +112,6 @@ pub proof fn one_layer_is_a_frame(frame: Frame, settings: Settings, output: [F32
   require frame.is_whole(), output.size == frame.color.size, call.has_image(call.picture(), output)
 
   claim picture.is_cleaned(frame, settings.passes, output)
-
-  prove every y in 0..frame.height {
-    every at in 0..3 * frame.width { picture.has_value(frame, settings.passes, output, at, y) }
-  } by {
-    prove call.has_value(call.picture(), output, at, y)
-  }
 }
 
 // The part of `cleaned` that has one layer, if each has `size` floats.
@@ -161,7 +155,6 @@ pub proof fn layers_add_up(call: Layered, output: [F32], cleaned: [F32], i: Int)
   claim identical(output[i], added(cleaned, output.size, call.layers.size, i))
 
   (y, at) = (i / (3 * call.width()), i % (3 * call.width()))
-  prove call.has_value(call.picture(), output, at, y)
   sum_is_added(call, cleaned, call.layers.size, at, y)
 }
 

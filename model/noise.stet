@@ -290,7 +290,6 @@ pub proof fn invalid_pixels_are_listed(job: Job, listed: [Tile]) {
     (left, top) = (x / size * size, y / size * size)
     own = job.measure_frame(left, top)
     prove left <= x < left + own.width and top <= y < top + own.height
-    prove job.is_valid(x, y) or job.measure(left, top).invalid_pixels > 0
     prove job.is_listed_if_needed(listed, x / size, y / size)
   }
 }

@@ -39,7 +39,6 @@ pub fn list_tiles(
   var named = List<LayeredTile>()
   for i, tile in listed {
     invariant identical(tiles_of(named), listed[..i])
-    invariant every found in named { call.names_noisiest(found) }
 
     index = tile.y / size * across + tile.x / size
     found = LayeredTile { tile, layer: noisiest(measured, index) }
@@ -76,7 +75,6 @@ fn merge(layers: [Frame], measured: [List<Tile>], index: Int, call: ProofOnly<La
     invariant has_invalid or every done in 0..layer { is_all_valid(layers[done], first) }
 
     proof tile_is_in_layer(call, measured, layer, index)
-    prove tiles[index].x == first.x and tiles[index].y == first.y
     squares += tiles[index].noise * tiles[index].noise
     has_invalid = has_invalid or tiles[index].invalid_pixels > 0
   }
@@ -96,8 +94,6 @@ fn count_invalid(layers: [Frame], tile: Tile) -> Size {
 
   var count: Size = 0
   for y in tile.y..tile.y + tile.height {
-    invariant count == invalid_in_rows(layers, tile.x, right, tile.y, y)
-
     for x in tile.x..tile.x + tile.width {
       invariant count
         == invalid_in_rows(layers, tile.x, right, tile.y, y) + invalid_in_row(layers, tile.x, x, y)
@@ -115,9 +111,7 @@ fn is_invalid(layers: [Frame], x: Int, y: Int) -> Bool {
 
   claim result == not is_valid_in_all(layers, x, y)
 
-  for number, layer in layers {
-    invariant every done in 0..number { input_at(layers[done], x, y).is_valid() }
-
+  for layer in layers {
     if not is_valid(layer, x, y) { return true }
   }
 
@@ -141,8 +135,6 @@ fn noisiest(measured: [List<Tile>], index: Int) -> Size {
 
   var found: Size = 0
   for layer, tiles in measured {
-    invariant is_noisiest(measured, index, found, layer)
-
     if tiles[index].noise > measured[found][index].noise { found = layer }
   }
 

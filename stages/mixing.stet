@@ -53,21 +53,8 @@ pub fn Line.mix(edit self, dark_level: DarkLevel, span: ProofOnly<Span>) {
 
   claim @is_right(span)
 
-  prove every layer, row in @rows { has_sum(row.colors, span, layer, layer) } by {
-    row_has_values(row, span, layer)
-  }
-
   weigh_all(@rows, dark_level, edit @weights, span)
   if @rows.size > 1 { add_up(@rows, edit @sum, span) }
-}
-
-proof fn row_has_values(row: PaintedRow, span: Span, layer: Int) {
-  spec call = span.call
-
-  require 0 <= layer < call.layers.size, span.left >= 0
-  require row.is_right(call.layers[layer], call.settings.passes, span.left, span.width, span.y)
-
-  claim has_sum(row.colors, span, layer, layer)
 }
 
 fn weigh_all(
@@ -97,6 +84,7 @@ fn add_up(rows: [PaintedRow], edit sum: List<F32>, span: ProofOnly<Span>) {
   sum.clear()
   sum.extend(rows[0].colors)
   for layer in 1..rows.size {
+    // The layers are added in the model's order, so the sum rounds as the model's does.
     invariant has_sum(sum, span, 0, layer - 1)
 
     add(rows[layer].colors, edit sum)

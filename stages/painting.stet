@@ -410,8 +410,6 @@ fn Painter.mend(self, x: Size, edit colors: [F32], width: ProofOnly<Size>) -> Fl
   }
 
   pixel = @y * @frame.width + @left + x
-  proof pixels.input_is_in_buffers(@frame, @left + x, @y)
-  prove identical(@row.guides.guide(@first + x), guide_at(@frame, @left + x, @y))
   if @row.guides.kind_at(@stride, @first + x) != invalid {
     removed = luminance(@frame.color_at(pixel)) * (1.0 - @details.kept_at(@stride, @first + x))
     return Flaw { x, kind: :tamed(removed) }

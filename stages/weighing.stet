@@ -4,7 +4,7 @@ import cpu/simd512
 import ../model/layers { Span }
 import ../model/noise { Job, removed }
 import ../tiles { DarkLevel }
-import ./painting { Error, Errors, PaintedRow, error_at, is_error }
+import ./painting { Error, Errors, PaintedRow, error_at }
 import ./rows { invalid }
 import ./runs { run_size }
 

@@ -22,8 +22,6 @@ proof fn tile_is_in_layer(call: Layered, measured: [List<Tile>], layer: Int, ind
   claim identical(tile.noise, call.job(layer).measure_frame(tile.x, tile.y).noise)
   claim tile.invalid_pixels > 0 or is_all_valid(call.layers[layer], tile)
 
-  prove call.job(layer).tiles_in(call.width()) == across
-  prove call.job(layer).tiles_in(call.height()) == call.job(0).tiles_in(call.height())
   prove call.job(layer).is_tile(tile, 0, index % across, index / across)
 }
 
