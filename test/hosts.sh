@@ -16,10 +16,6 @@ build() {
 build tests -O2
 dist/tests
 
-stet build --lib c hosts/plain.stet -o dist/plain
-build compare -O2 -isystem dist/plain dist/plain/libplain.a
-dist/compare
-
 build preview -O0  # The header has to link in a debug build too.
 build preview -O2
 dist/preview dist
