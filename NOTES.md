@@ -1,11 +1,13 @@
 # Notes
 
 ## Open questions about the spec
-None.
+- Should the ceiling dim a pixel with zero variance in the picture? Its ticket says that every valid
+  pixel over it is dimmed, but SPEC.md says that such a pixel keeps exactly its values. SPEC.md wins,
+  so an exact lamp or sky stays over the ceiling. Only the light that it gives its neighbors is dimmed.
 
 ## Rules that must always hold
 1. Light is never blended between different object numbers.
-2. A pixel with zero variance keeps exactly its original values.
+2. A pixel with zero variance keeps exactly its original values, even if it's over the ceiling.
 3. An invalid sample never spreads to its neighbors.
 4. Every tile that needs more samples is listed, once, and the noisiest come first.
 5. Grain is removed, but textures, creases and steps in depth stay sharp.
@@ -15,6 +17,10 @@ None.
 8. Rules 1 to 3 hold in every layer. There, two pixels are of the same object only if their numbers
    match both in that layer and in layer 0.
 9. One layer alone gives the picture and tiles that it gives as a frame, bit for bit.
+10. If no valid pixel is over the ceiling, the picture, the cleaned layers and the tiles are those that
+    no ceiling gives, bit for bit.
+11. A pixel over the ceiling gives its neighbors only its dimmed light.
+12. The ceiling never makes an invalid pixel valid, or a valid one invalid.
 
 ## Other rules that a user would notice
 - The variance is that of the pixel's mean luminance, which falls as samples are added. It isn't the
@@ -60,13 +66,27 @@ None.
 - A call that runs out of memory isn't a refused one, and may leave anything in the output.
 - A frame with no pixels is accepted, and has no tiles.
 
+### With a ceiling
+- A valid pixel whose color's luminance is over the ceiling has its channels multiplied by the ceiling
+  over that luminance, and its variance by the square of that. A slightly negative channel counts as 0
+  first. The firefly rule, the smoothing and the filling in all work on the dimmed pixels.
+- Whether a pixel is valid, and whether its variance is zero, are judged as it came. So one whose
+  dimmed variance rounds to zero isn't exact.
+- A pixel with no channel over the ceiling isn't over it, however its luminance rounds.
+- The light that the ceiling removes isn't noise. So what a firefly loses is measured from its dimmed
+  luminance, and so is a doubtful pixel's gap, though that pixel keeps its color.
+- The picture isn't limited afterward. A pale pixel that's smoothed or filled in from darker surfaces
+  may come out over the ceiling.
+
 ### With layers
 - The rules above apply to each layer by itself, so a pixel may be exact, doubtful, invalid or a firefly
   in just one. Layer 0's object number counts even where layer 0's pixel is invalid.
 - The picture is the cleaned layers added in order, as 32-bit floats. So a NaN that one layer keeps,
   for its zero variance, is in the picture too.
 - Wherever `dark_level` is added to a luminance, so is the pixel's luminance in each other cleaned layer
-  in which it's valid. A slightly negative channel that was kept counts as 0 there too.
+  in which it's valid. A slightly negative channel that was kept counts as 0 there too, and a pixel that
+  was kept over the ceiling counts in full.
+- Each layer is held to the ceiling by its own luminance, so the layers may add up to more.
 - An invalid pixel counts as 100% noise in its layer, however bright the others are. It counts once among
   its tile's invalid pixels, however many layers it's invalid in.
 - A tile's noise is the root of the sum of its layers' squared noises. Its layer is the noisiest one,
