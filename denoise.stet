@@ -37,7 +37,7 @@ export fn clean(frame: Frame, edit output: [F32], settings: Settings) -> List<Ti
   claim if fails { identical(output, old output) }
 
   // Every pixel gets the model's color.
-  claim if succeeds { picture.is_cleaned(frame, settings.passes, output) }
+  claim if succeeds { picture.is_cleaned(frame, settings, output) }
 
   // A pixel with zero variance keeps its color.
   claim if succeeds {
@@ -45,7 +45,7 @@ export fn clean(frame: Frame, edit output: [F32], settings: Settings) -> List<Ti
       if frame.variance[i / 3] == 0.0 { identical(output[i], channel) }
     }
   } by {
-    picture.exact_pixels_are_kept(frame, settings.passes, output, i)
+    picture.exact_pixels_are_kept(frame, settings, output, i)
   }
 
   claim if succeeds {
@@ -79,7 +79,7 @@ fn clean_divided(
   claim if fails {
     identical(output, old output)
   } else {
-    picture.is_cleaned(frame, settings.passes, output)
+    picture.is_cleaned(frame, settings, output)
   }
 
   claim if succeeds { job.is_listing(result) }
@@ -143,7 +143,7 @@ export fn clean_layers(
     model.each_layer_is_a_frame(call, cleaned, number)
     picture.exact_pixels_are_kept(
       call.layers[number],
-      settings.passes,
+      settings,
       model.part_of(cleaned, output.size, number),
       i,
     )

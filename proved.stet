@@ -27,7 +27,7 @@ pub fn clean_both(a: Frame, b: Frame, settings: Settings, edit first: [F32], edi
       }
     }
   } by {
-    outputs_agree(named(input_at(a, x, y).object), a, b, settings.passes, first, second, x, y)
+    outputs_agree(named(input_at(a, x, y).object), a, b, settings, first, second, x, y)
   }
 
   _ = clean(a, edit first, settings)
@@ -74,7 +74,7 @@ pub fn clean_both_layered(
       theirs,
       call_a.layers[in_a],
       call_b.layers[in_b],
-      settings.passes,
+      settings,
       part_of(first, output.size, in_a),
       part_of(second, output.size, in_b),
       x,
@@ -107,7 +107,7 @@ pub fn clean_as_one_layer(
   proof model.one_layer_is_a_frame(frame, settings, as_layer)
   prove every i, value in as_frame { identical(value, as_layer[i]) } by {
     (y, at) = (i / (3 * frame.width), i % (3 * frame.width))
-    prove picture.has_value(frame, settings.passes, as_frame, at, y)
+    prove picture.has_value(frame, settings, as_frame, at, y)
   }
 
   listed

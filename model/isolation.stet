@@ -1,5 +1,6 @@
 // Why a pixel's color only depends on itself, and on the valid pixels of its own object.
 
+import ../denoise { Settings }
 import ../frame { Frame }
 import ../plain/guides { Surface }
 import ../plain/wavelet { Sample, Step }
@@ -81,15 +82,15 @@ pub proof fn layers_agree(
   b: Layer,
   numbered_a: Frame,
   numbered_b: Frame,
-  passes: Int,
+  settings: Settings,
   first: [F32],
   second: [F32],
   x: Int,
   y: Int,
 ) {
   require a.is_numbered(numbered_a), b.is_numbered(numbered_b)
-  require picture.is_cleaned(numbered_a, passes, first),
-    picture.is_cleaned(numbered_b, passes, second)
+  require picture.is_cleaned(numbered_a, settings, first),
+    picture.is_cleaned(numbered_b, settings, second)
   require 0 <= x < a.frame.width, 0 <= y < a.frame.height, agree_around(a, b, x, y)
   claim same_color(first, second, y * a.frame.width + x)
 
@@ -105,7 +106,7 @@ pub proof fn layers_agree(
     only_numbers_change(b, numbered_b, column, row, x, y)
   }
 
-  outputs_agree(object, numbered_a, numbered_b, passes, first, second, x, y)
+  outputs_agree(object, numbered_a, numbered_b, settings, first, second, x, y)
 }
 
 proof fn only_numbers_change(layer: Layer, numbered: Frame, column: Int, row: Int, x: Int, y: Int) {
@@ -129,18 +130,18 @@ pub proof fn outputs_agree(
   object: Names,
   a: Frame,
   b: Frame,
-  passes: Int,
+  settings: Settings,
   first: [F32],
   second: [F32],
   x: Int,
   y: Int,
 ) {
-  require picture.is_cleaned(a, passes, first), picture.is_cleaned(b, passes, second)
+  require picture.is_cleaned(a, settings, first), picture.is_cleaned(b, settings, second)
   require 0 <= x < a.width, 0 <= y < a.height
   require is_same(object, input_at(a, x, y), input_at(b, x, y)), agree_on(object, a, b)
   claim same_color(first, second, y * a.width + x)
 
-  colors_agree(object, a, b, passes, x, y)
+  colors_agree(object, a, b, settings, x, y)
 }
 
 // Nothing about one pixel depends on its object's number.
@@ -169,16 +170,16 @@ proof fn pixels_agree(object: Names, a: Frame, b: Frame, x: Int, y: Int) {
   if is_same(object, p, q) { only_the_name_differs(object, p, q) }
 }
 
-proof fn colors_agree(object: Names, a: Frame, b: Frame, passes: Int, x: Int, y: Int) {
+proof fn colors_agree(object: Names, a: Frame, b: Frame, settings: Settings, x: Int, y: Int) {
   require is_same(object, input_at(a, x, y), input_at(b, x, y)), agree_on(object, a, b)
-  claim identical(color(a, passes, x, y), color(b, passes, x, y))
+  claim identical(color(a, settings, x, y), color(b, settings, x, y))
 
-  lights_agree(object, a, b, passes, x, y)
+  lights_agree(object, a, b, settings.passes, x, y)
   prove every i in 0..9 {
-    identical(donors(a, passes, x, y)[i], donors(b, passes, x, y)[i])
+    identical(donors(a, settings, x, y)[i], donors(b, settings, x, y)[i])
   } by {
     pixels_agree(object, a, b, x + i % 3 - 1, y + i / 3 - 1)
-    lights_agree(object, a, b, passes, x + i % 3 - 1, y + i / 3 - 1)
+    lights_agree(object, a, b, settings.passes, x + i % 3 - 1, y + i / 3 - 1)
   }
 }
 

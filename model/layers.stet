@@ -61,7 +61,7 @@ pub spec fn Layered.sum(self, first: Int, last: Int, at: Int, y: Int) -> F32 {
   decreases max(last - first, 0)
 
   layer = @layers.get(last) else return 0.0
-  value = picture.value(layer, @settings.passes, at, y)
+  value = picture.value(layer, @settings, at, y)
   if last <= first { value } else { @sum(first, last - 1, at, y) + value }
 }
 
@@ -111,7 +111,7 @@ pub proof fn one_layer_is_a_frame(frame: Frame, settings: Settings, output: [F32
 
   require frame.is_whole(), output.size == frame.color.size, call.has_image(call.picture(), output)
 
-  claim picture.is_cleaned(frame, settings.passes, output)
+  claim picture.is_cleaned(frame, settings, output)
 }
 
 // The part of `cleaned` that has one layer, if each has `size` floats.
@@ -130,11 +130,11 @@ pub proof fn each_layer_is_a_frame(call: Layered, cleaned: [F32], layer: Int) {
   require cleaned.size == call.layers.size * call.layers[0].color.size
   require call.has_image(call.cleaned(layer), cleaned)
 
-  claim picture.is_cleaned(call.layers[layer], call.settings.passes, part)
+  claim picture.is_cleaned(call.layers[layer], call.settings, part)
 
   frame = call.layers[layer]
   prove every y in 0..frame.height {
-    every at in 0..3 * frame.width { picture.has_value(frame, call.settings.passes, part, at, y) }
+    every at in 0..3 * frame.width { picture.has_value(frame, call.settings, part, at, y) }
   } by {
     prove call.has_value(call.cleaned(layer), cleaned, at, y)
   }

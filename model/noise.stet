@@ -12,24 +12,24 @@ import ./pixels { counted, input_at }
 pub spec data Job { frame: Frame, settings: Settings, layers: [Frame], is_merged: Bool = false }
 
 // The luminance that smoothing gives a pixel, or would give it if its variance weren't zero.
-pub spec fn smoothed(frame: Frame, passes: Int, x: Int, y: Int) -> F32 {
-  luminance(light(frame, passes, x, y).color_on(input_at(frame, x, y).albedo))
+pub spec fn smoothed(frame: Frame, settings: Settings, x: Int, y: Int) -> F32 {
+  luminance(light(frame, settings.passes, x, y).color_on(input_at(frame, x, y).albedo))
 }
 
 // What a cleaned layer adds to a pixel's brightness.
-pub spec fn brightness(frame: Frame, passes: Int, x: Int, y: Int) -> F32 {
+pub spec fn brightness(frame: Frame, settings: Settings, x: Int, y: Int) -> F32 {
   opaque
   if input_at(frame, x, y).is_valid() {
-    luminance(counted(color(frame, passes, x, y)))
+    luminance(counted(color(frame, settings, x, y)))
   } else {
     0.0
   }
 }
 
 // A pixel's brightness in the first `count` layers together.
-pub spec fn whole(layers: [Frame], count: Int, passes: Int, x: Int, y: Int) -> F64 {
+pub spec fn whole(layers: [Frame], count: Int, settings: Settings, x: Int, y: Int) -> F64 {
   if count <= 0 or count > layers.size { return 0.0 }
-  whole(layers, count - 1, passes, x, y) + F64(brightness(layers[count - 1], passes, x, y))
+  whole(layers, count - 1, settings, x, y) + F64(brightness(layers[count - 1], settings, x, y))
 }
 
 // Its brightness in the other layers. Taking its own from the whole rounds the same way wherever
@@ -37,13 +37,12 @@ pub spec fn whole(layers: [Frame], count: Int, passes: Int, x: Int, y: Int) -> F
 spec fn Job.elsewhere(self, x: Int, y: Int) -> F64 {
   if @layers.size == 1 { return 0.0 }
 
-  passes = @settings.passes
-  whole(@layers, @layers.size, passes, x, y) - F64(brightness(@frame, passes, x, y))
+  whole(@layers, @layers.size, @settings, x, y) - F64(brightness(@frame, @settings, x, y))
 }
 
 pub spec fn Job.scale(self, x: Int, y: Int) -> F64 {
   opaque
-  1.0 / (F64(smoothed(@frame, @settings.passes, x, y)) + @elsewhere(x, y) + @settings.dark_level)
+  1.0 / (F64(smoothed(@frame, @settings, x, y)) + @elsewhere(x, y) + @settings.dark_level)
 }
 
 // Whether a pixel with zero variance touches a valid one of its own object that has some.
@@ -56,19 +55,22 @@ pub spec fn is_doubtful(frame: Frame, x: Int, y: Int) -> Bool {
 }
 
 // How far a valid pixel's luminance is thought to be from the truth.
-pub spec fn deviation(frame: Frame, passes: Int, x: Int, y: Int) -> F32 {
+pub spec fn deviation(frame: Frame, settings: Settings, x: Int, y: Int) -> F32 {
   opaque
   own = input_at(frame, x, y)
-  if own.variance != 0.0 { return light(frame, passes, x, y).deviation_on(own.albedo) }
+  if own.variance != 0.0 {
+    return light(frame, settings.passes, x, y).deviation_on(own.albedo)
+  }
+
   if not is_doubtful(frame, x, y) { return 0.0 }
-  (luminance(counted(own.color)) - smoothed(frame, passes, x, y)).abs()
+  (luminance(counted(own.color)) - smoothed(frame, settings, x, y)).abs()
 }
 
 pub spec fn Job.squared_error(self, x: Int, y: Int) -> F64 {
   opaque
   if not input_at(@frame, x, y).is_valid() { return 1.0 }
 
-  found = F64(deviation(@frame, @settings.passes, x, y))
+  found = F64(deviation(@frame, @settings, x, y))
   error = found * @scale(x, y)
   if found == 0.0 { 0.0 } else { error * error }
 }

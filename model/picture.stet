@@ -1,6 +1,7 @@
 // What each pixel of the cleaned picture should be. There are no strips, rows or shortcuts here.
 
 import shading { Rgb }
+import ../denoise { Settings }
 import ../frame { Frame }
 import ../plain/lighting { Light, luminance }
 import ../plain/wavelet { Sample, Step }
@@ -86,54 +87,54 @@ pub spec fn tap(frame: Frame, pass: Int, own: Guide?, x: Int, y: Int) -> Sample?
 }
 
 // The 3 by 3 around an invalid pixel, for those that may fill it in.
-pub spec fn donors(frame: Frame, passes: Int, x: Int, y: Int) -> [Donor?] {
+pub spec fn donors(frame: Frame, settings: Settings, x: Int, y: Int) -> [Donor?] {
   own = input_at(frame, x, y)
-  range_list(0, 9).map(i => donor(frame, passes, own, x + i % 3 - 1, y + i / 3 - 1))
+  range_list(0, 9).map(i => donor(frame, settings, own, x + i % 3 - 1, y + i / 3 - 1))
 }
 
-pub spec fn donor(frame: Frame, passes: Int, own: Input, x: Int, y: Int) -> Donor? {
+pub spec fn donor(frame: Frame, settings: Settings, own: Input, x: Int, y: Int) -> Donor? {
   other = input_at(frame, x, y)
   if not other.is_valid() or other.object != own.object { return none }
   Donor {
-    light: light(frame, passes, x, y).color,
+    light: light(frame, settings.passes, x, y).color,
     albedo: other.albedo,
     is_alike: steps.is_alike(own, other),
   }
 }
 
-pub spec fn color(frame: Frame, passes: Int, x: Int, y: Int) -> Rgb {
+pub spec fn color(frame: Frame, settings: Settings, x: Int, y: Int) -> Rgb {
   opaque
   own = input_at(frame, x, y)
   if own.variance == 0.0 { return own.color }
   if not own.is_valid() {
-    return steps.patched(own.albedo, donors(frame, passes, x, y))
+    return steps.patched(own.albedo, donors(frame, settings, x, y))
   }
 
-  light(frame, passes, x, y).color_on(own.albedo)
+  light(frame, settings.passes, x, y).color_on(own.albedo)
 }
 
 // The float `at` of the picture's row `y`, which has three for each pixel.
-pub spec fn value(frame: Frame, passes: Int, at: Int, y: Int) -> F32 {
+pub spec fn value(frame: Frame, settings: Settings, at: Int, y: Int) -> F32 {
   opaque
-  rgb = color(frame, passes, at / 3, y)
+  rgb = color(frame, settings, at / 3, y)
   if at % 3 == 0 { rgb.r } else if at % 3 == 1 { rgb.g } else { rgb.b }
 }
 
-pub spec fn is_cleaned(frame: Frame, passes: Int, output: [F32]) -> Bool {
+pub spec fn is_cleaned(frame: Frame, settings: Settings, output: [F32]) -> Bool {
   frame.is_whole() and output.size == frame.color.size and every y in 0..frame.height {
-    every at in 0..3 * frame.width { has_value(frame, passes, output, at, y) }
+    every at in 0..3 * frame.width { has_value(frame, settings, output, at, y) }
   }
 }
 
-pub spec fn has_value(frame: Frame, passes: Int, output: [F32], at: Int, y: Int) -> Bool {
+pub spec fn has_value(frame: Frame, settings: Settings, output: [F32], at: Int, y: Int) -> Bool {
   opaque
-  identical(output.get(y * (3 * frame.width) + at), some(value(frame, passes, at, y)))
+  identical(output.get(y * (3 * frame.width) + at), some(value(frame, settings, at, y)))
 }
 
-pub proof fn exact_pixels_are_kept(frame: Frame, passes: Int, output: [F32], i: Int) {
-  require is_cleaned(frame, passes, output), 0 <= i < output.size
+pub proof fn exact_pixels_are_kept(frame: Frame, settings: Settings, output: [F32], i: Int) {
+  require is_cleaned(frame, settings, output), 0 <= i < output.size
   claim if frame.variance[i / 3] == 0.0 { identical(output[i], frame.color[i]) }
 
   (y, at) = (i / (3 * frame.width), i % (3 * frame.width))
-  prove has_value(frame, passes, output, at, y)
+  prove has_value(frame, settings, output, at, y)
 }

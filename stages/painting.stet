@@ -6,6 +6,7 @@ part proofs/painting
 import masks
 import shading { Rgb }
 import cpu/simd512
+import ../denoise { Settings }
 import ../frame { Frame, is_valid_color }
 import ../model/noise
 import ../model/picture { guide_at }
@@ -49,7 +50,7 @@ pub data Painter {
   row: Source,
   below: Source,
   details: read DetailRow,
-  passes: ProofOnly<Int>,
+  settings: ProofOnly<Settings>,
 }
 
 inline fn Painter.fits(self) -> Bool {
@@ -80,7 +81,7 @@ pub spec fn Painter.has_light(self, source: Source, dy: Int, width: Int) -> Bool
     (x, y) = (@left + place - @first, @y + dy)
     identical(source.guides.guide(place), guide_at(@frame, x, y))
       and (not is_near_noise(@frame, left, right, x, y, 1)
-        or picture.is_light(@frame, @passes, x, y, source.lights.light(place)))
+        or picture.is_light(@frame, @settings.passes, x, y, source.lights.light(place)))
   }
 }
 
@@ -88,22 +89,22 @@ pub spec fn Painter.has_light(self, source: Source, dy: Int, width: Int) -> Bool
 pub spec fn PaintedRow.is_right(
   self,
   frame: Frame,
-  passes: Int,
+  settings: Settings,
   left: Int,
   width: Int,
   y: Int,
 ) -> Bool {
   opaque
   are_flaws(@flaws, frame, left, width, y) and every x in 0..width {
-    identical(rgb(@colors, x), picture.color(frame, passes, left + x, y))
-      and is_error(error_at(@errors, x), frame, passes, left + x, y)
+    identical(rgb(@colors, x), picture.color(frame, settings, left + x, y))
+      and is_error(error_at(@errors, x), frame, settings, left + x, y)
   }
 }
 
 pub fn Painter.paint(self, width: Size, edit painted: PaintedRow) {
   proved require @is_sound(width)
 
-  claim painted.is_right(@frame, @passes, @left, width, @y)
+  claim painted.is_right(@frame, @settings, @left, width, @y)
 
   flawed = @paint_valid(width, edit painted.colors, edit painted.errors)
   spec drafted = painted.colors
@@ -428,7 +429,7 @@ fn Painter.mend(self, x: Size, edit colors: [F32], width: ProofOnly<Size>) -> Fl
 // them.
 fn Painter.patched(self, x: Size, width: ProofOnly<Size>) -> Rgb {
   spec own = input_at(@frame, @left + x, @y)
-  spec donors = picture.donors(@frame, @passes, @left + x, @y)
+  spec donors = picture.donors(@frame, @settings, @left + x, @y)
 
   proved require @is_sound(width), x < width, own.variance != 0.0
 
@@ -452,7 +453,7 @@ type Donations { colors: Rgb = black, albedos: Rgb = black, count: F32 = 0.0 }
 
 fn Painter.donations(self, x: Size, only_alike: Bool, width: ProofOnly<Size>) -> Donations {
   spec own = input_at(@frame, @left + x, @y)
-  spec donors = picture.donors(@frame, @passes, @left + x, @y)
+  spec donors = picture.donors(@frame, @settings, @left + x, @y)
 
   proved require @is_sound(width), x < width, own.variance != 0.0
 
@@ -466,7 +467,7 @@ fn Painter.donations(self, x: Size, only_alike: Bool, width: ProofOnly<Size>) ->
     (dx, dy) = (i % 3 - 1, i / 3 - 1)
     (source, place, neighbor) = (@source(dy), @first + x + dx, pixel + dy * @frame.width + dx)
     proof donor_is_in_rows(self, width, x, dx, dy)
-    prove identical(donors[i], picture.donor(@frame, @passes, own, @left + x + dx, @y + dy))
+    prove identical(donors[i], picture.donor(@frame, @settings, own, @left + x + dx, @y + dy))
     is_valid = source.guides.kind_at(@stride, place) != invalid
     is_donor = is_valid and @frame.object[neighbor] == @frame.object[pixel]
     if is_donor and (not only_alike or is_alike(@frame, pixel, neighbor)) {

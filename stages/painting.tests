@@ -29,7 +29,7 @@ test "any part of a row is painted as the plain version paints it" (seed: u32, s
     row: sources[1],
     below: sources[2],
     details,
-    passes: proof_only(0),
+    settings: proof_only(Settings { passes: 0 }),
   }.paint(width - left, edit painted)
 
   var expected = List.filled(scene.color.size, F32(0))

@@ -637,7 +637,7 @@ fn Strip.paint_row(self, y: Size, edit painted: PaintedRow) {
     row: @source(lights, y),
     below: @source(lights, y + 1),
     details: @details.at(y),
-    passes: proof_only(@settings.passes),
+    settings: proof_only(@settings),
   }
 
   proof {

@@ -28,16 +28,16 @@ pub spec fn Weights.are_right(self, job: Job, left: Int, width: Int, y: Int) -> 
 // Whether these are the model's rows, one for each layer.
 pub spec fn are_painted(rows: [PaintedRow], span: Span) -> Bool {
   rows.size == span.call.layers.size and every layer, row in rows {
-    row.is_right(span.call.layers[layer], span.call.settings.passes, span.left, span.width, span.y)
+    row.is_right(span.call.layers[layer], span.call.settings, span.left, span.width, span.y)
   }
 }
 
 // Whether this is each pixel's brightness in the first `count` layers together.
 pub spec fn is_whole(whole: [F64], span: Span, count: Int) -> Bool {
   opaque
-  (layers, passes) = (span.call.layers, span.call.settings.passes)
+  (layers, settings) = (span.call.layers, span.call.settings)
   every x in 0..span.width {
-    identical(whole.get(x), some(noise.whole(layers, count, passes, span.left + x, span.y)))
+    identical(whole.get(x), some(noise.whole(layers, count, settings, span.left + x, span.y)))
   }
 }
 
@@ -83,13 +83,7 @@ pub fn Weights.weigh(
   spec call = span.call
 
   proved require 0 <= layer < call.layers.size, identical(dark_level, call.settings.dark_level)
-  proved require row.is_right(
-    call.layers[layer],
-    call.settings.passes,
-    span.left,
-    span.width,
-    span.y,
-  )
+  proved require row.is_right(call.layers[layer], call.settings, span.left, span.width, span.y)
   proved require if call.layers.size == 1 {
     whole.is_empty()
   } else {

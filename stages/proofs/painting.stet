@@ -2,7 +2,7 @@
 
 part of painting
 
-spec fn Painter.color(self, x: Int) -> Rgb { picture.color(@frame, @passes, @left + x, @y) }
+spec fn Painter.color(self, x: Int) -> Rgb { picture.color(@frame, @settings, @left + x, @y) }
 
 pub spec fn rgb(colors: [F32], x: Int) -> Rgb {
   Rgb {
@@ -60,17 +60,17 @@ pub spec fn error_at(errors: [Errors], x: Int) -> Error? {
 }
 
 // Whether this is what the model says of a pixel.
-pub spec fn is_error(error: Error?, frame: Frame, passes: Int, x: Int, y: Int) -> Bool {
+pub spec fn is_error(error: Error?, frame: Frame, settings: Settings, x: Int, y: Int) -> Bool {
   opaque
   found = error else return false
   own = input_at(frame, x, y)
-  if not identical(found.brightness, noise.brightness(frame, passes, x, y)) { return false }
+  if not identical(found.brightness, noise.brightness(frame, settings, x, y)) { return false }
   if not own.is_valid() { return not found.is_valid }
 
   is_exact = own.variance == 0.0 and not noise.is_doubtful(frame, x, y)
   found.is_valid
-    and identical(found.deviation, noise.deviation(frame, passes, x, y))
-    and (is_exact or identical(found.smoothed, noise.smoothed(frame, passes, x, y)))
+    and identical(found.deviation, noise.deviation(frame, settings, x, y))
+    and (is_exact or identical(found.smoothed, noise.smoothed(frame, settings, x, y)))
 }
 
 // What a run leaves for one pixel.
@@ -150,7 +150,7 @@ spec fn Painter.is_draft_color(self, x: Int, color: Rgb) -> Bool {
 
 spec fn Painter.is_draft(self, x: Int, found: Stroke) -> Bool {
   @is_draft_color(x, found.color)
-    and is_error(found.error, @frame, @passes, @left + x, @y)
+    and is_error(found.error, @frame, @settings, @left + x, @y)
     and found.is_flawed == (flaw_at(@frame, @left + x, @y) is not none)
 }
 
@@ -187,7 +187,7 @@ proof fn donor_is_in_rows(painter: Painter, width: Int, x: Int, dx: Int, dy: Int
   claim if other.object == own.object {
     picture.is_light(
       frame,
-      painter.passes,
+      painter.settings.passes,
       column + dx,
       painter.y + dy,
       painter.source(dy).lights.light(place),

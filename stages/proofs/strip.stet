@@ -259,7 +259,7 @@ proof fn painter_has_light(area: Area, painter: Painter, source: Source, dy: Int
   spec width = area.right - area.left
 
   require area.is_sound(), area.is_source(area.passes, painter.y + dy, source)
-  require identical(painter.frame, area.frame), painter.passes == area.passes
+  require identical(painter.frame, area.frame), painter.settings.passes == area.passes
   require painter.left == area.left,
     area.column(painter.first) == area.left,
     painter.stride == area.stride
@@ -272,7 +272,7 @@ proof fn painter_has_light(area: Area, painter: Painter, source: Source, dy: Int
 }
 
 spec fn Strip.is_painted(self, y: Int, row: PaintedRow) -> Bool {
-  row.is_right(@frame, @settings.passes, @left, @right - @left, y)
+  row.is_right(@frame, @settings, @left, @right - @left, y)
 }
 
 spec fn Plan.call(self) -> Layered { Layered { layers: @layers, settings: @settings } }
@@ -310,7 +310,7 @@ spec fn Plan.are_strips(self, strips: [Strip], i: Int) -> Bool {
 
   strips.size == @layers.size and every layer, strip in strips {
     identical(strip.frame, @layers[layer])
-      and strip.settings.passes == @settings.passes
+      and identical(strip.settings, @settings)
       and strip.left == @layout.edges[i]
       and strip.right == @layout.edges[i + 1]
   }
