@@ -5,6 +5,7 @@ import ./layers { Misfit, fit, misfit }
 import ./model/layers as model { Layered, added, tiles_of }
 import ./model/noise { Job }
 import ./model/picture
+import ./plain/ceiling { Ceiling, no_ceiling }
 import ./plain/pipeline as plain
 import ./plain/wavelet
 import ./stages/merging { list_tiles }
@@ -22,6 +23,9 @@ pub data Settings {
   // A luminance that looks black. It's added to each pixel's brightness, so that noise which is too
   // dark to see doesn't ask for samples. The default suits a picture whose white is near 1.
   dark_level: tiles.DarkLevel = 0.01,
+  // A valid pixel whose luminance is over this is dimmed to it, and that light is lost. One with
+  // zero variance still keeps its own color. Infinity means that there's no ceiling.
+  ceiling: Ceiling = no_ceiling,
 }
 
 // A C struct doesn't get its fields' defaults, so start from these.

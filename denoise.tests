@@ -14,8 +14,13 @@ fn cleaned(scene: Scene) -> List<F32> {
   output
 }
 
-expect default_settings()
-  == Settings { passes: 5, tile_size: 32, target_noise: 0.05, dark_level: 0.01 }
+expect default_settings() == Settings {
+  passes: 5,
+  tile_size: 32,
+  target_noise: 0.05,
+  dark_level: 0.01,
+  ceiling: F64.infinity(),
+}
 
 test "a buffer of the wrong size is named, and the output is left alone" {
   var scene = Scene(3, 2, (_, _) => Pixel {}), output = List.filled(18, F32(-7))

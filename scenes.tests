@@ -4,6 +4,7 @@ import random
 import shading { Rgb }
 import vectors { Vec3 }
 import ./frame { Frame, rgb_at }
+import ./plain/ceiling { Ceiling }
 import ./plain/lighting { luminance }
 
 // The default is a noisy pixel of a white wall that faces the camera.
@@ -298,6 +299,17 @@ fn any_up_to(limit: F64, edit rng: random.Rng) -> F32 {
   value = F32(limit * rng.float())
   if F64(value) <= limit { value } else { 0.0 }
 }
+
+// Usually one that dims a few of a scene's pixels, or most of them, and sometimes an odd one.
+pub fn any_ceiling(edit rng: random.Rng) -> Ceiling {
+  match rng.below(4) {
+    0 => odd_ceilings[rng.below(odd_ceilings.size)]
+    1 => 1.0 + 20.0 * rng.float()
+    else => 0.1 + 0.9 * rng.float()
+  }
+}
+
+const odd_ceilings: [Ceiling; 8] = [5e-324, 1e-44, 1e-30, 1e-20, 50.0, 1e11, 1e12, 1e300]
 
 // Any number but 0. Half of them have a single bit, since a hash may differ from another in any
 // one.

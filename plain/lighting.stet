@@ -4,6 +4,7 @@
 import parallel
 import shading { Rgb }
 import ../frame { Frame }
+import ./ceiling { Ceiling, held_at, no_ceiling }
 
 // One pixel's light, and the variance of that light's luminance.
 pub data Light { color: Rgb, variance: F32 }
@@ -50,24 +51,24 @@ pub inline fn Lighting.fill(edit self, light_at: pure fn(Int) -> Light) {
 }
 
 // Returns the frame's lighting. An invalid pixel's values stop here, and it gets black.
-pub fn separate(frame: Frame) -> Lighting {
+pub fn separate(frame: Frame, ceiling: Ceiling = no_ceiling) -> Lighting {
   var lighting = Lighting(frame.variance.size)
-  lighting.fill(pixel => light_of(frame, pixel))
+  lighting.fill(pixel => light_of(frame, pixel, ceiling))
   lighting
 }
 
-inline fn light_of(frame: Frame, pixel: Int) -> Light {
+inline fn light_of(frame: Frame, pixel: Int, ceiling: Ceiling) -> Light {
   claim if not frame.is_valid(pixel) { result.color == black and result.variance == 0.0 }
   claim if frame.is_valid(pixel) {
-    identical(result.color, frame.color_at(pixel) / floored(frame.albedo_at(pixel)))
+    identical(result.color, held_at(frame, pixel, ceiling).color / floored(frame.albedo_at(pixel)))
   }
 
   if not frame.is_valid(pixel) { return Light { color: black, variance: 0.0 } }
 
-  albedo = floored(frame.albedo_at(pixel))
-  color = frame.color_at(pixel) / albedo
+  (held, albedo) = (held_at(frame, pixel, ceiling), floored(frame.albedo_at(pixel)))
+  color = held.color / albedo
   share = reflected_share(color, albedo)
-  Light { color, variance: frame.variance[pixel].abs() / share / share }
+  Light { color, variance: held.variance / share / share }
 }
 
 // Puts the texture back, and returns the color that the camera would see.

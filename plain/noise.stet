@@ -3,11 +3,18 @@
 import parallel
 import ../frame { Frame }
 import ../tiles { DarkLevel, LayeredTile, Tile, TileSize }
+import ./ceiling { Ceiling, held_at }
 import ./guides { Guides }
 import ./lighting { Lighting, luminance }
 
 // What the cleaning left behind. `kept` is the share of each pixel that survived firefly taming.
-pub data Cleaned { frame: Frame, guides: Guides, lighting: Lighting, kept: List<F32> }
+pub data Cleaned {
+  frame: Frame,
+  ceiling: Ceiling,
+  guides: Guides,
+  lighting: Lighting,
+  kept: List<F32>,
+}
 
 // Returns every tile of the picture, row by row.
 pub fn Cleaned.tiles(self, size: TileSize, dark_level: DarkLevel) -> List<Tile> {
@@ -86,7 +93,10 @@ fn Cleaned.tile_at(
       }
 
       (light, albedo) = (@lighting.at(pixel), @frame.albedo_at(pixel))
-      (own, smoothed) = (luminance(@frame.color_at(pixel)), luminance(light.color_on(albedo)))
+      smoothed = luminance(light.color_on(albedo))
+
+      // The light that the ceiling removes isn't noise.
+      own = luminance(held_at(@frame, pixel, @ceiling).color)
       scale = 1.0 / (F64(smoothed) + elsewhere(pixel) + dark_level)
       if @frame.variance[pixel] != 0.0 {
         variance += (F64(light.deviation_on(albedo)) * scale).powi(2)

@@ -30,19 +30,19 @@ pub fn clean(frame: Frame, edit output: [F32], settings: Settings) -> List<Tile>
 
   if frame.misfit(output.size) is some(buffer) { fail WrongSize { buffer } }
 
-  found = clean_frame(frame, edit output, settings.passes)
+  found = clean_frame(frame, edit output, settings)
   tiles.worst_first(found.tiles(settings.tile_size, settings.dark_level), settings.target_noise)
 }
 
-fn clean_frame(frame: Frame, edit output: [F32], passes: wavelet.Passes) -> Cleaned {
+fn clean_frame(frame: Frame, edit output: [F32], settings: Settings) -> Cleaned {
   proved require frame.is_whole(), output.size == frame.color.size
 
   guides = Guides(frame)
-  var lighting = separate(frame), spare = Lighting(guides.size())
+  var lighting = separate(frame, settings.ceiling), spare = Lighting(guides.size())
   kept = fireflies.tame(edit lighting, edit spare, guides)
-  wavelet.smooth(edit lighting, edit spare, guides, passes)
+  wavelet.smooth(edit lighting, edit spare, guides, settings.passes)
   picture.write(frame, guides, lighting, edit output)
-  Cleaned { frame, guides, lighting, kept }
+  Cleaned { frame, ceiling: settings.ceiling, guides, lighting, kept }
 }
 
 pub fn clean_layers(
@@ -56,9 +56,7 @@ pub fn clean_layers(
   objects = layers.map(layer => objects_of(layer, layers[0]))
   var colors = List.filled(output.size, F32(0)), found = List<Cleaned>()
   for number, layer in layers {
-    found.push(
-      clean_frame(Frame { ..layer, object: objects[number] }, edit colors, settings.passes)
-    )
+    found.push(clean_frame(Frame { ..layer, object: objects[number] }, edit colors, settings))
     if not cleaned.is_empty() { cleaned.chunk(number, colors.size).copy_from(colors) }
 
     // The first is copied, since adding it to zero would change a negative zero or a NaN.

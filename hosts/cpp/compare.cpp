@@ -102,7 +102,7 @@ int main() {
   const Buffers awkward = room_of(563, 211, 20), reflection = room_of(563, 211, 20, room::reflections);
   const Buffers view = patchwork(563, 211, objects);
   for (const auto &[passes, tile_size] : {std::pair{0, 1}, {1, 7}, {3, 1000}, {5, 24}, {6, 5}, {16, 32}}) {
-    const denoise::Settings settings{.passes = passes, .tile_size = tile_size, .target_noise = 0, .dark_level = 0.01};
+    const denoise::Settings settings{.passes = passes, .tile_size = tile_size, .target_noise = 0, .dark_level = 0.01, .ceiling = INFINITY};
     compare(awkward, settings);
     compare_layers({&awkward, &reflection, &view, &awkward}, settings);
   }
@@ -118,7 +118,7 @@ int main() {
 
   // A tile this large, or this many passes, makes one strip of the whole width.
   const Buffers wide = patchwork(7680, 160, objects);
-  compare(wide, {.passes = 5, .tile_size = 8000, .target_noise = 0, .dark_level = 0.01});
-  compare(wide, {.passes = 11, .tile_size = 32, .target_noise = 0, .dark_level = 0.01});
+  compare(wide, {.passes = 5, .tile_size = 8000, .target_noise = 0, .dark_level = 0.01, .ceiling = INFINITY});
+  compare(wide, {.passes = 11, .tile_size = 32, .target_noise = 0, .dark_level = 0.01, .ceiling = INFINITY});
   std::puts("The built library matches the plain version.");
 }

@@ -1,0 +1,159 @@
+// What the ceiling does to whole calls.
+
+import shading { Rgb }
+import ./denoise { Settings }
+import ./frame { rgb_at }
+import ./plain/pipeline { clean, clean_layers }
+import ./scenes { Pixel, Scene, gray, is_close }
+import ./tiles { LayeredTile, Tile }
+
+data Answer { picture: List<F32>, tiles: List<Tile> }
+
+fn answer(scene: Scene, settings: Settings) -> Answer {
+  var picture = List.filled(scene.color.size, F32(-7))
+  tiles = clean(scene.frame(), edit picture, settings)
+  Answer { picture, tiles }
+}
+
+data Layered { picture: List<F32>, cleaned: List<F32>, tiles: List<LayeredTile> }
+
+fn layered(scenes: [Scene], settings: Settings) -> Layered {
+  var picture = List.filled(scenes[0].color.size, F32(-7))
+  var cleaned = List.filled(scenes.size * picture.size, F32(-7))
+  tiles = clean_layers(scenes.map(scene => scene.frame()), edit picture, edit cleaned, settings)
+  Layered { picture, cleaned, tiles }
+}
+
+fn wall(pixel: Pixel) -> Scene { Scene(64, 64, (_, _) => pixel) }
+
+// The pixel at (16, 16).
+const spot = 16 * 64 + 16
+
+// A wall with `count` odd pixels side by side, the first of which is at the spot.
+fn spotted(pixel: Pixel, odd: Pixel, count: Int) -> Scene {
+  Scene(64, 64, (x, y) => if spot <= 64 * y + x < spot + count { odd } else { pixel })
+}
+
+const firefly = Pixel { color: gray(500.0), variance: 250_000.0 }
+
+fn is_at_spot(picture: [F32], level: F32) -> Bool {
+  is_close(rgb_at(picture, spot), gray(level), 0.0005)
+}
+
+fn is_all(picture: [F32], color: Rgb) -> Bool {
+  picture.chunks(3).all(found => is_close(rgb_at(found, 0), color, 0.0005))
+}
+
+fn has_noise(tile: Tile, noise: F64) -> Bool { (tile.noise - noise).abs() <= 0.0005 }
+
+fn corners(tiles: [Tile]) -> List<(Size, Size)> { tiles.map(tile => (tile.x, tile.y)) }
+
+fn bits(values: [F32]) -> List<u32> { values.map(value => value.bits()) }
+
+test "two fireflies that touch leave a blotch, unless there's a ceiling" {
+  scene = spotted(Pixel {}, firefly, 2)
+  blotched = answer(scene, Settings {})
+  expect is_at_spot(blotched.picture, 1.0695) and blotched.tiles.size == 4
+
+  found = answer(scene, Settings { ceiling: 4.0 })
+  expect is_at_spot(found.picture, 0.5039) and found.tiles.is_empty()
+  expect found.picture.all(value => 0.5 <= value <= 0.507)
+}
+
+test "a dimmed pixel keeps its hue, and its noise is dimmed with it" {
+  scene = wall(Pixel { color: Rgb { r: 8.0, g: 4.0, b: 2.0 }, variance: 1.0 })
+  found = answer(scene, Settings { passes: 0, ceiling: 2.0 })
+  expect is_all(found.picture, Rgb { r: 3.3999, g: 1.7, b: 0.85 })
+  expect found.tiles.size == 4 and found.tiles.all(tile => has_noise(tile, 0.2114))
+}
+
+test "the ceiling goes by the color's luminance, with no negative channel" {
+  blue = Rgb { r: 0.0, g: 0.0, b: 20.0 }
+  (pixel, expected) = each(
+    (Pixel { color: blue }, blue),
+    (Pixel { color: gray(1.0), albedo: gray(0.1) }, gray(1.0)),
+    (Pixel { color: Rgb { r: 10.0, g: 10.0, b: -1.0 } }, Rgb { r: 2.1556, g: 2.1556, b: 0.0 }),
+  )
+
+  found = answer(wall(pixel), Settings { ceiling: 2.0 })
+  expect is_all(found.picture, expected) and found.tiles.is_empty()
+}
+
+test "a ceiling that's too low darkens the picture, and lists no tile" {
+  scene = wall(Pixel { color: gray(10.0) })
+  found = answer(scene, Settings { ceiling: 4.0 })
+  expect is_all(found.picture, gray(4.0)) and found.tiles.is_empty()
+  expect scene.color.all(value => value == 10.0)
+}
+
+test "only the light that a firefly loses below the ceiling counts as noise" {
+  scene = spotted(Pixel { color: gray(0.1), variance: 1e-6 }, firefly, 1)
+  high = answer(scene, Settings { passes: 0, ceiling: 80.0 })
+  expect is_at_spot(high.picture, 0.8)
+  expect corners(high.tiles) == [(0, 0)] and has_noise(high.tiles[0], 0.1008)
+
+  low = answer(scene, Settings { passes: 0, ceiling: 4.0 })
+  expect is_at_spot(low.picture, 0.8) and low.tiles.is_empty()
+}
+
+test "a pixel that's too bright to be valid isn't saved by the ceiling" {
+  pixel = Pixel { variance: 1e-6 }
+  scene = spotted(pixel, Pixel { ..pixel, color: gray(each(1e13, F32.infinity())) }, 1)
+  found = answer(scene, Settings { ceiling: 4.0 })
+  expect is_all(found.picture, gray(0.5)) and corners(found.tiles) == [(0, 0)]
+  expect has_noise(found.tiles[0], 0.0313) and found.tiles[0].invalid_pixels == 1
+}
+
+test "each layer is held to the ceiling by itself, and their sum isn't" {
+  scenes = [
+    wall(Pixel { color: gray(3.0), variance: 0.09 }),
+    wall(Pixel { color: gray(1.5), variance: 0.0625 }),
+  ]
+
+  found = layered(scenes, Settings { passes: 0, ceiling: 2.0 })
+  expect is_all(found.cleaned.chunk(0, found.picture.size), gray(2.0))
+  expect is_all(found.cleaned.chunk(1, found.picture.size), gray(1.5))
+  expect is_all(found.picture, gray(3.5)) and found.tiles.size == 4
+  expect found.tiles.all(listed => has_noise(listed.tile, 0.0912) and listed.layer == 1)
+}
+
+test "a ceiling that's too high for an F32 is as good as none" {
+  scene = spotted(Pixel {}, firefly, 2)
+  (found, expected) = (answer(scene, Settings { ceiling: 1e300 }), answer(scene, Settings {}))
+  expect bits(found.picture) == bits(expected.picture) and found.tiles == expected.tiles
+}
+
+test "an exact lamp keeps its color, and gives its neighbors only its dimmed light" {
+  settings = Settings { ceiling: 4.0, target_noise: 0.0 }
+  grain = Pixel { variance: 10_000.0 }
+  found = answer(spotted(grain, Pixel { color: gray(512.0), variance: 0.0 }, 2), settings)
+  dim = answer(spotted(grain, Pixel { color: gray(4.0), variance: 0.0 }, 2), settings)
+  for i, value in found.picture {
+    expect value == if spot <= i / 3 < spot + 2 { 512.0 } else { dim.picture[i] }
+  }
+
+  expect found.tiles == dim.tiles
+}
+
+test "a doubtful pixel doesn't ask for samples just because it's kept over the ceiling" {
+  scene = Scene(64, 64, (x, y) => Pixel { color: gray(10.0), variance: 0.01 * F32((x + y) % 2) })
+  found = answer(scene, Settings { ceiling: 4.0 })
+  expect rgb_at(found.picture, spot) == gray(10.0) and found.tiles.is_empty()
+}
+
+test "a pixel that's kept over the ceiling hides as much of another layer's noise as it does" {
+  scenes = [Pixel {}, Pixel { color: gray(9.0), variance: 0.0 }].map(pixel => wall(pixel))
+  found = layered(scenes, Settings { passes: 0, target_noise: 0.0, ceiling: 2.0 })
+  expect is_all(found.picture, gray(9.5)) and found.tiles[0].tile.noise.is_near(0.1 / 9.51, 1e-6)
+}
+
+test "a pixel whose dimmed variance rounds to zero isn't taken for an exact one" {
+  found = answer(wall(Pixel { color: gray(1e12), variance: 1e-30 }), Settings { ceiling: 4.0 })
+  expect is_all(found.picture, gray(4.0))
+}
+
+test "an invalid pixel is filled in with its neighbors' dimmed light, even if they're exact" {
+  lamp = Pixel { color: gray(10.0), variance: each(0.0, 0.01) }
+  found = answer(spotted(lamp, Pixel { color: gray(F32.nan()) }, 1), Settings { ceiling: 4.0 })
+  expect is_at_spot(found.picture, 4.0)
+}

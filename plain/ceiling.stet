@@ -1,0 +1,24 @@
+// Dims each pixel that's brighter than the caller allows, before anything else looks at its light.
+
+import ../frame { Frame }
+import ./lighting { Light, luminance }
+
+// A luminance.
+pub type Ceiling = F64 where it > 0.0
+pub const no_ceiling: Ceiling = F64.infinity()
+
+// A valid pixel's color and variance as they count, once they've been held to the ceiling.
+pub inline fn held_at(frame: Frame, pixel: Int, ceiling: Ceiling) -> Light {
+  (color, variance) = (frame.color_at(pixel), frame.variance[pixel].abs())
+
+  // The channels are tested too, since the luminance of a gray that's at the ceiling may round up.
+  (brightness, largest) = (F64(luminance(color)), F64(max(color.r, max(color.g, color.b))))
+  if not (brightness > ceiling and largest > ceiling) { return Light { color, variance } }
+
+  // This may be too small for an F32.
+  share = ceiling / brightness
+  Light {
+    color: color.map(channel => F32(F64(channel) * share)),
+    variance: F32(F64(variance) * share * share),
+  }
+}
