@@ -1,10 +1,11 @@
 // What the ceiling does to whole calls.
 
+import random
 import shading { Rgb }
-import ./denoise { Settings }
+import ./denoise { Settings, clean, clean_layers }
 import ./frame { rgb_at }
-import ./plain/pipeline { clean, clean_layers }
-import ./scenes { Pixel, Scene, gray, is_close }
+import ./plain/pipeline as plain
+import ./scenes { Pixel, Scene, any_ceiling, any_layers, gray, is_close }
 import ./tiles { LayeredTile, Tile }
 
 data Answer { picture: List<F32>, tiles: List<Tile> }
@@ -156,4 +157,27 @@ test "an invalid pixel is filled in with its neighbors' dimmed light, even if th
   lamp = Pixel { color: gray(10.0), variance: each(0.0, 0.01) }
   found = answer(spotted(lamp, Pixel { color: gray(F32.nan()) }, 1), Settings { ceiling: 4.0 })
   expect is_at_spot(found.picture, 4.0)
+}
+
+// Its few passes and small tiles keep it quick, and list every tile that has any noise.
+fn any_settings(edit rng: random.Rng) -> Settings {
+  Settings {
+    passes: rng.below(4),
+    tile_size: 1 + rng.below(8),
+    target_noise: 0.0,
+    ceiling: any_ceiling(edit rng),
+  }
+}
+
+test "any ceiling gives the plain version's answers, bit for bit" (seed: u32) {
+  set_time_limit(120s)
+  var rng = random.new(seed)
+  (scenes, settings) = (any_layers(edit rng), any_settings(edit rng))
+  found = layered(scenes, settings)
+
+  var picture = List.filled(found.picture.size, F32(0))
+  var cleaned = List.filled(found.cleaned.size, F32(0))
+  layers = scenes.map(scene => scene.frame())
+  expect found.tiles == plain.clean_layers(layers, edit picture, edit cleaned, settings)
+  expect bits(found.picture + found.cleaned) == bits(picture + cleaned)
 }

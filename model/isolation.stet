@@ -145,16 +145,16 @@ pub proof fn outputs_agree(
 }
 
 // Nothing about one pixel depends on its object's number.
-proof fn only_the_name_differs(object: Names, p: Input, q: Input) {
+proof fn only_the_name_differs(object: Names, ceiling: F64, p: Input, q: Input) {
   require is_same(object, p, q)
-  claim p.is_valid() == q.is_valid() and identical(p.light(), q.light())
+  claim p.is_valid() == q.is_valid() and identical(p.light(ceiling), q.light(ceiling))
   claim if p.guide() is some(guide) {
     identical(q.guide(), some(Guide { ..guide, object: object.second }))
   }
 }
 
 // The same, for a pixel that may be on any object, or outside the frames.
-proof fn pixels_agree(object: Names, a: Frame, b: Frame, x: Int, y: Int) {
+proof fn pixels_agree(object: Names, a: Frame, b: Frame, ceiling: F64, x: Int, y: Int) {
   spec p = input_at(a, x, y)
   spec q = input_at(b, x, y)
 
@@ -164,46 +164,54 @@ proof fn pixels_agree(object: Names, a: Frame, b: Frame, x: Int, y: Int) {
   claim (p.is_valid() and p.object == object.first) == (q.is_valid() and q.object == object.second)
   claim if p.guide() is some(guide) and p.object == object.first {
     identical(q.guide(), some(Guide { ..guide, object: object.second }))
-      and identical(p.light(), q.light())
+      and identical(p.light(ceiling), q.light(ceiling))
   }
 
-  if is_same(object, p, q) { only_the_name_differs(object, p, q) }
+  if is_same(object, p, q) { only_the_name_differs(object, ceiling, p, q) }
 }
 
 proof fn colors_agree(object: Names, a: Frame, b: Frame, settings: Settings, x: Int, y: Int) {
   require is_same(object, input_at(a, x, y), input_at(b, x, y)), agree_on(object, a, b)
   claim identical(color(a, settings, x, y), color(b, settings, x, y))
 
-  lights_agree(object, a, b, settings.passes, x, y)
+  lights_agree(object, a, b, settings.ceiling, settings.passes, x, y)
   prove every i in 0..9 {
     identical(donors(a, settings, x, y)[i], donors(b, settings, x, y)[i])
   } by {
-    pixels_agree(object, a, b, x + i % 3 - 1, y + i / 3 - 1)
-    lights_agree(object, a, b, settings.passes, x + i % 3 - 1, y + i / 3 - 1)
+    pixels_agree(object, a, b, settings.ceiling, x + i % 3 - 1, y + i / 3 - 1)
+    lights_agree(object, a, b, settings.ceiling, settings.passes, x + i % 3 - 1, y + i / 3 - 1)
   }
 }
 
-proof fn lights_agree(object: Names, a: Frame, b: Frame, passes: Int, x: Int, y: Int) {
+proof fn lights_agree(
+  object: Names,
+  a: Frame,
+  b: Frame,
+  ceiling: F64,
+  passes: Int,
+  x: Int,
+  y: Int,
+) {
   require agree_on(object, a, b)
   decreases max(passes, 0)
   claim if input_at(a, x, y).is_valid() and input_at(a, x, y).object == object.first {
-    identical(light(a, passes, x, y), light(b, passes, x, y))
+    identical(light(a, ceiling, passes, x, y), light(b, ceiling, passes, x, y))
   }
 
   if not input_at(a, x, y).is_valid() or input_at(a, x, y).object != object.first { return }
 
-  pixels_agree(object, a, b, x, y)
-  details_agree(object, a, b, x, y)
+  pixels_agree(object, a, b, ceiling, x, y)
+  details_agree(object, a, b, ceiling, x, y)
   if passes > 0 and guide_at(a, x, y) is some(guide) {
     (pass, step) = (passes - 1, step_of(passes - 1))
-    lights_agree(object, a, b, pass, x, y)
-    (ours, theirs) = (taps(a, pass, x, y), taps(b, pass, x, y))
+    lights_agree(object, a, b, ceiling, pass, x, y)
+    (ours, theirs) = (taps(a, ceiling, pass, x, y), taps(b, ceiling, pass, x, y))
     prove every i in 0..25 { is_same_tap(object, ours[i], theirs[i]) } by {
-      pixels_agree(object, a, b, x + (i % 5 - 2) * step, y + (i / 5 - 2) * step)
-      lights_agree(object, a, b, pass, x + (i % 5 - 2) * step, y + (i / 5 - 2) * step)
+      pixels_agree(object, a, b, ceiling, x + (i % 5 - 2) * step, y + (i / 5 - 2) * step)
+      lights_agree(object, a, b, ceiling, pass, x + (i % 5 - 2) * step, y + (i / 5 - 2) * step)
     }
 
-    own = steps.sample(guide, light(a, pass, x, y), detail(a, x, y))
+    own = steps.sample(guide, light(a, ceiling, pass, x, y), detail(a, ceiling, x, y))
     blends_agree(object, own, ours, theirs, step, 25)
   }
 }
@@ -244,20 +252,22 @@ proof fn blends_agree(
 }
 
 // This covers the slopes and the firefly step.
-proof fn details_agree(object: Names, a: Frame, b: Frame, x: Int, y: Int) {
+proof fn details_agree(object: Names, a: Frame, b: Frame, ceiling: F64, x: Int, y: Int) {
   require input_at(a, x, y).is_valid(),
     input_at(a, x, y).object == object.first,
     agree_on(object, a, b)
-  claim identical(detail(a, x, y), detail(b, x, y))
+  claim identical(detail(a, ceiling, x, y), detail(b, ceiling, x, y))
 
-  pixels_agree(object, a, b, x, y)
-  pixels_agree(object, a, b, x - 1, y)
-  pixels_agree(object, a, b, x + 1, y)
-  pixels_agree(object, a, b, x, y - 1)
-  pixels_agree(object, a, b, x, y + 1)
-  prove every i in 0..9 { identical(neighbors(a, x, y)[i], neighbors(b, x, y)[i]) } by {
-    pixels_agree(object, a, b, x + i % 3 - 1, y + i / 3 - 1)
+  pixels_agree(object, a, b, ceiling, x, y)
+  pixels_agree(object, a, b, ceiling, x - 1, y)
+  pixels_agree(object, a, b, ceiling, x + 1, y)
+  pixels_agree(object, a, b, ceiling, x, y - 1)
+  pixels_agree(object, a, b, ceiling, x, y + 1)
+  prove every i in 0..9 {
+    identical(neighbors(a, ceiling, x, y)[i], neighbors(b, ceiling, x, y)[i])
+  } by {
+    pixels_agree(object, a, b, ceiling, x + i % 3 - 1, y + i / 3 - 1)
   }
 
-  prove identical(neighbors(a, x, y), neighbors(b, x, y))
+  prove identical(neighbors(a, ceiling, x, y), neighbors(b, ceiling, x, y))
 }

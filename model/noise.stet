@@ -13,7 +13,9 @@ pub spec data Job { frame: Frame, settings: Settings, layers: [Frame], is_merged
 
 // The luminance that smoothing gives a pixel, or would give it if its variance weren't zero.
 pub spec fn smoothed(frame: Frame, settings: Settings, x: Int, y: Int) -> F32 {
-  luminance(light(frame, settings.passes, x, y).color_on(input_at(frame, x, y).albedo))
+  luminance(
+    light(frame, settings.ceiling, settings.passes, x, y).color_on(input_at(frame, x, y).albedo)
+  )
 }
 
 // What a cleaned layer adds to a pixel's brightness.
@@ -54,16 +56,17 @@ pub spec fn is_doubtful(frame: Frame, x: Int, y: Int) -> Bool {
   }
 }
 
-// How far a valid pixel's luminance is thought to be from the truth.
+// How far a valid pixel's luminance is thought to be from the truth, leaving aside the light that
+// the ceiling removes.
 pub spec fn deviation(frame: Frame, settings: Settings, x: Int, y: Int) -> F32 {
   opaque
   own = input_at(frame, x, y)
   if own.variance != 0.0 {
-    return light(frame, settings.passes, x, y).deviation_on(own.albedo)
+    return light(frame, settings.ceiling, settings.passes, x, y).deviation_on(own.albedo)
   }
 
   if not is_doubtful(frame, x, y) { return 0.0 }
-  (luminance(counted(own.color)) - smoothed(frame, settings, x, y)).abs()
+  (luminance(own.held(settings.ceiling).color) - smoothed(frame, settings, x, y)).abs()
 }
 
 pub spec fn Job.squared_error(self, x: Int, y: Int) -> F64 {
@@ -75,12 +78,12 @@ pub spec fn Job.squared_error(self, x: Int, y: Int) -> F64 {
   if found == 0.0 { 0.0 } else { error * error }
 }
 
-// The luminance that was taken from a pixel, if it's a firefly.
-pub spec fn removed(frame: Frame, x: Int, y: Int) -> F32? {
+// The luminance that was taken from a pixel after the ceiling, if it's a firefly.
+pub spec fn removed(frame: Frame, settings: Settings, x: Int, y: Int) -> F32? {
   opaque
-  (own, kept) = (input_at(frame, x, y), detail(frame, x, y).kept)
+  (own, kept) = (input_at(frame, x, y), detail(frame, settings.ceiling, x, y).kept)
   if not own.is_valid() or own.variance == 0.0 or kept == 1.0 { return none }
-  luminance(counted(own.color)) * (1.0 - kept)
+  luminance(own.held(settings.ceiling).color) * (1.0 - kept)
 }
 
 pub spec data Totals { squared_errors: F64 = 0.0, removed: F64 = 0.0, invalid_pixels: Int = 0 }
@@ -97,7 +100,7 @@ pub spec fn Job.with_row(self, start: Totals, left: Int, right: Int, y: Int) -> 
   (earlier, last) = (@with_row(start, left, right - 1, y), right - 1)
   Totals {
     squared_errors: earlier.squared_errors + @squared_error(last, y),
-    removed: if removed(@frame, last, y) is some(more) {
+    removed: if removed(@frame, @settings, last, y) is some(more) {
       earlier.removed + F64(more) * @scale(last, y)
     } else {
       earlier.removed

@@ -11,17 +11,17 @@ import ./steps { Detail, Donor, sample }
 pub spec fn guide_at(frame: Frame, x: Int, y: Int) -> Guide? { input_at(frame, x, y).guide() }
 
 // The luminances of the 3 by 3 around a pixel, for those that may vouch for it.
-pub spec fn neighbors(frame: Frame, x: Int, y: Int) -> [F32?] {
-  range_list(0, 9).map(i => neighbor(frame, x, y, i % 3 - 1, i / 3 - 1))
+pub spec fn neighbors(frame: Frame, ceiling: F64, x: Int, y: Int) -> [F32?] {
+  range_list(0, 9).map(i => neighbor(frame, ceiling, x, y, i % 3 - 1, i / 3 - 1))
 }
 
-pub spec fn neighbor(frame: Frame, x: Int, y: Int, dx: Int, dy: Int) -> F32? {
+pub spec fn neighbor(frame: Frame, ceiling: F64, x: Int, y: Int, dx: Int, dy: Int) -> F32? {
   other = input_at(frame, x + dx, y + dy)
   if (dx == 0 and dy == 0) or not can_share(guide_at(frame, x, y), other.guide()) { return none }
-  luminance(other.light().color)
+  luminance(other.light(ceiling).color)
 }
 
-pub spec fn detail(frame: Frame, x: Int, y: Int) -> Detail {
+pub spec fn detail(frame: Frame, ceiling: F64, x: Int, y: Int) -> Detail {
   opaque
 
   claim result.slope_x.is_finite() and result.slope_y.is_finite()
@@ -31,8 +31,8 @@ pub spec fn detail(frame: Frame, x: Int, y: Int) -> Detail {
     slope_x: steps.slope(guide_at(frame, x - 1, y), own, guide_at(frame, x + 1, y)),
     slope_y: steps.slope(guide_at(frame, x, y - 1), own, guide_at(frame, x, y + 1)),
     kept: steps.share_to_keep(
-      input_at(frame, x, y).light(),
-      steps.brightest(neighbors(frame, x, y), 9),
+      input_at(frame, x, y).light(ceiling),
+      steps.brightest(neighbors(frame, ceiling, x, y), 9),
     ),
   }
 }
@@ -43,34 +43,42 @@ pub spec fn step_of(pass: Int) -> Step {
 }
 
 // A pixel's light after its firefly is tamed, and it's been smoothed this many times.
-pub spec fn light(frame: Frame, passes: Int, x: Int, y: Int) -> Light {
+pub spec fn light(frame: Frame, ceiling: F64, passes: Int, x: Int, y: Int) -> Light {
   opaque
 
   decreases (max(passes, 0), 0)
 
-  (raw, found) = (input_at(frame, x, y).light(), detail(frame, x, y))
+  (raw, found) = (input_at(frame, x, y).light(ceiling), detail(frame, ceiling, x, y))
   own = guide_at(frame, x, y) else return raw
   if passes <= 0 { return steps.dimmed(raw, found.kept) }
 
   pass = passes - 1
   steps.smoothed(
-    sample(own, light(frame, pass, x, y), found),
-    taps(frame, pass, x, y),
+    sample(own, light(frame, ceiling, pass, x, y), found),
+    taps(frame, ceiling, pass, x, y),
     step_of(pass),
   )
 }
 
 // Whether a pixel has this light after that many passes. An invalid one's is never used.
-pub spec fn is_light(frame: Frame, passes: Int, x: Int, y: Int, found: Light) -> Bool {
-  not input_at(frame, x, y).is_valid() or identical(found, light(frame, passes, x, y))
+pub spec fn is_light(
+  frame: Frame,
+  ceiling: F64,
+  passes: Int,
+  x: Int,
+  y: Int,
+  found: Light,
+) -> Bool {
+  not input_at(frame, x, y).is_valid() or identical(found, light(frame, ceiling, passes, x, y))
 }
 
-pub spec fn taps(frame: Frame, pass: Int, x: Int, y: Int) -> [Sample?] {
+pub spec fn taps(frame: Frame, ceiling: F64, pass: Int, x: Int, y: Int) -> [Sample?] {
   decreases (max(pass, 0), 2)
 
   range_list(0, 25).map(i => {
     tap(
       frame,
+      ceiling,
       pass,
       guide_at(frame, x, y),
       x + (i % 5 - 2) * step_of(pass),
@@ -79,11 +87,15 @@ pub spec fn taps(frame: Frame, pass: Int, x: Int, y: Int) -> [Sample?] {
   })
 }
 
-pub spec fn tap(frame: Frame, pass: Int, own: Guide?, x: Int, y: Int) -> Sample? {
+pub spec fn tap(frame: Frame, ceiling: F64, pass: Int, own: Guide?, x: Int, y: Int) -> Sample? {
   decreases (max(pass, 0), 1)
 
   other = guide_at(frame, x, y) else return none
-  if can_share(own, other) { sample(other, light(frame, pass, x, y), Detail {}) } else { none }
+  if can_share(own, other) {
+    sample(other, light(frame, ceiling, pass, x, y), Detail {})
+  } else {
+    none
+  }
 }
 
 // The 3 by 3 around an invalid pixel, for those that may fill it in.
@@ -96,7 +108,7 @@ pub spec fn donor(frame: Frame, settings: Settings, own: Input, x: Int, y: Int) 
   other = input_at(frame, x, y)
   if not other.is_valid() or other.object != own.object { return none }
   Donor {
-    light: light(frame, settings.passes, x, y).color,
+    light: light(frame, settings.ceiling, settings.passes, x, y).color,
     albedo: other.albedo,
     is_alike: steps.is_alike(own, other),
   }
@@ -110,7 +122,7 @@ pub spec fn color(frame: Frame, settings: Settings, x: Int, y: Int) -> Rgb {
     return steps.patched(own.albedo, donors(frame, settings, x, y))
   }
 
-  light(frame, settings.passes, x, y).color_on(own.albedo)
+  light(frame, settings.ceiling, settings.passes, x, y).color_on(own.albedo)
 }
 
 // The float `at` of the picture's row `y`, which has three for each pixel.

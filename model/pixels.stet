@@ -128,14 +128,35 @@ pub spec fn can_share(a: Guide?, b: Guide?) -> Bool {
   a is some(own) and b is some(other) and own.object == other.object and own.kind == other.kind
 }
 
+// Whether a valid pixel is over the ceiling. Only rounding can put its luminance over it when none
+// of its channels is, and that doesn't count.
+pub spec fn Input.is_over(self, ceiling: F64) -> Bool {
+  color = counted(@color)
+  F64(luminance(color)) > ceiling
+    and (F64(color.r) > ceiling or F64(color.g) > ceiling or F64(color.b) > ceiling)
+}
+
+// What a valid pixel's color and variance count as, once they've been held to the ceiling.
+pub spec fn Input.held(self, ceiling: F64) -> Light {
+  opaque
+  (color, variance) = (counted(@color), @variance.abs())
+  if not @is_over(ceiling) { return Light { color, variance } }
+
+  share = ceiling / F64(luminance(color))
+  Light {
+    color: color.map(channel => F32(F64(channel) * share)),
+    variance: F32(F64(variance) * share * share),
+  }
+}
+
 // The light that falls on a pixel. An invalid one has none.
-pub spec fn Input.light(self) -> Light {
+pub spec fn Input.light(self, ceiling: F64) -> Light {
   opaque
   if not @is_valid() { return Light { color: black, variance: 0.0 } }
 
-  color = counted(@color) / floored(@albedo)
+  color = @held(ceiling).color / floored(@albedo)
   share = reflected_share(color, floored(@albedo))
-  screened(Light { color, variance: @variance.abs() / share / share })
+  screened(Light { color, variance: @held(ceiling).variance / share / share })
 }
 
 pub spec fn is_amount(value: F32) -> Bool { 0.0 <= value <= F32.max_value() }

@@ -11,7 +11,7 @@ fn numbers(edit faces: Faces, pixels: [Pixel]) -> List<u32?> {
 fn run_numbers(edit faces: Faces, scene: Scene) -> List<u32?> {
   stride = stride_for(scene.width)
   var row = GuideRow(), lights = LightRow()
-  read_row(scene.frame(), stride, edit row, edit lights)
+  read_row(scene.frame(), F64.infinity(), stride, edit row, edit lights)
   faces.number(stride, edit row)
   List.filled_by(scene.width / run_size, i => {
     if ((row.curved_runs[0] >> (i + 1)) & 1) == 1 {

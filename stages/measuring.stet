@@ -42,7 +42,9 @@ pub fn Tally.new(columns: Columns) -> Tally {
 pub fn Tally.add(edit self, y: Size, weights: Weights, flaws: [Flaw]) {
   proved require @has_rows(y), y < @columns.height
   proved require weights.are_right(@columns.job, @columns.left, @columns.width, y)
-  proved require are_flaws(flaws, @columns.job.frame, @columns.left, @columns.width, y)
+  proved require are_flaws(
+    flaws, @columns.job.frame, @columns.job.settings, @columns.left, @columns.width, y,
+  )
 
   claim @has_rows(y + 1)
 
@@ -86,7 +88,8 @@ fn Columns.add_flaws(
   y: ProofOnly<Size>,
   before: ProofOnly<List<Sums>>,
 ) {
-  proved require are_flaws(flaws, @job.frame, @left, @width, y), before.size == sums.size
+  proved require are_flaws(flaws, @job.frame, @job.settings, @left, @width, y),
+    before.size == sums.size
   proved require weights.are_right(@job, @left, @width, y)
   proved require every column, now in sums { @has_errors(before[column], now, column, y) }
 

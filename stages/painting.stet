@@ -12,10 +12,11 @@ import ../model/noise
 import ../model/picture { guide_at }
 import ../model/pixels { Input, input, input_at }
 import ../model/steps
+import ../plain/ceiling { held_at }
 import ../plain/guides { dark_channels, max_depth_error, max_normal_distance, nearness_of }
 import ../plain/lighting as plain_lighting { Light, black, luminance }
 import ./distances { is_near_noise, is_noise_of }
-import ./reading { LastRun, counted, floored, line_of, reflected_share }
+import ./reading { Held, LastRun, counted, floored, line_of, reflected_share }
 import ./rows { DetailRow, Lights, Source, Stride, invalid }
 import ./runs { Colors, Floats, Labels, labels_of, run_size }
 
@@ -50,7 +51,7 @@ pub data Painter {
   row: Source,
   below: Source,
   details: read DetailRow,
-  settings: ProofOnly<Settings>,
+  settings: Settings,
 }
 
 inline fn Painter.fits(self) -> Bool {
@@ -69,7 +70,10 @@ pub spec fn Painter.is_sound(self, width: Int) -> Bool {
     and @details.fits(@stride)
     and every x in 0..width {
       if input_at(@frame, @left + x, @y).is_valid() {
-        identical(@details.detail(@first + x), picture.detail(@frame, @left + x, @y))
+        identical(
+          @details.detail(@first + x),
+          picture.detail(@frame, @settings.ceiling, @left + x, @y),
+        )
       }
     }
 }
@@ -81,7 +85,14 @@ pub spec fn Painter.has_light(self, source: Source, dy: Int, width: Int) -> Bool
     (x, y) = (@left + place - @first, @y + dy)
     identical(source.guides.guide(place), guide_at(@frame, x, y))
       and (not is_near_noise(@frame, left, right, x, y, 1)
-        or picture.is_light(@frame, @settings.passes, x, y, source.lights.light(place)))
+        or picture.is_light(
+          @frame,
+          @settings.ceiling,
+          @settings.passes,
+          x,
+          y,
+          source.lights.light(place),
+        ))
   }
 }
 
@@ -95,7 +106,7 @@ pub spec fn PaintedRow.is_right(
   y: Int,
 ) -> Bool {
   opaque
-  are_flaws(@flaws, frame, left, width, y) and every x in 0..width {
+  are_flaws(@flaws, frame, settings, left, width, y) and every x in 0..width {
     identical(rgb(@colors, x), picture.color(frame, settings, left + x, y))
       and is_error(error_at(@errors, x), frame, settings, left + x, y)
   }
@@ -115,7 +126,7 @@ pub fn Painter.paint(self, width: Size, edit painted: PaintedRow) {
   painted.flaws.clear()
   var done: Size = 0
   while next_flawed(flawed, done) is some(x) and x < width {
-    invariant done <= width and are_flaws(painted.flaws, @frame, @left, done, @y)
+    invariant done <= width and are_flaws(painted.flaws, @frame, @settings, @left, done, @y)
     invariant every at in 0..width {
       identical(rgb(painted.colors, at), if at < done { @color(at) } else { rgb(drafted, at) })
     }
@@ -297,7 +308,8 @@ inline fn deviations_of(lights: Lights, texture: Colors, variance: Floats) -> Fl
   deviation.only(lane => variance.lanes[lane] != 0.0)
 }
 
-// A doubtful pixel keeps its color, so its error is how far that is from the smoothed one.
+// A doubtful pixel keeps its color, so its error is how far that is from the smoothed one. The
+// light that the ceiling would remove doesn't count.
 inline fn Painter.with_doubts(
   self,
   deviations: Floats,
@@ -311,7 +323,7 @@ inline fn Painter.with_doubts(
 
   claim every lane in 0..run_size {
     own = input(line, x + lane)
-    gap = gap_of(own.color, smoothed.lane(lane))
+    gap = gap_of(own.held(@settings.ceiling).color, smoothed.lane(lane))
     identical(
       result.lanes[lane],
       if @is_doubtful(own.variance, place + lane) { gap } else { deviations.lanes[lane] },
@@ -322,7 +334,7 @@ inline fn Painter.with_doubts(
   if not has_zero(variance) or @is_all_exact(place) { return deviations }
 
   doubtful = @doubtful_lanes(variance, place)
-  gap = counted(Colors.load(line.color, x)).luminance() - smoothed.luminance()
+  gap = Held.load(line, x, @settings.ceiling).color.luminance() - smoothed.luminance()
   gap.map(value => value.abs()).or_else(deviations, lane => doubtful[lane] != 0)
 }
 
@@ -403,16 +415,17 @@ inline fn flawed_lanes(kind: Labels, kept: Floats, variance: Floats) -> u16 {
 // Fills in an invalid pixel, or measures the light that was taken from a firefly.
 fn Painter.mend(self, x: Size, edit colors: [F32], width: ProofOnly<Size>) -> Flaw {
   proved require @is_sound(width), x < width, @is_draft_color(x, rgb(colors, x))
-  proved require flaw_at(@frame, @left + x, @y) is not none
+  proved require flaw_at(@frame, @settings, @left + x, @y) is not none
 
-  claim result.x == x and identical(some(result.kind), flaw_at(@frame, @left + x, @y))
+  claim result.x == x and identical(some(result.kind), flaw_at(@frame, @settings, @left + x, @y))
   claim every at in 0..width {
     identical(rgb(colors, at), if at == x { @color(x) } else { rgb(old colors, at) })
   }
 
   pixel = @y * @frame.width + @left + x
   if @row.guides.kind_at(@stride, @first + x) != invalid {
-    removed = luminance(@frame.color_at(pixel)) * (1.0 - @details.kept_at(@stride, @first + x))
+    held = held_at(@frame, pixel, @settings.ceiling)
+    removed = luminance(held.color) * (1.0 - @details.kept_at(@stride, @first + x))
     return Flaw { x, kind: :tamed(removed) }
   }
 

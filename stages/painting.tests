@@ -13,7 +13,7 @@ test "any part of a row is painted as the plain version paints it" (seed: u32, s
 
   var guides = List.filled(3, GuideRow()), lights = List.filled(3, LightRow())
   for y in 0..3 {
-    read_row(frame.part(y * width, width), stride, edit guides[y], edit lights[y])
+    read_row(frame.part(y * width, width), F64.infinity(), stride, edit guides[y], edit lights[y])
   }
 
   sources = List.filled_by(3, y => Source { guides: guides[y], lights: lights[y] })
@@ -29,7 +29,7 @@ test "any part of a row is painted as the plain version paints it" (seed: u32, s
     row: sources[1],
     below: sources[2],
     details,
-    settings: proof_only(Settings { passes: 0 }),
+    settings: Settings { passes: 0 },
   }.paint(width - left, edit painted)
 
   var expected = List.filled(scene.color.size, F32(0))

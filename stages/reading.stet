@@ -1,5 +1,7 @@
-// Reads a row of the frame: finds its invalid pixels, and separates its lighting from its texture.
+// Reads a row of the frame: finds its invalid pixels, dims those that are over the ceiling, and
+// separates its lighting from its texture.
 
+import masks
 import cpu/simd512
 import ../frame {
   Frame, max_channel, max_variance, negative_channel_scale, negative_variance_scale,
@@ -16,7 +18,13 @@ pub fn line_of(frame: Frame, left: Size, y: Size, width: Size) -> Frame {
   frame.part(y * frame.width + left, width)
 }
 
-pub fn read_row(line: Frame, stride: Stride, edit guides: GuideRow, edit lights: LightRow) {
+pub fn read_row(
+  line: Frame,
+  ceiling: F64,
+  stride: Stride,
+  edit guides: GuideRow,
+  edit lights: LightRow,
+) {
   proved require line.is_one_row(), stride == line.width.round_up(run_size) + 2 * run_size
 
   claim guides.fits(stride) and lights.fits(stride) and guides.is_real()
@@ -27,15 +35,22 @@ pub fn read_row(line: Frame, stride: Stride, edit guides: GuideRow, edit lights:
   }
 
   claim every place in run_size..run_size + line.width {
-    identical(lights.light(place), input(line, place - run_size).light())
+    identical(lights.light(place), input(line, place - run_size).light(ceiling))
   }
 
   guides.prepare(stride)
   lights.prepare(stride)
-  read_runs(line, run_size, stride, edit guides, edit lights)
+  read_runs(line, ceiling, run_size, stride, edit guides, edit lights)
 
   if line.width % run_size != 0 {
-    read_runs(LastRun(line).frame(), stride - 2 * run_size, stride, edit guides, edit lights)
+    read_runs(
+      LastRun(line).frame(),
+      ceiling,
+      stride - 2 * run_size,
+      stride,
+      edit guides,
+      edit lights,
+    )
   }
 }
 
@@ -89,6 +104,7 @@ pub fn LastRun.frame(self) -> Frame {
 // Reads each whole run of `line`, and puts the first at the place `first`.
 simd fn read_runs(
   line: Frame,
+  ceiling: F64,
   first: Size,
   stride: Stride,
   edit guides: GuideRow,
@@ -100,6 +116,7 @@ simd fn read_runs(
 
   claim has_read(
     line,
+    ceiling,
     first,
     line.width - line.width % run_size,
     old guides,
@@ -110,11 +127,11 @@ simd fn read_runs(
 
   simd512.enable()
   for run in 0..line.width / run_size {
-    invariant has_read(line, first, run * run_size, old guides, guides, old lights, lights)
+    invariant has_read(line, ceiling, first, run * run_size, old guides, guides, old lights, lights)
 
     x = run * run_size
     surfaces = surfaces_of(line, x)
-    separated = lights_of(line, x, surfaces.kind)
+    separated = lights_of(line, x, surfaces.kind, ceiling)
     guides.set(stride, first + x, surfaces)
     lights.set(stride, first + x, separated)
   }
@@ -123,6 +140,7 @@ simd fn read_runs(
 // Whether the line's first `count` pixels have been put from the place `first` on, and that's all.
 spec fn has_read(
   line: Frame,
+  ceiling: F64,
   first: Int,
   count: Int,
   old_guides: GuideRow,
@@ -133,7 +151,7 @@ spec fn has_read(
   every place in 0..guides.labels.size / 3 {
     if first <= place < first + count {
       identical(guides.guide(place), input(line, place - first).guide())
-        and identical(lights.light(place), input(line, place - first).light())
+        and identical(lights.light(place), input(line, place - first).light(ceiling))
     } else {
       identical(guides.guide(place), old_guides.guide(place))
         and identical(lights.light(place), old_lights.light(place))
@@ -169,23 +187,73 @@ inline fn surfaces_of(line: Frame, x: Int) -> Surfaces {
   }
 }
 
-inline fn lights_of(line: Frame, x: Int, kind: Labels) -> Lights {
+inline fn lights_of(line: Frame, x: Int, kind: Labels, ceiling: F64) -> Lights {
   proved require line.is_one_row(), 0 <= x <= line.width - run_size
   proved require every lane in 0..run_size {
     (kind[lane] != invalid) == input(line, x + lane).is_valid()
   }
 
   claim result.is_sound()
-  claim every lane in 0..run_size { identical(result.lane(lane), input(line, x + lane).light()) }
+  claim every lane in 0..run_size {
+    identical(result.lane(lane), input(line, x + lane).light(ceiling))
+  }
 
-  texture = floored(Colors.load(line.albedo, x))
-  light = counted(Colors.load(line.color, x)) / texture
-  variance = Floats.load(line.variance, x).map(value => value.abs())
+  (held, texture) = (Held.load(line, x, ceiling), floored(Colors.load(line.albedo, x)))
+  light = held.color / texture
   share = reflected_share(light, texture)
   Lights(
     light.map(channel => channel.only(lane => kind[lane] != invalid)),
-    (variance / share / share).only(lane => kind[lane] != invalid),
+    (held.variance / share / share).only(lane => kind[lane] != invalid),
   )
+}
+
+// A run's colors and variances, as they count once they've been held to the ceiling.
+pub data Held { color: Colors, variance: Floats }
+
+// Loads the run that begins at `x`. An invalid pixel's lane may get any numbers.
+pub inline fn Held.load(line: Frame, x: Int, ceiling: F64) -> Held {
+  proved require line.is_one_row(), 0 <= x <= line.width - run_size
+
+  claim every lane in 0..run_size {
+    expected = input(line, x + lane).held(ceiling)
+    identical(result.color.lane(lane), expected.color)
+      and identical(result.variance.lanes[lane], expected.variance)
+  }
+
+  color = counted(Colors.load(line.color, x))
+  variance = Floats.load(line.variance, x).map(value => value.abs())
+  brightness = color.luminance()
+  if not is_any_over(brightness, ceiling) { return Held { color, variance } }
+
+  // These may be too small for an F32.
+  var shares = [0.0; run_size]
+  for lane in 0..run_size { shares[lane] = ceiling / F64(brightness.lanes[lane]) }
+
+  over = labels_of(lane => u32(is_over(color, brightness, lane, ceiling)))
+  Held {
+    color: color.map(channel => {
+      Floats
+        .of(lane => F32(F64(channel.lanes[lane]) * shares[lane]))
+        .or_else(channel, lane => over[lane] != 0)
+    }),
+    variance: Floats
+      .of(lane => F32(F64(variance.lanes[lane]) * shares[lane] * shares[lane]))
+      .or_else(variance, lane => over[lane] != 0),
+  }
+}
+
+inline fn is_any_over(values: Floats, ceiling: F64) -> Bool {
+  claim result or every lane in 0..run_size { not (F64(values.lanes[lane]) > ceiling) }
+
+  masks.bitmask_x16(lane => F64(values.lanes[lane]) > ceiling) != 0
+}
+
+// The channels are tested too, since the luminance of a gray that's at the ceiling may round up.
+inline fn is_over(color: Colors, brightness: Floats, lane: Int, ceiling: F64) -> Bool {
+  (F64(brightness.lanes[lane]) > ceiling)
+    & ((F64(color.red.lanes[lane]) > ceiling)
+      | (F64(color.green.lanes[lane]) > ceiling)
+      | (F64(color.blue.lanes[lane]) > ceiling))
 }
 
 // Turns negative channels into 0, and leaves a negative zero as it is.

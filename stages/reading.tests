@@ -1,17 +1,17 @@
 import random
 import ../plain/guides as plain_guides { Guides }
 import ../plain/lighting { separate }
-import ../scenes { Scene, any_pixel }
+import ../scenes { Scene, any_ceiling, any_pixel }
 import ./rows { stride_for }
 
 test "a row is read as the plain version reads it, between invalid pixels" (seed: u32, size: u8) {
   var rng = random.new(seed), guides = GuideRow(), lights = LightRow()
   width = 1 + size % 70
   scene = Scene(width, 1, (_, _) => any_pixel(edit rng))
-  stride = stride_for(width)
-  read_row(scene.frame(), stride, edit guides, edit lights)
+  (stride, ceiling) = (stride_for(width), each(F64.infinity(), any_ceiling(edit rng)))
+  read_row(scene.frame(), ceiling, stride, edit guides, edit lights)
 
-  (plain_lighting, plain_surfaces) = (separate(scene.frame()), Guides(scene.frame()))
+  (plain_lighting, plain_surfaces) = (separate(scene.frame(), ceiling), Guides(scene.frame()))
   for place in 0..stride {
     (start, lane, x) = (place / run_size * run_size, place % run_size, place - run_size)
     (light, surface) = (lights.at(stride, start), guides.at(stride, start))

@@ -17,7 +17,13 @@ test "a row is smoothed as the plain version smooths it" (seed: u32, size: u8) {
   var guides = List.filled(5, GuideRow()), lights = List.filled(5, LightRow())
   var faces = Faces()
   for y in 0..5 {
-    read_row(scene.frame().part(y * width, width), stride, edit guides[y], edit lights[y])
+    read_row(
+      scene.frame().part(y * width, width),
+      F64.infinity(),
+      stride,
+      edit guides[y],
+      edit lights[y],
+    )
     faces.number(stride, edit guides[y])
   }
 

@@ -453,7 +453,7 @@ fn Strip.read_row(self, y: Size, edit guides: GuideRow, edit lights: LightRow) {
   claim @area().is_guide_row(y, guides) and @area().is_untamed_row(y, lights)
 
   line = line_of(@frame, @read_left, y, @read_right - @read_left)
-  read_row(line, @stride, edit guides, edit lights)
+  read_row(line, @settings.ceiling, @stride, edit guides, edit lights)
 }
 
 fn Strip.tame(edit self) {
@@ -637,7 +637,7 @@ fn Strip.paint_row(self, y: Size, edit painted: PaintedRow) {
     row: @source(lights, y),
     below: @source(lights, y + 1),
     details: @details.at(y),
-    settings: proof_only(@settings),
+    settings: @settings,
   }
 
   proof {

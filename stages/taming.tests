@@ -14,7 +14,13 @@ test "slopes and fireflies are found as the plain version finds them" (seed: u32
 
   var guides = List.filled(3, GuideRow()), lights = List.filled(3, LightRow())
   for y in 0..3 {
-    read_row(scene.frame().part(y * width, width), stride, edit guides[y], edit lights[y])
+    read_row(
+      scene.frame().part(y * width, width),
+      F64.infinity(),
+      stride,
+      edit guides[y],
+      edit lights[y],
+    )
   }
 
   var details = DetailRow {}, tamed = LightRow()

@@ -20,7 +20,7 @@ pub spec fn Weights.are_right(self, job: Job, left: Int, width: Int, y: Int) -> 
   opaque
   every x in 0..width {
     identical(@squared_errors.get(x), some(job.squared_error(left + x, y)))
-      and (removed(job.frame, left + x, y) is none
+      and (removed(job.frame, job.settings, left + x, y) is none
         or identical(@scales.get(x), some(job.scale(left + x, y))))
   }
 }

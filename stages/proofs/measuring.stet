@@ -76,7 +76,8 @@ spec fn Columns.has_errors(self, before: Sums, now: Sums, column: Int, y: Int) -
 }
 
 proof fn passing_no_flaws(columns: Columns, before: Sums, column: Int, from: Int, to: Int, y: Int) {
-  require from <= to, is_flawless(columns.job.frame, columns.left + from, columns.left + to, y)
+  require from <= to,
+    is_flawless(columns.job.frame, columns.job.settings, columns.left + from, columns.left + to, y)
   decreases to - from
   claim same_flaws(columns.up_to(before, column, from, y), columns.up_to(before, column, to, y))
 
@@ -87,7 +88,10 @@ proof fn passing_a_flaw(columns: Columns, before: Sums, column: Int, flaw: Flaw,
   spec was = columns.up_to(before, column, flaw.x, y)
   spec now = columns.up_to(before, column, flaw.x + 1, y)
 
-  require identical(some(flaw.kind), flaw_at(columns.job.frame, columns.left + flaw.x, y))
+  require identical(
+    some(flaw.kind),
+    flaw_at(columns.job.frame, columns.job.settings, columns.left + flaw.x, y),
+  )
 
   claim if column != flaw.x / columns.tile_size {
     same_flaws(now, was)

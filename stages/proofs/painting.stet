@@ -16,9 +16,9 @@ spec fn is_flawed(flawed: [u16], x: Int) -> Bool {
   x >= 0 and has_bit(flawed.get(x / run_size) else 0, x % run_size)
 }
 
-pub spec fn flaw_at(frame: Frame, x: Int, y: Int) -> FlawKind? {
+pub spec fn flaw_at(frame: Frame, settings: Settings, x: Int, y: Int) -> FlawKind? {
   if not input_at(frame, x, y).is_valid() { return :invalid }
-  removed = noise.removed(frame, x, y) else return none
+  removed = noise.removed(frame, settings, x, y) else return none
   :tamed(removed)
 }
 
@@ -27,17 +27,24 @@ pub spec fn after_flaws(flaws: [Flaw], count: Int) -> Int {
   if flaws.get(count - 1) is some(flaw) { flaw.x + 1 } else { 0 }
 }
 
-pub spec fn is_flawless(frame: Frame, left: Int, right: Int, y: Int) -> Bool {
-  every x in left..right { flaw_at(frame, x, y) is none }
+pub spec fn is_flawless(frame: Frame, settings: Settings, left: Int, right: Int, y: Int) -> Bool {
+  every x in left..right { flaw_at(frame, settings, x, y) is none }
 }
 
 // Whether these are just the flaws of `width` pixels, in order.
-pub spec fn are_flaws(flaws: [Flaw], frame: Frame, left: Int, width: Int, y: Int) -> Bool {
+pub spec fn are_flaws(
+  flaws: [Flaw],
+  frame: Frame,
+  settings: Settings,
+  left: Int,
+  width: Int,
+  y: Int,
+) -> Bool {
   end = after_flaws(flaws, flaws.size)
-  is_flawless(frame, left + end, left + width, y) and every i, flaw in flaws {
+  is_flawless(frame, settings, left + end, left + width, y) and every i, flaw in flaws {
     after_flaws(flaws, i) <= flaw.x < width
-      and is_flawless(frame, left + after_flaws(flaws, i), left + flaw.x, y)
-      and identical(some(flaw.kind), flaw_at(frame, left + flaw.x, y))
+      and is_flawless(frame, settings, left + after_flaws(flaws, i), left + flaw.x, y)
+      and identical(some(flaw.kind), flaw_at(frame, settings, left + flaw.x, y))
   }
 }
 
@@ -95,9 +102,7 @@ spec fn deviation_of(light: Light, texture: Rgb) -> F32 {
   light.variance.sqrt() * plain_lighting.reflected_share(light.color, texture)
 }
 
-spec fn gap_of(own: Rgb, smoothed: Rgb) -> F32 {
-  (luminance(pixels.counted(own)) - luminance(smoothed)).abs()
-}
+spec fn gap_of(own: Rgb, smoothed: Rgb) -> F32 { (luminance(own) - luminance(smoothed)).abs() }
 
 spec fn Painter.variance(self, place: Int, dy: Int) -> F32 {
   @frame.variance.get((@y + dy) * @frame.width + @left + place - @first) else 0.0
@@ -126,7 +131,7 @@ spec fn Painter.stroke(self, own: Input, place: Int) -> Stroke {
   (light, is_invalid) = (@row.lights.light(place), @row.guides.guide(place) is none)
   color = light.color * texture_of(own.albedo)
   deviation: F32 = if @is_doubtful(own.variance, place) {
-    gap_of(own.color, color)
+    gap_of(own.held(@settings.ceiling).color, color)
   } else if own.variance == 0.0 {
     0.0
   } else {
@@ -151,7 +156,7 @@ spec fn Painter.is_draft_color(self, x: Int, color: Rgb) -> Bool {
 spec fn Painter.is_draft(self, x: Int, found: Stroke) -> Bool {
   @is_draft_color(x, found.color)
     and is_error(found.error, @frame, @settings, @left + x, @y)
-    and found.is_flawed == (flaw_at(@frame, @left + x, @y) is not none)
+    and found.is_flawed == (flaw_at(@frame, @settings, @left + x, @y) is not none)
 }
 
 proof fn stroke_is_draft(painter: Painter, width: Int, x: Int) {
@@ -187,6 +192,7 @@ proof fn donor_is_in_rows(painter: Painter, width: Int, x: Int, dx: Int, dy: Int
   claim if other.object == own.object {
     picture.is_light(
       frame,
+      painter.settings.ceiling,
       painter.settings.passes,
       column + dx,
       painter.y + dy,

@@ -5,6 +5,7 @@ part of strip
 // The facts about a strip that never change.
 spec data Area {
   frame: Frame,
+  ceiling: F64,
   passes: Passes,
   left: Size,
   right: Size,
@@ -16,6 +17,7 @@ spec data Area {
 spec fn Strip.area(self) -> Area {
   Area {
     frame: @frame,
+    ceiling: @settings.ceiling,
     passes: @settings.passes,
     left: @left,
     right: @right,
@@ -65,7 +67,7 @@ spec fn Area.is_untamed_row(self, y: Int, row: LightRow) -> Bool {
   opaque
   row.fits(@stride) and every place in 0..@stride {
     if @is_read(place) {
-      identical(row.light(place), input_at(@frame, @column(place), y).light())
+      identical(row.light(place), input_at(@frame, @column(place), y).light(@ceiling))
     }
   }
 }
@@ -97,7 +99,8 @@ spec fn Area.matters(self, passes: Int, x: Int, y: Int) -> Bool {
 }
 
 spec fn Area.is_light(self, passes: Int, y: Int, place: Int, light: Light) -> Bool {
-  not @matters(passes, @column(place), y) or is_light(@frame, passes, @column(place), y, light)
+  not @matters(passes, @column(place), y)
+    or is_light(@frame, @ceiling, passes, @column(place), y, light)
 }
 
 spec fn Area.is_light_row(self, passes: Int, y: Int, row: LightRow) -> Bool {
@@ -117,7 +120,7 @@ spec fn Area.needs_detail(self, x: Int, y: Int) -> Bool {
 
 spec fn Area.is_detail(self, y: Int, place: Int, detail: Detail) -> Bool {
   not @needs_detail(@column(place), y)
-    or identical(detail, picture.detail(@frame, @column(place), y))
+    or identical(detail, picture.detail(@frame, @ceiling, @column(place), y))
 }
 
 spec fn Area.is_detail_row(self, y: Int, row: DetailRow) -> Bool {
@@ -176,7 +179,7 @@ proof fn taming_gives_the_model(
   guide_is_in_row(area, y - 1, above.guides, place)
   guide_is_in_row(area, y + 1, below.guides, place)
   (found, expected) =
-    (taming.neighbors(above, row, below, place), picture.neighbors(area.frame, x, y))
+    (taming.neighbors(above, row, below, place), picture.neighbors(area.frame, area.ceiling, x, y))
   prove every i in 0..9 { identical(found[i], expected[i]) } by {
     source = if i < 3 { above } else if i < 6 { row } else { below }
     prove area.is_untamed(y + (i / 3 - 1), source)
@@ -219,7 +222,14 @@ proof fn tap_is_in_rows(
 
   claim identical(taps.sources[row].guides.guide(place + dx), other.guide())
   claim if other.object == input_at(area.frame, x, y).object {
-    is_light(area.frame, pass, x + dx, y + dy, taps.sources[row].lights.light(place + dx))
+    is_light(
+      area.frame,
+      area.ceiling,
+      pass,
+      x + dx,
+      y + dy,
+      taps.sources[row].lights.light(place + dx),
+    )
   }
 
   prove -2 * taps.step <= dx <= 2 * taps.step and -2 * taps.step <= dy <= 2 * taps.step
@@ -246,10 +256,10 @@ proof fn smoothing_gives_the_model(
     area.matters(pass + 1, x, y)
   require taps.is_smoothed(place, light)
 
-  claim is_light(area.frame, pass + 1, x, y, light)
+  claim is_light(area.frame, area.ceiling, pass + 1, x, y, light)
 
   tap_is_in_rows(area, pass, y, taps, place, 2, 2)
-  (found, expected) = (taps.taps(place), picture.taps(area.frame, pass, x, y))
+  (found, expected) = (taps.taps(place), picture.taps(area.frame, area.ceiling, pass, x, y))
   prove every i in 0..25 { identical(found[i], expected[i]) } by {
     tap_is_in_rows(area, pass, y, taps, place, i / 5, i % 5)
   }
@@ -260,6 +270,7 @@ proof fn painter_has_light(area: Area, painter: Painter, source: Source, dy: Int
 
   require area.is_sound(), area.is_source(area.passes, painter.y + dy, source)
   require identical(painter.frame, area.frame), painter.settings.passes == area.passes
+  require identical(painter.settings.ceiling, area.ceiling)
   require painter.left == area.left,
     area.column(painter.first) == area.left,
     painter.stride == area.stride
