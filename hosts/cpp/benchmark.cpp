@@ -1,6 +1,7 @@
 // Times the library as a renderer uses it. It renders a furnished room with 4 samples a pixel, and
 // cleans it ten times, adding samples to the worst tiles in between. Only the cleaning is timed. Then
-// it times three layers: that room, its reflection in the floor, and a view that fills the picture.
+// it times some ceilings, and three layers: that room, its reflection in the floor, and a view that
+// fills the picture.
 #include <chrono>
 #include <cstdio>
 #include <cstdlib>
@@ -38,6 +39,18 @@ double median_time(auto call) {
   }
   std::ranges::sort(times);
   return times[times.size() / 2];
+}
+
+void time_ceilings(const Buffers &buffers) {
+  std::vector<float> picture(buffers.color.size());
+  const auto time_with = [&](double ceiling) {
+    denoise::Settings settings = denoise::default_settings();
+    settings.ceiling = ceiling;
+    return median_time([&] { denoise::clean(buffers.frame(), picture, settings); });
+  };
+
+  const double none = time_with(INFINITY), high = time_with(4), low = time_with(0.001);
+  std::printf("It takes %.1f ms with no ceiling, %.1f with one of 4, and %.1f with one of 0.001.\n", none, high, low);
 }
 
 void time_layers(const Buffers &surfaces) {
@@ -87,5 +100,6 @@ int main(int count, char **arguments) {
   std::ranges::sort(times);
   std::printf("%d by %d takes %.1f ms a call (%.1f to %.1f). The answers' hash is %016llx.\n", width, height,
               times[times.size() / 2], times.front(), times.back(), static_cast<unsigned long long>(hash));
+  time_ceilings(renderer.buffers);
   time_layers(renderer.buffers);
 }

@@ -36,8 +36,8 @@ void compare(const Buffers &buffers, const denoise::Settings &settings) {
   if (plain.kind != plain_TileListOrWrongSize_ok || tiles.empty() || tiles.size() != plain.ok.size ||
       std::memcmp(tiles.data(), plain.ok.data, tiles.size() * sizeof tiles[0]) != 0 ||
       std::memcmp(picture.data(), expected.data(), picture.size() * sizeof picture[0]) != 0) {
-    std::printf("%d by %d differs from the plain version, with %d passes and tiles of %d.\n", buffers.width,
-                buffers.height, int(settings.passes), int(settings.tile_size));
+    std::printf("%d by %d differs from the plain version, with %d passes, tiles of %d and a ceiling of %g.\n",
+                buffers.width, buffers.height, int(settings.passes), int(settings.tile_size), settings.ceiling);
     std::exit(1);
   }
   plain_drop_TileList(&plain.ok);
@@ -66,8 +66,8 @@ void compare_layers(const std::vector<const Buffers *> &layers, const denoise::S
         std::memcmp(tiles.data(), plain.ok.data, tiles.size() * sizeof tiles[0]) != 0 ||
         std::memcmp(cleaned.data(), expected_cleaned.data(), wanted.size_bytes()) != 0 ||
         !std::ranges::equal(picture, expected, is_same_sum)) {
-      std::printf("%zu layers of %d by %d differ from the plain version, with %d passes and tiles of %d.\n", layers.size(),
-                  layers[0]->width, layers[0]->height, int(settings.passes), int(settings.tile_size));
+      std::printf("%zu layers of %d by %d differ from the plain version, with %d passes, tiles of %d and a ceiling of %g.\n",
+                  layers.size(), layers[0]->width, layers[0]->height, int(settings.passes), int(settings.tile_size), settings.ceiling);
       std::exit(1);
     }
   }
@@ -106,6 +106,17 @@ int main() {
     compare(awkward, settings);
     compare_layers({&awkward, &reflection, &view, &awkward}, settings);
   }
+
+  for (const double ceiling : {1e-40, 0.2, 4.0}) {
+    const denoise::Settings settings{.passes = 3, .tile_size = 7, .target_noise = 0, .dark_level = 0.01, .ceiling = ceiling};
+    compare(awkward, settings);
+    compare_layers({&awkward, &reflection, &view}, settings);
+  }
+
+  // This dims the fireflies and about a third of the other pixels, some of which are exact.
+  denoise::Settings dimming = denoise::default_settings();
+  dimming.ceiling = 0.3;
+  compare(patchwork(3840, 2160, objects), dimming);
 
   compare(patchwork(4096, 2160, objects), denoise::default_settings());
   compare(patchwork(70'001, 9, objects), denoise::default_settings());

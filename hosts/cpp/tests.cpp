@@ -149,20 +149,46 @@ void a_layered_tile_names_its_noisiest_layer() {
   EXPECT(tiles[0].layer == 2 && tiles[1].layer == 2 && tiles[0].tile.noise >= tiles[1].tile.noise);
 }
 
-void settings_out_of_range_throw() {
+void settings_out_of_range_throw_and_write_nothing() {
   const Buffers wall = grainy_wall(8, 8);
-  std::vector<float> output(wall.color.size());
-  std::vector<denoise::Settings> bad(6, denoise::default_settings());
+  const std::vector<float> blank(wall.color.size(), -7);
+  std::vector<float> output = blank, both(2 * blank.size(), -7);
+  std::vector<denoise::Settings> bad(11, denoise::default_settings());
   bad[0].passes = -1;
   bad[1].passes = 17;
   bad[2].tile_size = 0;
   bad[3].target_noise = NAN;
   bad[4].dark_level = 0;
   bad[5].dark_level = NAN;
+  bad[6].ceiling = 0;
+  bad[7].ceiling = -0.0;
+  bad[8].ceiling = -1;
+  bad[9].ceiling = -INFINITY;
+  bad[10].ceiling = NAN;
   for (const denoise::Settings &settings : bad) {
     EXPECT(thrown<std::runtime_error>([&] { denoise::clean(wall.frame(), output, settings); }) != "");
     EXPECT(thrown<std::runtime_error>([&] { denoise::clean_layers(std::vector(2, wall.frame()), output, settings); }) != "");
+    EXPECT(thrown<std::runtime_error>([&] { denoise::clean_layers(std::vector(2, wall.frame()), output, settings, both); }) != "");
+    EXPECT(output == blank && std::ranges::count(both, -7) == std::ssize(both));
   }
+}
+
+void any_ceiling_above_zero_dims_the_picture_and_not_the_buffers() {
+  const Buffers before = grainy_wall(40, 8);
+  Buffers wall = before;
+  std::vector<float> output(wall.color.size());
+  denoise::Settings settings = denoise::default_settings();
+  EXPECT(settings.ceiling == INFINITY);
+  for (const double ceiling : {0.05, 5e-324}) {
+    settings.ceiling = ceiling;
+    denoise::clean(wall.frame(), output, settings);
+    EXPECT(std::ranges::all_of(output, [&](float value) { return std::abs(value - ceiling) < 1e-6; }));
+    EXPECT(same_bits(wall.color, before.color) && same_bits(wall.variance, before.variance));
+  }
+
+  settings.ceiling = 1e300;
+  denoise::clean(wall.frame(), output, settings);
+  EXPECT(same_bits(output, cleaned(wall)));
 }
 
 // The root mean square difference, after each value is squeezed into 0 to 1 as a screen would.
@@ -338,7 +364,8 @@ int main() {
   mistakes_in_layers_throw_and_write_nothing();
   an_empty_frame_is_accepted();
   a_layered_tile_names_its_noisiest_layer();
-  settings_out_of_range_throw();
+  settings_out_of_range_throw_and_write_nothing();
+  any_ceiling_above_zero_dims_the_picture_and_not_the_buffers();
   a_cleaned_preview_is_closer_to_a_long_render();
   a_polished_floor_is_closer_to_a_long_render_as_layers();
   what_the_renderer_calls_exact_is_exact();
