@@ -4,8 +4,9 @@ import random
 import shading { Rgb }
 import ./denoise { Settings, clean, clean_layers }
 import ./frame { rgb_at }
+import ./plain/ceiling { held_at }
 import ./plain/pipeline as plain
-import ./scenes { Pixel, Scene, any_ceiling, any_layers, gray, is_close }
+import ./scenes { Pixel, Scene, any_ceiling, any_layers, any_scene, gray, is_close }
 import ./tiles { LayeredTile, Tile }
 
 data Answer { picture: List<F32>, tiles: List<Tile> }
@@ -180,4 +181,36 @@ test "any ceiling gives the plain version's answers, bit for bit" (seed: u32) {
   layers = scenes.map(scene => scene.frame())
   expect found.tiles == plain.clean_layers(layers, edit picture, edit cleaned, settings)
   expect bits(found.picture + found.cleaned) == bits(picture + cleaned)
+}
+
+test "a ceiling gives the picture of a frame that was dimmed beforehand" (seed: u32) {
+  var rng = random.new(seed)
+  (scene, settings) = (any_scene(edit rng), any_settings(edit rng))
+  dimmed = Scene(scene.width, scene.height, (x, y) => {
+    at = y * scene.width + x
+    if not scene.frame().is_valid(at) { return scene.pixel(at) }
+
+    held = held_at(scene.frame(), at, settings.ceiling)
+    Pixel { ..scene.pixel(at), color: held.color, variance: held.variance }
+  })
+
+  found = answer(scene, settings).picture
+  expected = answer(dimmed, Settings { ..settings, ceiling: F64.infinity() }).picture
+  for i, value in found {
+    if scene.variance[i / 3] == 0.0 {
+      expect value.bits() == scene.color[i].bits()
+    } else if dimmed.variance[i / 3] != 0.0 {
+      expect value.bits() == expected[i].bits()
+    } else {
+      expect value.is_finite() and value >= 0.0
+    }
+  }
+}
+
+test "a ceiling never changes which pixels are invalid" (seed: u32) {
+  var rng = random.new(seed)
+  scene = any_scene(edit rng)
+  settings = Settings { ..any_settings(edit rng), tile_size: 1, target_noise: F64.infinity() }
+  expect answer(scene, settings).tiles.map(tile => tile.y * scene.width + tile.x)
+    == List.filled_by(scene.object.size, at => at).filter(at => not scene.frame().is_valid(at))
 }

@@ -3,6 +3,7 @@
 import ./denoise { Settings, clean, clean_layers }
 import ./frame { Frame, WrongSize }
 import ./layers { Misfit }
+import ./model/dimming { Capped, agree_when_held, is_comparable, lifted }
 import ./model/isolation {
   Layer, agree_around, agree_on, layers_agree, named, outputs_agree, same_color,
 }
@@ -10,6 +11,7 @@ import ./model/layers as model { Layered, part_of, tiles_of }
 import ./model/noise { Job }
 import ./model/picture
 import ./model/pixels { input_at }
+import ./plain/ceiling { no_ceiling }
 import ./stages/objects { number_objects, with_objects }
 import ./tiles { LayeredTile }
 
@@ -111,4 +113,35 @@ pub fn clean_as_one_layer(
   }
 
   listed
+}
+
+// A pixel over the ceiling gives its neighbors only its dimmed light: the picture is what no
+// ceiling makes of a frame that was `dimmed` beforehand, apart from dimmed pixels that have zero
+// variance.
+pub fn clean_dimmed_first(
+  frame: Frame,
+  dimmed: Frame,
+  settings: Settings,
+  edit first: [F32],
+  edit second: [F32],
+) fails WrongSize {
+  spec is_dimmed = agree_when_held(
+    Capped { frame, ceiling: settings.ceiling },
+    Capped { frame: dimmed, ceiling: no_ceiling },
+  )
+
+  claim if succeeds {
+    every y in 0..frame.height {
+      every x in 0..frame.width {
+        if is_dimmed and is_comparable(frame, dimmed, x, y) {
+          same_color(first, second, y * frame.width + x)
+        }
+      }
+    }
+  } by {
+    dimming.outputs_agree(frame, dimmed, settings, lifted(settings), first, second, x, y)
+  }
+
+  _ = clean(frame, edit first, settings)
+  _ = clean(dimmed, edit second, Settings { ..settings, ceiling: no_ceiling })
 }
