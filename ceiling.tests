@@ -5,6 +5,7 @@ import shading { Rgb }
 import ./denoise { Settings, clean, clean_layers }
 import ./frame { rgb_at }
 import ./plain/ceiling { held_at }
+import ./plain/lighting { luminance }
 import ./plain/pipeline as plain
 import ./scenes { Pixel, Scene, any_ceiling, any_layers, any_scene, gray, is_close }
 import ./tiles { LayeredTile, Tile }
@@ -213,4 +214,22 @@ test "a ceiling never changes which pixels are invalid" (seed: u32) {
   settings = Settings { ..any_settings(edit rng), tile_size: 1, target_noise: F64.infinity() }
   expect answer(scene, settings).tiles.map(tile => tile.y * scene.width + tile.x)
     == List.filled_by(scene.object.size, at => at).filter(at => not scene.frame().is_valid(at))
+}
+
+test "a ceiling that's just at the brightest valid pixel changes nothing" (seed: u32) {
+  set_time_limit(120s)
+  var rng = random.new(seed), ceiling = 1e-300
+  scenes = any_layers(edit rng)
+  for frame in scenes.map(scene => scene.frame()) {
+    for pixel in 0..frame.object.size {
+      if frame.is_valid(pixel) {
+        ceiling = max(ceiling, F64(luminance(frame.color_at(pixel))))
+      }
+    }
+  }
+
+  settings = Settings { passes: 1, tile_size: 4, target_noise: 0.0 }
+  (found, expected) = (layered(scenes, Settings { ..settings, ceiling }), layered(scenes, settings))
+  expect bits(found.picture + found.cleaned) == bits(expected.picture + expected.cleaned)
+  expect found.tiles == expected.tiles
 }

@@ -4,6 +4,7 @@ import ./denoise { Settings, clean, clean_layers }
 import ./frame { Frame, WrongSize }
 import ./layers { Misfit }
 import ./model/dimming { Capped, agree_when_held, is_comparable, lifted }
+import ./model/headroom { are_under, is_under, lifted_call }
 import ./model/isolation {
   Layer, agree_around, agree_on, layers_agree, named, outputs_agree, same_color,
 }
@@ -13,7 +14,7 @@ import ./model/picture
 import ./model/pixels { input_at }
 import ./plain/ceiling { no_ceiling }
 import ./stages/objects { number_objects, with_objects }
-import ./tiles { LayeredTile }
+import ./tiles { LayeredTile, Tile }
 
 // Light never crosses between objects, and an invalid sample never spreads: a pixel comes out the
 // same from any two frames that agree on it, and on the valid pixels of its object.
@@ -144,4 +145,72 @@ pub fn clean_dimmed_first(
 
   _ = clean(frame, edit first, settings)
   _ = clean(dimmed, edit second, Settings { ..settings, ceiling: no_ceiling })
+}
+
+// A ceiling that no valid pixel is over gives the picture that none does, and tiles that meet the
+// claims on a call with none.
+pub fn clean_under_ceiling(
+  frame: Frame,
+  settings: Settings,
+  edit first: [F32],
+  edit second: [F32],
+) -> List<Tile> fails WrongSize {
+  spec is_unreached = is_under(frame, settings.ceiling)
+
+  claim if succeeds {
+    every i, value in first {
+      if is_unreached { identical(value, second[i]) }
+    }
+  } by {
+    headroom.picture_is_unchanged(frame, settings, first, second, i)
+  }
+
+  claim if succeeds and is_unreached {
+    Job { frame, settings: lifted(settings), layers: [frame] }.is_listing(result)
+  } by {
+    headroom.listing_is_unchanged(Job { frame, settings, layers: [frame] }, result)
+  }
+
+  _ = clean(frame, edit second, Settings { ..settings, ceiling: no_ceiling })
+  clean(frame, edit first, settings)
+}
+
+// The same holds for layers, and for the cleaned layers too.
+pub fn clean_layers_under_ceiling(
+  layers: [Frame],
+  settings: Settings,
+  edit first: [F32],
+  edit first_layers: [F32],
+  edit second: [F32],
+  edit second_layers: [F32],
+) -> List<LayeredTile> fails Misfit {
+  spec call = Layered { layers: with_objects(layers, number_objects(layers)), settings }
+  spec is_unreached = are_under(layers, settings.ceiling)
+
+  require first_layers.size == second_layers.size
+
+  claim if succeeds and is_unreached {
+    identical(first, second) and identical(first_layers, second_layers)
+  } by {
+    headroom.numbering_dims_nothing(call.layers, layers, settings.ceiling)
+    headroom.outputs_are_unchanged(call, first, first_layers, second, second_layers)
+  }
+
+  claim if succeeds and is_unreached {
+    lifted_call(call).merged().is_listing(tiles_of(result))
+      and every found in result { lifted_call(call).names_noisiest(found) }
+  } by {
+    headroom.numbering_dims_nothing(call.layers, layers, settings.ceiling)
+    headroom.listing_is_unchanged(call.merged(), tiles_of(result))
+    prove every found in result { lifted_call(call).names_noisiest(found) } by {
+      headroom.noisiest_is_unchanged(call, found)
+    }
+  }
+
+  _ = clean_layers(layers, edit second, edit second_layers, Settings {
+    ..settings,
+    ceiling: no_ceiling,
+  })
+
+  clean_layers(layers, edit first, edit first_layers, settings)
 }

@@ -241,7 +241,7 @@ pub spec fn Job.has_all_needed(self, listed: [Tile]) -> Bool {
   }
 }
 
-spec fn Job.is_listed_if_needed(self, listed: [Tile], column: Int, row: Int) -> Bool {
+pub spec fn Job.is_listed_if_needed(self, listed: [Tile], column: Int, row: Int) -> Bool {
   opaque
   (x, y) = (column * @settings.tile_size, row * @settings.tile_size)
   is_needed = @measure(x, y).noise > @settings.target_noise or @measure(x, y).invalid_pixels > 0
