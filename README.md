@@ -66,10 +66,35 @@ To change a setting, start from `denoise::default_settings()`, and pass it as a 
 | `tile_size` | 32 | The side of a tile, in pixels |
 | `target_noise` | 0.05 | A tile is listed if its pixels' error is estimated at more than this share of their brightness, or if it has an invalid pixel. |
 | `dark_level` | 0.01 | A luminance that looks black, so that unseen noise doesn't ask for samples. Scale it with the exposure. |
+| `ceiling` | Infinity | Any luminance above 0. A brighter pixel is dimmed to it before it's cleaned. |
 
 A buffer of the wrong size or a setting that's out of range throws, and nothing is written. A call
 keeps no state, and uses every core unless `denoise_limit_threads` caps it. It uses the picture as
 working space, so don't show that until the call returns.
+
+## Fireflies in clumps
+Fireflies that touch aren't dimmed as isolated ones are, so a small lamp or a chrome tap can leave
+blotches. A ceiling gives up that light instead. Each valid pixel whose luminance is over it is dimmed
+to it, with the same hue, before anything is smoothed. Your buffers aren't changed.
+
+```cpp
+denoise::Settings settings = denoise::default_settings();
+settings.ceiling = 4;
+denoise::clean(frame, picture, settings);
+```
+
+Choose the lowest ceiling that's still above everything whose brightness should show, such as a sunlit
+wall, with room for its grain. Start at about 4 times the luminance that your exposure shows as white.
+Raise it if bright areas look dull beside a picture with no ceiling, and lower it if blotches remain.
+Scale it with the exposure, and leave it off where the light has to be right.
+
+**A ceiling that's too low darkens the picture, and no tile is listed for it.** The light that it
+removes isn't counted as noise. With few samples, it can also darken a dim room whose light comes in
+rare bright samples.
+
+A pixel with zero variance still keeps its color, so an exact lamp or sky stays over the ceiling. It
+gives its neighbors only its dimmed light. Each layer is held to the ceiling by itself, and the picture
+isn't limited afterward, so layers may add up to more.
 
 ## Polished floors and glass
 One set of guides can't describe both a surface and what's seen in it, so a frame's reflections get
@@ -127,7 +152,7 @@ takes about two thirds longer.
 Memory goes by the width and the number of cores, and hardly by the height. Each further pass doubles
 it, up to about 90 bytes a pixel. Each tile takes about 100 bytes, which matters if they're tiny.
 Curved or bumpy surfaces take about 40% longer than flat ones. A row costs as much as 16 pixels,
-however narrow it is.
+however narrow it is. A ceiling takes no memory, and adds up to about 5% to the time.
 
 These are for three layers: a furnished room, its reflection in the floor, and a view that fills the
 picture. Asking for the cleaned layers adds hardly anything to them.
@@ -176,6 +201,15 @@ The claims are in denoise.stet and proved.stet.
 - An error about the layers comes exactly when there are none, their sizes differ or a buffer doesn't
   fit, and leaves both outputs alone. Which layer it names is only tested.
 
+**Proved** of the ceiling:
+- All of the above holds with any ceiling. So it never changes which pixels are invalid, and the picture
+  and the noise go by pixels that are dimmed as model/ says.
+- If no valid pixel is over it, both calls give the picture and cleaned layers that they give with none,
+  and the same tiles with the same noise.
+- A pixel over it gives its neighbors only its dimmed light. `clean` gives the picture that it gives,
+  with no ceiling, for a frame that was dimmed beforehand. That leaves out only a changed pixel whose
+  variance is zero in either frame.
+
 The proofs take all NaNs for one value, and take parallel loops to give a plain loop's result. They
 don't say that a call returns, or that the model's picture and estimates of noise are good ones. The
 model takes its limits on blending from the code, so a wrong limit would still be proved.
@@ -190,9 +224,11 @@ model takes its limits on blending from the code, so a wrong limit would still b
   error is over 10% is listed, with at least half that noise.
 - A frame gives the same tiles and picture as one whose slightly negative numbers are replaced by what
   they count as, apart from the pixels that are kept.
+- Dimming never brightens a pixel, and leaves it at the ceiling at most, to within rounding.
 - The library's picture and tiles match the plain version's bit for bit. That's tried on generated
   frames, and with the built library on path-traced rooms, at 4096 by 2160, and 70,001 pixels long.
-  So do its layers, up to 3840 by 2160, apart from which NaN a sum of layers gives.
+  So do its layers, up to 3840 by 2160, apart from which NaN a sum of layers gives. With a ceiling,
+  that's tried on generated layers, on rooms, and on a frame of 3840 by 2160.
 - A path-traced polished floor is closer to a long render as layers than as a frame.
 - A call that's accepted returns, and every pixel with some variance comes out finite. Both are tried
   on generated frames with extreme values.
