@@ -200,7 +200,6 @@ pub fn clean_layers_under_ceiling(
     lifted_call(call).merged().is_listing(tiles_of(result))
       and every found in result { lifted_call(call).names_noisiest(found) }
   } by {
-    headroom.numbering_dims_nothing(call.layers, layers, settings.ceiling)
     headroom.listing_is_unchanged(call.merged(), tiles_of(result))
     prove every found in result { lifted_call(call).names_noisiest(found) } by {
       headroom.noisiest_is_unchanged(call, found)

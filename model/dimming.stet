@@ -38,8 +38,6 @@ proof fn pixels_agree(a: Capped, b: Capped, x: Int, y: Int) {
 
   claim agree_at(a, b, x, y)
   claim identical(p.guide(), q.guide()) and identical(p.light(a.ceiling), q.light(b.ceiling))
-
-  prove agree_at(a, b, x, y)
 }
 
 pub proof fn details_agree(a: Capped, b: Capped, x: Int, y: Int) {
@@ -55,8 +53,6 @@ pub proof fn details_agree(a: Capped, b: Capped, x: Int, y: Int) {
   prove every i in 0..9 { identical(ours[i], theirs[i]) } by {
     pixels_agree(a, b, x + i % 3 - 1, y + i / 3 - 1)
   }
-
-  prove identical(ours, theirs)
 }
 
 pub proof fn lights_agree(a: Capped, b: Capped, passes: Int, x: Int, y: Int) {
@@ -75,8 +71,6 @@ pub proof fn lights_agree(a: Capped, b: Capped, passes: Int, x: Int, y: Int) {
     pixels_agree(a, b, x + (i % 5 - 2) * step, y + (i / 5 - 2) * step)
     lights_agree(a, b, pass, x + (i % 5 - 2) * step, y + (i / 5 - 2) * step)
   }
-
-  prove identical(ours, theirs)
 }
 
 // Whether a pixel is smoothed in both frames, or else has the same color to keep in both.

@@ -35,10 +35,6 @@ pub proof fn numbering_dims_nothing(numbered: [Frame], given: [Frame], ceiling: 
     } by {
       pixels.input_is_in_buffers(layer, x, y)
       pixels.input_is_in_buffers(given[i], x, y)
-      prove identical(input_at(layer, x, y), Input {
-        ..input_at(given[i], x, y),
-        object: input_at(layer, x, y).object,
-      })
     }
   }
 }
@@ -55,7 +51,6 @@ proof fn pixel_is_unchanged(frame: Frame, settings: Settings, x: Int, y: Int) {
   claim identical(noise.removed(frame, settings, x, y), noise.removed(frame, free, x, y))
 
   (a, b) = (Capped { frame, ceiling: settings.ceiling }, Capped { frame, ceiling: free.ceiling })
-  prove agree_when_held(a, b)
   dimming.details_agree(a, b, x, y)
   dimming.lights_agree(a, b, settings.passes, x, y)
   dimming.colors_agree(frame, frame, settings, free, x, y)
@@ -75,8 +70,6 @@ pub proof fn picture_is_unchanged(
 
   (y, at) = (i / (3 * frame.width), i % (3 * frame.width))
   pixel_is_unchanged(frame, settings, at / 3, y)
-  prove picture.has_value(frame, settings, first, at, y)
-  prove picture.has_value(frame, lifted(settings), second, at, y)
 }
 
 pub spec fn lifted_call(call: Layered) -> Layered {
@@ -129,10 +122,8 @@ pub proof fn outputs_are_unchanged(
     size = call.height() * (3 * call.width())
     prove size == first.size and size > 0
     (layer, rest) = (i / size, i % size)
-    prove 0 <= layer < call.layers.size
     prove lifted_call(call).has_image(lifted_call(call).cleaned(layer), second_layers)
     image_is_unchanged(call, call.cleaned(layer), first_layers, second_layers, rest)
-    prove call.cleaned(layer).top * (3 * call.width()) + rest == i
   }
 }
 
@@ -227,10 +218,10 @@ pub proof fn listing_is_unchanged(job: Job, listed: [Tile]) {
   }
 
   (across, down) = (job.tiles_in(job.frame.width), job.tiles_in(job.frame.height))
-  prove across == free.tiles_in(job.frame.width) and down == free.tiles_in(job.frame.height)
   prove every row in 0..down {
     every column in 0..across { free.is_listed_if_needed(listed, column, row) }
   } by {
+    // A tile that wasn't listed has the same noise too, so it still isn't needed.
     measure_is_unchanged(job, column * job.settings.tile_size, row * job.settings.tile_size)
     prove job.is_listed_if_needed(listed, column, row)
   }
