@@ -174,45 +174,46 @@ stages/strip.stet, where a frame is one layer. model/ is only for proofs. It say
 much of its arithmetic from plain/.
 
 ## How sure it is
-**Proved** of `clean`, the function that C++ calls, for every frame and setting, if the call returns.
-The claims are in denoise.stet and proved.stet.
-- Light never crosses between objects, and an invalid sample never spreads. A pixel comes out the
-  same from any two frames of one size that agree on it and on its object's valid pixels. That covers
-  the firefly step, the slopes, every pass and the filling in.
-- A pixel with zero variance keeps its color.
-- Every pixel gets the color that model/ gives it. There, a pixel is invalid just when NOTES.md says.
-- The listed tiles are just those whose noise, as model/ measures it, is over `target_noise`, or that
-  have an invalid pixel. Each is listed once, and the noisiest come first. That noise includes each
-  pixel that NOTES.md calls doubtful, and no other valid one with zero variance.
+The proofs cover every frame and setting, if the call returns. Their claims are in denoise.stet and
+proved.stet. Some compare the library with *the model*, in model/, which says what color each pixel
+should get and how noisy each tile is.
+
+**Proved** of `clean`, the function that the C++ header calls:
+- Light never crosses between objects, and an invalid sample never spreads. A pixel's color depends
+  only on that pixel, its object's valid pixels, the frame's size and the settings.
+- A pixel with zero variance keeps its color, even if that's a NaN or is over the ceiling.
+- Every pixel gets the model's color, and is invalid just when NOTES.md says.
+- A tile is listed just if it has an invalid pixel, or the model's estimate of its noise is over
+  `target_noise`. Each is listed once, and the noisiest come first. A valid pixel with zero variance
+  only adds to that estimate if it touches a valid, noisy one of its object.
 - A wrong-size error comes exactly when a buffer doesn't fit, and leaves the picture alone.
 
-**Proved** of `clean_layers`, in the same way:
-- No layer's light gets into another, and in every layer, light never crosses between objects and an
-  invalid sample never spreads. A pixel of a cleaned layer comes out the same from any two calls of one
-  size that agree on it and on its object's valid pixels, in that layer's buffers and in layer 0's
-  object numbers.
-- In every cleaned layer, a pixel with zero variance keeps its color.
-- Each cleaned layer is what model/ makes of it. The picture is exactly their sum, in order, whether or
+**Proved** of `clean_layers`:
+- No layer's light gets into another. A cleaned layer depends only on its own buffers, layer 0's object
+  numbers and the settings.
+- In every cleaned layer, light never crosses between objects, an invalid sample never spreads, and a
+  pixel with zero variance keeps its color.
+- Each cleaned layer has the model's colors. The picture is exactly their sum, in order, whether or
   not they're asked for.
-- The listed tiles are just those whose combined noise, as model/ measures it, is over `target_noise`,
-  or that have a pixel that's invalid in any layer, which is counted once. Each is listed once, the
-  noisiest come first, and each names its noisiest layer, or the lowest of those that tie.
+- Tiles are listed as a frame's are, by the noise of all the layers together. A pixel that's invalid in
+  any layer counts once. Each tile names its noisiest layer, or the lowest of those that tie.
 - One layer alone gives a frame's picture, and the same tiles with the same noise.
 - An error about the layers comes exactly when there are none, their sizes differ or a buffer doesn't
   fit, and leaves both outputs alone. Which layer it names is only tested.
 
-**Proved** of the ceiling:
-- All of the above holds with any ceiling. So it never changes which pixels are invalid, and the picture
-  and the noise go by pixels that are dimmed as model/ says.
-- If no valid pixel is over it, both calls give the picture and cleaned layers that they give with none,
-  and the same tiles with the same noise.
-- A pixel over it gives its neighbors only its dimmed light. `clean` gives the picture that it gives,
-  with no ceiling, for a frame that was dimmed beforehand. That leaves out only a changed pixel whose
-  variance is zero in either frame.
+**Proved** of the ceiling, in both calls:
+- All of the above holds with any ceiling, and it never changes which pixels are invalid.
+- If no valid pixel is over it, the picture, the cleaned layers, the tiles and their noise are the same
+  as with no ceiling.
+- A pixel over it gives its neighbors only its dimmed light. That dimming takes a pixel down to the
+  ceiling, and keeps its hue, is only tested.
 
-The proofs take all NaNs for one value, and take parallel loops to give a plain loop's result. They
-don't say that a call returns, or that the model's picture and estimates of noise are good ones. The
-model takes its limits on blending from the code, so a wrong limit would still be proved.
+**The proofs don't say that the model is right.** It shares much of its arithmetic with the code,
+including luminance, the weights for blending and the limits for fireflies, so a mistake there would
+still be proved. Nor do they say that every firefly goes, or that a tile which isn't listed is clean.
+REVIEWS.md has cases where each of those fails.
+
+The proofs also treat all NaNs as one value, and assume that a parallel loop gives a plain loop's result.
 
 **Only tested:**
 - Grain and fireflies go, and textures, creases, steps in depth and shadows stay.
@@ -221,7 +222,8 @@ model takes its limits on blending from the code, so a wrong limit would still b
   really leaves. It doesn't count any blurring. By hand, it was about half the real error with seven
   passes, two thirds on thin rails, and a fifth with 2 samples a pixel.
 - On a wall whose 2 to 8 samples a pixel find the light by a chance of 10% to 90%, a tile whose real
-  error is over 10% is listed, with at least half that noise.
+  error is over 10% is listed, with at least half that noise. That's only tested with zero variance
+  for a pixel whose samples agree. With the 1e-8 that's advised above, it fails (REVIEWS.md, bug 1).
 - A frame gives the same tiles and picture as one whose slightly negative numbers are replaced by what
   they count as, apart from the pixels that are kept.
 - Dimming never brightens a pixel, and leaves it at the ceiling at most, to within rounding.
@@ -240,6 +242,6 @@ model takes its limits on blending from the code, so a wrong limit would still b
 **Checked at run time:**
 - The settings' ranges, overlap with an output, and the indexes and sums that aren't proved safe.
   The header turns a failed check into an exception.
-- Lighting is tested as it's stored, and a number that has overflowed becomes 0. The first proof above
-  relies on that, since a weight of zero wouldn't cancel an infinity. That none ever does overflow is
-  only tested, against the plain version, which has no such test.
+- Lighting is tested as it's stored, and a number that has overflowed becomes 0. The proof that light
+  never crosses between objects relies on that, since a weight of zero wouldn't cancel an infinity. That
+  none ever does overflow is only tested, against the plain version, which has no such check.
