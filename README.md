@@ -205,8 +205,8 @@ should get and how noisy each tile is.
 - All of the above holds with any ceiling, and it never changes which pixels are invalid.
 - If no valid pixel is over it, the picture, the cleaned layers, the tiles and their noise are the same
   as with no ceiling.
-- A pixel over it gives its neighbors only its dimmed light. That dimming takes a pixel down to the
-  ceiling, and keeps its hue, is only tested.
+- A pixel over it gives its neighbors only its dimmed light. It's only tested that the dimmed light
+  is at the ceiling and has the same hue.
 
 **The proofs don't say that the model is right.** It shares much of its arithmetic with the code,
 including luminance, the weights for blending and the limits for fireflies, so a mistake there would
