@@ -61,3 +61,54 @@ These follow the documents or a test, but could hurt a user. No tile was listed 
   asks. A frame in which every sample missed, with variance 1e-8, is black and called finished.
 - **Should a NaN with zero variance be filled in?** It stays in the picture, though its tile is listed.
   `std::max(0.0f, variance)` turns a NaN variance into just that zero.
+
+## 2027-01-09, a second review, at e960078
+One more bug was found. The code is as it was above, and so are the defaults for a case.
+
+### What was tried
+All of it was from C++, against the release that README.md's command builds.
+- Edges that cut through pixels, with 4 to 1,024 samples, and the demo's room with 8 to 128 samples.
+- Colors scaled from 1e-15 to 1e11 and depths from 1e-20 to 1e28, and a frame that was turned over or
+  transposed. Each gave the same answer, apart from rounding. Colored fireflies were tamed.
+- The code for older processors, reached under valgrind, which has no AVX-512, and by calling before the
+  library had detected the processor. Both gave the usual bits on 2,000 generated calls, whose inputs
+  were read-only and lay against unreadable pages. ARM wasn't tried.
+- A failed allocation at 1,291 points of a call. Each threw `std::bad_alloc` or gave the right picture,
+  and none leaked.
+- 24 callers at once, some of them refused, and callers with floating-point traps, frequent signals or
+  a 64 KB stack. Also buffers that touch, and a plug-in that's loaded and unloaded 50 times.
+- Time at 4K with patterned object numbers in layers, subnormal colors, and the largest depth. Nothing
+  was far slower, but the machine was too busy to check README.md's times.
+
+### Bugs
+**3. An antialiased edge of bright light makes the shadow beside it glow, and no tile is listed.**
+- Input: columns 0 to 15 are in shadow, with color 0.05 and variance 0.000001. Columns 17 to 63 are
+  sunlit, with color 20 and variance 0.01. The edge runs through column 16, where 4 of 8 samples are
+  sunlit, so it has color 10.025 and variance 14.2.
+- Right answer: columns 14 and 15 stay near 0.05, which the renderer knows to within 0.001. Every color
+  that went in was already right. SPEC.md says that sharp edges are preserved, and README.md that shadows
+  stay. They do stay if column 16 is like the rest of the shadow.
+- What it did: column 15 comes out as 1.36, which is 27 times too bright, and column 14 as 0.32. Nothing
+  is listed. The two left tiles get noise of 0.011, but their real error is 395%, as the root mean square
+  of (luminance - truth) / (truth + 0.01). With a ceiling of 4, column 15 is still 0.58.
+- A wall beside a window glows too. Make columns 17 to 63 an exact sky, with object 1 and zeros for depth,
+  normal and variance. Column 15 is again 1.36, and the noise is 0.020.
+- It also happens on a slanted edge with random samples. With 5 beside 0.05 and 8 samples, cleaning raised
+  the error of the edge's 32 tiles from 11% to 37% on average. With 20 and 32 samples, it went from 6% to
+  40%. None of those tiles was listed.
+- NOTES.md's limit of 6 standard deviations allows this blend, and README.md says that blurring isn't
+  counted as noise. It's reported as a bug since most renders have such edges, and cleaning makes them
+  several times worse than they came.
+
+### For the owner to decide
+- **Should a texture survive where its albedo is under 0.001?** README.md's advice for layers can lead
+  there, as albedos of 0.005 and 0.02 do under a gloss of 0.04. Take 4-pixel squares with albedos 0.0002
+  and 0.0008, colors 0.02 and 0.08, and variances 0.000036 and 0.000576. They come out as 0.035 and 0.067
+  where they meet, and no tile is listed. With ten times the albedo and color, and the same relative
+  grain, they're kept.
+- **Should rounding make a black pixel invalid?** In a second layer that's otherwise all zeros, one color
+  of (-3e-8, 0, 0), as subtracting one render from another might leave, is invalid by NOTES.md's rule.
+  So its tile is listed, though the picture there is 0.5.
+- **Should a caller be able to keep the library's types in a struct without a warning?** With g++ 12,
+  `struct Preview { denoise::Settings settings; std::vector<denoise::Tile> tiles; };` gets "declared with
+  greater visibility than the type of its field". Under test/hosts.sh's `-Werror`, it doesn't compile.
