@@ -6,6 +6,7 @@
 #include <cstdio>
 #include <cstdlib>
 #include <cstring>
+#include <numeric>
 #include <random>
 #include <thread>
 
@@ -191,6 +192,55 @@ void any_ceiling_above_zero_dims_the_picture_and_not_the_buffers() {
   EXPECT(same_bits(output, cleaned(wall)));
 }
 
+// A white wall on which each pixel is the mean of a few calls of `sample(x, y)`, made row by row.
+Buffers sampled_wall(int width, int height, int count, double least_variance, auto sample) {
+  Buffers wall(width, height);
+  std::ranges::fill(wall.albedo, 1);
+  std::vector<double> samples(count);
+  for (std::size_t pixel = 0; pixel < wall.pixels(); pixel++) {
+    for (double &value : samples) value = sample(pixel % width, pixel / width);
+    const double mean = std::accumulate(samples.begin(), samples.end(), 0.0) / count;
+    double squares = 0;
+    for (const double value : samples) squares += std::pow(value - mean, 2);
+
+    std::fill_n(&wall.color[3 * pixel], 3, mean);
+    wall.depth[pixel] = 4;
+    wall.normal[3 * pixel + 2] = 1;
+    wall.variance[pixel] = std::ranges::min(samples) == std::ranges::max(samples) ? least_variance : squares / (count - 1) / count;
+  }
+  return wall;
+}
+
+// How far part of a gray picture is from `truth(x, y)`, in the terms of a tile's noise.
+double real_error(std::span<const float> picture, int picture_width, int left, int top, int width, int height, auto truth) {
+  double total = 0;
+  for (int y = top; y < top + height; y++) {
+    for (int x = left; x < left + width; x++) {
+      total += std::pow((picture[3 * (y * picture_width + x)] - truth(x, y)) / (truth(x, y) + 0.01), 2);
+    }
+  }
+  return std::sqrt(total / (width * height));
+}
+
+void a_slanted_edge_of_light_is_no_worse_for_cleaning() {
+  const auto edge = [](double y) { return 10 + 0.15 * y; };
+  const auto truth = [&](int x, int y) {
+    double shaded = 0;
+    for (int i = 0; i < 32; i++) shaded += std::clamp(edge(y + (i + 0.5) / 32) - x, 0.0, 1.0) / 32;
+    return 0.05 * shaded + 5 * (1 - shaded);
+  };
+
+  for (unsigned seed = 1; seed <= 20; seed++) {
+    std::mt19937 random(seed);
+    std::uniform_real_distribution<double> within, grain(0.7, 1.3);
+    const Buffers wall = sampled_wall(64, 256, 8, 1e-8, [&](int x, int y) {
+      const double across = x + within(random), down = y + within(random);
+      return (across < edge(down) ? 0.05 : 5) * grain(random);
+    });
+    EXPECT(real_error(cleaned(wall), 64, 0, 0, 64, 256, truth) <= real_error(wall.color, 64, 0, 0, 64, 256, truth));
+  }
+}
+
 // The root mean square difference, after each value is squeezed into 0 to 1 as a screen would.
 double difference(std::span<const float> a, std::span<const float> b) {
   double total = 0;
@@ -366,6 +416,7 @@ int main() {
   a_layered_tile_names_its_noisiest_layer();
   settings_out_of_range_throw_and_write_nothing();
   any_ceiling_above_zero_dims_the_picture_and_not_the_buffers();
+  a_slanted_edge_of_light_is_no_worse_for_cleaning();
   a_cleaned_preview_is_closer_to_a_long_render();
   a_polished_floor_is_closer_to_a_long_render_as_layers();
   what_the_renderer_calls_exact_is_exact();
