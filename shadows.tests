@@ -1,7 +1,12 @@
 // What cleaning does to a shadow beside an edge of bright light.
 
+import math { tau }
+import random
+import shading { Rgb }
 import vectors { Vec3 }
 import ./denoise { Settings, clean, clean_layers }
+import ./frame { rgb_at }
+import ./plain/lighting { luminance }
 import ./scenes { Pixel, Scene, gray }
 
 fn cleaned(scene: Scene, settings: Settings = Settings {}) -> List<F32> {
@@ -51,5 +56,40 @@ test "a shadow stays dark in a layer" {
   _ = clean_layers(scenes.map(scene => scene.frame()), edit picture, edit unwanted, Settings {})
   for i, value in picture {
     if i / 3 % 32 < 16 { expect value.is_near(0.55, 0.005) }
+  }
+}
+
+// Renders a textured wall with a few samples a pixel, each of which is up to 10% off. The light is
+// `shadow` on one side of a straight or round edge, and from 10 to 10,000 times that on the other.
+fn any_edge(shadow: F32, edit rng: random.Rng) -> Scene {
+  (count, lit) = (2 + rng.below(31), shadow * F32(F64(10).pow(1.0 + 3.0 * rng.float())))
+  (angle, radius) = (tau * rng.float(), [4.0, 9.0, 1000.0][rng.below(3)])
+  (center_x, center_y) = (8.0 + radius * angle.cos(), 8.0 + radius * angle.sin())
+  is_lit_inside = rng.below(2) == 0
+  Scene(16, 16, (x, y) => {
+    samples = List.filled_by(count, _ => {
+      (dx, dy) = (F64(x) + rng.float() - center_x, F64(y) + rng.float() - center_y)
+      is_lit = (dx * dx + dy * dy < radius * radius) == is_lit_inside
+      (if is_lit { lit } else { shadow }) * F32(0.9 + 0.2 * rng.float())
+    })
+
+    mean = samples.sum() / F32(count)
+    spread = samples.sum(sample => (sample - mean).powi(2)) / F32(count * (count - 1))
+    albedo = Rgb { r: F32(0.1 + 0.8 * rng.float()), g: 0.5, b: F32(0.1 + 0.8 * rng.float()) }
+    Pixel { color: albedo * mean, albedo, variance: spread * luminance(albedo).powi(2) }
+  })
+}
+
+test "no edge of light makes a shadow that the renderer is sure of glow" (seed: u32) {
+  set_time_limit(120s)
+  var rng = random.new(seed)
+  shadow = F32(F64(10).pow(6.0 * rng.float() - 4.0))
+  scene = any_edge(shadow, edit rng)
+  picture = cleaned(scene, Settings { passes: 1 + rng.below(5) })
+  for pixel in 0..scene.object.size {
+    truth = shadow * luminance(rgb_at(scene.albedo, pixel))
+    if luminance(rgb_at(scene.color, pixel)) < 1.1 * truth {
+      expect luminance(rgb_at(picture, pixel)) < 3.0 * truth
+    }
   }
 }
