@@ -56,6 +56,9 @@
   counts toward its tile's noise, so a room that's lit by rare samples is too dark until it gets more.
 - Two pixels don't blend if one is 2% of the depth off the other's plane, their normals are 29 degrees
   apart, or their lighting's luminance differs by 6 standard deviations. Less of each adds up.
+- A pixel is *sure* of its light if its variance isn't zero, and its lighting is over 8 of its standard
+  deviations before the passes. For a sure pixel, a neighbor's standard deviation counts as no more than
+  twice that lighting. So it takes nothing from one that's about 13 times as bright, however noisy.
 - An edge between two equally bright colors of light is blurred as far as the passes reach, however
   small the variance, and its tile isn't listed for that.
 - A pixel on an object's outline, or the picture's, is taken to have no slope across that edge. So a

@@ -59,6 +59,24 @@ test "a shadow stays dark in a layer" {
   }
 }
 
+// The model borrows these limits from the code, so no proof would notice a change to one.
+test "a pixel takes light up to NOTES.md's limit if it's sure of its own, and beyond if it isn't" {
+  (deviations, ratio): (F32, F32) = (each(7.9, 8.1, F32.infinity()), each(12.5, 13.5))
+  dark = Pixel { color: gray(1.0), variance: (1.0 / deviations).powi(2) }
+  bright = Pixel { color: gray(ratio), variance: 1000.0 }
+
+  // One with zero variance keeps its color, but is doubted if smoothing would have changed it.
+  scene = Scene(4, 1, (x, _) => if x < 2 { dark } else { bright })
+  var picture = List.filled(scene.color.size, F32(-7))
+  settings = Settings { passes: 1, tile_size: 1, target_noise: 0.3 }
+  tiles = clean(scene.frame(), edit picture, settings)
+  if dark.variance == 0.0 {
+    expect tiles.any(tile => tile.x == 1)
+  } else {
+    expect (picture[3] > 1.00001) == (deviations < 8.0 or ratio < 13.0)
+  }
+}
+
 // Renders a textured wall with a few samples a pixel, each of which is up to 10% off. The light is
 // `shadow` on one side of a straight or round edge, and from 10 to 10,000 times that on the other.
 fn any_edge(shadow: F32, edit rng: random.Rng) -> Scene {

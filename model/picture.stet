@@ -27,13 +27,13 @@ pub spec fn detail(frame: Frame, ceiling: F64, x: Int, y: Int) -> Detail {
   claim result.slope_x.is_finite() and result.slope_y.is_finite()
 
   own = guide_at(frame, x, y) else return Detail {}
+  raw = input_at(frame, x, y).light(ceiling)
+  kept = steps.share_to_keep(raw, steps.brightest(neighbors(frame, ceiling, x, y), 9))
   Detail {
     slope_x: steps.slope(guide_at(frame, x - 1, y), own, guide_at(frame, x + 1, y)),
     slope_y: steps.slope(guide_at(frame, x, y - 1), own, guide_at(frame, x, y + 1)),
-    kept: steps.share_to_keep(
-      input_at(frame, x, y).light(ceiling),
-      steps.brightest(neighbors(frame, ceiling, x, y), 9),
-    ),
+    kept,
+    tolerance: steps.tolerance(steps.dimmed(raw, kept)),
   }
 }
 

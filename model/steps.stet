@@ -5,7 +5,7 @@ import shading { Rgb }
 import ../plain/fireflies { max_deviations, max_ratio }
 import ../plain/guides { Surface, max_depth_error, max_normal_distance, nearness_of }
 import ../plain/lighting { Light, black, floored, luminance, min_albedo }
-import ../plain/wavelet { Blend, Sample, Step, kernel }
+import ../plain/wavelet { Blend, Sample, Step, kernel, sure_deviations, sure_tolerance }
 import ./pixels { Guide, Input, is_usable, screened }
 
 // The gentler of the slopes on either side, if both are on the pixel's object and slope one way.
@@ -50,10 +50,26 @@ pub spec fn dimmed(light: Light, share: F32) -> Light {
   screened(Light { color: light.color * share, variance: light.variance * share * share })
 }
 
-// What's found by comparing a pixel with those that touch it.
-pub spec data Detail { slope_x: F32 = 0.0, slope_y: F32 = 0.0, kept: F32 = 1.0 }
+// The most that a neighbor's standard deviation counts for, given a pixel's tamed light.
+pub spec fn tolerance(light: Light) -> F32 {
+  opaque
+  brightness = luminance(light.color)
+  if light.variance > 0.0 and brightness > sure_deviations * light.variance.sqrt() {
+    sure_tolerance * brightness
+  } else {
+    F32.infinity()
+  }
+}
 
-// A pixel as plain/wavelet.stet sees it. Only the one that's being smoothed needs its slopes.
+// What's found about a pixel before the passes.
+pub spec data Detail {
+  slope_x: F32 = 0.0,
+  slope_y: F32 = 0.0,
+  kept: F32 = 1.0,
+  tolerance: F32 = F32.infinity(),
+}
+
+// A pixel as plain/wavelet.stet sees it. Only the one that's being smoothed needs its detail.
 pub spec fn sample(guide: Guide, light: Light, detail: Detail) -> Sample {
   surface = Surface {
     object: guide.object,
@@ -64,7 +80,7 @@ pub spec fn sample(guide: Guide, light: Light, detail: Detail) -> Sample {
     slope_y: detail.slope_y,
   }
 
-  Sample { surface, light }
+  Sample { surface, light, tolerance: detail.tolerance }
 }
 
 // How much of its light the tap in this row and column of the kernel gives.

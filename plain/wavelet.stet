@@ -1,6 +1,7 @@
 // Smooths the lighting with an edge-avoiding "a trous" wavelet filter. Each pass blends 5 by 5
 // pixels, and each spaces them twice as far apart as the one before.
 
+import parallel
 import shading { Rgb }
 import ./guides { Guides, Surface, invalid }
 import ./lighting { Light, Lighting, black, luminance }
@@ -12,8 +13,9 @@ pub type Step = Int where 1 <= it <= max_step
 
 // `spare` is working space of the same size.
 pub fn smooth(edit lighting: Lighting, edit spare: Lighting, guides: Guides, passes: Passes) {
+  tolerances = parallel.filled_by(lighting.size(), pixel => tolerance_of(lighting.at(pixel)))
   for pass in 0..passes {
-    spare.fill(pixel => smooth_pixel(lighting, guides, pixel, 1 << pass))
+    spare.fill(pixel => smooth_pixel(lighting, guides, pixel, tolerances[pixel], 1 << pass))
     swap(edit lighting, edit spare)
   }
 }
@@ -21,9 +23,15 @@ pub fn smooth(edit lighting: Lighting, edit spare: Lighting, guides: Guides, pas
 // The cubic B-spline.
 pub const kernel: [F32; 5] = [0.0625, 0.25, 0.375, 0.25, 0.0625]
 
-fn smooth_pixel(lighting: Lighting, guides: Guides, pixel: Int, step: Step) -> Light {
+fn smooth_pixel(
+  lighting: Lighting,
+  guides: Guides,
+  pixel: Int,
+  tolerance: F32,
+  step: Step,
+) -> Light {
   (x, y) = (pixel % guides.width, pixel / guides.width)
-  center = sample_at(lighting, guides, pixel)
+  center = Sample { ..sample_at(lighting, guides, pixel), tolerance }
   var blend = Blend.of(center.light)
   for row in 0..5 {
     for column in 0..5 {
@@ -40,7 +48,8 @@ fn smooth_pixel(lighting: Lighting, guides: Guides, pixel: Int, step: Step) -> L
   blend.mean(step)
 }
 
-pub data Sample { surface: Surface, light: Light }
+// Only the pixel that's being smoothed needs its tolerance.
+pub data Sample { surface: Surface, light: Light, tolerance: F32 = F32.infinity() }
 
 inline fn sample_at(lighting: Lighting, guides: Guides, pixel: Int) -> Sample {
   Sample { surface: guides.at(pixel), light: lighting.at(pixel) }
@@ -51,6 +60,23 @@ inline fn sample_at(lighting: Lighting, guides: Guides, pixel: Int) -> Sample {
 // noise counts, since a dim pixel that only went by its own would refuse its bright neighbors, and
 // the whole picture would darken.
 pub const max_deviations: F32 = 6.0
+
+// A pixel is *sure* of its light if that's more than this many standard deviations above black.
+pub const sure_deviations: F32 = 8.0
+
+// A sure pixel takes a neighbor's standard deviation to be at most this many times its own light.
+// With less, a room would lose too much of the light that comes in rare samples.
+pub const sure_tolerance: F32 = 2.0
+
+// The most that a neighbor's standard deviation counts for, given a pixel's light before any pass.
+// One that an edge of sunlight runs through is so noisy that it would seem to agree with the shadow
+// beside it. A pixel that isn't sure may just have missed that light, so it has no limit. Nor has
+// one with zero variance, which is smoothed to find out whether it did.
+pub inline fn tolerance_of(light: Light) -> F32 {
+  brightness = luminance(light.color)
+  is_sure = light.variance > 0.0 and brightness > sure_deviations * light.variance.sqrt()
+  if is_sure { sure_tolerance * brightness } else { F32.infinity() }
+}
 
 // Returns how much of `other`'s light this pixel takes, from 0 to 1.
 pub inline fn Sample.trust(self, other: Sample, dx: F32, dy: F32) -> F32 {
@@ -68,7 +94,9 @@ pub inline fn Sample.trust(self, other: Sample, dx: F32, dy: F32) -> F32 {
   }
 
   contrast = luminance(other.light.color) - luminance(@light.color)
-  allowed = (@light.variance + other.light.variance) * (max_deviations * max_deviations) + 1e-30
+  most = @tolerance * @tolerance
+  theirs = if most < other.light.variance { most } else { other.light.variance }
+  allowed = (@light.variance + theirs) * (max_deviations * max_deviations) + 1e-30
   agreement = 1.0 - @surface.mismatch(other.surface, dx, dy) - contrast * contrast * (1.0 / allowed)
 
   // A NaN from an overflow fails this test too.

@@ -17,7 +17,7 @@ test "any part of a row is painted as the plain version paints it" (seed: u32, s
   }
 
   sources = List.filled_by(3, y => Source { guides: guides[y], lights: lights[y] })
-  details = DetailRow { planes: List.filled(3 * stride, 1.0) }
+  details = DetailRow { planes: List.filled(4 * stride, 1.0) }
   var painted = PaintedRow {}
   Painter {
     frame,

@@ -276,34 +276,42 @@ pub inline fn GuideRow.set(edit self, stride: Stride, place: Int, surfaces: Surf
   surfaces.normal_z.store(edit @planes, 3 * stride + place)
 }
 
-// What's found by comparing a run with the pixels that touch it.
+// What's found about a run before the passes.
 pub data Details {
   // The change in nearness from one pixel to the next.
   slope_x: Floats,
   slope_y: Floats,
   // The share of the light that survived firefly taming.
   kept: Floats,
+  // The most that a neighbor's standard deviation counts for.
+  tolerance: Floats,
 }
 
 pub spec fn Details.lane(self, lane: Int) -> Detail {
   require 0 <= lane < run_size
 
-  Detail { slope_x: @slope_x.lanes[lane], slope_y: @slope_y.lanes[lane], kept: @kept.lanes[lane] }
+  Detail {
+    slope_x: @slope_x.lanes[lane],
+    slope_y: @slope_y.lanes[lane],
+    kept: @kept.lanes[lane],
+    tolerance: @tolerance.lanes[lane],
+  }
 }
 
 pub data DetailRow { planes: List<F32> = [] }
 
 pub spec fn DetailRow.detail(self, place: Int) -> Detail {
-  stride = @planes.size / 3
+  stride = @planes.size / 4
   Detail {
     slope_x: number(@planes, place),
     slope_y: number(@planes, stride + place),
-    kept: number(@planes, 2 * stride + place),
+    kept: number(@planes, 3 * stride + place),
+    tolerance: number(@planes, 2 * stride + place),
   }
 }
 
-pub inline fn DetailRow.fits(self, stride: Stride) -> Bool { @planes.size == 3 * stride }
-pub inline fn DetailRow.prepare(edit self, stride: Stride) { @planes.grow_to(3 * stride, 0.0) }
+pub inline fn DetailRow.fits(self, stride: Stride) -> Bool { @planes.size == 4 * stride }
+pub inline fn DetailRow.prepare(edit self, stride: Stride) { @planes.grow_to(4 * stride, 0.0) }
 
 pub inline fn DetailRow.at(self, stride: Stride, place: Int) -> Details {
   claim if @fits(stride) and 0 <= place <= stride - run_size {
@@ -313,12 +321,13 @@ pub inline fn DetailRow.at(self, stride: Stride, place: Int) -> Details {
   Details {
     slope_x: Floats.load(@planes, place),
     slope_y: Floats.load(@planes, stride + place),
-    kept: Floats.load(@planes, 2 * stride + place),
+    kept: Floats.load(@planes, 3 * stride + place),
+    tolerance: Floats.load(@planes, 2 * stride + place),
   }
 }
 
 pub inline fn DetailRow.kept_at(self, stride: Stride, place: Int) -> F32 {
-  @planes[2 * stride + place]
+  @planes[3 * stride + place]
 }
 
 pub inline fn DetailRow.set(edit self, stride: Stride, place: Int, details: Details) {
@@ -333,7 +342,8 @@ pub inline fn DetailRow.set(edit self, stride: Stride, place: Int, details: Deta
 
   details.slope_x.store(edit @planes, place)
   details.slope_y.store(edit @planes, stride + place)
-  details.kept.store(edit @planes, 2 * stride + place)
+  details.tolerance.store(edit @planes, 2 * stride + place)
+  details.kept.store(edit @planes, 3 * stride + place)
 }
 
 // A row that a stage reads.

@@ -259,7 +259,7 @@ inline fn Taps.prefetch(self, row: Int, plane: Int, place: Int, is_flat: Bool) {
   @sources[row].lights.planes.prefetch(at)
   if plane < (if is_flat { 1 } else { 4 }) { @sources[row].guides.planes.prefetch(at) }
   if (if is_flat { plane == 2 } else { plane < 2 }) { @sources[row].guides.labels.prefetch(at) }
-  if row == 2 and plane < 2 { @details.planes.prefetch(at) }
+  if row == 2 and plane < 3 { @details.planes.prefetch(at) }
 }
 
 // A tap that's further outside the row than its zeros reach reads those instead.
@@ -328,7 +328,9 @@ inline fn likeness(
     }
   }
 
-  allowed = (own_light.variance + other_light.variance) * (max_deviations * max_deviations) + 1e-30
+  (most, variance) = (details.tolerance * details.tolerance, other_light.variance)
+  theirs = most.or_else(variance, lane => most.lanes[lane] < variance.lanes[lane])
+  allowed = (own_light.variance + theirs) * (max_deviations * max_deviations) + 1e-30
   per_allowed = allowed.inverse()
 
   var off_plane = other.nearness - own.nearness

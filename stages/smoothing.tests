@@ -27,12 +27,15 @@ test "a row is smoothed as the plain version smooths it" (seed: u32, size: u8) {
     faces.number(stride, edit guides[y])
   }
 
+  var plain_lighting = separate(scene.frame()), spare = Lighting(5 * width)
   var details = DetailRow {}, smoothed = LightRow()
   details.prepare(stride)
   smoothed.prepare(stride)
   for x in 0..width {
     details.planes[run_size + x] = plain_surfaces.at(2 * width + x).slope_x
     details.planes[stride + run_size + x] = plain_surfaces.at(2 * width + x).slope_y
+    details.planes[2 * stride + run_size + x] =
+      plain_wavelet.tolerance_of(plain_lighting.at(2 * width + x))
   }
 
   found = List.filled_by(5, y => Source { guides: guides[y], lights: lights[y] })
@@ -43,7 +46,6 @@ test "a row is smoothed as the plain version smooths it" (seed: u32, size: u8) {
     edit smoothed,
   )
 
-  var plain_lighting = separate(scene.frame()), spare = Lighting(5 * width)
   plain_wavelet.smooth(edit plain_lighting, edit spare, plain_surfaces, 1)
   for x in 0..width {
     (light, expected) = (smoothed.at(stride, run_size + x), plain_lighting.at(2 * width + x))

@@ -5,6 +5,7 @@ import ../model/pixels { Guide, can_share }
 import ../model/steps { Detail, dimmed }
 import ../plain/fireflies { max_deviations, max_ratio }
 import ../plain/lighting { Light, luminance }
+import ../plain/wavelet { sure_deviations, sure_tolerance }
 import ./rows { DetailRow, Details, LightRow, Lights, Source, Stride, Surfaces, invalid }
 import ./runs { Floats, run_size }
 
@@ -43,13 +44,15 @@ pub spec fn is_tamed(
   opaque
   own = row.guides.guide(place) else return true
   untamed = row.lights.light(place)
+  kept = steps.share_to_keep(untamed, steps.brightest(neighbors(above, row, below, place), 9))
   expected = Detail {
     slope_x: steps.slope(row.guides.guide(place - 1), own, row.guides.guide(place + 1)),
     slope_y: steps.slope(above.guides.guide(place), own, below.guides.guide(place)),
-    kept: steps.share_to_keep(untamed, steps.brightest(neighbors(above, row, below, place), 9)),
+    kept,
+    tolerance: steps.tolerance(dimmed(untamed, kept)),
   }
 
-  identical(detail, expected) and identical(light, dimmed(untamed, expected.kept))
+  identical(detail, expected) and identical(light, dimmed(untamed, kept))
 }
 
 pub spec fn neighbors(above: Source, row: Source, below: Source, place: Int) -> [F32?] {
@@ -81,13 +84,15 @@ inline fn tame_run(
 
   (surfaces, lights) = (row.guides.at(stride, place), row.lights.at(stride, place))
   kept = share_to_keep(lights, brightest_neighbor(above, row, below, stride, place))
+  tamed = Lights(lights.color.scaled(kept), lights.variance * kept * kept)
   details = Details {
     slope_x: slope(row.guides.at(stride, place - 1), surfaces, row.guides.at(stride, place + 1)),
     slope_y: slope(above.guides.at(stride, place), surfaces, below.guides.at(stride, place)),
     kept,
+    tolerance: tolerance_of(tamed),
   }
 
-  (details, Lights(lights.color.scaled(kept), lights.variance * kept * kept))
+  (details, tamed)
 }
 
 inline fn brightest_neighbor(
@@ -169,6 +174,19 @@ inline fn share_to_keep(lights: Lights, brightest: Floats) -> Floats {
   limit = by_noise.or_else(by_neighbors, lane => by_noise.lanes[lane] > by_neighbors.lanes[lane])
   (limit / brightness).or_else(Floats.all(1.0), lane => {
     (brightest.lanes[lane] != no_neighbor) & (brightness.lanes[lane] > limit.lanes[lane])
+  })
+}
+
+inline fn tolerance_of(lights: Lights) -> Floats {
+  proved require lights.is_sound()
+
+  claim every lane in 0..run_size {
+    identical(result.lanes[lane], steps.tolerance(lights.lane(lane)))
+  }
+
+  least = sure_deviations * lights.variance.map(variance => variance.sqrt())
+  (sure_tolerance * lights.luminance).or_else(Floats.all(F32.infinity()), lane => {
+    (lights.variance.lanes[lane] > 0.0) & (lights.luminance.lanes[lane] > least.lanes[lane])
   })
 }
 

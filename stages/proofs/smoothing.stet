@@ -47,7 +47,7 @@ spec fn likeness_of(
 
   depth = depth_error(own.surface, other.surface, row, column, step)
   mismatch = if is_flat { depth } else { depth + turn(own.surface.normal, other.surface.normal) }
-  value = 1.0 - mismatch - contrast(own.light, other.light)
+  value = 1.0 - mismatch - contrast(own, other.light)
   if value > 0.0 { value } else { 0.0 }
 }
 
@@ -65,9 +65,11 @@ spec fn turn(own: Vec3<F32>, other: Vec3<F32>) -> F32 {
   (x * x + y * y + z * z) * (1.0 / (max_normal_distance * max_normal_distance))
 }
 
-spec fn contrast(own: Light, other: Light) -> F32 {
-  allowed = (own.variance + other.variance) * (max_deviations * max_deviations) + 1e-30
-  difference = luminance(other.color) - luminance(own.color)
+spec fn contrast(own: Sample, other: Light) -> F32 {
+  most = own.tolerance * own.tolerance
+  theirs = if most < other.variance { most } else { other.variance }
+  allowed = (own.light.variance + theirs) * (max_deviations * max_deviations) + 1e-30
+  difference = luminance(other.color) - luminance(own.light.color)
   difference * difference * (1.0 / allowed)
 }
 
@@ -88,7 +90,7 @@ proof fn errors_are_not_negative(own: Sample, other: Sample, row: Int, column: I
   require is_tap(row, column), own.surface.nearness >= 0.0
   require own.light.variance >= 0.0, other.light.variance >= 0.0
   claim not depth_error(own.surface, other.surface, row, column, step) < 0.0
-  claim not contrast(own.light, other.light) < 0.0
+  claim not contrast(own, other.light) < 0.0
 }
 
 spec fn Taps.is_likeness(
@@ -180,7 +182,7 @@ proof fn normals_can_be_skipped(own: Sample, other: Sample, row: Int, column: In
   adding_a_turn(
     depth_error(own.surface, other.surface, row, column, step),
     turn(normal, other.surface.normal),
-    contrast(own.light, other.light),
+    contrast(own, other.light),
   )
 }
 
