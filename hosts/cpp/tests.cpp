@@ -241,6 +241,31 @@ void a_slanted_edge_of_light_is_no_worse_for_cleaning() {
   }
 }
 
+// Expects each tile that's over 10% wrong to be listed, with at least half that noise.
+void expect_wrong_tiles_listed(const Buffers &wall, double truth) {
+  std::vector<float> picture(wall.color.size());
+  const std::vector<denoise::Tile> tiles = denoise::clean(wall.frame(), picture);
+  for (int y = 0; y < wall.height; y += 32) {
+    for (int x = 0; x < wall.width; x += 32) {
+      const double real = real_error(picture, wall.width, x, y, 32, 32, [&](int, int) { return truth; });
+      const auto tile = std::ranges::find_if(tiles, [&](const denoise::Tile &tile) { return tile.x == x && tile.y == y; });
+      if (real > 0.1) EXPECT(tile != tiles.end() && tile->noise >= real / 2);
+    }
+  }
+}
+
+void a_speckled_wall_is_not_called_finished() {
+  const auto wall_of = [](int samples) {
+    std::mt19937 random(1);
+    return sampled_wall(64, 64, samples, 1e-8, [&](int, int) { return random() % 5 == 0; });
+  };
+
+  expect_wrong_tiles_listed(wall_of(2), 0.2);
+  std::vector<float> picture = cleaned(wall_of(2));
+  EXPECT(std::accumulate(picture.begin(), picture.end(), 0.0) / picture.size() >= 0.17);
+  EXPECT(denoise::clean(wall_of(64).frame(), picture).empty());
+}
+
 // The root mean square difference, after each value is squeezed into 0 to 1 as a screen would.
 double difference(std::span<const float> a, std::span<const float> b) {
   double total = 0;
@@ -417,6 +442,7 @@ int main() {
   settings_out_of_range_throw_and_write_nothing();
   any_ceiling_above_zero_dims_the_picture_and_not_the_buffers();
   a_slanted_edge_of_light_is_no_worse_for_cleaning();
+  a_speckled_wall_is_not_called_finished();
   a_cleaned_preview_is_closer_to_a_long_render();
   a_polished_floor_is_closer_to_a_long_render_as_layers();
   what_the_renderer_calls_exact_is_exact();
