@@ -486,11 +486,14 @@ test "doubt doesn't wrap from the end of a row to the start of the next" {
 }
 
 test "a wall that few samples leave far from the truth is never called finished" (seed: u32) {
+  set_time_limit(120s)
   var rng = random.new(seed)
   albedo = Rgb { r: F32(0.1 + 0.8 * rng.float()), g: F32(0.1 + 0.8 * rng.float()), b: 0.5 }
   wall = Pixel { color: albedo * F32(0.2 + 20.0 * rng.float()), albedo }
   truth = Scene(20, 20, (_, _) => wall)
-  scene = sampled(truth, 2 + rng.below(7), 0.1 + 0.8 * rng.float(), edit rng)
+  var scene = sampled(truth, 2 + rng.below(7), 0.1 + 0.8 * rng.float(), edit rng)
+  least: F32 = each(0.0, 1e-8)
+  for edit variance in scene.variance { variance = max(variance, least) }
 
   settings = Settings {}
   var output = List.filled(scene.color.size, F32(0)), squares = 0.0

@@ -266,6 +266,20 @@ void a_speckled_wall_is_not_called_finished() {
   EXPECT(denoise::clean(wall_of(64).frame(), picture).empty());
 }
 
+void no_wall_that_few_samples_leave_wrong_is_called_finished() {
+  std::mt19937 random(1);
+  for (const double least_variance : {0.0, 1e-8}) {
+    for (int samples = 2; samples <= 8; samples++) {
+      for (unsigned tenths = 1; tenths <= 9; tenths++) {
+        for (const double truth : {0.02, 0.2, 20.0}) {
+          const auto sample = [&](int, int) { return random() % 10 < tenths ? truth * 10 / tenths : 0; };
+          expect_wrong_tiles_listed(sampled_wall(256, 128, samples, least_variance, sample), truth);
+        }
+      }
+    }
+  }
+}
+
 // The root mean square difference, after each value is squeezed into 0 to 1 as a screen would.
 double difference(std::span<const float> a, std::span<const float> b) {
   double total = 0;
@@ -443,6 +457,7 @@ int main() {
   any_ceiling_above_zero_dims_the_picture_and_not_the_buffers();
   a_slanted_edge_of_light_is_no_worse_for_cleaning();
   a_speckled_wall_is_not_called_finished();
+  no_wall_that_few_samples_leave_wrong_is_called_finished();
   a_cleaned_preview_is_closer_to_a_long_render();
   a_polished_floor_is_closer_to_a_long_render_as_layers();
   what_the_renderer_calls_exact_is_exact();
