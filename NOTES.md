@@ -49,6 +49,8 @@
   its object whose variance isn't zero. It keeps its color, but counts in its tile's noise as a noisy
   pixel does. Its error is the gap between its luminance and the one that smoothing would have given
   it, as a share of the smoothed one plus `dark_level`. Any other valid one counts as no noise.
+- A pixel whose variance isn't zero is *belied* if smoothing moves its luminance by more than 20 of its
+  standard deviations. It's still smoothed, but its error is at least that gap, as a doubtful pixel's is.
 - A firefly is a pixel whose lighting is over 8 times that of every valid one that touches it, is on
   its object and has the same dark channels. So two side by side aren't fireflies, and nor is one just
   across a crease from a bright face. Those are smoothed into a faint blotch.
@@ -77,7 +79,8 @@
   dimmed variance rounds to zero isn't exact.
 - A pixel with no channel over the ceiling isn't over it, however its luminance rounds.
 - The light that the ceiling removes isn't noise. So what a firefly loses is measured from its dimmed
-  luminance, and so is a doubtful pixel's gap, though that pixel keeps its color.
+  luminance, and so is a doubtful or belied pixel's gap, though a doubtful one keeps its color. A belied
+  one's standard deviation is the dimmed one.
 - The picture isn't limited afterward. A pale pixel that's smoothed or filled in from darker surfaces
   may come out over the ceiling.
 

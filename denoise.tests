@@ -485,6 +485,18 @@ test "doubt doesn't wrap from the end of a row to the start of the next" {
   expect found.all(tile => if is_first { tile.x < 2 } else { tile.x >= width - 2 })
 }
 
+// The model borrows this limit from the code, so no proof would notice a change to it.
+test "a pixel that's smoothed by over 20 of its standard deviations has that much error" {
+  deviations: F32 = each(19.0, 21.0, 3000.0)
+  speck = Pixel { color: gray(0.2), variance: (0.3 / deviations).powi(2) }
+  scene = Scene(17, 17, (x, y) => if x == 8 and y == 8 { speck } else { Pixel { variance: 0.09 } })
+  expect is_close(rgb_at(cleaned(scene), 8 * 17 + 8), gray(0.5), 0.01)
+
+  found = listed(scene, Settings { tile_size: 1, target_noise: 0.1 })
+  expect corners(found) == if deviations > 20.0 { [(8, 8)] } else { [] }
+  expect found.all(tile => tile.noise.is_near(0.3 / 0.51, 0.01))
+}
+
 test "a wall that few samples leave far from the truth is never called finished" (seed: u32) {
   set_time_limit(120s)
   var rng = random.new(seed)

@@ -3,6 +3,7 @@
 import ../denoise { Settings }
 import ../frame { Frame }
 import ../plain/lighting { luminance }
+import ../plain/noise as plain_noise { belying_deviations }
 import ../tiles { Tile, are_distinct, is_selection }
 import ./picture { color, detail, light }
 import ./pixels { counted, input_at }
@@ -61,12 +62,14 @@ pub spec fn is_doubtful(frame: Frame, x: Int, y: Int) -> Bool {
 pub spec fn deviation(frame: Frame, settings: Settings, x: Int, y: Int) -> F32 {
   opaque
   own = input_at(frame, x, y)
-  if own.variance != 0.0 {
-    return light(frame, settings.ceiling, settings.passes, x, y).deviation_on(own.albedo)
+  held = own.held(settings.ceiling)
+  gap = (luminance(held.color) - smoothed(frame, settings, x, y)).abs()
+  if own.variance == 0.0 {
+    return if is_doubtful(frame, x, y) { gap } else { 0.0 }
   }
 
-  if not is_doubtful(frame, x, y) { return 0.0 }
-  (luminance(own.held(settings.ceiling).color) - smoothed(frame, settings, x, y)).abs()
+  left = light(frame, settings.ceiling, settings.passes, x, y).deviation_on(own.albedo)
+  if gap > belying_deviations * held.variance.sqrt() and gap > left { gap } else { left }
 }
 
 pub spec fn Job.squared_error(self, x: Int, y: Int) -> F64 {

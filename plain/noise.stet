@@ -71,6 +71,12 @@ fn combined(layers: [Cleaned], parts: [Tile]) -> LayeredTile {
   LayeredTile { tile, layer }
 }
 
+// A pixel's variance is *belied* if smoothing moves it by more than this many standard deviations,
+// as when its samples only agreed by chance. The variance that's left then says too little, so its
+// error is taken to be how far it moved. With fewer, ordinary rooms would be listed for their
+// edges.
+pub const belying_deviations: F32 = 20.0
+
 // `elsewhere` gives a pixel's brightness in the other layers.
 fn Cleaned.tile_at(
   self,
@@ -96,14 +102,18 @@ fn Cleaned.tile_at(
       smoothed = luminance(light.color_on(albedo))
 
       // The light that the ceiling removes isn't noise.
-      own = luminance(held_at(@frame, pixel, @ceiling).color)
+      held = held_at(@frame, pixel, @ceiling)
+      own = luminance(held.color)
+      gap = (own - smoothed).abs()
       scale = 1.0 / (F64(smoothed) + elsewhere(pixel) + dark_level)
       if @frame.variance[pixel] != 0.0 {
-        variance += (F64(light.deviation_on(albedo)) * scale).powi(2)
+        left = light.deviation_on(albedo)
+        is_belied = gap > belying_deviations * held.variance.sqrt() and gap > left
+        variance += (F64(if is_belied { gap } else { left }) * scale).powi(2)
         removed += F64(own * (1.0 - @kept[pixel])) * scale
       } else if @touches_noise(pixel) {
         // It's doubtful: it keeps its color, but its samples may only have agreed by chance.
-        variance += (F64((own - smoothed).abs()) * scale).powi(2)
+        variance += (F64(gap) * scale).powi(2)
       }
     }
   }

@@ -15,6 +15,7 @@ import ../model/steps
 import ../plain/ceiling { held_at }
 import ../plain/guides { dark_channels, max_depth_error, max_normal_distance, nearness_of }
 import ../plain/lighting as plain_lighting { Light, black, luminance }
+import ../plain/noise as plain_noise { belying_deviations }
 import ./distances { is_near_noise, is_noise_of }
 import ./reading { Held, LastRun, counted, floored, line_of, reflected_share }
 import ./rows { DetailRow, Lights, Source, Stride, invalid }
@@ -266,11 +267,14 @@ inline fn Painter.paint_run(self, line: Frame, x: Int, place: Int) -> PaintedRun
 
   smoothed = lights.color * texture
   color = with_exact_pixels(smoothed, line, x)
+  held = Held.load(line, x, @settings.ceiling)
+  gaps = (held.color.luminance() - smoothed.luminance()).map(value => value.abs())
+  deviations = with_belied(deviations_of(lights, texture), gaps, held.variance)
   PaintedRun {
     color,
     errors: Errors {
       kind,
-      deviation: @with_doubts(deviations_of(lights, texture, variance), smoothed, line, x, place),
+      deviation: @with_doubts(deviations, gaps, variance, place),
       smoothed: smoothed.luminance(),
       brightness: counted(color).luminance().only(lane => kind[lane] != invalid),
     },
@@ -298,44 +302,58 @@ inline fn with_exact_pixels(color: Colors, line: Frame, x: Int) -> Colors {
   }
 }
 
-inline fn deviations_of(lights: Lights, texture: Colors, variance: Floats) -> Floats {
+inline fn deviations_of(lights: Lights, texture: Colors) -> Floats {
   claim every lane in 0..run_size {
-    deviation = deviation_of(lights.lane(lane), texture.lane(lane))
-    identical(result.lanes[lane], if variance.lanes[lane] == 0.0 { 0.0 } else { deviation })
+    identical(result.lanes[lane], deviation_of(lights.lane(lane), texture.lane(lane)))
   }
 
-  deviation = lights.variance.map(value => value.sqrt()) * reflected_share(lights.color, texture)
-  deviation.only(lane => variance.lanes[lane] != 0.0)
+  lights.variance.map(value => value.sqrt()) * reflected_share(lights.color, texture)
 }
 
-// A doubtful pixel keeps its color, so its error is how far that is from the smoothed one. The
-// light that the ceiling would remove doesn't count.
-inline fn Painter.with_doubts(
-  self,
-  deviations: Floats,
-  smoothed: Colors,
-  line: Frame,
-  x: Int,
-  place: Int,
-) -> Floats {
-  proved require line.is_one_row(), 0 <= x <= line.width - run_size
-  proved require @fits(), 0 < place < @stride - run_size
-
+// A *gap* is how far smoothing moves a pixel's luminance, leaving aside what the ceiling removes.
+// It's the error of a pixel whose variance it belies.
+inline fn with_belied(deviations: Floats, gaps: Floats, variance: Floats) -> Floats {
   claim every lane in 0..run_size {
-    own = input(line, x + lane)
-    gap = gap_of(own.held(@settings.ceiling).color, smoothed.lane(lane))
     identical(
       result.lanes[lane],
-      if @is_doubtful(own.variance, place + lane) { gap } else { deviations.lanes[lane] },
+      noisy_error(deviations.lanes[lane], gaps.lanes[lane], variance.lanes[lane]),
     )
   }
 
-  variance = Floats.load(line.variance, x)
-  if not has_zero(variance) or @is_all_exact(place) { return deviations }
+  explained = belying_deviations * variance.map(value => value.sqrt())
+  gaps.or_else(deviations, lane => {
+    (gaps.lanes[lane] > explained.lanes[lane]) & (gaps.lanes[lane] > deviations.lanes[lane])
+  })
+}
+
+// A pixel with zero variance keeps its color, so its error is its gap if it's doubtful, or else 0.
+inline fn Painter.with_doubts(
+  self,
+  deviations: Floats,
+  gaps: Floats,
+  variance: Floats,
+  place: Int,
+) -> Floats {
+  proved require @fits(), 0 < place < @stride - run_size
+
+  claim every lane in 0..run_size {
+    identical(
+      result.lanes[lane],
+      if @is_doubtful(variance.lanes[lane], place + lane) {
+        gaps.lanes[lane]
+      } else if variance.lanes[lane] == 0.0 {
+        0.0
+      } else {
+        deviations.lanes[lane]
+      },
+    )
+  }
+
+  noisy = deviations.only(lane => variance.lanes[lane] != 0.0)
+  if not has_zero(variance) or @is_all_exact(place) { return noisy }
 
   doubtful = @doubtful_lanes(variance, place)
-  gap = Held.load(line, x, @settings.ceiling).color.luminance() - smoothed.luminance()
-  gap.map(value => value.abs()).or_else(deviations, lane => doubtful[lane] != 0)
+  gaps.or_else(noisy, lane => doubtful[lane] != 0)
 }
 
 // Whether a run and all that touch it have zero variance, as in the sky.

@@ -104,6 +104,10 @@ spec fn deviation_of(light: Light, texture: Rgb) -> F32 {
 
 spec fn gap_of(own: Rgb, smoothed: Rgb) -> F32 { (luminance(own) - luminance(smoothed)).abs() }
 
+spec fn noisy_error(deviation: F32, gap: F32, variance: F32) -> F32 {
+  if gap > belying_deviations * variance.sqrt() and gap > deviation { gap } else { deviation }
+}
+
 spec fn Painter.variance(self, place: Int, dy: Int) -> F32 {
   @frame.variance.get((@y + dy) * @frame.width + @left + place - @first) else 0.0
 }
@@ -130,12 +134,14 @@ spec fn Painter.is_doubtful(self, variance: F32, place: Int) -> Bool {
 spec fn Painter.stroke(self, own: Input, place: Int) -> Stroke {
   (light, is_invalid) = (@row.lights.light(place), @row.guides.guide(place) is none)
   color = light.color * texture_of(own.albedo)
+  held = own.held(@settings.ceiling)
   deviation: F32 = if @is_doubtful(own.variance, place) {
-    gap_of(own.held(@settings.ceiling).color, color)
+    gap_of(held.color, color)
   } else if own.variance == 0.0 {
     0.0
   } else {
-    deviation_of(light, texture_of(own.albedo))
+    left = deviation_of(light, texture_of(own.albedo))
+    noisy_error(left, gap_of(held.color, color), held.variance)
   }
 
   painted = if own.variance == 0.0 { own.color } else { color }
