@@ -1,6 +1,7 @@
 // Fireflies on texels that are nearly black in some channels, and the pixels that only look like
 // one.
 
+import random
 import shading { Rgb }
 import ./denoise { Settings, clean, clean_layers }
 import ./frame { rgb_at }
@@ -49,4 +50,47 @@ test "a pale pixel among black ones isn't a firefly" {
   var picture = List.filled(scene.color.size, F32(-7))
   _ = clean(scene.frame(), edit picture, Settings {})
   expect is_close(rgb_at(picture, spot), gray(0.4), 0.0005)
+}
+
+// `dark` has a bit for each channel that gets the albedo `low`. The others may be just over 0.001.
+fn any_albedo(dark: Int, low: F32, edit rng: random.Rng) -> Rgb {
+  levels = [1, 2, 4].map(bit => {
+    if (dark & bit) != 0 { low } else { F32(0.001 * F64(900).pow(rng.float())) }
+  })
+
+  rgb_at(levels, 0)
+}
+
+// Cleans an evenly lit wall, one of whose pixels has the dark channels `own` and gets `boost` times
+// the light. The others have either of `others`. Returns how many times too bright that pixel is.
+fn boost_left(own: Int, others: [Int; 2], boost: F32, edit rng: random.Rng) -> F32 {
+  light = rgb_at(List.filled_by(3, _ => F32(0.01 + 10.0 * rng.float())), 0)
+  (width, height) = (2 + rng.below(20), 1 + rng.below(4))
+  (at, low) = (rng.below(width * height), F32(0.00099 * F64(rng.below(2)) * rng.float()))
+  scene = Scene(width, height, (x, y) => {
+    is_odd = y * width + x == at
+    albedo = any_albedo(if is_odd { own } else { others[rng.below(2)] }, low, edit rng)
+    color = albedo * light * (if is_odd { boost } else { 1.0 })
+    Pixel { color, albedo, variance: (luminance(color) * (if is_odd { 1.0 } else { 0.1 })).powi(2) }
+  })
+
+  var picture = List.filled(scene.color.size, F32(-7))
+  _ = clean(scene.frame(), edit picture, Settings { passes: 0 })
+  luminance(rgb_at(picture, at)) / (luminance(rgb_at(scene.color, at)) / boost)
+}
+
+test "a lone firefly is dimmed, so long as it and its wall both reflect some channel" (seed: u32) {
+  var rng = random.new(seed)
+  may_be_dark = 7 ^ (1 << rng.below(3))
+  own = rng.below(8) & may_be_dark
+  others = [rng.below(8) & may_be_dark, rng.below(8) & may_be_dark]
+  expect boost_left(own, others, F32(F64(10).pow(1.0 + 4.0 * rng.float())), edit rng) <= 8.01
+}
+
+test "no difference in dark channels makes a firefly of a pixel in its wall's light" (seed: u32) {
+  var rng = random.new(seed)
+  own = rng.below(7)
+  others = [own ^ (1 + rng.below(7)), own ^ (1 + rng.below(7))]
+  boost = F32(1.0 + 6.9 * rng.float())
+  expect boost_left(own, others, boost, edit rng).is_near(boost, 0.001)
 }
