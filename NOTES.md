@@ -51,9 +51,12 @@
   it, as a share of the smoothed one plus `dark_level`. Any other valid one counts as no noise.
 - A pixel whose variance isn't zero is *belied* if smoothing moves its luminance by more than 20 of its
   standard deviations. It's still smoothed, but its error is at least that gap, as a doubtful pixel's is.
-- A firefly is a pixel whose lighting is over 8 times that of every valid one that touches it, is on
-  its object and has the same dark channels. So two side by side aren't fireflies, and nor is one just
-  across a crease from a bright face. Those are smoothed into a faint blotch.
+- A firefly is a pixel whose lighting is over 8 times that of every valid one that touches it and is
+  on its object. So two side by side aren't fireflies, and nor is one just across a crease from a bright
+  face. Those are smoothed into a faint blotch.
+- If the two have different dark channels, they're compared in those that are dark in neither. The
+  neighbor doesn't count if there are none, or the pixel has no light in them. A pixel with no neighbor
+  that counts isn't a firefly.
 - A firefly is dimmed to that limit, but by no more than 3 standard deviations. The light that's removed
   counts toward its tile's noise, so a room that's lit by rare samples is too dark until it gets more.
 - Two pixels don't blend if one is 2% of the depth off the other's plane, their normals are 29 degrees

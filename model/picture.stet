@@ -3,22 +3,23 @@
 import shading { Rgb }
 import ../denoise { Settings }
 import ../frame { Frame }
-import ../plain/lighting { Light, luminance }
+import ../plain/lighting { Light }
 import ../plain/wavelet { Sample, Step }
 import ./pixels { Guide, Input, can_share, input_at }
 import ./steps { Detail, Donor, sample }
 
 pub spec fn guide_at(frame: Frame, x: Int, y: Int) -> Guide? { input_at(frame, x, y).guide() }
 
-// The luminances of the 3 by 3 around a pixel, for those that may vouch for it.
+// How bright the 3 by 3 around a pixel are beside it, for those that may vouch for it.
 pub spec fn neighbors(frame: Frame, ceiling: F64, x: Int, y: Int) -> [F32?] {
   range_list(0, 9).map(i => neighbor(frame, ceiling, x, y, i % 3 - 1, i / 3 - 1))
 }
 
 pub spec fn neighbor(frame: Frame, ceiling: F64, x: Int, y: Int, dx: Int, dy: Int) -> F32? {
-  other = input_at(frame, x + dx, y + dy)
-  if (dx == 0 and dy == 0) or not can_share(guide_at(frame, x, y), other.guide()) { return none }
-  luminance(other.light(ceiling).color)
+  if dx == 0 and dy == 0 { return none }
+
+  (own, other) = (input_at(frame, x, y), input_at(frame, x + dx, y + dy))
+  steps.compared(own.guide(), own.light(ceiling).color, other.guide(), other.light(ceiling).color)
 }
 
 pub spec fn detail(frame: Frame, ceiling: F64, x: Int, y: Int) -> Detail {

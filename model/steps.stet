@@ -27,8 +27,32 @@ pub spec fn slope(first: Guide?, middle: Guide, last: Guide?) -> F32 {
   if before.abs() < after.abs() { before } else { after }
 }
 
+// How bright a neighbor is beside a pixel's own luminance, or none if it says nothing about that.
+// If their dark channels differ, they're compared in those that are dark in neither.
+pub spec fn compared(own: Guide?, ours: Rgb, other: Guide?, theirs: Rgb) -> F32? {
+  opaque
+  a = own else return none
+  b = other else return none
+  if a.object != b.object { return none }
+  if a.kind == b.kind { return luminance(theirs) }
+
+  shown = luminance_without(ours, a.kind | b.kind)
+  if not shown > 0.0 { return none }
+  luminance(ours) * (luminance_without(theirs, a.kind | b.kind) / shown)
+}
+
+pub spec fn luminance_without(color: Rgb, kind: u32) -> F32 {
+  luminance(Rgb {
+    r: if (kind & 1) == 0 { color.r } else { 0.0 },
+    g: if (kind & 2) == 0 { color.g } else { 0.0 },
+    b: if (kind & 4) == 0 { color.b } else { 0.0 },
+  })
+}
+
 // The greatest of the first `count` luminances, or -1 if there are none.
 pub spec fn brightest(neighbors: [F32?], count: Int) -> F32 {
+  claim result >= -1.0
+
   if count <= 0 or count > neighbors.size { return -1.0 }
 
   earlier = brightest(neighbors, count - 1)

@@ -1,7 +1,8 @@
 // Tames isolated bright samples, which the passes would otherwise smear into blotches.
 
 import parallel
-import ./guides { Guides }
+import shading { Rgb }
+import ./guides { Guides, invalid }
 import ./lighting { Light, Lighting, luminance }
 
 // Dims the fireflies, and returns the share of each pixel's light that's kept. `spare` is working
@@ -37,10 +38,33 @@ inline fn share_to_keep(lighting: Lighting, guides: Guides, pixel: Int) -> F32 {
 inline fn brightest_neighbor(lighting: Lighting, guides: Guides, pixel: Int) -> F32? {
   var brightest: F32? = none
   guides.each_neighbor(pixel, neighbor => {
-    if guides.at(pixel).can_share(guides.at(neighbor)) {
-      brightest = max(brightest else 0.0, luminance(lighting.at(neighbor).color))
+    if compared(lighting, guides, pixel, neighbor) is some(found) {
+      brightest = max(brightest else 0.0, found)
     }
   })
 
   brightest
+}
+
+// How bright a neighbor is beside a pixel's own luminance, or none if it says nothing about that.
+inline fn compared(lighting: Lighting, guides: Guides, pixel: Int, neighbor: Int) -> F32? {
+  (own, other) = (guides.at(pixel), guides.at(neighbor))
+  if own.object != other.object or own.kind == invalid or other.kind == invalid { return none }
+
+  (ours, theirs) = (lighting.at(pixel).color, lighting.at(neighbor).color)
+  if own.kind == other.kind { return luminance(theirs) }
+
+  // A channel that's dark in either says nothing of how their light differs, so the rest decide.
+  dark = own.kind | other.kind
+  shown = luminance_without(ours, dark)
+  if shown > 0.0 { luminance(ours) * (luminance_without(theirs, dark) / shown) } else { none }
+}
+
+// `dark` has a bit for each channel that's left out.
+inline fn luminance_without(color: Rgb, dark: u8) -> F32 {
+  luminance(Rgb {
+    r: if (dark & 1) == 0 { color.r } else { 0.0 },
+    g: if (dark & 2) == 0 { color.g } else { 0.0 },
+    b: if (dark & 4) == 0 { color.b } else { 0.0 },
+  })
 }

@@ -1,13 +1,13 @@
 // Compares each pixel with those that touch it, to find its surface's slope and to tame fireflies.
 
+import masks
 import cpu/simd512
-import ../model/pixels { Guide, can_share }
 import ../model/steps { Detail, dimmed }
 import ../plain/fireflies { max_deviations, max_ratio }
 import ../plain/lighting { Light, luminance }
 import ../plain/wavelet { sure_deviations, sure_tolerance }
 import ./rows { DetailRow, Details, LightRow, Lights, Source, Stride, Surfaces, invalid }
-import ./runs { Floats, run_size }
+import ./runs { Colors, Floats, Labels, labels_of, run_size }
 
 pub simd fn tame_row(
   above: Source,
@@ -58,13 +58,13 @@ pub spec fn is_tamed(
 pub spec fn neighbors(above: Source, row: Source, below: Source, place: Int) -> [F32?] {
   range_list(0, 9).map(i => {
     source = if i < 3 { above } else if i < 6 { row } else { below }
-    if i == 4 { none } else { neighbor(row.guides.guide(place), source, place + i % 3 - 1) }
+    if i == 4 { none } else { neighbor(row, place, source, place + i % 3 - 1) }
   })
 }
 
-spec fn neighbor(own: Guide?, source: Source, place: Int) -> F32? {
-  if not can_share(own, source.guides.guide(place)) { return none }
-  luminance(source.lights.light(place).color)
+spec fn neighbor(row: Source, place: Int, source: Source, at: Int) -> F32? {
+  (ours, theirs) = (row.lights.light(place).color, source.lights.light(at).color)
+  steps.compared(row.guides.guide(place), ours, source.guides.guide(at), theirs)
 }
 
 inline fn tame_run(
@@ -111,7 +111,6 @@ inline fn brightest_neighbor(
     }
   }
 
-  own = row.guides.at(stride, place)
   var brightest = Floats.all(no_neighbor)
   for i in 0..9 {
     invariant every lane in 0..run_size {
@@ -125,26 +124,31 @@ inline fn brightest_neighbor(
 
     source = if i < 3 { above } else if i < 6 { row } else { below }
     if i != 4 {
-      compare(edit brightest, own, source, stride, place + i % 3 - 1)
+      compare(edit brightest, row, place, source, place + i % 3 - 1, stride)
     }
   }
 
   brightest
 }
 
-// Raises `brightest` to a neighbor's luminance, if the two may share light.
+// Raises `brightest` to how bright the run `at` is beside the one at `place`, where they compare.
 inline fn compare(
   edit brightest: Floats,
-  own: Surfaces,
-  source: Source,
-  stride: Stride,
+  row: Source,
   place: Int,
+  source: Source,
+  at: Int,
+  stride: Stride,
 ) {
-  proved require source.fits(stride), 0 <= place <= stride - run_size
+  proved require row.fits(stride), 0 <= place <= stride - run_size
+  proved require source.fits(stride), 0 <= at <= stride - run_size
+  proved require every lane in 0..run_size {
+    row.guides.guide(place + lane) is none or brightest.lanes[lane] >= no_neighbor
+  }
 
   claim every lane in 0..run_size {
-    (was, next) = ((old brightest).lanes[lane], neighbor(own.lane(lane), source, place + lane))
-    if own.lane(lane) is not none {
+    (was, next) = ((old brightest).lanes[lane], neighbor(row, place + lane, source, at + lane))
+    if row.guides.guide(place + lane) is not none {
       identical(
         brightest.lanes[lane],
         if next is some(value) and value > was { value } else { was },
@@ -152,10 +156,60 @@ inline fn compare(
     }
   }
 
-  (other, values) = (source.guides.at(stride, place), source.lights.at(stride, place).luminance)
-  brightest = values.or_else(brightest, lane => {
-    own.can_share(other, lane) & (values.lanes[lane] > brightest.lanes[lane])
-  })
+  values = compared(
+    row.guides.at(stride, place),
+    row.lights.at(stride, place),
+    source.guides.at(stride, at),
+    source.lights.at(stride, at),
+  )
+  brightest = values.or_else(brightest, lane => values.lanes[lane] > brightest.lanes[lane])
+}
+
+// A neighbor that says nothing about a pixel's light gives `no_neighbor`.
+inline fn compared(own: Surfaces, ours: Lights, other: Surfaces, theirs: Lights) -> Floats {
+  proved require ours.is_sound(), theirs.is_sound()
+
+  claim every lane in 0..run_size {
+    expected = steps.compared(
+      own.lane(lane),
+      ours.color.lane(lane),
+      other.lane(lane),
+      theirs.color.lane(lane),
+    )
+    if own.lane(lane) is not none { identical(result.lanes[lane], expected else no_neighbor) }
+  }
+
+  alike = theirs.luminance.or_else(Floats.all(no_neighbor), lane => own.can_share(other, lane))
+  if not has_unlike(own, other) { return alike }
+
+  dark = labels_of(lane => own.kind[lane] | other.kind[lane])
+  shown = luminance_without(ours.color, dark)
+  scaled = ours.luminance * (luminance_without(theirs.color, dark) / shown)
+  scaled.or_else(alike, lane => is_unlike(own, other, lane) & (shown.lanes[lane] > 0.0))
+}
+
+// Whether a neighbor is valid and on a pixel's object, but has other dark channels.
+inline fn is_unlike(own: Surfaces, other: Surfaces, lane: Int) -> Bool {
+  continues(own, other, lane) & (other.kind[lane] != own.kind[lane])
+}
+
+inline fn has_unlike(own: Surfaces, other: Surfaces) -> Bool {
+  claim result or every lane in 0..run_size { not is_unlike(own, other, lane) }
+
+  masks.bitmask_x16(lane => is_unlike(own, other, lane)) != 0
+}
+
+// Leaves out the channels that are dark in each lane's kind.
+inline fn luminance_without(color: Colors, kind: Labels) -> Floats {
+  claim every lane in 0..run_size {
+    identical(result.lanes[lane], steps.luminance_without(color.lane(lane), kind[lane]))
+  }
+
+  Colors {
+    red: color.red.only(lane => (kind[lane] & 1) == 0),
+    green: color.green.only(lane => (kind[lane] & 2) == 0),
+    blue: color.blue.only(lane => (kind[lane] & 4) == 0),
+  }.luminance()
 }
 
 // No luminance is this low.
