@@ -16,6 +16,9 @@ build() {
 build tests -O2
 dist/tests
 
+build members -O2
+dist/members
+
 build preview -O0  # The header has to link in a debug build too.
 build preview -O2
 dist/preview dist
