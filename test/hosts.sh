@@ -18,6 +18,8 @@ dist/tests
 
 build members -O2
 dist/members
+build members -O0 -include denoise.h  # A caller may have included the C header first.
+dist/members
 
 build preview -O0  # The header has to link in a debug build too.
 build preview -O2

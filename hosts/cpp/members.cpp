@@ -7,6 +7,19 @@ struct Preview {
   std::vector<denoise::LayeredTile> layered;
 };
 
+// So does every type that the header takes or returns, as a field or as a base.
+struct Fields {
+  denoise::Frame frame;
+  denoise::Tile tile;
+  denoise::LayeredTile layered;
+  decltype(denoise::LayeredTile::tile) part;
+  decltype(denoise::default_settings()) settings;
+  decltype(denoise::clean({}, {})) tiles;
+  decltype(denoise::clean_layers({}, {})) layered_tiles;
+};
+
+struct Bases : denoise::Frame, denoise::Settings, denoise::Tile, denoise::LayeredTile {};
+
 int main() {
   const float gray[] = {0.5f, 0.5f, 0.5f}, normal[] = {0, 0, 1}, depth[] = {4}, variance[] = {1};
   const std::uint32_t object[] = {0};
