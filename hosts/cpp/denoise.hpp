@@ -25,13 +25,47 @@ struct Frame {
   std::span<const float> variance;
 };
 
-using Settings = denoise_Settings;
-using Tile = denoise_Tile;
-using LayeredTile = denoise_LayeredTile;  // A `tile`, and its noisiest `layer`
+// These have the fields that denoise.h describes. Its own types have hidden visibility, so a caller's
+// struct couldn't hold them without a warning.
+struct Settings {
+  std::int64_t passes, tile_size;
+  double target_noise, dark_level, ceiling;
+};
 
-inline Settings default_settings() { return denoise_default_settings(); }
+struct Tile {
+  std::int64_t x, y, width, height;
+  double noise;
+  std::int64_t invalid_pixels;
+};
+
+struct LayeredTile {
+  Tile tile;
+  std::int64_t layer;  // The noisiest there
+};
+
+// The functions are hidden as the library's are, so that each plug-in calls its own copy of it.
+#pragma GCC visibility push(hidden)
+
+inline Settings default_settings() {
+  const auto [passes, tile_size, target_noise, dark_level, ceiling] = denoise_default_settings();
+  return {passes, tile_size, target_noise, dark_level, ceiling};
+}
 
 namespace detail {
+
+inline denoise_Settings settings_of(const Settings &settings) {
+  return {
+      .passes = settings.passes,
+      .tile_size = settings.tile_size,
+      .target_noise = settings.target_noise,
+      .dark_level = settings.dark_level,
+      .ceiling = settings.ceiling,
+  };
+}
+
+inline Tile tile_of(const denoise_Tile &tile) {
+  return {tile.x, tile.y, tile.width, tile.height, tile.noise, tile.invalid_pixels};
+}
 
 inline const char *name_of(denoise_Buffer buffer) {
   switch (buffer) {
@@ -98,15 +132,19 @@ inline void throw_if_stopped(denoise_TryStatus status) {
 inline std::vector<Tile> clean(const Frame &frame, std::span<float> output,
                                const Settings &settings = default_settings()) {
   const denoise_Frame buffers = detail::buffers_of(frame);
+  const denoise_Settings chosen = detail::settings_of(settings);
   denoise_Heap heap{};
   const auto owner = detail::owner_of(heap);
   denoise_TileListOrWrongSize result;
-  detail::throw_if_stopped(denoise_try_clean(&heap, &buffers, {output.data(), output.size()}, &settings, &result));
+  detail::throw_if_stopped(denoise_try_clean(&heap, &buffers, {output.data(), output.size()}, &chosen, &result));
   if (result.kind == denoise_TileListOrWrongSize_failed) {
     throw std::invalid_argument("the " + detail::wrong_size(result.failed.buffer));
   }
 
-  return {result.ok.data, result.ok.data + result.ok.size};
+  std::vector<Tile> tiles;
+  tiles.reserve(result.ok.size);
+  for (const denoise_Tile &tile : std::span(result.ok.data, result.ok.size)) tiles.push_back(detail::tile_of(tile));
+  return tiles;
 }
 
 // Cleans each layer by its own guides, writes their sum to `output`, and returns the tiles that need
@@ -127,14 +165,20 @@ inline std::vector<LayeredTile> clean_layers(std::span<const Frame> layers, std:
     frames.push_back(detail::buffers_of(layer));
   }
 
+  const denoise_Settings chosen = detail::settings_of(settings);
   denoise_Heap heap{};
   const auto owner = detail::owner_of(heap);
   denoise_LayeredTileListOrMisfit result;
   detail::throw_if_stopped(denoise_try_clean_layers(&heap, {frames.data(), frames.size()}, {output.data(), output.size()},
-                                                    {cleaned.data(), cleaned.size()}, &settings, &result));
+                                                    {cleaned.data(), cleaned.size()}, &chosen, &result));
   if (result.kind == denoise_LayeredTileListOrMisfit_failed) throw std::invalid_argument(detail::message_of(result.failed));
 
-  return {result.ok.data, result.ok.data + result.ok.size};
+  std::vector<LayeredTile> tiles;
+  tiles.reserve(result.ok.size);
+  for (const auto &[tile, layer] : std::span(result.ok.data, result.ok.size)) tiles.push_back({detail::tile_of(tile), layer});
+  return tiles;
 }
+
+#pragma GCC visibility pop
 
 }  // namespace denoise
