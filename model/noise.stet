@@ -62,6 +62,8 @@ pub spec fn is_doubtful(frame: Frame, x: Int, y: Int) -> Bool {
 pub spec fn deviation(frame: Frame, settings: Settings, x: Int, y: Int) -> F32 {
   opaque
   own = input_at(frame, x, y)
+  if not own.is_valid() { return 0.0 }
+
   held = own.held(settings.ceiling)
   gap = (luminance(held.color) - smoothed(frame, settings, x, y)).abs()
   if own.variance == 0.0 {
