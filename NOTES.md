@@ -1,9 +1,10 @@
 # Notes
 
 ## Open questions about the spec
-- Should the ceiling dim a pixel with zero variance in the picture? Its ticket says that every valid
-  pixel over it is dimmed, but SPEC.md says that such a pixel keeps exactly its values. SPEC.md wins,
-  so an exact lamp or sky stays over the ceiling. Only the light that it gives its neighbors is dimmed.
+- Is it enough for rule 13 to hold of whole tiles on a wall that can be seen? The noise is an estimate,
+  and with 2 samples and a chance near 10% or 90%, it can fall short on a tile that's cut small, or a
+  wall that's darker than `dark_level`. README.md has the numbers. Closing that gap would list many
+  more tiles of an ordinary room, or doubt exact pixels that touch no noise.
 
 ## Rules that must always hold
 1. Light is never blended between different object numbers.
@@ -21,6 +22,10 @@
     no ceiling gives, bit for bit.
 11. A pixel over the ceiling gives its neighbors only its dimmed light.
 12. The ceiling never makes an invalid pixel valid, or a valid one invalid.
+13. A wall whose 2 to 8 samples find the light by a chance of 10% to 90% has each tile listed that's over
+    10% wrong, with at least half that noise, whether samples that agree get a variance of 0 or of 1e-8.
+14. A lone firefly on an evenly lit wall is dimmed, even if one channel is dark in its albedo and not the
+    wall's, or the other way round. The two need some other channel that's dark in neither.
 
 ## Other rules that a user would notice
 - The variance is that of the pixel's mean luminance, which falls as samples are added. It isn't the
@@ -53,23 +58,24 @@
   standard deviations. It's still smoothed, but its error is at least that gap, as a doubtful pixel's is.
 - A firefly is a pixel whose lighting is over 8 times that of every valid one that touches it and is
   on its object. So two side by side aren't fireflies, and nor is one just across a crease from a bright
-  face. Those are smoothed into a faint blotch.
+  face. Their light is spread as far as the passes reach, which can leave a plain blotch: two of 500
+  more than double a grainy wall of 0.5 around them. Sure pixels refuse most of that light, which is lost.
 - If the two have different dark channels, they're compared in those that are dark in neither. The
   neighbor doesn't count if there are none, or the pixel has no light in them. A pixel with no neighbor
-  that counts isn't a firefly.
+  that counts isn't a firefly. A channel is *dark* if its albedo is under 0.001.
 - A firefly is dimmed to that limit, but by no more than 3 standard deviations. The light that's removed
   counts toward its tile's noise, so a room that's lit by rare samples is too dark until it gets more.
 - Two pixels don't blend if one is 2% of the depth off the other's plane, their normals are 29 degrees
   apart, or their lighting's luminance differs by 6 standard deviations. Less of each adds up.
-- A pixel is *sure* of its light if its variance isn't zero, and its lighting is over 8 of its standard
-  deviations before the passes. For a sure pixel, a neighbor's standard deviation counts as no more than
-  twice that lighting. So it takes nothing from one that's about 13 times as bright, however noisy.
+- A pixel is *sure* of its light if, before the passes, its lighting is over 8 of its standard deviations
+  and those aren't zero. For a sure pixel, a neighbor's standard deviation counts as no more than twice
+  that lighting. So it takes nothing from one that's about 13 times as bright, however noisy.
 - An edge between two equally bright colors of light is blurred as far as the passes reach, however
   small the variance, and its tile isn't listed for that.
 - A pixel on an object's outline, or the picture's, is taken to have no slope across that edge. So a
   steep surface keeps more of its grain there.
-- A surface whose albedo is under 0.001 in some channels is only smoothed with others that are dark
-  in the same ones.
+- A surface that's dark in some channels is only smoothed with others that are dark in the same ones.
+  So a firefly with none of those near it stays at 8 times its neighbors' light.
 - Tiles with equal noise are listed row by row. Those at the right and bottom edges are cut to fit.
 - A call that runs out of memory isn't a refused one, and may leave anything in the output.
 - A frame with no pixels is accepted, and has no tiles.

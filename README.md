@@ -49,14 +49,17 @@ Buffers go row by row, with no gaps, and are read in place. The picture can't ov
 
 **Zero variance means that a pixel is exact.** With only a few samples, all of a pixel's may happen
 to be black. It stays as a speck, and darkens the picture. So pass at least a small variance, such as
-1e-8, unless the renderer is sure, as hosts/cpp/room.hpp does.
+1e-8, unless the renderer is sure, as hosts/cpp/room.hpp does. An exact pixel keeps even a NaN.
 
-Such a speck does count toward its tile's noise, if it touches a noisy pixel of its own object. But
-the buffers can't say which pixels are really exact. So the edge of a full shadow may be listed while
-its lit side is grainy, and an area where every sample missed isn't noticed.
+Such a speck does count toward its tile's noise, if it touches a noisy pixel of its own object. With
+1e-8 it's smoothed, and how far that moves it counts instead. So a wall is listed until few of its
+pixels' samples agree by chance, even if it already looks clean. But the buffers can't say which pixels
+are really exact. So the edge of a full shadow may be listed while its lit side is grainy, and an area
+where every sample missed isn't noticed.
 
 A color, albedo or variance may be slightly negative, as rounding or a conversion to RGB leaves it.
-One that's past the limits in NOTES.md makes its pixel invalid.
+One that's past the limits in NOTES.md makes its pixel invalid. Any negative channel does that to a pixel
+that's otherwise black, so if you subtract one render from another, raise those to 0.
 
 To change a setting, start from `denoise::default_settings()`, and pass it as a third argument.
 
@@ -71,6 +74,19 @@ To change a setting, start from `denoise::default_settings()`, and pass it as a 
 A buffer of the wrong size or a setting that's out of range throws, and nothing is written. A call
 keeps no state, and uses every core unless `denoise_limit_threads` caps it. It uses the picture as
 working space, so don't show that until the call returns.
+
+## Shadows beside bright edges
+A pixel that an edge of light runs through is very noisy, and so is one that found a rare light. The
+buffers can't always tell which it is, so there's one rule: **a pixel whose standard deviation is under an
+eighth of its light takes nothing from one that's about 13 times as bright.** That has limits both ways.
+- A shadow that's black, or grainier than that, still glows beside such an edge. Its tile is only listed
+  if it's moved by over 20 of its standard deviations.
+- Any shadow still takes light from a noisy pixel that's under 13 times as bright. So it can be up to
+  about 3 times too bright where an edge is faint, or only just cuts a pixel.
+- The pixels that an edge runs through are still smoothed, and can come out worse than they came.
+- Pixels that agree on a dim light, and missed a rare bright one, are taken for a shadow. A wall of 0.05,
+  where one sample in five finds 1, comes out 40% too dark with 2 samples, though it's listed. With 8 to
+  128 samples, the rule costs the demo's room up to 1% of its light, and adds up to 6% to its error.
 
 ## Fireflies in clumps
 Fireflies that touch aren't dimmed as isolated ones are, so a small lamp or a chrome tap can leave
@@ -126,7 +142,7 @@ match both in that layer and in layer 0. The picture is the sum of the cleaned l
 of tiles, in which each layer's noise counts against the whole pixel's brightness, so a faint reflection
 doesn't ask for samples that nobody would see. NOTES.md has the exact rules.
 
-**Blurring still isn't counted as noise.** Detail that a layer's guides don't show, such as a reflection
+**Most blurring still isn't counted as noise.** Detail that a layer's guides don't show, such as a reflection
 in what's reflected, may be smoothed away while its tile looks finished.
 
 To rebalance the layers afterward, pass one more buffer, which gets them one after another.
@@ -140,27 +156,36 @@ std::span<float> reflection = std::span(cleaned).subspan(1 * picture.size(), pic
 Layers may share buffers, but neither output can overlap a layer or the other output. The call also
 throws if there are no layers or their sizes differ. It names the layer, and writes nothing.
 
+## Other limits
+- One very wrong pixel may not list its tile. A firefly on an object that's one pixel in size isn't dimmed
+  or listed, and nor is one that shares no channel with its neighbors in which both albedos are 0.001 or more.
+- A firefly on a lone texel that's nearly black in other channels than its wall stays 8 times as bright
+  as the wall. It only lists its tile if it came in at over about 350 times.
+- A texture whose albedo is under 0.001 is blurred.
+- Gloss that's left out of the albedo makes pale texels glow beside dark ones, with no tile listed.
+- A tile that isn't listed can be further off than `target_noise`, since most blurring isn't counted.
+
 ## Speed
-These are for the default settings, on four shared AMD EPYC cores with AVX-512. With only AVX2, a call
-takes about two thirds longer.
+These are rough, and for the default settings, on four shared AMD EPYC cores with AVX-512. With only AVX2,
+a call takes about two thirds longer.
 
 | Frame | Time | Working memory |
 |-|-|-|
-| 1920 by 1080 | 35 ms | 16 MB |
-| 3840 by 2160 | 120 ms | 30 MB |
+| 1920 by 1080 | 40 ms | 17 MB |
+| 3840 by 2160 | 130 ms | 31 MB |
 
 Memory goes by the width and the number of cores, and hardly by the height. Each further pass doubles
 it, up to about 90 bytes a pixel. Each tile takes about 100 bytes, which matters if they're tiny.
 Curved or bumpy surfaces take about 40% longer than flat ones. A row costs as much as 16 pixels,
-however narrow it is. A ceiling takes no memory, and adds up to about 5% to the time.
+however narrow it is. A ceiling takes no memory, and adds up to about 10% to the time.
 
 These are for three layers: a furnished room, its reflection in the floor, and a view that fills the
 picture. Asking for the cleaned layers adds hardly anything to them.
 
 | Three layers | Time | As three separate calls | Working memory |
 |-|-|-|-|
-| 1920 by 1080 | 100 ms | 90 ms | 70 MB |
-| 3840 by 2160 | 345 ms | 310 ms | 160 MB |
+| 1920 by 1080 | 110 ms | 100 ms | 70 MB |
+| 3840 by 2160 | 370 ms | 335 ms | 160 MB |
 
 Each layer takes a frame's working memory, and each after the first takes 4 bytes a pixel more. At 4K,
 invalid pixels in most tiles add about 100 ms. A different object in every pixel triples the time, and
@@ -209,21 +234,27 @@ should get and how noisy each tile is.
   is at the ceiling and has the same hue.
 
 **The proofs don't say that the model is right.** It shares much of its arithmetic with the code,
-including luminance, the weights for blending and the limits for fireflies, so a mistake there would
+including luminance, the weights for blending and the limits for fireflies and noise, so a mistake there would
 still be proved. Nor do they say that every firefly goes, or that a tile which isn't listed is clean.
-REVIEWS.md has cases where each of those fails.
+"Other limits" has cases where each of those fails.
 
 The proofs also treat all NaNs as one value, and assume that a parallel loop gives a plain loop's result.
 
 **Only tested:**
 - Grain and fireflies go, and textures, creases, steps in depth and shadows stay.
+- A shadow that the renderer is sure of stays under 3 times its light, beside straight and round edges of
+  10 to 10,000 times that. A slanted edge of sunlight with 8 samples is no worse for cleaning.
+- A lone firefly is dimmed whichever channels are dark in it or its wall, if both reflect some channel.
+  No difference in those makes a firefly of a pixel that's in its wall's light.
 - Pixels blend up to the limits in NOTES.md, and an invalid one is filled in from its own surface.
 - On a wide flat wall, with up to five passes, the estimated noise is within 12% of what the kernel
   really leaves. It doesn't count any blurring. By hand, it was about half the real error with seven
-  passes, two thirds on thin rails, and a fifth with 2 samples a pixel.
+  passes, and two thirds on thin rails. Where samples agree by chance and get 1e-8, it can be many times more.
 - On a wall whose 2 to 8 samples a pixel find the light by a chance of 10% to 90%, a tile whose real
-  error is over 10% is listed, with at least half that noise. That's only tested with zero variance
-  for a pixel whose samples agree. With the 1e-8 that's advised above, it fails (REVIEWS.md, bug 1).
+  error is over 10% is listed, with at least half that noise. That's tested with variances of 0 and 1e-8
+  where samples agree, on walls of 0.02 and up. By hand, with 2 samples and a chance of 10% or 90%, no
+  whole tile of such a wall fell short. Up to 1 in 20 did if they were 20 pixels square, and up to 1 in 150
+  whole ones on walls of 0.004 or less.
 - A frame gives the same tiles and picture as one whose slightly negative numbers are replaced by what
   they count as, apart from the pixels that are kept.
 - Dimming never brightens a pixel, and leaves it at the ceiling at most, to within rounding.
@@ -237,7 +268,8 @@ The proofs also treat all NaNs as one value, and assume that a parallel loop giv
 - A NaN in a pixel with zero variance keeps all of its bits, in a frame's picture or a cleaned layer.
 - Tiles with equal noise are listed row by row, for a frame and for layers.
 - Threads don't change the picture.
-- The C++ header, which test/hosts.sh builds and runs with hosts/cpp/tests.cpp.
+- The C++ header, which test/hosts.sh builds and runs with hosts/cpp/tests.cpp. A caller's structs can hold
+  its types with no warning from g++.
 
 **Checked at run time:**
 - The settings' ranges, overlap with an output, and the indexes and sums that aren't proved safe.

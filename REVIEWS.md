@@ -1,4 +1,6 @@
 # Reviews
+Each is as it was written. Bugs 1 to 3 and the compiler's warning have since been fixed. The owner has
+settled the other questions, which README.md now gives as limits.
 
 ## 2027-01-09, at c3e16d7
 Two bugs were found. Unless a case says otherwise, the settings are the defaults, the frame is 64 by 64,

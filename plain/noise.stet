@@ -73,8 +73,7 @@ fn combined(layers: [Cleaned], parts: [Tile]) -> LayeredTile {
 
 // A pixel's variance is *belied* if smoothing moves it by more than this many standard deviations,
 // as when its samples only agreed by chance. The variance that's left then says too little, so its
-// error is taken to be how far it moved. With fewer, ordinary rooms would be listed for their
-// edges.
+// error is taken to be how far it moved. With fewer, many more of a room's tiles are listed.
 pub const belying_deviations: F32 = 20.0
 
 // `elsewhere` gives a pixel's brightness in the other layers.

@@ -1,4 +1,5 @@
 // Compares each pixel with those that touch it, to find its surface's slope and to tame fireflies.
+// Also finds each pixel's tolerance for its neighbors' noise.
 
 import masks
 import cpu/simd512
