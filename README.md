@@ -191,7 +191,7 @@ Each layer takes a frame's working memory, and each after the first takes 4 byte
 invalid pixels in most tiles add about 100 ms. A different object in every pixel triples the time, and
 takes 600 MB.
 
-To time a furnished room and its layers, run test/hosts.sh and then `dist/benchmark 1920 1080`.
+To time a furnished room and its layers, run test/demos.sh and then `dist/demos/benchmark 1920 1080`.
 
 The method is written three times. plain/ is the one to read, and to change first. The library runs
 stages/, which streams upright strips of the picture through vector code, and starts at

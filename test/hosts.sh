@@ -1,5 +1,5 @@
 #!/bin/sh
-# Builds the library and its C++ callers in dist/, and runs them.
+# Builds the library and its C++ tests in dist/, and runs them.
 set -eu
 
 stet build --lib c denoise.stet -o dist/c
@@ -20,10 +20,3 @@ build members -O2
 dist/members
 build members -O0 -include denoise.h  # A caller may have included the C header first.
 dist/members
-
-build preview -O0  # The header has to link in a debug build too.
-build preview -O2
-dist/preview dist
-
-build benchmark -O2
-dist/benchmark 320 180
