@@ -2,39 +2,14 @@
 
 import random
 import shading { Rgb }
-import ./denoise { Settings, clean, clean_layers }
+import ./denoise { Settings }
 import ./frame { rgb_at }
 import ./plain/ceiling { held_at }
 import ./plain/lighting { luminance }
-import ./plain/pipeline as plain
-import ./scenes { Pixel, Scene, any_ceiling, any_layers, any_scene, gray, is_close }
-import ./tiles { LayeredTile, Tile }
-
-data Answer { picture: List<F32>, tiles: List<Tile> }
-
-fn answer(scene: Scene, settings: Settings) -> Answer {
-  var picture = List.filled(scene.color.size, F32(-7))
-  tiles = clean(scene.frame(), edit picture, settings)
-  Answer { picture, tiles }
-}
-
-data Layered { picture: List<F32>, cleaned: List<F32>, tiles: List<LayeredTile> }
-
-fn layered(scenes: [Scene], settings: Settings) -> Layered {
-  var picture = List.filled(scenes[0].color.size, F32(-7))
-  var cleaned = List.filled(scenes.size * picture.size, F32(-7))
-  tiles = clean_layers(scenes.map(scene => scene.frame()), edit picture, edit cleaned, settings)
-  Layered { picture, cleaned, tiles }
-}
-
-fn wall(pixel: Pixel) -> Scene { Scene(64, 64, (_, _) => pixel) }
-
-// The pixel at (16, 16).
-const spot = 16 * 64 + 16
-
-// A wall with `count` odd pixels side by side, the first of which is at the spot.
-fn spotted(pixel: Pixel, odd: Pixel, count: Int) -> Scene {
-  Scene(64, 64, (x, y) => if spot <= 64 * y + x < spot + count { odd } else { pixel })
+import ./tests/answers { answer, corners, has_noise, layered_answer, plain_layered_answer }
+import ./tests/scenes {
+  Pixel, Scene, any_ceiling, any_layers, any_scene, frames_of, gray, is_close, spot, spotted,
+  square, wall,
 }
 
 const firefly = Pixel { color: gray(500.0), variance: 250_000.0 }
@@ -47,15 +22,9 @@ fn is_all(picture: [F32], color: Rgb) -> Bool {
   picture.chunks(3).all(found => is_close(rgb_at(found, 0), color, 0.0005))
 }
 
-fn has_noise(tile: Tile, noise: F64) -> Bool { (tile.noise - noise).abs() <= 0.0005 }
-
-fn corners(tiles: [Tile]) -> List<(Size, Size)> { tiles.map(tile => (tile.x, tile.y)) }
-
-fn bits(values: [F32]) -> List<u32> { values.map(value => value.bits()) }
-
 test "two fireflies that touch leave a blotch, unless there's a ceiling" {
   scene = spotted(Pixel {}, firefly, 2)
-  blotched = answer(scene, Settings {})
+  blotched = answer(scene)
   expect is_at_spot(blotched.picture, 1.0695) and blotched.tiles.size == 4
 
   found = answer(scene, Settings { ceiling: 4.0 })
@@ -90,7 +59,7 @@ test "a ceiling that's too low darkens the picture, and lists no tile" {
 }
 
 test "only the light that a firefly loses below the ceiling counts as noise" {
-  scene = spotted(Pixel { color: gray(0.1), variance: 1e-6 }, firefly, 1)
+  scene = spotted(Pixel { color: gray(0.1), variance: 1e-6 }, firefly)
   high = answer(scene, Settings { passes: 0, ceiling: 80.0 })
   expect is_at_spot(high.picture, 0.8)
   expect corners(high.tiles) == [(0, 0)] and has_noise(high.tiles[0], 0.1008)
@@ -101,7 +70,7 @@ test "only the light that a firefly loses below the ceiling counts as noise" {
 
 test "a pixel that's too bright to be valid isn't saved by the ceiling" {
   pixel = Pixel { variance: 1e-6 }
-  scene = spotted(pixel, Pixel { ..pixel, color: gray(each(1e13, F32.infinity())) }, 1)
+  scene = spotted(pixel, Pixel { ..pixel, color: gray(each(1e13, F32.infinity())) })
   found = answer(scene, Settings { ceiling: 4.0 })
   expect is_all(found.picture, gray(0.5)) and corners(found.tiles) == [(0, 0)]
   expect has_noise(found.tiles[0], 0.0313) and found.tiles[0].invalid_pixels == 1
@@ -113,17 +82,16 @@ test "each layer is held to the ceiling by itself, and their sum isn't" {
     wall(Pixel { color: gray(1.5), variance: 0.0625 }),
   ]
 
-  found = layered(scenes, Settings { passes: 0, ceiling: 2.0 })
-  expect is_all(found.cleaned.chunk(0, found.picture.size), gray(2.0))
-  expect is_all(found.cleaned.chunk(1, found.picture.size), gray(1.5))
+  found = layered_answer(scenes, Settings { passes: 0, ceiling: 2.0 })
+  expect is_all(found.layer(0), gray(2.0))
+  expect is_all(found.layer(1), gray(1.5))
   expect is_all(found.picture, gray(3.5)) and found.tiles.size == 4
   expect found.tiles.all(listed => has_noise(listed.tile, 0.0912) and listed.layer == 1)
 }
 
 test "a ceiling that's too high for an F32 is as good as none" {
   scene = spotted(Pixel {}, firefly, 2)
-  (found, expected) = (answer(scene, Settings { ceiling: 1e300 }), answer(scene, Settings {}))
-  expect bits(found.picture) == bits(expected.picture) and found.tiles == expected.tiles
+  answer(scene, Settings { ceiling: 1e300 }).expect_same_bits(answer(scene))
 }
 
 test "an exact lamp keeps its color, and gives its neighbors only its dimmed light" {
@@ -139,14 +107,14 @@ test "an exact lamp keeps its color, and gives its neighbors only its dimmed lig
 }
 
 test "a doubtful pixel doesn't ask for samples just because it's kept over the ceiling" {
-  scene = Scene(64, 64, (x, y) => Pixel { color: gray(10.0), variance: 0.01 * F32((x + y) % 2) })
+  scene = square((x, y) => Pixel { color: gray(10.0), variance: 0.01 * F32((x + y) % 2) })
   found = answer(scene, Settings { ceiling: 4.0 })
   expect rgb_at(found.picture, spot) == gray(10.0) and found.tiles.is_empty()
 }
 
 test "a pixel that's kept over the ceiling hides as much of another layer's noise as it does" {
   scenes = [Pixel {}, Pixel { color: gray(9.0), variance: 0.0 }].map(pixel => wall(pixel))
-  found = layered(scenes, Settings { passes: 0, target_noise: 0.0, ceiling: 2.0 })
+  found = layered_answer(scenes, Settings { passes: 0, target_noise: 0.0, ceiling: 2.0 })
   expect is_all(found.picture, gray(9.5)) and found.tiles[0].tile.noise.is_near(0.1 / 9.51, 1e-6)
 }
 
@@ -157,7 +125,7 @@ test "a pixel whose dimmed variance rounds to zero isn't taken for an exact one"
 
 test "an invalid pixel is filled in with its neighbors' dimmed light, even if they're exact" {
   lamp = Pixel { color: gray(10.0), variance: each(0.0, 0.01) }
-  found = answer(spotted(lamp, Pixel { color: gray(F32.nan()) }, 1), Settings { ceiling: 4.0 })
+  found = answer(spotted(lamp, Pixel { color: gray(F32.nan()) }), Settings { ceiling: 4.0 })
   expect is_at_spot(found.picture, 4.0)
 }
 
@@ -175,13 +143,7 @@ test "any ceiling gives the plain version's answers, bit for bit" (seed: u32) {
   set_time_limit(120s)
   var rng = random.new(seed)
   (scenes, settings) = (any_layers(edit rng), any_settings(edit rng))
-  found = layered(scenes, settings)
-
-  var picture = List.filled(found.picture.size, F32(0))
-  var cleaned = List.filled(found.cleaned.size, F32(0))
-  layers = scenes.map(scene => scene.frame())
-  expect found.tiles == plain.clean_layers(layers, edit picture, edit cleaned, settings)
-  expect bits(found.picture + found.cleaned) == bits(picture + cleaned)
+  layered_answer(scenes, settings).expect_same_bits(plain_layered_answer(scenes, settings))
 }
 
 test "a ceiling gives the picture of a frame that was dimmed beforehand" (seed: u32) {
@@ -220,7 +182,7 @@ test "a ceiling that's just at the brightest valid pixel changes nothing" (seed:
   set_time_limit(120s)
   var rng = random.new(seed), ceiling = 1e-300
   scenes = any_layers(edit rng)
-  for frame in scenes.map(scene => scene.frame()) {
+  for frame in frames_of(scenes) {
     for pixel in 0..frame.object.size {
       if frame.is_valid(pixel) {
         ceiling = max(ceiling, F64(luminance(frame.color_at(pixel))))
@@ -229,7 +191,6 @@ test "a ceiling that's just at the brightest valid pixel changes nothing" (seed:
   }
 
   settings = Settings { passes: 1, tile_size: 4, target_noise: 0.0 }
-  (found, expected) = (layered(scenes, Settings { ..settings, ceiling }), layered(scenes, settings))
-  expect bits(found.picture + found.cleaned) == bits(expected.picture + expected.cleaned)
-  expect found.tiles == expected.tiles
+  found = layered_answer(scenes, Settings { ..settings, ceiling })
+  found.expect_same_bits(layered_answer(scenes, settings))
 }

@@ -3,15 +3,14 @@ import shading { Rgb }
 import vectors { Vec3 }
 import ./frame { Buffer, rgb_at }
 import ./plain/lighting { luminance }
-import ./scenes {
-  Pixel, Scene, any_facade, any_layers, any_mosaic, any_other_object, any_pixel, any_room,
-  any_scene, channels, grainy, gray, invalid_pixels, is_close, sampled, with_slight_negatives,
+import ./tests/answers {
+  Answer, LayeredAnswer, answer, bits_at, blank, corners, plain_answer, plain_layered_answer,
+  unwritten,
 }
-
-fn cleaned(scene: Scene) -> List<F32> {
-  var output = List.filled(scene.color.size, F32(-7))
-  _ = clean(scene.frame(), edit output, Settings {})
-  output
+import ./tests/scenes {
+  Pixel, Scene, any_facade, any_layers, any_mosaic, any_other_object, any_pixel, any_room,
+  any_scene, channels, frames_of, square, grainy, gray, invalid_pixels, is_close, sampled,
+  with_slight_negatives,
 }
 
 expect default_settings() == Settings {
@@ -23,7 +22,7 @@ expect default_settings() == Settings {
 }
 
 test "a buffer of the wrong size is named, and the output is left alone" {
-  var scene = Scene(3, 2, (_, _) => Pixel {}), output = List.filled(18, F32(-7))
+  var scene = Scene(3, 2, (_, _) => Pixel {}), output = blank(18)
   buffer = each(Buffer.all)
   match buffer {
     :color => scene.color.truncate(17)
@@ -36,26 +35,24 @@ test "a buffer of the wrong size is named, and the output is left alone" {
   }
 
   expect clean(scene.frame(), edit output, Settings {}) fails WrongSize { buffer }
-  expect output.all(value => value == -7.0)
+  expect output.all(value => value == unwritten)
 }
 
 test "a width and height whose product overflows are refused" {
   scene = Scene { ..Scene(0, 0, (_, _) => Pixel {}), width: 1 << 32, height: 1 << 32 }
-  expect cleaned(scene) fails WrongSize { buffer: :color }
+  expect answer(scene) fails WrongSize { buffer: :color }
 }
 
 test "a frame with no pixels is accepted, however long its other side" {
   (width, height) = each((0, 0), (0, 1 << 50), (1 << 50, 0))
-  expect cleaned(Scene(width, height, (_, _) => Pixel {})).is_empty()
+  expect answer(Scene(width, height, (_, _) => Pixel {})).picture.is_empty()
 }
 
 test "an invalid pixel with no neighbors comes out black" {
   for pixel in invalid_pixels() {
-    expect cleaned(Scene(1, 1, (_, _) => pixel)) == channels(gray(0.0))
+    expect answer(Scene(1, 1, (_, _) => pixel)).picture == channels(gray(0.0))
   }
 }
-
-fn bits(color: Rgb) -> List<u32> { channels(color).map(channel => channel.bits()) }
 
 test "nothing about other objects changes an object's pixels" (seed: u32) {
   var rng = random.new(seed)
@@ -66,11 +63,9 @@ test "nothing about other objects changes an object's pixels" (seed: u32) {
     Pixel { ..any_pixel(edit rng), object: any_other_object(edit rng) }
   })
 
-  (before, after) = (cleaned(scene), cleaned(changed))
+  (before, after) = (answer(scene).picture, answer(changed).picture)
   for pixel, object in scene.object {
-    if object == 0 {
-      expect bits(rgb_at(before, pixel)) == bits(rgb_at(after, pixel))
-    }
+    if object == 0 { expect bits_at(before, pixel) == bits_at(after, pixel) }
   }
 }
 
@@ -84,7 +79,7 @@ fn expect_kept_apart(width: Size, height: Size, dark: u32, lit: u32, is_lit: fn(
     }
   })
 
-  output = cleaned(scene)
+  output = answer(scene).picture
   for pixel, object in scene.object {
     expect (rgb_at(output, pixel) == gray(0.0)) == (object == dark)
   }
@@ -110,21 +105,19 @@ test "nothing about an invalid pixel changes another pixel" (seed: u32) {
     Pixel { ..any_pixel(edit rng), variance: F32.nan() }
   })
 
-  (before, after) = (cleaned(scene), cleaned(changed))
+  (before, after) = (answer(scene).picture, answer(changed).picture)
   for pixel in 0..scene.object.size {
-    if scene.frame().is_valid(pixel) {
-      expect bits(rgb_at(before, pixel)) == bits(rgb_at(after, pixel))
-    }
+    if scene.frame().is_valid(pixel) { expect bits_at(before, pixel) == bits_at(after, pixel) }
   }
 }
 
 test "a pixel with zero variance is kept, and every other comes out as a real color" (seed: u32) {
   var rng = random.new(seed)
   scene = any_scene(edit rng)
-  output = cleaned(scene)
+  output = answer(scene).picture
   for pixel, variance in scene.variance {
     if variance == 0.0 {
-      expect bits(rgb_at(output, pixel)) == bits(rgb_at(scene.color, pixel))
+      expect bits_at(output, pixel) == bits_at(scene.color, pixel)
     } else {
       expect channels(rgb_at(output, pixel)).all(channel => channel.is_finite() and channel >= 0.0)
     }
@@ -134,7 +127,7 @@ test "a pixel with zero variance is kept, and every other comes out as a real co
 // Adds grain to a picture, and expects cleaning to bring every pixel back to within `tolerance`.
 fn expect_restored(grain: F32, tolerance: F32, pixel_at: fn(Int, Int) -> Pixel) {
   truth = Scene(32, 24, pixel_at)
-  output = cleaned(grainy(truth, grain, 1))
+  output = answer(grainy(truth, grain, 1)).picture
   for pixel in 0..truth.object.size {
     expect is_close(rgb_at(output, pixel), rgb_at(truth.color, pixel), tolerance)
   }
@@ -179,18 +172,14 @@ test "two pixels blend up to each limit in NOTES.md, and no further" {
   // Each is two pixels wide, so that neither is a firefly.
   scene = Scene(4, 1, (x, _) => if x < 2 { own } else { other })
   alone = Scene(4, 1, (x, _) => if x < 2 { own } else { Pixel { ..other, object: 1 } })
-  expect (smoothed_once(scene)[3] > smoothed_once(alone)[3]) == (share < 1.0)
-}
-
-fn smoothed_once(scene: Scene) -> List<F32> {
-  var output = List.filled(scene.color.size, F32(0))
-  _ = clean(scene.frame(), edit output, Settings { passes: 1 })
-  output
+  once = Settings { passes: 1 }
+  expect (answer(scene, once).picture[3] > answer(alone, once).picture[3]) == (share < 1.0)
 }
 
 test "smoothing doesn't shift an even gradient" {
   scene = Scene(5, 5, (x, y) => Pixel { color: gray(F32(1 + x + 2 * y)), variance: 100.0 })
-  expect is_close(rgb_at(smoothed_once(scene), 12), rgb_at(scene.color, 12), 1e-4)
+  output = answer(scene, Settings { passes: 1 }).picture
+  expect is_close(rgb_at(output, 12), rgb_at(scene.color, 12), 1e-4)
 }
 
 test "a steep floor is smoothed" {
@@ -208,7 +197,7 @@ test "a firefly leaves no blotch, and doesn't blur the shadow that it's in" {
     }
   })
 
-  for i, channel in cleaned(scene) { expect channel.is_near(truth.color[i], 0.03) }
+  for i, channel in answer(scene).picture { expect channel.is_near(truth.color[i], 0.03) }
 }
 
 test "an invalid pixel is filled in from its own object, and its neighbors don't notice" {
@@ -223,7 +212,7 @@ test "an invalid pixel is filled in from its own object, and its neighbors don't
       }
     })
 
-    output = cleaned(scene)
+    output = answer(scene).picture
     for pixel in 0..9 {
       expect is_close(rgb_at(output, pixel), gray(if pixel % 3 == 2 { 3.0 } else { 0.5 }), 1e-5)
     }
@@ -237,7 +226,7 @@ test "a pixel that's filled in keeps its own texture" {
     Pixel { color: gray(0.0), albedo: gray(0.0) },
   ]
 
-  output = cleaned(Scene(3, 1, (x, _) => pixels[x]))
+  output = answer(Scene(3, 1, (x, _) => pixels[x])).picture
   expect is_close(rgb_at(output, 1), Rgb { r: 0.4, g: 0.2, b: 0.1 }, 1e-3)
 }
 
@@ -252,7 +241,7 @@ test "a pixel that's filled in takes no light from across an edge" {
 
   (own, other) = each((wall, beyond), (beyond, wall))
   pixels = [other, Pixel { ..own, color: gray(F32.nan()) }, own]
-  expect is_close(rgb_at(cleaned(Scene(3, 1, (x, _) => pixels[x])), 1), own.color, 1e-3)
+  expect is_close(rgb_at(answer(Scene(3, 1, (x, _) => pixels[x])).picture, 1), own.color, 1e-3)
 }
 
 test "a pale pixel that's filled in from glossy black ones doesn't become a firefly" {
@@ -261,7 +250,7 @@ test "a pale pixel that's filled in from glossy black ones doesn't become a fire
     Pixel { color: gray(F32.nan()), albedo: gray(0.8) },
   ]
 
-  expect is_close(rgb_at(cleaned(Scene(2, 1, (x, _) => pixels[x])), 1), gray(0.2), 1e-3)
+  expect is_close(rgb_at(answer(Scene(2, 1, (x, _) => pixels[x])).picture, 1), gray(0.2), 1e-3)
 }
 
 test "a pixel that has lost one guide is filled in by the others" {
@@ -278,13 +267,13 @@ test "a pixel that has lost one guide is filled in by the others" {
   beyond = Pixel { color: gray(20.0), depth: 40.0, normal: Vec3 { x: 1.0, y: 0.0, z: 0.0 } }
   pixels = [beyond, lost, own]
   expected = gray(if lost.albedo.r == 0.8 { 0.4 } else { 0.1 })
-  expect is_close(rgb_at(cleaned(Scene(3, 1, (x, _) => pixels[x])), 1), expected, 1e-3)
+  expect is_close(rgb_at(answer(Scene(3, 1, (x, _) => pixels[x])).picture, 1), expected, 1e-3)
 }
 
 test "a colored speck that's filled in from a white wall keeps its color" {
   albedo = each(gray(0.0), Rgb { r: 0.8, g: 0.0, b: 0.0 })
   pixels = [Pixel {}, Pixel { color: gray(F32.nan()), albedo }]
-  expect is_close(rgb_at(cleaned(Scene(2, 1, (x, _) => pixels[x])), 1), albedo * 0.5, 1e-3)
+  expect is_close(rgb_at(answer(Scene(2, 1, (x, _) => pixels[x])).picture, 1), albedo * 0.5, 1e-3)
 }
 
 // Returns the valid pixels in the 3 by 3 around one.
@@ -304,7 +293,7 @@ test "surfaces that the guides tell apart keep their own light, even where it's 
     if rng.below(4) == 0 { scene.color[3 * pixel + rng.below(3)] = F32.nan() }
   }
 
-  output = cleaned(scene)
+  output = answer(scene).picture
   for pixel, surface in surfaces {
     (found, around) = (rgb_at(output, pixel), valid_around(scene, pixel))
     if around.any(other => surfaces[other] == surface) {
@@ -318,11 +307,6 @@ test "surfaces that the guides tell apart keep their own light, even where it's 
   }
 }
 
-fn listed(scene: Scene, settings: Settings) -> List<Tile> {
-  var output = List.filled(scene.color.size, F32(0))
-  clean(scene.frame(), edit output, settings)
-}
-
 test "tiles are listed by the noise that's left, and not the noise that came in" {
   // The first tile is a flat wall. The second has less noise, but no two of its pixels may blend.
   scene = Scene(24, 8, (x, y) => match x / 8 {
@@ -331,10 +315,11 @@ test "tiles are listed by the noise that's left, and not the noise that came in"
     else => Pixel { variance: 0.0, object: 1 }
   })
 
-  found = listed(scene, Settings { tile_size: 8, target_noise: 0.0 })
+  found = answer(scene, Settings { tile_size: 8, target_noise: 0.0 }).tiles
   expect found.map(tile => tile.x) == [8, 0]
   expect found[0].noise.is_near(0.1 / 0.51, 1e-6)
-  expect listed(scene, Settings { tile_size: 8, target_noise: 0.15 }).map(tile => tile.x) == [8]
+  expect answer(scene, Settings { tile_size: 8, target_noise: 0.15 }).tiles.map(tile => tile.x)
+    == [8]
 }
 
 // The share of a flat wall's grain that's really left. A pixel becomes a weighted sum of
@@ -359,7 +344,7 @@ fn grain_left(passes: Int) -> F64 {
 test "a wide flat wall's noise is near what the passes really leave" {
   set_time_limit(120s)
   passes: wavelet.Passes = each(0..=5)
-  found = listed(Scene(160, 160, (_, _) => Pixel {}), Settings { passes, target_noise: 0.0 })
+  found = answer(Scene(160, 160, (_, _) => Pixel {}), Settings { passes, target_noise: 0.0 }).tiles
   middle = found.first_where(tile => tile.x == 64 and tile.y == 64) else panic("it isn't listed")
   real = 0.1 / 0.51 * grain_left(passes)
   expect 0.88 < middle.noise / real < 1.12
@@ -374,11 +359,11 @@ test "the same grain counts for more in a dim tile, unless it's too dark to see"
     Pixel { color: gray(0.2) },
     Pixel { color: gray(1e-5), variance: 1e-10 },
   ]
-  found = listed(Scene(3, 1, (x, _) => pixels[x]), Settings {
+  found = answer(Scene(3, 1, (x, _) => pixels[x]), Settings {
     passes: 0,
     tile_size: 1,
     target_noise: 0.01,
-  })
+  }).tiles
 
   expect found.map(tile => tile.x) == [1, 0]
 }
@@ -386,7 +371,7 @@ test "the same grain counts for more in a dim tile, unless it's too dark to see"
 test "a noisy picture's tiles cover each pixel once" (width: u8, height: u8, size: u8) {
   scene = Scene(width % 20, height % 20, (_, _) => Pixel {})
   var covered = List.filled(scene.object.size, 0)
-  for tile in listed(scene, Settings { passes: 0, tile_size: 1 + size % 24 }) {
+  for tile in answer(scene, Settings { passes: 0, tile_size: 1 + size % 24 }).tiles {
     expect tile.x + tile.width <= scene.width
     for y in tile.y..tile.y + tile.height {
       for x in tile.x..tile.x + tile.width { covered[y * scene.width + x] += 1 }
@@ -399,7 +384,7 @@ test "a noisy picture's tiles cover each pixel once" (width: u8, height: u8, siz
 test "a tile with an invalid pixel is listed, whatever the target" {
   bad = Pixel { color: gray(F32.nan()), variance: each(0.0, 0.01) }
   scene = Scene(6, 6, (x, y) => if x == 5 and y == 4 { bad } else { Pixel { variance: 0.0 } })
-  expect listed(scene, Settings { tile_size: 4, target_noise: F64.infinity() })
+  expect answer(scene, Settings { tile_size: 4, target_noise: F64.infinity() }).tiles
     == [Tile { x: 4, y: 4, width: 2, height: 2, noise: 0.5, invalid_pixels: 1 }]
 }
 
@@ -412,49 +397,52 @@ test "a dark room that only a lucky sample has lit asks for more" {
     }
   })
 
-  expect listed(scene, Settings {}).size == 1
+  expect answer(scene).tiles.size == 1
 }
 
 test "a wall that's speckled with zero variances asks for samples, and keeps its specks" {
-  scene = Scene(64, 64, (x, y) => {
+  scene = square((x, y) => {
     level = F32((x + y) % 2)
     Pixel { color: gray(level), variance: level }
   })
 
-  var output = List.filled(scene.color.size, F32(-7))
-  found = clean(scene.frame(), edit output, Settings {})
-  expect found.size == 4
-  expect found.all(tile => (tile.noise - 0.693).abs() <= 0.002 and tile.invalid_pixels == 0)
+  Answer { picture, tiles } = answer(scene)
+  expect tiles.size == 4
+  expect tiles.all(tile => (tile.noise - 0.693).abs() <= 0.002 and tile.invalid_pixels == 0)
   for pixel, variance in scene.variance {
-    if variance == 0.0 { expect rgb_at(output, pixel) == gray(0.0) }
+    if variance == 0.0 { expect rgb_at(picture, pixel) == gray(0.0) }
   }
 
-  expect is_close(rgb_at(output, 32 * 64 + 33), gray(0.52814), 1e-4)
+  expect is_close(rgb_at(picture, 32 * 64 + 33), gray(0.52814), 1e-4)
 }
-
-fn corners(tiles: [Tile]) -> List<(Size, Size)> { tiles.map(tile => (tile.x, tile.y)).sorted() }
 
 test "the edge of a full shadow is only listed while its lit side is grainy" {
   variance: F32 = each(0.0001, 0.09)
-  scene = Scene(64, 64, (x, _) => if x < 32 {
+  scene = square((x, _) => if x < 32 {
     Pixel { color: gray(0.0), variance: 0.0 }
   } else {
     Pixel { color: gray(1.0), variance }
   })
 
-  found = listed(scene, Settings {})
-  expect if variance == 0.09 { corners(found) == [(0, 0), (0, 32)] } else { found.is_empty() }
+  found = answer(scene).tiles
+  expect if variance == 0.09 {
+    corners(found).sorted() == [(0, 0), (0, 32)]
+  } else {
+    found.is_empty()
+  }
+
   expect found.all(tile => (tile.noise - 0.160).abs() <= 0.002)
 }
 
 test "another object's grain casts no doubt on exact pixels" {
-  scene = Scene(64, 64, (x, y) => if x < 32 {
+  scene = square((x, y) => if x < 32 {
     Pixel { color: gray(F32(y) / 64.0), variance: 0.0 }
   } else {
     Pixel { color: gray(1.0), object: 1, variance: 1.0 }
   })
 
-  expect corners(listed(scene, Settings { target_noise: 0.0 })) == [(32, 0), (32, 32)]
+  expect corners(answer(scene, Settings { target_noise: 0.0 }).tiles).sorted()
+    == [(32, 0), (32, 32)]
 }
 
 test "a pixel is only doubted beside a valid, noisy one of its object, even in another strip" {
@@ -468,7 +456,7 @@ test "a pixel is only doubted beside a valid, noisy one of its object, even in a
   })
 
   settings = Settings { passes: 2, tile_size: 1, target_noise: 0.0 }
-  is_listed = listed(scene, settings).any(tile => tile.x == x and tile.y == 1)
+  is_listed = answer(scene, settings).tiles.any(tile => tile.x == x and tile.y == 1)
   expect is_listed == (other == noisy and dx != -2)
   expect_plain_answers(scene, settings, Division { strips: 2, batch_rows: 1 })
 }
@@ -480,7 +468,7 @@ test "doubt doesn't wrap from the end of a row to the start of the next" {
     Pixel { color: gray(F32(y * y)), variance: if is_noisy { 100.0 } else { 0.0 } }
   })
 
-  found = listed(scene, Settings { tile_size: 1, target_noise: 0.0 })
+  found = answer(scene, Settings { tile_size: 1, target_noise: 0.0 }).tiles
   expect found.size == 6
   expect found.all(tile => if is_first { tile.x < 2 } else { tile.x >= width - 2 })
 }
@@ -490,10 +478,10 @@ test "a pixel that's smoothed by over 20 of its standard deviations has that muc
   deviations: F32 = each(19.0, 21.0, 3000.0)
   speck = Pixel { color: gray(0.2), variance: (0.3 / deviations).powi(2) }
   scene = Scene(17, 17, (x, y) => if x == 8 and y == 8 { speck } else { Pixel { variance: 0.09 } })
-  expect is_close(rgb_at(cleaned(scene), 8 * 17 + 8), gray(0.5), 0.01)
+  expect is_close(rgb_at(answer(scene).picture, 8 * 17 + 8), gray(0.5), 0.01)
 
-  found = listed(scene, Settings { tile_size: 1, target_noise: 0.1 })
-  expect corners(found) == if deviations > 20.0 { [(8, 8)] } else { [] }
+  found = answer(scene, Settings { tile_size: 1, target_noise: 0.1 }).tiles
+  expect corners(found).sorted() == if deviations > 20.0 { [(8, 8)] } else { [] }
   expect found.all(tile => tile.noise.is_near(0.3 / 0.51, 0.01))
 }
 
@@ -508,17 +496,17 @@ test "a wall that few samples leave far from the truth is never called finished"
   for edit variance in scene.variance { variance = max(variance, least) }
 
   settings = Settings {}
-  var output = List.filled(scene.color.size, F32(0)), squares = 0.0
-  found = clean(scene.frame(), edit output, settings)
+  Answer { picture, tiles } = answer(scene, settings)
+  var squares = 0.0
   for pixel in 0..scene.object.size {
-    error = F64(luminance(rgb_at(output, pixel) - wall.color))
+    error = F64(luminance(rgb_at(picture, pixel) - wall.color))
     squares += (error / (F64(luminance(wall.color)) + settings.dark_level)).powi(2)
   }
 
   real = (squares / F64(scene.object.size)).sqrt()
   if real > 2.0 * settings.target_noise {
-    expect found.size == 1
-    expect found[0].noise > 0.5 * real
+    expect tiles.size == 1
+    expect tiles[0].noise > 0.5 * real
   }
 }
 
@@ -526,7 +514,7 @@ test "any frame's tiles have real noise, in order" (seed: u32, passes: wavelet.P
   var rng = random.new(seed)
   scene = any_scene(edit rng)
   (tile_size, dark_level) = each((3, 0.01), (1, 1e-30), (1 << 56, F64.infinity()))
-  found = listed(scene, Settings { passes, tile_size, target_noise: 0.0, dark_level })
+  found = answer(scene, Settings { passes, tile_size, target_noise: 0.0, dark_level }).tiles
   expect found.all(tile => tile.noise.is_finite())
   expect found.map(tile => -tile.noise).is_sorted()
   expect found.sum(tile => tile.invalid_pixels)
@@ -537,17 +525,15 @@ test "any frame's tiles have real noise, in order" (seed: u32, passes: wavelet.P
 
 test "the largest variance beside the largest albedo doesn't overflow a tile's noise" {
   pixels = [Pixel { variance: 1e24 }, Pixel { albedo: gray(1e12) }]
-  found = listed(Scene(2, 1, (x, _) => pixels[x]), Settings {})
+  found = answer(Scene(2, 1, (x, _) => pixels[x])).tiles
   expect found.size == 1 and found[0].noise.is_finite()
 }
 
 // Cleans a square in which every pixel is the same, and expects each to come out as `color`.
 fn tiles_of_wall(side: Size, pixel: Pixel, color: Rgb, settings: Settings) -> List<Tile> {
-  scene = Scene(side, side, (_, _) => pixel)
-  var output = List.filled(scene.color.size, F32(-7))
-  found = clean(scene.frame(), edit output, settings)
-  for at in 0..side * side { expect is_close(rgb_at(output, at), color, 1e-4) }
-  found
+  found = answer(Scene(side, side, (_, _) => pixel), settings)
+  for at in 0..side * side { expect is_close(rgb_at(found.picture, at), color, 1e-4) }
+  found.tiles
 }
 
 test "a wall whose blue is slightly negative keeps its color" {
@@ -575,8 +561,8 @@ test "a channel may be below zero by an eighth of the largest, and no more" {
 test "a pixel with zero variance keeps a slightly negative channel, and isn't listed" {
   pixel = Pixel { color: Rgb { r: 1.0, g: 0.5, b: -0.125 }, variance: each(0.0, -0.0) }
   scene = Scene(1, 1, (_, _) => pixel)
-  expect cleaned(scene) == [1.0, 0.5, -0.125]
-  expect listed(scene, Settings {}).is_empty()
+  expect answer(scene).picture == [1.0, 0.5, -0.125]
+  expect answer(scene).tiles.is_empty()
 }
 
 test "a variance may be below zero by a ten-thousandth of the squared luminance, and no more" {
@@ -596,21 +582,22 @@ test "any frame is cleaned just as if its slightly negative numbers weren't nega
   scene = Scene(width, height, (x, y) => pairs[y * width + x].0)
   low = Scene(width, height, (x, y) => pairs[y * width + x].1)
 
-  (expected, found) = (cleaned(scene), cleaned(low))
+  (expected, found) = (answer(scene).picture, answer(low).picture)
   for pixel, variance in low.variance {
-    expect bits(rgb_at(found, pixel))
-      == bits(rgb_at(if variance == 0.0 { low.color } else { expected }, pixel))
+    expect bits_at(found, pixel)
+      == bits_at(if variance == 0.0 { low.color } else { expected }, pixel)
   }
 
   settings = Settings { tile_size: 1, target_noise: 0.0 }
-  expect listed(low, settings) == listed(scene, settings)
+  expect answer(low, settings).tiles == answer(scene, settings).tiles
 }
 
 fn expect_plain_answers(scene: Scene, settings: Settings, division: Division) {
-  var output = List.filled(scene.color.size, F32(-7)), expected = copy output
-  expect clean_divided(scene.frame(), edit output, settings, division)
-    == plain.clean(scene.frame(), edit expected, settings)
-  expect output.map(value => value.bits()) == expected.map(value => value.bits())
+  found = Answer.of(scene, (edit picture) => {
+    clean_divided(scene.frame(), edit picture, settings, division)
+  })
+
+  found.expect_same_bits(plain_answer(scene, settings))
 }
 
 test "any division of any frame gives the plain version's answers, bit for bit" (seed: u32) {
@@ -634,13 +621,12 @@ test "any division of any layers gives the plain version's answers, bit for bit"
   settings = Settings { passes: rng.below(5), tile_size: 1 + rng.below(12), target_noise: 0.0 }
   division = Division { strips: 1 + rng.below(5), batch_rows: 1 + rng.below(12) }
 
-  (layers, size) = (scenes.map(scene => scene.frame()), scenes[0].color.size)
-  var output = List.filled(size, F32(-7)), expected = copy output
-  var kept = List.filled(rng.below(2) * layers.size * size, F32(-7)), expected_kept = copy kept
-  expect clean_layers_divided(layers, edit output, edit kept, settings, division)
-    == plain.clean_layers(layers, edit expected, edit expected_kept, settings)
-  expect (output + kept).map(value => value.bits())
-    == (expected + expected_kept).map(value => value.bits())
+  wants_layers = rng.below(2) == 1
+  found = LayeredAnswer.of(scenes, wants_layers, (edit picture, edit cleaned) => {
+    clean_layers_divided(frames_of(scenes), edit picture, edit cleaned, settings, division)
+  })
+
+  found.expect_same_bits(plain_layered_answer(scenes, settings, wants_layers))
 }
 
 test "a strip that's thousands of pixels wide gives the plain version's answers" (seed: u32) {
@@ -664,7 +650,7 @@ test "the furthest light crosses exact pixels and a strip's edge, to fill in an 
     Pixel { color: gray(0.0), variance: 0.0 }
   })
 
-  expect (cleaned(scene)[3 * invalid_at] > 0.0) == (distance == 63)
+  expect (answer(scene).picture[3 * invalid_at] > 0.0) == (distance == 63)
   expect_plain_answers(scene, Settings { tile_size: 16 }, Division { strips: 2, batch_rows: 8 })
 }
 

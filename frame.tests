@@ -1,4 +1,4 @@
-import ./scenes { Pixel, Scene, gray, invalid_pixels }
+import ./tests/scenes { Pixel, Scene, gray, invalid_pixels }
 
 fn is_valid(pixel: Pixel) -> Bool { Scene(1, 1, (_, _) => pixel).frame().is_valid(0) }
 

@@ -1,29 +1,15 @@
 import random
 import shading { Rgb }
 import vectors { Vec3 }
-import ./denoise { Settings, clean, clean_layers }
+import ./denoise { Settings, clean_layers }
 import ./frame { rgb_at }
-import ./scenes { Pixel, Scene, any_layers, any_pixel, any_scene, gray, is_close }
-import ./tiles { LayeredTile, Tile }
-
-data Answer { picture: List<F32>, cleaned: List<F32>, tiles: List<LayeredTile> }
-
-fn frames_of(scenes: [Scene]) -> List<Frame> { scenes.map(scene => scene.frame()) }
-
-fn answer(scenes: [Scene], settings: Settings = Settings {}) -> Answer {
-  var picture = List.filled(scenes[0].color.size, F32(-7))
-  var cleaned = List.filled(scenes.size * picture.size, F32(-7))
-  tiles = clean_layers(frames_of(scenes), edit picture, edit cleaned, settings)
-  Answer { picture, cleaned, tiles }
+import ./tests/answers {
+  Answer, LayeredAnswer, answer, bits, blank, has_noise, layered_answer, unwritten,
 }
-
-fn Answer.layer(self, number: Int) -> [F32] { @cleaned.chunk(number, @picture.size) }
-
-fn square(pixel_at: fn(Int, Int) -> Pixel) -> Scene { Scene(64, 64, pixel_at) }
-
-fn wall(level: F32, variance: F32) -> Scene {
-  square((_, _) => Pixel { color: gray(level), variance })
+import ./tests/scenes {
+  Pixel, Scene, any_layers, any_pixel, any_scene, frames_of, gray, is_close, spotted, square, wall,
 }
+import ./tiles { LayeredTile }
 
 fn is_gray(picture: [F32], x: Int, y: Int, level: F32) -> Bool {
   is_close(rgb_at(picture, 64 * y + x), gray(level), 1e-4)
@@ -48,7 +34,7 @@ test "a polished floor keeps its squares and its reflection, which one frame can
     Pixel { color, albedo: color }
   })
 
-  found = answer([floor, reflection])
+  found = layered_answer([floor, reflection])
   expect is_gray(found.picture, 0, 0, 0.6) and is_gray(found.picture, 0, 1, 0.45)
   expect is_gray(found.picture, 8, 0, 0.22) and is_gray(found.picture, 8, 1, 0.07)
   expect found.tiles.is_empty()
@@ -58,8 +44,7 @@ test "a polished floor keeps its squares and its reflection, which one frame can
     Pixel { color: own.color + seen.color, albedo: own.albedo + gray(0.2), variance: 0.02 }
   })
 
-  var blurred = List.filled(both.color.size, F32(-7))
-  _ = clean(both.frame(), edit blurred, Settings {})
+  blurred = answer(both).picture
   for (pixel, level) in [(0, 0.48), (64, 0.47), (8, 0.12), (72, 0.11)] {
     expect is_close(rgb_at(blurred, pixel), gray(F32(level)), 0.005)
   }
@@ -77,7 +62,7 @@ fn halves(left: (u32, u32), right: (u32, u32)) -> List<F32> {
     Pixel { color: gray(2.0), object: right.1, variance: 1.0 }
   })
 
-  answer([surface, seen]).picture
+  layered_answer([surface, seen]).picture
 }
 
 test "pixels only blend if their numbers match both in their own layer and in layer 0" {
@@ -93,18 +78,19 @@ expect is_gray(halves((0, 7), (0, 7)), 31, 32, 1.2831)
 
 test "the cleaned layers come back, and one that's all zeros changes nothing" {
   ramp = square((x, _) => Pixel { color: gray(F32(x) / 64.0), variance: 0.0 })
-  found = answer([ramp, wall(0.25, 0.01)])
+  found = layered_answer([ramp, wall(Pixel { color: gray(0.25) })])
   expect found.layer(0) == ramp.color
   expect found.layer(1).all(value => value.is_near(0.25, 1e-4))
   for i, value in found.picture { expect value == found.layer(0)[i] + found.layer(1)[i] }
   expect found.tiles.is_empty()
 
-  more = answer([ramp, wall(0.25, 0.01), square((_, _) => no_light)])
-  expect more == Answer { ..found, cleaned: found.cleaned + List.filled(ramp.color.size, F32(0)) }
+  more = layered_answer([ramp, wall(Pixel { color: gray(0.25) }), wall(no_light)])
+  expect more
+    == LayeredAnswer { ..found, cleaned: found.cleaned + List.filled(ramp.color.size, F32(0)) }
 }
 
 fn sum_of(levels: [F32]) -> List<F32> {
-  answer(levels.map(level => Scene(1, 1, (_, _) => Pixel {
+  layered_answer(levels.map(level => Scene(1, 1, (_, _) => Pixel {
     color: gray(level),
     variance: 0.0,
   }))).picture
@@ -117,40 +103,40 @@ test "layers are added in order, as 32-bit floats" {
 
 const all_corners: List<(Size, Size)> = [(0, 0), (32, 0), (0, 32), (32, 32)]
 
-fn Answer.corners(self) -> List<(Size, Size)> { @tiles.map(found => (found.tile.x, found.tile.y)) }
-
-fn Answer.all_tiles_have(self, noise: F64, layer: Size, invalid_pixels: Size = 0) -> Bool {
+fn LayeredAnswer.all_tiles_have(self, noise: F64, layer: Size, invalid_pixels: Size = 0) -> Bool {
   @tiles.all(found => {
-    (found.tile.noise - noise).abs() <= 0.0005
+    has_noise(found.tile, noise)
       and found.layer == layer
       and found.tile.invalid_pixels == invalid_pixels
   })
 }
 
-fn Answer.is_between(self, low: F32, high: F32) -> Bool {
+fn LayeredAnswer.is_between(self, low: F32, high: F32) -> Bool {
   @picture.all(value => low <= value <= high)
 }
 
 test "a faint layer's noise is measured against the whole pixel's brightness" {
-  (floor, reflection) = (wall(0.89, 0.0009), wall(0.1, 0.0016))
+  floor = wall(Pixel { color: gray(0.89), variance: 0.0009 })
+  reflection = wall(Pixel { color: gray(0.1), variance: 0.0016 })
   settings = Settings { passes: 0, target_noise: 0.04 }
-  found = answer([floor, reflection], settings)
+  found = layered_answer([floor, reflection], settings)
   expect found.is_between(0.9899, 0.9901)
   expect found.corners() == all_corners and found.all_tiles_have(0.05, 1)
 
   higher = Settings { ..settings, target_noise: 0.06 }
-  expect answer([floor, reflection], higher).tiles.is_empty()
-  alone = answer([reflection], higher)
+  expect layered_answer([floor, reflection], higher).tiles.is_empty()
+  alone = layered_answer([reflection], higher)
   expect alone.corners() == all_corners and alone.all_tiles_have(0.3636, 0)
 }
 
 test "a tie between layers goes to the lowest number" {
   (first, second): (F32, F32) = each((0.495, 0.495), (0.29, 0.7), (0.7, 0.29))
   settings = Settings { passes: 0, target_noise: 0.04 }
-  found = answer([wall(first, 0.0016), wall(second, 0.0016)], settings)
+  walls = [first, second].map(level => wall(Pixel { color: gray(level), variance: 0.0016 }))
+  found = layered_answer(walls, settings)
   expect found.corners() == all_corners and found.all_tiles_have(0.0566, 0)
 
-  later = answer([square((_, _) => no_light), wall(first, 0.0016), wall(second, 0.0016)], settings)
+  later = layered_answer([wall(no_light), walls[0], walls[1]], settings)
   expect later.corners() == all_corners and later.all_tiles_have(0.0566, 1)
 }
 
@@ -163,20 +149,20 @@ fn with_nan(level: F32, at: (Int, Int)) -> Scene {
 
 test "a pixel that's invalid in any layer is filled in there, and counts once" {
   (first, noise, layer, invalid_pixels): (Scene, F64, Size, Size) = each(
-    (wall(0.5, 1e-6), 0.0313, 1, 1),
+    (wall(Pixel { variance: 1e-6 }), 0.0313, 1, 1),
     (with_nan(0.5, (5, 5)), 0.0442, 0, 1),
     // Each layer is alone in one pixel, and there the darker one's grain counts for more.
     (with_nan(0.5, (6, 5)), 0.0442, 1, 2),
   )
 
-  found = answer([first, with_nan(0.25, (5, 5))])
+  found = layered_answer([first, with_nan(0.25, (5, 5))])
   expect found.is_between(0.7499, 0.7501)
   expect found.corners() == [(0, 0)] and found.all_tiles_have(noise, layer, invalid_pixels)
 }
 
 test "a pixel may be doubtful in one layer and exact in another" {
   speckled = square((x, y) => Pixel { color: gray(F32((x + y) % 2)), variance: F32((x + y) % 2) })
-  found = answer([wall(1.0, 0.0), speckled])
+  found = layered_answer([wall(Pixel { color: gray(1.0), variance: 0.0 }), speckled])
   for pixel, variance in speckled.variance {
     if variance == 0.0 { expect rgb_at(found.picture, pixel) == gray(1.0) }
   }
@@ -185,13 +171,12 @@ test "a pixel may be doubtful in one layer and exact in another" {
 }
 
 test "a firefly is tamed by its own layer, and its light is measured against the whole pixel's" {
-  reflection = square((x, y) => if x == 16 and y == 16 {
-    Pixel { color: gray(100.0), variance: 10_000.0 }
-  } else {
-    Pixel { color: gray(0.1), variance: 0.0001 }
-  })
+  reflection = spotted(
+    Pixel { color: gray(0.1), variance: 0.0001 },
+    Pixel { color: gray(100.0), variance: 10_000.0 },
+  )
 
-  found = answer([wall(1.0, 0.0), reflection])
+  found = layered_answer([wall(Pixel { color: gray(1.0), variance: 0.0 }), reflection])
   expect found.is_between(1.099, 1.101)
   expect found.corners() == [(0, 0)] and found.all_tiles_have(0.0872, 1)
 }
@@ -199,7 +184,7 @@ test "a firefly is tamed by its own layer, and its light is measured against the
 // The noise of one grainy pixel, with another layer over it.
 fn noise_under(other: Pixel) -> F64 {
   scenes = [Pixel {}, other].map(pixel => Scene(1, 1, (_, _) => pixel))
-  answer(scenes, Settings { passes: 0, target_noise: 0.0 }).tiles[0].tile.noise
+  layered_answer(scenes, Settings { passes: 0, target_noise: 0.0 }).tiles[0].tile.noise
 }
 
 test "an invalid layer hides no noise, even if it keeps its color" {
@@ -212,17 +197,14 @@ test "a slightly negative channel that's kept doesn't darken the pixel for anoth
   expect noise_under(other).is_near(0.1 / (0.51 + 0.0722 * 40.0), 1e-6)
 }
 
-fn bits(values: [F32]) -> List<u32> { values.map(value => value.bits()) }
-
 test "one layer alone gives a frame's picture and tiles, bit for bit" (seed: u32) {
   var rng = random.new(seed)
   scene = any_scene(edit rng)
   dark_level = [0.01, 1e-30, 1e155, F64.infinity()][rng.below(4)]
   settings = Settings { tile_size: 1 + rng.below(8), target_noise: 0.0, dark_level }
 
-  var picture = List.filled(scene.color.size, F32(-7))
-  tiles = clean(scene.frame(), edit picture, settings)
-  found = answer([scene], settings)
+  Answer { picture, tiles } = answer(scene, settings)
+  found = layered_answer([scene], settings)
   expect bits(found.picture) == bits(picture) and bits(found.cleaned) == bits(picture)
   expect found.tiles == tiles.map(tile => LayeredTile { tile, layer: 0 })
 }
@@ -232,16 +214,16 @@ test "the cleaned layers add up to the picture, and asking for them changes noth
   var rng = random.new(seed)
   scenes = any_layers(edit rng)
   settings = Settings { passes: 2, tile_size: 8, target_noise: 0.0 }
-  found = answer(scenes, settings)
+  found = layered_answer(scenes, settings)
 
   var sum = copy found.layer(0)
   for layer in 1..scenes.size {
     for i, value in found.layer(layer) { sum[i] += value }
   }
 
-  var picture = List.filled(sum.size, F32(-7)), unwanted = List<F32>()
-  expect clean_layers(frames_of(scenes), edit picture, edit unwanted, settings) == found.tiles
-  expect bits(picture) == bits(found.picture) and bits(picture) == bits(sum)
+  alone = layered_answer(scenes, settings, wants_layers: false)
+  expect alone.tiles == found.tiles
+  expect bits(alone.picture) == bits(found.picture) and bits(alone.picture) == bits(sum)
 }
 
 test "in any layer, a pixel only depends on the valid ones of its own object" (seed: u32) {
@@ -269,7 +251,7 @@ test "in any layer, a pixel only depends on the valid ones of its own object" (s
   })
 
   settings = Settings { passes: 2 }
-  (before, after) = (answer(scenes, settings), answer([surface, changed], settings))
+  (before, after) = (layered_answer(scenes, settings), layered_answer([surface, changed], settings))
   for i, value in before.layer(layer) {
     if is_kept[i / 3] { expect value.bits() == after.layer(1)[i].bits() }
     if own.variance[i / 3] == 0.0 { expect value.bits() == own.color[i].bits() }
@@ -277,14 +259,14 @@ test "in any layer, a pixel only depends on the valid ones of its own object" (s
 }
 
 fn expect_refused(scenes: [Scene], output_size: Size, cleaned_size: Size, expected: Misfit) {
-  var output = List.filled(output_size, F32(-7)), cleaned = List.filled(cleaned_size, F32(-7))
+  var output = blank(output_size), cleaned = blank(cleaned_size)
   expect clean_layers(frames_of(scenes), edit output, edit cleaned, Settings {}) fails problem
     and problem == expected
-  expect (output + cleaned).all(value => value == -7.0)
+  expect (output + cleaned).all(value => value == unwritten)
 }
 
 test "layers that don't fit together are refused, and nothing is written" {
-  (good, size) = (wall(0.5, 0.01), 3 * 64 * 64)
+  (good, size) = (wall(Pixel {}), 3 * 64 * 64)
   short = Scene { ..good, variance: good.variance[1..] }
   expect_refused([], size, size, :no_layers)
   expect_refused([good, Scene(32, 128, (_, _) => Pixel {})], size, 2 * size, :other_size(1))
@@ -299,7 +281,7 @@ test "layers that don't fit together are refused, and nothing is written" {
 
 test "layers with no pixels are accepted, if they have the same width and height" {
   empty = Scene(0, 0, (_, _) => Pixel {})
-  expect answer([empty, empty]) == Answer { picture: [], cleaned: [], tiles: [] }
+  expect layered_answer([empty, empty]) == LayeredAnswer { picture: [], cleaned: [], tiles: [] }
   expect_refused([empty, Scene { ..empty, height: 5 }], 0, 0, :other_size(1))
 }
 

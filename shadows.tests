@@ -4,16 +4,11 @@ import math { tau }
 import random
 import shading { Rgb }
 import vectors { Vec3 }
-import ./denoise { Settings, clean, clean_layers }
+import ./denoise { Settings }
 import ./frame { rgb_at }
 import ./plain/lighting { luminance }
-import ./scenes { Pixel, Scene, gray }
-
-fn cleaned(scene: Scene, settings: Settings = Settings {}) -> List<F32> {
-  var picture = List.filled(scene.color.size, F32(-7))
-  _ = clean(scene.frame(), edit picture, settings)
-  picture
-}
+import ./tests/answers { Answer, answer, layered_answer }
+import ./tests/scenes { Pixel, Scene, gray, square }
 
 const sunlit = Pixel { color: gray(20.0) }
 
@@ -36,15 +31,15 @@ fn Turn.column(self, x: Int, y: Int) -> Int {
 test "a shadow stays dark beside an edge of sunlight that runs through its neighbors" {
   set_time_limit(120s)
   (turn, ceiling) = (each(Turn.all), each(F64.infinity(), 4.0))
-  scene = Scene(64, 64, (x, y) => across_edge(turn.column(x, y), sunlit))
-  for i, value in cleaned(scene, Settings { ceiling }) {
+  scene = square((x, y) => across_edge(turn.column(x, y), sunlit))
+  for i, value in answer(scene, Settings { ceiling }).picture {
     if turn.column(i / 3 % 64, i / 3 / 64) < 16 { expect value.is_near(0.05, 0.005) }
   }
 }
 
 test "a wall stays dark beside a window" {
   sky = Pixel { ..sunlit, depth: 0.0, normal: Vec3.zero(), object: 1, variance: 0.0 }
-  for i, value in cleaned(Scene(64, 64, (x, _) => across_edge(x, sky))) {
+  for i, value in answer(square((x, _) => across_edge(x, sky))).picture {
     if i / 3 % 64 < 16 { expect value.is_near(0.05, 0.005) }
     if i / 3 % 64 > 16 { expect value == 20.0 }
   }
@@ -52,9 +47,7 @@ test "a wall stays dark beside a window" {
 
 test "a shadow stays dark in a layer" {
   scenes = [Scene(32, 8, (_, _) => Pixel {}), Scene(32, 8, (x, _) => across_edge(x, sunlit))]
-  var picture = List.filled(scenes[0].color.size, F32(-7)), unwanted = List<F32>()
-  _ = clean_layers(scenes.map(scene => scene.frame()), edit picture, edit unwanted, Settings {})
-  for i, value in picture {
+  for i, value in layered_answer(scenes, wants_layers: false).picture {
     if i / 3 % 32 < 16 { expect value.is_near(0.55, 0.005) }
   }
 }
@@ -67,9 +60,8 @@ test "a pixel takes light up to NOTES.md's limit if it's sure of its own, and be
 
   // One with zero variance keeps its color, but is doubted if smoothing would have changed it.
   scene = Scene(4, 1, (x, _) => if x < 2 { dark } else { bright })
-  var picture = List.filled(scene.color.size, F32(-7))
   settings = Settings { passes: 1, tile_size: 1, target_noise: 0.3 }
-  tiles = clean(scene.frame(), edit picture, settings)
+  Answer { picture, tiles } = answer(scene, settings)
   if dark.variance == 0.0 {
     expect tiles.any(tile => tile.x == 1)
   } else {
@@ -103,7 +95,7 @@ test "no edge of light makes a shadow that the renderer is sure of glow" (seed: 
   var rng = random.new(seed)
   shadow = F32(F64(10).pow(6.0 * rng.float() - 4.0))
   scene = any_edge(shadow, edit rng)
-  picture = cleaned(scene, Settings { passes: 1 + rng.below(5) })
+  picture = answer(scene, Settings { passes: 1 + rng.below(5) }).picture
   for pixel in 0..scene.object.size {
     truth = shadow * luminance(rgb_at(scene.albedo, pixel))
     if luminance(rgb_at(scene.color, pixel)) < 1.1 * truth {

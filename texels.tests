@@ -3,17 +3,11 @@
 
 import random
 import shading { Rgb }
-import ./denoise { Settings, clean, clean_layers }
+import ./denoise { Settings }
 import ./frame { rgb_at }
 import ./plain/lighting { luminance }
-import ./scenes { Pixel, Scene, gray, is_close }
-
-// The pixel at (16, 16).
-const spot = 16 * 64 + 16
-
-fn spotted(wall: Pixel, odd: Pixel) -> Scene {
-  Scene(64, 64, (x, y) => if 64 * y + x == spot { odd } else { wall })
-}
+import ./tests/answers { Answer, answer, corners, layered_answer }
+import ./tests/scenes { Pixel, Scene, gray, is_close, spot, spotted, wall }
 
 fn orange(blue: F32, light: F32, variance: F32) -> Pixel {
   albedo = Rgb { r: 0.6, g: 0.3, b: blue }
@@ -23,22 +17,20 @@ fn orange(blue: F32, light: F32, variance: F32) -> Pixel {
 test "a firefly is dimmed and listed, though only it or only its wall is nearly black in blue" {
   (wall_blue, own_blue): (F32, F32) = each((0.002, 0.0009), (0.0009, 0.002))
   scene = spotted(orange(wall_blue, 0.5, 0.0001), orange(own_blue, 500.0, 29_000.0))
-  var picture = List.filled(scene.color.size, F32(-7))
-  tiles = clean(scene.frame(), edit picture, Settings {})
+  Answer { picture, tiles } = answer(scene)
   expect 0.15 <= luminance(rgb_at(picture, spot)) <= 1.4
-  expect tiles.map(tile => (tile.x, tile.y)) == [(0, 0)]
+  expect corners(tiles) == [(0, 0)]
 }
 
 test "such a firefly is dimmed and listed in a layer" {
   scenes = [
-    Scene(64, 64, (_, _) => Pixel { color: gray(0.0), variance: 0.0 }),
+    wall(Pixel { color: gray(0.0), variance: 0.0 }),
     spotted(orange(0.002, 0.5, 0.0001), orange(0.0009, 500.0, 29_000.0)),
   ]
 
-  var picture = List.filled(scenes[0].color.size, F32(-7)), unwanted = List<F32>()
-  tiles = clean_layers(scenes.map(scene => scene.frame()), edit picture, edit unwanted, Settings {})
-  expect 0.15 <= luminance(rgb_at(picture, spot)) <= 1.4
-  expect tiles.map(found => (found.tile.x, found.tile.y, found.layer)) == [(0, 0, 1)]
+  found = layered_answer(scenes, wants_layers: false)
+  expect 0.15 <= luminance(rgb_at(found.picture, spot)) <= 1.4
+  expect found.corners() == [(0, 0)] and found.tiles[0].layer == 1
 }
 
 test "a pale pixel among black ones isn't a firefly" {
@@ -47,9 +39,7 @@ test "a pale pixel among black ones isn't a firefly" {
     Pixel { color: gray(0.4), albedo: gray(0.8), variance: 0.04 },
   )
 
-  var picture = List.filled(scene.color.size, F32(-7))
-  _ = clean(scene.frame(), edit picture, Settings {})
-  expect is_close(rgb_at(picture, spot), gray(0.4), 0.0005)
+  expect is_close(rgb_at(answer(scene).picture, spot), gray(0.4), 0.0005)
 }
 
 // `dark` has a bit for each channel that gets the albedo `low`. The others may be just over 0.001.
@@ -74,8 +64,7 @@ fn boost_left(own: Int, others: [Int; 2], boost: F32, edit rng: random.Rng) -> F
     Pixel { color, albedo, variance: (luminance(color) * (if is_odd { 1.0 } else { 0.1 })).powi(2) }
   })
 
-  var picture = List.filled(scene.color.size, F32(-7))
-  _ = clean(scene.frame(), edit picture, Settings { passes: 0 })
+  picture = answer(scene, Settings { passes: 0 }).picture
   luminance(rgb_at(picture, at)) / (luminance(rgb_at(scene.color, at)) / boost)
 }
 

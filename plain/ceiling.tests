@@ -1,6 +1,6 @@
 import random
 import shading { Rgb }
-import ../scenes { Pixel, Scene, any_ceiling, any_pixel, channels, gray, is_close }
+import ../tests/scenes { Pixel, Scene, any_ceiling, any_pixel, channels, gray, is_close }
 
 fn held(pixel: Pixel, ceiling: Ceiling) -> Light {
   held_at(Scene(1, 1, (_, _) => pixel).frame(), 0, ceiling)

@@ -1,5 +1,5 @@
 import shading { Rgb }
-import ../scenes { Pixel, Scene, gray, is_close }
+import ../tests/scenes { Pixel, Scene, gray, is_close }
 import ./lighting { separate }
 
 const firefly = Pixel { color: Rgb { r: 80.0, g: 40.0, b: 20.0 }, variance: 2000.0 }

@@ -1,5 +1,5 @@
 import shading { Rgb }
-import ../scenes { Pixel, Scene, gray, invalid_pixels }
+import ../tests/scenes { Pixel, Scene, gray, invalid_pixels }
 
 fn can_share(a: Pixel, b: Pixel) -> Bool {
   scene = Scene(2, 1, (x, _) => if x == 0 { a } else { b })

@@ -1,4 +1,4 @@
-import ../scenes { Pixel, Scene, gray, invalid_pixels, is_close }
+import ../tests/scenes { Pixel, Scene, gray, invalid_pixels, is_close }
 
 fn separated(pixel: Pixel) -> Light { separate(Scene(1, 1, (_, _) => pixel).frame()).at(0) }
 

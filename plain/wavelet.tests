@@ -1,4 +1,4 @@
-import ../scenes { Pixel, Scene, grainy, gray }
+import ../tests/scenes { Pixel, Scene, grainy, gray }
 import ./lighting { separate }
 
 fn smoothed(scene: Scene, passes: Passes) -> Lighting {

@@ -1,4 +1,4 @@
-import ../scenes { Pixel, Scene }
+import ../tests/scenes { Pixel, Scene }
 
 fn needed(scene: Scene, y: Size, reach: Size) -> List<(Size, Size)> {
   var stretches = List<(Size, Size)>()

@@ -1,4 +1,4 @@
-import ../scenes { Pixel, Scene, gray }
+import ../tests/scenes { Pixel, Scene, gray }
 import ./reading { read_row }
 import ./rows { LightRow, stride_for }
 

@@ -1,7 +1,7 @@
 import random
 import ../plain/guides as plain_guides { Guides }
 import ../plain/picture as plain_picture
-import ../scenes { Scene, any_pixel }
+import ../tests/scenes { Scene, any_pixel }
 import ./reading { read_row }
 import ./rows { GuideRow, LightRow, stride_for }
 

@@ -1,7 +1,7 @@
 import random
 import ../plain/guides as plain_guides { Guides }
 import ../plain/lighting { separate }
-import ../scenes { Scene, any_ceiling, any_pixel }
+import ../tests/scenes { Scene, any_ceiling, any_pixel }
 import ./rows { stride_for }
 
 test "a row is read as the plain version reads it, between invalid pixels" (seed: u32, size: u8) {

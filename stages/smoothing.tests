@@ -2,7 +2,7 @@ import random
 import ../plain/guides as plain_guides { Guides }
 import ../plain/lighting { Lighting, separate }
 import ../plain/wavelet as plain_wavelet
-import ../scenes { Scene, any_pixel }
+import ../tests/scenes { Scene, any_pixel }
 import ./faces { Faces }
 import ./reading { read_row }
 import ./rows { GuideRow, stride_for }

@@ -1,8 +1,6 @@
 import random
-import ../plain/pipeline as plain
-import ../scenes { Scene, any_pixel }
-
-fn bits(values: [F32]) -> List<u32> { values.map(value => value.bits()) }
+import ../tests/answers { bits, blank, plain_answer }
+import ../tests/scenes { Scene, any_pixel, frames_of }
 
 test "strips that go down together clean each layer as if it were alone" (seed: u32) {
   var rng = random.new(seed)
@@ -13,16 +11,9 @@ test "strips that go down together clean each layer as if it were alone" (seed: 
   division = Division { strips: 1 + rng.below(5), batch_rows: 1 + rng.below(4) }
 
   size = 3 * width * height
-  var output = List.filled(size, F32(-7)), cleaned = List.filled(scenes.size * size, F32(-7))
-  _ = clean_strips(
-    scenes.map(scene => scene.frame()),
-    edit output,
-    edit cleaned,
-    settings,
-    division,
-  )
+  var output = blank(size), cleaned = blank(scenes.size * size)
+  _ = clean_strips(frames_of(scenes), edit output, edit cleaned, settings, division)
   for layer, scene in scenes {
-    _ = plain.clean(scene.frame(), edit output, settings)
-    expect bits(cleaned.chunk(layer, size)) == bits(output)
+    expect bits(cleaned.chunk(layer, size)) == bits(plain_answer(scene, settings).picture)
   }
 }

@@ -2,7 +2,7 @@ import random
 import ../plain/fireflies as plain_fireflies
 import ../plain/guides as plain_guides { Guides }
 import ../plain/lighting { Lighting, separate }
-import ../scenes { Scene, any_pixel }
+import ../tests/scenes { Scene, any_pixel }
 import ./reading { read_row }
 import ./rows { GuideRow, stride_for }
 

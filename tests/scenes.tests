@@ -3,9 +3,9 @@
 import random
 import shading { Rgb }
 import vectors { Vec3 }
-import ./frame { Frame, rgb_at }
-import ./plain/ceiling { Ceiling }
-import ./plain/lighting { luminance }
+import ../frame { Frame, rgb_at }
+import ../plain/ceiling { Ceiling }
+import ../plain/lighting { luminance }
 
 // The default is a noisy pixel of a white wall that faces the camera.
 pub data Pixel {
@@ -58,6 +58,21 @@ pub fn Scene.frame(self) -> Frame {
     object: @object,
     variance: @variance,
   }
+}
+
+pub fn frames_of(scenes: [Scene]) -> List<Frame> { scenes.map(scene => scene.frame()) }
+
+// A picture that has four tiles of the default size.
+pub fn square(pixel_at: fn(Int, Int) -> Pixel) -> Scene { Scene(64, 64, pixel_at) }
+
+pub fn wall(pixel: Pixel) -> Scene { square((_, _) => pixel) }
+
+// The pixel at (16, 16) in a square.
+pub const spot = 16 * 64 + 16
+
+// A wall with `count` odd pixels side by side, the first of which is at the spot.
+pub fn spotted(pixel: Pixel, odd: Pixel, count: Int = 1) -> Scene {
+  square((x, y) => if spot <= 64 * y + x < spot + count { odd } else { pixel })
 }
 
 // One pixel for each way that a sample can be invalid.
