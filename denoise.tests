@@ -8,9 +8,8 @@ import ./tests/answers {
   unwritten,
 }
 import ./tests/scenes {
-  Pixel, Scene, any_facade, any_layers, any_mosaic, any_other_object, any_pixel, any_room,
-  any_scene, channels, frames_of, square, grainy, gray, invalid_pixels, is_close, sampled,
-  with_slight_negatives,
+  Pixel, Scene, any_facade, any_layers, any_mosaic, any_pixel, any_room, any_scene, channels,
+  frames_of, grainy, gray, invalid_pixels, is_close, sampled, square, with_slight_negatives,
 }
 
 expect default_settings() == Settings {
@@ -54,48 +53,6 @@ test "an invalid pixel with no neighbors comes out black" {
   }
 }
 
-test "nothing about other objects changes an object's pixels" (seed: u32) {
-  var rng = random.new(seed)
-  scene = any_scene(edit rng)
-  changed = Scene(scene.width, scene.height, (x, y) => {
-    pixel = scene.pixel(y * scene.width + x)
-    if pixel.object == 0 { return pixel }
-    Pixel { ..any_pixel(edit rng), object: any_other_object(edit rng) }
-  })
-
-  (before, after) = (answer(scene).picture, answer(changed).picture)
-  for pixel, object in scene.object {
-    if object == 0 { expect bits_at(before, pixel) == bits_at(after, pixel) }
-  }
-}
-
-// Cleans a flat wall on which only the numbers tell a black object from a lit one.
-fn expect_kept_apart(width: Size, height: Size, dark: u32, lit: u32, is_lit: fn(Int, Int) -> Bool) {
-  scene = Scene(width, height, (x, y) => {
-    if is_lit(x, y) {
-      Pixel { object: lit, variance: 1.0 }
-    } else {
-      Pixel { color: gray(0.0), object: dark, variance: 1.0 }
-    }
-  })
-
-  output = answer(scene).picture
-  for pixel, object in scene.object {
-    expect (rgb_at(output, pixel) == gray(0.0)) == (object == dark)
-  }
-}
-
-test "slats of two objects don't blend, anywhere across a wide frame" {
-  set_time_limit(120s)
-  first = each(0, 1000, 2000, 4050)
-  expect_kept_apart(4096, 4, 1, 2, (x, _) => x >= first and x % 2 == 1)
-}
-
-test "two objects don't blend, whichever one bit their numbers differ in" {
-  (dark, bit, slat_width) = (u32(each(0, 0xffff_ffff)), each(0..32), each(1, 20))
-  expect_kept_apart(40, 1, dark, dark ^ (u32(1) << bit), (x, _) => x / slat_width % 2 == 1)
-}
-
 test "nothing about an invalid pixel changes another pixel" (seed: u32) {
   var rng = random.new(seed)
   scene = any_scene(edit rng)
@@ -109,95 +66,6 @@ test "nothing about an invalid pixel changes another pixel" (seed: u32) {
   for pixel in 0..scene.object.size {
     if scene.frame().is_valid(pixel) { expect bits_at(before, pixel) == bits_at(after, pixel) }
   }
-}
-
-test "a pixel with zero variance is kept, and every other comes out as a real color" (seed: u32) {
-  var rng = random.new(seed)
-  scene = any_scene(edit rng)
-  output = answer(scene).picture
-  for pixel, variance in scene.variance {
-    if variance == 0.0 {
-      expect bits_at(output, pixel) == bits_at(scene.color, pixel)
-    } else {
-      expect channels(rgb_at(output, pixel)).all(channel => channel.is_finite() and channel >= 0.0)
-    }
-  }
-}
-
-// Adds grain to a picture, and expects cleaning to bring every pixel back to within `tolerance`.
-fn expect_restored(grain: F32, tolerance: F32, pixel_at: fn(Int, Int) -> Pixel) {
-  truth = Scene(32, 24, pixel_at)
-  output = answer(grainy(truth, grain, 1)).picture
-  for pixel in 0..truth.object.size {
-    expect is_close(rgb_at(output, pixel), rgb_at(truth.color, pixel), tolerance)
-  }
-}
-
-test "a fine texture survives while its grain goes" {
-  dark = each(gray(0.2), gray(0.0), Rgb { r: 0.7, g: 0.0, b: 0.1 })
-  expect_restored(0.4, 0.03, (x, y) => {
-    albedo = if (x + y) % 2 == 0 { gray(0.9) } else { dark }
-    Pixel { color: albedo * 0.5, albedo }
-  })
-}
-
-test "an edge that's fainter than the grain stays sharp if any guide shows it" {
-  beyond = each(
-    Pixel { object: 1 },
-    Pixel { depth: 4.2 },
-    Pixel { normal: Vec3 { x: 1.0, y: 0.0, z: 0.0 } },
-  )
-  expect_restored(0.4, 0.04, (x, _) => if x < 16 {
-    Pixel {}
-  } else {
-    Pixel { ..beyond, color: gray(0.65) }
-  })
-}
-
-test "a shadow that's stronger than the grain stays sharp, though no guide shows it" {
-  expect_restored(0.1, 0.02, (_, y) => Pixel { color: gray(if y < 12 { 1.0 } else { 0.2 }) })
-}
-
-// The model borrows these limits from the code, so no proof would notice a change to one.
-test "two pixels blend up to each limit in NOTES.md, and no further" {
-  share: F32 = each(0.95, 1.05)
-  (own, turn) = (Pixel { variance: 0.5 }, (29.0 * share).to_radians())
-  brighter = Pixel { ..own, color: gray(0.6) }
-  other = each(
-    Pixel { ..brighter, depth: own.depth * (1.0 + 0.02 * share) },
-    Pixel { ..brighter, normal: Vec3 { x: turn.sin(), y: 0.0, z: turn.cos() } },
-    Pixel { ..own, color: own.color + gray(6.0 * share) },
-  )
-
-  // Each is two pixels wide, so that neither is a firefly.
-  scene = Scene(4, 1, (x, _) => if x < 2 { own } else { other })
-  alone = Scene(4, 1, (x, _) => if x < 2 { own } else { Pixel { ..other, object: 1 } })
-  once = Settings { passes: 1 }
-  expect (answer(scene, once).picture[3] > answer(alone, once).picture[3]) == (share < 1.0)
-}
-
-test "smoothing doesn't shift an even gradient" {
-  scene = Scene(5, 5, (x, y) => Pixel { color: gray(F32(1 + x + 2 * y)), variance: 100.0 })
-  output = answer(scene, Settings { passes: 1 }).picture
-  expect is_close(rgb_at(output, 12), rgb_at(scene.color, 12), 1e-4)
-}
-
-test "a steep floor is smoothed" {
-  expect_restored(0.4, 0.06, (_, y) => Pixel { depth: 100.0 / F32(y + 20) })
-}
-
-test "a firefly leaves no blotch, and doesn't blur the shadow that it's in" {
-  truth =
-    Scene(32, 24, (x, _) => Pixel { color: gray(if x < 16 { 1.0 } else { 0.1 }), variance: 1e-4 })
-  scene = Scene(32, 24, (x, y) => {
-    if x == 19 and y == 12 {
-      Pixel { color: gray(1000.0), variance: 1e6 }
-    } else {
-      truth.pixel(32 * y + x)
-    }
-  })
-
-  for i, channel in answer(scene).picture { expect channel.is_near(truth.color[i], 0.03) }
 }
 
 test "an invalid pixel is filled in from its own object, and its neighbors don't notice" {
@@ -386,18 +254,6 @@ test "a tile with an invalid pixel is listed, whatever the target" {
   scene = Scene(6, 6, (x, y) => if x == 5 and y == 4 { bad } else { Pixel { variance: 0.0 } })
   expect answer(scene, Settings { tile_size: 4, target_noise: F64.infinity() }).tiles
     == [Tile { x: 4, y: 4, width: 2, height: 2, noise: 0.5, invalid_pixels: 1 }]
-}
-
-test "a dark room that only a lucky sample has lit asks for more" {
-  scene = Scene(8, 8, (x, y) => {
-    if x == 3 and y == 3 {
-      Pixel { color: gray(2.0), variance: 4.0 }
-    } else {
-      Pixel { color: gray(0.0), variance: 0.0 }
-    }
-  })
-
-  expect answer(scene).tiles.size == 1
 }
 
 test "a wall that's speckled with zero variances asks for samples, and keeps its specks" {

@@ -2,12 +2,12 @@
 
 import random
 import shading { Rgb }
-import ./denoise { Settings }
-import ./frame { rgb_at }
-import ./plain/ceiling { held_at }
-import ./plain/lighting { luminance }
-import ./tests/answers { answer, corners, has_noise, layered_answer, plain_layered_answer }
-import ./tests/scenes {
+import ../denoise { Settings }
+import ../frame { rgb_at }
+import ../plain/ceiling { held_at }
+import ../plain/lighting { luminance }
+import ./answers { answer, corners, has_noise, layered_answer, plain_layered_answer }
+import ./scenes {
   Pixel, Scene, any_ceiling, any_layers, any_scene, frames_of, gray, is_close, spot, spotted,
   square, wall,
 }

@@ -1,13 +1,39 @@
-// Fireflies on texels that are nearly black in some channels, and the pixels that only look like
-// one.
+// Fireflies, on plain walls and on texels that are nearly black in some channels, and the pixels
+// that only look like one.
 
 import random
 import shading { Rgb }
-import ./denoise { Settings }
-import ./frame { rgb_at }
-import ./plain/lighting { luminance }
-import ./tests/answers { Answer, answer, corners, layered_answer }
-import ./tests/scenes { Pixel, Scene, gray, is_close, spot, spotted, wall }
+import ../denoise { Settings }
+import ../frame { rgb_at }
+import ../plain/lighting { luminance }
+import ./answers { Answer, answer, corners, layered_answer }
+import ./scenes { Pixel, Scene, gray, is_close, spot, spotted, wall }
+
+test "a firefly leaves no blotch, and doesn't blur the shadow that it's in" {
+  truth =
+    Scene(32, 24, (x, _) => Pixel { color: gray(if x < 16 { 1.0 } else { 0.1 }), variance: 1e-4 })
+  scene = Scene(32, 24, (x, y) => {
+    if x == 19 and y == 12 {
+      Pixel { color: gray(1000.0), variance: 1e6 }
+    } else {
+      truth.pixel(32 * y + x)
+    }
+  })
+
+  for i, channel in answer(scene).picture { expect channel.is_near(truth.color[i], 0.03) }
+}
+
+test "a dark room that only a lucky sample has lit asks for more" {
+  scene = Scene(8, 8, (x, y) => {
+    if x == 3 and y == 3 {
+      Pixel { color: gray(2.0), variance: 4.0 }
+    } else {
+      Pixel { color: gray(0.0), variance: 0.0 }
+    }
+  })
+
+  expect answer(scene).tiles.size == 1
+}
 
 fn orange(blue: F32, light: F32, variance: F32) -> Pixel {
   albedo = Rgb { r: 0.6, g: 0.3, b: blue }

@@ -1,14 +1,89 @@
-// What cleaning does to a shadow beside an edge of bright light.
+// What smoothing removes, and what it leaves: exact pixels, textures, edges and shadows.
 
 import math { tau }
 import random
 import shading { Rgb }
 import vectors { Vec3 }
-import ./denoise { Settings }
-import ./frame { rgb_at }
-import ./plain/lighting { luminance }
-import ./tests/answers { Answer, answer, layered_answer }
-import ./tests/scenes { Pixel, Scene, gray, square }
+import ../denoise { Settings }
+import ../frame { rgb_at }
+import ../plain/lighting { luminance }
+import ./answers { Answer, answer, bits_at, layered_answer }
+import ./scenes { Pixel, Scene, any_scene, channels, grainy, gray, is_close, square }
+
+test "a pixel with zero variance is kept, and every other comes out as a real color" (seed: u32) {
+  var rng = random.new(seed)
+  scene = any_scene(edit rng)
+  output = answer(scene).picture
+  for pixel, variance in scene.variance {
+    if variance == 0.0 {
+      expect bits_at(output, pixel) == bits_at(scene.color, pixel)
+    } else {
+      expect channels(rgb_at(output, pixel)).all(channel => channel.is_finite() and channel >= 0.0)
+    }
+  }
+}
+
+// Adds grain to a picture, and expects cleaning to bring every pixel back to within `tolerance`.
+fn expect_restored(grain: F32, tolerance: F32, pixel_at: fn(Int, Int) -> Pixel) {
+  truth = Scene(32, 24, pixel_at)
+  output = answer(grainy(truth, grain, 1)).picture
+  for pixel in 0..truth.object.size {
+    expect is_close(rgb_at(output, pixel), rgb_at(truth.color, pixel), tolerance)
+  }
+}
+
+test "a fine texture survives while its grain goes" {
+  dark = each(gray(0.2), gray(0.0), Rgb { r: 0.7, g: 0.0, b: 0.1 })
+  expect_restored(0.4, 0.03, (x, y) => {
+    albedo = if (x + y) % 2 == 0 { gray(0.9) } else { dark }
+    Pixel { color: albedo * 0.5, albedo }
+  })
+}
+
+test "an edge that's fainter than the grain stays sharp if any guide shows it" {
+  beyond = each(
+    Pixel { object: 1 },
+    Pixel { depth: 4.2 },
+    Pixel { normal: Vec3 { x: 1.0, y: 0.0, z: 0.0 } },
+  )
+  expect_restored(0.4, 0.04, (x, _) => if x < 16 {
+    Pixel {}
+  } else {
+    Pixel { ..beyond, color: gray(0.65) }
+  })
+}
+
+// The model borrows these limits from the code, so no proof would notice a change to one.
+test "two pixels blend up to each limit in NOTES.md, and no further" {
+  share: F32 = each(0.95, 1.05)
+  (own, turn) = (Pixel { variance: 0.5 }, (29.0 * share).to_radians())
+  brighter = Pixel { ..own, color: gray(0.6) }
+  other = each(
+    Pixel { ..brighter, depth: own.depth * (1.0 + 0.02 * share) },
+    Pixel { ..brighter, normal: Vec3 { x: turn.sin(), y: 0.0, z: turn.cos() } },
+    Pixel { ..own, color: own.color + gray(6.0 * share) },
+  )
+
+  // Each is two pixels wide, so that neither is a firefly.
+  scene = Scene(4, 1, (x, _) => if x < 2 { own } else { other })
+  alone = Scene(4, 1, (x, _) => if x < 2 { own } else { Pixel { ..other, object: 1 } })
+  once = Settings { passes: 1 }
+  expect (answer(scene, once).picture[3] > answer(alone, once).picture[3]) == (share < 1.0)
+}
+
+test "smoothing doesn't shift an even gradient" {
+  scene = Scene(5, 5, (x, y) => Pixel { color: gray(F32(1 + x + 2 * y)), variance: 100.0 })
+  output = answer(scene, Settings { passes: 1 }).picture
+  expect is_close(rgb_at(output, 12), rgb_at(scene.color, 12), 1e-4)
+}
+
+test "a steep floor is smoothed" {
+  expect_restored(0.4, 0.06, (_, y) => Pixel { depth: 100.0 / F32(y + 20) })
+}
+
+test "a shadow that's stronger than the grain stays sharp, though no guide shows it" {
+  expect_restored(0.1, 0.02, (_, y) => Pixel { color: gray(if y < 12 { 1.0 } else { 0.2 }) })
+}
 
 const sunlit = Pixel { color: gray(20.0) }
 

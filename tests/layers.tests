@@ -1,15 +1,19 @@
+// Pictures that are made of several layers.
+
 import random
 import shading { Rgb }
 import vectors { Vec3 }
-import ./denoise { Settings, clean_layers }
-import ./frame { rgb_at }
-import ./tests/answers {
+import ../denoise { Settings, clean_layers }
+import ../frame { rgb_at }
+import ../layers { LayerBuffer, Misfit }
+import ../tiles { LayeredTile }
+import ./answers {
   Answer, LayeredAnswer, answer, bits, blank, has_noise, layered_answer, unwritten,
 }
-import ./tests/scenes {
-  Pixel, Scene, any_layers, any_pixel, any_scene, frames_of, gray, is_close, spotted, square, wall,
+import ./scenes {
+  Pixel, Scene, any_layers, any_pixel, any_scene, frames_of, gray, invalid_pixels, is_close,
+  spotted, square, wall,
 }
-import ./tiles { LayeredTile }
 
 fn is_gray(picture: [F32], x: Int, y: Int, level: F32) -> Bool {
   is_close(rgb_at(picture, 64 * y + x), gray(level), 1e-4)
