@@ -1,9 +1,11 @@
 // Calls the library, or its plain version, and gathers all that comes back.
 
+import shading { Rgb }
 import ../denoise { Settings, clean, clean_layers }
+import ../frame { rgb_at }
 import ../plain/pipeline as plain
 import ../tiles { LayeredTile, Tile }
-import ./scenes { Scene, frames_of }
+import ./scenes { Scene, frames_of, is_close }
 
 // Every output starts as this, so that a value which isn't written stands out.
 pub const unwritten: F32 = -7.0
@@ -82,6 +84,10 @@ pub fn LayeredAnswer.expect_same_bits(self, expected: LayeredAnswer) {
 pub fn corners(tiles: [Tile]) -> List<(Size, Size)> { tiles.map(tile => (tile.x, tile.y)) }
 
 pub fn has_noise(tile: Tile, noise: F64) -> Bool { (tile.noise - noise).abs() <= 0.0005 }
+
+pub fn has_color(picture: [F32], pixel: Int, color: Rgb) -> Bool {
+  is_close(rgb_at(picture, pixel), color, 0.0005)
+}
 
 pub fn bits(values: [F32]) -> List<u32> { values.map(value => value.bits()) }
 pub fn bits_at(picture: [F32], pixel: Int) -> List<u32> { bits(picture.chunk(pixel, 3)) }

@@ -6,29 +6,25 @@ import ../denoise { Settings }
 import ../frame { rgb_at }
 import ../plain/ceiling { held_at }
 import ../plain/lighting { luminance }
-import ./answers { answer, corners, has_noise, layered_answer, plain_layered_answer }
-import ./scenes {
-  Pixel, Scene, any_ceiling, any_layers, any_scene, frames_of, gray, is_close, spot, spotted,
-  square, wall,
+import ./answers {
+  Answer, answer, corners, has_color, has_noise, layered_answer, plain_layered_answer,
 }
-
-const firefly = Pixel { color: gray(500.0), variance: 250_000.0 }
-
-fn is_at_spot(picture: [F32], level: F32) -> Bool {
-  is_close(rgb_at(picture, spot), gray(level), 0.0005)
+import ./scenes {
+  Pixel, Scene, any_ceiling, any_layers, any_scene, firefly, frames_of, gray, middle, small_wall,
+  spot, spotted, square, wall,
 }
 
 fn is_all(picture: [F32], color: Rgb) -> Bool {
-  picture.chunks(3).all(found => is_close(rgb_at(found, 0), color, 0.0005))
+  picture.chunks(3).all(found => has_color(found, 0, color))
 }
 
 test "two fireflies that touch leave a blotch, unless there's a ceiling" {
   scene = spotted(Pixel {}, firefly, 2)
   blotched = answer(scene)
-  expect is_at_spot(blotched.picture, 1.0695) and blotched.tiles.size == 4
+  expect has_color(blotched.picture, spot, gray(1.0695)) and blotched.tiles.size == 4
 
   found = answer(scene, Settings { ceiling: 4.0 })
-  expect is_at_spot(found.picture, 0.5039) and found.tiles.is_empty()
+  expect has_color(found.picture, spot, gray(0.5039)) and found.tiles.is_empty()
   expect found.picture.all(value => 0.5 <= value <= 0.507)
 }
 
@@ -61,11 +57,11 @@ test "a ceiling that's too low darkens the picture, and lists no tile" {
 test "only the light that a firefly loses below the ceiling counts as noise" {
   scene = spotted(Pixel { color: gray(0.1), variance: 1e-6 }, firefly)
   high = answer(scene, Settings { passes: 0, ceiling: 80.0 })
-  expect is_at_spot(high.picture, 0.8)
+  expect has_color(high.picture, spot, gray(0.8))
   expect corners(high.tiles) == [(0, 0)] and has_noise(high.tiles[0], 0.1008)
 
   low = answer(scene, Settings { passes: 0, ceiling: 4.0 })
-  expect is_at_spot(low.picture, 0.8) and low.tiles.is_empty()
+  expect has_color(low.picture, spot, gray(0.8)) and low.tiles.is_empty()
 }
 
 test "a pixel that's too bright to be valid isn't saved by the ceiling" {
@@ -126,7 +122,29 @@ test "a pixel whose dimmed variance rounds to zero isn't taken for an exact one"
 test "an invalid pixel is filled in with its neighbors' dimmed light, even if they're exact" {
   lamp = Pixel { color: gray(10.0), variance: each(0.0, 0.01) }
   found = answer(spotted(lamp, Pixel { color: gray(F32.nan()) }), Settings { ceiling: 4.0 })
-  expect is_at_spot(found.picture, 4.0)
+  expect has_color(found.picture, spot, gray(4.0))
+}
+
+test "a pixel is belied by its dimmed variance, and not the one that it came with" {
+  settings = Settings { tile_size: 1, target_noise: 0.3 }
+  (grain, odd) = (Pixel { variance: 1.0 }, Pixel { color: gray(10.0), variance: 0.04 })
+  found = answer(small_wall(grain, odd), Settings { ..settings, ceiling: 1.0 })
+  expect has_color(found.picture, middle, gray(0.5022))
+  expect corners(found.tiles) == [(8, 8)] and has_noise(found.tiles[0], 0.9719)
+
+  dim = answer(small_wall(grain, Pixel { ..odd, color: gray(1.0) }), settings)
+  expect has_color(dim.picture, middle, gray(0.5022)) and dim.tiles.is_empty()
+}
+
+test "a pale pixel that's filled in from a dark wall may come out over the ceiling" {
+  scene = small_wall(
+    Pixel { color: gray(1.0), albedo: gray(0.1) },
+    Pixel { color: gray(F32.nan()), albedo: gray(0.8) },
+  )
+
+  Answer { picture, tiles } = answer(scene, Settings { ceiling: 2.0 })
+  expect has_color(picture, middle, gray(8.0)) and has_color(picture, middle - 1, gray(1.0))
+  expect tiles.size == 1 and tiles[0].invalid_pixels == 1 and has_noise(tiles[0], 0.0627)
 }
 
 // Its few passes and small tiles keep it quick, and list every tile that has any noise.

@@ -6,8 +6,8 @@ import shading { Rgb }
 import ../denoise { Settings }
 import ../frame { rgb_at }
 import ../plain/lighting { luminance }
-import ./answers { Answer, answer, corners, layered_answer }
-import ./scenes { Pixel, Scene, gray, is_close, spot, spotted, wall }
+import ./answers { Answer, answer, corners, has_color, has_noise, layered_answer }
+import ./scenes { Pixel, Scene, firefly, gray, middle, small_wall, spot, spotted, wall }
 
 test "a firefly leaves no blotch, and doesn't blur the shadow that it's in" {
   truth =
@@ -33,6 +33,23 @@ test "a dark room that only a lucky sample has lit asks for more" {
   })
 
   expect answer(scene).tiles.size == 1
+}
+
+test "a wall that's sure of its light refuses that of two fireflies that touch, unlike a grainy one" {
+  (variance, own, beside, noise): (F32, F32, F32, F64) =
+    each((0.0001, 1.9217, 0.5, 0.143), (0.01, 5.0436, 5.2568, 0.8859))
+  Answer { picture, tiles } = answer(small_wall(Pixel { variance }, firefly, 2))
+  expect has_color(picture, middle, gray(own)) and has_color(picture, middle - 1, gray(beside))
+  expect tiles.size == 1 and has_noise(tiles[0], noise)
+}
+
+test "a firefly that shares no channel with its wall isn't dimmed, but lists a small tile" {
+  (red, green) = (Rgb { r: 0.6, g: 0.0, b: 0.0 }, Rgb { r: 0.0, g: 0.6, b: 0.0 })
+  around = Pixel { color: red * 0.5, albedo: red, variance: 0.0001 }
+  odd = Pixel { color: Rgb { ..green, g: 300.0 }, albedo: green, variance: 46_000.0 }
+  Answer { picture, tiles } = answer(small_wall(around, odd))
+  expect has_color(picture, middle, odd.color) and has_color(picture, middle - 1, around.color)
+  expect tiles.size == 1 and has_noise(tiles[0], 0.0629)
 }
 
 fn orange(blue: F32, light: F32, variance: F32) -> Pixel {
@@ -65,7 +82,7 @@ test "a pale pixel among black ones isn't a firefly" {
     Pixel { color: gray(0.4), albedo: gray(0.8), variance: 0.04 },
   )
 
-  expect is_close(rgb_at(answer(scene).picture, spot), gray(0.4), 0.0005)
+  expect has_color(answer(scene).picture, spot, gray(0.4))
 }
 
 // `dark` has a bit for each channel that gets the albedo `low`. The others may be just over 0.001.

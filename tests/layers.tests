@@ -8,11 +8,12 @@ import ../frame { rgb_at }
 import ../layers { LayerBuffer, Misfit }
 import ../tiles { LayeredTile }
 import ./answers {
-  Answer, LayeredAnswer, answer, bits, blank, has_noise, layered_answer, unwritten,
+  Answer, LayeredAnswer, answer, bits, blank, corners, has_color, has_noise, layered_answer,
+  unwritten,
 }
 import ./scenes {
-  Pixel, Scene, any_layers, any_pixel, any_scene, frames_of, gray, invalid_pixels, is_close,
-  spotted, square, wall,
+  Pixel, Scene, any_layers, any_pixel, any_scene, frames_of, gray, invalid_pixels, is_close, middle,
+  small_wall, spotted, square, wall,
 }
 
 fn is_gray(picture: [F32], x: Int, y: Int, level: F32) -> Bool {
@@ -79,6 +80,19 @@ test "pixels only blend if their numbers match both in their own layer and in la
 }
 
 expect is_gray(halves((0, 7), (0, 7)), 31, 32, 1.2831)
+
+test "layer 0's object numbers count even where it's invalid" {
+  (right_object, left, right): (u32, F32, F32) = each((1, 1.0, 2.0), (0, 1.3899, 1.6101))
+  surface = Scene(16, 16, (x, _) => {
+    Pixel { color: gray(0.0), depth: -1.0, object: if x < 8 { 0 } else { right_object } }
+  })
+
+  seen = Scene(16, 16, (x, _) => Pixel { color: gray(F32(1 + x / 8)), variance: 1.0 })
+  found = layered_answer([surface, seen])
+  expect has_color(found.picture, middle - 1, gray(left))
+  expect has_color(found.picture, middle, gray(right))
+  expect found.tiles.map(listed => (listed.tile.invalid_pixels, listed.layer)) == [(256, 0)]
+}
 
 test "the cleaned layers come back, and one that's all zeros changes nothing" {
   ramp = square((x, _) => Pixel { color: gray(F32(x) / 64.0), variance: 0.0 })
@@ -172,6 +186,19 @@ test "a pixel may be doubtful in one layer and exact in another" {
   }
 
   expect found.corners().sorted() == all_corners.sorted() and found.all_tiles_have(0.2253, 1)
+}
+
+test "a belied pixel's error is measured against the whole pixel's brightness" {
+  settings = Settings { tile_size: 1, target_noise: 0.1 }
+  exact = Pixel { color: gray(1.0), variance: 0.0 }
+  specked = small_wall(Pixel { variance: 0.09 }, Pixel { color: gray(0.2), variance: 1e-8 })
+  found = layered_answer([small_wall(exact, exact), specked], settings)
+  expect has_color(found.picture, middle, gray(1.4987))
+  expect found.corners() == [(8, 8)] and found.all_tiles_have(0.198, 1)
+
+  alone = answer(specked, settings)
+  expect has_color(alone.picture, middle, gray(0.4987))
+  expect corners(alone.tiles) == [(8, 8)] and has_noise(alone.tiles[0], 0.5872)
 }
 
 test "a firefly is tamed by its own layer, and its light is measured against the whole pixel's" {

@@ -75,6 +75,16 @@ pub fn spotted(pixel: Pixel, odd: Pixel, count: Int = 1) -> Scene {
   square((x, y) => if spot <= 64 * y + x < spot + count { odd } else { pixel })
 }
 
+// The pixel at (8, 8) in a small wall.
+pub const middle = 8 * 16 + 8
+
+// A spotted wall that's smaller than one tile. Its odd pixels begin in the middle.
+pub fn small_wall(pixel: Pixel, odd: Pixel, count: Int = 1) -> Scene {
+  Scene(16, 16, (x, y) => if middle <= 16 * y + x < middle + count { odd } else { pixel })
+}
+
+pub const firefly = Pixel { color: gray(500.0), variance: 250_000.0 }
+
 // One pixel for each way that a sample can be invalid.
 pub fn invalid_pixels() -> List<Pixel> {
   var pixels = List<Pixel>()

@@ -7,7 +7,7 @@ import vectors { Vec3 }
 import ../denoise { Settings }
 import ../frame { rgb_at }
 import ../plain/lighting { luminance }
-import ./answers { Answer, answer, bits_at, layered_answer }
+import ./answers { Answer, answer, bits_at, has_color, layered_answer }
 import ./scenes { Pixel, Scene, any_scene, channels, grainy, gray, is_close, square }
 
 test "a pixel with zero variance is kept, and every other comes out as a real color" (seed: u32) {
@@ -79,6 +79,15 @@ test "smoothing doesn't shift an even gradient" {
 
 test "a steep floor is smoothed" {
   expect_restored(0.4, 0.06, (_, y) => Pixel { depth: 100.0 / F32(y + 20) })
+}
+
+test "an edge between two equally bright colors of light is blurred, and isn't listed" {
+  (red, green) = (Rgb { r: 1.0, g: 0.0, b: 0.0 }, Rgb { r: 0.0, g: 0.2973, b: 0.0 })
+  scene = Scene(16, 16, (x, _) => Pixel { color: if x < 8 { red } else { green }, variance: 1e-4 })
+  Answer { picture, tiles } = answer(scene)
+  expect has_color(picture, 0, Rgb { r: 0.7508, g: 0.0741, b: 0.0 })
+  expect has_color(picture, 8 * 16 + 7, Rgb { r: 0.3365, g: 0.1973, b: 0.0 })
+  expect tiles.is_empty()
 }
 
 test "a shadow that's stronger than the grain stays sharp, though no guide shows it" {
