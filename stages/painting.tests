@@ -3,7 +3,7 @@ import ../plain/guides as plain_guides { Guides }
 import ../plain/picture as plain_picture
 import ../tests/scenes { Scene, any_pixel }
 import ./reading { read_row }
-import ./rows { GuideRow, LightRow, stride_for }
+import ./rows { DetailRow, GuideRow, LightRow, Source, stride_for }
 
 test "any part of a row is painted as the plain version paints it" (seed: u32, size: u8) {
   var rng = random.new(seed)
@@ -18,8 +18,7 @@ test "any part of a row is painted as the plain version paints it" (seed: u32, s
 
   sources = List.filled_by(3, y => Source { guides: guides[y], lights: lights[y] })
   details = DetailRow { planes: List.filled(4 * stride, 1.0) }
-  var painted = PaintedRow {}
-  Painter {
+  around = Surroundings {
     frame,
     y: 1,
     left,
@@ -30,7 +29,10 @@ test "any part of a row is painted as the plain version paints it" (seed: u32, s
     below: sources[2],
     details,
     settings: Settings { passes: 0 },
-  }.paint(width - left, edit painted)
+  }
+
+  var painted = PaintedRow {}
+  paint(around, width - left, edit painted)
 
   var expected = List.filled(scene.color.size, F32(0))
   plain_picture.write(frame, Guides(frame), plain_lighting.separate(frame), edit expected)

@@ -27,11 +27,12 @@ import ./faces { Faces, is_extended, is_numbered, stays_numbered }
 import ./layout { Layout, cell }
 import ./measuring { Columns, Tally, all_tiles }
 import ./mixing { Line }
-import ./painting { PaintedRow, Painter }
+import ./painting { PaintedRow }
 import ./reading { line_of, read_row }
 import ./rows { DetailRow, GuideRow, LightRow, Source, Stride, stride_for }
 import ./runs { run_size }
 import ./smoothing { Taps }
+import ./surroundings { Surroundings }
 import ./taming { is_tamed, tame_row }
 import ./window { Window, reuse }
 
@@ -627,7 +628,7 @@ fn Strip.paint_row(self, y: Size, edit painted: PaintedRow) {
   claim @is_painted(y, painted)
 
   lights = @lights[@settings.passes]
-  painter = Painter {
+  around = Surroundings {
     frame: @frame,
     y,
     left: @left,
@@ -641,11 +642,11 @@ fn Strip.paint_row(self, y: Size, edit painted: PaintedRow) {
   }
 
   proof {
-    painter_has_light(@area(), painter, painter.above, -1)
-    painter_has_light(@area(), painter, painter.row, 0)
-    painter_has_light(@area(), painter, painter.below, 1)
-    prove @area().is_detail_row(y, painter.details)
+    surroundings_have_light(@area(), around, around.above, -1)
+    surroundings_have_light(@area(), around, around.row, 0)
+    surroundings_have_light(@area(), around, around.below, 1)
+    prove @area().is_detail_row(y, around.details)
   }
 
-  painter.paint(@right - @left, edit painted)
+  painting.paint(around, @right - @left, edit painted)
 }

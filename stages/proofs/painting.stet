@@ -2,7 +2,9 @@
 
 part of painting
 
-spec fn Painter.color(self, x: Int) -> Rgb { picture.color(@frame, @settings, @left + x, @y) }
+spec fn final_color(around: Surroundings, x: Int) -> Rgb {
+  picture.color(around.frame, around.settings, around.left + x, around.y)
+}
 
 pub spec fn rgb(colors: [F32], x: Int) -> Rgb {
   Rgb {
@@ -108,34 +110,36 @@ spec fn noisy_error(deviation: F32, gap: F32, variance: F32) -> F32 {
   if gap > belying_deviations * variance.sqrt() and gap > deviation { gap } else { deviation }
 }
 
-spec fn Painter.variance(self, place: Int, dy: Int) -> F32 {
-  @frame.variance.get((@y + dy) * @frame.width + @left + place - @first) else 0.0
+spec fn variance_at(around: Surroundings, place: Int, dy: Int) -> F32 {
+  around.frame.variance.get(
+    (around.y + dy) * around.frame.width + around.left + place - around.first
+  ) else 0.0
 }
 
 // Whether this one of the 3 by 3 around a place is noisy, valid and on its object.
-spec fn Painter.is_noise(self, place: Int, i: Int) -> Bool {
+spec fn is_noise(around: Surroundings, place: Int, i: Int) -> Bool {
   (dy, at) = (i / 3 - 1, place + i % 3 - 1)
-  source = if dy < 0 { @above } else if dy == 0 { @row } else { @below }
-  @row.guides.guide(place) is some(own)
+  source = if dy < 0 { around.above } else if dy == 0 { around.row } else { around.below }
+  around.row.guides.guide(place) is some(own)
     and source.guides.guide(at) is some(other)
     and other.object == own.object
-    and @variance(at, dy) != 0.0
+    and variance_at(around, at, dy) != 0.0
 }
 
 // Whether any of the first `count` is.
-spec fn Painter.touches_noise(self, place: Int, count: Int) -> Bool {
-  any i in 0..count { @is_noise(place, i) }
+spec fn touches_noise(around: Surroundings, place: Int, count: Int) -> Bool {
+  any i in 0..count { is_noise(around, place, i) }
 }
 
-spec fn Painter.is_doubtful(self, variance: F32, place: Int) -> Bool {
-  variance == 0.0 and @touches_noise(place, 9)
+spec fn is_doubtful(around: Surroundings, variance: F32, place: Int) -> Bool {
+  variance == 0.0 and touches_noise(around, place, 9)
 }
 
-spec fn Painter.stroke(self, own: Input, place: Int) -> Stroke {
-  (light, is_invalid) = (@row.lights.light(place), @row.guides.guide(place) is none)
+spec fn expected_stroke(around: Surroundings, own: Input, place: Int) -> Stroke {
+  (light, is_invalid) = (around.row.lights.light(place), around.row.guides.guide(place) is none)
   color = light.color * texture_of(own.albedo)
-  held = own.held(@settings.ceiling)
-  deviation: F32 = if @is_doubtful(own.variance, place) {
+  held = own.held(around.settings.ceiling)
+  deviation: F32 = if is_doubtful(around, own.variance, place) {
     gap_of(held.color, color)
   } else if own.variance == 0.0 {
     0.0
@@ -149,64 +153,29 @@ spec fn Painter.stroke(self, own: Input, place: Int) -> Stroke {
   Stroke {
     color: painted,
     error: Error { is_valid: not is_invalid, deviation, smoothed: luminance(color), brightness },
-    is_flawed: is_invalid or (@details.detail(place).kept != 1.0 and own.variance != 0.0),
+    is_flawed: is_invalid or (around.details.detail(place).kept != 1.0 and own.variance != 0.0),
   }
 }
 
 // Whether this is the pixel's color, unless it has yet to be filled in.
-spec fn Painter.is_draft_color(self, x: Int, color: Rgb) -> Bool {
-  own = input_at(@frame, @left + x, @y)
-  identical(color, @color(x)) or (own.variance != 0.0 and not own.is_valid())
+spec fn is_draft_color(around: Surroundings, x: Int, color: Rgb) -> Bool {
+  own = input_at(around.frame, around.left + x, around.y)
+  identical(color, final_color(around, x)) or (own.variance != 0.0 and not own.is_valid())
 }
 
-spec fn Painter.is_draft(self, x: Int, found: Stroke) -> Bool {
-  @is_draft_color(x, found.color)
-    and is_error(found.error, @frame, @settings, @left + x, @y)
-    and found.is_flawed == (flaw_at(@frame, @settings, @left + x, @y) is not none)
+spec fn is_draft(around: Surroundings, x: Int, found: Stroke) -> Bool {
+  is_draft_color(around, x, found.color)
+    and is_error(found.error, around.frame, around.settings, around.left + x, around.y)
+    and found.is_flawed
+      == (flaw_at(around.frame, around.settings, around.left + x, around.y) is not none)
 }
 
-proof fn stroke_is_draft(painter: Painter, width: Int, x: Int) {
-  spec own = input_at(painter.frame, painter.left + x, painter.y)
+proof fn stroke_is_draft(around: Surroundings, width: Int, x: Int) {
+  spec own = input_at(around.frame, around.left + x, around.y)
 
-  require painter.is_sound(width), 0 <= x < width
+  require around.is_sound(width), 0 <= x < width
 
-  claim painter.is_draft(x, painter.stroke(own, painter.first + x))
+  claim is_draft(around, x, expected_stroke(around, own, around.first + x))
 
-  if own.variance != 0.0 { donor_is_in_rows(painter, width, x, 0, 0) }
-}
-
-spec fn Donations.modeled(self) -> steps.Donations {
-  steps.Donations { colors: @colors, albedos: @albedos, count: @count }
-}
-
-// The rows have the model's light for each pixel of its object that touches a noisy one.
-proof fn donor_is_in_rows(painter: Painter, width: Int, x: Int, dx: Int, dy: Int) {
-  spec frame = painter.frame
-  spec column = painter.left + x
-  spec own = input_at(frame, column, painter.y)
-  spec other = input_at(frame, column + dx, painter.y + dy)
-  spec place = painter.first + x + dx
-
-  require painter.is_sound(width), 0 <= x < width, -1 <= dx <= 1, -1 <= dy <= 1, own.variance != 0.0
-
-  claim painter.source(dy).fits(painter.stride)
-    and identical(painter.source(dy).guides.guide(place), other.guide())
-  claim if other.is_valid() {
-    other.is_at(frame, painter.y * frame.width + column + dy * frame.width + dx)
-  }
-
-  claim if other.object == own.object {
-    picture.is_light(
-      frame,
-      painter.settings.ceiling,
-      painter.settings.passes,
-      column + dx,
-      painter.y + dy,
-      painter.source(dy).lights.light(place),
-    )
-  }
-
-  prove if other.object == own.object {
-    is_near_noise(frame, painter.left, painter.left + width, column + dx, painter.y + dy, 1)
-  }
+  if own.variance != 0.0 { neighbor_is_in_rows(around, width, x, 0, 0) }
 }

@@ -265,20 +265,20 @@ proof fn smoothing_gives_the_model(
   }
 }
 
-proof fn painter_has_light(area: Area, painter: Painter, source: Source, dy: Int) {
+proof fn surroundings_have_light(area: Area, around: Surroundings, source: Source, dy: Int) {
   spec width = area.right - area.left
 
-  require area.is_sound(), area.is_source(area.passes, painter.y + dy, source)
-  require identical(painter.frame, area.frame), painter.settings.passes == area.passes
-  require identical(painter.settings.ceiling, area.ceiling)
-  require painter.left == area.left,
-    area.column(painter.first) == area.left,
-    painter.stride == area.stride
+  require area.is_sound(), area.is_source(area.passes, around.y + dy, source)
+  require identical(around.frame, area.frame), around.settings.passes == area.passes
+  require identical(around.settings.ceiling, area.ceiling)
+  require around.left == area.left,
+    area.column(around.first) == area.left,
+    around.stride == area.stride
 
-  claim painter.has_light(source, dy, width)
+  claim around.has_light(source, dy, width)
 
-  prove every place in painter.first - 1..painter.first + width + 1 {
-    identical(source.guides.guide(place), guide_at(area.frame, area.column(place), painter.y + dy))
+  prove every place in around.first - 1..around.first + width + 1 {
+    identical(source.guides.guide(place), guide_at(area.frame, area.column(place), around.y + dy))
   }
 }
 
