@@ -27,10 +27,7 @@ pub fn patched(around: Surroundings, x: Size, width: ProofOnly<Size>) -> Rgb {
   if total.count == 0.0 { return black }
 
   proof pixels.input_is_in_buffers(around.frame, around.left + x, around.y)
-  (albedo, mean) = (
-    around.frame.albedo_at(around.y * around.frame.width + around.left + x),
-    total.colors / total.count,
-  )
+  (albedo, mean) = (around.frame.albedo_at(around.pixel(x)), total.colors / total.count)
   if not is_valid_color(albedo) { return mean }
 
   textured = total.colors / total.albedos * floored(albedo)
@@ -52,7 +49,7 @@ fn donations(around: Surroundings, x: Size, only_alike: Bool, width: ProofOnly<S
 
   claim identical(result.modeled(), steps.donations(donors, only_alike, 9))
 
-  pixel = around.y * around.frame.width + around.left + x
+  pixel = around.pixel(x)
   var total = Donations {}
   for i in 0..9 {
     invariant identical(total.modeled(), steps.donations(donors, only_alike, i))

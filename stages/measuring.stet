@@ -4,7 +4,7 @@ part proofs/measuring
 
 import ../model/noise { Job, Totals }
 import ../tiles { Tile, TileSize }
-import ./painting { Flaw, after_flaws, are_flaws, flaw_at, is_flawless }
+import ./estimating { Flaw, after_flaws, are_flaws, flaw_at, is_flawless }
 import ./weighing { Weights }
 
 type Sums { squared_errors: F64 = 0.0, removed: F64 = 0.0, invalid_pixels: Size = 0 }

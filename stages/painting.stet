@@ -1,44 +1,26 @@
-// Turns a row of smoothed lighting back into a picture, and says how much noise each pixel has
-// left.
+// Turns a row of smoothed lighting back into a picture. Each run's errors are estimated as it's
+// painted, while its numbers are at hand, and then the few invalid pixels are filled in.
 
 part proofs/painting
 
-import masks
 import shading { Rgb }
 import cpu/simd512
 import ../denoise { Settings }
 import ../frame { Frame }
-import ../model/noise
 import ../model/picture
 import ../model/pixels { Input, input, input_at }
-import ../plain/ceiling { held_at }
-import ../plain/lighting as plain_lighting { Light, luminance }
-import ../plain/noise as plain_noise { belying_deviations }
+import ./estimating {
+  Error, Errors, Flaw, are_flaws, error_at, estimate, expected_error, flaw_at, flawed_lanes,
+  has_flaw, is_error, measure_flaw, texture_of,
+}
 import ./filling { patched }
-import ./reading { Held, LastRun, counted, floored, line_of, reflected_share }
-import ./rows { Lights, invalid }
-import ./runs { Colors, Floats, Labels, labels_of, run_size }
+import ./reading { LastRun, floored, line_of }
+import ./runs { Colors, Floats, run_size }
 import ./surroundings { Surroundings, neighbor_is_in_rows }
 
 // A row's colors, and what it adds to its tiles' noise. The first two lists go on to the end of a
 // run.
 pub data PaintedRow { colors: List<F32> = [], errors: List<Errors> = [], flaws: List<Flaw> = [] }
-
-// What's left of a run's noise. The floats are luminances, and an invalid pixel only has the last.
-pub data Errors {
-  kind: Labels = [invalid; run_size],
-  // How far a pixel is thought to be from the truth.
-  deviation: Floats = Floats.all(0.0),
-  // What smoothing gives it. An exact pixel may not have been smoothed, unless it's doubtful.
-  smoothed: Floats = Floats.all(0.0),
-  // What it adds to the picture's brightness.
-  brightness: Floats = Floats.all(0.0),
-}
-
-// Few pixels are invalid or have been tamed, so those are listed, with the luminance that was
-// taken.
-pub data Flaw { x: Size, kind: FlawKind }
-pub type FlawKind = invalid | tamed(F32)
 
 // Whether this is the model's row `y`, for `width` pixels from the column `left`.
 pub spec fn PaintedRow.is_right(
@@ -81,7 +63,12 @@ pub fn paint(around: Surroundings, width: Size, edit painted: PaintedRow) {
       )
     }
 
-    painted.flaws.push(mend(around, x, edit painted.colors, proof_only(width)))
+    flaw = measure_flaw(around, x, proof_only(width))
+    if flaw.kind is :invalid {
+      paint_invalid(around, x, edit painted.colors, proof_only(width))
+    }
+
+    painted.flaws.push(flaw)
     done = x + 1
   }
 }
@@ -103,7 +90,7 @@ inline fn next_flawed(flawed: [u16], from: Size) -> Size? {
   none
 }
 
-// Paints every pixel as if it were valid, and returns a bit for each that `mend` has to see.
+// Paints every pixel as if it were valid, and returns a bit for each that has a flaw.
 fn paint_valid(
   around: Surroundings,
   width: Size,
@@ -208,34 +195,16 @@ inline fn paint_run(around: Surroundings, line: Frame, x: Int, place: Int) -> Pa
     identical(result.lane(lane), expected_stroke(around, input(line, x + lane), place + lane))
   }
 
-  (lights, kind) =
-    (around.row.lights.at(around.stride, place), around.row.guides.at(around.stride, place).kind)
-  (variance, kept) = (Floats.load(line.variance, x), around.details.at(around.stride, place).kept)
   texture = floored(Colors.load(line.albedo, x))
   prove every lane in 0..run_size {
-    own = input(line, x + lane)
-    identical(texture.lane(lane), texture_of(own.albedo))
-      and identical(variance.lanes[lane], own.variance)
+    identical(texture.lane(lane), texture_of(input(line, x + lane).albedo))
   }
 
-  prove every lane in 0..run_size {
-    (kind[lane] == invalid) == (around.row.guides.guide(place + lane) is none)
-  }
-
-  smoothed = lights.color * texture
-  color = with_exact_pixels(smoothed, line, x)
-  held = Held.load(line, x, around.settings.ceiling)
-  gaps = (held.color.luminance() - smoothed.luminance()).map(value => value.abs())
-  deviations = with_belied(deviations_of(lights, texture), gaps, held.variance)
+  color = with_exact_pixels(around.row.lights.at(around.stride, place).color * texture, line, x)
   PaintedRun {
     color,
-    errors: Errors {
-      kind,
-      deviation: with_doubts(around, deviations, gaps, variance, place),
-      smoothed: smoothed.luminance(),
-      brightness: counted(color).luminance().only(lane => kind[lane] != invalid),
-    },
-    flawed: flawed_lanes(kind, kept, variance),
+    errors: estimate(around, line, x, place, color),
+    flawed: flawed_lanes(around, line, x, place),
   }
 }
 
@@ -249,7 +218,7 @@ inline fn with_exact_pixels(color: Colors, line: Frame, x: Int) -> Colors {
   }
 
   variance = Floats.load(line.variance, x)
-  if not has_zero(variance) { return color }
+  if not variance.has_zero() { return color }
 
   original = Colors.load(line.color, x)
   Colors {
@@ -259,168 +228,17 @@ inline fn with_exact_pixels(color: Colors, line: Frame, x: Int) -> Colors {
   }
 }
 
-inline fn deviations_of(lights: Lights, texture: Colors) -> Floats {
-  claim every lane in 0..run_size {
-    identical(result.lanes[lane], deviation_of(lights.lane(lane), texture.lane(lane)))
-  }
-
-  lights.variance.map(value => value.sqrt()) * reflected_share(lights.color, texture)
-}
-
-// A *gap* is how far smoothing moves a pixel's luminance, leaving aside what the ceiling removes.
-// It's the error of a pixel whose variance it belies.
-inline fn with_belied(deviations: Floats, gaps: Floats, variance: Floats) -> Floats {
-  claim every lane in 0..run_size {
-    identical(
-      result.lanes[lane],
-      noisy_error(deviations.lanes[lane], gaps.lanes[lane], variance.lanes[lane]),
-    )
-  }
-
-  explained = belying_deviations * variance.map(value => value.sqrt())
-  gaps.or_else(deviations, lane => {
-    (gaps.lanes[lane] > explained.lanes[lane]) & (gaps.lanes[lane] > deviations.lanes[lane])
-  })
-}
-
-// A pixel with zero variance keeps its color, so its error is its gap if it's doubtful, or else 0.
-inline fn with_doubts(
-  around: Surroundings,
-  deviations: Floats,
-  gaps: Floats,
-  variance: Floats,
-  place: Int,
-) -> Floats {
-  proved require around.fits(), 0 < place < around.stride - run_size
-
-  claim every lane in 0..run_size {
-    identical(
-      result.lanes[lane],
-      if is_doubtful(around, variance.lanes[lane], place + lane) {
-        gaps.lanes[lane]
-      } else if variance.lanes[lane] == 0.0 {
-        0.0
-      } else {
-        deviations.lanes[lane]
-      },
-    )
-  }
-
-  noisy = deviations.only(lane => variance.lanes[lane] != 0.0)
-  if not has_zero(variance) or is_all_exact(around, place) { return noisy }
-
-  doubtful = doubtful_lanes(around, variance, place)
-  gaps.or_else(noisy, lane => doubtful[lane] != 0)
-}
-
-// Whether a run and all that touch it have zero variance, as in the sky.
-inline fn is_all_exact(around: Surroundings, place: Int) -> Bool {
-  claim if result {
-    every dy in -1..2 {
-      every at in place - 1..place + run_size + 1 { variance_at(around, at, dy) == 0.0 }
-    }
-  }
-
-  for dy in -1..2 {
-    (left, right) = (variances_at(around, place - 1, dy), variances_at(around, place + 1, dy))
-    noisy = masks.bitmask_x16(lane => (left.lanes[lane] != 0.0) | (right.lanes[lane] != 0.0))
-    if noisy != 0 { return false }
-  }
-
-  true
-}
-
-// Returns 1 for each valid pixel with zero variance that touches a noisy, valid one of its object.
-inline fn doubtful_lanes(around: Surroundings, variance: Floats, place: Int) -> Labels {
-  proved require around.fits(), 0 < place < around.stride - run_size
-
-  claim every lane in 0..run_size {
-    (result[lane] != 0) == is_doubtful(around, variance.lanes[lane], place + lane)
-  }
-
-  own = around.row.guides.at(around.stride, place)
-  var touches = labels_of(_ => 0)
-  for i in 0..9 {
-    invariant every lane in 0..run_size {
-      if own.kind[lane] != invalid {
-        (touches[lane] != 0) == touches_noise(around, place + lane, i)
-      }
-    }
-
-    (dy, at) = (i / 3 - 1, place + i % 3 - 1)
-    (other, variances) =
-      (around.source(dy).guides.at(around.stride, at), variances_at(around, at, dy))
-    touches = labels_of(lane => {
-      is_noise = (other.kind[lane] != invalid)
-        & (other.object[lane] == own.object[lane])
-        & (variances.lanes[lane] != 0.0)
-      if is_noise { 1 } else { touches[lane] }
-    })
-  }
-
-  labels_of(lane => {
-    if (own.kind[lane] != invalid) & (variance.lanes[lane] == 0.0) { touches[lane] } else { 0 }
-  })
-}
-
-// Loads a run of the frame's variances, from `dy` rows down. A lane that's outside the frame may
-// get any number, since its guide is invalid.
-inline fn variances_at(around: Surroundings, place: Int, dy: Int) -> Floats {
-  claim every lane in 0..run_size {
-    identical(result.lanes[lane], variance_at(around, place + lane, dy))
-  }
-
-  pixel = (around.y + dy) * around.frame.width + around.left + place - around.first
-  if 0 <= pixel <= around.frame.variance.size - run_size {
-    return Floats.load(around.frame.variance, pixel)
-  }
-
-  Floats.of(lane => around.frame.variance.get(pixel + lane) else 0.0)
-}
-
-inline fn has_zero(values: Floats) -> Bool {
-  claim result or every lane in 0..run_size { values.lanes[lane] != 0.0 }
-
-  masks.bitmask_x16(lane => values.lanes[lane] == 0.0) != 0
-}
-
-inline fn flawed_lanes(kind: Labels, kept: Floats, variance: Floats) -> u16 {
-  claim every lane in 0..run_size {
-    has_bit(result, lane)
-      == (kind[lane] == invalid or (kept.lanes[lane] != 1.0 and variance.lanes[lane] != 0.0))
-  }
-
-  masks.bitmask_x16(lane => {
-    (kind[lane] == invalid) | ((kept.lanes[lane] != 1.0) & (variance.lanes[lane] != 0.0))
-  })
-}
-
-// Fills in an invalid pixel, or measures the light that was taken from a firefly.
-fn mend(around: Surroundings, x: Size, edit colors: [F32], width: ProofOnly<Size>) -> Flaw {
+// An invalid pixel is filled in, unless its variance is zero, and so it has kept its color.
+fn paint_invalid(around: Surroundings, x: Size, edit colors: [F32], width: ProofOnly<Size>) {
   proved require around.is_sound(width), x < width, is_draft_color(around, x, rgb(colors, x))
-  proved require flaw_at(around.frame, around.settings, around.left + x, around.y) is not none
+  proved require not input_at(around.frame, around.left + x, around.y).is_valid()
 
-  claim result.x == x
-    and identical(
-      some(result.kind),
-      flaw_at(around.frame, around.settings, around.left + x, around.y),
-    )
   claim every at in 0..width {
     identical(rgb(colors, at), if at == x { final_color(around, x) } else { rgb(old colors, at) })
   }
 
-  pixel = around.y * around.frame.width + around.left + x
-  if around.row.guides.kind_at(around.stride, around.first + x) != invalid {
-    held = held_at(around.frame, pixel, around.settings.ceiling)
-    removed =
-      luminance(held.color) * (1.0 - around.details.kept_at(around.stride, around.first + x))
-    return Flaw { x, kind: :tamed(removed) }
-  }
-
-  if around.frame.variance[pixel] != 0.0 {
+  if around.frame.variance[around.pixel(x)] != 0.0 {
     color = patched(around, x, width)
     (colors[3 * x], colors[3 * x + 1], colors[3 * x + 2]) = (color.r, color.g, color.b)
   }
-
-  Flaw { x, kind: :invalid }
 }

@@ -1,5 +1,6 @@
 import random
 import ../plain/guides as plain_guides { Guides }
+import ../plain/lighting { separate }
 import ../plain/picture as plain_picture
 import ../tests/scenes { Scene, any_pixel }
 import ./reading { read_row }
@@ -35,7 +36,7 @@ test "any part of a row is painted as the plain version paints it" (seed: u32, s
   paint(around, width - left, edit painted)
 
   var expected = List.filled(scene.color.size, F32(0))
-  plain_picture.write(frame, Guides(frame), plain_lighting.separate(frame), edit expected)
+  plain_picture.write(frame, Guides(frame), separate(frame), edit expected)
   for i, value in painted.colors[..3 * (width - left)] {
     expect value.bits() == expected[3 * (width + left) + i].bits()
   }

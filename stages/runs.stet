@@ -1,6 +1,7 @@
 // Arithmetic on a *run*, which is 16 pixels side by side. Each is in a lane of its own, and gets
 // just the answer that it would get alone.
 
+import masks
 import shading { Rgb }
 
 pub const run_size = 16
@@ -50,6 +51,12 @@ pub inline fn Floats.inverse(self) -> Floats { @map(value => 1.0 / value) }
 // Unlike `max`, this is one instruction, and it turns a NaN into `floor`.
 pub inline fn Floats.at_least(self, floor: F32) -> Floats {
   @map(value => if value > floor { value } else { floor })
+}
+
+pub inline fn Floats.has_zero(self) -> Bool {
+  claim result or every lane in 0..run_size { @lanes[lane] != 0.0 }
+
+  masks.bitmask_x16(lane => @lanes[lane] == 0.0) != 0
 }
 
 // Keeps the lanes that pass a test, and makes the others 0.

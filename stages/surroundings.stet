@@ -31,6 +31,9 @@ pub inline fn Surroundings.source(self, dy: Int) -> Source {
   if dy < 0 { @above } else if dy == 0 { @row } else { @below }
 }
 
+// The index in the frame's buffers of the part's pixel `x`.
+pub inline fn Surroundings.pixel(self, x: Int) -> Int { @y * @frame.width + @left + x }
+
 // Whether the rows agree with the model, as far as painting this many pixels needs.
 pub spec fn Surroundings.is_sound(self, width: Int) -> Bool {
   @frame.is_whole()

@@ -4,7 +4,8 @@ import cpu/simd512
 import ../model/layers { Span }
 import ../model/noise { Job, removed }
 import ../tiles { DarkLevel }
-import ./painting { Error, Errors, PaintedRow, error_at }
+import ./estimating { Error, Errors, error_at }
+import ./painting { PaintedRow }
 import ./rows { invalid }
 import ./runs { run_size }
 
