@@ -10,7 +10,7 @@ import ./plain/pipeline as plain
 import ./plain/wavelet
 import ./stages/merging { list_tiles }
 import ./stages/objects { number_objects, with_objects }
-import ./stages/strip { Division, clean_strips }
+import ./stages/plan { Division, clean_strips }
 import ./tiles { LayeredTile, Tile }
 
 pub data Settings {
