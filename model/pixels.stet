@@ -94,10 +94,16 @@ pub spec fn counted(color: Rgb) -> Rgb {
   color.map(channel => if channel < 0.0 { 0.0 } else { channel })
 }
 
+// The bits of a kind. stages/rows.stet has its own, and the proofs fail unless they're the same.
+const valid: u32 = 8
+pub const dark_red: u32 = 1
+pub const dark_green: u32 = 2
+pub const dark_blue: u32 = 4
+
 // What guides the smoothing of a valid pixel.
 pub data Guide {
   object: u32,
-  // 8, plus a bit for each channel whose albedo is too dark to tell anything about the light.
+  // `valid`, plus a bit for each channel whose albedo is too dark to tell anything about the light.
   kind: u32,
   nearness: F32,
   normal: Vec3<F32>,
@@ -111,9 +117,10 @@ pub spec fn Input.guide(self) -> Guide? {
 
   if not @is_valid() { return none }
 
-  dark =
-    u32(@albedo.r < min_albedo) + 2 * u32(@albedo.g < min_albedo) + 4 * u32(@albedo.b < min_albedo)
-  Guide { object: @object, kind: 8 + dark, nearness: nearness_of(@depth), normal: @normal }
+  dark = dark_red * u32(@albedo.r < min_albedo)
+    + dark_green * u32(@albedo.g < min_albedo)
+    + dark_blue * u32(@albedo.b < min_albedo)
+  Guide { object: @object, kind: valid + dark, nearness: nearness_of(@depth), normal: @normal }
 }
 
 pub spec fn Guide.is_real(self) -> Bool {

@@ -3,10 +3,10 @@
 
 import shading { Rgb }
 import ../plain/fireflies { max_deviations, max_ratio }
-import ../plain/guides { Surface, max_depth_error, max_normal_distance, nearness_of }
+import ../plain/guides { DarkChannels, Surface, max_depth_error, max_normal_distance, nearness_of }
 import ../plain/lighting { Light, black, floored, luminance, min_albedo }
 import ../plain/wavelet { Blend, Sample, Step, kernel, sure_deviations, sure_tolerance }
-import ./pixels { Guide, Input, is_usable, screened }
+import ./pixels { Guide, Input, dark_blue, dark_green, dark_red, is_usable, screened }
 
 // The gentler of the slopes on either side, if both are on the pixel's object and slope one way.
 pub spec fn slope(first: Guide?, middle: Guide, last: Guide?) -> F32 {
@@ -43,9 +43,9 @@ pub spec fn compared(own: Guide?, ours: Rgb, other: Guide?, theirs: Rgb) -> F32?
 
 pub spec fn luminance_without(color: Rgb, kind: u32) -> F32 {
   luminance(Rgb {
-    r: if (kind & 1) == 0 { color.r } else { 0.0 },
-    g: if (kind & 2) == 0 { color.g } else { 0.0 },
-    b: if (kind & 4) == 0 { color.b } else { 0.0 },
+    r: if (kind & dark_red) == 0 { color.r } else { 0.0 },
+    g: if (kind & dark_green) == 0 { color.g } else { 0.0 },
+    b: if (kind & dark_blue) == 0 { color.b } else { 0.0 },
   })
 }
 
@@ -97,7 +97,12 @@ pub spec data Detail {
 pub spec fn sample(guide: Guide, light: Light, detail: Detail) -> Sample {
   surface = Surface {
     object: guide.object,
-    kind: u8(guide.kind % 8),
+    is_valid: true,
+    dark: DarkChannels {
+      red: (guide.kind & dark_red) != 0,
+      green: (guide.kind & dark_green) != 0,
+      blue: (guide.kind & dark_blue) != 0,
+    },
     normal: guide.normal,
     nearness: guide.nearness,
     slope_x: detail.slope_x,

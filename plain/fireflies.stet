@@ -2,7 +2,7 @@
 
 import parallel
 import shading { Rgb }
-import ./guides { Guides, invalid }
+import ./guides { DarkChannels, Guides }
 import ./lighting { Light, Lighting, luminance }
 
 // Dims the fireflies, and returns the share of each pixel's light that's kept. `spare` is working
@@ -49,22 +49,26 @@ inline fn brightest_neighbor(lighting: Lighting, guides: Guides, pixel: Int) -> 
 // How bright a neighbor is beside a pixel's own luminance, or none if it says nothing about that.
 inline fn compared(lighting: Lighting, guides: Guides, pixel: Int, neighbor: Int) -> F32? {
   (own, other) = (guides.at(pixel), guides.at(neighbor))
-  if own.object != other.object or own.kind == invalid or other.kind == invalid { return none }
+  if own.object != other.object or not own.is_valid or not other.is_valid { return none }
 
   (ours, theirs) = (lighting.at(pixel).color, lighting.at(neighbor).color)
-  if own.kind == other.kind { return luminance(theirs) }
+  if own.dark == other.dark { return luminance(theirs) }
 
   // A channel that's dark in either says nothing of how their light differs, so the rest decide.
-  dark = own.kind | other.kind
+  dark = DarkChannels {
+    red: own.dark.red or other.dark.red,
+    green: own.dark.green or other.dark.green,
+    blue: own.dark.blue or other.dark.blue,
+  }
+
   shown = luminance_without(ours, dark)
   if shown > 0.0 { luminance(ours) * (luminance_without(theirs, dark) / shown) } else { none }
 }
 
-// `dark` has a bit for each channel that's left out.
-inline fn luminance_without(color: Rgb, dark: u8) -> F32 {
+inline fn luminance_without(color: Rgb, dark: DarkChannels) -> F32 {
   luminance(Rgb {
-    r: if (dark & 1) == 0 { color.r } else { 0.0 },
-    g: if (dark & 2) == 0 { color.g } else { 0.0 },
-    b: if (dark & 4) == 0 { color.b } else { 0.0 },
+    r: if dark.red { 0.0 } else { color.r },
+    g: if dark.green { 0.0 } else { color.g },
+    b: if dark.blue { 0.0 } else { color.b },
   })
 }

@@ -9,9 +9,8 @@ import ./lighting { min_albedo }
 // What the guides say about one pixel.
 pub data Surface {
   object: u32,
-  // Either `invalid`, or a bit for each channel whose albedo is too dark to tell anything about the
-  // light. A black tile seems to be unlit, and would darken a white one that it was blended with.
-  kind: u8,
+  is_valid: Bool,
+  dark: DarkChannels,
   normal: Vec3<F32>,
   // One over the depth, which changes evenly across a flat surface that's seen in perspective.
   nearness: F32,
@@ -20,11 +19,13 @@ pub data Surface {
   slope_y: F32,
 }
 
-pub const invalid: u8 = 8
+// The channels whose albedo is too dark to tell anything about the light. A black tile seems to be
+// unlit, and would darken a white one that it was blended with.
+pub data DarkChannels { red: Bool, green: Bool, blue: Bool }
 
 // Whether any light may pass between two pixels.
 pub inline fn Surface.can_share(self, other: Surface) -> Bool {
-  (@object == other.object) & (@kind == other.kind) & (other.kind != invalid)
+  @is_valid & other.is_valid & (@object == other.object) & (@dark == other.dark)
 }
 
 // A neighbor gives nothing once it's this share of the depth away from a pixel's plane.
@@ -49,7 +50,8 @@ pub type Guides {
   pub readonly width: Size,
   pub readonly height: Size,
   object: [u32],
-  kind: List<u8>,
+  is_valid: List<Bool>,
+  dark: List<DarkChannels>,
   normal_x: List<F32>,
   normal_y: List<F32>,
   normal_z: List<F32>,
@@ -57,7 +59,8 @@ pub type Guides {
   slope_x: List<F32>,
   slope_y: List<F32>,
 }
-  where kind.size == object.size,
+  where is_valid.size == object.size,
+    dark.size == object.size,
     nearness.size == object.size,
     normal_x.size == object.size,
     normal_y.size == object.size,
@@ -70,14 +73,13 @@ pub fn Guides.new(frame: Frame) -> Guides {
 
   claim result.size() == frame.object.size
   claim every pixel, object in frame.object {
-    result.at(pixel).object == object
-      and (result.at(pixel).kind == invalid) == not frame.is_valid(pixel)
+    result.at(pixel).object == object and result.at(pixel).is_valid == frame.is_valid(pixel)
   }
 
   size = frame.object.size
-  kind = parallel.filled_by(size, pixel => kind_of(frame, pixel))
+  is_valid = parallel.filled_by(size, pixel => frame.is_valid(pixel))
   nearness = parallel.filled_by(size, pixel => nearness_of(frame.depth[pixel]))
-  depths = Depths { object: frame.object, kind, nearness }
+  depths = Depths { object: frame.object, is_valid, nearness }
 
   slope_x = parallel.filled_by(size, pixel => {
     if 0 < pixel % frame.width < frame.width - 1 { depths.slope(pixel, 1) } else { 0.0 }
@@ -91,7 +93,8 @@ pub fn Guides.new(frame: Frame) -> Guides {
     width: frame.width,
     height: frame.height,
     object: frame.object,
-    kind,
+    is_valid,
+    dark: parallel.filled_by(size, pixel => dark_channels(frame.albedo_at(pixel))),
     normal_x: parallel.filled_by(size, pixel => frame.normal_at(pixel).x),
     normal_y: parallel.filled_by(size, pixel => frame.normal_at(pixel).y),
     normal_z: parallel.filled_by(size, pixel => frame.normal_at(pixel).z),
@@ -106,7 +109,8 @@ pub inline fn Guides.size(self) -> Size { @object.size }
 pub inline fn Guides.at(self, pixel: Int) -> Surface {
   Surface {
     object: @object[pixel],
-    kind: @kind[pixel],
+    is_valid: @is_valid[pixel],
+    dark: @dark[pixel],
     normal: Vec3 { x: @normal_x[pixel], y: @normal_y[pixel], z: @normal_z[pixel] },
     nearness: @nearness[pixel],
     slope_x: @slope_x[pixel],
@@ -124,12 +128,12 @@ pub inline fn Guides.each_neighbor(self, pixel: Int, visit: fn(Int)) {
   }
 }
 
-inline fn kind_of(frame: Frame, pixel: Int) -> u8 {
-  if frame.is_valid(pixel) { dark_channels(frame.albedo_at(pixel)) } else { invalid }
-}
-
-pub inline fn dark_channels(albedo: Rgb) -> u8 {
-  u8(albedo.r < min_albedo) + 2 * u8(albedo.g < min_albedo) + 4 * u8(albedo.b < min_albedo)
+pub inline fn dark_channels(albedo: Rgb) -> DarkChannels {
+  DarkChannels {
+    red: albedo.r < min_albedo,
+    green: albedo.g < min_albedo,
+    blue: albedo.b < min_albedo,
+  }
 }
 
 // A depth that's too small to divide by counts as 0, which means that there's no surface.
@@ -137,7 +141,7 @@ pub inline fn nearness_of(depth: F32) -> F32 {
   if depth > 1e-30 { 1.0 / depth } else { 0.0 }
 }
 
-type Depths { object: [u32], kind: [u8], nearness: [F32] }
+type Depths { object: [u32], is_valid: [Bool], nearness: [F32] }
 
 // Returns the gentler of the slopes on either side, so that a step isn't taken for a slope. That
 // needs both neighbors, and the depth of another object or an invalid pixel mustn't count.
@@ -156,5 +160,5 @@ inline fn Depths.slope(self, pixel: Int, stride: Int) -> F32 {
 }
 
 inline fn Depths.continues(self, pixel: Int, neighbor: Int) -> Bool {
-  @object[neighbor] == @object[pixel] and @kind[neighbor] != invalid
+  @object[neighbor] == @object[pixel] and @is_valid[neighbor]
 }

@@ -3,7 +3,7 @@
 
 import parallel
 import shading { Rgb }
-import ./guides { Guides, Surface, invalid }
+import ./guides { Guides, Surface }
 import ./lighting { Light, Lighting, black, luminance }
 
 // The last pass spaces its pixels up to 32,768 apart, which is wider than any render.
@@ -80,9 +80,7 @@ pub inline fn tolerance_of(light: Light) -> F32 {
 
 // Returns how much of `other`'s light this pixel takes, from 0 to 1.
 pub inline fn Sample.trust(self, other: Sample, dx: F32, dy: F32) -> F32 {
-  claim if other.surface.object != @surface.object or other.surface.kind == invalid {
-    result == 0.0
-  }
+  claim if other.surface.object != @surface.object or not other.surface.is_valid { result == 0.0 }
 
   // A neighbor on the same surface and in the same light is trusted in full.
   spec is_alike = @surface.can_share(other.surface)

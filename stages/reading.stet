@@ -8,7 +8,9 @@ import ../frame {
 }
 import ../model/pixels { input, is_part, is_usable }
 import ../plain/lighting { min_albedo }
-import ./rows { GuideRow, LightRow, Lights, Stride, Surfaces, invalid }
+import ./rows {
+  GuideRow, LightRow, Lights, Stride, Surfaces, dark_blue, dark_green, dark_red, invalid, valid,
+}
 import ./runs { Colors, Floats, Labels, labels_of, load_labels, run_size }
 
 pub fn line_of(frame: Frame, left: Size, y: Size, width: Size) -> Frame {
@@ -288,10 +290,10 @@ inline fn is_finite(normal: Colors, lane: Int) -> Bool {
 }
 
 inline fn kind_of(albedo: Colors, lane: Int) -> u32 {
-  8
-    | dark_bit(albedo.red, lane, 1)
-    | dark_bit(albedo.green, lane, 2)
-    | dark_bit(albedo.blue, lane, 4)
+  valid
+    | dark_bit(albedo.red, lane, dark_red)
+    | dark_bit(albedo.green, lane, dark_green)
+    | dark_bit(albedo.blue, lane, dark_blue)
 }
 
 inline fn dark_bit(channel: Floats, lane: Int, bit: u32) -> u32 {

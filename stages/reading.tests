@@ -16,7 +16,12 @@ test "a row is read as the plain version reads it, between invalid pixels" (seed
     (start, lane, x) = (place / run_size * run_size, place % run_size, place - run_size)
     (light, surface) = (lights.at(stride, start), guides.at(stride, start))
     if 0 <= x < width and scene.frame().is_valid(x) {
-      expect surface.kind[lane] == 8 + u32(plain_surfaces.at(x).kind)
+      dark = plain_surfaces.at(x).dark
+      expect surface.kind[lane]
+        == valid
+          + dark_red * u32(dark.red)
+          + dark_green * u32(dark.green)
+          + dark_blue * u32(dark.blue)
       expect surface.nearness.lanes[lane] == plain_surfaces.at(x).nearness
       expect light.color.green.lanes[lane] == plain_lighting.at(x).color.g
       expect light.variance.lanes[lane] == plain_lighting.at(x).variance

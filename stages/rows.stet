@@ -131,7 +131,6 @@ pub inline fn LightRow.set(edit self, stride: Stride, place: Int, lights: Lights
 // What the guides say about a run.
 pub data Surfaces {
   object: Labels,
-  // Either `invalid`, or 8 plus a bit for each channel whose albedo is too dark.
   kind: Labels,
   // One over the depth.
   nearness: Floats,
@@ -140,7 +139,13 @@ pub data Surfaces {
   normal_z: Floats,
 }
 
+// A pixel's *kind* is either `invalid`, or `valid` with a bit for each channel whose albedo is too
+// dark to tell anything about the light. `invalid` has to be 0, since that's what pads a row.
 pub const invalid: u32 = 0
+pub const valid: u32 = 8
+pub const dark_red: u32 = 1
+pub const dark_green: u32 = 2
+pub const dark_blue: u32 = 4
 
 pub spec fn Surfaces.lane(self, lane: Int) -> Guide? {
   require 0 <= lane < run_size

@@ -7,7 +7,10 @@ import ../model/steps { Detail, dimmed }
 import ../plain/fireflies { max_deviations, max_ratio }
 import ../plain/lighting { Light, luminance }
 import ../plain/wavelet { sure_deviations, sure_tolerance }
-import ./rows { DetailRow, Details, LightRow, Lights, Source, Stride, Surfaces, invalid }
+import ./rows {
+  DetailRow, Details, LightRow, Lights, Source, Stride, Surfaces, dark_blue, dark_green, dark_red,
+  invalid,
+}
 import ./runs { Colors, Floats, Labels, labels_of, run_size }
 
 pub simd fn tame_row(
@@ -207,9 +210,9 @@ inline fn luminance_without(color: Colors, kind: Labels) -> Floats {
   }
 
   Colors {
-    red: color.red.only(lane => (kind[lane] & 1) == 0),
-    green: color.green.only(lane => (kind[lane] & 2) == 0),
-    blue: color.blue.only(lane => (kind[lane] & 4) == 0),
+    red: color.red.only(lane => (kind[lane] & dark_red) == 0),
+    green: color.green.only(lane => (kind[lane] & dark_green) == 0),
+    blue: color.blue.only(lane => (kind[lane] & dark_blue) == 0),
   }.luminance()
 }
 
