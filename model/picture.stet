@@ -33,8 +33,8 @@ pub spec fn detail(frame: Frame, ceiling: F64, x: Int, y: Int) -> Detail {
   Detail {
     slope_x: steps.slope(guide_at(frame, x - 1, y), own, guide_at(frame, x + 1, y)),
     slope_y: steps.slope(guide_at(frame, x, y - 1), own, guide_at(frame, x, y + 1)),
-    kept,
     tolerance: steps.tolerance(steps.dimmed(raw, kept)),
+    kept,
   }
 }
 

@@ -89,8 +89,8 @@ pub spec fn tolerance(light: Light) -> F32 {
 pub spec data Detail {
   slope_x: F32 = 0.0,
   slope_y: F32 = 0.0,
-  kept: F32 = 1.0,
   tolerance: F32 = F32.infinity(),
+  kept: F32 = 1.0,
 }
 
 // A pixel as plain/wavelet.stet sees it. Only the one that's being smoothed needs its detail.

@@ -224,7 +224,7 @@ fn Faces.number_at(edit self, row: GuideRow, stride: Stride, place: Size) -> u32
   kind = row.kind_at(stride, place)
   if kind == invalid { return 0 }
 
-  (key, normal) = ((u64(kind) << 32) | row.object_at(place), row.normal_at(stride, place))
+  (key, normal) = ((u64(kind) << 32) | row.object_at(stride, place), row.normal_at(stride, place))
   if @by_object_and_kind.get(key) is some(faces) {
     if faces.first_where(face => not is_far(face.normal, normal)) is some(near) {
       return if near.normal == normal { near.number } else { curved }

@@ -4,7 +4,7 @@ import ../plain/lighting { separate }
 import ../plain/picture as plain_picture
 import ../tests/scenes { Scene, any_pixel }
 import ./reading { read_row }
-import ./rows { DetailRow, GuideRow, LightRow, Source, stride_for }
+import ./rows { DetailRow, Details, GuideRow, LightRow, Source, stride_for }
 
 test "any part of a row is painted as the plain version paints it" (seed: u32, size: u8) {
   var rng = random.new(seed)
@@ -18,7 +18,18 @@ test "any part of a row is painted as the plain version paints it" (seed: u32, s
   }
 
   sources = List.filled_by(3, y => Source { guides: guides[y], lights: lights[y] })
-  details = DetailRow { planes: List.filled(4 * stride, 1.0) }
+  var details = DetailRow()
+  details.prepare(stride)
+  ones = Floats.all(1.0)
+  for place in 0..stride by run_size {
+    details.set(stride, place, Details {
+      slope_x: ones,
+      slope_y: ones,
+      tolerance: ones,
+      kept: ones,
+    })
+  }
+
   around = Surroundings {
     frame,
     y: 1,

@@ -150,7 +150,7 @@ spec fn has_read(
   old_lights: LightRow,
   lights: LightRow,
 ) -> Bool {
-  every place in 0..guides.labels.size / 3 {
+  every place in 0..guides.stride() {
     if first <= place < first + count {
       identical(guides.guide(place), input(line, place - first).guide())
         and identical(lights.light(place), input(line, place - first).light(ceiling))

@@ -57,33 +57,42 @@ pub spec fn Lights.is_sound(self) -> Bool {
 // For claims, which can read any place.
 spec fn number(planes: [F32], at: Int) -> F32 { planes.get(at) else 0.0 }
 
-pub type LightRow { pub readonly planes: List<F32> = [] }
-  claim every place in 0..@planes.size / 5 {
+// The planes are in the order that a pass first reads them, which makes their addresses cheaper.
+const variance_plane = 0
+const luminance_plane = 1
+const red_plane = 2
+const green_plane = 3
+const blue_plane = 4
+const light_planes = 5
+
+pub type LightRow { planes: List<F32> = [] }
+  claim every place in 0..@planes.size / light_planes {
     is_real(@light(place)) and identical(@luminance(place), luminance(@light(place).color))
   }
 
 pub fn LightRow.new() -> LightRow { LightRow {} }
 
 pub spec fn LightRow.light(self, place: Int) -> Light {
-  stride = @planes.size / 5
+  stride = @planes.size / light_planes
   color = Rgb {
-    r: number(@planes, 2 * stride + place),
-    g: number(@planes, 3 * stride + place),
-    b: number(@planes, 4 * stride + place),
+    r: number(@planes, red_plane * stride + place),
+    g: number(@planes, green_plane * stride + place),
+    b: number(@planes, blue_plane * stride + place),
   }
 
-  Light { color, variance: number(@planes, place) }
+  Light { color, variance: number(@planes, variance_plane * stride + place) }
 }
 
-spec fn LightRow.luminance(self, place: Int) -> F32 { number(@planes, @planes.size / 5 + place) }
+spec fn LightRow.luminance(self, place: Int) -> F32 {
+  number(@planes, luminance_plane * (@planes.size / light_planes) + place)
+}
 
-pub inline fn LightRow.fits(self, stride: Stride) -> Bool { @planes.size == 5 * stride }
+pub inline fn LightRow.fits(self, stride: Stride) -> Bool { @planes.size == light_planes * stride }
 
 pub inline fn LightRow.prepare(edit self, stride: Stride) {
-  if not @fits(stride) { @planes = List.filled(5 * stride, 0.0) }
+  if not @fits(stride) { @planes = List.filled(light_planes * stride, 0.0) }
 }
 
-// The planes are in the order that a pass first reads them, which makes their addresses cheaper.
 pub inline fn LightRow.at(self, stride: Stride, place: Int) -> Lights {
   claim if @fits(stride) and 0 <= place <= stride - run_size {
     every lane in 0..run_size {
@@ -93,22 +102,27 @@ pub inline fn LightRow.at(self, stride: Stride, place: Int) -> Lights {
   }
 
   Lights {
-    variance: Floats.load(@planes, place),
-    luminance: Floats.load(@planes, stride + place),
+    variance: Floats.load(@planes, variance_plane * stride + place),
+    luminance: Floats.load(@planes, luminance_plane * stride + place),
     color: Colors {
-      red: Floats.load(@planes, 2 * stride + place),
-      green: Floats.load(@planes, 3 * stride + place),
-      blue: Floats.load(@planes, 4 * stride + place),
+      red: Floats.load(@planes, red_plane * stride + place),
+      green: Floats.load(@planes, green_plane * stride + place),
+      blue: Floats.load(@planes, blue_plane * stride + place),
     },
   }
 }
 
 pub inline fn LightRow.color_at(self, stride: Stride, place: Int) -> Rgb {
   Rgb {
-    r: @planes[2 * stride + place],
-    g: @planes[3 * stride + place],
-    b: @planes[4 * stride + place],
+    r: @planes[red_plane * stride + place],
+    g: @planes[green_plane * stride + place],
+    b: @planes[blue_plane * stride + place],
   }
+}
+
+// Asks for the run that a pass will read from one plane.
+pub inline fn LightRow.prefetch(self, stride: Stride, plane: Int, place: Int) {
+  if plane < light_planes { @planes.prefetch(plane * stride + place) }
 }
 
 pub inline fn LightRow.set(edit self, stride: Stride, place: Int, lights: Lights) {
@@ -121,11 +135,11 @@ pub inline fn LightRow.set(edit self, stride: Stride, place: Int, lights: Lights
     )
   }
 
-  lights.variance.store(edit @planes, place)
-  lights.luminance.store(edit @planes, stride + place)
-  lights.color.red.store(edit @planes, 2 * stride + place)
-  lights.color.green.store(edit @planes, 3 * stride + place)
-  lights.color.blue.store(edit @planes, 4 * stride + place)
+  lights.variance.store(edit @planes, variance_plane * stride + place)
+  lights.luminance.store(edit @planes, luminance_plane * stride + place)
+  lights.color.red.store(edit @planes, red_plane * stride + place)
+  lights.color.green.store(edit @planes, green_plane * stride + place)
+  lights.color.blue.store(edit @planes, blue_plane * stride + place)
 }
 
 // What the guides say about a run.
@@ -161,62 +175,77 @@ pub inline fn Surfaces.can_share(self, other: Surfaces, lane: Int) -> Bool {
   (@object[lane] == other.object[lane]) & (@kind[lane] == other.kind[lane])
 }
 
+// The planes of a GuideRow's `labels`.
+const object_plane = 0
+const kind_plane = 1
+const face_plane = 2
+const label_planes = 3
+
+// Those of its floats.
+const nearness_plane = 0
+const normal_x_plane = 1
+const normal_y_plane = 2
+const normal_z_plane = 3
+const guide_planes = 4
+
 pub type GuideRow {
   pub readonly labels: List<u32> = [],
-  pub readonly planes: List<F32> = [],
+  planes: List<F32> = [],
   // A bit for each run of a plane, which is set if it has a pixel whose face has no number.
   pub curved_runs: List<u64> = [],
 }
   // The runs at the ends stay invalid, however often the row is reused.
-  claim every place in 0..@labels.size / 3 {
-    stride = @labels.size / 3
+  claim every place in 0..@labels.size / label_planes {
+    stride = @labels.size / label_planes
     if place < run_size or place >= stride - run_size {
-      @labels[stride + place] == invalid and @labels[2 * stride + place] == 0
+      @labels[kind_plane * stride + place] == invalid and @labels[face_plane * stride + place] == 0
     }
   }
 
 pub fn GuideRow.new() -> GuideRow { GuideRow {} }
 
+pub spec fn GuideRow.stride(self) -> Int { @labels.size / label_planes }
+
 // This is none for an invalid pixel, and outside the row.
 pub spec fn GuideRow.guide(self, place: Int) -> Guide? {
-  stride = @labels.size / 3
-  if place < 0 or place >= stride or @labels[stride + place] == invalid { return none }
+  stride = @stride()
+  if place < 0 or place >= stride or @labels[kind_plane * stride + place] == invalid { return none }
 
   Guide {
-    object: @labels[place],
-    kind: @labels[stride + place],
-    nearness: number(@planes, place),
+    object: @labels[object_plane * stride + place],
+    kind: @labels[kind_plane * stride + place],
+    nearness: number(@planes, nearness_plane * stride + place),
     normal: Vec3 {
-      x: number(@planes, stride + place),
-      y: number(@planes, 2 * stride + place),
-      z: number(@planes, 3 * stride + place),
+      x: number(@planes, normal_x_plane * stride + place),
+      y: number(@planes, normal_y_plane * stride + place),
+      z: number(@planes, normal_z_plane * stride + place),
     },
   }
 }
 
 pub spec fn GuideRow.is_real(self) -> Bool {
-  every place in 0..@labels.size / 3 {
+  every place in 0..@stride() {
     if @guide(place) is some(guide) { guide.is_real() }
   }
 }
 
 pub inline fn GuideRow.fits(self, stride: Stride) -> Bool {
-  @labels.size == 3 * stride
-    and @planes.size == 4 * stride
+  @labels.size == label_planes * stride
+    and @planes.size == guide_planes * stride
     and 64 * run_size * @curved_runs.size >= stride
 }
 
 pub inline fn GuideRow.prepare(edit self, stride: Stride) {
-  if @labels.size != 3 * stride { @labels = List.filled(3 * stride, invalid) }
-  @planes.grow_to(4 * stride, 0.0)
+  if @labels.size != label_planes * stride { @labels = List.filled(label_planes * stride, invalid) }
+  @planes.grow_to(guide_planes * stride, 0.0)
   @curved_runs.grow_to(stride.ceil_div(64 * run_size), 0)
 }
 
 // The faces' numbers, which faces.stet describes.
-pub inline fn GuideRow.faces(self, stride: Stride) -> [u32] { @labels[2 * stride..] }
+pub inline fn GuideRow.faces(self, stride: Stride) -> [u32] { @labels[face_plane * stride..] }
 
 pub spec fn GuideRow.face(self, place: Int) -> u32 {
-  @labels.get(2 * (@labels.size / 3) + place) else 0
+  @labels.get(face_plane * @stride() + place) else 0
 }
 
 pub spec fn is_curved(curved_runs: [u64], run: Int) -> Bool {
@@ -233,7 +262,7 @@ pub inline fn GuideRow.set_faces(edit self, stride: Stride, place: Int, numbers:
       == if place <= at < place + run_size { numbers[at - place] } else { (old self).face(at) }
   }
 
-  store_labels(numbers, edit @labels, 2 * stride + place)
+  store_labels(numbers, edit @labels, face_plane * stride + place)
 }
 
 pub inline fn GuideRow.at(self, stride: Stride, place: Int) -> Surfaces {
@@ -242,25 +271,37 @@ pub inline fn GuideRow.at(self, stride: Stride, place: Int) -> Surfaces {
   }
 
   Surfaces {
-    object: load_labels(@labels, place),
-    kind: load_labels(@labels, stride + place),
-    nearness: Floats.load(@planes, place),
-    normal_x: Floats.load(@planes, stride + place),
-    normal_y: Floats.load(@planes, 2 * stride + place),
-    normal_z: Floats.load(@planes, 3 * stride + place),
+    object: load_labels(@labels, object_plane * stride + place),
+    kind: load_labels(@labels, kind_plane * stride + place),
+    nearness: Floats.load(@planes, nearness_plane * stride + place),
+    normal_x: Floats.load(@planes, normal_x_plane * stride + place),
+    normal_y: Floats.load(@planes, normal_y_plane * stride + place),
+    normal_z: Floats.load(@planes, normal_z_plane * stride + place),
   }
 }
 
-pub inline fn GuideRow.kind_at(self, stride: Stride, place: Int) -> u32 { @labels[stride + place] }
+pub inline fn GuideRow.kind_at(self, stride: Stride, place: Int) -> u32 {
+  @labels[kind_plane * stride + place]
+}
 
-pub inline fn GuideRow.object_at(self, place: Int) -> u32 { @labels[place] }
+pub inline fn GuideRow.object_at(self, stride: Stride, place: Int) -> u32 {
+  @labels[object_plane * stride + place]
+}
 
 pub inline fn GuideRow.normal_at(self, stride: Stride, place: Int) -> Vec3<F32> {
   Vec3 {
-    x: @planes[stride + place],
-    y: @planes[2 * stride + place],
-    z: @planes[3 * stride + place],
+    x: @planes[normal_x_plane * stride + place],
+    y: @planes[normal_y_plane * stride + place],
+    z: @planes[normal_z_plane * stride + place],
   }
+}
+
+// A pass over flat faces only reads the nearness and the faces, and any other reads all but the
+// faces.
+pub inline fn GuideRow.prefetch(self, stride: Stride, plane: Int, place: Int, is_flat: Bool) {
+  at = plane * stride + place
+  if plane < guide_planes and (not is_flat or plane == nearness_plane) { @planes.prefetch(at) }
+  if plane < label_planes and is_flat == (plane == face_plane) { @labels.prefetch(at) }
 }
 
 pub inline fn GuideRow.set(edit self, stride: Stride, place: Int, surfaces: Surfaces) {
@@ -273,12 +314,12 @@ pub inline fn GuideRow.set(edit self, stride: Stride, place: Int, surfaces: Surf
     )
   }
 
-  store_labels(surfaces.object, edit @labels, place)
-  store_labels(surfaces.kind, edit @labels, stride + place)
-  surfaces.nearness.store(edit @planes, place)
-  surfaces.normal_x.store(edit @planes, stride + place)
-  surfaces.normal_y.store(edit @planes, 2 * stride + place)
-  surfaces.normal_z.store(edit @planes, 3 * stride + place)
+  store_labels(surfaces.object, edit @labels, object_plane * stride + place)
+  store_labels(surfaces.kind, edit @labels, kind_plane * stride + place)
+  surfaces.nearness.store(edit @planes, nearness_plane * stride + place)
+  surfaces.normal_x.store(edit @planes, normal_x_plane * stride + place)
+  surfaces.normal_y.store(edit @planes, normal_y_plane * stride + place)
+  surfaces.normal_z.store(edit @planes, normal_z_plane * stride + place)
 }
 
 // What's found about a run before the passes.
@@ -286,10 +327,10 @@ pub data Details {
   // The change in nearness from one pixel to the next.
   slope_x: Floats,
   slope_y: Floats,
-  // The share of the light that survived firefly taming.
-  kept: Floats,
   // The most that a neighbor's standard deviation counts for.
   tolerance: Floats,
+  // The share of the light that survived firefly taming.
+  kept: Floats,
 }
 
 pub spec fn Details.lane(self, lane: Int) -> Detail {
@@ -298,25 +339,38 @@ pub spec fn Details.lane(self, lane: Int) -> Detail {
   Detail {
     slope_x: @slope_x.lanes[lane],
     slope_y: @slope_y.lanes[lane],
-    kept: @kept.lanes[lane],
     tolerance: @tolerance.lanes[lane],
+    kept: @kept.lanes[lane],
   }
 }
 
-pub data DetailRow { planes: List<F32> = [] }
+const slope_x_plane = 0
+const slope_y_plane = 1
+const tolerance_plane = 2
+const kept_plane = 3
+const detail_planes = 4
+
+pub type DetailRow { planes: List<F32> = [] }
+
+pub fn DetailRow.new() -> DetailRow { DetailRow {} }
 
 pub spec fn DetailRow.detail(self, place: Int) -> Detail {
-  stride = @planes.size / 4
+  stride = @planes.size / detail_planes
   Detail {
-    slope_x: number(@planes, place),
-    slope_y: number(@planes, stride + place),
-    kept: number(@planes, 3 * stride + place),
-    tolerance: number(@planes, 2 * stride + place),
+    slope_x: number(@planes, slope_x_plane * stride + place),
+    slope_y: number(@planes, slope_y_plane * stride + place),
+    tolerance: number(@planes, tolerance_plane * stride + place),
+    kept: number(@planes, kept_plane * stride + place),
   }
 }
 
-pub inline fn DetailRow.fits(self, stride: Stride) -> Bool { @planes.size == 4 * stride }
-pub inline fn DetailRow.prepare(edit self, stride: Stride) { @planes.grow_to(4 * stride, 0.0) }
+pub inline fn DetailRow.fits(self, stride: Stride) -> Bool {
+  @planes.size == detail_planes * stride
+}
+
+pub inline fn DetailRow.prepare(edit self, stride: Stride) {
+  @planes.grow_to(detail_planes * stride, 0.0)
+}
 
 pub inline fn DetailRow.at(self, stride: Stride, place: Int) -> Details {
   claim if @fits(stride) and 0 <= place <= stride - run_size {
@@ -324,15 +378,20 @@ pub inline fn DetailRow.at(self, stride: Stride, place: Int) -> Details {
   }
 
   Details {
-    slope_x: Floats.load(@planes, place),
-    slope_y: Floats.load(@planes, stride + place),
-    kept: Floats.load(@planes, 3 * stride + place),
-    tolerance: Floats.load(@planes, 2 * stride + place),
+    slope_x: Floats.load(@planes, slope_x_plane * stride + place),
+    slope_y: Floats.load(@planes, slope_y_plane * stride + place),
+    tolerance: Floats.load(@planes, tolerance_plane * stride + place),
+    kept: Floats.load(@planes, kept_plane * stride + place),
   }
 }
 
 pub inline fn DetailRow.kept_at(self, stride: Stride, place: Int) -> F32 {
-  @planes[3 * stride + place]
+  @planes[kept_plane * stride + place]
+}
+
+// A pass doesn't read `kept`.
+pub inline fn DetailRow.prefetch(self, stride: Stride, plane: Int, place: Int) {
+  if plane < detail_planes and plane != kept_plane { @planes.prefetch(plane * stride + place) }
 }
 
 pub inline fn DetailRow.set(edit self, stride: Stride, place: Int, details: Details) {
@@ -345,10 +404,10 @@ pub inline fn DetailRow.set(edit self, stride: Stride, place: Int, details: Deta
     )
   }
 
-  details.slope_x.store(edit @planes, place)
-  details.slope_y.store(edit @planes, stride + place)
-  details.tolerance.store(edit @planes, 2 * stride + place)
-  details.kept.store(edit @planes, 3 * stride + place)
+  details.slope_x.store(edit @planes, slope_x_plane * stride + place)
+  details.slope_y.store(edit @planes, slope_y_plane * stride + place)
+  details.tolerance.store(edit @planes, tolerance_plane * stride + place)
+  details.kept.store(edit @planes, kept_plane * stride + place)
 }
 
 // A row that a stage reads.

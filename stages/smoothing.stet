@@ -252,14 +252,12 @@ inline fn Taps.add_tap(
 }
 
 // A run reads dozens of planes, which is more than the processor can follow by itself. The requests
-// are spread among the taps, so that they don't queue up. Of the guides, a flat run only reads the
-// nearness and the faces.
-inline fn Taps.prefetch(self, row: Int, plane: Int, place: Int, is_flat: Bool) {
-  at = plane * @stride + place
-  @sources[row].lights.planes.prefetch(at)
-  if plane < (if is_flat { 1 } else { 4 }) { @sources[row].guides.planes.prefetch(at) }
-  if (if is_flat { plane == 2 } else { plane < 2 }) { @sources[row].guides.labels.prefetch(at) }
-  if row == 2 and plane < 3 { @details.planes.prefetch(at) }
+// are spread among the taps, so that they don't queue up. Each of a row's five taps asks for the
+// plane that has its column's number, so a list's sixth plane would be left out.
+inline fn Taps.prefetch(self, row: Int, column: Int, place: Int, is_flat: Bool) {
+  @sources[row].lights.prefetch(@stride, column, place)
+  @sources[row].guides.prefetch(@stride, column, place, is_flat)
+  if row == 2 { @details.prefetch(@stride, column, place) }
 }
 
 // A tap that's further outside the row than its zeros reach reads those instead.

@@ -28,14 +28,18 @@ test "a row is smoothed as the plain version smooths it" (seed: u32, size: u8) {
   }
 
   var plain_lighting = separate(scene.frame()), spare = Lighting(5 * width)
-  var details = DetailRow {}, smoothed = LightRow()
+  var details = DetailRow(), smoothed = LightRow()
   details.prepare(stride)
   smoothed.prepare(stride)
-  for x in 0..width {
-    details.planes[run_size + x] = plain_surfaces.at(2 * width + x).slope_x
-    details.planes[stride + run_size + x] = plain_surfaces.at(2 * width + x).slope_y
-    details.planes[2 * stride + run_size + x] =
-      plain_wavelet.tolerance_of(plain_lighting.at(2 * width + x))
+  for x in 0..width by run_size {
+    // The lanes that are past the end of the row repeat its last pixel.
+    pixels = List.filled_by(run_size, lane => 2 * width + min(x + lane, width - 1))
+    details.set(stride, run_size + x, Details {
+      slope_x: Floats.of(lane => plain_surfaces.at(pixels[lane]).slope_x),
+      slope_y: Floats.of(lane => plain_surfaces.at(pixels[lane]).slope_y),
+      tolerance: Floats.of(lane => plain_wavelet.tolerance_of(plain_lighting.at(pixels[lane]))),
+      kept: Floats.all(1.0),
+    })
   }
 
   found = List.filled_by(5, y => Source { guides: guides[y], lights: lights[y] })

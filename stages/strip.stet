@@ -175,7 +175,7 @@ fn Strip.read_row(self, y: Size, edit guides: GuideRow, edit lights: LightRow) {
 fn Strip.tame(edit self) {
   top = @details.end()
   count = @batch_size(top, @untamed, 1)
-  var details = reuse(edit @spare_details, count, DetailRow {})
+  var details = reuse(edit @spare_details, count, DetailRow())
   var lights = reuse(edit @spare_lights, count, LightRow())
   spec area = @area()
   parallel.each_index(count, i => {

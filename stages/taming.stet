@@ -52,8 +52,8 @@ pub spec fn is_tamed(
   expected = Detail {
     slope_x: steps.slope(row.guides.guide(place - 1), own, row.guides.guide(place + 1)),
     slope_y: steps.slope(above.guides.guide(place), own, below.guides.guide(place)),
-    kept,
     tolerance: steps.tolerance(dimmed(untamed, kept)),
+    kept,
   }
 
   identical(detail, expected) and identical(light, dimmed(untamed, kept))
@@ -92,8 +92,8 @@ inline fn tame_run(
   details = Details {
     slope_x: slope(row.guides.at(stride, place - 1), surfaces, row.guides.at(stride, place + 1)),
     slope_y: slope(above.guides.at(stride, place), surfaces, below.guides.at(stride, place)),
-    kept,
     tolerance: tolerance_of(tamed),
+    kept,
   }
 
   (details, tamed)

@@ -23,7 +23,7 @@ test "slopes and fireflies are found as the plain version finds them" (seed: u32
     )
   }
 
-  var details = DetailRow {}, tamed = LightRow()
+  var details = DetailRow(), tamed = LightRow()
   details.prepare(stride)
   tamed.prepare(stride)
   sources = List.filled_by(3, y => Source { guides: guides[y], lights: lights[y] })
