@@ -3,7 +3,7 @@
 import ./denoise { Settings, clean, clean_layers }
 import ./frame { Frame, WrongSize }
 import ./layers { Misfit }
-import ./model/dimming { Capped, agree_when_held, is_comparable, lifted }
+import ./model/holding { Capped, agree_when_held, is_comparable, lifted }
 import ./model/headroom { are_under, is_under, lifted_call }
 import ./model/isolation {
   Layer, agree_around, agree_on, layers_agree, named, outputs_agree, same_color,
@@ -117,34 +117,34 @@ pub fn clean_as_one_layer(
 }
 
 // A pixel over the ceiling gives its neighbors only its dimmed light: the picture is what no
-// ceiling makes of a frame that was `dimmed` beforehand, apart from dimmed pixels that have zero
-// variance.
-pub fn clean_dimmed_first(
+// ceiling makes of a frame that was `held` to it beforehand, apart from dimmed pixels that have
+// zero variance.
+pub fn clean_held_first(
   frame: Frame,
-  dimmed: Frame,
+  held: Frame,
   settings: Settings,
   edit first: [F32],
   edit second: [F32],
 ) fails WrongSize {
-  spec is_dimmed = agree_when_held(
+  spec is_held = agree_when_held(
     Capped { frame, ceiling: settings.ceiling },
-    Capped { frame: dimmed, ceiling: no_ceiling },
+    Capped { frame: held, ceiling: no_ceiling },
   )
 
   claim if succeeds {
     every y in 0..frame.height {
       every x in 0..frame.width {
-        if is_dimmed and is_comparable(frame, dimmed, x, y) {
+        if is_held and is_comparable(frame, held, x, y) {
           same_color(first, second, y * frame.width + x)
         }
       }
     }
   } by {
-    dimming.outputs_agree(frame, dimmed, settings, lifted(settings), first, second, x, y)
+    holding.outputs_agree(frame, held, settings, lifted(settings), first, second, x, y)
   }
 
   _ = clean(frame, edit first, settings)
-  _ = clean(dimmed, edit second, Settings { ..settings, ceiling: no_ceiling })
+  _ = clean(held, edit second, Settings { ..settings, ceiling: no_ceiling })
 }
 
 // A ceiling that no valid pixel is over gives the picture that none does, and tiles that meet the

@@ -4,7 +4,7 @@ import ../denoise { Settings }
 import ../frame { Frame }
 import ../layers { fit }
 import ../tiles { LayeredTile, Tile }
-import ./dimming { Capped, agree_when_held, lifted }
+import ./holding { Capped, agree_when_held, lifted }
 import ./layers as model { Image, Layered, are_numbered }
 import ./noise { Job, Totals }
 import ./picture
@@ -51,9 +51,9 @@ proof fn pixel_is_unchanged(frame: Frame, settings: Settings, x: Int, y: Int) {
   claim identical(noise.removed(frame, settings, x, y), noise.removed(frame, free, x, y))
 
   (a, b) = (Capped { frame, ceiling: settings.ceiling }, Capped { frame, ceiling: free.ceiling })
-  dimming.details_agree(a, b, x, y)
-  dimming.lights_agree(a, b, settings.passes, x, y)
-  dimming.colors_agree(frame, frame, settings, free, x, y)
+  holding.details_agree(a, b, x, y)
+  holding.lights_agree(a, b, settings.passes, x, y)
+  holding.colors_agree(frame, frame, settings, free, x, y)
 }
 
 pub proof fn picture_is_unchanged(

@@ -33,7 +33,7 @@ pub spec fn detail(frame: Frame, ceiling: F64, x: Int, y: Int) -> Detail {
   Detail {
     slope_x: steps.slope(guide_at(frame, x - 1, y), own, guide_at(frame, x + 1, y)),
     slope_y: steps.slope(guide_at(frame, x, y - 1), own, guide_at(frame, x, y + 1)),
-    tolerance: steps.tolerance(steps.dimmed(raw, kept)),
+    tolerance: steps.tolerance(steps.tamed(raw, kept)),
     kept,
   }
 }
@@ -51,7 +51,7 @@ pub spec fn light(frame: Frame, ceiling: F64, passes: Int, x: Int, y: Int) -> Li
 
   (raw, found) = (input_at(frame, x, y).light(ceiling), detail(frame, ceiling, x, y))
   own = guide_at(frame, x, y) else return raw
-  if passes <= 0 { return steps.dimmed(raw, found.kept) }
+  if passes <= 0 { return steps.tamed(raw, found.kept) }
 
   pass = passes - 1
   steps.smoothed(

@@ -2,7 +2,7 @@
 // here can depend on it.
 
 import shading { Rgb }
-import ../plain/fireflies { max_deviations, max_ratio }
+import ../plain/fireflies { max_ratio, taming_deviations }
 import ../plain/guides { DarkChannels, Surface, max_depth_error, max_normal_distance, nearness_of }
 import ../plain/lighting { Light, black, floored, luminance, min_albedo }
 import ../plain/wavelet { Blend, Sample, Step, kernel, sure_deviations, sure_tolerance }
@@ -64,12 +64,12 @@ pub spec fn share_to_keep(light: Light, neighbor: F32) -> F32 {
   opaque
   brightness = luminance(light.color)
   by_neighbor = max_ratio * (if neighbor > 0.0 { neighbor } else { 0.0 })
-  by_noise = brightness - max_deviations * light.variance.sqrt()
+  by_noise = brightness - taming_deviations * light.variance.sqrt()
   limit = if by_noise > by_neighbor { by_noise } else { by_neighbor }
   if neighbor != -1.0 and brightness > limit { limit / brightness } else { 1.0 }
 }
 
-pub spec fn dimmed(light: Light, share: F32) -> Light {
+pub spec fn tamed(light: Light, share: F32) -> Light {
   opaque
   screened(Light { color: light.color * share, variance: light.variance * share * share })
 }

@@ -25,13 +25,13 @@ pub const max_ratio: F32 = 8.0
 
 // It's dimmed by at most this many standard deviations, so a small highlight that the renderer is
 // sure of stays. One lucky sample makes a deviation as large as the pixel itself.
-pub const max_deviations: F32 = 3.0
+pub const taming_deviations: F32 = 3.0
 
 inline fn share_to_keep(lighting: Lighting, guides: Guides, pixel: Int) -> F32 {
   light = lighting.at(pixel)
   brightest = brightest_neighbor(lighting, guides, pixel) else return 1.0
   brightness = luminance(light.color)
-  limit = max(max_ratio * brightest, brightness - max_deviations * light.variance.sqrt())
+  limit = max(max_ratio * brightest, brightness - taming_deviations * light.variance.sqrt())
   if brightness > limit { limit / brightness } else { 1.0 }
 }
 

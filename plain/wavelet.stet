@@ -59,7 +59,7 @@ inline fn sample_at(lighting: Lighting, guides: Guides, pixel: Int) -> Sample {
 // difference that noise can't explain is a real one, such as the edge of a shadow. Both pixels'
 // noise counts, since a dim pixel that only went by its own would refuse its bright neighbors, and
 // the whole picture would darken.
-pub const max_deviations: F32 = 6.0
+pub const blending_deviations: F32 = 6.0
 
 // A pixel is *sure* of its light if that's more than this many standard deviations above black.
 pub const sure_deviations: F32 = 8.0
@@ -94,7 +94,7 @@ pub inline fn Sample.trust(self, other: Sample, dx: F32, dy: F32) -> F32 {
   contrast = luminance(other.light.color) - luminance(@light.color)
   most = @tolerance * @tolerance
   theirs = if most < other.light.variance { most } else { other.light.variance }
-  allowed = (@light.variance + theirs) * (max_deviations * max_deviations) + 1e-30
+  allowed = (@light.variance + theirs) * (blending_deviations * blending_deviations) + 1e-30
   agreement = 1.0 - @surface.mismatch(other.surface, dx, dy) - contrast * contrast * (1.0 / allowed)
 
   // A NaN from an overflow fails this test too.

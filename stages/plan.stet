@@ -64,7 +64,9 @@ pub fn clean_strips(
   layout.unscramble(overflows, edit output)
   layer_layout.unscramble(layer_overflows, edit cleaned)
   proof strips_make_the_image(call, call.picture(), layout, overflows, scrambled, output)
-  prove every layer in 0..plan.kept() { call.has_image(call.cleaned(layer), cleaned) } by {
+  prove every layer in 0..plan.written_layers() {
+    call.has_image(call.cleaned(layer), cleaned)
+  } by {
     image = call.cleaned(layer)
     strips_make_the_image(call, image, layer_layout, layer_overflows, scrambled_layers, cleaned)
   }

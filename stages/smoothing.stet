@@ -11,7 +11,7 @@ import ../model/pixels { Guide, can_share, is_real }
 import ../model/steps { Detail, sample }
 import ../plain/guides { Surface, max_depth_error, max_normal_distance }
 import ../plain/lighting { Light, luminance }
-import ../plain/wavelet { Sample, Step, kernel, max_deviations, shared_noise }
+import ../plain/wavelet { Sample, Step, blending_deviations, kernel, shared_noise }
 import ./faces { are_apart, is_far, is_numbered, is_on_face }
 import ./rows { DetailRow, Details, Surfaces, LightRow, Lights, Source, Stride, is_curved }
 import ./runs { Colors, Floats, load_labels, run_size }
@@ -328,7 +328,7 @@ inline fn likeness(
 
   (most, variance) = (details.tolerance * details.tolerance, other_light.variance)
   theirs = most.or_else(variance, lane => most.lanes[lane] < variance.lanes[lane])
-  allowed = (own_light.variance + theirs) * (max_deviations * max_deviations) + 1e-30
+  allowed = (own_light.variance + theirs) * (blending_deviations * blending_deviations) + 1e-30
   per_allowed = allowed.inverse()
 
   var off_plane = other.nearness - own.nearness

@@ -3,8 +3,8 @@
 
 import masks
 import cpu/simd512
-import ../model/steps { Detail, dimmed }
-import ../plain/fireflies { max_deviations, max_ratio }
+import ../model/steps { Detail }
+import ../plain/fireflies { max_ratio, taming_deviations }
 import ../plain/lighting { Light, luminance }
 import ../plain/wavelet { sure_deviations, sure_tolerance }
 import ./rows {
@@ -52,11 +52,11 @@ pub spec fn is_tamed(
   expected = Detail {
     slope_x: steps.slope(row.guides.guide(place - 1), own, row.guides.guide(place + 1)),
     slope_y: steps.slope(above.guides.guide(place), own, below.guides.guide(place)),
-    tolerance: steps.tolerance(dimmed(untamed, kept)),
+    tolerance: steps.tolerance(steps.tamed(untamed, kept)),
     kept,
   }
 
-  identical(detail, expected) and identical(light, dimmed(untamed, kept))
+  identical(detail, expected) and identical(light, steps.tamed(untamed, kept))
 }
 
 pub spec fn neighbors(above: Source, row: Source, below: Source, place: Int) -> [F32?] {
@@ -228,7 +228,7 @@ inline fn share_to_keep(lights: Lights, brightest: Floats) -> Floats {
 
   brightness = lights.luminance
   by_neighbors = max_ratio * brightest.at_least(0.0)
-  by_noise = brightness - max_deviations * lights.variance.map(variance => variance.sqrt())
+  by_noise = brightness - taming_deviations * lights.variance.map(variance => variance.sqrt())
   limit = by_noise.or_else(by_neighbors, lane => by_noise.lanes[lane] > by_neighbors.lanes[lane])
   (limit / brightness).or_else(Floats.all(1.0), lane => {
     (brightest.lanes[lane] != no_neighbor) & (brightness.lanes[lane] > limit.lanes[lane])

@@ -34,7 +34,7 @@ pub spec fn are_painted(rows: [PaintedRow], span: Span) -> Bool {
 }
 
 // Whether this is each pixel's brightness in the first `count` layers together.
-pub spec fn is_whole(whole: [F64], span: Span, count: Int) -> Bool {
+pub spec fn is_whole_brightness(whole: [F64], span: Span, count: Int) -> Bool {
   opaque
   (layers, settings) = (span.call.layers, span.call.settings)
   every x in 0..span.width {
@@ -45,11 +45,11 @@ pub spec fn is_whole(whole: [F64], span: Span, count: Int) -> Bool {
 pub fn whole_brightness(rows: [PaintedRow], span: ProofOnly<Span>) -> List<F64> {
   proved require are_painted(rows, span)
 
-  claim is_whole(result, span, rows.size)
+  claim is_whole_brightness(result, span, rows.size)
 
   var whole = List.filled(run_size * rows[0].errors.size, 0.0)
   for layer, row in rows {
-    invariant is_whole(whole, span, layer)
+    invariant is_whole_brightness(whole, span, layer)
 
     add_brightness(row.errors, edit whole)
   }
@@ -88,7 +88,7 @@ pub fn Weights.weigh(
   proved require if call.layers.size == 1 {
     whole.is_empty()
   } else {
-    is_whole(whole, span, call.layers.size)
+    is_whole_brightness(whole, span, call.layers.size)
   }
 
   claim @are_right(call.job(layer), span.left, span.width, span.y)

@@ -311,10 +311,10 @@ pub fn with_slight_negatives(pixel: Pixel, edit rng: random.Rng) -> (Pixel, Pixe
 
 fn with_low_channels(color: Rgb, edit rng: random.Rng) -> (Rgb, Rgb) {
   var zeroed = channels(color), low = channels(color)
-  kept = rng.below(3)
+  untouched = rng.below(3)
   for i in 0..3 {
-    below = any_up_to(F64(zeroed[kept]) / 8.0, edit rng)
-    if i != kept and below > 0.0 and rng.below(3) == 0 { (zeroed[i], low[i]) = (0.0, -below) }
+    below = any_up_to(F64(zeroed[untouched]) / 8.0, edit rng)
+    if i != untouched and below > 0.0 and rng.below(3) == 0 { (zeroed[i], low[i]) = (0.0, -below) }
   }
 
   (rgb_at(zeroed, 0), rgb_at(low, 0))

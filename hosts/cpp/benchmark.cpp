@@ -67,8 +67,8 @@ void time_layers(const Buffers &surfaces) {
     for (const denoise::Frame &layer : layers) denoise::clean(layer, picture);
   });
   const double together = median_time([&] { denoise::clean_layers(layers, picture); });
-  const double kept = median_time([&] { denoise::clean_layers(layers, picture, denoise::default_settings(), cleaned); });
-  std::printf("Three layers take %.1f ms, or %.1f with the cleaned layers. Three calls take %.1f.\n", together, kept, apart);
+  const double with_layers = median_time([&] { denoise::clean_layers(layers, picture, denoise::default_settings(), cleaned); });
+  std::printf("Three layers take %.1f ms, or %.1f with the cleaned layers. Three calls take %.1f.\n", together, with_layers, apart);
 }
 
 }  // namespace

@@ -114,9 +114,9 @@ int main() {
   }
 
   // This dims the fireflies and about a third of the other pixels, some of which are exact.
-  denoise::Settings dimming = denoise::default_settings();
-  dimming.ceiling = 0.3;
-  compare(patchwork(3840, 2160, objects), dimming);
+  denoise::Settings capped = denoise::default_settings();
+  capped.ceiling = 0.3;
+  compare(patchwork(3840, 2160, objects), capped);
 
   compare(patchwork(4096, 2160, objects), denoise::default_settings());
   compare(patchwork(70'001, 9, objects), denoise::default_settings());

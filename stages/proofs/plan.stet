@@ -5,7 +5,7 @@ part of plan
 spec fn Plan.call(self) -> Layered { Layered { layers: @layers, settings: @settings } }
 
 // How many of the cleaned layers are written out.
-spec fn Plan.kept(self) -> Int {
+spec fn Plan.written_layers(self) -> Int {
   if @layer_layout.height == 0 { 0 } else { @layers.size }
 }
 
@@ -13,7 +13,7 @@ spec fn Plan.is_sound(self) -> Bool {
   are_whole(@layers)
     and @layout.row_floats() == 3 * @call().width()
     and @layout.height == @call().height()
-    and @layer_layout.height == @kept() * @layout.height
+    and @layer_layout.height == @written_layers() * @layout.height
     and identical(@layer_layout.edges, @layout.edges)
     and every edge in @layout.edges { edge == @call().width() or edge % @settings.tile_size == 0 }
 }
@@ -87,7 +87,7 @@ spec fn Plan.has_layer(
 
 spec fn Plan.has_layers(self, band: [F32], overflow: [F32], strip: Int, rows: Int) -> Bool {
   @layer_layout.is_overflow(overflow, strip)
-    and every layer in 0..@kept() { @has_layer(layer, band, overflow, strip, rows) }
+    and every layer in 0..@written_layers() { @has_layer(layer, band, overflow, strip, rows) }
 }
 
 proof fn strips_make_the_image(

@@ -68,7 +68,7 @@ spec fn turn(own: Vec3<F32>, other: Vec3<F32>) -> F32 {
 spec fn contrast(own: Sample, other: Light) -> F32 {
   most = own.tolerance * own.tolerance
   theirs = if most < other.variance { most } else { other.variance }
-  allowed = (own.light.variance + theirs) * (max_deviations * max_deviations) + 1e-30
+  allowed = (own.light.variance + theirs) * (blending_deviations * blending_deviations) + 1e-30
   difference = luminance(other.color) - luminance(own.light.color)
   difference * difference * (1.0 / allowed)
 }

@@ -1,4 +1,4 @@
-// Why the ceiling only acts through the pixels that it dims.
+// Why the ceiling only acts through the pixels that are held to it.
 
 import ../denoise { Settings }
 import ../frame { Frame }
