@@ -1,5 +1,6 @@
 // Compares the built library with its plain version, bit for bit, on path-traced rooms and large
 // frames. Stet's own tests can't, since they run vector code a lane at a time, on one thread.
+#include <algorithm>
 #include <bit>
 #include <cstdio>
 #include <cstdlib>
@@ -25,16 +26,35 @@ plain_Frame plain_frame(const Buffers &buffers) {
   };
 }
 
+// The header and the plain version each have their own types, so these go field by field. A
+// structured binding names every field, and so stops compiling if one is added.
+plain_Settings plain_settings_of(const denoise::Settings &settings) {
+  const auto [passes, tile_size, target_noise, dark_level, ceiling] = settings;
+  return {.passes = passes, .tile_size = tile_size, .target_noise = target_noise, .dark_level = dark_level, .ceiling = ceiling};
+}
+
+bool is_same_tile(const denoise::Tile &tile, const plain_Tile &plain) {
+  const auto [x, y, width, height, noise, invalid_pixels] = tile;
+  return x == plain.x && y == plain.y && width == plain.width && height == plain.height &&
+         std::bit_cast<std::uint64_t>(noise) == std::bit_cast<std::uint64_t>(plain.noise) &&
+         invalid_pixels == plain.invalid_pixels;
+}
+
+bool is_same_layered_tile(const denoise::LayeredTile &layered, const plain_LayeredTile &plain) {
+  const auto [tile, layer] = layered;
+  return is_same_tile(tile, plain.tile) && layer == plain.layer;
+}
+
 void compare(const Buffers &buffers, const denoise::Settings &settings) {
   std::vector<float> picture(buffers.color.size()), expected(picture.size());
   const std::vector<denoise::Tile> tiles = denoise::clean(buffers.frame(), picture, settings);
 
   const plain_Frame frame = plain_frame(buffers);
-  const auto plain_settings = std::bit_cast<plain_Settings>(settings);
+  const plain_Settings plain_settings = plain_settings_of(settings);
   auto plain = plain_clean_plainly(&frame, {expected.data(), expected.size()}, &plain_settings);
 
-  if (plain.kind != plain_TileListOrWrongSize_ok || tiles.empty() || tiles.size() != plain.ok.size ||
-      std::memcmp(tiles.data(), plain.ok.data, tiles.size() * sizeof tiles[0]) != 0 ||
+  if (plain.kind != plain_TileListOrWrongSize_ok || tiles.empty() ||
+      !std::ranges::equal(tiles, std::span(plain.ok.data, plain.ok.size), is_same_tile) ||
       std::memcmp(picture.data(), expected.data(), picture.size() * sizeof picture[0]) != 0) {
     std::printf("%d by %d differs from the plain version, with %d passes, tiles of %d and a ceiling of %g.\n",
                 buffers.width, buffers.height, int(settings.passes), int(settings.tile_size), settings.ceiling);
@@ -55,15 +75,15 @@ void compare_layers(const std::vector<const Buffers *> &layers, const denoise::S
 
   std::vector<float> picture(layers[0]->color.size()), expected(picture.size());
   std::vector<float> cleaned(layers.size() * picture.size()), expected_cleaned(cleaned.size());
-  const auto plain_settings = std::bit_cast<plain_Settings>(settings);
+  const plain_Settings plain_settings = plain_settings_of(settings);
   auto plain = plain_clean_layers_plainly({plain_frames.data(), plain_frames.size()}, {expected.data(), expected.size()},
                                           {expected_cleaned.data(), expected_cleaned.size()}, &plain_settings);
 
   for (const std::span<float> wanted : {std::span<float>(), std::span(cleaned)}) {
     std::ranges::fill(picture, -7);
     const std::vector<denoise::LayeredTile> tiles = denoise::clean_layers(frames, picture, settings, wanted);
-    if (plain.kind != plain_LayeredTileListOrMisfit_ok || tiles.empty() || tiles.size() != plain.ok.size ||
-        std::memcmp(tiles.data(), plain.ok.data, tiles.size() * sizeof tiles[0]) != 0 ||
+    if (plain.kind != plain_LayeredTileListOrMisfit_ok || tiles.empty() ||
+        !std::ranges::equal(tiles, std::span(plain.ok.data, plain.ok.size), is_same_layered_tile) ||
         std::memcmp(cleaned.data(), expected_cleaned.data(), wanted.size_bytes()) != 0 ||
         !std::ranges::equal(picture, expected, is_same_sum)) {
       std::printf("%zu layers of %d by %d differ from the plain version, with %d passes, tiles of %d and a ceiling of %g.\n",

@@ -380,39 +380,34 @@ void an_object_ignores_the_rest_of_the_room() {
   }
 }
 
+// Expects four callers at once, each with many threads, to get the floats that one thread does.
+void expect_same_on_any_threads(auto call) {
+  denoise_limit_threads(1);
+  const std::vector<float> alone = call();
+  denoise_limit_threads(64);
+
+  std::vector<std::vector<float>> answers(4);
+  std::vector<std::thread> callers;
+  for (auto &answer : answers) callers.emplace_back([&] { answer = call(); });
+  for (auto &caller : callers) caller.join();
+  for (const auto &answer : answers) EXPECT(same_bits(answer, alone));
+}
+
 void threads_do_not_change_the_picture() {
   room::Renderer renderer(333, 187, 1);
   renderer.sample(0, 0, 333, 187, 2);
-  denoise_limit_threads(1);
-  const std::vector<float> alone = cleaned(renderer.buffers);
-  denoise_limit_threads(64);
-
-  std::vector<std::vector<float>> pictures(4);
-  std::vector<std::thread> callers;
-  for (auto &picture : pictures) callers.emplace_back([&] { picture = cleaned(renderer.buffers); });
-  for (auto &caller : callers) caller.join();
-  for (const auto &picture : pictures) EXPECT(same_bits(picture, alone));
+  expect_same_on_any_threads([&] { return cleaned(renderer.buffers); });
 }
 
 void threads_do_not_change_the_layers() {
   const std::uint32_t objects[] = {0, 1, 2};
   const Buffers first = patchwork(700, 187, objects), second = patchwork(700, 187, objects, 2);
-  const auto picture_and_layers = [&] {
+  expect_same_on_any_threads([&] {
     std::vector<float> all(3 * first.color.size());
     denoise::clean_layers(std::vector{first.frame(), second.frame()}, std::span(all).first(first.color.size()),
                           denoise::default_settings(), std::span(all).subspan(first.color.size()));
     return all;
-  };
-
-  denoise_limit_threads(1);
-  const std::vector<float> alone = picture_and_layers();
-  denoise_limit_threads(64);
-
-  std::vector<std::vector<float>> answers(4);
-  std::vector<std::thread> callers;
-  for (auto &answer : answers) callers.emplace_back([&] { answer = picture_and_layers(); });
-  for (auto &caller : callers) caller.join();
-  for (const auto &answer : answers) EXPECT(same_bits(answer, alone));
+  });
 }
 
 void a_large_frame_is_cleaned(int width, int height) {
