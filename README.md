@@ -1,20 +1,77 @@
 # denoise
 
-Removes the grain from a quick render, and says where more samples are needed. It's a library in
-Stet that a C++ renderer calls with its color, albedo, depth, normal, object and variance buffers.
+This library removes the grain from a quick render, and says where more samples are needed. It's written
+in Stet, and a C++ renderer calls it with its color, albedo, depth, normal, object and variance buffers.
 
 It separates the lighting from the texture, dims isolated bright samples, and smooths the lighting
-in widening wavelet passes, only where the guides agree. Then it puts the texture back.
-
-Where no guide shows an edge in the lighting, it's only told from grain by its luminance. So an edge
-between two equally bright colors of light is blurred, and its tile isn't listed for that.
+in widening wavelet passes, only where the guides agree. Then it puts the texture back. The *guides*
+are the buffers that say what surface a pixel shows. Ray tracing stays with the renderer, which adds
+samples to the tiles that the library lists, and calls it again.
 
 ## Try it
-This needs a C++20 compiler.
+This program is hosts/cpp/example.cpp. A *firefly* is a pixel that one lucky sample has made far too bright.
+
+```cpp
+// Cleans a grainy gray wall that has one firefly, and prints the tiles that need more samples.
+#include <cstdio>
+#include <vector>
+
+#include "denoise.hpp"
+
+int main() {
+  const int width = 64, height = 32, pixels = width * height;
+  std::vector<float> color, normal, variance;
+  const std::vector<float> albedo(3 * pixels, 0.8f), depth(pixels, 4);
+  const std::vector<std::uint32_t> object(pixels, 0);
+  for (int pixel = 0; pixel < pixels; pixel++) {
+    const int x = pixel % width, y = pixel / width;
+    const float level = (x + y) % 2 ? 0.6f : 0.4f;
+    color.insert(color.end(), {level, level, level});
+    normal.insert(normal.end(), {0, 0, 1});
+    variance.push_back(0.01f);
+  }
+
+  // One lucky sample has made a firefly at (40, 8).
+  const int firefly = 8 * width + 40;
+  for (int channel = 0; channel < 3; channel++) color[3 * firefly + channel] = 100;
+  variance[firefly] = 100 * 100;
+
+  const denoise::Frame frame{width, height, color, albedo, depth, normal, object, variance};
+  std::vector<float> picture(color.size());
+  const std::vector<denoise::Tile> tiles = denoise::clean(frame, picture);
+
+  std::printf("The first pixel went from %.2f to %.2f.\n", color[0], picture[0]);
+  std::printf("The firefly went from %.2f to %.2f.\n", color[3 * firefly], picture[3 * firefly]);
+  for (const denoise::Tile &tile : tiles) {
+    std::printf("The tile at (%d, %d) needs more samples. Its noise is %.0f%%.\n", int(tile.x),
+                int(tile.y), 100 * tile.noise);
+  }
+}
+```
+
+Run these from the project's top, with `stet` and a C++20 compiler. **The first command takes about three
+minutes,** since it proves the library's claims and runs its tests before it builds it. For a quick try
+that skips both, write `build` in place of `release`.
 
 ```sh
 stet release --lib c denoise.stet -o dist/c
 cc -O2 -c dist/c/denoise_try.c -o dist/c/denoise_try.o
+c++ -std=c++20 -O2 -isystem dist/c hosts/cpp/example.cpp \
+  dist/c/denoise_try.o dist/c/libdenoise.a -pthread -o dist/example
+dist/example
+```
+
+The last command prints this. The wall's other tile is finished, so it isn't listed.
+
+```text
+The first pixel went from 0.40 to 0.49.
+The firefly went from 100.00 to 0.49.
+The tile at (32, 0) needs more samples. Its noise is 19%.
+```
+
+To see real pictures, build the demo in the same way.
+
+```sh
 c++ -std=c++20 -O2 -isystem dist/c hosts/cpp/preview.cpp \
   dist/c/denoise_try.o dist/c/libdenoise.a -pthread -o dist/preview
 dist/preview dist
@@ -25,16 +82,8 @@ It then adds samples to the worst tiles, and saves refined.ppm. Last, it gives t
 floor, and saves that cleaned both ways, as polished-frame.ppm and polished-layers.ppm.
 
 ## Call it
-Include hosts/cpp/denoise.hpp, and link as above.
-
-```cpp
-denoise::Frame frame{width, height, color, albedo, depth, normal, object, variance};
-std::vector<float> picture(color.size());
-
-for (const denoise::Tile &tile : denoise::clean(frame, picture)) {
-  add_samples(tile.x, tile.y, tile.width, tile.height);  // The noisiest comes first.
-}
-```
+Include hosts/cpp/denoise.hpp, and link as above. `denoise::clean` writes the cleaned picture, and returns
+the tiles that need more samples, with the noisiest first.
 
 Buffers go row by row, with no gaps, and are read in place. The picture can't overlap them.
 
