@@ -32,8 +32,9 @@ pixel's *lighting* is its color divided by its albedo, and a channel is *dark* i
   negative, any of those is NaN, or its normal isn't finite. So is one whose color or albedo is over
   1e12, or whose variance is over 1e24, since the filter's floats could overflow.
 - A channel of a color or an albedo is *slightly negative* if it's below 0 by no more than an eighth of
-  the largest channel, and it counts as 0 wherever it's used. A variance is if it's below 0 by no more
-  than 1/10,000 of the square of the luminance that's then left, and it counts as the same amount above 0.
+  the largest channel, and it counts as 0 wherever it's used. A variance is slightly negative if it's
+  below 0 by no more than 1/10,000 of the square of the luminance that's then left, and it counts as the
+  same amount above 0.
 - An invalid pixel is filled in from the valid ones of its object that touch it and are on its own
   surface, by whichever of its depth, normal and albedo are usable. If all that touch it are on other
   surfaces, it takes from those, but is no brighter than their mean. With none at all, it's black.
