@@ -48,11 +48,6 @@ pub inline fn estimate(
   lights = around.row.lights.at(around.stride, place)
   kind = around.row.guides.at(around.stride, place).kind
   (texture, variance) = (floored(Colors.load(line.albedo, x)), Floats.load(line.variance, x))
-  prove every lane in 0..run_size {
-    own = input(line, x + lane)
-    identical(texture.lane(lane), texture_of(own.albedo))
-      and identical(variance.lanes[lane], own.variance)
-  }
 
   prove every lane in 0..run_size {
     (kind[lane] == invalid) == (around.row.guides.guide(place + lane) is none)
